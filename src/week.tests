@@ -1,0 +1,43 @@
+fn only_on_sunday(sunday: DayHours) -> [Bool; minutes_per_week] {
+  OpeningHours {
+    monday: "closed",
+    tuesday: "closed",
+    wednesday: "closed",
+    thursday: "closed",
+    friday: "closed",
+    saturday: "closed",
+    sunday,
+  }.by_minute()
+}
+
+const sunday_start = 6 * minutes_per_day
+
+expect day_and_time_text(0) == "Mon 00:00"
+expect day_and_time_text(minutes_per_day + 9 * 60 + 5) == "Tue 09:05"
+expect day_and_time_text(minutes_per_week - 1) == "Sun 23:59"
+
+test "every time of day reads back" (minute: DayMinute) {
+  expect parse_time(time_text(minute)) == minute
+}
+
+test "the store is open from its opening minute until just before it closes" {
+  is_open = only_on_sunday("10:00-16:30")
+  expect is_open.find(true) == sunday_start + 600
+  expect is_open.count(open => open) == 390
+}
+
+test "a store can be open all day, or closed" {
+  expect only_on_sunday("00:00-24:00").count(open => open) == minutes_per_day
+  expect not only_on_sunday("closed").has(true)
+}
+
+test "a late Sunday runs on into Monday" {
+  is_open = only_on_sunday("22:00-02:00")
+  expect is_open.find(false) == 120
+  expect is_open.count(open => open) == 240
+}
+
+test "hours that are malformed or ambiguous are refused" {
+  text = each("", "7:00-22:00", "07:00", "07:60-09:00", "07:00-24:01", "24:00-02:00", "08:00-08:00")
+  expect parse_span(text) is none
+}
