@@ -1,0 +1,85 @@
+// When one case defrosts. Only this module can make or change those times, so the search can't
+// come up with any that break the case's rule.
+import json { Json }
+import ./week { DayMinute, minutes_per_day }
+
+pub type PerDay = Int where 1 <= it <= minutes_per_day
+pub type Length = Int where 1 <= it <= minutes_per_day
+pub type Gap = Int where 0 <= it <= minutes_per_day
+
+// The gap runs from the end of one defrost to the start of the next.
+pub data Rule { per_day: PerDay, minutes: Length, min_gap_minutes: Gap }
+  where per_day * (minutes + min_gap_minutes) <= minutes_per_day,
+    "these defrosts and their gaps don't fit in a day"
+
+pub Rule is Json
+
+// The least time from one start to the next.
+pub fn Rule.spacing(self) -> Int {
+  claim result == @minutes + @min_gap_minutes
+
+  @minutes + @min_gap_minutes
+}
+
+// The minutes at which a case's defrosts start, in any order. They're the same every day.
+pub type Times { pub readonly rule: Rule, pub readonly starts: List<DayMinute> }
+  claim @starts.size == @rule.per_day
+  claim every i in 0..@starts.size {
+    every j in 0..@starts.size {
+      if i != j { are_apart(@starts[i], @starts[j], @rule.spacing()) }
+    }
+  }
+
+// Says whether two starts are far enough apart, both within the day and across midnight.
+fn are_apart(a: DayMinute, b: DayMinute, spacing: Int) -> Bool {
+  spacing <= (a - b).abs() and (a - b).abs() <= minutes_per_day - spacing
+}
+
+// This is the rule on a real calendar: whichever days two defrosts fall on, the later one starts a
+// full gap after the earlier one ends. That includes a defrost and its own repeat on another day.
+pub proof fn gap_is_always_kept(times: Times, i: Size, day_i: Int, j: Size, day_j: Int) {
+  require i < times.starts.size, j < times.starts.size, i != j or day_i != day_j
+
+  spec earlier = day_i * 1440 + times.starts[i]
+  spec later = day_j * 1440 + times.starts[j]
+  claim if earlier <= later {
+    later - (earlier + times.rule.minutes) >= times.rule.min_gap_minutes
+  }
+}
+
+// Spreads the defrosts over the day, with the first at midnight.
+pub fn Times.evenly_spaced(rule: Rule) -> Times {
+  claim result.rule == rule
+
+  step = minutes_per_day / rule.per_day
+  Times { rule, starts: List.filled_by(rule.per_day, i => DayMinute(i * step)) }
+}
+
+// Makes every defrost later by the same time, or earlier if that's negative.
+pub fn Times.shift_all(edit self, minutes: Int) {
+  claim @rule == old @rule
+
+  later = minutes.floor_mod(minutes_per_day)
+  @starts = @starts.map(start => after(start, later))
+}
+
+// Moves one defrost in the same way, unless that would break a gap. Says whether it moved.
+pub fn Times.shift_one(edit self, index: Size, minutes: Int) -> Bool {
+  require index < @starts.size
+  claim @rule == old @rule
+
+  moved = after(@starts[index], minutes.floor_mod(minutes_per_day))
+  for other, start in @starts {
+    if other != index and not are_apart(start, moved, @rule.spacing()) { return false }
+  }
+
+  @starts[index] = moved
+  true
+}
+
+fn after(start: DayMinute, later: DayMinute) -> DayMinute {
+  if start + later < minutes_per_day { start + later } else { start + later - minutes_per_day }
+}
+
+// A case's index in the store is its index here.
+pub type Timetable = List<Times>
