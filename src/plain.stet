@@ -1,0 +1,118 @@
+// The plain simulation: one timetable, a minute at a time. It defines the physics, and every figure
+// that's printed comes from it.
+import ./defrosts { Times }
+import ./plant { Plant, Unit }
+import ./week { DayMinute, WeekMinute, minutes_per_day, minutes_per_week }
+
+pub const demand_period = 15  // Demand is averaged over each quarter of an hour.
+
+pub data CaseWeek {
+  minutes_over: Int = 0,
+  warmest_c: F32 = F32.min_value(),  // of the food
+  warmest_at: WeekMinute = 0,
+  is_clear_on_sunday: Bool = false,  // If it never is, next week starts worse than this one did.
+}
+
+pub data Week {
+  cases: List<CaseWeek>,
+  peak_kj: F32 = 0.0,       // the cooling that was asked for in the busiest period
+  peak_at: WeekMinute = 0,  // when that period began
+  minutes_short: Int = 0,   // when the compressors couldn't supply all that was asked
+}
+
+data State { air_c: F32, food_c: F32, frost: F32 = 0.0, is_calling: Bool = false }
+
+pub fn simulate_week(plant: Plant, timetable: [Times]) -> Week {
+  require timetable.size == plant.units.size
+
+  var states = plant.units.map(unit => {
+    middle = (unit.cut_out_c + unit.cut_in_c) * 0.5
+    State { air_c: middle, food_c: middle }
+  })
+
+  // The Sunday before isn't counted. It lets Monday begin with real frost and warmth.
+  sunday = minutes_per_week - minutes_per_day
+  for minute in sunday..minutes_per_week { _ = run_minute(plant, timetable, minute, edit states) }
+
+  var seen = Week { cases: List.filled(states.size, CaseWeek {}) }, period_kj = F32(0)
+  for minute in 0..minutes_per_week {
+    demand = run_minute(plant, timetable, minute, edit states)
+    if demand > plant.capacity { seen.minutes_short += 1 }
+
+    period_kj += demand
+    if (minute + 1) % demand_period == 0 {
+      if period_kj > seen.peak_kj {
+        seen.peak_kj = period_kj
+        seen.peak_at = minute + 1 - demand_period
+      }
+
+      period_kj = 0.0
+    }
+
+    for index, state in states {
+      edit case = seen.cases[index]
+      if state.food_c > plant.units[index].limit_c { case.minutes_over += 1 }
+      if state.food_c > case.warmest_c {
+        (case.warmest_c, case.warmest_at) = (state.food_c, minute)
+      }
+
+      if minute >= sunday and state.frost == 0.0 { case.is_clear_on_sunday = true }
+    }
+  }
+
+  seen
+}
+
+// Returns the cooling that the cases asked for. If it's too much, each gets the same share of it.
+fn run_minute(plant: Plant, timetable: [Times], minute: WeekMinute, edit states: [State]) -> F32 {
+  var demand = F32(0)
+  for index, unit in plant.units {
+    edit state = states[index]
+    state.is_calling = state.air_c > if state.is_calling { unit.cut_out_c } else { unit.cut_in_c }
+    if not is_defrosting(timetable[index], minute % minutes_per_day) {
+      demand += cooling_asked(unit, state)
+    }
+  }
+
+  share = if demand > plant.capacity { plant.capacity / demand } else { 1.0 }
+  for index, unit in plant.units {
+    edit state = states[index]
+    gain = if plant.is_open[minute] { unit.open_gain } else { unit.closed_gain }
+    to_food = unit.food_contact * (state.air_c - state.food_c)
+    var to_air = gain * (plant.store_c - state.air_c) - to_food
+
+    if is_defrosting(timetable[index], minute % minutes_per_day) {
+      // Frost soaks up the heater's heat, and the air's if that's above freezing, until it's gone.
+      from_air = if state.air_c > 0.0 { unit.frost_contact * state.air_c } else { 0.0 }
+      melted = if state.frost < unit.heater + from_air {
+        state.frost
+      } else {
+        unit.heater + from_air
+      }
+
+      state.frost -= melted
+      to_air += unit.heater - melted
+    } else {
+      cooling = cooling_asked(unit, state) * share
+      state.frost += cooling * unit.frosting
+      to_air -= cooling * unit.dry_share
+    }
+
+    state.air_c += to_air * unit.air_c_per_kj
+    state.food_c += to_food * unit.food_c_per_kj
+  }
+
+  demand
+}
+
+fn cooling_asked(unit: Unit, state: State) -> F32 {
+  possible = unit.cooling - state.frost * unit.choking
+  if state.is_calling and possible > 0.0 { possible } else { 0.0 }
+}
+
+fn is_defrosting(times: Times, minute: DayMinute) -> Bool {
+  times.starts.any(start => (minute - start).floor_mod(minutes_per_day) < times.rule.minutes)
+}
+
+// Converts the heat that's moved in one period to its average power.
+pub fn average_kw(period_kj: F32) -> F64 { F64(period_kj) / F64(demand_period * 60) }

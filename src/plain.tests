@@ -1,0 +1,88 @@
+// These check the physics against figures that can be worked out by hand.
+import ./defrosts { Rule }
+import ./samples { all_together, plant_of, small_market }
+import ./store { Store }
+
+fn week_of(store: Store) -> Week { simulate_week(plant_of(store), all_together(store)) }
+
+test "a defrost lasts its length, even across midnight" {
+  var times = Times.evenly_spaced(Rule { per_day: 1, minutes: 30, min_gap_minutes: 0 })
+  times.shift_all(-10)
+  minutes = List.filled_by(minutes_per_day, minute => DayMinute(minute))
+  expect minutes.count(minute => is_defrosting(times, minute)) == 30
+  expect is_defrosting(times, 1430) and is_defrosting(times, 19)
+}
+
+test "in dry air, the cooling equals the heat that leaks in" {
+  store = Store { ..small_market(1), humidity_percent: 0.0 }
+  var plant = plant_of(store), times = all_together(store)
+  plant.is_open.fill(true)
+  plant.units[0].heater = 0.0
+
+  var states = [State { air_c: 2.0, food_c: 2.0 }], cooled_kj = 0.0, leaked_kj = 0.0
+  for minute in 0..minutes_per_day {
+    leaked_kj += 0.130 * 60.0 * (21.0 - F64(states[0].air_c))
+    cooled_kj += F64(run_minute(plant, times, minute, edit states))
+  }
+
+  stored_kj = 160.0 * (F64(states[0].air_c) - 2.0) + 900.0 * (F64(states[0].food_c) - 2.0)
+  expect cooled_kj > 200_000.0 and (leaked_kj - cooled_kj).is_near(stored_kj, 1.0)
+}
+
+test "a heater melts frost at 334 kJ a kilogram before it warms the air" {
+  store = small_market(1)
+  plant = plant_of(store)
+  var states = [State { air_c: -20.0, food_c: -20.0, frost: 334.0 }]
+  for minute in 0..3 {
+    expect run_minute(plant, all_together(store), minute, edit states) == 0.0
+  }
+
+  expect states[0].frost == 334.0 - 3.0 * 90.0
+  _ = run_minute(plant, all_together(store), 3, edit states)
+  expect states[0].frost == 0.0
+}
+
+test "the thermostat holds its state between its two temperatures" {
+  store = small_market(1)
+  (air_c, was_calling, is_calling) = each(
+    (F32(3.1), false, true),
+    (F32(2.0), false, false),
+    (F32(2.0), true, true),
+    (F32(0.9), true, false),
+  )
+
+  var states = [State { air_c, food_c: air_c, is_calling: was_calling }]
+  demand = run_minute(plant_of(store), all_together(store), 100, edit states)
+  expect demand == if is_calling { 360.0 } else { 0.0 }
+}
+
+test "without compressors, food reaches the store's temperature and is over all week" {
+  var store = Store { ..small_market(1), compressor_kw: 0.001 }
+  store.cases[0].heater_kw = 0.0
+  seen = week_of(store)
+  expect seen.cases[0].minutes_over == minutes_per_week
+  expect seen.cases[0].warmest_c.is_near(21.0, 0.02)
+
+  // The case asks for its whole 6 kW whenever it isn't in one of its four defrosts.
+  expect average_kw(seen.peak_kj).is_near(6.0, 0.01)
+  expect seen.minutes_short == 7 * (minutes_per_day - 4 * 35)
+}
+
+test "food is warmest after a defrost in opening hours, and only above its limit counts" {
+  var store = small_market(1)
+  case = week_of(store).cases[0]
+  expect case.warmest_at % minutes_per_day is 755..=815 | 1115..=1175
+
+  store.cases[0].food_limit_c = F64(case.warmest_c)
+  expect week_of(store).cases[0].minutes_over == 0
+  store.cases[0].food_limit_c -= 0.001
+  expect week_of(store).cases[0].minutes_over > 0
+}
+
+test "frost that the defrosts can't shed chokes the coil and warms the food" {
+  var store = Store { ..small_market(1), humidity_percent: 90.0 }
+  expect week_of(small_market(1)).cases[0].is_clear_on_sunday
+  store.cases[0].defrosts = Rule { per_day: 1, minutes: 5, min_gap_minutes: 0 }
+  case = week_of(store).cases[0]
+  expect not case.is_clear_on_sunday and case.warmest_c > 15.0
+}
