@@ -25,9 +25,9 @@ data State { air_c: F32, food_c: F32, frost: F32 = 0.0, is_calling: Bool = false
 pub fn simulate_week(plant: Plant, timetable: [Times]) -> Week {
   require timetable.size == plant.units.size
 
-  var states = plant.units.map(unit => {
-    middle = (unit.cut_out_c + unit.cut_in_c) * 0.5
-    State { air_c: middle, food_c: middle }
+  var states = plant.units.map(unit => State {
+    air_c: unit.cut_in_c,
+    food_c: (unit.cut_out_c + unit.cut_in_c) * 0.5,
   })
 
   // The Sunday before isn't counted. It lets Monday begin with real frost and warmth.
@@ -77,13 +77,13 @@ fn run_minute(plant: Plant, timetable: [Times], minute: WeekMinute, edit states:
   share = if demand > plant.capacity { plant.capacity / demand } else { 1.0 }
   for index, unit in plant.units {
     edit state = states[index]
-    gain = if plant.is_open[minute] { unit.open_gain } else { unit.closed_gain }
+    gain = unit.gains[Int(plant.is_open[minute])]
     to_food = unit.food_contact * (state.air_c - state.food_c)
     var to_air = gain * (plant.store_c - state.air_c) - to_food
 
     if is_defrosting(timetable[index], minute % minutes_per_day) {
       // Frost soaks up the heater's heat, and the air's if that's above freezing, until it's gone.
-      from_air = if state.air_c > 0.0 { unit.frost_contact * state.air_c } else { 0.0 }
+      from_air = unit.frost_contact * if state.air_c > 0.0 { state.air_c } else { 0.0 }
       melted = if state.frost < unit.heater + from_air {
         state.frost
       } else {

@@ -13,8 +13,9 @@ pub data Unit {
   cut_out_c: F32,
   cut_in_c: F32,
   limit_c: F32,
-  open_gain: F32,  // kJ a minute for each degree from the store to the case's air
-  closed_gain: F32,
+  // kJ a minute for each degree from the store to the case's air, when closed and when open. The
+  // vector loop is a tenth faster with an index than with an `if`.
+  gains: [F32; 2],
   food_contact: F32,   // the same, from the air to the food
   frost_contact: F32,  // the same, from the air to melting frost
   air_c_per_kj: F32,
@@ -63,8 +64,7 @@ fn unit_of(store: Store, case: Case) -> Unit {
     cut_out_c: F32(case.setpoint_c),
     cut_in_c: F32(case.setpoint_c + case.differential_c),
     limit_c: F32(case.food_limit_c),
-    open_gain: F32(gain),
-    closed_gain: F32(gain * case.closed_gain_percent / 100.0),
+    gains: [F32(gain * case.closed_gain_percent / 100.0), F32(gain)],
     food_contact: F32(food_contact),
     frost_contact: F32(frost_contact),
     air_c_per_kj: F32(1.0 / case.case_kj_per_c),

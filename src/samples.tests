@@ -1,5 +1,6 @@
 // Stores that several modules' tests use.
-import ./defrosts { Times, Timetable }
+import random
+import ./defrosts { Rule, Times, Timetable }
 import ./plant { Plant }
 import ./store { Store }
 
@@ -18,4 +19,28 @@ pub fn plant_of(store: Store) -> Plant { Plant.of(store) catch e { panic("{e.mes
 // Every case starts its first defrost at midnight.
 pub fn all_together(store: Store) -> Timetable {
   store.cases.map(case => Times.evenly_spaced(case.defrosts))
+}
+
+// A store of one to four cases, which may be far too warm, damp or short of compressors.
+pub fn any_store(edit rng: random.Rng) -> Store {
+  whole = market()
+  var cases = rng.sample(whole.cases, rng.between(1, 4))
+  for edit case in cases {
+    case.food_limit_c = case.setpoint_c + 6.0 * rng.float()
+    case.differential_c = 0.1 + 3.0 * rng.float()
+    case.heater_kw = 3.0 * max(rng.float() - 0.3, 0.0)
+    case.blocking_frost_kg = 0.01 + 20.0 * rng.float().powi(2)
+
+    per_day = rng.between(1, 8)
+    room = 1440 / per_day
+    minutes = rng.between(1, if rng.chance(0.1) { room } else { 45 })
+    case.defrosts = Rule { per_day, minutes, min_gap_minutes: rng.between(0, room - minutes) }
+  }
+
+  Store {
+    ..whole,
+    humidity_percent: 100.0 * rng.float(),
+    compressor_kw: cases.sum(case => case.cooling_kw) * (0.3 + rng.float()),
+    cases,
+  }
 }
