@@ -12,13 +12,13 @@
       "name": "Milk",
       "setpoint_c": 1, "food_limit_c": 5, "cooling_kw": 6,
       "heat_gain_w_per_c": 130, "air_exchange_m3_per_h": 150, "closed_gain_percent": 50,
-      "case_kj_per_c": 160, "food_kj_per_c": 900, "food_lag_minutes": 90,
+      "case_kj_per_c": 160, "food_kj_per_c": 1000, "food_lag_minutes": 100,
       "blocking_frost_kg": 16, "heater_kw": 1.5,
       "defrosts": { "per_day": 4, "minutes": 35, "min_gap_minutes": 180 }
     },
     {
       "name": "Yogurt",
-      "setpoint_c": 1, "food_limit_c": 5, "cooling_kw": 4.5,
+      "setpoint_c": 0, "food_limit_c": 5, "cooling_kw": 4.5,
       "heat_gain_w_per_c": 100, "air_exchange_m3_per_h": 120, "closed_gain_percent": 50,
       "case_kj_per_c": 120, "food_kj_per_c": 600, "food_lag_minutes": 75,
       "blocking_frost_kg": 12, "heater_kw": 1.2,
@@ -34,7 +34,7 @@
     },
     {
       "name": "Fresh meat",
-      "setpoint_c": -1, "food_limit_c": 3, "cooling_kw": 6.5,
+      "setpoint_c": -1, "food_limit_c": 4, "cooling_kw": 6.5,
       "heat_gain_w_per_c": 130, "air_exchange_m3_per_h": 130, "closed_gain_percent": 45,
       "case_kj_per_c": 170, "food_kj_per_c": 800, "food_lag_minutes": 80,
       "blocking_frost_kg": 15, "heater_kw": 2.2,
@@ -42,7 +42,7 @@
     },
     {
       "name": "Poultry",
-      "setpoint_c": -1, "food_limit_c": 3, "cooling_kw": 4.5,
+      "setpoint_c": -1, "food_limit_c": 4, "cooling_kw": 4.5,
       "heat_gain_w_per_c": 90, "air_exchange_m3_per_h": 90, "closed_gain_percent": 45,
       "case_kj_per_c": 120, "food_kj_per_c": 550, "food_lag_minutes": 80,
       "blocking_frost_kg": 10, "heater_kw": 1.5,
@@ -50,7 +50,7 @@
     },
     {
       "name": "Fish",
-      "setpoint_c": -2, "food_limit_c": 2, "cooling_kw": 3,
+      "setpoint_c": -2, "food_limit_c": 3, "cooling_kw": 3,
       "heat_gain_w_per_c": 55, "air_exchange_m3_per_h": 50, "closed_gain_percent": 60,
       "case_kj_per_c": 80, "food_kj_per_c": 300, "food_lag_minutes": 60,
       "blocking_frost_kg": 7, "heater_kw": 1,
@@ -58,7 +58,7 @@
     },
     {
       "name": "Sandwiches",
-      "setpoint_c": 1, "food_limit_c": 5, "cooling_kw": 3.5,
+      "setpoint_c": 2, "food_limit_c": 8, "cooling_kw": 3.5,
       "heat_gain_w_per_c": 75, "air_exchange_m3_per_h": 90, "closed_gain_percent": 50,
       "case_kj_per_c": 90, "food_kj_per_c": 200, "food_lag_minutes": 45,
       "blocking_frost_kg": 9, "heater_kw": 0.8,

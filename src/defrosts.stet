@@ -83,3 +83,8 @@ fn after(start: DayMinute, later: DayMinute) -> DayMinute {
 
 // A case's index in the store is its index here.
 pub type Timetable = List<Times>
+
+// A Times always keeps its own rule, so a timetable only has to give each case the right one.
+pub spec fn follows(timetable: [Times], rules: [Rule]) -> Bool {
+  timetable.size == rules.size and every i in 0..rules.size { timetable[i].rule == rules[i] }
+}

@@ -26,7 +26,7 @@ data CaseRows {
 pub fn simulate_weeks(plant: Plant, timetables: [Timetable]) -> List<Outcome> {
   require timetables.size <= lane_count,
     timetables.all(timetable => timetable.size == plant.units.size)
-  tested claim same as plain_outcomes
+  tested claim identical(result, plain_outcomes(plant, timetables))
 
   // The air starts no warmer than the switch, so nothing is asked for in the first minute.
   var cases = plant.units.map(unit => CaseRows {

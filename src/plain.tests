@@ -25,7 +25,7 @@ test "in dry air, the cooling equals the heat that leaks in" {
     cooled_kj += F64(run_minute(plant, times, minute, edit states))
   }
 
-  stored_kj = 160.0 * (F64(states[0].air_c) - 2.0) + 900.0 * (F64(states[0].food_c) - 2.0)
+  stored_kj = 160.0 * (F64(states[0].air_c) - 2.0) + 1000.0 * (F64(states[0].food_c) - 2.0)
   expect cooled_kj > 200_000.0 and (leaked_kj - cooled_kj).is_near(stored_kj, 1.0)
 }
 

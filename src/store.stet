@@ -59,3 +59,5 @@ pub fn read(source: [u8]) -> Store {
 
   store
 }
+
+pub fn Store.defrost_rules(self) -> List<defrosts.Rule> { @cases.map(case => case.defrosts) }

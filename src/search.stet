@@ -1,0 +1,115 @@
+// Looks for a good timetable: each round varies the best so far, and simulates the variations.
+import parallel
+import random { Rng }
+import ./defrosts { Rule, Times, Timetable, follows }
+import ./lanes { Outcome, lane_count }
+import ./plant { Plant }
+import ./week { minutes_per_day }
+
+// This doesn't depend on the number of cores, so that the answer doesn't either.
+pub const timetables_per_round = 4 * lane_count
+
+const survivor_count = 4
+
+// A move is up to one of these many minutes, so that some explore and others refine.
+const reaches = [5, 20, 90, 720]
+
+pub data Candidate { timetable: Timetable, outcome: Outcome }
+
+// The result may still break a food limit, if everything that was tried did.
+pub fn best_candidate(plant: Plant, rules: [Rule], rounds: Size, seed: u64) -> Candidate {
+  require rules.size == plant.units.size, rules.size > 0
+  claim follows(result.timetable, rules)
+
+  var rng = random.new(seed), survivors = simulated(plant, [staggered(rules)])
+  for _ in 0..rounds {
+    invariant every survivor in survivors { follows(survivor.timetable, rules) }
+
+    var children = List<Timetable>(), parent = 0
+    for child in 0..timetables_per_round {
+      invariant every timetable in children { follows(timetable, rules) }
+
+      // A batch has one parent, since the lanes run fastest when their defrosts mostly coincide.
+      if child % lane_count == 0 { parent = rng.below(survivors.size) }
+      children.push(varied(survivors[parent], edit rng))
+    }
+
+    // Children go first and so win ties, which lets the search drift across level ground.
+    survivors = best_few(simulated(plant, children) + survivors)
+  }
+
+  survivors[0]
+}
+
+// Runs a batch of lanes on each core.
+fn simulated(plant: Plant, timetables: [Timetable]) -> List<Candidate> {
+  claim result.size == timetables.size
+  claim every i in 0..result.size { identical(result[i].timetable, timetables[i]) }
+
+  batches = parallel.filled_by(timetables.size.ceil_div(lane_count), batch => {
+    lanes.simulate_weeks(plant, timetables[batch * lane_count..].first_items(lane_count))
+  })
+
+  List.filled_by(timetables.size, i => Candidate {
+    timetable: timetables[i],
+    outcome: batches[i / lane_count][i % lane_count],
+  })
+}
+
+// Food comes first. Power only decides between timetables with the same minutes over.
+fn best_few(take candidates: List<Candidate>) -> List<Candidate> {
+  claim every kept in result {
+    any given in old candidates { identical(kept, given) }
+  }
+
+  claim if (old candidates).size > 0 { result.size > 0 }
+  claim every given in old candidates {
+    result[0].outcome.minutes_over.sum() <= given.outcome.minutes_over.sum()
+  }
+
+  // The peak is compared by its bits, since a key with a NaN in it would sort last.
+  candidates.sort_by(candidate => {
+    (candidate.outcome.minutes_over.sum(), candidate.outcome.peak_kj.ordered_bits())
+  })
+
+  candidates.truncate(survivor_count)
+  candidates
+}
+
+// The timetable that one would write by hand: evenly spaced, with the cases taking turns.
+pub fn staggered(rules: [Rule]) -> Timetable {
+  claim follows(result, rules)
+
+  List.filled_by(rules.size, index => {
+    var times = Times.evenly_spaced(rules[index])
+    times.shift_all(index * minutes_per_day / (rules[index].per_day * rules.size))
+    times
+  })
+}
+
+// Changes a case or a few. Those whose food got too warm have an extra chance, or a large store
+// would spend most of its rounds on the others.
+fn varied(parent: Candidate, edit rng: Rng) -> Timetable {
+  claim result.size == parent.timetable.size
+  claim every i in 0..result.size { result[i].rule == parent.timetable[i].rule }
+
+  var timetable = copy parent.timetable
+  for index, minutes in parent.outcome.minutes_over {
+    if minutes > 0 and rng.chance(0.3) { vary(edit timetable[index], edit rng) }
+  }
+
+  loop {
+    vary(edit timetable[rng.below(timetable.size)], edit rng)
+    if rng.chance(0.6) { return timetable }
+  }
+}
+
+// Usually moves one defrost. Otherwise, or if that would break a gap, moves them all.
+fn vary(edit times: Times, edit rng: Rng) {
+  claim times.rule == old times.rule
+
+  reach = reaches[rng.below(reaches.size)]
+  minutes = rng.between(1, reach) * if rng.chance(0.5) { 1 } else { -1 }
+  if rng.chance(0.7) and times.shift_one(rng.below(times.starts.size), minutes) { return }
+  times.shift_all(minutes)
+}

@@ -1,0 +1,46 @@
+import ./samples { plant_of, small_market }
+import ./store { Store }
+
+fn best_after(rounds: Size, store: Store, seed: u64 = 1) -> Candidate {
+  best_candidate(plant_of(store), store.defrost_rules(), rounds, seed)
+}
+
+fn with_outcome(minutes_over: List<Int>, peak_kj: F32) -> Candidate {
+  Candidate { timetable: [], outcome: Outcome { minutes_over, peak_kj } }
+}
+
+test "one minute of warm food outweighs any saving in power" {
+  safe = with_outcome([0, 0], 1e9)
+  safe_and_flat = with_outcome([0, 0], 1e8)
+  warm = with_outcome([0, 1], 1.0)
+  warmer = with_outcome([1, 1], 0.0)
+  expect best_few([warmer, warmer, warm, warmer, safe, safe_and_flat])
+    == [safe_and_flat, safe, warm, warmer]
+}
+
+test "the first timetable has the cases take turns" {
+  rule = Rule { per_day: 2, minutes: 30, min_gap_minutes: 60 }
+  expect staggered([rule, rule, rule]).map(times => times.starts)
+    == [[0, 720], [240, 960], [480, 1200]]
+}
+
+test "rounds lower the peak, and the outcome is that of the timetable" {
+  var store = small_market(3)
+  for edit case in store.cases { case.food_limit_c = 15.0 }
+  best = best_after(3, store)
+  expect best.outcome.peak_kj < best_after(0, store).outcome.peak_kj
+  expect lanes.simulate_weeks(plant_of(store), [best.timetable]) == [best.outcome]
+}
+
+test "rounds cool food that the first timetable leaves too warm" {
+  var store = small_market(1)
+  store.cases[0].food_limit_c = 5.0
+  expect best_after(0, store).outcome.minutes_over[0] > 0
+  expect best_after(5, store).outcome.minutes_over == [0]
+}
+
+test "a seed repeats its search, and another takes a different path" {
+  store = small_market(1)
+  expect best_after(1, store, 7) == best_after(1, store, 7)
+  expect best_after(1, store, 7).timetable != best_after(1, store, 8).timetable
+}
