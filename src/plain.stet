@@ -6,9 +6,11 @@ import ./week { DayMinute, WeekMinute, minutes_per_day, minutes_per_week }
 
 pub const demand_period = 15  // Demand is averaged over each quarter of an hour.
 
+const sunday = minutes_per_week - minutes_per_day
+
 pub data CaseWeek {
   minutes_over: Int = 0,
-  warmest_c: F32 = F32.min_value(),  // of the food
+  warmest_c: F32 = -F32.infinity(),  // of the food
   warmest_at: WeekMinute = 0,
   is_clear_on_sunday: Bool = false,  // If it never is, next week starts worse than this one did.
 }
@@ -24,6 +26,8 @@ data State { air_c: F32, food_c: F32, frost: F32 = 0.0, is_calling: Bool = false
 
 pub fn simulate_week(plant: Plant, timetable: [Times]) -> Week {
   require timetable.size == plant.units.size
+  claim result.cases.size == plant.units.size
+  claim every i in 0..plant.units.size { is_consistent(result.cases[i], plant.units[i].limit_c) }
 
   var states = plant.units.map(unit => State {
     air_c: unit.cut_in_c,
@@ -31,11 +35,13 @@ pub fn simulate_week(plant: Plant, timetable: [Times]) -> Week {
   })
 
   // The Sunday before isn't counted. It lets Monday begin with real frost and warmth.
-  sunday = minutes_per_week - minutes_per_day
   for minute in sunday..minutes_per_week { _ = run_minute(plant, timetable, minute, edit states) }
 
   var seen = Week { cases: List.filled(states.size, CaseWeek {}) }, period_kj = F32(0)
   for minute in 0..minutes_per_week {
+    invariant seen.cases.size == plant.units.size
+    invariant every i in 0..plant.units.size { is_consistent(seen.cases[i], plant.units[i].limit_c) }
+
     demand = run_minute(plant, timetable, minute, edit states)
     if demand > plant.capacity { seen.minutes_short += 1 }
 
@@ -50,17 +56,27 @@ pub fn simulate_week(plant: Plant, timetable: [Times]) -> Week {
     }
 
     for index, state in states {
-      edit case = seen.cases[index]
-      if state.food_c > plant.units[index].limit_c { case.minutes_over += 1 }
-      if state.food_c > case.warmest_c {
-        (case.warmest_c, case.warmest_at) = (state.food_c, minute)
-      }
+      invariant seen.cases.size == plant.units.size
+      invariant every i in 0..plant.units.size { is_consistent(seen.cases[i], plant.units[i].limit_c) }
 
-      if minute >= sunday and state.frost == 0.0 { case.is_clear_on_sunday = true }
+      seen.cases[index].observe(state, plant.units[index].limit_c, minute)
     }
   }
 
   seen
+}
+
+fn CaseWeek.observe(edit self, state: State, limit_c: F32, minute: WeekMinute) {
+  claim if is_consistent(old self, limit_c) { is_consistent(self, limit_c) }
+
+  if state.food_c > limit_c { @minutes_over += 1 }
+  if state.food_c > @warmest_c { (@warmest_c, @warmest_at) = (state.food_c, minute) }
+  if minute >= sunday and state.frost == 0.0 { @is_clear_on_sunday = true }
+}
+
+// Food has minutes over its limit exactly when its warmest moment is over it.
+pub spec fn is_consistent(case: CaseWeek, limit_c: F32) -> Bool {
+  not case.warmest_c.is_nan() and case.minutes_over >= 0 and (case.minutes_over > 0) == (case.warmest_c > limit_c)
 }
 
 // Returns the cooling that the cases asked for. If it's too much, each gets the same share of it.

@@ -1,0 +1,42 @@
+import random
+import sim
+import tasks
+import ./samples { any_store, plant_of, small_market }
+
+fn advice_for(store: Store, rounds: Size) -> Advice { advise(store, plant_of(store), rounds, 1) }
+
+test "a timetable is recommended once one keeps the food cold" {
+  store = small_market(1)
+  expect not advice_for(store, 0).is_recommended
+  expect advice_for(store, 5).is_recommended
+}
+
+test "one case that can't be kept cold stops the recommendation" {
+  var store = small_market(2)
+  store.cases[0].food_limit_c = 15.0
+  store.cases[1].food_limit_c = 2.0
+  advice = advice_for(store, 1)
+  expect not advice.is_recommended
+  expect advice.week.cases[0].minutes_over == 0 and advice.week.cases[1].minutes_over > 0
+}
+
+test "a wrong count from the lanes is never passed on" {
+  sim.allow_panics(1)
+  store = small_market(1)
+  plant = plant_of(store)
+  var best = search.best_candidate(plant, store.defrost_rules(), 0, 1)
+  best.outcome.minutes_over = [0]
+  expect tasks.isolated(() => judged(plant, best).is_recommended) fails tasks.StopReport { .. }
+}
+
+test "a generated store is recommended a timetable just when its food stays cold" (seed: u64) {
+  set_time_limit(120s)
+  var rng = random.new(seed)
+  store = any_store(edit rng)
+  advice = advice_for(store, 1)
+  is_cold = List.filled_by(store.cases.size, i => {
+    advice.week.cases[i].warmest_c <= F32(store.cases[i].food_limit_c)
+  })
+
+  expect advice.is_recommended == not is_cold.has(false)
+}
