@@ -40,7 +40,9 @@ pub fn simulate_week(plant: Plant, timetable: [Times]) -> Week {
   var seen = Week { cases: List.filled(states.size, CaseWeek {}) }, period_kj = F32(0)
   for minute in 0..minutes_per_week {
     invariant seen.cases.size == plant.units.size
-    invariant every i in 0..plant.units.size { is_consistent(seen.cases[i], plant.units[i].limit_c) }
+    invariant every i in 0..plant.units.size {
+      is_consistent(seen.cases[i], plant.units[i].limit_c)
+    }
 
     demand = run_minute(plant, timetable, minute, edit states)
     if demand > plant.capacity { seen.minutes_short += 1 }
@@ -57,7 +59,9 @@ pub fn simulate_week(plant: Plant, timetable: [Times]) -> Week {
 
     for index, state in states {
       invariant seen.cases.size == plant.units.size
-      invariant every i in 0..plant.units.size { is_consistent(seen.cases[i], plant.units[i].limit_c) }
+      invariant every i in 0..plant.units.size {
+        is_consistent(seen.cases[i], plant.units[i].limit_c)
+      }
 
       seen.cases[index].observe(state, plant.units[index].limit_c, minute)
     }
@@ -76,7 +80,9 @@ fn CaseWeek.observe(edit self, state: State, limit_c: F32, minute: WeekMinute) {
 
 // Food has minutes over its limit exactly when its warmest moment is over it.
 pub spec fn is_consistent(case: CaseWeek, limit_c: F32) -> Bool {
-  not case.warmest_c.is_nan() and case.minutes_over >= 0 and (case.minutes_over > 0) == (case.warmest_c > limit_c)
+  not case.warmest_c.is_nan()
+    and case.minutes_over >= 0
+    and (case.minutes_over > 0) == (case.warmest_c > limit_c)
 }
 
 // Returns the cooling that the cases asked for. If it's too much, each gets the same share of it.

@@ -6,7 +6,9 @@ import ./store { Store }
 
 pub const market_json: [u8] = embed "../examples/market.json"
 
-pub fn market() -> Store { store.read(market_json) catch e { panic("{e.message}") } }
+pub fn market() -> Store {
+  store.read(market_json) catch e { panic("{e.message}") }
+}
 
 // The market with only its first few cases, which is quicker to simulate.
 pub fn small_market(case_count: Size) -> Store {
@@ -14,7 +16,9 @@ pub fn small_market(case_count: Size) -> Store {
   Store { ..whole, cases: copy whole.cases[..case_count] }
 }
 
-pub fn plant_of(store: Store) -> Plant { Plant.of(store) catch e { panic("{e.message}") } }
+pub fn plant_of(store: Store) -> Plant {
+  Plant.of(store) catch e { panic("{e.message}") }
+}
 
 // Every case starts its first defrost at midnight.
 pub fn all_together(store: Store) -> Timetable {
