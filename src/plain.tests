@@ -1,7 +1,8 @@
 // These check the physics against figures that can be worked out by hand.
+import sim
 import ./defrosts { Rule }
 import ./samples { all_together, plant_of, small_market }
-import ./store { Store }
+import ./store { Case, Store }
 
 fn week_of(store: Store) -> Week { simulate_week(plant_of(store), all_together(store)) }
 
@@ -85,4 +86,36 @@ test "frost that the defrosts can't shed chokes the coil and warms the food" {
   store.cases[0].defrosts = Rule { per_day: 1, minutes: 5, min_gap_minutes: 0 }
   case = week_of(store).cases[0]
   expect not case.is_clear_on_sunday and case.warmest_c > 15.0
+}
+
+fn any_extreme() -> store.Positive { sim.one_of([0.001, 1.0, 1_000_000.0]) }
+
+// A NaN is above no limit, so food at such a temperature would pass for safe.
+test "the most extreme stores that are accepted stay finite all week" (rule: Rule) {
+  set_time_limit(120s)
+  market = small_market(1)
+  var case = Case {
+    ..market.cases[0],
+    setpoint_c: sim.one_of([-60.0, 0.0, 59.999]),
+    differential_c: any_extreme(),
+    case_kj_per_c: any_extreme(),
+    air_exchange_m3_per_h: any_extreme(),
+    blocking_frost_kg: any_extreme(),
+    heater_kw: any_extreme(),
+    food_lag_minutes: sim.one_of([1.0, 480.0]),
+    defrosts: rule,
+  }
+
+  // These three can't be large beside the case's heat capacity, or the store would be refused.
+  case.case_kj_per_c = max(case.case_kj_per_c, 0.01)
+  case.cooling_kw = max(min(any_extreme(), case.case_kj_per_c / 25.0), 0.001)
+  case.heat_gain_w_per_c = min(any_extreme(), case.case_kj_per_c)
+  case.food_kj_per_c = min(any_extreme(), case.case_kj_per_c / 10.0)
+
+  extreme = Store { ..market, temperature_c: 60.0, compressor_kw: any_extreme(), cases: [case] }
+  plant = plant_of(extreme)
+  timetable = all_together(extreme)
+  var states = [State { air_c: plant.units[0].cut_in_c, food_c: plant.units[0].cut_out_c }]
+  for minute in 0..minutes_per_week { _ = run_minute(plant, timetable, minute, edit states) }
+  expect states[0].air_c.is_finite() and states[0].food_c.is_finite() and states[0].frost >= 0.0
 }
