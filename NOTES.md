@@ -21,3 +21,14 @@
 6. The same store, options and seed give the same answer, on any number of cores.
 
 ## Other rules
+- A store is simulated at one temperature and humidity all week, with no deliveries of warm food.
+- The uncounted Sunday starts with clean coils, and with food in the middle of the thermostat's
+  band. Nothing in it can break a limit.
+- Food that is exactly at its limit is within it. The comparison is made before rounding, so a
+  warmest moment that prints as the limit can still have minutes over.
+- A defrost always runs for its full length, even once the frost is gone.
+- Ties for the warmest moment or the peak go to the earliest in the week.
+- "Closest" means the fewest minutes over, added up across cases, and then the lowest peak.
+- A warning about frost doesn't stop a recommendation.
+- Opening hours whose two times are equal are refused, since they could mean all day or never.
+- Case names have to differ, and a setpoint has to be below the store's temperature.
