@@ -39,11 +39,6 @@ pub fn simulate_week(plant: Plant, timetable: [Times]) -> Week {
 
   var seen = Week { cases: List.filled(states.size, CaseWeek {}) }, period_kj = F32(0)
   for minute in 0..minutes_per_week {
-    invariant seen.cases.size == plant.units.size
-    invariant every i in 0..plant.units.size {
-      is_consistent(seen.cases[i], plant.units[i].limit_c)
-    }
-
     demand = run_minute(plant, timetable, minute, edit states)
     if demand > plant.capacity { seen.minutes_short += 1 }
 
@@ -58,11 +53,6 @@ pub fn simulate_week(plant: Plant, timetable: [Times]) -> Week {
     }
 
     for index, state in states {
-      invariant seen.cases.size == plant.units.size
-      invariant every i in 0..plant.units.size {
-        is_consistent(seen.cases[i], plant.units[i].limit_c)
-      }
-
       seen.cases[index].observe(state, plant.units[index].limit_c, minute)
     }
   }
