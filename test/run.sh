@@ -51,3 +51,22 @@ awk '
   }' "$market" > large.json
 expect_exit 0 "$PROGRAM" large.json --rounds 3
 [ "$(grep -c ' 0  [0-9][0-9]:' out)" = 200 ]
+
+# Tuning must change no answer. These sums are of what the program printed when it still ran every
+# case of every timetable through the whole week.
+expect_answer() {
+  expected_sum=$1
+  shift
+  expect_exit "$@"
+  if [ "$(cksum < out)" != "$expected_sum" ]; then
+    echo "$*: the answer has changed"
+    exit 1
+  fi
+}
+
+supermarket() { awk -v seed=1 -v drawn="$1" -f "$(dirname "$0")/supermarket.awk" "$market"; }
+supermarket 0 > safe.json
+supermarket 1 > warm.json
+expect_answer "2189088841 959" 0 "$PROGRAM" "$market"
+expect_answer "4137948046 11248" 0 "$PROGRAM" safe.json
+expect_answer "2436761541 11502" 1 "$PROGRAM" warm.json --rounds 40
