@@ -1,41 +1,34 @@
-// The fast simulation: a week for each of 16 timetables at once, one in each SIMD lane. It does the
-// plain simulation's arithmetic in the same order, so the two agree to the last bit.
+// Simulates a batch: a week for each of 16 timetables at once, one in each SIMD lane.
+import hint
+import cpu/simd512
 import ./defrosts { Timetable }
 import ./plain { demand_period }
-import ./plant { Plant, Unit }
-import ./week { minutes_per_day, minutes_per_week }
-
-pub const lane_count = 16
-
-type Row = [F32; lane_count]
-type LaneMask = u16  // Bit k is for lane k.
+import ./plant { Plant }
+import ./rows {
+  CaseRow, Masks, Period, PeriodMasks, PeriodRows, Row, Setting, lane_count, larger, period_count,
+  periods_per_day,
+}
 
 // All that the search needs to know of a week.
 pub data Outcome { minutes_over: List<Int>, peak_kj: F32 }
-
-// One case, under each timetable.
-data CaseRows {
-  air_c: Row,
-  food_c: Row,
-  frost: Row = [0.0; lane_count],
-  switch_c: Row,                   // The thermostat calls for cooling if the air is above this.
-  asked: Row = [0.0; lane_count],  // the cooling that it wants in the coming minute
-  minutes_over: [u32; lane_count] = [0; lane_count],
-}
 
 pub fn simulate_weeks(plant: Plant, timetables: [Timetable]) -> List<Outcome> {
   require timetables.size <= lane_count,
     timetables.all(timetable => timetable.size == plant.units.size)
   tested claim identical(result, plain_outcomes(plant, timetables))
 
-  // The air starts no warmer than the switch, so nothing is asked for in the first minute.
-  var cases = plant.units.map(unit => CaseRows {
-    air_c: [unit.cut_in_c; lane_count],
-    food_c: [(unit.cut_out_c + unit.cut_in_c) * 0.5; lane_count],
-    switch_c: [unit.cut_in_c; lane_count],
-  })
+  if timetables.is_empty() { return [] }
 
-  peak_kj = run_week(plant, defrost_masks(plant.units.size, timetables), edit cases)
+  // A spare lane repeats a timetable. With no defrosts, it might run short when the others don't.
+  var masks = Masks.new(plant.units.size)
+  for case in 0..plant.units.size {
+    for lane in 0..lane_count {
+      masks.add(case, lane, timetables[lane % timetables.size][case])
+    }
+  }
+
+  var cases = plant.units.map(unit => CaseRow.at_start(unit))
+  peak_kj = run_week(plant, masks, edit cases)
   List.filled_by(timetables.size, lane => Outcome {
     minutes_over: cases.map(case => Int(case.minutes_over[lane])),
     peak_kj: peak_kj[lane],
@@ -52,119 +45,88 @@ fn plain_outcomes(plant: Plant, timetables: [Timetable]) -> List<Outcome> {
   })
 }
 
-// The lanes in which each case is defrosting, at `minute_of_day * case_count + case`.
-fn defrost_masks(case_count: Size, timetables: [Timetable]) -> List<LaneMask> {
-  var masks = List.filled(minutes_per_day * case_count, LaneMask(0))
-  for lane, timetable in timetables {
-    bit = LaneMask(1) << lane
-    for case, times in timetable {
-      for start in times.starts {
-        end = start + times.rule.minutes
-        for minute in start..min(end, minutes_per_day) { masks[minute * case_count + case] |= bit }
-        for minute in 0..end - minutes_per_day { masks[minute * case_count + case] |= bit }
-      }
-    }
-  }
-
-  masks
-}
-
-// Returns each lane's peak. A minute needs the demand of all cases before any can be cooled, so
-// each pass over them finishes one minute and adds up the demand for the next.
-simd fn run_week(plant: Plant, masks: [LaneMask], edit cases: [CaseRows]) -> Row {
-  require cases.size == plant.units.size, masks.size == minutes_per_day * cases.size
-
-  count = cases.size
-  var demand = [F32(0); lane_count], period_kj = [F32(0); lane_count]
-  var peak_kj = [F32(0); lane_count]
-
-  // The minutes below 0 are the Sunday before, which isn't counted.
-  for minute in -minutes_per_day..minutes_per_week {
-    if minute == 0 {
-      peak_kj = [0.0; lane_count]
+// Returns each lane's peak.
+simd fn run_week(plant: Plant, masks: Masks, edit cases: List<CaseRow>) -> Row {
+  simd512.enable()
+  chokes_slowly = rows.chokes_slowly(plant)
+  var next = copy cases, demand = [[F32(0); lane_count]; demand_period]
+  var peak_kj = [F32(0); lane_count], was_short = false
+  for period in 0..period_count {
+    if period == periods_per_day {
       for edit case in cases { case.minutes_over = [0; lane_count] }
     }
 
-    var share = [F32(0); lane_count]
-    for k in 0..lane_count {
-      share[k] = if demand[k] > plant.capacity { plant.capacity / demand[k] } else { 1.0 }
-      period_kj[k] += demand[k]
+    // Shortages come in runs, so after one it isn't worth guessing that there will be none.
+    is_apart = chokes_slowly and not was_short and rows.is_steady(plant, period)
+    if is_apart {
+      setting = Setting.of(plant, period, 0)
+      rows.run_apart(plant.units, setting, masks.during(period), cases, edit next, edit demand)
     }
 
-    if (minute + 1) % demand_period == 0 {
-      for k in 0..lane_count { peak_kj[k] = larger(period_kj[k], peak_kj[k]) }
-      period_kj = [0.0; lane_count]
+    if is_apart and not is_short(demand, plant.capacity) {
+      swap(edit cases, edit next)
+    } else {
+      run_together(plant, period, masks.during(period), edit cases, edit demand)
+      was_short = is_short(demand, plant.capacity)
     }
 
-    is_open = plant.is_open[minute.floor_mod(minutes_per_week)]
-    masks_now = masks[minute.floor_mod(minutes_per_day) * count..][..count]
-    masks_next = masks[(minute + 1).floor_mod(minutes_per_day) * count..][..count]
-    demand = [0.0; lane_count]
-    for index, edit case in cases {
-      unit = plant.units[index]
-      gain = unit.gains[Int(is_open)]
-      (now, next) = (masks_now[index], masks_next[index])
-
-      // The timetables in a batch are close relatives, so for most of the day a case defrosts in
-      // none of them. With masks of 0, the compiler drops the work for defrosts.
-      if now | next == 0 {
-        step_case(unit, plant.store_c, gain, share, 0, 0, edit case)
-      } else {
-        step_case(unit, plant.store_c, gain, share, now, next, edit case)
-      }
-
-      for k in 0..lane_count { demand[k] += case.asked[k] }
+    if period < periods_per_day { continue }
+    var period_kj = [F32(0); lane_count]
+    for minute in 0..demand_period {
+      for k in 0..lane_count { period_kj[k] += demand[minute][k] }
     }
+
+    for k in 0..lane_count { peak_kj[k] = larger(period_kj[k], peak_kj[k]) }
   }
 
   peak_kj
 }
 
-inline fn step_case(
-  unit: Unit,
-  store_c: F32,
-  gain: F32,
-  share: Row,
-  defrosting_now: LaneMask,
-  defrosting_next: LaneMask,
-  edit case: CaseRows,
-) {
-  for k in 0..lane_count {
-    var air_c = case.air_c[k], food_c = case.food_c[k], frost = case.frost[k]
-    to_food = unit.food_contact * (air_c - food_c)
-    leaked = gain * (store_c - air_c) - to_food
-    cooling = case.asked[k] * share[k]
-    melted = smaller(frost, unit.heater + unit.frost_contact * larger(air_c, 0.0))
-
-    is_defrosting = has_lane(defrosting_now, k)
-    frost = if is_defrosting { frost - melted } else { frost + cooling * unit.frosting }
-    to_air = if is_defrosting {
-      leaked + (unit.heater - melted)
-    } else {
-      leaked - cooling * unit.dry_share
-    }
-
-    air_c += to_air * unit.air_c_per_kj
-    food_c += to_food * unit.food_c_per_kj
-
-    is_calling = air_c > case.switch_c[k]
-    possible = larger(unit.cooling - frost * unit.choking, 0.0)
-    case.asked[k] = if is_calling and not has_lane(defrosting_next, k) { possible } else { 0.0 }
-    case.switch_c[k] = if is_calling { unit.cut_out_c } else { unit.cut_in_c }
-    (case.air_c[k], case.food_c[k], case.frost[k]) = (air_c, food_c, frost)
-
-    // This can't wrap, since it counts at most the minutes of a week. A guard would cost time.
-    case.minutes_over[k] +%= u32(food_c > unit.limit_c)
+inline fn is_short(demand: PeriodRows, capacity: F32) -> Bool {
+  var highest = demand[0], short_lanes: u32 = 0
+  for minute in 1..demand_period {
+    for k in 0..lane_count { highest[k] = larger(demand[minute][k], highest[k]) }
   }
+
+  for k in 0..lane_count { short_lanes |= u32(highest[k] > capacity) << k }
+  short_lanes != 0
 }
 
-inline fn has_lane(mask: LaneMask, lane: Int) -> Bool { u32(mask) & (u32(1) << lane) != 0 }
+// Runs a period with the compressors shared. A minute needs the demand of all cases before any can
+// be cooled, so each pass over them finishes one minute and adds up the demand for the next.
+simd fn run_together(
+  plant: Plant,
+  period: Period,
+  masks: [PeriodMasks],
+  edit cases: [CaseRow],
+  edit demand: [Row],
+) {
+  require cases.size == plant.units.size, masks.size == cases.size, demand.size <= demand_period
 
-// Each of these is one instruction, which `max` and `min` aren't, because of their care for NaN.
-inline fn larger(a: F32, b: F32) -> F32 {
-  if a > b { a } else { b }
-}
+  hint.no_inline()
+  simd512.enable()
+  var sum = [F32(0); lane_count]
+  for index, case in cases {
+    case.add_asked(plant.units[index], masks[index][0], edit sum)
+  }
 
-inline fn smaller(a: F32, b: F32) -> F32 {
-  if a < b { a } else { b }
+  for minute in 0..demand.size {
+    setting = Setting { ..Setting.of(plant, period, minute), is_counted: true }
+    share = rows.shares(sum, plant.capacity)
+    demand[minute] = sum
+    sum = [0.0; lane_count]
+    for index, unit in plant.units {
+      var case = cases[index].in_registers()
+      (now, next) = (masks[index][minute], masks[index][minute + 1])
+      if now | next == 0 {
+        case.step_with_share(unit, setting, 0, share)
+        case.add_asked(unit, 0, edit sum)
+      } else {
+        case.step_with_share(unit, setting, now, share)
+        case.add_asked(unit, next, edit sum)
+      }
+
+      cases[index] = case
+    }
+  }
 }

@@ -2,6 +2,7 @@ import random
 import ./defrosts { Rule }
 import ./samples { all_together, any_store, plant_of, small_market }
 import ./store { Store }
+import ./week { minutes_per_day }
 
 fn any_timetable(store: Store, edit rng: random.Rng) -> Timetable {
   var timetable = all_together(store)
@@ -46,6 +47,26 @@ test "defrosts that start, end or run across midnight match" {
   })
 
   expect_same_as_plain(store, timetables)
+}
+
+test "a store matches however its cases fall into groups of rows" {
+  var rng = random.new(2), store = small_market(each(5, 8))
+  expect_same_as_plain(store, [any_timetable(store, edit rng)])
+}
+
+test "a store that opens and closes within a quarter hour matches" {
+  var store = small_market(1)
+  store.cases[0].food_limit_c = 2.5
+  store.opening_hours.sunday = "09:59-16:01"
+  store.opening_hours.tuesday = "12:03-12:09"
+  expect_same_as_plain(store, [all_together(store)])
+}
+
+test "a coil that frost blocks matches, however fast that happens" {
+  var store = small_market(1)
+  store.cases[0].blocking_frost_kg = each(0.001, 0.02, 0.49, 0.5)
+  expect rows.chokes_slowly(plant_of(store)) == (store.cases[0].blocking_frost_kg >= 0.5)
+  expect_same_as_plain(store, [all_together(store)])
 }
 
 test "an empty batch has no outcomes" {

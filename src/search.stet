@@ -2,8 +2,9 @@
 import parallel
 import random { Rng }
 import ./defrosts { Rule, Times, Timetable, follows }
-import ./lanes { Outcome, lane_count }
+import ./lanes { Outcome }
 import ./plant { Plant }
+import ./rows { lane_count }
 import ./week { minutes_per_day }
 
 // This doesn't depend on the number of cores, so that the answer doesn't either.

@@ -1,0 +1,329 @@
+// The physics in SIMD lanes. A row is a vector with one case in each lane. It does the plain
+// simulation's arithmetic in the same order, so the two agree to the last bit.
+import arrays
+import cpu/simd512
+import ./defrosts { Times }
+import ./plain { demand_period }
+import ./plant { Plant, Unit }
+import ./week { minutes_per_day, minutes_per_week }
+
+pub const lane_count = 16
+
+// Time goes by in demand periods, and starts with the Sunday before, which isn't counted.
+pub const periods_per_day = minutes_per_day / demand_period
+pub const period_count = 8 * periods_per_day
+
+pub type Period = Int where 0 <= it < period_count
+pub type Lane = Int where 0 <= it < lane_count
+pub type LaneMask = u16  // Bit k is for lane k.
+pub type Row = [F32; lane_count]
+
+// The lanes that defrost in each minute of a period. The spare item fills up a vector.
+pub type PeriodMasks = [LaneMask; demand_period + 1]
+
+// A row for each minute of a period.
+pub type PeriodRows = [Row; demand_period]
+
+// The coefficients of the cases in a row.
+pub trait Units {
+  in_lane(self, lane: Lane) -> Unit
+  gain(self, lane: Lane, is_open: Bool) -> F32
+}
+
+// The same case in every lane.
+pub Unit is Units {
+  inline fn in_lane(self, _lane: Lane) -> Unit { self }
+  inline fn gain(self, _lane: Lane, is_open: Bool) -> F32 { @gains[Int(is_open)] }
+}
+
+pub data CaseRow {
+  air_c: Row,
+  food_c: Row,
+  frost: Row = [0.0; lane_count],
+  switch_c: Row,  // The thermostat calls for cooling if the air is above this.
+  minutes_over: [u32; lane_count] = [0; lane_count],
+}
+
+pub fn CaseRow.at_start<U: Units>(units: U) -> CaseRow {
+  var cut_in_c = [F32(0); lane_count], food_c = [F32(0); lane_count]
+  for k in 0..lane_count {
+    unit = units.in_lane(k)
+    (cut_in_c[k], food_c[k]) = (unit.cut_in_c, (unit.cut_out_c + unit.cut_in_c) * 0.5)
+  }
+
+  CaseRow { air_c: cut_in_c, food_c, switch_c: cut_in_c }
+}
+
+// A copy that's made part by part. The compiler would edit a plain copy in place, in memory.
+pub inline fn CaseRow.in_registers(self) -> CaseRow {
+  CaseRow {
+    air_c: @air_c,
+    food_c: @food_c,
+    frost: @frost,
+    switch_c: @switch_c,
+    minutes_over: @minutes_over,
+  }
+}
+
+// What's around the cases in a minute.
+pub data Setting { store_c: F32, is_open: Bool, is_counted: Bool }
+
+pub inline fn Setting.of(plant: Plant, period: Period, minute: Int) -> Setting {
+  Setting {
+    store_c: plant.store_c,
+    is_open: plant.is_open[week_minute(period) + minute],
+    is_counted: period >= periods_per_day,
+  }
+}
+
+inline fn week_minute(period: Period) -> Int {
+  ((period - periods_per_day) * demand_period).floor_mod(minutes_per_week)
+}
+
+// When each row's lanes defrost.
+pub type Masks { row_count: Size, by_period: List<PeriodMasks> }
+
+pub fn Masks.new(row_count: Size) -> Masks {
+  Masks { row_count, by_period: List.filled(periods_per_day * row_count, [0; demand_period + 1]) }
+}
+
+pub simd fn Masks.add(edit self, row: Size, lane: Lane, times: Times) {
+  bit = LaneMask(1) << lane
+  for start in times.starts {
+    var period = start / demand_period, from = i16(start % demand_period)
+    var to = from + i16(times.rule.minutes)
+    while to > 0 {
+      edit masks = @by_period[period * @row_count + row]
+      for k in 0..demand_period + 1 {
+        masks[k] |= if from <= i16(k) and i16(k) < to { bit } else { 0 }
+      }
+
+      (period, from, to) =
+        (if period + 1 < periods_per_day { period + 1 } else { 0 }, 0, to - demand_period)
+    }
+  }
+}
+
+// Has an item for each row.
+pub inline fn Masks.during(self, period: Period) -> [PeriodMasks] {
+  @by_period[period % periods_per_day * @row_count..][..@row_count]
+}
+
+// Adds the cooling that each lane wants in the coming minute to `sum`.
+pub inline fn CaseRow.add_asked<U: Units>(self, units: U, defrosting: LaneMask, edit sum: Row) {
+  for k in 0..lane_count {
+    unit = units.in_lane(k)
+    possible = larger(unit.cooling - @frost[k] * unit.choking, 0.0)
+    is_cooling = @air_c[k] > @switch_c[k] and not has_lane(defrosting, k)
+    sum[k] = if is_cooling { sum[k] + possible } else { sum[k] }
+  }
+}
+
+// The part of what it asked that each lane gets, given its store's whole demand.
+pub inline fn shares(demand: Row, capacity: F32) -> Row {
+  var share = [F32(0); lane_count]
+  for k in 0..lane_count {
+    share[k] = if demand[k] > capacity { capacity / demand[k] } else { 1.0 }
+  }
+
+  share
+}
+
+// Runs a minute in which each lane gets its share of what it asked.
+pub inline fn CaseRow.step_with_share<U: Units>(
+  edit self,
+  units: U,
+  setting: Setting,
+  defrosting: LaneMask,
+  share: Row,
+) {
+  var supplied = [F32(0); lane_count]
+  @step(
+    units,
+    setting,
+    defrosting,
+    (k, possible) => larger(possible, 0.0) * share[k],
+    edit supplied,
+  )
+}
+
+// `supply` says what a running coil gets, given what its frost allows. That's added to `supplied`.
+inline fn CaseRow.step<U: Units>(
+  edit self,
+  units: U,
+  setting: Setting,
+  defrosting: LaneMask,
+  supply: fn(Lane, F32) -> F32,
+  edit supplied: Row,
+) {
+  for k in 0..lane_count {
+    unit = units.in_lane(k)
+    var air_c = @air_c[k], food_c = @food_c[k], frost = @frost[k]
+    is_calling = air_c > @switch_c[k]
+    is_defrosting = has_lane(defrosting, k)
+    is_cooling = is_calling and not is_defrosting
+    @switch_c[k] = if is_calling { unit.cut_out_c } else { unit.cut_in_c }
+
+    cooling = supply(k, unit.cooling - frost * unit.choking)
+    melted = smaller(frost, unit.heater + unit.frost_contact * larger(air_c, 0.0))
+    to_food = unit.food_contact * (air_c - food_c)
+    var to_air = units.gain(k, setting.is_open) * (setting.store_c - air_c) - to_food
+
+    // Each of these choices is free, as it becomes a mask on the addition.
+    supplied[k] = if is_cooling { supplied[k] + cooling } else { supplied[k] }
+    frost = if is_cooling { frost + cooling * unit.frosting } else { frost }
+    to_air = if is_cooling { to_air - cooling * unit.dry_share } else { to_air }
+    frost = if is_defrosting { frost - melted } else { frost }
+    to_air = if is_defrosting { to_air + (unit.heater - melted) } else { to_air }
+
+    air_c += to_air * unit.air_c_per_kj
+    food_c += to_food * unit.food_c_per_kj
+    (@air_c[k], @food_c[k], @frost[k]) = (air_c, food_c, frost)
+
+    // This can't wrap, since it counts at most the minutes of a week. A guard would cost time.
+    if setting.is_counted { @minutes_over[k] +%= u32(food_c > unit.limit_c) }
+  }
+}
+
+// Says whether `run_apart` gives the right answers for this plant, which it does for any real one.
+// It doesn't test for cooling below zero. That takes frost beyond what blocks the coil, and if a
+// minute's frost takes at most a sixteenth of the cooling that's left, not even rounding gets
+// there.
+pub fn chokes_slowly(plant: Plant) -> Bool {
+  plant.units.all(unit => unit.frosting * unit.choking <= 0.0625)
+}
+
+// Says whether the store neither opens nor closes within the period.
+pub inline fn is_steady(plant: Plant, period: Period) -> Bool {
+  minutes = plant.is_open[week_minute(period)..][..demand_period]
+  not minutes.has(not minutes[0])
+}
+
+// Runs a steady period on the guess that the compressors keep up. The cases then don't affect each
+// other, so a few rows at a time can stay in registers. `demand` gets each lane's sum over the
+// rows, in their order. `before` is left as it was, in case the guess turns out wrong.
+pub simd fn run_apart<U: Units>(
+  units: [U],
+  setting: Setting,
+  masks: [PeriodMasks],
+  before: [CaseRow],
+  edit after: [CaseRow],
+  edit demand: [Row],
+) {
+  require masks.size == units.size, before.size == units.size, after.size == units.size
+  require demand.size <= demand_period
+
+  simd512.enable()
+  demand.fill([0.0; lane_count])
+  if setting.is_counted {
+    run_in_groups(
+      units,
+      Setting { ..setting, is_counted: true },
+      masks,
+      before,
+      edit after,
+      edit demand,
+    )
+  } else {
+    run_in_groups(
+      units,
+      Setting { ..setting, is_counted: false },
+      masks,
+      before,
+      edit after,
+      edit demand,
+    )
+  }
+}
+
+// It takes three rows to hide each step's wait for the last, and four don't fit in the registers.
+inline fn run_in_groups<U: Units>(
+  units: [U],
+  setting: Setting,
+  masks: [PeriodMasks],
+  before: [CaseRow],
+  edit after: [CaseRow],
+  edit demand: [Row],
+) {
+  require masks.size == units.size, before.size == units.size, after.size == units.size
+  require demand.size <= demand_period
+
+  var at: Size = 0
+  while at < units.size {
+    left = units.size - at
+    if left == 3 or left > 4 {
+      run_group<3, U>(
+        units[at..][..3],
+        setting,
+        masks[at..][..3],
+        before[at..][..3],
+        edit after[at..][..3],
+        edit demand,
+      )
+      at += 3
+    } else if left > 1 {
+      run_group<2, U>(
+        units[at..][..2],
+        setting,
+        masks[at..][..2],
+        before[at..][..2],
+        edit after[at..][..2],
+        edit demand,
+      )
+      at += 2
+    } else {
+      run_group<1, U>(
+        units[at..][..1],
+        setting,
+        masks[at..][..1],
+        before[at..][..1],
+        edit after[at..][..1],
+        edit demand,
+      )
+      at += 1
+    }
+  }
+}
+
+inline fn run_group<n, U: Units>(
+  units: [U],
+  setting: Setting,
+  masks: [PeriodMasks],
+  before: [CaseRow],
+  edit after: [CaseRow],
+  edit demand: [Row],
+) {
+  require units.size == n, masks.size == n, before.size == n, after.size == n
+  require demand.size <= demand_period
+
+  var group = arrays.filled_by<n, CaseRow>(row => before[row])
+
+  // With a constant bound this would be unrolled, into far too much code.
+  for minute in 0..demand.size {
+    var sum = demand[minute]
+    for row in 0..n {
+      // For most of the day no lane defrosts. With a mask of 0, the compiler drops that work.
+      defrosting = masks[row][minute]
+      if defrosting == 0 {
+        group[row].step(units[row], setting, 0, (_, possible) => possible, edit sum)
+      } else {
+        group[row].step(units[row], setting, defrosting, (_, possible) => possible, edit sum)
+      }
+    }
+
+    demand[minute] = sum
+  }
+
+  for row in 0..n { after[row] = group[row] }
+}
+
+inline fn has_lane(mask: LaneMask, lane: Int) -> Bool { u32(mask) & (u32(1) << lane) != 0 }
+
+// Each of these is one instruction, which `max` and `min` aren't, because of their care for NaN.
+pub inline fn larger(a: F32, b: F32) -> F32 {
+  if a > b { a } else { b }
+}
+
+inline fn smaller(a: F32, b: F32) -> F32 {
+  if a < b { a } else { b }
+}
