@@ -3,8 +3,9 @@
 import ./defrosts { Timetable }
 import ./plain { Week }
 import ./plant { Plant }
-import ./search { Candidate }
+import ./search
 import ./store { Store }
+import ./trials { Candidate }
 
 pub type Advice {
   pub readonly is_recommended: Bool,

@@ -88,3 +88,22 @@ pub type Timetable = List<Times>
 pub spec fn follows(timetable: [Times], rules: [Rule]) -> Bool {
   timetable.size == rules.size and every i in 0..rules.size { timetable[i].rule == rules[i] }
 }
+
+// New times for one case. A variation of a timetable is a list of these, each for another case.
+pub data Change { case: Size, times: Times }
+
+pub fn keeps_rules(timetable: [Times], changes: [Change]) -> Bool {
+  changes.all(
+    change => change.case < timetable.size and change.times.rule == timetable[change.case].rule
+  )
+}
+
+pub fn changed(timetable: [Times], changes: [Change]) -> Timetable {
+  require keeps_rules(timetable, changes)
+  claim result.size == timetable.size
+  claim every i in 0..result.size { result[i].rule == timetable[i].rule }
+
+  var varied = copy timetable
+  for change in changes { varied[change.case] = change.times }
+  varied
+}

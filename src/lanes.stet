@@ -2,15 +2,13 @@
 import hint
 import cpu/simd512
 import ./defrosts { Timetable }
+import ./outcome { Outcome }
 import ./plain { demand_period }
 import ./plant { Plant }
 import ./rows {
   CaseRow, Masks, Period, PeriodMasks, PeriodRows, Row, Setting, lane_count, larger, period_count,
   periods_per_day,
 }
-
-// All that the search needs to know of a week.
-pub data Outcome { minutes_over: List<Int>, peak_kj: F32 }
 
 pub fn simulate_weeks(plant: Plant, timetables: [Timetable]) -> List<Outcome> {
   require timetables.size <= lane_count,

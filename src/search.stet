@@ -1,10 +1,11 @@
 // Looks for a good timetable: each round varies the best so far, and simulates the variations.
-import parallel
 import random { Rng }
-import ./defrosts { Rule, Times, Timetable, follows }
-import ./lanes { Outcome }
+import ./defrosts { Change, Rule, Times, Timetable, changed, follows, keeps_rules }
+import ./lanes
+import ./outcome { Bar }
 import ./plant { Plant }
 import ./rows { lane_count }
+import ./trials { Candidate, Child }
 import ./week { minutes_per_day }
 
 // This doesn't depend on the number of cores, so that the answer doesn't either.
@@ -15,46 +16,50 @@ const survivor_count = 4
 // A move is up to one of these many minutes, so that some explore and others refine.
 const reaches = [5, 20, 90, 720]
 
-pub data Candidate { timetable: Timetable, outcome: Outcome }
-
 // The result may still break a food limit, if everything that was tried did.
 pub fn best_candidate(plant: Plant, rules: [Rule], rounds: Size, seed: u64) -> Candidate {
   require rules.size == plant.units.size, rules.size > 0
   claim follows(result.timetable, rules)
 
-  var rng = random.new(seed), survivors = simulated(plant, [staggered(rules)])
+  first = staggered(rules)
+  outcome = lanes.simulate_weeks(plant, [first])[0]
+  var rng = random.new(seed), survivors: List<Candidate> = [Candidate { timetable: first, outcome }]
   for _ in 0..rounds {
     invariant every survivor in survivors { follows(survivor.timetable, rules) }
 
-    var children = List<Timetable>(), parent = 0
+    var children = List<Child>(), parent = 0
     for child in 0..timetables_per_round {
-      invariant every timetable in children { follows(timetable, rules) }
-
       // A batch has one parent, since the lanes run fastest when their defrosts mostly coincide.
       if child % lane_count == 0 { parent = rng.below(survivors.size) }
-      children.push(varied(survivors[parent], edit rng))
+      children.push(Child { parent, changes: variation(survivors[parent], edit rng) })
     }
 
     // Children go first and so win ties, which lets the search drift across level ground.
-    survivors = best_few(simulated(plant, children) + survivors)
+    survivors = best_few(contenders(plant, survivors, children) + survivors)
   }
 
   survivors[0]
 }
 
-// Runs a batch of lanes on each core.
-fn simulated(plant: Plant, timetables: [Timetable]) -> List<Candidate> {
-  claim result.size == timetables.size
-  claim every i in 0..result.size { identical(result[i].timetable, timetables[i]) }
+// Leaves out children that are worse than every survivor, once there's no room for more.
+fn contenders(plant: Plant, survivors: [Candidate], children: [Child]) -> List<Candidate> {
+  bar = if survivors.get(survivor_count - 1) is some(last) {
+    Bar.set_by(last.outcome)
+  } else {
+    Bar {}
+  }
 
-  batches = parallel.filled_by(timetables.size.ceil_div(lane_count), batch => {
-    lanes.simulate_weeks(plant, timetables[batch * lane_count..].first_items(lane_count))
-  })
+  var found = List<Candidate>()
+  for index, tried in trials.outcomes(plant, survivors, children, bar) {
+    outcome = tried else continue
+    child = children[index]
+    found.push(Candidate {
+      timetable: changed(survivors[child.parent].timetable, child.changes),
+      outcome,
+    })
+  }
 
-  List.filled_by(timetables.size, i => Candidate {
-    timetable: timetables[i],
-    outcome: batches[i / lane_count][i % lane_count],
-  })
+  found
 }
 
 // Food comes first. Power only decides between timetables with the same minutes over.
@@ -90,18 +95,24 @@ pub fn staggered(rules: [Rule]) -> Timetable {
 
 // Changes a case or a few. Those whose food got too warm have an extra chance, or a large store
 // would spend most of its rounds on the others.
-fn varied(parent: Candidate, edit rng: Rng) -> Timetable {
-  claim result.size == parent.timetable.size
-  claim every i in 0..result.size { result[i].rule == parent.timetable[i].rule }
+fn variation(parent: Candidate, edit rng: Rng) -> List<Change> {
+  claim keeps_rules(parent.timetable, result)
 
-  var timetable = copy parent.timetable
-  for index, minutes in parent.outcome.minutes_over {
-    if minutes > 0 and rng.chance(0.3) { vary(edit timetable[index], edit rng) }
+  var changes = List<Change>()
+  for case, minutes in parent.outcome.minutes_over {
+    if minutes > 0 and rng.chance(0.3) {
+      var times = copy parent.timetable[case]
+      vary(edit times, edit rng)
+      changes.push(Change { case, times })
+    }
   }
 
   loop {
-    vary(edit timetable[rng.below(timetable.size)], edit rng)
-    if rng.chance(0.6) { return timetable }
+    case = rng.below(parent.timetable.size)
+    at = changes.find_where(change => change.case == case) else changes.size
+    if at == changes.size { changes.push(Change { case, times: parent.timetable[case] }) }
+    vary(edit changes[at].times, edit rng)
+    if rng.chance(0.6) { return changes }
   }
 }
 

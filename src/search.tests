@@ -1,4 +1,6 @@
-import ./samples { plant_of, small_market }
+import ./outcome { Outcome }
+import ./plain
+import ./samples { any_store, plant_of, small_market }
 import ./store { Store }
 
 fn best_after(rounds: Size, store: Store, seed: u64 = 1) -> Candidate {
@@ -43,4 +45,57 @@ test "a seed repeats its search, and another takes a different path" {
   store = small_market(1)
   expect best_after(1, store, 7) == best_after(1, store, 7)
   expect best_after(1, store, 7).timetable != best_after(1, store, 8).timetable
+}
+
+// The search as it would be with no thought for speed: it simulates every child in full, plainly.
+fn plain_best(rounds: Size, store: Store, seed: u64) -> Candidate {
+  plant = plant_of(store)
+  var rng = random.new(seed)
+  var survivors: List<Candidate> = [plain_candidate(plant, staggered(store.defrost_rules()))]
+  for _ in 0..rounds {
+    var children = List<Candidate>()
+    for _ in 0..4 {
+      parent = survivors[rng.below(survivors.size)]
+      for _ in 0..16 {
+        children.push(plain_candidate(plant, plain_varied(parent, edit rng)))
+      }
+    }
+
+    survivors = best_few(children + survivors)
+  }
+
+  survivors[0]
+}
+
+fn plain_candidate(plant: Plant, timetable: Timetable) -> Candidate {
+  seen = plain.simulate_week(plant, timetable)
+  outcome = Outcome {
+    minutes_over: seen.cases.map(case => case.minutes_over),
+    peak_kj: seen.peak_kj,
+  }
+
+  Candidate { timetable, outcome }
+}
+
+fn plain_varied(parent: Candidate, edit rng: Rng) -> Timetable {
+  var timetable = copy parent.timetable
+  for index, minutes in parent.outcome.minutes_over {
+    if minutes > 0 and rng.chance(0.3) { vary(edit timetable[index], edit rng) }
+  }
+
+  loop {
+    vary(edit timetable[rng.below(timetable.size)], edit rng)
+    if rng.chance(0.6) { return timetable }
+  }
+}
+
+fn expect_same_as_plain(rounds: Size, store: Store, seed: u64) {
+  (found, expected) = (best_after(rounds, store, seed), plain_best(rounds, store, seed))
+  expect found.timetable == expected.timetable and found.outcome == expected.outcome
+}
+
+test "the search finds what a plain one does, in generated stores" (seed: u64) {
+  set_time_limit(120s)
+  var rng = random.new(seed)
+  expect_same_as_plain(2, any_store(edit rng), seed)
 }

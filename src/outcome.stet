@@ -1,0 +1,14 @@
+// All that the search needs to know of a week.
+pub data Outcome { minutes_over: List<Int>, peak_kj: F32 }
+
+// What a timetable has to match to survive a round. The default lets any through.
+pub data Bar { minutes_over: Int = Int.max_value(), peak_kj: F32 = 0.0 }
+
+pub fn Bar.set_by(outcome: Outcome) -> Bar {
+  Bar { minutes_over: outcome.minutes_over.sum(), peak_kj: outcome.peak_kj }
+}
+
+// Both figures only grow as a week goes on, so a part of it that misses the bar settles the matter.
+pub fn Bar.is_missed_by(self, minutes_over: Int, peak_kj: F32) -> Bool {
+  minutes_over > @minutes_over or (minutes_over == @minutes_over and peak_kj > @peak_kj)
+}
