@@ -26,10 +26,11 @@ pub fn simulate_weeks(plant: Plant, timetables: [Timetable]) -> List<Outcome> {
   }
 
   var cases = plant.units.map(unit => CaseRow.at_start(unit))
-  peak_kj = run_week(plant, masks, edit cases)
+  (peak_kj, minutes_short) = run_week(plant, masks, edit cases)
   List.filled_by(timetables.size, lane => Outcome {
     minutes_over: cases.map(case => Int(case.minutes_over[lane])),
     peak_kj: peak_kj[lane],
+    minutes_short: minutes_short[lane],
   })
 }
 
@@ -39,16 +40,24 @@ fn plain_outcomes(plant: Plant, timetables: [Timetable]) -> List<Outcome> {
 
   timetables.map(timetable => {
     seen = plain.simulate_week(plant, timetable)
-    Outcome { minutes_over: seen.cases.map(case => case.minutes_over), peak_kj: seen.peak_kj }
+    Outcome {
+      minutes_over: seen.cases.map(case => case.minutes_over),
+      peak_kj: seen.peak_kj,
+      minutes_short: seen.minutes_short,
+    }
   })
 }
 
-// Returns each lane's peak.
-simd fn run_week(plant: Plant, masks: Masks, edit cases: List<CaseRow>) -> Row {
+// Returns each lane's peak and minutes short.
+simd fn run_week(
+  plant: Plant,
+  masks: Masks,
+  edit cases: List<CaseRow>,
+) -> (Row, [u32; lane_count]) {
   simd512.enable()
   chokes_slowly = rows.chokes_slowly(plant)
   var next = copy cases, demand = [[F32(0); lane_count]; demand_period]
-  var peak_kj = [F32(0); lane_count], was_short = false
+  var peak_kj = [F32(0); lane_count], minutes_short = [u32(0); lane_count], was_short = false
   for period in 0..period_count {
     if period == periods_per_day {
       for edit case in cases { case.minutes_over = [0; lane_count] }
@@ -72,12 +81,13 @@ simd fn run_week(plant: Plant, masks: Masks, edit cases: List<CaseRow>) -> Row {
     var period_kj = [F32(0); lane_count]
     for minute in 0..demand_period {
       for k in 0..lane_count { period_kj[k] += demand[minute][k] }
+      for k in 0..lane_count { minutes_short[k] +%= u32(demand[minute][k] > plant.capacity) }
     }
 
     for k in 0..lane_count { peak_kj[k] = larger(period_kj[k], peak_kj[k]) }
   }
 
-  peak_kj
+  (peak_kj, minutes_short)
 }
 
 inline fn is_short(demand: PeriodRows, capacity: F32) -> Bool {

@@ -1,18 +1,7 @@
 import random
 import ./defrosts { Rule }
-import ./samples { all_together, any_store, plant_of, small_market }
+import ./samples { all_together, any_store, any_timetable, plant_of, small_market }
 import ./store { Store }
-import ./week { minutes_per_day }
-
-fn any_timetable(store: Store, edit rng: random.Rng) -> Timetable {
-  var timetable = all_together(store)
-  for edit times in timetable {
-    times.shift_all(rng.below(minutes_per_day))
-    _ = times.shift_one(rng.below(times.starts.size), rng.between(-200, 200))
-  }
-
-  timetable
-}
 
 fn expect_same_as_plain(store: Store, timetables: [Timetable]) {
   plant = plant_of(store)

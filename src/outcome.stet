@@ -1,5 +1,5 @@
-// All that the search needs to know of a week.
-pub data Outcome { minutes_over: List<Int>, peak_kj: F32 }
+// All that the search needs to know of a week. The minutes short only guide how it's simulated.
+pub data Outcome { minutes_over: List<Int>, peak_kj: F32, minutes_short: Int = 0 }
 
 // What a timetable has to match to survive a round. The default lets any through.
 pub data Bar { minutes_over: Int = Int.max_value(), peak_kj: F32 = 0.0 }

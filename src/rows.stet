@@ -36,6 +36,74 @@ pub Unit is Units {
   inline fn gain(self, _lane: Lane, is_open: Bool) -> F32 { @gains[Int(is_open)] }
 }
 
+// Another case in each lane, with the fields of a Unit.
+pub type UnitRow {
+  cut_out_c: Row,
+  cut_in_c: Row,
+  limit_c: Row,
+  gains: [Row; 2],
+  food_contact: Row,
+  frost_contact: Row,
+  air_c_per_kj: Row,
+  food_c_per_kj: Row,
+  cooling: Row,
+  choking: Row,
+  dry_share: Row,
+  frosting: Row,
+  heater: Row,
+}
+
+// A spare lane gets a case of all zeros, which never asks for cooling or goes over its limit.
+pub fn UnitRow.of(units: [Unit]) -> UnitRow {
+  require units.size <= lane_count
+
+  UnitRow {
+    cut_out_c: column(units, unit => unit.cut_out_c),
+    cut_in_c: column(units, unit => unit.cut_in_c),
+    limit_c: column(units, unit => unit.limit_c),
+    gains: [column(units, unit => unit.gains[0]), column(units, unit => unit.gains[1])],
+    food_contact: column(units, unit => unit.food_contact),
+    frost_contact: column(units, unit => unit.frost_contact),
+    air_c_per_kj: column(units, unit => unit.air_c_per_kj),
+    food_c_per_kj: column(units, unit => unit.food_c_per_kj),
+    cooling: column(units, unit => unit.cooling),
+    choking: column(units, unit => unit.choking),
+    dry_share: column(units, unit => unit.dry_share),
+    frosting: column(units, unit => unit.frosting),
+    heater: column(units, unit => unit.heater),
+  }
+}
+
+fn column(units: [Unit], field: fn(Unit) -> F32) -> Row {
+  require units.size <= lane_count
+
+  var row = [F32(0); lane_count]
+  for lane, unit in units { row[lane] = field(unit) }
+  row
+}
+
+pub UnitRow is Units {
+  inline fn in_lane(self, lane: Lane) -> Unit {
+    Unit {
+      cut_out_c: @cut_out_c[lane],
+      cut_in_c: @cut_in_c[lane],
+      limit_c: @limit_c[lane],
+      gains: [@gains[0][lane], @gains[1][lane]],
+      food_contact: @food_contact[lane],
+      frost_contact: @frost_contact[lane],
+      air_c_per_kj: @air_c_per_kj[lane],
+      food_c_per_kj: @food_c_per_kj[lane],
+      cooling: @cooling[lane],
+      choking: @choking[lane],
+      dry_share: @dry_share[lane],
+      frosting: @frosting[lane],
+      heater: @heater[lane],
+    }
+  }
+
+  inline fn gain(self, lane: Lane, is_open: Bool) -> F32 { @gains[Int(is_open)][lane] }
+}
+
 pub data CaseRow {
   air_c: Row,
   food_c: Row,

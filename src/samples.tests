@@ -1,8 +1,11 @@
 // Stores that several modules' tests use.
 import random
 import ./defrosts { Rule, Times, Timetable }
+import ./outcome { Outcome }
+import ./plain
 import ./plant { Plant }
-import ./store { Store }
+import ./store { Case, Store }
+import ./week { minutes_per_day }
 
 pub const market_json: [u8] = embed "../examples/market.json"
 
@@ -46,5 +49,47 @@ pub fn any_store(edit rng: random.Rng) -> Store {
     humidity_percent: 100.0 * rng.float(),
     compressor_kw: cases.sum(case => case.cooling_kw) * (0.3 + rng.float()),
     cases,
+  }
+}
+
+// Cases of the market's kinds in many sizes, with compressors for a share of all their cooling.
+pub fn supermarket(case_count: Size, compressor_share: F64, edit rng: random.Rng) -> Store {
+  whole = market()
+  var cases = List<Case>()
+  for index in 0..case_count {
+    (kind, size) = (whole.cases[index % whole.cases.size], 0.5 + rng.float())
+    cases.push(Case {
+      ..kind,
+      name: "{kind.name} {index}",
+      food_limit_c: kind.food_limit_c + 0.5,
+      cooling_kw: kind.cooling_kw * size,
+      heat_gain_w_per_c: kind.heat_gain_w_per_c * size,
+      air_exchange_m3_per_h: kind.air_exchange_m3_per_h * size,
+      case_kj_per_c: kind.case_kj_per_c * size,
+      food_kj_per_c: kind.food_kj_per_c * size,
+      blocking_frost_kg: kind.blocking_frost_kg * size,
+      heater_kw: kind.heater_kw * size,
+    })
+  }
+
+  Store { ..whole, compressor_kw: cases.sum(case => case.cooling_kw) * compressor_share, cases }
+}
+
+pub fn any_timetable(store: Store, edit rng: random.Rng) -> Timetable {
+  var timetable = all_together(store)
+  for edit times in timetable {
+    times.shift_all(rng.below(minutes_per_day))
+    _ = times.shift_one(rng.below(times.starts.size), rng.between(-200, 200))
+  }
+
+  timetable
+}
+
+pub fn plain_outcome(plant: Plant, timetable: Timetable) -> Outcome {
+  seen = plain.simulate_week(plant, timetable)
+  Outcome {
+    minutes_over: seen.cases.map(case => case.minutes_over),
+    peak_kj: seen.peak_kj,
+    minutes_short: seen.minutes_short,
   }
 }

@@ -5,6 +5,7 @@ import ./lanes
 import ./outcome { Bar }
 import ./plant { Plant }
 import ./rows { lane_count }
+import ./spread { Layout }
 import ./trials { Candidate, Child }
 import ./week { minutes_per_day }
 
@@ -21,6 +22,7 @@ pub fn best_candidate(plant: Plant, rules: [Rule], rounds: Size, seed: u64) -> C
   require rules.size == plant.units.size, rules.size > 0
   claim follows(result.timetable, rules)
 
+  layout = Layout.of(plant)
   first = staggered(rules)
   outcome = lanes.simulate_weeks(plant, [first])[0]
   var rng = random.new(seed), survivors: List<Candidate> = [Candidate { timetable: first, outcome }]
@@ -35,14 +37,14 @@ pub fn best_candidate(plant: Plant, rules: [Rule], rounds: Size, seed: u64) -> C
     }
 
     // Children go first and so win ties, which lets the search drift across level ground.
-    survivors = best_few(contenders(plant, survivors, children) + survivors)
+    survivors = best_few(contenders(layout, survivors, children) + survivors)
   }
 
   survivors[0]
 }
 
 // Leaves out children that are worse than every survivor, once there's no room for more.
-fn contenders(plant: Plant, survivors: [Candidate], children: [Child]) -> List<Candidate> {
+fn contenders(layout: Layout, survivors: [Candidate], children: [Child]) -> List<Candidate> {
   bar = if survivors.get(survivor_count - 1) is some(last) {
     Bar.set_by(last.outcome)
   } else {
@@ -50,7 +52,7 @@ fn contenders(plant: Plant, survivors: [Candidate], children: [Child]) -> List<C
   }
 
   var found = List<Candidate>()
-  for index, tried in trials.outcomes(plant, survivors, children, bar) {
+  for index, tried in trials.outcomes(layout, survivors, children, bar) {
     outcome = tried else continue
     child = children[index]
     found.push(Candidate {

@@ -1,6 +1,5 @@
 import ./outcome { Outcome }
-import ./plain
-import ./samples { any_store, plant_of, small_market }
+import ./samples { any_store, plain_outcome, plant_of, small_market, supermarket }
 import ./store { Store }
 
 fn best_after(rounds: Size, store: Store, seed: u64 = 1) -> Candidate {
@@ -68,13 +67,7 @@ fn plain_best(rounds: Size, store: Store, seed: u64) -> Candidate {
 }
 
 fn plain_candidate(plant: Plant, timetable: Timetable) -> Candidate {
-  seen = plain.simulate_week(plant, timetable)
-  outcome = Outcome {
-    minutes_over: seen.cases.map(case => case.minutes_over),
-    peak_kj: seen.peak_kj,
-  }
-
-  Candidate { timetable, outcome }
+  Candidate { timetable, outcome: plain_outcome(plant, timetable) }
 }
 
 fn plain_varied(parent: Candidate, edit rng: Rng) -> Timetable {
@@ -98,4 +91,11 @@ test "the search finds what a plain one does, in generated stores" (seed: u64) {
   set_time_limit(120s)
   var rng = random.new(seed)
   expect_same_as_plain(2, any_store(edit rng), seed)
+}
+
+test "the search finds what a plain one does, in a store that's large enough for its shortcuts" {
+  set_time_limit(120s)
+  var rng = random.new(1), store = supermarket(24, 0.95, edit rng)
+  for edit case in store.cases { case.food_limit_c += 1.0 }
+  expect_same_as_plain(3, store, 1)
 }

@@ -1,0 +1,231 @@
+// Simulates a week of one timetable, with its cases spread over all the lanes. Unlike a timetable
+// in a batch, it can stop as soon as it misses the bar.
+//
+// The lanes add up demand in another order than the plain simulation, which rounds differently. So
+// their sums are estimates with a known `slack`, and a period is run again with the plain order
+// wherever that could matter: near the compressors' capacity, and near the peak.
+import hint
+import cpu/simd512
+import ./defrosts { Times }
+import ./outcome { Bar, Outcome }
+import ./plain { demand_period }
+import ./plant { Plant }
+import ./rows {
+  CaseRow, Masks, Period, PeriodRows, Row, Setting, UnitRow, lane_count, larger, period_count,
+  periods_per_day,
+}
+
+// A store's demand in each minute of a period. The spare item is 0.
+pub type Minutes = [F32; demand_period + 1]
+
+pub const periods_per_checkpoint = 32
+
+// A plant with case i in lane `i % 16` of row `i / 16`.
+pub data Layout {
+  plant: Plant,
+  units: List<UnitRow>,
+  chokes_slowly: Bool,
+  rounding: F32,  // twice the most by which one addition of demand can be rounded
+}
+
+pub fn Layout.of(take plant: Plant) -> Layout {
+  units = plant.units.chunks(lane_count).map(units => UnitRow.of(units))
+  all_cooling = plant.units.sum(unit => F64(unit.cooling))
+  Layout {
+    units,
+    chokes_slowly: rows.chokes_slowly(plant),
+    rounding: F32(all_cooling) * F32.epsilon(),
+    plant,
+  }
+}
+
+// An estimate and the plain sum each take about an addition for each case.
+pub fn Layout.slack(self) -> F32 { F32(@plant.units.size + 32) * @rounding }
+
+// What a week leaves behind, so that a part of it can be run again.
+pub data Record {
+  // An item for each period. Demand is above capacity just when the plain one is, and is then
+  // exact.
+  demand: List<Minutes>,
+  slack: F32,                        // how far a minute's demand may be from the plain one
+  checkpoints: List<List<CaseRow>>,  // for each row, how it began each 32nd period
+}
+
+pub data Trial { outcome: Outcome, record: Record }
+
+// Returns none only if the timetable misses the bar.
+pub simd fn simulate_week(layout: Layout, timetable: [Times], bar: Bar) -> Trial? {
+  require timetable.size == layout.plant.units.size
+
+  simd512.enable()
+  masks = masks_of(layout, timetable)
+  var run = Run.from(layout.units.map(units => CaseRow.at_start(units)))
+  var record = Record {
+    demand: [],
+    slack: layout.slack(),
+    checkpoints: List.filled(layout.units.size, []),
+  }
+
+  var minutes_over = 0, minutes_short = 0, least_peak_kj = F32(0)
+  for period in 0..period_count {
+    if period % periods_per_checkpoint == 0 {
+      for row, case in run.cases { record.checkpoints[row].push(case) }
+    }
+
+    demand = run.advance(layout, masks, period)
+    record.demand.push(demand)
+    if period < periods_per_day { continue }
+
+    if highest(demand) > layout.plant.capacity {
+      minutes_short += demand.count(each_minute => each_minute > layout.plant.capacity)
+    }
+
+    if period % 4 == 3 { minutes_over = total_minutes_over(run.cases) }
+    least_peak_kj = larger(estimated_kj(demand) - period_slack(record.slack), least_peak_kj)
+    if bar.is_missed_by(minutes_over, least_peak_kj) { return none }
+  }
+
+  outcome = Outcome {
+    minutes_over: List.filled_by(
+      timetable.size,
+      i => Int(run.cases[i / lane_count].minutes_over[i % lane_count]),
+    ),
+    peak_kj: exact_peak(layout, masks, record),
+    minutes_short,
+  }
+
+  Trial { outcome, record }
+}
+
+pub fn masks_of(layout: Layout, timetable: [Times]) -> Masks {
+  var masks = Masks.new(layout.units.size)
+  for case, times in timetable { masks.add(case / lane_count, case % lane_count, times) }
+  masks
+}
+
+inline fn total_minutes_over(cases: [CaseRow]) -> Int {
+  var total = 0
+  for case in cases {
+    for k in 0..lane_count { total += case.minutes_over[k] }
+  }
+
+  total
+}
+
+// A period's estimate has the slack of its 15 minutes. Adding those up, here and in the plain
+// order, rounds by less than 7 more, since a slack is at least 33 times `rounding`.
+pub inline fn period_slack(slack: F32) -> F32 { 24.0 * slack }
+
+pub inline fn estimated_kj(demand: Minutes) -> F32 { folded(demand, (a, b) => a + b) }
+
+pub inline fn highest(demand: Minutes) -> F32 { folded(demand, (a, b) => larger(a, b)) }
+
+// Goes by halves, so that each step is one vector instruction.
+inline fn folded(row: Row, join: fn(F32, F32) -> F32) -> F32 {
+  var eight = [F32(0); 8], four = [F32(0); 4]
+  for k in 0..8 { eight[k] = join(row[k], row[k + 8]) }
+  for k in 0..4 { four[k] = join(eight[k], eight[k + 4]) }
+  join(join(four[0], four[2]), join(four[1], four[3]))
+}
+
+// Runs again, from its checkpoint, each period whose estimate is so high that it may be the peak.
+pub simd fn exact_peak(layout: Layout, masks: Masks, record: Record) -> F32 {
+  hint.no_inline()
+  simd512.enable()
+  estimates = record.demand.map(demand => estimated_kj(demand))
+  slack = period_slack(record.slack)
+  var least_kj = F32(0), peak_kj = F32(0)
+  for estimate in estimates[periods_per_day..] { least_kj = larger(estimate - slack, least_kj) }
+
+  var run = Run.from([]), next_period = 0
+  for period in periods_per_day..period_count {
+    if estimates[period] + slack < least_kj { continue }
+
+    checkpoint = period / periods_per_checkpoint
+    if next_period <= checkpoint * periods_per_checkpoint {
+      run = Run.from(record.checkpoints.map(row => row[checkpoint]))
+      next_period = checkpoint * periods_per_checkpoint
+    }
+
+    for earlier in next_period..period { _ = run.advance(layout, masks, earlier) }
+    var period_kj = F32(0)
+    for demand in run.advance_together(layout, masks, period) { period_kj += demand }
+    peak_kj = larger(period_kj, peak_kj)
+    next_period = period + 1
+  }
+
+  peak_kj
+}
+
+data Run {
+  cases: List<CaseRow>,
+  spare: List<CaseRow>,
+  by_lane: PeriodRows = [[0.0; lane_count]; demand_period],
+}
+
+fn Run.from(take cases: List<CaseRow>) -> Run { Run { spare: copy cases, cases } }
+
+// Returns the period's demand, which is an estimate if it's well within capacity.
+simd fn Run.advance(edit self, layout: Layout, masks: Masks, period: Period) -> Minutes {
+  hint.no_inline()
+  simd512.enable()
+  if layout.chokes_slowly and rows.is_steady(layout.plant, period) {
+    setting = Setting.of(layout.plant, period, 0)
+    rows.run_apart(layout.units, setting, masks.during(period), @cases, edit @spare, edit @by_lane)
+    demand = sums_of(@by_lane)
+    if highest(demand) + layout.slack() < layout.plant.capacity {
+      swap(edit @cases, edit @spare)
+      return demand
+    }
+  }
+
+  @advance_together(layout, masks, period)
+}
+
+// Adds up each row. Every step halves the sums of two rows, and packs them into one.
+inline fn sums_of(by_lane: PeriodRows) -> Minutes {
+  var eights = [[F32(0); lane_count]; 8], fours = [[F32(0); lane_count]; 4]
+  for i in 0..7 { eights[i] = halved(by_lane[2 * i], by_lane[2 * i + 1]) }
+  eights[7] = halved(by_lane[14], [0.0; lane_count])
+  for i in 0..4 { fours[i] = halved(eights[2 * i], eights[2 * i + 1]) }
+  halved(halved(fours[0], fours[1]), halved(fours[2], fours[3]))
+}
+
+inline fn halved(a: Row, b: Row) -> Row {
+  var even = [F32(0); lane_count], odd = [F32(0); lane_count]
+  for k in 0..lane_count {
+    even[k] = if k < 8 { a[2 * k] } else { b[2 * k - 16] }
+  }
+
+  for k in 0..lane_count {
+    odd[k] = if k < 8 { a[2 * k + 1] } else { b[2 * k - 15] }
+  }
+
+  for k in 0..lane_count { even[k] += odd[k] }
+  even
+}
+
+// Runs a period with the compressors shared, and returns its exact demand.
+simd fn Run.advance_together(edit self, layout: Layout, masks: Masks, period: Period) -> Minutes {
+  hint.no_inline()
+  simd512.enable()
+  defrosting = masks.during(period)
+  var demand = [F32(0); demand_period + 1]
+  for minute in 0..demand_period {
+    var sum = F32(0)
+    for row, case in @cases {
+      var asked = [F32(0); lane_count]
+      case.add_asked(layout.units[row], defrosting[row][minute], edit asked)
+      for k in 0..lane_count { sum += asked[k] }
+    }
+
+    demand[minute] = sum
+    share = rows.shares([sum; lane_count], layout.plant.capacity)
+    setting = Setting.of(layout.plant, period, minute)
+    for row, edit case in @cases {
+      case.step_with_share(layout.units[row], setting, defrosting[row][minute], share)
+    }
+  }
+
+  demand
+}
