@@ -1,11 +1,11 @@
 // Decides whether the search's best timetable is recommended. It trusts neither the search nor the
 // lanes with food: it runs the week again in the plain simulation, and goes by that.
+import ./children { Candidate }
 import ./defrosts { Timetable }
 import ./plain { Week }
 import ./plant { Plant }
 import ./search
 import ./store { Store }
-import ./trials { Candidate }
 
 pub type Advice {
   pub readonly is_recommended: Bool,

@@ -77,6 +77,10 @@ pub fn Times.shift_one(edit self, index: Size, minutes: Int) -> Bool {
   true
 }
 
+pub fn Times.covers(self, minute: DayMinute) -> Bool {
+  @starts.any(start => (minute - start).floor_mod(minutes_per_day) < @rule.minutes)
+}
+
 fn after(start: DayMinute, later: DayMinute) -> DayMinute {
   if start + later < minutes_per_day { start + later } else { start + later - minutes_per_day }
 }

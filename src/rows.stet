@@ -1,6 +1,7 @@
 // The physics in SIMD lanes. A row is a vector with one case in each lane. It does the plain
 // simulation's arithmetic in the same order, so the two agree to the last bit.
 import arrays
+import hint
 import cpu/simd512
 import ./defrosts { Times }
 import ./plain { demand_period }
@@ -131,6 +132,14 @@ pub inline fn CaseRow.in_registers(self) -> CaseRow {
     switch_c: @switch_c,
     minutes_over: @minutes_over,
   }
+}
+
+pub fn CaseRow.copy_lane(edit self, lane: Lane, from: CaseRow, from_lane: Lane) {
+  @air_c[lane] = from.air_c[from_lane]
+  @food_c[lane] = from.food_c[from_lane]
+  @frost[lane] = from.frost[from_lane]
+  @switch_c[lane] = from.switch_c[from_lane]
+  @minutes_over[lane] = from.minutes_over[from_lane]
 }
 
 // What's around the cases in a minute.
@@ -383,6 +392,36 @@ inline fn run_group<n, U: Units>(
   }
 
   for row in 0..n { after[row] = group[row] }
+}
+
+// Runs a steady period in which the compressors keep up, for the same cases under two timetables.
+// `extra` gets what the second row asks beyond the first.
+pub simd fn run_pair(
+  units: UnitRow,
+  setting: Setting,
+  masks: [PeriodMasks],
+  edit pair: [CaseRow; 2],
+  edit extra: [Row],
+) {
+  require masks.size == 2, extra.size <= demand_period
+
+  hint.no_inline()
+  simd512.enable()
+  var first = pair[0].in_registers(), second = pair[1].in_registers()
+  for minute in 0..extra.size {
+    var less = [F32(0); lane_count], more = [F32(0); lane_count]
+    first.step(
+      units,
+      Setting { ..setting, is_counted: false },
+      masks[0][minute],
+      (_, possible) => possible,
+      edit less,
+    )
+    second.step(units, setting, masks[1][minute], (_, possible) => possible, edit more)
+    for k in 0..lane_count { extra[minute][k] = more[k] - less[k] }
+  }
+
+  pair = [first, second]
 }
 
 inline fn has_lane(mask: LaneMask, lane: Int) -> Bool { u32(mask) & (u32(1) << lane) != 0 }

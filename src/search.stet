@@ -1,12 +1,13 @@
 // Looks for a good timetable: each round varies the best so far, and simulates the variations.
 import random { Rng }
+import ./children { Candidate, Child }
 import ./defrosts { Change, Rule, Times, Timetable, changed, follows, keeps_rules }
 import ./lanes
 import ./outcome { Bar }
 import ./plant { Plant }
 import ./rows { lane_count }
-import ./spread { Layout }
-import ./trials { Candidate, Child }
+import ./spread { Layout, Trial }
+import ./trials
 import ./week { minutes_per_day }
 
 // This doesn't depend on the number of cores, so that the answer doesn't either.
@@ -37,28 +38,31 @@ pub fn best_candidate(plant: Plant, rules: [Rule], rounds: Size, seed: u64) -> C
     }
 
     // Children go first and so win ties, which lets the search drift across level ground.
-    survivors = best_few(contenders(layout, survivors, children) + survivors)
+    survivors = best_few(contenders(layout, edit survivors, children) + survivors)
   }
 
   survivors[0]
 }
 
 // Leaves out children that are worse than every survivor, once there's no room for more.
-fn contenders(layout: Layout, survivors: [Candidate], children: [Child]) -> List<Candidate> {
+fn contenders(layout: Layout, edit survivors: [Candidate], children: [Child]) -> List<Candidate> {
   bar = if survivors.get(survivor_count - 1) is some(last) {
     Bar.set_by(last.outcome)
   } else {
     Bar {}
   }
 
+  tried = if trials.prefers_batches(layout, survivors, children, bar) {
+    trials.in_batches(layout, survivors, children, bar)
+  } else {
+    for edit survivor in survivors { trials.prepare(edit survivor, layout) }
+    trials.with_shortcuts(layout, survivors, children, bar)
+  }
+
   var found = List<Candidate>()
-  for index, tried in trials.outcomes(layout, survivors, children, bar) {
-    outcome = tried else continue
-    child = children[index]
-    found.push(Candidate {
-      timetable: changed(survivors[child.parent].timetable, child.changes),
-      outcome,
-    })
+  for index, passed in take tried {
+    Trial { outcome, record } = take passed else continue
+    found.push(Candidate { timetable: children[index].timetable(survivors), outcome, record })
   }
 
   found

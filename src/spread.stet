@@ -14,6 +14,7 @@ import ./rows {
   CaseRow, Masks, Period, PeriodRows, Row, Setting, UnitRow, lane_count, larger, period_count,
   periods_per_day,
 }
+import ./week { minutes_per_day }
 
 // A store's demand in each minute of a period. The spare item is 0.
 pub type Minutes = [F32; demand_period + 1]
@@ -47,11 +48,12 @@ pub data Record {
   // An item for each period. Demand is above capacity just when the plain one is, and is then
   // exact.
   demand: List<Minutes>,
-  slack: F32,                        // how far a minute's demand may be from the plain one
-  checkpoints: List<List<CaseRow>>,  // for each row, how it began each 32nd period
+  slack: F32,  // how far a minute's demand may be from the plain one
+  short_minutes: List<Int>,  // in order, counting from the start of the first Sunday
+  checkpoints: List<Frozen<List<CaseRow>>>,  // for each row, how it began each 32nd period
 }
 
-pub data Trial { outcome: Outcome, record: Record }
+pub data Trial { outcome: Outcome, record: Record? = none }
 
 // Returns none only if the timetable misses the bar.
 pub simd fn simulate_week(layout: Layout, timetable: [Times], bar: Bar) -> Trial? {
@@ -60,29 +62,36 @@ pub simd fn simulate_week(layout: Layout, timetable: [Times], bar: Bar) -> Trial
   simd512.enable()
   masks = masks_of(layout, timetable)
   var run = Run.from(layout.units.map(units => CaseRow.at_start(units)))
-  var record = Record {
-    demand: [],
-    slack: layout.slack(),
-    checkpoints: List.filled(layout.units.size, []),
-  }
-
-  var minutes_over = 0, minutes_short = 0, least_peak_kj = F32(0)
+  var demands = List<Minutes>(), short_minutes = List<Int>()
+  var checkpoints = List.filled(layout.units.size, List<CaseRow>())
+  var minutes_over = 0, least_peak_kj = F32(0)
+  demands.reserve(period_count)
   for period in 0..period_count {
     if period % periods_per_checkpoint == 0 {
-      for row, case in run.cases { record.checkpoints[row].push(case) }
+      for row, case in run.cases { checkpoints[row].push(case) }
     }
 
     demand = run.advance(layout, masks, period)
-    record.demand.push(demand)
-    if period < periods_per_day { continue }
-
+    demands.push(demand)
     if highest(demand) > layout.plant.capacity {
-      minutes_short += demand.count(each_minute => each_minute > layout.plant.capacity)
+      for minute in 0..demand_period {
+        if demand[minute] > layout.plant.capacity {
+          short_minutes.push(period * demand_period + minute)
+        }
+      }
     }
 
+    if period < periods_per_day { continue }
     if period % 4 == 3 { minutes_over = total_minutes_over(run.cases) }
-    least_peak_kj = larger(estimated_kj(demand) - period_slack(record.slack), least_peak_kj)
+    least_peak_kj = larger(estimated_kj(demand) - period_slack(layout.slack()), least_peak_kj)
     if bar.is_missed_by(minutes_over, least_peak_kj) { return none }
+  }
+
+  record = Record {
+    demand: demands,
+    slack: layout.slack(),
+    short_minutes,
+    checkpoints: checkpoints.map(row => Frozen.of(row)),
   }
 
   outcome = Outcome {
@@ -91,7 +100,7 @@ pub simd fn simulate_week(layout: Layout, timetable: [Times], bar: Bar) -> Trial
       i => Int(run.cases[i / lane_count].minutes_over[i % lane_count]),
     ),
     peak_kj: exact_peak(layout, masks, record),
-    minutes_short,
+    minutes_short: record.short_minutes.count(minute => minute >= minutes_per_day),
   }
 
   Trial { outcome, record }
@@ -143,7 +152,7 @@ pub simd fn exact_peak(layout: Layout, masks: Masks, record: Record) -> F32 {
 
     checkpoint = period / periods_per_checkpoint
     if next_period <= checkpoint * periods_per_checkpoint {
-      run = Run.from(record.checkpoints.map(row => row[checkpoint]))
+      run = Run.from(record.checkpoints.map(row => row.value[checkpoint]))
       next_period = checkpoint * periods_per_checkpoint
     }
 

@@ -36,7 +36,7 @@ test "estimates are within their slack, and are exact above capacity" {
   var rng = random.new(1)
   store = supermarket(120, 0.62, edit rng)
   (layout, timetable) = (Layout.of(plant_of(store)), any_timetable(store, edit rng))
-  record = (simulate_week(layout, timetable, Bar {}) else panic("there's no bar")).record
+  record = simulate_week(layout, timetable, Bar {})?.record else panic("there's no bar")
   masks = masks_of(layout, timetable)
 
   var run = Run.from(layout.units.map(units => CaseRow.at_start(units))), inexact = 0, short = 0

@@ -1,61 +1,124 @@
-// Finds out how a round's variations would do, with as little simulation as gives exact answers.
+// Finds out how a round's children would do, with as little simulation as gives exact answers.
+// The choices here only decide how long that takes.
 import parallel
-import ./defrosts { Change, Timetable, changed }
+import ./children { Candidate, Child }
 import ./lanes
-import ./outcome { Bar, Outcome }
+import ./outcome { Bar }
+import ./patch
 import ./rows { lane_count }
-import ./spread { Layout }
+import ./spread { Layout, Record, Trial }
 
-pub data Candidate { timetable: Timetable, outcome: Outcome }
+// Batches are best if there's little to skip: with too few cases to fill the lanes, with
+// compressors that are often short, or with so much warm food that each child changes many cases.
+pub fn prefers_batches(layout: Layout, parents: [Candidate], children: [Child], bar: Bar) -> Bool {
+  if layout.plant.units.size < 24 or not layout.chokes_slowly { return true }
 
-// A variation of one of the round's parents.
-pub data Child { parent: Size, changes: List<Change> }
+  // Once all survivors are safe, most children miss the bar by Monday noon.
+  if bar.minutes_over == 0 {
+    return parents.any(parent => parent.outcome.minutes_short > 300)
+  }
 
-// Returns each child's outcome. It may be none if the child misses the bar.
-pub fn outcomes(
+  parents.any(parent => parent.outcome.minutes_short > 0)
+    or children.sum(child => child.changes.size) > 8 * children.size
+}
+
+// Returns each child's trial, or none if it misses the bar.
+pub fn in_batches(
   layout: Layout,
   parents: [Candidate],
   children: [Child],
   bar: Bar,
-) -> List<Outcome?> {
-  if stops_early(layout, parents, bar) {
-    one_by_one(layout, parents, children, bar)
-  } else {
-    in_batches(layout, parents, children, bar)
-  }
-}
-
-// Once all survivors keep their food cold, most children miss the bar by Monday noon. Taking them
-// one by one needs enough cases to fill the lanes, and compressors that are seldom short.
-fn stops_early(layout: Layout, parents: [Candidate], bar: Bar) -> Bool {
-  bar.minutes_over == 0
-    and layout.plant.units.size >= 24
-    and layout.chokes_slowly
-    and parents.all(parent => parent.outcome.minutes_short <= 300)
-}
-
-fn Child.timetable(self, parents: [Candidate]) -> Timetable {
-  changed(parents[@parent].timetable, @changes)
-}
-
-fn in_batches(layout: Layout, parents: [Candidate], children: [Child], bar: Bar) -> List<Outcome?> {
+) -> List<Trial?> {
   parallel
     .map(children.chunks(lane_count).list(), batch => {
-      lanes.simulate_weeks(layout.plant, batch.map(child => child.timetable(parents)))
-        .map(outcome => {
-          if bar.is_missed_by(outcome.minutes_over.sum(), outcome.peak_kj) {
-            none
-          } else {
-            some(outcome)
-          }
-        })
+      outcomes = lanes.simulate_weeks(layout.plant, batch.map(child => child.timetable(parents)))
+      outcomes.map(outcome => passing(Trial { outcome }, bar))
     })
     .flatten()
 }
 
-fn one_by_one(layout: Layout, parents: [Candidate], children: [Child], bar: Bar) -> List<Outcome?> {
-  parallel.map(
-    children,
-    child => spread.simulate_week(layout, child.timetable(parents), bar)?.outcome,
-  )
+// Work for one core: the indexes of children that share a row of lanes, or of one that needs all.
+type Job = patched(List<Int>) | whole(Int)
+
+// Returns the same, but patches a parent's record where it can.
+pub fn with_shortcuts(
+  layout: Layout,
+  parents: [Candidate],
+  children: [Child],
+  bar: Bar,
+) -> List<Trial?> {
+  passed =
+    parallel.map(jobs_for(parents, children), job => run(job, layout, parents, children, bar))
+  var trials = List<Trial?>.filled(children.size, none)
+  for (index, trial) in take passed.flatten() { trials[index] = trial }
+  trials
+}
+
+// The rows go first, since they take longest.
+fn jobs_for(parents: [Candidate], children: [Child]) -> List<Job> {
+  var packed = List<List<Int>>(), free_lanes = List<Int>(), whole = List<Job>()
+  for index, child in children {
+    if not patch.is_promising(parents[child.parent], child) {
+      whole.push(:whole(index))
+      continue
+    }
+
+    row = free_lanes.find_where(free => free >= child.changes.size) else packed.size
+    packed.grow_to(row + 1, [])
+    free_lanes.grow_to(row + 1, lane_count)
+    packed[row].push(index)
+    free_lanes[row] -= child.changes.size
+  }
+
+  packed.map(indexes => Job.patched(indexes)) + whole
+}
+
+// Returns the children that pass the bar, by their indexes.
+fn run(
+  job: Job,
+  layout: Layout,
+  parents: [Candidate],
+  children: [Child],
+  bar: Bar,
+) -> List<(Int, Trial)> {
+  (indexes, verdicts) = match job {
+    :patched(indexes) => (
+      copy indexes,
+      patch.simulate_weeks(layout, parents, indexes.map(index => children[index]), bar),
+    )
+    :whole(index) => (List.filled(1, index), List.filled(1, patch.Verdict.coupled))
+  }
+
+  var passed = List<(Int, Trial)>()
+  for at, verdict in take verdicts {
+    found = match take verdict {
+      :missed => none
+      :coupled => spread.simulate_week(layout, children[indexes[at]].timetable(parents), bar)
+      :finished(trial) => some(trial)
+    }
+
+    if take found is some(trial) and passing(trial, bar) is some(kept) {
+      passed.push((indexes[at], kept))
+    }
+  }
+
+  passed
+}
+
+fn passing(take trial: Trial, bar: Bar) -> Trial? {
+  if bar.is_missed_by(trial.outcome.minutes_over.sum(), trial.outcome.peak_kj) {
+    none
+  } else {
+    trial
+  }
+}
+
+// Gives a parent a record, or a fresh one if generations of patches have doubled its slack.
+pub fn prepare(edit parent: Candidate, layout: Layout) {
+  claim identical(parent.timetable, old parent.timetable)
+
+  if parent.record is some(record) and record.slack <= 2.0 * layout.slack() { return }
+  trial =
+    spread.simulate_week(layout, parent.timetable, Bar {}) else panic("there's no bar to miss")
+  parent.record = trial.record
 }

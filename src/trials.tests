@@ -1,0 +1,38 @@
+import random
+import ./defrosts { Change }
+import ./samples { any_timetable, plain_outcome, plant_of, supermarket }
+
+test "batches and shortcuts pass the same children, with the same outcomes" (seed: u64) {
+  set_time_limit(120s)
+  var rng = random.new(seed)
+  store = supermarket(rng.between(17, 24), 0.8 + 0.25 * rng.float(), edit rng)
+  layout = Layout.of(plant_of(store))
+  timetable = any_timetable(store, edit rng)
+  var parent = Candidate { timetable, outcome: plain_outcome(layout.plant, timetable) }
+  prepare(edit parent, layout)
+
+  // These take several rows, and the last has more changes than a row has lanes.
+  children = List.filled_by(16, index => {
+    other = any_timetable(store, edit rng)
+    changes = List.filled_by(other.size, case => Change { case, times: other[case] })
+    Child { parent: 0, changes: rng.sample(changes, if index == 15 { 17 } else { 1 + index % 3 }) }
+  })
+
+  bar = Bar.set_by(parent.outcome)
+  expect with_shortcuts(layout, [parent], children, bar).map(trial => trial?.outcome)
+    == in_batches(layout, [parent], children, bar).map(trial => trial?.outcome)
+}
+
+test "a record is made again once its slack has doubled" {
+  var rng = random.new(1)
+  store = supermarket(2, 1.0, edit rng)
+  layout = Layout.of(plant_of(store))
+  timetable = any_timetable(store, edit rng)
+  var parent = Candidate { timetable, outcome: plain_outcome(layout.plant, timetable) }
+  prepare(edit parent, layout)
+
+  (growth, after) = each((F32(1.5), F32(1.5)), (F32(2.5), F32(1.0)))
+  if edit parent.record is some(record) { record.slack *= growth }
+  prepare(edit parent, layout)
+  expect parent.record?.slack == layout.slack() * after
+}
