@@ -5,6 +5,7 @@
 // just what the parent's did. Its demand is then the parent's, plus what the changed cases ask with
 // their new times, less what they asked with the old.
 import cpu/simd512
+import hint
 import ./children { Candidate, Child }
 import ./outcome { Bar, Outcome }
 import ./plain { demand_period }
@@ -95,7 +96,9 @@ simd fn run_week(
   edit runners: List<Runner>,
   edit verdicts: [Verdict],
 ) -> List<CaseRow> {
+  hint.no_inline()
   simd512.enable()
+  for edit runner in runners { runner.demand.reserve(period_count) }
   capacity = layout.plant.capacity
   last_short = runners.map(runner => runner.parent.short_minutes.last() else -1).max() else -1
   var pair = [CaseRow.at_start(units); 2], history = List<CaseRow>()
@@ -117,11 +120,12 @@ simd fn run_week(
       )
     }
 
+    by_lane = rows.transposed(extra)
     for at in reverse 0..runners.size {
       edit runner = runners[at]
       var demand = runner.parent.demand[period], minutes_over = 0
       for lane in runner.first_lane..runner.end_lane {
-        for minute in 0..demand_period { demand[minute] += extra[minute][lane] }
+        for minute in 0..demand_period + 1 { demand[minute] += by_lane[lane][minute] }
         minutes_over += pair[1].minutes_over[lane]
       }
 
@@ -146,7 +150,7 @@ simd fn run_week(
 }
 
 // Runs a period in which each lane gets the share that the parent's cases got.
-fn run_with_shares(
+simd fn run_with_shares(
   layout: Layout,
   units: UnitRow,
   masks: Masks,
@@ -155,6 +159,8 @@ fn run_with_shares(
   edit pair: [CaseRow; 2],
   edit extra: PeriodRows,
 ) {
+  hint.no_inline()
+  simd512.enable()
   defrosting = masks.during(period)
   for minute in 0..demand_period {
     var demand = [F32(0); lane_count], asked = [[F32(0); lane_count]; 2]
@@ -180,6 +186,7 @@ fn run_with_shares(
 // Says whether each minute's share is sure to be the parent's: either the changed cases asked just
 // what they did before, or both timetables are within capacity.
 fn keeps_shares(runner: Runner, period: Period, extra: PeriodRows, capacity: F32) -> Bool {
+  hint.no_inline()
   for minute, differences in extra {
     is_unchanged = differences[runner.first_lane..runner.end_lane].all(kj => kj == 0.0)
     is_ample = runner.parent.demand[period][minute] <= capacity

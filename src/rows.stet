@@ -395,33 +395,52 @@ inline fn run_group<n, U: Units>(
 }
 
 // Runs a steady period in which the compressors keep up, for the same cases under two timetables.
-// `extra` gets what the second row asks beyond the first.
-pub simd fn run_pair(
-  units: UnitRow,
-  setting: Setting,
-  masks: [PeriodMasks],
-  edit pair: [CaseRow; 2],
-  edit extra: [Row],
-) {
+// `extra` gets what the second row asks beyond the first. Only the second counts its minutes over.
+pub simd fn run_pair(units: UnitRow, setting: Setting, masks: [PeriodMasks], edit pair: [CaseRow; 2], edit extra: [Row]) {
   require masks.size == 2, extra.size <= demand_period
 
   hint.no_inline()
   simd512.enable()
+  (uncounted, counted) = (Setting { ..setting, is_counted: false }, Setting { ..setting, is_counted: true })
   var first = pair[0].in_registers(), second = pair[1].in_registers()
   for minute in 0..extra.size {
     var less = [F32(0); lane_count], more = [F32(0); lane_count]
-    first.step(
-      units,
-      Setting { ..setting, is_counted: false },
-      masks[0][minute],
-      (_, possible) => possible,
-      edit less,
-    )
-    second.step(units, setting, masks[1][minute], (_, possible) => possible, edit more)
-    for k in 0..lane_count { extra[minute][k] = more[k] - less[k] }
+    first.step(units, uncounted, masks[0][minute], (_, possible) => possible, edit less)
+    second.step(units, counted, masks[1][minute], (_, possible) => possible, edit more)
+    for k in 0..lane_count { more[k] -= less[k] }
+    extra[minute] = more
   }
 
-  pair = [first, second]
+  pair[0] = first
+  pair[1] = second
+  if not setting.is_counted { pair[1].minutes_over = [0; lane_count] }
+}
+
+// Turns a row for each minute into a row for each lane. Its spare item is 0.
+pub inline fn transposed(by_minute: PeriodRows) -> [Row; lane_count] {
+  var square = [[F32(0); lane_count]; lane_count]
+  for minute in 0..demand_period { square[minute] = by_minute[minute] }
+  dealt(dealt(dealt(dealt(square))))
+}
+
+// Moves the items in even places to the top half, and the others to the bottom.
+inline fn dealt(square: [Row; lane_count]) -> [Row; lane_count] {
+  var halves = [[F32(0); lane_count]; lane_count]
+  for row in 0..8 {
+    halves[row] = every_other(square[2 * row], square[2 * row + 1], 0)
+    halves[row + 8] = every_other(square[2 * row], square[2 * row + 1], 1)
+  }
+
+  halves
+}
+
+// Takes every other item of a and then of b, which is one instruction.
+pub inline fn every_other(a: Row, b: Row, first: Int) -> Row {
+  require 0 <= first <= 1
+
+  var row = [F32(0); lane_count]
+  for k in 0..lane_count { row[k] = if k < 8 { a[2 * k + first] } else { b[2 * k + first - 16] } }
+  row
 }
 
 inline fn has_lane(mask: LaneMask, lane: Int) -> Bool { u32(mask) & (u32(1) << lane) != 0 }

@@ -201,17 +201,10 @@ inline fn sums_of(by_lane: PeriodRows) -> Minutes {
 }
 
 inline fn halved(a: Row, b: Row) -> Row {
-  var even = [F32(0); lane_count], odd = [F32(0); lane_count]
-  for k in 0..lane_count {
-    even[k] = if k < 8 { a[2 * k] } else { b[2 * k - 16] }
-  }
-
-  for k in 0..lane_count {
-    odd[k] = if k < 8 { a[2 * k + 1] } else { b[2 * k - 15] }
-  }
-
-  for k in 0..lane_count { even[k] += odd[k] }
-  even
+  var sums = rows.every_other(a, b, 0)
+  odd = rows.every_other(a, b, 1)
+  for k in 0..lane_count { sums[k] += odd[k] }
+  sums
 }
 
 // Runs a period with the compressors shared, and returns its exact demand.
