@@ -78,7 +78,9 @@ pub fn Times.shift_one(edit self, index: Size, minutes: Int) -> Bool {
 }
 
 pub fn Times.covers(self, minute: DayMinute) -> Bool {
-  @starts.any(start => (minute - start).floor_mod(minutes_per_day) < @rule.minutes)
+  @starts.any(
+    start => minute - start + (if minute < start { minutes_per_day } else { 0 }) < @rule.minutes
+  )
 }
 
 fn after(start: DayMinute, later: DayMinute) -> DayMinute {

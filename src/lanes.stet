@@ -21,7 +21,7 @@ pub fn simulate_weeks(plant: Plant, timetables: [Timetable]) -> List<Outcome> {
   var masks = Masks.new(plant.units.size)
   for case in 0..plant.units.size {
     for lane in 0..lane_count {
-      masks.add(case, lane, timetables[lane % timetables.size][case])
+      masks.toggle(case, lane, timetables[lane % timetables.size][case])
     }
   }
 
@@ -67,6 +67,7 @@ simd fn run_week(
     is_apart = chokes_slowly and not was_short and rows.is_steady(plant, period)
     if is_apart {
       setting = Setting.of(plant, period, 0)
+      rows.clear(edit demand)
       rows.run_apart(plant.units, setting, masks.during(period), cases, edit next, edit demand)
     }
 
@@ -91,13 +92,12 @@ simd fn run_week(
 }
 
 inline fn is_short(demand: PeriodRows, capacity: F32) -> Bool {
-  var highest = demand[0], short_lanes: u32 = 0
+  var highest = demand[0]
   for minute in 1..demand_period {
     for k in 0..lane_count { highest[k] = larger(demand[minute][k], highest[k]) }
   }
 
-  for k in 0..lane_count { short_lanes |= u32(highest[k] > capacity) << k }
-  short_lanes != 0
+  rows.exceeds(highest, capacity)
 }
 
 // Runs a period with the compressors shared. A minute needs the demand of all cases before any can

@@ -1,6 +1,15 @@
 // All that the search needs to know of a week. The minutes short only guide how it's simulated.
 pub data Outcome { minutes_over: List<Int>, peak_kj: F32, minutes_short: Int = 0 }
 
+pub fn Outcome.warm_cases(self) -> List<Size> {
+  var cases = List<Size>()
+  for case, minutes in @minutes_over {
+    if minutes > 0 { cases.push(case) }
+  }
+
+  cases
+}
+
 // What a timetable has to match to survive a round. The default lets any through.
 pub data Bar { minutes_over: Int = Int.max_value(), peak_kj: F32 = 0.0 }
 

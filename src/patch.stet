@@ -4,8 +4,8 @@
 // long as the child is short in the same minutes as its parent, and by as much, its other cases do
 // just what the parent's did. Its demand is then the parent's, plus what the changed cases ask with
 // their new times, less what they asked with the old.
-import cpu/simd512
 import hint
+import cpu/simd512
 import ./children { Candidate, Child }
 import ./outcome { Bar, Outcome }
 import ./plain { demand_period }
@@ -70,8 +70,8 @@ pub fn simulate_weeks(
     })
 
     for change in child.changes {
-      masks.add(0, units.size, parent.timetable[change.case])
-      masks.add(1, units.size, change.times)
+      masks.toggle(0, units.size, parent.timetable[change.case])
+      masks.toggle(1, units.size, change.times)
       units.push(layout.plant.units[change.case])
     }
   }
@@ -98,11 +98,10 @@ simd fn run_week(
 ) -> List<CaseRow> {
   hint.no_inline()
   simd512.enable()
-  for edit runner in runners { runner.demand.reserve(period_count) }
   capacity = layout.plant.capacity
   last_short = runners.map(runner => runner.parent.short_minutes.last() else -1).max() else -1
   var pair = [CaseRow.at_start(units); 2], history = List<CaseRow>()
-  var extra = [[F32(0); lane_count]; demand_period]
+  var extra = [[F32(0); lane_count]; demand_period], by_lane = [[F32(0); lane_count]; lane_count]
   for period in 0..period_count {
     if runners.is_empty() { break }
     if period % periods_per_checkpoint == 0 { history.push(pair[1]) }
@@ -120,26 +119,25 @@ simd fn run_week(
       )
     }
 
-    by_lane = rows.transposed(extra)
+    rows.transpose(extra, edit by_lane)
     for at in reverse 0..runners.size {
       edit runner = runners[at]
-      var demand = runner.parent.demand[period], minutes_over = 0
+      var demand = copy runner.parent.demand[period]
       for lane in runner.first_lane..runner.end_lane {
         for minute in 0..demand_period + 1 { demand[minute] += by_lane[lane][minute] }
-        minutes_over += pair[1].minutes_over[lane]
       }
 
-      runner.demand.push(demand)
+      spread.log_demand(edit runner.demand, demand)
       if period >= periods_per_day {
         least_kj = spread.estimated_kj(demand) - spread.period_slack(runner.slack)
         runner.least_peak_kj = larger(least_kj, runner.least_peak_kj)
       }
 
-      is_ample = not may_be_short and spread.highest(demand) + runner.slack < capacity
+      is_ample = not may_be_short and spread.is_ample(demand, runner.slack, capacity)
       if not is_ample and not keeps_shares(runner, period, extra, capacity) {
         verdicts[runner.index] = :coupled
         _ = runners.swap_remove(at)
-      } else if bar.is_missed_by(minutes_over, runner.least_peak_kj) {
+      } else if bar.is_missed_by(0, runner.least_peak_kj) {
         _ = runners.swap_remove(at)
       }
     }
@@ -224,13 +222,14 @@ fn finish(
   }
 
   record = Record {
+    masks: child.masks(parents),
     slack: runner.slack,
     short_minutes: runner.parent.short_minutes,
     checkpoints,
     demand: take runner.demand,
   }
 
-  peak_kj = spread.exact_peak(layout, spread.masks_of(layout, child.timetable(parents)), record)
+  peak_kj = spread.exact_peak(layout, record)
   :finished(Trial {
     outcome: Outcome { minutes_over, peak_kj, minutes_short: parent.outcome.minutes_short },
     record,

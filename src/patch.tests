@@ -6,7 +6,8 @@ import ./samples {
 import ./store { Store }
 
 fn parent_of(layout: Layout, timetable: Timetable) -> Candidate {
-  trial = spread.simulate_week(layout, timetable, Bar {}) else panic("there's no bar")
+  trial = spread.simulate_week(layout, spread.masks_of(layout, timetable), Bar {})
+    else panic("there's no bar")
   Candidate { timetable, outcome: trial.outcome, record: trial.record }
 }
 

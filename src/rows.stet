@@ -164,7 +164,8 @@ pub fn Masks.new(row_count: Size) -> Masks {
   Masks { row_count, by_period: List.filled(periods_per_day * row_count, [0; demand_period + 1]) }
 }
 
-pub simd fn Masks.add(edit self, row: Size, lane: Lane, times: Times) {
+// Adds a case's defrosts to a lane, or takes them out if it has them.
+pub simd fn Masks.toggle(edit self, row: Size, lane: Lane, times: Times) {
   bit = LaneMask(1) << lane
   for start in times.starts {
     var period = start / demand_period, from = i16(start % demand_period)
@@ -172,7 +173,7 @@ pub simd fn Masks.add(edit self, row: Size, lane: Lane, times: Times) {
     while to > 0 {
       edit masks = @by_period[period * @row_count + row]
       for k in 0..demand_period + 1 {
-        masks[k] |= if from <= i16(k) and i16(k) < to { bit } else { 0 }
+        masks[k] ^= if from <= i16(k) and i16(k) < to { bit } else { 0 }
       }
 
       (period, from, to) =
@@ -277,8 +278,8 @@ pub inline fn is_steady(plant: Plant, period: Period) -> Bool {
 }
 
 // Runs a steady period on the guess that the compressors keep up. The cases then don't affect each
-// other, so a few rows at a time can stay in registers. `demand` gets each lane's sum over the
-// rows, in their order. `before` is left as it was, in case the guess turns out wrong.
+// other, so a few rows at a time can stay in registers. `demand` has each lane's sum added, over
+// the rows, in their order. `before` is left as it was, in case the guess turns out wrong.
 pub simd fn run_apart<U: Units>(
   units: [U],
   setting: Setting,
@@ -291,7 +292,6 @@ pub simd fn run_apart<U: Units>(
   require demand.size <= demand_period
 
   simd512.enable()
-  demand.fill([0.0; lane_count])
   if setting.is_counted {
     run_in_groups(
       units,
@@ -396,12 +396,19 @@ inline fn run_group<n, U: Units>(
 
 // Runs a steady period in which the compressors keep up, for the same cases under two timetables.
 // `extra` gets what the second row asks beyond the first. Only the second counts its minutes over.
-pub simd fn run_pair(units: UnitRow, setting: Setting, masks: [PeriodMasks], edit pair: [CaseRow; 2], edit extra: [Row]) {
+pub simd fn run_pair(
+  units: UnitRow,
+  setting: Setting,
+  masks: [PeriodMasks],
+  edit pair: [CaseRow; 2],
+  edit extra: [Row],
+) {
   require masks.size == 2, extra.size <= demand_period
 
   hint.no_inline()
   simd512.enable()
-  (uncounted, counted) = (Setting { ..setting, is_counted: false }, Setting { ..setting, is_counted: true })
+  (uncounted, counted) =
+    (Setting { ..setting, is_counted: false }, Setting { ..setting, is_counted: true })
   var first = pair[0].in_registers(), second = pair[1].in_registers()
   for minute in 0..extra.size {
     var less = [F32(0); lane_count], more = [F32(0); lane_count]
@@ -416,22 +423,22 @@ pub simd fn run_pair(units: UnitRow, setting: Setting, masks: [PeriodMasks], edi
   if not setting.is_counted { pair[1].minutes_over = [0; lane_count] }
 }
 
-// Turns a row for each minute into a row for each lane. Its spare item is 0.
-pub inline fn transposed(by_minute: PeriodRows) -> [Row; lane_count] {
-  var square = [[F32(0); lane_count]; lane_count]
+// Turns a row for each minute into a row for each lane, whose spare item is 0.
+pub inline fn transpose(by_minute: PeriodRows, edit by_lane: [Row; lane_count]) {
+  var square = [[F32(0); lane_count]; lane_count], other = [[F32(0); lane_count]; lane_count]
   for minute in 0..demand_period { square[minute] = by_minute[minute] }
-  dealt(dealt(dealt(dealt(square))))
+  deal(square, edit other)
+  deal(other, edit square)
+  deal(square, edit other)
+  deal(other, edit by_lane)
 }
 
 // Moves the items in even places to the top half, and the others to the bottom.
-inline fn dealt(square: [Row; lane_count]) -> [Row; lane_count] {
-  var halves = [[F32(0); lane_count]; lane_count]
+inline fn deal(square: [Row; lane_count], edit halves: [Row; lane_count]) {
   for row in 0..8 {
     halves[row] = every_other(square[2 * row], square[2 * row + 1], 0)
     halves[row + 8] = every_other(square[2 * row], square[2 * row + 1], 1)
   }
-
-  halves
 }
 
 // Takes every other item of a and then of b, which is one instruction.
@@ -439,8 +446,22 @@ pub inline fn every_other(a: Row, b: Row, first: Int) -> Row {
   require 0 <= first <= 1
 
   var row = [F32(0); lane_count]
-  for k in 0..lane_count { row[k] = if k < 8 { a[2 * k + first] } else { b[2 * k + first - 16] } }
+  for k in 0..lane_count {
+    row[k] = if k < 8 { a[2 * k + first] } else { b[2 * k + first - 16] }
+  }
+
   row
+}
+
+pub inline fn clear(edit demand: PeriodRows) {
+  for minute in 0..demand_period { demand[minute] = [0.0; lane_count] }
+}
+
+// Says whether any lane is above the limit.
+pub inline fn exceeds(row: Row, limit: F32) -> Bool {
+  var lanes: u32 = 0
+  for k in 0..lane_count { lanes |= u32(row[k] > limit) << k }
+  lanes != 0
 }
 
 inline fn has_lane(mask: LaneMask, lane: Int) -> Bool { u32(mask) & (u32(1) << lane) != 0 }

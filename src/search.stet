@@ -30,11 +30,17 @@ pub fn best_candidate(plant: Plant, rules: [Rule], rounds: Size, seed: u64) -> C
   for _ in 0..rounds {
     invariant every survivor in survivors { follows(survivor.timetable, rules) }
 
-    var children = List<Child>(), parent = 0
-    for child in 0..timetables_per_round {
+    var children = List<Child>()
+    for _ in 0..timetables_per_round / lane_count {
       // A batch has one parent, since the lanes run fastest when their defrosts mostly coincide.
-      if child % lane_count == 0 { parent = rng.below(survivors.size) }
-      children.push(Child { parent, changes: variation(survivors[parent], edit rng) })
+      parent = rng.below(survivors.size)
+      warm_cases = survivors[parent].outcome.warm_cases()
+      for _ in 0..lane_count {
+        children.push(Child {
+          parent,
+          changes: variation(survivors[parent].timetable, warm_cases, edit rng),
+        })
+      }
     }
 
     // Children go first and so win ties, which lets the search drift across level ground.
@@ -101,22 +107,22 @@ pub fn staggered(rules: [Rule]) -> Timetable {
 
 // Changes a case or a few. Those whose food got too warm have an extra chance, or a large store
 // would spend most of its rounds on the others.
-fn variation(parent: Candidate, edit rng: Rng) -> List<Change> {
-  claim keeps_rules(parent.timetable, result)
+fn variation(parent: [Times], warm_cases: [Size], edit rng: Rng) -> List<Change> {
+  claim keeps_rules(parent, result)
 
   var changes = List<Change>()
-  for case, minutes in parent.outcome.minutes_over {
-    if minutes > 0 and rng.chance(0.3) {
-      var times = copy parent.timetable[case]
+  for case in warm_cases {
+    if rng.chance(0.3) {
+      var times = copy parent[case]
       vary(edit times, edit rng)
       changes.push(Change { case, times })
     }
   }
 
   loop {
-    case = rng.below(parent.timetable.size)
+    case = rng.below(parent.size)
     at = changes.find_where(change => change.case == case) else changes.size
-    if at == changes.size { changes.push(Change { case, times: parent.timetable[case] }) }
+    if at == changes.size { changes.push(Change { case, times: parent[case] }) }
     vary(edit changes[at].times, edit rng)
     if rng.chance(0.6) { return changes }
   }

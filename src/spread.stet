@@ -11,8 +11,8 @@ import ./outcome { Bar, Outcome }
 import ./plain { demand_period }
 import ./plant { Plant }
 import ./rows {
-  CaseRow, Masks, Period, PeriodRows, Row, Setting, UnitRow, lane_count, larger, period_count,
-  periods_per_day,
+  CaseRow, Masks, Period, PeriodMasks, PeriodRows, Row, Setting, UnitRow, lane_count, larger,
+  period_count, periods_per_day,
 }
 import ./week { minutes_per_day }
 
@@ -45,6 +45,7 @@ pub fn Layout.slack(self) -> F32 { F32(@plant.units.size + 32) * @rounding }
 
 // What a week leaves behind, so that a part of it can be run again.
 pub data Record {
+  masks: Masks,
   // An item for each period. Demand is above capacity just when the plain one is, and is then
   // exact.
   demand: List<Minutes>,
@@ -56,24 +57,21 @@ pub data Record {
 pub data Trial { outcome: Outcome, record: Record? = none }
 
 // Returns none only if the timetable misses the bar.
-pub simd fn simulate_week(layout: Layout, timetable: [Times], bar: Bar) -> Trial? {
-  require timetable.size == layout.plant.units.size
-
+pub simd fn simulate_week(layout: Layout, take masks: Masks, bar: Bar) -> Trial? {
   simd512.enable()
-  masks = masks_of(layout, timetable)
   var run = Run.from(layout.units.map(units => CaseRow.at_start(units)))
   var demands = List<Minutes>(), short_minutes = List<Int>()
   var checkpoints = List.filled(layout.units.size, List<CaseRow>())
   var minutes_over = 0, least_peak_kj = F32(0)
-  demands.reserve(period_count)
+  for edit row in checkpoints { row.reserve(period_count / periods_per_checkpoint) }
   for period in 0..period_count {
     if period % periods_per_checkpoint == 0 {
       for row, case in run.cases { checkpoints[row].push(case) }
     }
 
     demand = run.advance(layout, masks, period)
-    demands.push(demand)
-    if highest(demand) > layout.plant.capacity {
+    log_demand(edit demands, demand)
+    if rows.exceeds(demand, layout.plant.capacity) {
       for minute in 0..demand_period {
         if demand[minute] > layout.plant.capacity {
           short_minutes.push(period * demand_period + minute)
@@ -87,19 +85,22 @@ pub simd fn simulate_week(layout: Layout, timetable: [Times], bar: Bar) -> Trial
     if bar.is_missed_by(minutes_over, least_peak_kj) { return none }
   }
 
+  var frozen = List<Frozen<List<CaseRow>>>()
+  for row in take checkpoints { frozen.push(Frozen.of(row)) }
   record = Record {
+    masks,
     demand: demands,
     slack: layout.slack(),
     short_minutes,
-    checkpoints: checkpoints.map(row => Frozen.of(row)),
+    checkpoints: frozen,
   }
 
   outcome = Outcome {
     minutes_over: List.filled_by(
-      timetable.size,
+      layout.plant.units.size,
       i => Int(run.cases[i / lane_count].minutes_over[i % lane_count]),
     ),
-    peak_kj: exact_peak(layout, masks, record),
+    peak_kj: exact_peak(layout, record),
     minutes_short: record.short_minutes.count(minute => minute >= minutes_per_day),
   }
 
@@ -108,8 +109,15 @@ pub simd fn simulate_week(layout: Layout, timetable: [Times], bar: Bar) -> Trial
 
 pub fn masks_of(layout: Layout, timetable: [Times]) -> Masks {
   var masks = Masks.new(layout.units.size)
-  for case, times in timetable { masks.add(case / lane_count, case % lane_count, times) }
+  for case, times in timetable { masks.toggle(case / lane_count, case % lane_count, times) }
   masks
+}
+
+// Most weeks are given up on Monday, so room for the rest is only made after that.
+pub inline fn log_demand(edit periods: List<Minutes>, demand: Minutes) {
+  if periods.size == 0 { periods.reserve(2 * periods_per_day) }
+  if periods.size == 2 * periods_per_day { periods.reserve(period_count - periods.size) }
+  periods.push(demand)
 }
 
 inline fn total_minutes_over(cases: [CaseRow]) -> Int {
@@ -125,20 +133,22 @@ inline fn total_minutes_over(cases: [CaseRow]) -> Int {
 // order, rounds by less than 7 more, since a slack is at least 33 times `rounding`.
 pub inline fn period_slack(slack: F32) -> F32 { 24.0 * slack }
 
-pub inline fn estimated_kj(demand: Minutes) -> F32 { folded(demand, (a, b) => a + b) }
-
-pub inline fn highest(demand: Minutes) -> F32 { folded(demand, (a, b) => larger(a, b)) }
+// Says whether the compressors are sure to keep up with an estimated demand.
+pub inline fn is_ample(demand: Minutes, slack: F32, capacity: F32) -> Bool {
+  // A capacity so large that this rounds by more than the slack is beyond all the cases' cooling.
+  not rows.exceeds(demand, capacity - slack)
+}
 
 // Goes by halves, so that each step is one vector instruction.
-inline fn folded(row: Row, join: fn(F32, F32) -> F32) -> F32 {
+pub inline fn estimated_kj(demand: Minutes) -> F32 {
   var eight = [F32(0); 8], four = [F32(0); 4]
-  for k in 0..8 { eight[k] = join(row[k], row[k + 8]) }
-  for k in 0..4 { four[k] = join(eight[k], eight[k + 4]) }
-  join(join(four[0], four[2]), join(four[1], four[3]))
+  for k in 0..8 { eight[k] = demand[k] + demand[k + 8] }
+  for k in 0..4 { four[k] = eight[k] + eight[k + 4] }
+  (four[0] + four[2]) + (four[1] + four[3])
 }
 
 // Runs again, from its checkpoint, each period whose estimate is so high that it may be the peak.
-pub simd fn exact_peak(layout: Layout, masks: Masks, record: Record) -> F32 {
+pub simd fn exact_peak(layout: Layout, record: Record) -> F32 {
   hint.no_inline()
   simd512.enable()
   estimates = record.demand.map(demand => estimated_kj(demand))
@@ -156,9 +166,9 @@ pub simd fn exact_peak(layout: Layout, masks: Masks, record: Record) -> F32 {
       next_period = checkpoint * periods_per_checkpoint
     }
 
-    for earlier in next_period..period { _ = run.advance(layout, masks, earlier) }
+    for earlier in next_period..period { _ = run.advance(layout, record.masks, earlier) }
     var period_kj = F32(0)
-    for demand in run.advance_together(layout, masks, period) { period_kj += demand }
+    for demand in run.advance_together(layout, record.masks, period) { period_kj += demand }
     peak_kj = larger(period_kj, peak_kj)
     next_period = period + 1
   }
@@ -180,9 +190,10 @@ simd fn Run.advance(edit self, layout: Layout, masks: Masks, period: Period) -> 
   simd512.enable()
   if layout.chokes_slowly and rows.is_steady(layout.plant, period) {
     setting = Setting.of(layout.plant, period, 0)
+    rows.clear(edit @by_lane)
     rows.run_apart(layout.units, setting, masks.during(period), @cases, edit @spare, edit @by_lane)
     demand = sums_of(@by_lane)
-    if highest(demand) + layout.slack() < layout.plant.capacity {
+    if is_ample(demand, layout.slack(), layout.plant.capacity) {
       swap(edit @cases, edit @spare)
       return demand
     }
@@ -208,26 +219,51 @@ inline fn halved(a: Row, b: Row) -> Row {
 }
 
 // Runs a period with the compressors shared, and returns its exact demand.
-simd fn Run.advance_together(edit self, layout: Layout, masks: Masks, period: Period) -> Minutes {
-  hint.no_inline()
-  simd512.enable()
-  defrosting = masks.during(period)
-  var demand = [F32(0); demand_period + 1]
+fn Run.advance_together(edit self, layout: Layout, masks: Masks, period: Period) -> Minutes {
+  var demand = [F32(0); demand_period + 1], asked = List.filled(@cases.size, [F32(0); lane_count])
   for minute in 0..demand_period {
+    find_asked(layout.units, @cases, masks.during(period), minute, edit asked)
     var sum = F32(0)
-    for row, case in @cases {
-      var asked = [F32(0); lane_count]
-      case.add_asked(layout.units[row], defrosting[row][minute], edit asked)
-      for k in 0..lane_count { sum += asked[k] }
+    for row in asked {
+      for kj in row { sum += kj }
     }
 
     demand[minute] = sum
-    share = rows.shares([sum; lane_count], layout.plant.capacity)
     setting = Setting.of(layout.plant, period, minute)
-    for row, edit case in @cases {
-      case.step_with_share(layout.units[row], setting, defrosting[row][minute], share)
-    }
+    step_all(layout, setting, masks.during(period), minute, sum, edit @cases)
   }
 
   demand
+}
+
+simd fn find_asked(
+  units: [UnitRow],
+  cases: [CaseRow],
+  masks: [PeriodMasks],
+  minute: Size,
+  edit asked: [Row],
+) {
+  simd512.enable()
+  for row, case in cases {
+    var sum = [F32(0); lane_count]
+    case.add_asked(units[row], masks[row][minute], edit sum)
+    asked[row] = sum
+  }
+}
+
+simd fn step_all(
+  layout: Layout,
+  setting: Setting,
+  masks: [PeriodMasks],
+  minute: Size,
+  demand: F32,
+  edit cases: [CaseRow],
+) {
+  simd512.enable()
+  share = rows.shares([demand; lane_count], layout.plant.capacity)
+  for row in 0..cases.size {
+    var case = cases[row].in_registers()
+    case.step_with_share(layout.units[row], setting, masks[row][minute], share)
+    cases[row] = case
+  }
 }

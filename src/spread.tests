@@ -9,7 +9,8 @@ import ./store { Store }
 fn expect_same_as_plain(store: Store, timetable: Timetable) {
   layout = Layout.of(plant_of(store))
   expected = plain_outcome(layout.plant, timetable)
-  expect simulate_week(layout, timetable, Bar.set_by(expected))?.outcome == expected
+  expect simulate_week(layout, masks_of(layout, timetable), Bar.set_by(expected))?.outcome
+    == expected
 }
 
 test "a week matches the plain one, in generated stores" (seed: u64) {
@@ -36,7 +37,8 @@ test "estimates are within their slack, and are exact above capacity" {
   var rng = random.new(1)
   store = supermarket(120, 0.62, edit rng)
   (layout, timetable) = (Layout.of(plant_of(store)), any_timetable(store, edit rng))
-  record = simulate_week(layout, timetable, Bar {})?.record else panic("there's no bar")
+  record =
+    simulate_week(layout, masks_of(layout, timetable), Bar {})?.record else panic("there's no bar")
   masks = masks_of(layout, timetable)
 
   var run = Run.from(layout.units.map(units => CaseRow.at_start(units))), inexact = 0, short = 0
@@ -57,7 +59,10 @@ test "a week that misses the bar is given up, for its food or for its peak" {
   store.cases[1].food_limit_c = 15.0
   layout = Layout.of(plant_of(store))
   peak_kj = if store.cases[0].food_limit_c == 2.0 { F32.max_value() } else { 1000.0 }
-  expect simulate_week(layout, all_together(store), Bar { minutes_over: 0, peak_kj }) is none
+  expect simulate_week(layout, masks_of(layout, all_together(store)), Bar {
+    minutes_over: 0,
+    peak_kj,
+  }) is none
 }
 
 test "a high peak doesn't stop a week whose food does better than the bar" {
@@ -65,5 +70,5 @@ test "a high peak doesn't stop a week whose food does better than the bar" {
   layout = Layout.of(plant_of(store))
   expected = plain_outcome(layout.plant, all_together(store))
   bar = Bar { minutes_over: expected.minutes_over.sum() + 1, peak_kj: 0.0 }
-  expect simulate_week(layout, all_together(store), bar)?.outcome == expected
+  expect simulate_week(layout, masks_of(layout, all_together(store)), bar)?.outcome == expected
 }

@@ -50,14 +50,21 @@ pub fn with_shortcuts(
   passed =
     parallel.map(jobs_for(parents, children), job => run(job, layout, parents, children, bar))
   var trials = List<Trial?>.filled(children.size, none)
-  for (index, trial) in take passed.flatten() { trials[index] = trial }
+  for of_job in take passed {
+    for (index, trial) in take of_job { trials[index] = trial }
+  }
+
   trials
 }
 
-// The rows go first, since they take longest.
+// A row runs until its last child is given up, and the less a child differs the longer it tends to
+// last. So like children share a row, and the jobs that take longest come first.
 fn jobs_for(parents: [Candidate], children: [Child]) -> List<Job> {
   var packed = List<List<Int>>(), free_lanes = List<Int>(), whole = List<Job>()
-  for index, child in children {
+  for index in List
+      .filled_by(children.size, i => i)
+      .sorted_by(i => moved_count(parents, children[i])) {
+    child = children[index]
     if not patch.is_promising(parents[child.parent], child) {
       whole.push(:whole(index))
       continue
@@ -71,6 +78,16 @@ fn jobs_for(parents: [Candidate], children: [Child]) -> List<Job> {
   }
 
   packed.map(indexes => Job.patched(indexes)) + whole
+}
+
+fn moved_count(parents: [Candidate], child: Child) -> Int {
+  var count = 0
+  for change in child.changes {
+    before = parents[child.parent].timetable[change.case].starts
+    for at, start in change.times.starts { count += Int(start != before[at]) }
+  }
+
+  count
 }
 
 // Returns the children that pass the bar, by their indexes.
@@ -93,7 +110,7 @@ fn run(
   for at, verdict in take verdicts {
     found = match take verdict {
       :missed => none
-      :coupled => spread.simulate_week(layout, children[indexes[at]].timetable(parents), bar)
+      :coupled => spread.simulate_week(layout, children[indexes[at]].masks(parents), bar)
       :finished(trial) => some(trial)
     }
 
@@ -118,7 +135,7 @@ pub fn prepare(edit parent: Candidate, layout: Layout) {
   claim identical(parent.timetable, old parent.timetable)
 
   if parent.record is some(record) and record.slack <= 2.0 * layout.slack() { return }
-  trial =
-    spread.simulate_week(layout, parent.timetable, Bar {}) else panic("there's no bar to miss")
+  trial = spread.simulate_week(layout, spread.masks_of(layout, parent.timetable), Bar {})
+    else panic("there's no bar to miss")
   parent.record = trial.record
 }
