@@ -34,12 +34,16 @@ pub fn simulate_week(plant: Plant, timetable: [Times]) -> Week {
     food_c: (unit.cut_out_c + unit.cut_in_c) * 0.5,
   })
 
+  day = List.filled_by(minutes_per_day, minute => defrosting_at(timetable, minute))
+
   // The Sunday before isn't counted. It lets Monday begin with real frost and warmth.
-  for minute in sunday..minutes_per_week { _ = run_minute(plant, timetable, minute, edit states) }
+  for minute in sunday..minutes_per_week {
+    _ = run_minute(plant, day[minute % minutes_per_day], minute, edit states)
+  }
 
   var seen = Week { cases: List.filled(states.size, CaseWeek {}) }, period_kj = F32(0)
   for minute in 0..minutes_per_week {
-    demand = run_minute(plant, timetable, minute, edit states)
+    demand = run_minute(plant, day[minute % minutes_per_day], minute, edit states)
     if demand > plant.capacity { seen.minutes_short += 1 }
 
     period_kj += demand
@@ -76,14 +80,12 @@ pub spec fn is_consistent(case: CaseWeek, limit_c: F32) -> Bool {
 }
 
 // Returns the cooling that the cases asked for. If it's too much, each gets the same share of it.
-fn run_minute(plant: Plant, timetable: [Times], minute: WeekMinute, edit states: [State]) -> F32 {
+fn run_minute(plant: Plant, defrosting: [Bool], minute: WeekMinute, edit states: [State]) -> F32 {
   var demand = F32(0)
   for index, unit in plant.units {
     edit state = states[index]
     state.is_calling = state.air_c > if state.is_calling { unit.cut_out_c } else { unit.cut_in_c }
-    if not is_defrosting(timetable[index], minute % minutes_per_day) {
-      demand += cooling_asked(unit, state)
-    }
+    if not defrosting[index] { demand += cooling_asked(unit, state) }
   }
 
   share = if demand > plant.capacity { plant.capacity / demand } else { 1.0 }
@@ -93,7 +95,7 @@ fn run_minute(plant: Plant, timetable: [Times], minute: WeekMinute, edit states:
     to_food = unit.food_contact * (state.air_c - state.food_c)
     var to_air = gain * (plant.store_c - state.air_c) - to_food
 
-    if is_defrosting(timetable[index], minute % minutes_per_day) {
+    if defrosting[index] {
       // Frost soaks up the heater's heat, and the air's if that's above freezing, until it's gone.
       from_air = unit.frost_contact * if state.air_c > 0.0 { state.air_c } else { 0.0 }
       melted = if state.frost < unit.heater + from_air {
@@ -120,6 +122,10 @@ fn run_minute(plant: Plant, timetable: [Times], minute: WeekMinute, edit states:
 fn cooling_asked(unit: Unit, state: State) -> F32 {
   possible = unit.cooling - state.frost * unit.choking
   if state.is_calling and possible > 0.0 { possible } else { 0.0 }
+}
+
+fn defrosting_at(timetable: [Times], minute: DayMinute) -> List<Bool> {
+  timetable.map(times => is_defrosting(times, minute))
 }
 
 fn is_defrosting(times: Times, minute: DayMinute) -> Bool {

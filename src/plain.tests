@@ -6,6 +6,15 @@ import ./store { Case, Store }
 
 fn week_of(store: Store) -> Week { simulate_week(plant_of(store), all_together(store)) }
 
+fn run_minute_of(
+  plant: Plant,
+  timetable: [Times],
+  minute: WeekMinute,
+  edit states: [State],
+) -> F32 {
+  run_minute(plant, defrosting_at(timetable, minute % minutes_per_day), minute, edit states)
+}
+
 test "a defrost lasts its length, even across midnight" {
   var times = Times.evenly_spaced(Rule { per_day: 1, minutes: 30, min_gap_minutes: 0 })
   times.shift_all(-10)
@@ -23,7 +32,7 @@ test "in dry air, the cooling equals the heat that leaks in" {
   var states = [State { air_c: 2.0, food_c: 2.0 }], cooled_kj = 0.0, leaked_kj = 0.0
   for minute in 0..minutes_per_day {
     leaked_kj += 0.130 * 60.0 * (21.0 - F64(states[0].air_c))
-    cooled_kj += F64(run_minute(plant, times, minute, edit states))
+    cooled_kj += F64(run_minute_of(plant, times, minute, edit states))
   }
 
   stored_kj = 160.0 * (F64(states[0].air_c) - 2.0) + 1000.0 * (F64(states[0].food_c) - 2.0)
@@ -35,11 +44,11 @@ test "a heater melts frost at 334 kJ a kilogram before it warms the air" {
   plant = plant_of(store)
   var states = [State { air_c: -20.0, food_c: -20.0, frost: 334.0 }]
   for minute in 0..3 {
-    expect run_minute(plant, all_together(store), minute, edit states) == 0.0
+    expect run_minute_of(plant, all_together(store), minute, edit states) == 0.0
   }
 
   expect states[0].frost == 334.0 - 3.0 * 90.0
-  _ = run_minute(plant, all_together(store), 3, edit states)
+  _ = run_minute_of(plant, all_together(store), 3, edit states)
   expect states[0].frost == 0.0
 }
 
@@ -53,7 +62,7 @@ test "the thermostat holds its state between its two temperatures" {
   )
 
   var states = [State { air_c, food_c: air_c, is_calling: was_calling }]
-  demand = run_minute(plant_of(store), all_together(store), 100, edit states)
+  demand = run_minute_of(plant_of(store), all_together(store), 100, edit states)
   expect demand == if is_calling { 360.0 } else { 0.0 }
 }
 
@@ -116,6 +125,6 @@ test "the most extreme stores that are accepted stay finite all week" (rule: Rul
   plant = plant_of(extreme)
   timetable = all_together(extreme)
   var states = [State { air_c: plant.units[0].cut_in_c, food_c: plant.units[0].cut_out_c }]
-  for minute in 0..minutes_per_week { _ = run_minute(plant, timetable, minute, edit states) }
+  for minute in 0..minutes_per_week { _ = run_minute_of(plant, timetable, minute, edit states) }
   expect states[0].air_c.is_finite() and states[0].food_c.is_finite() and states[0].frost >= 0.0
 }
