@@ -2,7 +2,6 @@
 import random { Rng }
 import ./children { Candidate, Child }
 import ./defrosts { Change, Rule, Times, Timetable, changed, follows, keeps_rules }
-import ./lanes
 import ./outcome { Bar }
 import ./plant { Plant }
 import ./rows { lane_count }
@@ -25,8 +24,9 @@ pub fn best_candidate(plant: Plant, rules: [Rule], rounds: Size, seed: u64) -> C
 
   layout = Layout.of(plant)
   first = staggered(rules)
-  outcome = lanes.simulate_weeks(plant, [first])[0]
-  var rng = random.new(seed), survivors: List<Candidate> = [Candidate { timetable: first, outcome }]
+  Trial { outcome, record } = trials.in_full(layout, first)
+  var rng = random.new(seed)
+  var survivors: List<Candidate> = [Candidate { timetable: first, outcome, record }]
   for _ in 0..rounds {
     invariant every survivor in survivors { follows(survivor.timetable, rules) }
 

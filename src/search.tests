@@ -1,3 +1,4 @@
+import ./lanes
 import ./outcome { Outcome }
 import ./samples { any_store, plain_outcome, plant_of, small_market, supermarket }
 import ./store { Store }

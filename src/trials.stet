@@ -2,6 +2,7 @@
 // The choices here only decide how long that takes.
 import parallel
 import ./children { Candidate, Child }
+import ./defrosts { Times }
 import ./lanes
 import ./outcome { Bar }
 import ./patch
@@ -123,11 +124,11 @@ fn run(
 }
 
 fn passing(take trial: Trial, bar: Bar) -> Trial? {
-  if bar.is_missed_by(trial.outcome.minutes_over.sum(), trial.outcome.peak_kj) {
-    none
-  } else {
-    trial
-  }
+  if bar.is_missed_by(trial.outcome.minutes_over.sum(), trial.outcome.peak_kj) { return none }
+
+  // With no bar every child passes, and their records would be most of the program's memory.
+  if bar == Bar {} { trial.record = none }
+  trial
 }
 
 // Gives a parent a record, or a fresh one if generations of patches have doubled its slack.
@@ -135,7 +136,10 @@ pub fn prepare(edit parent: Candidate, layout: Layout) {
   claim identical(parent.timetable, old parent.timetable)
 
   if parent.record is some(record) and record.slack <= 2.0 * layout.slack() { return }
-  trial = spread.simulate_week(layout, spread.masks_of(layout, parent.timetable), Bar {})
+  parent.record = in_full(layout, parent.timetable).record
+}
+
+pub fn in_full(layout: Layout, timetable: [Times]) -> Trial {
+  spread.simulate_week(layout, spread.masks_of(layout, timetable), Bar {})
     else panic("there's no bar to miss")
-  parent.record = trial.record
 }
