@@ -1,11 +1,22 @@
 // The timetables of a round: the survivors so far, and their variations.
 import ./defrosts { Change, Timetable, changed }
 import ./outcome { Outcome }
-import ./rows { Masks, lane_count }
+import ./rows { Masks, PeriodMasks, lane_count }
 import ./spread { Record }
 
-// One that was simulated in a batch has no record, until it needs one.
-pub data Candidate { timetable: Timetable, outcome: Outcome, record: Record? = none }
+// The record and the cooling are only worked out once its children need them.
+pub data Candidate {
+  timetable: Timetable,
+  outcome: Outcome,
+  record: Record? = none,
+  cooling: List<List<Cooling>> = [],  // for each row and period
+}
+
+// A lower bound on what a row's cases asked in a period, in a 15th of the space of the figures.
+pub data Cooling {
+  running: PeriodMasks,           // the lanes that asked for any, in each minute
+  least_bits: [u16; lane_count],  // the top half of the least F32 that each lane then asked for
+}
 
 // A variation of one of the round's parents.
 pub data Child { parent: Size, changes: List<Change> }

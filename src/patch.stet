@@ -107,7 +107,7 @@ simd fn run_week(
     if period % periods_per_checkpoint == 0 { history.push(pair[1]) }
 
     may_be_short = period * demand_period <= last_short
-    if may_be_short or not rows.is_steady(layout.plant, period) {
+    if may_be_short or not layout.is_steady[period] {
       run_with_shares(layout, units, masks, period, runners, edit pair, edit extra)
     } else {
       rows.run_pair(

@@ -2,6 +2,7 @@
 // simulation's arithmetic in the same order, so the two agree to the last bit.
 import arrays
 import hint
+import masks as bit_masks
 import cpu/simd512
 import ./defrosts { Times }
 import ./plain { demand_period }
@@ -142,6 +143,16 @@ pub fn CaseRow.copy_lane(edit self, lane: Lane, from: CaseRow, from_lane: Lane) 
   @minutes_over[lane] = from.minutes_over[from_lane]
 }
 
+// The lanes that would go on differently. Their minutes over so far don't matter to that.
+pub inline fn CaseRow.lanes_unlike(self, other: CaseRow) -> LaneMask {
+  bit_masks.bitmask_x16(k => {
+    (@air_c[k] != other.air_c[k])
+      | (@food_c[k] != other.food_c[k])
+      | (@frost[k] != other.frost[k])
+      | (@switch_c[k] != other.switch_c[k])
+  })
+}
+
 // What's around the cases in a minute.
 pub data Setting { store_c: F32, is_open: Bool, is_counted: Bool }
 
@@ -167,17 +178,20 @@ pub fn Masks.new(row_count: Size) -> Masks {
 // Adds a case's defrosts to a lane, or takes them out if it has them.
 pub simd fn Masks.toggle(edit self, row: Size, lane: Lane, times: Times) {
   bit = LaneMask(1) << lane
+
+  // The loop takes as many passes wherever a defrost starts, so that its end is predicted.
+  most_periods = (times.rule.minutes - 1).ceil_div(demand_period) + 1
   for start in times.starts {
     var period = start / demand_period, from = i16(start % demand_period)
-    var to = from + i16(times.rule.minutes)
-    while to > 0 {
+    for _ in 0..most_periods {
+      to = from + i16(times.rule.minutes)
       edit masks = @by_period[period * @row_count + row]
       for k in 0..demand_period + 1 {
-        masks[k] ^= if from <= i16(k) and i16(k) < to { bit } else { 0 }
+        masks[k] ^= if (from <= i16(k)) & (i16(k) < to) { bit } else { 0 }
       }
 
-      (period, from, to) =
-        (if period + 1 < periods_per_day { period + 1 } else { 0 }, 0, to - demand_period)
+      from -= demand_period
+      period = if period + 1 < periods_per_day { period + 1 } else { 0 }
     }
   }
 }

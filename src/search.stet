@@ -58,11 +58,12 @@ fn contenders(layout: Layout, edit survivors: [Candidate], children: [Child]) ->
     Bar {}
   }
 
-  tried = if trials.prefers_batches(layout, survivors, children, bar) {
-    trials.in_batches(layout, survivors, children, bar)
-  } else {
-    for edit survivor in survivors { trials.prepare(edit survivor, layout) }
-    trials.with_shortcuts(layout, survivors, children, bar)
+  method = trials.best_method(layout, survivors, children, bar)
+  for edit survivor in survivors { trials.prepare(edit survivor, layout, method) }
+  tried = match method {
+    :batches => trials.in_batches(layout, survivors, children, bar)
+    :patches => trials.with_patches(layout, survivors, children, bar)
+    :sieves => trials.with_sieves(layout, survivors, children, bar)
   }
 
   var found = List<Candidate>()

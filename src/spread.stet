@@ -26,7 +26,8 @@ pub data Layout {
   plant: Plant,
   units: List<UnitRow>,
   chokes_slowly: Bool,
-  rounding: F32,  // twice the most by which one addition of demand can be rounded
+  is_steady: List<Bool>,  // for each period
+  rounding: F32,          // twice the most by which one addition of demand can be rounded
 }
 
 pub fn Layout.of(take plant: Plant) -> Layout {
@@ -35,6 +36,7 @@ pub fn Layout.of(take plant: Plant) -> Layout {
   Layout {
     units,
     chokes_slowly: rows.chokes_slowly(plant),
+    is_steady: List.filled_by(period_count, period => rows.is_steady(plant, period)),
     rounding: F32(all_cooling) * F32.epsilon(),
     plant,
   }
@@ -49,9 +51,10 @@ pub data Record {
   // An item for each period. Demand is above capacity just when the plain one is, and is then
   // exact.
   demand: List<Minutes>,
-  slack: F32,  // how far a minute's demand may be from the plain one
+  slack: F32,                // how far a minute's demand may be from the plain one
   short_minutes: List<Int>,  // in order, counting from the start of the first Sunday
-  checkpoints: List<Frozen<List<CaseRow>>>,  // for each row, how it began each 32nd period
+  // for each row, how it began each 32nd period, and ended
+  checkpoints: List<Frozen<List<CaseRow>>>,
 }
 
 pub data Trial { outcome: Outcome, record: Record? = none }
@@ -63,13 +66,13 @@ pub simd fn simulate_week(layout: Layout, take masks: Masks, bar: Bar) -> Trial?
   var demands = List<Minutes>(), short_minutes = List<Int>()
   var checkpoints = List.filled(layout.units.size, List<CaseRow>())
   var minutes_over = 0, least_peak_kj = F32(0)
-  for edit row in checkpoints { row.reserve(period_count / periods_per_checkpoint) }
+  for edit row in checkpoints { row.reserve(period_count / periods_per_checkpoint + 1) }
   for period in 0..period_count {
     if period % periods_per_checkpoint == 0 {
       for row, case in run.cases { checkpoints[row].push(case) }
     }
 
-    demand = run.advance(layout, masks, period)
+    demand = run.advance(layout, layout.units, masks, period)
     log_demand(edit demands, demand)
     if rows.exceeds(demand, layout.plant.capacity) {
       for minute in 0..demand_period {
@@ -86,6 +89,7 @@ pub simd fn simulate_week(layout: Layout, take masks: Masks, bar: Bar) -> Trial?
   }
 
   var frozen = List<Frozen<List<CaseRow>>>()
+  for row, case in run.cases { checkpoints[row].push(case) }
   for row in take checkpoints { frozen.push(Frozen.of(row)) }
   record = Record {
     masks,
@@ -120,7 +124,7 @@ pub inline fn log_demand(edit periods: List<Minutes>, demand: Minutes) {
   periods.push(demand)
 }
 
-inline fn total_minutes_over(cases: [CaseRow]) -> Int {
+pub inline fn total_minutes_over(cases: [CaseRow]) -> Int {
   var total = 0
   for case in cases {
     for k in 0..lane_count { total += case.minutes_over[k] }
@@ -166,9 +170,15 @@ pub simd fn exact_peak(layout: Layout, record: Record) -> F32 {
       next_period = checkpoint * periods_per_checkpoint
     }
 
-    for earlier in next_period..period { _ = run.advance(layout, record.masks, earlier) }
+    for earlier in next_period..period {
+      _ = run.advance(layout, layout.units, record.masks, earlier)
+    }
+
     var period_kj = F32(0)
-    for demand in run.advance_together(layout, record.masks, period) { period_kj += demand }
+    for demand in run.advance_together(layout, layout.units, record.masks, period) {
+      period_kj += demand
+    }
+
     peak_kj = larger(period_kj, peak_kj)
     next_period = period + 1
   }
@@ -176,22 +186,28 @@ pub simd fn exact_peak(layout: Layout, record: Record) -> F32 {
   peak_kj
 }
 
-data Run {
+pub data Run {
   cases: List<CaseRow>,
   spare: List<CaseRow>,
   by_lane: PeriodRows = [[0.0; lane_count]; demand_period],
 }
 
-fn Run.from(take cases: List<CaseRow>) -> Run { Run { spare: copy cases, cases } }
+pub fn Run.from(take cases: List<CaseRow>) -> Run { Run { spare: copy cases, cases } }
 
 // Returns the period's demand, which is an estimate if it's well within capacity.
-simd fn Run.advance(edit self, layout: Layout, masks: Masks, period: Period) -> Minutes {
+pub simd fn Run.advance(
+  edit self,
+  layout: Layout,
+  units: [UnitRow],
+  masks: Masks,
+  period: Period,
+) -> Minutes {
   hint.no_inline()
   simd512.enable()
-  if layout.chokes_slowly and rows.is_steady(layout.plant, period) {
+  if layout.chokes_slowly and layout.is_steady[period] {
     setting = Setting.of(layout.plant, period, 0)
     rows.clear(edit @by_lane)
-    rows.run_apart(layout.units, setting, masks.during(period), @cases, edit @spare, edit @by_lane)
+    rows.run_apart(units, setting, masks.during(period), @cases, edit @spare, edit @by_lane)
     demand = sums_of(@by_lane)
     if is_ample(demand, layout.slack(), layout.plant.capacity) {
       swap(edit @cases, edit @spare)
@@ -199,7 +215,7 @@ simd fn Run.advance(edit self, layout: Layout, masks: Masks, period: Period) -> 
     }
   }
 
-  @advance_together(layout, masks, period)
+  @advance_together(layout, units, masks, period)
 }
 
 // Adds up each row. Every step halves the sums of two rows, and packs them into one.
@@ -219,10 +235,16 @@ inline fn halved(a: Row, b: Row) -> Row {
 }
 
 // Runs a period with the compressors shared, and returns its exact demand.
-fn Run.advance_together(edit self, layout: Layout, masks: Masks, period: Period) -> Minutes {
+fn Run.advance_together(
+  edit self,
+  layout: Layout,
+  units: [UnitRow],
+  masks: Masks,
+  period: Period,
+) -> Minutes {
   var demand = [F32(0); demand_period + 1], asked = List.filled(@cases.size, [F32(0); lane_count])
   for minute in 0..demand_period {
-    find_asked(layout.units, @cases, masks.during(period), minute, edit asked)
+    find_asked(units, @cases, masks.during(period), minute, edit asked)
     var sum = F32(0)
     for row in asked {
       for kj in row { sum += kj }
@@ -230,7 +252,7 @@ fn Run.advance_together(edit self, layout: Layout, masks: Masks, period: Period)
 
     demand[minute] = sum
     setting = Setting.of(layout.plant, period, minute)
-    step_all(layout, setting, masks.during(period), minute, sum, edit @cases)
+    step_all(units, layout.plant.capacity, setting, masks.during(period), minute, sum, edit @cases)
   }
 
   demand
@@ -252,7 +274,8 @@ simd fn find_asked(
 }
 
 simd fn step_all(
-  layout: Layout,
+  units: [UnitRow],
+  capacity: F32,
   setting: Setting,
   masks: [PeriodMasks],
   minute: Size,
@@ -260,10 +283,10 @@ simd fn step_all(
   edit cases: [CaseRow],
 ) {
   simd512.enable()
-  share = rows.shares([demand; lane_count], layout.plant.capacity)
+  share = rows.shares([demand; lane_count], capacity)
   for row in 0..cases.size {
     var case = cases[row].in_registers()
-    case.step_with_share(layout.units[row], setting, masks[row][minute], share)
+    case.step_with_share(units[row], setting, masks[row][minute], share)
     cases[row] = case
   }
 }

@@ -7,20 +7,29 @@ import ./lanes
 import ./outcome { Bar }
 import ./patch
 import ./rows { lane_count }
+import ./sieve
 import ./spread { Layout, Record, Trial }
 
-// Batches are best if there's little to skip: with too few cases to fill the lanes, with
-// compressors that are often short, or with so much warm food that each child changes many cases.
-pub fn prefers_batches(layout: Layout, parents: [Candidate], children: [Child], bar: Bar) -> Bool {
-  if layout.plant.units.size < 24 or not layout.chokes_slowly { return true }
+pub type Method = batches | patches | sieves
+
+pub fn best_method(layout: Layout, parents: [Candidate], children: [Child], bar: Bar) -> Method {
+  case_count = layout.plant.units.size
+  minutes_short = parents.map(parent => parent.outcome.minutes_short).max() else 0
+
+  // Shortcuts need enough cases to fill the lanes, and compressors that are seldom short.
+  if case_count < 24 or not layout.chokes_slowly { return :batches }
 
   // Once all survivors are safe, most children miss the bar by Monday noon.
   if bar.minutes_over == 0 {
-    return parents.any(parent => parent.outcome.minutes_short > 300)
+    return if minutes_short <= 300 { :patches } else { :batches }
   }
 
-  parents.any(parent => parent.outcome.minutes_short > 0)
-    or children.sum(child => child.changes.size) > 8 * children.size
+  // The more cases are warm, the more each child changes, and the likelier it changes a shortage.
+  if children.sum(child => child.changes.size) <= 4 * children.size and minutes_short == 0 {
+    return :patches
+  }
+
+  if case_count >= 64 and minutes_short <= 20 { :sieves } else { :batches }
 }
 
 // Returns each child's trial, or none if it misses the bar.
@@ -38,11 +47,24 @@ pub fn in_batches(
     .flatten()
 }
 
+// Returns the same, but runs a child in full only if the sieve lets it through.
+pub fn with_sieves(
+  layout: Layout,
+  parents: [Candidate],
+  children: [Child],
+  bar: Bar,
+) -> List<Trial?> {
+  parallel.map(children, child => {
+    if bar != Bar {} and sieve.is_too_warm(layout, parents, child, bar) { return none }
+    passing(try spread.simulate_week(layout, child.masks(parents), bar), bar)
+  })
+}
+
 // Work for one core: the indexes of children that share a row of lanes, or of one that needs all.
 type Job = patched(List<Int>) | whole(Int)
 
 // Returns the same, but patches a parent's record where it can.
-pub fn with_shortcuts(
+pub fn with_patches(
   layout: Layout,
   parents: [Candidate],
   children: [Child],
@@ -131,12 +153,20 @@ fn passing(take trial: Trial, bar: Bar) -> Trial? {
   trial
 }
 
-// Gives a parent a record, or a fresh one if generations of patches have doubled its slack.
-pub fn prepare(edit parent: Candidate, layout: Layout) {
+// Works out what the method needs to know of a parent's week.
+pub fn prepare(edit parent: Candidate, layout: Layout, method: Method) {
   claim identical(parent.timetable, old parent.timetable)
 
-  if parent.record is some(record) and record.slack <= 2.0 * layout.slack() { return }
-  parent.record = in_full(layout, parent.timetable).record
+  if method is :batches { return }
+
+  // Generations of patches add to a record's slack, so it's made afresh once that has doubled.
+  if not (parent.record is some(record) and record.slack <= 2.0 * layout.slack()) {
+    parent.record = in_full(layout, parent.timetable).record
+  }
+
+  if method is :sieves and parent.cooling.is_empty() and parent.record is some(record) {
+    parent.cooling = sieve.cooling_in(layout, record)
+  }
 }
 
 pub fn in_full(layout: Layout, timetable: [Times]) -> Trial {

@@ -2,14 +2,14 @@ import random
 import ./defrosts { Change }
 import ./samples { any_timetable, plain_outcome, plant_of, supermarket }
 
-test "batches and shortcuts pass the same children, with the same outcomes" (seed: u64) {
+test "all methods pass the same children, with the same outcomes" (seed: u64) {
   set_time_limit(120s)
   var rng = random.new(seed)
   store = supermarket(rng.between(17, 24), 0.8 + 0.25 * rng.float(), edit rng)
   layout = Layout.of(plant_of(store))
   timetable = any_timetable(store, edit rng)
   var parent = Candidate { timetable, outcome: plain_outcome(layout.plant, timetable) }
-  prepare(edit parent, layout)
+  prepare(edit parent, layout, :sieves)
 
   // These take several rows, and the last has more changes than a row has lanes.
   children = List.filled_by(16, index => {
@@ -19,8 +19,9 @@ test "batches and shortcuts pass the same children, with the same outcomes" (see
   })
 
   bar = Bar.set_by(parent.outcome)
-  expect with_shortcuts(layout, [parent], children, bar).map(trial => trial?.outcome)
-    == in_batches(layout, [parent], children, bar).map(trial => trial?.outcome)
+  expected = in_batches(layout, [parent], children, bar).map(trial => trial?.outcome)
+  expect with_patches(layout, [parent], children, bar).map(trial => trial?.outcome) == expected
+  expect with_sieves(layout, [parent], children, bar).map(trial => trial?.outcome) == expected
 }
 
 test "a record is made again once its slack has doubled" {
@@ -29,10 +30,10 @@ test "a record is made again once its slack has doubled" {
   layout = Layout.of(plant_of(store))
   timetable = any_timetable(store, edit rng)
   var parent = Candidate { timetable, outcome: plain_outcome(layout.plant, timetable) }
-  prepare(edit parent, layout)
+  prepare(edit parent, layout, :patches)
 
   (growth, after) = each((F32(1.5), F32(1.5)), (F32(2.5), F32(1.0)))
   if edit parent.record is some(record) { record.slack *= growth }
-  prepare(edit parent, layout)
+  prepare(edit parent, layout, :patches)
   expect parent.record?.slack == layout.slack() * after
 }
