@@ -4,6 +4,8 @@ import ./outcome { Outcome }
 import ./rows { Masks, PeriodMasks, lane_count }
 import ./spread { Record }
 
+pub const survivor_count = 4
+
 // The record and the cooling are only worked out once its children need them.
 pub data Candidate {
   timetable: Timetable,

@@ -6,7 +6,7 @@
 // their new times, less what they asked with the old.
 import hint
 import cpu/simd512
-import ./children { Candidate, Child }
+import ./children { Candidate, Child, survivor_count }
 import ./outcome { Bar, Outcome }
 import ./plain { demand_period }
 import ./plant { Unit }
@@ -78,9 +78,13 @@ pub fn simulate_weeks(
 
   var verdicts = List.filled(children.size, Verdict.missed)
   history = run_week(layout, UnitRow.of(units), masks, bar, edit runners, edit verdicts)
-  for runner in take runners {
+
+  // Only the best few can survive, and the others' records would take much of the memory.
+  runners.sort_by(runner => runner.least_peak_kj)
+  for rank, runner in take runners {
     index = runner.index
     verdicts[index] = finish(layout, parents, children[index], runner, history, bar)
+    if rank >= survivor_count and edit verdicts[index] is :finished(trial) { trial.record = none }
   }
 
   verdicts
@@ -98,6 +102,7 @@ simd fn run_week(
 ) -> List<CaseRow> {
   hint.no_inline()
   simd512.enable()
+  for edit runner in runners { runner.demand.reserve(period_count) }
   capacity = layout.plant.capacity
   last_short = runners.map(runner => runner.parent.short_minutes.last() else -1).max() else -1
   var pair = [CaseRow.at_start(units); 2], history = List<CaseRow>()
@@ -127,7 +132,7 @@ simd fn run_week(
         for minute in 0..demand_period + 1 { demand[minute] += by_lane[lane][minute] }
       }
 
-      spread.log_demand(edit runner.demand, demand)
+      runner.demand.push(demand)
       if period >= periods_per_day {
         least_kj = spread.estimated_kj(demand) - spread.period_slack(runner.slack)
         runner.least_peak_kj = larger(least_kj, runner.least_peak_kj)

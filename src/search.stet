@@ -1,6 +1,6 @@
 // Looks for a good timetable: each round varies the best so far, and simulates the variations.
 import random { Rng }
-import ./children { Candidate, Child }
+import ./children { Candidate, Child, survivor_count }
 import ./defrosts { Change, Rule, Times, Timetable, changed, follows, keeps_rules }
 import ./outcome { Bar }
 import ./plant { Plant }
@@ -11,8 +11,6 @@ import ./week { minutes_per_day }
 
 // This doesn't depend on the number of cores, so that the answer doesn't either.
 pub const timetables_per_round = 4 * lane_count
-
-const survivor_count = 4
 
 // A move is up to one of these many minutes, so that some explore and others refine.
 const reaches = [5, 20, 90, 720]

@@ -1,4 +1,4 @@
-// Rules out a child by its minutes over, simulating only the cases that differ from its parent's.
+// Counts a child's minutes over, simulating only the cases that differ from its parent's.
 //
 // A child that changes a shortage nudges every case. But cases forget: within days, most are back
 // in the very state that they have in the parent's week, and stay in step until the next shortage.
@@ -63,8 +63,9 @@ fn Pack.of(take cases: List<Size>, layout: Layout, parent: Candidate, child: Chi
   Pack { cases, units, masks }
 }
 
-// Says whether the child has more minutes over than the bar. The parent needs a record and cooling.
-pub fn is_too_warm(layout: Layout, parents: [Candidate], child: Child, bar: Bar) -> Bool {
+// Returns the child's minutes over, in all cases together, or none if that misses the bar. The
+// parent needs its record and its cooling.
+pub fn minutes_over_of(layout: Layout, parents: [Candidate], child: Child, bar: Bar) -> Int? {
   parent = parents[child.parent]
   record = parent.record else panic("a parent has no record")
   masks = child.masks(parents)
@@ -90,10 +91,10 @@ pub fn is_too_warm(layout: Layout, parents: [Candidate], child: Child, bar: Bar)
       }
     }
 
-    if spread.total_minutes_over(run.cases) > bar.minutes_over { return true }
+    if spread.total_minutes_over(run.cases) > bar.minutes_over { return none }
   }
 
-  false
+  spread.total_minutes_over(run.cases)
 }
 
 fn is_short_after(record: Record, checkpoint: Size) -> Bool {

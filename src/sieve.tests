@@ -19,8 +19,8 @@ fn expect_same_as_plain(store: Store, child_count: Size, edit rng: random.Rng) -
     child = Child { parent: 0, changes: rng.sample(changes, rng.between(1, 10)) }
     expected = plain_outcome(layout.plant, child.timetable([parent]))
     minutes_over = expected.minutes_over.sum()
-    expect is_too_warm(layout, [parent], child, Bar { minutes_over: minutes_over - 1 })
-    expect not is_too_warm(layout, [parent], child, Bar { minutes_over })
+    expect minutes_over_of(layout, [parent], child, Bar { minutes_over: minutes_over - 1 }) is none
+    expect minutes_over_of(layout, [parent], child, Bar { minutes_over }) == minutes_over
     minutes_short.push(expected.minutes_short)
   }
 

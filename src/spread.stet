@@ -66,6 +66,7 @@ pub simd fn simulate_week(layout: Layout, take masks: Masks, bar: Bar) -> Trial?
   var demands = List<Minutes>(), short_minutes = List<Int>()
   var checkpoints = List.filled(layout.units.size, List<CaseRow>())
   var minutes_over = 0, least_peak_kj = F32(0)
+  demands.reserve(period_count)
   for edit row in checkpoints { row.reserve(period_count / periods_per_checkpoint + 1) }
   for period in 0..period_count {
     if period % periods_per_checkpoint == 0 {
@@ -73,7 +74,7 @@ pub simd fn simulate_week(layout: Layout, take masks: Masks, bar: Bar) -> Trial?
     }
 
     demand = run.advance(layout, layout.units, masks, period)
-    log_demand(edit demands, demand)
+    demands.push(demand)
     if rows.exceeds(demand, layout.plant.capacity) {
       for minute in 0..demand_period {
         if demand[minute] > layout.plant.capacity {
@@ -115,13 +116,6 @@ pub fn masks_of(layout: Layout, timetable: [Times]) -> Masks {
   var masks = Masks.new(layout.units.size)
   for case, times in timetable { masks.toggle(case / lane_count, case % lane_count, times) }
   masks
-}
-
-// Most weeks are given up on Monday, so room for the rest is only made after that.
-pub inline fn log_demand(edit periods: List<Minutes>, demand: Minutes) {
-  if periods.size == 0 { periods.reserve(2 * periods_per_day) }
-  if periods.size == 2 * periods_per_day { periods.reserve(period_count - periods.size) }
-  periods.push(demand)
 }
 
 pub inline fn total_minutes_over(cases: [CaseRow]) -> Int {

@@ -1,7 +1,7 @@
 // Finds out how a round's children would do, with as little simulation as gives exact answers.
 // The choices here only decide how long that takes.
 import parallel
-import ./children { Candidate, Child }
+import ./children { Candidate, Child, survivor_count }
 import ./defrosts { Times }
 import ./lanes
 import ./outcome { Bar }
@@ -47,16 +47,19 @@ pub fn in_batches(
     .flatten()
 }
 
-// Returns the same, but runs a child in full only if the sieve lets it through.
+// Returns the same, or none for a child with more minutes over than enough others to fill the
+// survivors' places. Only the rest are run in full, for their peaks.
 pub fn with_sieves(
   layout: Layout,
   parents: [Candidate],
   children: [Child],
   bar: Bar,
 ) -> List<Trial?> {
-  parallel.map(children, child => {
-    if bar != Bar {} and sieve.is_too_warm(layout, parents, child, bar) { return none }
-    passing(try spread.simulate_week(layout, child.masks(parents), bar), bar)
+  counts = parallel.map(children, child => sieve.minutes_over_of(layout, parents, child, bar))
+  most = counts.filter_map(count => count).sorted().get(survivor_count - 1) else bar.minutes_over
+  parallel.filled_by(children.size, index => {
+    if (try counts[index]) > most { return none }
+    passing(try spread.simulate_week(layout, children[index].masks(parents), bar), bar)
   })
 }
 

@@ -21,7 +21,14 @@ test "all methods pass the same children, with the same outcomes" (seed: u64) {
   bar = Bar.set_by(parent.outcome)
   expected = in_batches(layout, [parent], children, bar).map(trial => trial?.outcome)
   expect with_patches(layout, [parent], children, bar).map(trial => trial?.outcome) == expected
-  expect with_sieves(layout, [parent], children, bar).map(trial => trial?.outcome) == expected
+
+  // The sieves also leave out a child if four others have fewer minutes over.
+  counts = expected.filter_map(outcome => outcome?.minutes_over.sum())
+  for index, trial in with_sieves(layout, [parent], children, bar) {
+    better =
+      counts.count(count => expected[index] is some(outcome) and count < outcome.minutes_over.sum())
+    expect trial?.outcome == if better < 4 { expected[index] } else { none }
+  }
 }
 
 test "a record is made again once its slack has doubled" {
