@@ -57,7 +57,7 @@ fn contenders(layout: Layout, edit survivors: [Candidate], children: [Child]) ->
   }
 
   method = trials.best_method(layout, survivors, children, bar)
-  for edit survivor in survivors { trials.prepare(edit survivor, layout, method) }
+  trials.prepare(edit survivors, layout, method)
   tried = match method {
     :batches => trials.in_batches(layout, survivors, children, bar)
     :patches => trials.with_patches(layout, survivors, children, bar)

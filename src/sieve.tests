@@ -9,18 +9,18 @@ import ./trials
 fn expect_same_as_plain(store: Store, child_count: Size, edit rng: random.Rng) -> List<Int> {
   layout = Layout.of(plant_of(store))
   timetable = any_timetable(store, edit rng)
-  var parent = Candidate { timetable, outcome: plain_outcome(layout.plant, timetable) }
-  trials.prepare(edit parent, layout, :sieves)
+  var parents = [Candidate { timetable, outcome: plain_outcome(layout.plant, timetable) }]
+  trials.prepare(edit parents, layout, :sieves)
 
-  var minutes_short = List.filled(1, parent.outcome.minutes_short)
+  var minutes_short = List.filled(1, parents[0].outcome.minutes_short)
   for _ in 0..child_count {
     other = any_timetable(store, edit rng)
     changes = List.filled_by(other.size, case => Change { case, times: other[case] })
     child = Child { parent: 0, changes: rng.sample(changes, rng.between(1, 10)) }
-    expected = plain_outcome(layout.plant, child.timetable([parent]))
+    expected = plain_outcome(layout.plant, child.timetable(parents))
     minutes_over = expected.minutes_over.sum()
-    expect minutes_over_of(layout, [parent], child, Bar { minutes_over: minutes_over - 1 }) is none
-    expect minutes_over_of(layout, [parent], child, Bar { minutes_over }) == minutes_over
+    expect minutes_over_of(layout, parents, child, Bar { minutes_over: minutes_over - 1 }) is none
+    expect minutes_over_of(layout, parents, child, Bar { minutes_over }) == minutes_over
     minutes_short.push(expected.minutes_short)
   }
 

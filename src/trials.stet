@@ -17,7 +17,7 @@ pub fn best_method(layout: Layout, parents: [Candidate], children: [Child], bar:
   minutes_short = parents.map(parent => parent.outcome.minutes_short).max() else 0
 
   // Shortcuts need enough cases to fill the lanes, and compressors that are seldom short.
-  if case_count < 24 or not layout.chokes_slowly { return :batches }
+  if case_count < 12 or not layout.chokes_slowly { return :batches }
 
   // Once all survivors are safe, most children miss the bar by Monday noon.
   if bar.minutes_over == 0 {
@@ -29,7 +29,7 @@ pub fn best_method(layout: Layout, parents: [Candidate], children: [Child], bar:
     return :patches
   }
 
-  if case_count >= 64 and minutes_short <= 20 { :sieves } else { :batches }
+  if case_count >= 48 and minutes_short <= 20 { :sieves } else { :batches }
 }
 
 // Returns each child's trial, or none if it misses the bar.
@@ -156,20 +156,28 @@ fn passing(take trial: Trial, bar: Bar) -> Trial? {
   trial
 }
 
-// Works out what the method needs to know of a parent's week.
-pub fn prepare(edit parent: Candidate, layout: Layout, method: Method) {
-  claim identical(parent.timetable, old parent.timetable)
+// Works out what the method needs to know of the parents' weeks. Most rounds, they have it all.
+pub fn prepare(edit parents: [Candidate], layout: Layout, method: Method) {
+  claim every i in 0..parents.size { identical(parents[i].timetable, (old parents)[i].timetable) }
 
   if method is :batches { return }
-
-  // Generations of patches add to a record's slack, so it's made afresh once that has doubled.
-  if not (parent.record is some(record) and record.slack <= 2.0 * layout.slack()) {
-    parent.record = in_full(layout, parent.timetable).record
+  if parents.any(parent => needs_record(parent, layout)) {
+    parents.parallel_each((_, edit parent) => {
+      if needs_record(parent, layout) { parent.record = in_full(layout, parent.timetable).record }
+    })
   }
 
-  if method is :sieves and parent.cooling.is_empty() and parent.record is some(record) {
-    parent.cooling = sieve.cooling_in(layout, record)
+  for edit parent in parents {
+    if method is :sieves and parent.cooling.is_empty() and parent.record is some(record) {
+      parent.cooling = sieve.cooling_in(layout, record)
+    }
   }
+}
+
+// Generations of patches add to a record's slack, so it's made afresh once that has doubled.
+fn needs_record(parent: Candidate, layout: Layout) -> Bool {
+  record = parent.record else return true
+  record.slack > 2.0 * layout.slack()
 }
 
 pub fn in_full(layout: Layout, timetable: [Times]) -> Trial {
