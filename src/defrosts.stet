@@ -95,6 +95,10 @@ pub spec fn follows(timetable: [Times], rules: [Rule]) -> Bool {
   timetable.size == rules.size and every i in 0..rules.size { timetable[i].rule == rules[i] }
 }
 
+pub spec fn has_same_rules(a: [Times], b: [Times]) -> Bool {
+  a.size == b.size and every i in 0..a.size { a[i].rule == b[i].rule }
+}
+
 // New times for one case. A variation of a timetable is a list of these, each for another case.
 pub data Change { case: Size, times: Times }
 
@@ -106,8 +110,7 @@ pub fn keeps_rules(timetable: [Times], changes: [Change]) -> Bool {
 
 pub fn changed(timetable: [Times], changes: [Change]) -> Timetable {
   require keeps_rules(timetable, changes)
-  claim result.size == timetable.size
-  claim every i in 0..result.size { result[i].rule == timetable[i].rule }
+  claim has_same_rules(result, timetable)
 
   var varied = copy timetable
   for change in changes { varied[change.case] = change.times }

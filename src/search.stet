@@ -1,7 +1,7 @@
 // Looks for a good timetable: each round varies the best so far, and simulates the variations.
 import random { Rng }
 import ./children { Candidate, Child, survivor_count }
-import ./defrosts { Change, Rule, Times, Timetable, changed, follows, keeps_rules }
+import ./defrosts { Change, Rule, Times, Timetable, follows, has_same_rules, keeps_rules }
 import ./outcome { Bar }
 import ./plant { Plant }
 import ./rows { lane_count }
@@ -41,33 +41,37 @@ pub fn best_candidate(plant: Plant, rules: [Rule], rounds: Size, seed: u64) -> C
       }
     }
 
+    bar = bar_for(survivors)
+    method = trials.best_method(layout, survivors, children, bar)
+    trials.prepare(edit survivors, layout, method)
+    tried = trials.run_all(method, layout, survivors, children, bar)
+
     // Children go first and so win ties, which lets the search drift across level ground.
-    survivors = best_few(contenders(layout, edit survivors, children) + survivors)
+    survivors = best_few(contenders(survivors, children, tried) + survivors)
   }
 
   survivors[0]
 }
 
-// Leaves out children that are worse than every survivor, once there's no room for more.
-fn contenders(layout: Layout, edit survivors: [Candidate], children: [Child]) -> List<Candidate> {
-  bar = if survivors.get(survivor_count - 1) is some(last) {
-    Bar.set_by(last.outcome)
-  } else {
-    Bar {}
-  }
+// Once there's no room for more survivors, a child has to be as good as the last.
+fn bar_for(survivors: [Candidate]) -> Bar {
+  if survivors.get(survivor_count - 1) is some(last) { Bar.set_by(last.outcome) } else { Bar {} }
+}
 
-  method = trials.best_method(layout, survivors, children, bar)
-  trials.prepare(edit survivors, layout, method)
-  tried = match method {
-    :batches => trials.in_batches(layout, survivors, children, bar)
-    :patches => trials.with_patches(layout, survivors, children, bar)
-    :sieves => trials.with_sieves(layout, survivors, children, bar)
+// The children that have a trial, in their order.
+fn contenders(
+  parents: [Candidate],
+  children: [Child],
+  take tried: List<Trial?>,
+) -> List<Candidate> {
+  claim every found in result {
+    any parent in parents { has_same_rules(found.timetable, parent.timetable) }
   }
 
   var found = List<Candidate>()
   for index, passed in take tried {
     Trial { outcome, record } = take passed else continue
-    found.push(Candidate { timetable: children[index].timetable(survivors), outcome, record })
+    found.push(Candidate { timetable: children[index].timetable(parents), outcome, record })
   }
 
   found

@@ -32,13 +32,23 @@ pub fn best_method(layout: Layout, parents: [Candidate], children: [Child], bar:
   if case_count >= 48 and minutes_short <= 20 { :sieves } else { :batches }
 }
 
-// Returns each child's trial, or none if it misses the bar.
-pub fn in_batches(
+// Returns each child's trial, or none if it can't survive. The parents have to be prepared.
+pub fn run_all(
+  method: Method,
   layout: Layout,
   parents: [Candidate],
   children: [Child],
   bar: Bar,
 ) -> List<Trial?> {
+  match method {
+    :batches => in_batches(layout, parents, children, bar)
+    :patches => with_patches(layout, parents, children, bar)
+    :sieves => with_sieves(layout, parents, children, bar)
+  }
+}
+
+// Runs every case of 16 children at a time, and leaves out those that miss the bar.
+fn in_batches(layout: Layout, parents: [Candidate], children: [Child], bar: Bar) -> List<Trial?> {
   parallel
     .map(children.chunks(lane_count).list(), batch => {
       outcomes = lanes.simulate_weeks(layout.plant, batch.map(child => child.timetable(parents)))
@@ -49,12 +59,7 @@ pub fn in_batches(
 
 // Returns the same, or none for a child with more minutes over than enough others to fill the
 // survivors' places. Only the rest are run in full, for their peaks.
-pub fn with_sieves(
-  layout: Layout,
-  parents: [Candidate],
-  children: [Child],
-  bar: Bar,
-) -> List<Trial?> {
+fn with_sieves(layout: Layout, parents: [Candidate], children: [Child], bar: Bar) -> List<Trial?> {
   counts = parallel.map(children, child => sieve.minutes_over_of(layout, parents, child, bar))
   most = counts.filter_map(count => count).sorted().get(survivor_count - 1) else bar.minutes_over
   parallel.filled_by(children.size, index => {
@@ -67,14 +72,9 @@ pub fn with_sieves(
 type Job = patched(List<Int>) | whole(Int)
 
 // Returns the same, but patches a parent's record where it can.
-pub fn with_patches(
-  layout: Layout,
-  parents: [Candidate],
-  children: [Child],
-  bar: Bar,
-) -> List<Trial?> {
+fn with_patches(layout: Layout, parents: [Candidate], children: [Child], bar: Bar) -> List<Trial?> {
   passed =
-    parallel.map(jobs_for(parents, children), job => run(job, layout, parents, children, bar))
+    parallel.map(jobs_for(parents, children), job => run_job(job, layout, parents, children, bar))
   var trials = List<Trial?>.filled(children.size, none)
   for of_job in take passed {
     for (index, trial) in take of_job { trials[index] = trial }
@@ -117,7 +117,7 @@ fn moved_count(parents: [Candidate], child: Child) -> Int {
 }
 
 // Returns the children that pass the bar, by their indexes.
-fn run(
+fn run_job(
   job: Job,
   layout: Layout,
   parents: [Candidate],
