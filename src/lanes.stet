@@ -1,5 +1,4 @@
 // Simulates a batch: a week for each of 16 timetables at once, one in each SIMD lane.
-import hint
 import cpu/simd512
 import ./defrosts { Timetable }
 import ./outcome { Outcome }
@@ -79,10 +78,16 @@ simd fn run_week(
     }
 
     if period < periods_per_day { continue }
+
+    if was_short {
+      for row in demand {
+        for k in 0..lane_count { minutes_short[k] += u32(row[k] > plant.capacity) }
+      }
+    }
+
     var period_kj = [F32(0); lane_count]
     for minute in 0..demand_period {
       for k in 0..lane_count { period_kj[k] += demand[minute][k] }
-      for k in 0..lane_count { minutes_short[k] +%= u32(demand[minute][k] > plant.capacity) }
     }
 
     for k in 0..lane_count { peak_kj[k] = larger(period_kj[k], peak_kj[k]) }
@@ -111,7 +116,6 @@ simd fn run_together(
 ) {
   require cases.size == plant.units.size, masks.size == cases.size, demand.size <= demand_period
 
-  hint.no_inline()
   simd512.enable()
   var sum = [F32(0); lane_count]
   for index, case in cases {

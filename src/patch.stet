@@ -4,7 +4,6 @@
 // long as the child is short in the same minutes as its parent, and by as much, its other cases do
 // just what the parent's did. Its demand is then the parent's, plus what the changed cases ask with
 // their new times, less what they asked with the old.
-import hint
 import cpu/simd512
 import ./children { Candidate, Child, survivor_count }
 import ./outcome { Bar, Outcome }
@@ -100,7 +99,6 @@ simd fn run_week(
   edit runners: List<Runner>,
   edit verdicts: [Verdict],
 ) -> List<CaseRow> {
-  hint.no_inline()
   simd512.enable()
   for edit runner in runners { runner.demand.reserve(period_count) }
   capacity = layout.plant.capacity
@@ -162,7 +160,6 @@ simd fn run_with_shares(
   edit pair: [CaseRow; 2],
   edit extra: PeriodRows,
 ) {
-  hint.no_inline()
   simd512.enable()
   defrosting = masks.during(period)
   for minute in 0..demand_period {
@@ -189,7 +186,6 @@ simd fn run_with_shares(
 // Says whether each minute's share is sure to be the parent's: either the changed cases asked just
 // what they did before, or both timetables are within capacity.
 fn keeps_shares(runner: Runner, period: Period, extra: PeriodRows, capacity: F32) -> Bool {
-  hint.no_inline()
   for minute, differences in extra {
     is_unchanged = differences[runner.first_lane..runner.end_lane].all(kj => kj == 0.0)
     is_ample = runner.parent.demand[period][minute] <= capacity

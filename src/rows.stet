@@ -1,7 +1,5 @@
 // The physics in SIMD lanes. A row is a vector with one case in each lane. It does the plain
 // simulation's arithmetic in the same order, so the two agree to the last bit.
-import arrays
-import hint
 import masks as bit_masks
 import cpu/simd512
 import ./defrosts { Times }
@@ -387,7 +385,8 @@ inline fn run_group<n, U: Units>(
   require units.size == n, masks.size == n, before.size == n, after.size == n
   require demand.size <= demand_period
 
-  var group = arrays.filled_by<n, CaseRow>(row => before[row])
+  var group = [before[0].in_registers(); n]
+  for row in 1..n { group[row] = before[row] }
 
   // With a constant bound this would be unrolled, into far too much code.
   for minute in 0..demand.size {
@@ -419,7 +418,6 @@ pub simd fn run_pair(
 ) {
   require masks.size == 2, extra.size <= demand_period
 
-  hint.no_inline()
   simd512.enable()
   (uncounted, counted) =
     (Setting { ..setting, is_counted: false }, Setting { ..setting, is_counted: true })

@@ -3,7 +3,6 @@
 // A child that changes a shortage nudges every case. But cases forget: within days, most are back
 // in the very state that they have in the parent's week, and stay in step until the next shortage.
 // So at each checkpoint the cases that still differ are packed into fewer rows.
-import hint
 import masks as bit_masks
 import parallel
 import cpu/simd512
@@ -19,7 +18,6 @@ pub fn cooling_in(layout: Layout, record: Record) -> List<List<Cooling>> {
 }
 
 simd fn cooling_of_row(layout: Layout, record: Record, row: Size) -> List<Cooling> {
-  hint.no_inline()
   simd512.enable()
   units = layout.units[row]
   var case = CaseRow.at_start(units).in_registers(), periods = List<Cooling>()
@@ -190,7 +188,6 @@ simd fn is_sure_to_keep_up(
   period: Period,
   asked: Minutes,
 ) -> Bool {
-  hint.no_inline()
   simd512.enable()
   slack = record.slack + 2.0 * layout.slack()
   var most = copy record.demand[period]

@@ -4,7 +4,6 @@
 // The lanes add up demand in another order than the plain simulation, which rounds differently. So
 // their sums are estimates with a known `slack`, and a period is run again with the plain order
 // wherever that could matter: near the compressors' capacity, and near the peak.
-import hint
 import cpu/simd512
 import ./defrosts { Times }
 import ./outcome { Bar, Outcome }
@@ -147,7 +146,6 @@ pub inline fn estimated_kj(demand: Minutes) -> F32 {
 
 // Runs again, from its checkpoint, each period whose estimate is so high that it may be the peak.
 pub simd fn exact_peak(layout: Layout, record: Record) -> F32 {
-  hint.no_inline()
   simd512.enable()
   estimates = record.demand.map(demand => estimated_kj(demand))
   slack = period_slack(record.slack)
@@ -196,7 +194,6 @@ pub simd fn Run.advance(
   masks: Masks,
   period: Period,
 ) -> Minutes {
-  hint.no_inline()
   simd512.enable()
   if layout.chokes_slowly and layout.is_steady[period] {
     setting = Setting.of(layout.plant, period, 0)
