@@ -1,7 +1,8 @@
 // The timetables of a round: the survivors so far, and their variations.
 import ./defrosts { Change, Timetable, changed }
 import ./outcome { Outcome }
-import ./rows { Masks, PeriodMasks, lane_count }
+import ./rows { Masks, PeriodMasks }
+import ./vectors { lane_count }
 import ./spread { Record }
 
 pub const survivor_count = 4
@@ -14,7 +15,7 @@ pub data Candidate {
   cooling: List<List<Cooling>> = [],  // for each row and period
 }
 
-// A lower bound on what a row's cases asked in a period, in a 15th of the space of the figures.
+// A lower bound on what a row's cases asked in a period, in one cache line.
 pub data Cooling {
   running: PeriodMasks,           // the lanes that asked for any, in each minute
   least_bits: [u16; lane_count],  // the top half of the least F32 that each lane then asked for

@@ -4,10 +4,9 @@ import ./defrosts { Timetable }
 import ./outcome { Outcome }
 import ./plain { demand_period }
 import ./plant { Plant }
-import ./rows {
-  CaseRow, Masks, Period, PeriodMasks, PeriodRows, Row, Setting, lane_count, larger, period_count,
-  periods_per_day,
-}
+import ./rows { CaseRow, Masks, Period, PeriodMasks, Setting, period_count, periods_per_day }
+import ./vectors { PeriodRows, Row, lane_count, larger }
+import ./apart
 
 pub fn simulate_weeks(plant: Plant, timetables: [Timetable]) -> List<Outcome> {
   require timetables.size <= lane_count,
@@ -54,10 +53,11 @@ simd fn run_week(
   edit cases: List<CaseRow>,
 ) -> (Row, [u32; lane_count]) {
   simd512.enable()
-  chokes_slowly = rows.chokes_slowly(plant)
+  chokes_slowly = apart.chokes_slowly(plant)
   var next = copy cases, demand = [[F32(0); lane_count]; demand_period]
   var peak_kj = [F32(0); lane_count], minutes_short = [u32(0); lane_count], was_short = false
   for period in 0..period_count {
+    // `run_together` counts even on the first Sunday, which saves it a test.
     if period == periods_per_day {
       for edit case in cases { case.minutes_over = [0; lane_count] }
     }
@@ -66,8 +66,8 @@ simd fn run_week(
     is_apart = chokes_slowly and not was_short and rows.is_steady(plant, period)
     if is_apart {
       setting = Setting.of(plant, period, 0)
-      rows.clear(edit demand)
-      rows.run_apart(plant.units, setting, masks.during(period), cases, edit next, edit demand)
+      vectors.clear(edit demand)
+      apart.run_apart(plant.units, setting, masks.during(period), cases, edit next, edit demand)
     }
 
     if is_apart and not is_short(demand, plant.capacity) {
@@ -102,7 +102,7 @@ inline fn is_short(demand: PeriodRows, capacity: F32) -> Bool {
     for k in 0..lane_count { highest[k] = larger(demand[minute][k], highest[k]) }
   }
 
-  rows.exceeds(highest, capacity)
+  vectors.exceeds(highest, capacity)
 }
 
 // Runs a period with the compressors shared. A minute needs the demand of all cases before any can

@@ -54,7 +54,7 @@ test "a store that opens and closes within a quarter hour matches" {
 test "a coil that frost blocks matches, however fast that happens" {
   var store = small_market(1)
   store.cases[0].blocking_frost_kg = each(0.001, 0.02, 0.49, 0.5)
-  expect rows.chokes_slowly(plant_of(store)) == (store.cases[0].blocking_frost_kg >= 0.5)
+  expect apart.chokes_slowly(plant_of(store)) == (store.cases[0].blocking_frost_kg >= 0.5)
   expect_same_as_plain(store, [all_together(store)])
 }
 

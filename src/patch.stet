@@ -9,10 +9,9 @@ import ./children { Candidate, Child, survivor_count }
 import ./outcome { Bar, Outcome }
 import ./plain { demand_period }
 import ./plant { Unit }
-import ./rows {
-  CaseRow, Masks, Period, PeriodRows, Setting, UnitRow, lane_count, larger, period_count,
-  periods_per_day,
-}
+import ./rows { CaseRow, Masks, Period, Setting, UnitRow, period_count, periods_per_day }
+import ./vectors { PeriodRows, lane_count, larger }
+import ./apart
 import ./spread { Layout, Minutes, Record, Trial, periods_per_checkpoint }
 import ./week { minutes_per_day }
 
@@ -113,7 +112,7 @@ simd fn run_week(
     if may_be_short or not layout.is_steady[period] {
       run_with_shares(layout, units, masks, period, runners, edit pair, edit extra)
     } else {
-      rows.run_pair(
+      apart.run_pair(
         units,
         Setting.of(layout.plant, period, 0),
         masks.during(period),
@@ -122,7 +121,7 @@ simd fn run_week(
       )
     }
 
-    rows.transpose(extra, edit by_lane)
+    vectors.transpose(extra, edit by_lane)
     for at in reverse 0..runners.size {
       edit runner = runners[at]
       var demand = copy runner.parent.demand[period]

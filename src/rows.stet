@@ -1,28 +1,20 @@
 // The physics in SIMD lanes. A row is a vector with one case in each lane. It does the plain
 // simulation's arithmetic in the same order, so the two agree to the last bit.
 import masks as bit_masks
-import cpu/simd512
 import ./defrosts { Times }
 import ./plain { demand_period }
 import ./plant { Plant, Unit }
+import ./vectors { Lane, LaneMask, Row, has_lane, lane_count, larger, smaller }
 import ./week { minutes_per_day, minutes_per_week }
-
-pub const lane_count = 16
 
 // Time goes by in demand periods, and starts with the Sunday before, which isn't counted.
 pub const periods_per_day = minutes_per_day / demand_period
 pub const period_count = 8 * periods_per_day
 
 pub type Period = Int where 0 <= it < period_count
-pub type Lane = Int where 0 <= it < lane_count
-pub type LaneMask = u16  // Bit k is for lane k.
-pub type Row = [F32; lane_count]
 
 // The lanes that defrost in each minute of a period. The spare item fills up a vector.
 pub type PeriodMasks = [LaneMask; demand_period + 1]
-
-// A row for each minute of a period.
-pub type PeriodRows = [Row; demand_period]
 
 // The coefficients of the cases in a row.
 pub trait Units {
@@ -162,6 +154,12 @@ pub inline fn Setting.of(plant: Plant, period: Period, minute: Int) -> Setting {
   }
 }
 
+// Says whether the store neither opens nor closes within the period.
+pub inline fn is_steady(plant: Plant, period: Period) -> Bool {
+  minutes = plant.is_open[week_minute(period)..][..demand_period]
+  not minutes.has(not minutes[0])
+}
+
 inline fn week_minute(period: Period) -> Int {
   ((period - periods_per_day) * demand_period).floor_mod(minutes_per_week)
 }
@@ -238,7 +236,7 @@ pub inline fn CaseRow.step_with_share<U: Units>(
 }
 
 // `supply` says what a running coil gets, given what its frost allows. That's added to `supplied`.
-inline fn CaseRow.step<U: Units>(
+pub inline fn CaseRow.step<U: Units>(
   edit self,
   units: U,
   setting: Setting,
@@ -273,216 +271,4 @@ inline fn CaseRow.step<U: Units>(
     // This can't wrap, since it counts at most the minutes of a week. A guard would cost time.
     if setting.is_counted { @minutes_over[k] +%= u32(food_c > unit.limit_c) }
   }
-}
-
-// Says whether `run_apart` gives the right answers for this plant, which it does for any real one.
-// It doesn't test for cooling below zero. That takes frost beyond what blocks the coil, and if a
-// minute's frost takes at most a sixteenth of the cooling that's left, not even rounding gets
-// there.
-pub fn chokes_slowly(plant: Plant) -> Bool {
-  plant.units.all(unit => unit.frosting * unit.choking <= 0.0625)
-}
-
-// Says whether the store neither opens nor closes within the period.
-pub inline fn is_steady(plant: Plant, period: Period) -> Bool {
-  minutes = plant.is_open[week_minute(period)..][..demand_period]
-  not minutes.has(not minutes[0])
-}
-
-// Runs a steady period on the guess that the compressors keep up. The cases then don't affect each
-// other, so a few rows at a time can stay in registers. `demand` has each lane's sum added, over
-// the rows, in their order. `before` is left as it was, in case the guess turns out wrong.
-pub simd fn run_apart<U: Units>(
-  units: [U],
-  setting: Setting,
-  masks: [PeriodMasks],
-  before: [CaseRow],
-  edit after: [CaseRow],
-  edit demand: [Row],
-) {
-  require masks.size == units.size, before.size == units.size, after.size == units.size
-  require demand.size <= demand_period
-
-  simd512.enable()
-  if setting.is_counted {
-    run_in_groups(
-      units,
-      Setting { ..setting, is_counted: true },
-      masks,
-      before,
-      edit after,
-      edit demand,
-    )
-  } else {
-    run_in_groups(
-      units,
-      Setting { ..setting, is_counted: false },
-      masks,
-      before,
-      edit after,
-      edit demand,
-    )
-  }
-}
-
-// It takes three rows to hide each step's wait for the last, and four don't fit in the registers.
-inline fn run_in_groups<U: Units>(
-  units: [U],
-  setting: Setting,
-  masks: [PeriodMasks],
-  before: [CaseRow],
-  edit after: [CaseRow],
-  edit demand: [Row],
-) {
-  require masks.size == units.size, before.size == units.size, after.size == units.size
-  require demand.size <= demand_period
-
-  var at: Size = 0
-  while at < units.size {
-    left = units.size - at
-    if left == 3 or left > 4 {
-      run_group<3, U>(
-        units[at..][..3],
-        setting,
-        masks[at..][..3],
-        before[at..][..3],
-        edit after[at..][..3],
-        edit demand,
-      )
-      at += 3
-    } else if left > 1 {
-      run_group<2, U>(
-        units[at..][..2],
-        setting,
-        masks[at..][..2],
-        before[at..][..2],
-        edit after[at..][..2],
-        edit demand,
-      )
-      at += 2
-    } else {
-      run_group<1, U>(
-        units[at..][..1],
-        setting,
-        masks[at..][..1],
-        before[at..][..1],
-        edit after[at..][..1],
-        edit demand,
-      )
-      at += 1
-    }
-  }
-}
-
-inline fn run_group<n, U: Units>(
-  units: [U],
-  setting: Setting,
-  masks: [PeriodMasks],
-  before: [CaseRow],
-  edit after: [CaseRow],
-  edit demand: [Row],
-) {
-  require units.size == n, masks.size == n, before.size == n, after.size == n
-  require demand.size <= demand_period
-
-  var group = [before[0].in_registers(); n]
-  for row in 1..n { group[row] = before[row] }
-
-  // With a constant bound this would be unrolled, into far too much code.
-  for minute in 0..demand.size {
-    var sum = demand[minute]
-    for row in 0..n {
-      // For most of the day no lane defrosts. With a mask of 0, the compiler drops that work.
-      defrosting = masks[row][minute]
-      if defrosting == 0 {
-        group[row].step(units[row], setting, 0, (_, possible) => possible, edit sum)
-      } else {
-        group[row].step(units[row], setting, defrosting, (_, possible) => possible, edit sum)
-      }
-    }
-
-    demand[minute] = sum
-  }
-
-  for row in 0..n { after[row] = group[row] }
-}
-
-// Runs a steady period in which the compressors keep up, for the same cases under two timetables.
-// `extra` gets what the second row asks beyond the first. Only the second counts its minutes over.
-pub simd fn run_pair(
-  units: UnitRow,
-  setting: Setting,
-  masks: [PeriodMasks],
-  edit pair: [CaseRow; 2],
-  edit extra: [Row],
-) {
-  require masks.size == 2, extra.size <= demand_period
-
-  simd512.enable()
-  (uncounted, counted) =
-    (Setting { ..setting, is_counted: false }, Setting { ..setting, is_counted: true })
-  var first = pair[0].in_registers(), second = pair[1].in_registers()
-  for minute in 0..extra.size {
-    var less = [F32(0); lane_count], more = [F32(0); lane_count]
-    first.step(units, uncounted, masks[0][minute], (_, possible) => possible, edit less)
-    second.step(units, counted, masks[1][minute], (_, possible) => possible, edit more)
-    for k in 0..lane_count { more[k] -= less[k] }
-    extra[minute] = more
-  }
-
-  pair[0] = first
-  pair[1] = second
-  if not setting.is_counted { pair[1].minutes_over = [0; lane_count] }
-}
-
-// Turns a row for each minute into a row for each lane, whose spare item is 0.
-pub inline fn transpose(by_minute: PeriodRows, edit by_lane: [Row; lane_count]) {
-  var square = [[F32(0); lane_count]; lane_count], other = [[F32(0); lane_count]; lane_count]
-  for minute in 0..demand_period { square[minute] = by_minute[minute] }
-  deal(square, edit other)
-  deal(other, edit square)
-  deal(square, edit other)
-  deal(other, edit by_lane)
-}
-
-// Moves the items in even places to the top half, and the others to the bottom.
-inline fn deal(square: [Row; lane_count], edit halves: [Row; lane_count]) {
-  for row in 0..8 {
-    halves[row] = every_other(square[2 * row], square[2 * row + 1], 0)
-    halves[row + 8] = every_other(square[2 * row], square[2 * row + 1], 1)
-  }
-}
-
-// Takes every other item of a and then of b, which is one instruction.
-pub inline fn every_other(a: Row, b: Row, first: Int) -> Row {
-  require 0 <= first <= 1
-
-  var row = [F32(0); lane_count]
-  for k in 0..lane_count {
-    row[k] = if k < 8 { a[2 * k + first] } else { b[2 * k + first - 16] }
-  }
-
-  row
-}
-
-pub inline fn clear(edit demand: PeriodRows) {
-  for minute in 0..demand_period { demand[minute] = [0.0; lane_count] }
-}
-
-// Says whether any lane is above the limit.
-pub inline fn exceeds(row: Row, limit: F32) -> Bool {
-  var lanes: u32 = 0
-  for k in 0..lane_count { lanes |= u32(row[k] > limit) << k }
-  lanes != 0
-}
-
-inline fn has_lane(mask: LaneMask, lane: Int) -> Bool { u32(mask) & (u32(1) << lane) != 0 }
-
-// Each of these is one instruction, which `max` and `min` aren't, because of their care for NaN.
-pub inline fn larger(a: F32, b: F32) -> F32 {
-  if a > b { a } else { b }
-}
-
-inline fn smaller(a: F32, b: F32) -> F32 {
-  if a < b { a } else { b }
 }

@@ -4,7 +4,7 @@ import ./children { Candidate, Child, survivor_count }
 import ./defrosts { Change, Rule, Times, Timetable, follows, has_same_rules, keeps_rules }
 import ./outcome { Bar }
 import ./plant { Plant }
-import ./rows { lane_count }
+import ./vectors { lane_count }
 import ./spread { Layout, Trial }
 import ./trials
 import ./week { minutes_per_day }

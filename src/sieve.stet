@@ -9,7 +9,8 @@ import cpu/simd512
 import ./children { Candidate, Child, Cooling }
 import ./outcome { Bar }
 import ./plain { demand_period }
-import ./rows { CaseRow, Masks, Period, Setting, UnitRow, lane_count, period_count }
+import ./rows { CaseRow, Masks, Period, Setting, UnitRow, period_count }
+import ./vectors { lane_count }
 import ./spread { Layout, Minutes, Record, Run, periods_per_checkpoint }
 
 // Works out when each case was cooled, for each row and period of a recorded week.

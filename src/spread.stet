@@ -10,9 +10,10 @@ import ./outcome { Bar, Outcome }
 import ./plain { demand_period }
 import ./plant { Plant }
 import ./rows {
-  CaseRow, Masks, Period, PeriodMasks, PeriodRows, Row, Setting, UnitRow, lane_count, larger,
-  period_count, periods_per_day,
+  CaseRow, Masks, Period, PeriodMasks, Setting, UnitRow, period_count, periods_per_day,
 }
+import ./vectors { PeriodRows, Row, lane_count, larger }
+import ./apart
 import ./week { minutes_per_day }
 
 // A store's demand in each minute of a period. The spare item is 0.
@@ -34,25 +35,28 @@ pub fn Layout.of(take plant: Plant) -> Layout {
   all_cooling = plant.units.sum(unit => F64(unit.cooling))
   Layout {
     units,
-    chokes_slowly: rows.chokes_slowly(plant),
+    chokes_slowly: apart.chokes_slowly(plant),
     is_steady: List.filled_by(period_count, period => rows.is_steady(plant, period)),
     rounding: F32(all_cooling) * F32.epsilon(),
     plant,
   }
 }
 
-// An estimate and the plain sum each take about an addition for each case.
+// The plain sum takes an addition for each case, and a record's figure no more than that. The rest
+// covers the roundings of the comparisons.
 pub fn Layout.slack(self) -> F32 { F32(@plant.units.size + 32) * @rounding }
 
 // What a week leaves behind, so that a part of it can be run again.
 pub data Record {
   masks: Masks,
-  // An item for each period. Demand is above capacity just when the plain one is, and is then
-  // exact.
+
+  // Each period's estimates. One is above capacity just when the plain figure is, and then exact.
   demand: List<Minutes>,
   slack: F32,                // how far a minute's demand may be from the plain one
   short_minutes: List<Int>,  // in order, counting from the start of the first Sunday
-  // for each row, how it began each 32nd period, and ended
+
+  // Each row's state at the start of every 32nd period, and at the end of the week. A child shares
+  // the rows that it didn't change with its parent.
   checkpoints: List<Frozen<List<CaseRow>>>,
 }
 
@@ -74,7 +78,7 @@ pub simd fn simulate_week(layout: Layout, take masks: Masks, bar: Bar) -> Trial?
 
     demand = run.advance(layout, layout.units, masks, period)
     demands.push(demand)
-    if rows.exceeds(demand, layout.plant.capacity) {
+    if vectors.exceeds(demand, layout.plant.capacity) {
       for minute in 0..demand_period {
         if demand[minute] > layout.plant.capacity {
           short_minutes.push(period * demand_period + minute)
@@ -133,7 +137,7 @@ pub inline fn period_slack(slack: F32) -> F32 { 24.0 * slack }
 // Says whether the compressors are sure to keep up with an estimated demand.
 pub inline fn is_ample(demand: Minutes, slack: F32, capacity: F32) -> Bool {
   // A capacity so large that this rounds by more than the slack is beyond all the cases' cooling.
-  not rows.exceeds(demand, capacity - slack)
+  not vectors.exceeds(demand, capacity - slack)
 }
 
 // Goes by halves, so that each step is one vector instruction.
@@ -178,6 +182,7 @@ pub simd fn exact_peak(layout: Layout, record: Record) -> F32 {
   peak_kj
 }
 
+// Rows on their way through the week.
 pub data Run {
   cases: List<CaseRow>,
   spare: List<CaseRow>,
@@ -197,8 +202,8 @@ pub simd fn Run.advance(
   simd512.enable()
   if layout.chokes_slowly and layout.is_steady[period] {
     setting = Setting.of(layout.plant, period, 0)
-    rows.clear(edit @by_lane)
-    rows.run_apart(units, setting, masks.during(period), @cases, edit @spare, edit @by_lane)
+    vectors.clear(edit @by_lane)
+    apart.run_apart(units, setting, masks.during(period), @cases, edit @spare, edit @by_lane)
     demand = sums_of(@by_lane)
     if is_ample(demand, layout.slack(), layout.plant.capacity) {
       swap(edit @cases, edit @spare)
@@ -219,8 +224,8 @@ inline fn sums_of(by_lane: PeriodRows) -> Minutes {
 }
 
 inline fn halved(a: Row, b: Row) -> Row {
-  var sums = rows.every_other(a, b, 0)
-  odd = rows.every_other(a, b, 1)
+  var sums = vectors.every_other(a, b, 0)
+  odd = vectors.every_other(a, b, 1)
   for k in 0..lane_count { sums[k] += odd[k] }
   sums
 }

@@ -6,7 +6,7 @@ import ./defrosts { Times }
 import ./lanes
 import ./outcome { Bar }
 import ./patch
-import ./rows { lane_count }
+import ./vectors { lane_count }
 import ./sieve
 import ./spread { Layout, Record, Trial }
 
@@ -57,8 +57,8 @@ fn in_batches(layout: Layout, parents: [Candidate], children: [Child], bar: Bar)
     .flatten()
 }
 
-// Returns the same, or none for a child with more minutes over than enough others to fill the
-// survivors' places. Only the rest are run in full, for their peaks.
+// Counts each child's minutes over. Only those with few enough to survive are then run in full,
+// for their peaks.
 fn with_sieves(layout: Layout, parents: [Candidate], children: [Child], bar: Bar) -> List<Trial?> {
   counts = parallel.map(children, child => sieve.minutes_over_of(layout, parents, child, bar))
   most = counts.filter_map(count => count).sorted().get(survivor_count - 1) else bar.minutes_over
@@ -71,7 +71,7 @@ fn with_sieves(layout: Layout, parents: [Candidate], children: [Child], bar: Bar
 // Work for one core: the indexes of children that share a row of lanes, or of one that needs all.
 type Job = patched(List<Int>) | whole(Int)
 
-// Returns the same, but patches a parent's record where it can.
+// Patches a parent's record where it can, and runs the other children in full, one by one.
 fn with_patches(layout: Layout, parents: [Candidate], children: [Child], bar: Bar) -> List<Trial?> {
   passed =
     parallel.map(jobs_for(parents, children), job => run_job(job, layout, parents, children, bar))
@@ -87,9 +87,8 @@ fn with_patches(layout: Layout, parents: [Candidate], children: [Child], bar: Ba
 // last. So like children share a row, and the jobs that take longest come first.
 fn jobs_for(parents: [Candidate], children: [Child]) -> List<Job> {
   var packed = List<List<Int>>(), free_lanes = List<Int>(), whole = List<Job>()
-  for index in List
-      .filled_by(children.size, i => i)
-      .sorted_by(i => moved_count(parents, children[i])) {
+  all_indexes = List.filled_by(children.size, index => index)
+  for index in all_indexes.sorted_by(i => moved_count(parents, children[i])) {
     child = children[index]
     if not patch.is_promising(parents[child.parent], child) {
       whole.push(:whole(index))

@@ -1,0 +1,162 @@
+// The hot loops. They run a period in which the store neither opens nor closes, and each case gets
+// all the cooling that it asks.
+import cpu/simd512
+import ./plain { demand_period }
+import ./plant { Plant }
+import ./rows { CaseRow, PeriodMasks, Setting, UnitRow, Units }
+import ./vectors { Row, lane_count }
+
+// Says whether these loops give the right answers for a plant, as they do for any real one. They
+// don't test for cooling below zero, which takes more frost than blocks the coil. If a minute's
+// frost takes at most a sixteenth of the cooling that's left, not even rounding can build that up.
+pub fn chokes_slowly(plant: Plant) -> Bool {
+  plant.units.all(unit => unit.frosting * unit.choking <= 0.0625)
+}
+
+// Runs a steady period on the guess that the compressors keep up. The cases then don't affect each
+// other, so a few rows at a time can stay in registers. `demand` has each lane's sum added, over
+// the rows, in their order. `before` is left as it was, in case the guess turns out wrong.
+pub simd fn run_apart<U: Units>(
+  units: [U],
+  setting: Setting,
+  masks: [PeriodMasks],
+  before: [CaseRow],
+  edit after: [CaseRow],
+  edit demand: [Row],
+) {
+  require masks.size == units.size, before.size == units.size, after.size == units.size
+  require demand.size <= demand_period
+
+  simd512.enable()
+
+  // With a constant, the first Sunday's copy of the loops doesn't count.
+  if setting.is_counted {
+    run_in_groups(
+      units,
+      Setting { ..setting, is_counted: true },
+      masks,
+      before,
+      edit after,
+      edit demand,
+    )
+  } else {
+    run_in_groups(
+      units,
+      Setting { ..setting, is_counted: false },
+      masks,
+      before,
+      edit after,
+      edit demand,
+    )
+  }
+}
+
+// It takes three rows to hide each step's wait for the last, and four don't fit in the registers.
+inline fn run_in_groups<U: Units>(
+  units: [U],
+  setting: Setting,
+  masks: [PeriodMasks],
+  before: [CaseRow],
+  edit after: [CaseRow],
+  edit demand: [Row],
+) {
+  require masks.size == units.size, before.size == units.size, after.size == units.size
+  require demand.size <= demand_period
+
+  var at: Size = 0
+  while at < units.size {
+    left = units.size - at
+    if left == 3 or left > 4 {
+      run_group<3, U>(
+        units[at..][..3],
+        setting,
+        masks[at..][..3],
+        before[at..][..3],
+        edit after[at..][..3],
+        edit demand,
+      )
+      at += 3
+    } else if left > 1 {
+      run_group<2, U>(
+        units[at..][..2],
+        setting,
+        masks[at..][..2],
+        before[at..][..2],
+        edit after[at..][..2],
+        edit demand,
+      )
+      at += 2
+    } else {
+      run_group<1, U>(
+        units[at..][..1],
+        setting,
+        masks[at..][..1],
+        before[at..][..1],
+        edit after[at..][..1],
+        edit demand,
+      )
+      at += 1
+    }
+  }
+}
+
+inline fn run_group<n, U: Units>(
+  units: [U],
+  setting: Setting,
+  masks: [PeriodMasks],
+  before: [CaseRow],
+  edit after: [CaseRow],
+  edit demand: [Row],
+) {
+  require units.size == n, masks.size == n, before.size == n, after.size == n
+  require demand.size <= demand_period
+
+  var group = [before[0].in_registers(); n]
+  for row in 1..n { group[row] = before[row] }
+
+  // With a constant bound this would be unrolled, into far too much code.
+  for minute in 0..demand.size {
+    var sum = demand[minute]
+    for row in 0..n {
+      // For most of the day no lane defrosts. With a mask of 0, the compiler drops that work.
+      defrosting = masks[row][minute]
+      if defrosting == 0 {
+        group[row].step(units[row], setting, 0, (_, possible) => possible, edit sum)
+      } else {
+        group[row].step(units[row], setting, defrosting, (_, possible) => possible, edit sum)
+      }
+    }
+
+    demand[minute] = sum
+  }
+
+  for row in 0..n { after[row] = group[row] }
+}
+
+// Runs a steady period in which the compressors keep up, for the same cases under two timetables.
+// `extra` gets what the second row asks beyond the first. Only the second counts its minutes over.
+pub simd fn run_pair(
+  units: UnitRow,
+  setting: Setting,
+  masks: [PeriodMasks],
+  edit pair: [CaseRow; 2],
+  edit extra: [Row],
+) {
+  require masks.size == 2, extra.size <= demand_period
+
+  simd512.enable()
+  (uncounted, counted) =
+    (Setting { ..setting, is_counted: false }, Setting { ..setting, is_counted: true })
+  var first = pair[0].in_registers(), second = pair[1].in_registers()
+  for minute in 0..extra.size {
+    var less = [F32(0); lane_count], more = [F32(0); lane_count]
+    first.step(units, uncounted, masks[0][minute], (_, possible) => possible, edit less)
+    second.step(units, counted, masks[1][minute], (_, possible) => possible, edit more)
+    for k in 0..lane_count { more[k] -= less[k] }
+    extra[minute] = more
+  }
+
+  pair[0] = first
+  pair[1] = second
+  if not setting.is_counted { pair[1].minutes_over = [0; lane_count] }
+}

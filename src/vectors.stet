@@ -1,0 +1,63 @@
+// Vectors of 16 floats, and what's done to them whatever they hold.
+import ./plain { demand_period }
+
+pub const lane_count = 16
+
+pub type Lane = Int where 0 <= it < lane_count
+pub type LaneMask = u16  // Bit k is for lane k.
+pub type Row = [F32; lane_count]
+
+// A row for each minute of a period.
+pub type PeriodRows = [Row; demand_period]
+
+// Turns a row for each minute into a row for each lane, whose spare item is 0.
+pub inline fn transpose(by_minute: PeriodRows, edit by_lane: [Row; lane_count]) {
+  var square = [[F32(0); lane_count]; lane_count], other = [[F32(0); lane_count]; lane_count]
+  for minute in 0..demand_period { square[minute] = by_minute[minute] }
+  deal(square, edit other)
+  deal(other, edit square)
+  deal(square, edit other)
+  deal(other, edit by_lane)
+}
+
+// Moves the items in even places to the top half, and the others to the bottom.
+inline fn deal(square: [Row; lane_count], edit halves: [Row; lane_count]) {
+  for row in 0..8 {
+    halves[row] = every_other(square[2 * row], square[2 * row + 1], 0)
+    halves[row + 8] = every_other(square[2 * row], square[2 * row + 1], 1)
+  }
+}
+
+// Takes every other item of a and then of b, which is one instruction.
+pub inline fn every_other(a: Row, b: Row, first: Int) -> Row {
+  require 0 <= first <= 1
+
+  var row = [F32(0); lane_count]
+  for k in 0..lane_count {
+    row[k] = if k < 8 { a[2 * k + first] } else { b[2 * k + first - 16] }
+  }
+
+  row
+}
+
+pub inline fn clear(edit demand: PeriodRows) {
+  for minute in 0..demand_period { demand[minute] = [0.0; lane_count] }
+}
+
+// Says whether any lane is above the limit.
+pub inline fn exceeds(row: Row, limit: F32) -> Bool {
+  var lanes: u32 = 0
+  for k in 0..lane_count { lanes |= u32(row[k] > limit) << k }
+  lanes != 0
+}
+
+pub inline fn has_lane(mask: LaneMask, lane: Int) -> Bool { u32(mask) & (u32(1) << lane) != 0 }
+
+// Each of these is one instruction, which `max` and `min` aren't, because of their care for NaN.
+pub inline fn larger(a: F32, b: F32) -> F32 {
+  if a > b { a } else { b }
+}
+
+pub inline fn smaller(a: F32, b: F32) -> F32 {
+  if a < b { a } else { b }
+}
