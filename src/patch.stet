@@ -5,13 +5,13 @@
 // just what the parent's did. Its demand is then the parent's, plus what the changed cases ask with
 // their new times, less what they asked with the old.
 import cpu/simd512
+import ./apart
 import ./children { Candidate, Child, survivor_count }
 import ./outcome { Bar, Outcome }
 import ./plain { demand_period }
 import ./plant { Unit }
 import ./rows { CaseRow, Masks, Period, Setting, UnitRow, period_count, periods_per_day }
-import ./vectors { PeriodRows, lane_count, larger }
-import ./apart
+import ./vectors { PeriodRows, Row, lane_count, larger }
 import ./spread { Layout, Minutes, Record, Trial, periods_per_checkpoint }
 import ./week { minutes_per_day }
 
@@ -90,7 +90,7 @@ pub fn simulate_weeks(
 
 // Drops each runner that misses the bar or is coupled. Returns the changed cases, under their new
 // times, at each checkpoint and then at the end of the week.
-simd fn run_week(
+fn run_week(
   layout: Layout,
   units: UnitRow,
   masks: Masks,
@@ -98,12 +98,10 @@ simd fn run_week(
   edit runners: List<Runner>,
   edit verdicts: [Verdict],
 ) -> List<CaseRow> {
-  simd512.enable()
   for edit runner in runners { runner.demand.reserve(period_count) }
-  capacity = layout.plant.capacity
   last_short = runners.map(runner => runner.parent.short_minutes.last() else -1).max() else -1
   var pair = [CaseRow.at_start(units); 2], history = List<CaseRow>()
-  var extra = [[F32(0); lane_count]; demand_period], by_lane = [[F32(0); lane_count]; lane_count]
+  var extra = [[F32(0); lane_count]; demand_period]
   for period in 0..period_count {
     if runners.is_empty() { break }
     if period % periods_per_checkpoint == 0 { history.push(pair[1]) }
@@ -121,32 +119,47 @@ simd fn run_week(
       )
     }
 
-    vectors.transpose(extra, edit by_lane)
-    for at in reverse 0..runners.size {
-      edit runner = runners[at]
-      var demand = copy runner.parent.demand[period]
-      for lane in runner.first_lane..runner.end_lane {
-        for minute in 0..demand_period + 1 { demand[minute] += by_lane[lane][minute] }
-      }
-
-      runner.demand.push(demand)
-      if period >= periods_per_day {
-        least_kj = spread.estimated_kj(demand) - spread.period_slack(runner.slack)
-        runner.least_peak_kj = larger(least_kj, runner.least_peak_kj)
-      }
-
-      is_ample = not may_be_short and spread.is_ample(demand, runner.slack, capacity)
-      if not is_ample and not keeps_shares(runner, period, extra, capacity) {
-        verdicts[runner.index] = :coupled
-        _ = runners.swap_remove(at)
-      } else if bar.is_missed_by(0, runner.least_peak_kj) {
-        _ = runners.swap_remove(at)
-      }
-    }
+    follow(edit runners, period, extra, may_be_short, layout.plant.capacity, bar, edit verdicts)
   }
 
   history.push(pair[1])
   history
+}
+
+// Works out each runner's demand in the period, and drops it if that settles its verdict.
+simd fn follow(
+  edit runners: List<Runner>,
+  period: Period,
+  extra: PeriodRows,
+  may_be_short: Bool,
+  capacity: F32,
+  bar: Bar,
+  edit verdicts: [Verdict],
+) {
+  simd512.enable()
+  var by_lane = [[F32(0); lane_count]; lane_count]
+  vectors.transpose(extra, edit by_lane)
+  for at in reverse 0..runners.size {
+    edit runner = runners[at]
+    var demand = copy runner.parent.demand[period]
+    for lane in runner.first_lane..runner.end_lane {
+      for minute in 0..demand_period + 1 { demand[minute] += by_lane[lane][minute] }
+    }
+
+    runner.demand.push(demand)
+    if period >= periods_per_day {
+      least_kj = spread.estimated_kj(demand) - spread.period_slack(runner.slack)
+      runner.least_peak_kj = larger(least_kj, runner.least_peak_kj)
+    }
+
+    is_ample = not may_be_short and spread.is_ample(demand, runner.slack, capacity)
+    if not is_ample and not keeps_shares(runner, period, extra, capacity) {
+      verdicts[runner.index] = :coupled
+      _ = runners.swap_remove(at)
+    } else if bar.is_missed_by(0, runner.least_peak_kj) {
+      _ = runners.swap_remove(at)
+    }
+  }
 }
 
 // Runs a period in which each lane gets the share that the parent's cases got.
@@ -157,11 +170,11 @@ simd fn run_with_shares(
   period: Period,
   runners: [Runner],
   edit pair: [CaseRow; 2],
-  edit extra: PeriodRows,
+  edit extra: [Row],
 ) {
   simd512.enable()
   defrosting = masks.during(period)
-  for minute in 0..demand_period {
+  for minute in 0..extra.size {
     var demand = [F32(0); lane_count], asked = [[F32(0); lane_count]; 2]
     for runner in runners {
       demand[runner.first_lane..runner.end_lane].fill(runner.parent.demand[period][minute])

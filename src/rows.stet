@@ -269,6 +269,6 @@ pub inline fn CaseRow.step<U: Units>(
     (@air_c[k], @food_c[k], @frost[k]) = (air_c, food_c, frost)
 
     // This can't wrap, since it counts at most the minutes of a week. A guard would cost time.
-    if setting.is_counted { @minutes_over[k] +%= u32(food_c > unit.limit_c) }
+    @minutes_over[k] +%= u32(setting.is_counted) & u32(food_c > unit.limit_c)
   }
 }
