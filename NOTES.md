@@ -11,6 +11,10 @@
   week's busiest quarter of an hour. It isn't electrical power, and it leaves out the heaters.
 - **Which physics?** SPEC.md gives no equations. Those here are a simple heat balance, and haven't
   been compared with measurements from a real case.
+- **Must the 16 lanes hold 16 timetables?** SPEC.md says that each lane runs a week under one
+  timetable, and no lane changes its timetable during a week. But for speed, a timetable's cases may
+  be spread over several lanes, and a case that's sure to repeat an earlier week isn't run again. If
+  that isn't wanted, have `best_method` return `:batches`. The answers stay the same.
 
 ## Rules that must always hold
 1. The minutes above the limit are those of a plain simulation, for every case.
@@ -19,6 +23,7 @@
 4. A case's minimum gap is kept between all of its defrosts, even across midnight.
 5. The figures that are printed belong to the times that are printed.
 6. The same store, options and seed give the same answer, on any number of cores.
+7. No shortcut changes an answer: a timetable is dropped early only if it's sure not to survive.
 
 ## Other rules
 - A store is simulated at one temperature and humidity all week, with no deliveries of warm food.

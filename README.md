@@ -25,7 +25,7 @@ prints
 
 The times repeat every day. The search starts with evenly staggered defrosts, which in this store
 peak at 25.1 kW and let some food get too warm. Each round varies the best timetables into 64 more,
-and runs a week of each in a SIMD lane. `--rounds N` sets how many rounds (500), `--seed N` takes
+and runs a week of each in SIMD lanes. `--rounds N` sets how many rounds (500), `--seed N` takes
 another path, and `-` reads the store from standard input.
 
 The exit code is 0 for a recommendation, 2 for bad input and 3 if output was lost. It's 1 if no safe
@@ -69,8 +69,25 @@ When the cases ask for more than the compressors have, each gets the same share 
 That can happen for a few minutes even if the peak, which is a quarter hour's average, is below
 capacity. A case that's never clear of frost on Sunday gets a warning, as later weeks may be worse.
 
-On four cores with AVX-512, 500 rounds take 1 s for 8 cases, 5 s for 48 and 26 s for 200. AVX2 takes
-about twice as long. On one core, the lanes are some 40 times as fast as the plain simulation.
+## Speed
+The search skips only work that can't change its answer. Each round,
+[src/trials.stet](src/trials.stet) picks one of three methods.
+
+| Method | When | What's simulated |
+|-|-|-|
+| [Patches](src/patch.stet) | Little or no food is too warm | The cases that a variation changed, one in each lane, until it peaks too high. One that changes a shortage gets [all the lanes](src/spread.stet) |
+| [Sieves](src/sieve.stet) | Many cases are too warm | The cases that aren't yet back in step with the timetable that was varied |
+| [Batches](src/lanes.stet) | The store is small, or often short of cooling | Everything, with one timetable in each lane |
+
+These are the times for 500 rounds on four cores with AVX-512. AVX2 takes two to three times as
+long. [test/supermarket.awk](test/supermarket.awk) makes the first two stores of 120.
+
+| Store | Time | Memory |
+|-|-|-|
+| The sample's 8 cases | 0.7 s | 3 MB |
+| 120 cases, all kept cold | 0.5 s | 12 MB |
+| 120 cases, of which about 35 can't be | 4 s | 9 MB |
+| 120 cases, with compressors that are short half the week | 10 s | 7 MB |
 
 ## What's proved and what's tested
 Proved, for every run that gives an answer:
@@ -79,14 +96,16 @@ Proved, for every run that gives an answer:
 - The answer's minutes over, warmest moments and peak are the plain simulation's, for its timetable.
 - That timetable is recommended exactly when the plain simulation has no minute over in any case.
   No recommended timetable has a warmest moment above its limit.
-- The ranking that ends each round puts first a timetable with the fewest minutes over, whatever its
-  peak.
+- Of the timetables that reach the ranking at the end of a round, it puts first one with the fewest
+  minutes over, whatever its peak. That none is wrongly dropped before then is only tested.
 
 Checked on every run: the lanes' minutes over, for each case, and their peak equal the plain
 simulation's for the timetable that's printed. If not, the program stops without an answer.
 
 Only tested:
-- The lanes match the plain simulation exactly for other timetables too.
+- The lanes match the plain simulation exactly for other timetables too, by all three methods.
+- The search finds the very timetable that it would if it ran every week in full, plainly. That
+  relies on bounds for rounding, which are argued in src/spread.stet and src/apart.stet.
 - The physics, against figures worked out by hand, and that its numbers stay finite.
 - Reading the store file and converting its units, printing the answer, and the exit codes.
 - The search lowers the peak, and gives the same answer on one core as on several. It needn't find
