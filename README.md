@@ -86,8 +86,8 @@ long. [test/supermarket.awk](test/supermarket.awk) makes the first two stores of
 |-|-|-|
 | The sample's 8 cases | 0.7 s | 3 MB |
 | 120 cases, all kept cold | 0.5 s | 12 MB |
-| 120 cases, of which about 35 can't be | 4 s | 9 MB |
-| 120 cases, with compressors that are short half the week | 10 s | 7 MB |
+| 120 cases, of which about 40 can't be | 4 s | 9 MB |
+| 120 cases, with compressors that are short half the week | 11 s | 7 MB |
 
 ## What's proved and what's tested
 Proved, for every run that gives an answer:

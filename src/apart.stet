@@ -2,15 +2,29 @@
 // all the cooling that it asks.
 import cpu/simd512
 import ./plain { demand_period }
-import ./plant { Plant }
+import ./plant { Plant, Unit }
 import ./rows { CaseRow, PeriodMasks, Setting, UnitRow, Units }
 import ./vectors { Row, lane_count }
 
 // Says whether these loops give the right answers for a plant, as they do for any real one. They
 // don't test for cooling below zero, which takes more frost than blocks the coil. If a minute's
 // frost takes at most a sixteenth of the cooling that's left, not even rounding can build that up.
-pub fn chokes_slowly(plant: Plant) -> Bool {
-  plant.units.all(unit => unit.frosting * unit.choking <= 0.0625)
+pub fn suits(plant: Plant) -> Bool {
+  plant.capacity > 0.0
+    and plant.units.all(unit => is_ordinary(unit) and unit.frosting * unit.choking <= 0.0625)
+}
+
+// Any case from a store file is. With such figures, frost stays finite and is never negative.
+fn is_ordinary(unit: Unit) -> Bool {
+  figures = [
+    unit.cooling,
+    unit.choking,
+    unit.dry_share,
+    unit.frosting,
+    unit.heater,
+    unit.frost_contact,
+  ]
+  figures.all(figure => 0.0 <= figure <= 1e12) and unit.frost_contact > 0.0
 }
 
 // Runs a steady period on the guess that the compressors keep up. The cases then don't affect each
@@ -121,9 +135,9 @@ inline fn run_group<n, U: Units>(
       // For most of the day no lane defrosts. With a mask of 0, the compiler drops that work.
       defrosting = masks[row][minute]
       if defrosting == 0 {
-        group[row].step(units[row], setting, 0, (_, possible) => possible, edit sum)
+        group[row].step_apart(units[row], setting, 0, edit sum)
       } else {
-        group[row].step(units[row], setting, defrosting, (_, possible) => possible, edit sum)
+        group[row].step_apart(units[row], setting, defrosting, edit sum)
       }
     }
 
@@ -150,8 +164,8 @@ pub simd fn run_pair(
   var first = pair[0].in_registers(), second = pair[1].in_registers()
   for minute in 0..extra.size {
     var less = [F32(0); lane_count], more = [F32(0); lane_count]
-    first.step(units, uncounted, masks[0][minute], (_, possible) => possible, edit less)
-    second.step(units, counted, masks[1][minute], (_, possible) => possible, edit more)
+    first.step_apart(units, uncounted, masks[0][minute], edit less)
+    second.step_apart(units, counted, masks[1][minute], edit more)
     for k in 0..lane_count { more[k] -= less[k] }
     extra[minute] = more
   }

@@ -53,7 +53,7 @@ simd fn run_week(
   edit cases: List<CaseRow>,
 ) -> (Row, [u32; lane_count]) {
   simd512.enable()
-  chokes_slowly = apart.chokes_slowly(plant)
+  can_run_apart = apart.suits(plant)
   var next = copy cases, demand = [[F32(0); lane_count]; demand_period]
   var peak_kj = [F32(0); lane_count], minutes_short = [u32(0); lane_count], was_short = false
   for period in 0..period_count {
@@ -63,7 +63,7 @@ simd fn run_week(
     }
 
     // Shortages come in runs, so after one it isn't worth guessing that there will be none.
-    is_apart = chokes_slowly and not was_short and rows.is_steady(plant, period)
+    is_apart = can_run_apart and not was_short and rows.is_steady(plant, period)
     if is_apart {
       setting = Setting.of(plant, period, 0)
       vectors.clear(edit demand)

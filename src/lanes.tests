@@ -54,8 +54,23 @@ test "a store that opens and closes within a quarter hour matches" {
 test "a coil that frost blocks matches, however fast that happens" {
   var store = small_market(1)
   store.cases[0].blocking_frost_kg = each(0.001, 0.02, 0.49, 0.5)
-  expect apart.chokes_slowly(plant_of(store)) == (store.cases[0].blocking_frost_kg >= 0.5)
+  expect apart.suits(plant_of(store)) == (store.cases[0].blocking_frost_kg >= 0.5)
   expect_same_as_plain(store, [all_together(store)])
+}
+
+test "even a plant that no store file can give matches" {
+  store = small_market(1)
+  var plant = plant_of(store)
+  plant.units[0].limit_c = 0.0
+  odd = each(F32.infinity(), F32.nan(), -1.0)
+  match each(0..3) {
+    0 => plant.units[0].dry_share = odd
+    1 => plant.units[0].frosting = odd
+    else => plant.units[0].heater = odd
+  }
+
+  timetables = [all_together(store)]
+  expect simulate_weeks(plant, timetables) == plain_outcomes(plant, timetables)
 }
 
 test "an empty batch has no outcomes" {

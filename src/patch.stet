@@ -50,7 +50,7 @@ pub fn simulate_weeks(
   children: [Child],
   bar: Bar,
 ) -> List<Verdict> {
-  require layout.chokes_slowly, children.sum(child => child.changes.size) <= lane_count
+  require layout.can_run_apart, children.sum(child => child.changes.size) <= lane_count
 
   var units = List<Unit>(), masks = Masks.new(2), runners = List<Runner>()
   for index, child in children {

@@ -27,7 +27,7 @@ fn any_child(parents: [Candidate], edit rng: random.Rng) -> Child {
 // Patches several generations, four children at a time, and returns how many were finished.
 fn expect_same_as_plain(store: Store, generations: Size, edit rng: random.Rng) -> Int {
   layout = Layout.of(plant_of(store))
-  if not layout.chokes_slowly { return 0 }
+  if not layout.can_run_apart { return 0 }
 
   var parents = List.filled_by(2, _ => parent_of(layout, any_timetable(store, edit rng)))
   var finished = 0

@@ -226,22 +226,28 @@ pub inline fn CaseRow.step_with_share<U: Units>(
   share: Row,
 ) {
   var supplied = [F32(0); lane_count]
-  @step(
-    units,
-    setting,
-    defrosting,
-    (k, possible) => larger(possible, 0.0) * share[k],
-    edit supplied,
-  )
+  @step(units, setting, defrosting, true, share, edit supplied)
 }
 
-// `supply` says what a running coil gets, given what its frost allows. That's added to `supplied`.
-pub inline fn CaseRow.step<U: Units>(
+// Runs a minute in which each lane gets all that it asked, and adds that to `demand`. It's only for
+// a plant that `apart.suits`.
+pub inline fn CaseRow.step_apart<U: Units>(
   edit self,
   units: U,
   setting: Setting,
   defrosting: LaneMask,
-  supply: fn(Lane, F32) -> F32,
+  edit demand: Row,
+) {
+  @step(units, setting, defrosting, false, [1.0; lane_count], edit demand)
+}
+
+inline fn CaseRow.step<U: Units>(
+  edit self,
+  units: U,
+  setting: Setting,
+  defrosting: LaneMask,
+  is_shared: Bool,
+  share: Row,
   edit supplied: Row,
 ) {
   for k in 0..lane_count {
@@ -249,10 +255,14 @@ pub inline fn CaseRow.step<U: Units>(
     var air_c = @air_c[k], food_c = @food_c[k], frost = @frost[k]
     is_calling = air_c > @switch_c[k]
     is_defrosting = has_lane(defrosting, k)
-    is_cooling = is_calling and not is_defrosting
     @switch_c[k] = if is_calling { unit.cut_out_c } else { unit.cut_in_c }
 
-    cooling = supply(k, unit.cooling - frost * unit.choking)
+    // Apart, an idle coil is skipped. Otherwise it cools by 0, as it does in the plain simulation.
+    possible = unit.cooling - frost * unit.choking
+    asked = if is_calling { larger(possible, 0.0) } else { 0.0 }
+    cooling = if is_shared { asked * share[k] } else { possible }
+    is_cooling = (is_shared or is_calling) and not is_defrosting
+
     melted = smaller(frost, unit.heater + unit.frost_contact * larger(air_c, 0.0))
     to_food = unit.food_contact * (air_c - food_c)
     var to_air = units.gain(k, setting.is_open) * (setting.store_c - air_c) - to_food

@@ -25,7 +25,7 @@ pub const periods_per_checkpoint = 32
 pub data Layout {
   plant: Plant,
   units: List<UnitRow>,
-  chokes_slowly: Bool,
+  can_run_apart: Bool,
   is_steady: List<Bool>,  // for each period
   rounding: F32,          // twice the most by which one addition of demand can be rounded
 }
@@ -35,7 +35,7 @@ pub fn Layout.of(take plant: Plant) -> Layout {
   all_cooling = plant.units.sum(unit => F64(unit.cooling))
   Layout {
     units,
-    chokes_slowly: apart.chokes_slowly(plant),
+    can_run_apart: apart.suits(plant),
     is_steady: List.filled_by(period_count, period => rows.is_steady(plant, period)),
     rounding: F32(all_cooling) * F32.epsilon(),
     plant,
@@ -200,7 +200,7 @@ pub simd fn Run.advance(
   period: Period,
 ) -> Minutes {
   simd512.enable()
-  if layout.chokes_slowly and layout.is_steady[period] {
+  if layout.can_run_apart and layout.is_steady[period] {
     setting = Setting.of(layout.plant, period, 0)
     vectors.clear(edit @by_lane)
     apart.run_apart(units, setting, masks.during(period), @cases, edit @spare, edit @by_lane)

@@ -17,7 +17,7 @@ pub fn best_method(layout: Layout, parents: [Candidate], children: [Child], bar:
   minutes_short = parents.map(parent => parent.outcome.minutes_short).max() else 0
 
   // Shortcuts need enough cases to fill the lanes, and compressors that are seldom short.
-  if case_count < 12 or not layout.chokes_slowly { return :batches }
+  if case_count < 12 or not layout.can_run_apart { return :batches }
 
   // Once all survivors are safe, most children miss the bar by Monday noon.
   if bar.minutes_over == 0 {
