@@ -1,7 +1,8 @@
 import random
 import ./defrosts { Change, Timetable }
 import ./samples {
-  all_together, any_store, any_timetable, plain_outcome, plant_of, small_market, supermarket,
+  all_together, any_store, any_supermarket, any_timetable, plain_outcome, plant_of, small_market,
+  supermarket,
 }
 import ./store { Store }
 
@@ -69,9 +70,9 @@ test "verdicts match the plain simulation, in generated stores" (seed: u64) {
 test "verdicts match the plain simulation, in generated supermarkets" (seed: u64) {
   set_time_limit(120s)
   var rng = random.new(seed)
-  var store = supermarket(rng.between(10, 40), 0.8 + 0.2 * rng.float(), edit rng)
+  var store = any_supermarket(rng.between(10, 40), 0.8 + 0.2 * rng.float(), edit rng)
   if rng.chance(0.5) {
-    for edit case in store.cases { case.food_limit_c = 15.0 }
+    for edit case in store.cases { case.food_limit_c = 60.0 }
   }
 
   _ = expect_same_as_plain(store, 2, edit rng)

@@ -5,7 +5,7 @@ import ./outcome { Outcome }
 import ./plain
 import ./plant { Plant }
 import ./store { Case, Store }
-import ./week { minutes_per_day }
+import ./week { DayHours, OpeningHours, minutes_per_day, time_text }
 
 pub const market_json: [u8] = embed "../examples/market.json"
 
@@ -28,9 +28,53 @@ pub fn all_together(store: Store) -> Timetable {
   store.cases.map(case => Times.evenly_spaced(case.defrosts))
 }
 
+// The market, but often with other hours, other air, or freezers for some of its kinds of case.
+fn any_market(edit rng: random.Rng) -> Store {
+  var whole = market()
+  if rng.chance(0.7) { whole.opening_hours = any_hours(edit rng) }
+
+  temperature_c = if rng.chance(0.7) { 10.0 + 25.0 * rng.float() } else { whole.temperature_c }
+  for edit case in whole.cases {
+    colder_c = if rng.chance(0.25) { 18.0 + 10.0 * rng.float() } else { 0.0 }
+
+    // A case is insulated for its place, so it still has about the load that its coil was made for.
+    insulation =
+      (temperature_c - case.setpoint_c + colder_c) / (whole.temperature_c - case.setpoint_c)
+    case.heat_gain_w_per_c /= insulation
+    case.air_exchange_m3_per_h /= insulation * insulation
+    case.setpoint_c -= colder_c
+    case.food_limit_c -= colder_c
+  }
+
+  Store { ..whole, temperature_c }
+}
+
+fn any_hours(edit rng: random.Rng) -> OpeningHours {
+  OpeningHours {
+    monday: any_day(edit rng),
+    tuesday: any_day(edit rng),
+    wednesday: any_day(edit rng),
+    thursday: any_day(edit rng),
+    friday: any_day(edit rng),
+    saturday: any_day(edit rng),
+    sunday: any_day(edit rng),
+  }
+}
+
+// The hours may begin or end within a quarter hour, and may run past midnight.
+fn any_day(edit rng: random.Rng) -> DayHours {
+  if rng.chance(0.1) { return "closed" }
+  if rng.chance(0.1) { return "00:00-24:00" }
+
+  step = if rng.chance(0.5) { 60 } else { 1 }
+  opens = step * rng.below(minutes_per_day / step)
+  closes = (opens + step * rng.between(1, minutes_per_day / step - 1)) % minutes_per_day
+  "{time_text(opens)}-{time_text(closes)}"
+}
+
 // A store of one to four cases, which may be far too warm, damp or short of compressors.
 pub fn any_store(edit rng: random.Rng) -> Store {
-  whole = market()
+  whole = any_market(edit rng)
   var cases = rng.sample(whole.cases, rng.between(1, 4))
   for edit case in cases {
     case.food_limit_c = case.setpoint_c + 6.0 * rng.float()
@@ -44,6 +88,8 @@ pub fn any_store(edit rng: random.Rng) -> Store {
     case.defrosts = Rule { per_day, minutes, min_gap_minutes: rng.between(0, room - minutes) }
   }
 
+  if rng.chance(0.2) { cases[cases.size - 1] = Case { ..cases[0], name: "Twin" } }
+
   Store {
     ..whole,
     humidity_percent: 100.0 * rng.float(),
@@ -54,10 +100,22 @@ pub fn any_store(edit rng: random.Rng) -> Store {
 
 // Cases of the market's kinds in many sizes, with compressors for a share of all their cooling.
 pub fn supermarket(case_count: Size, compressor_share: F64, edit rng: random.Rng) -> Store {
-  whole = market()
+  in_sizes(market(), List.filled_by(case_count, _ => 0.5 + rng.float()), compressor_share)
+}
+
+// The same, from any market. Half of them have at most three sizes, and so cases that are exactly
+// alike, whose demands tie and whose roundings all go the same way.
+pub fn any_supermarket(case_count: Size, compressor_share: F64, edit rng: random.Rng) -> Store {
+  size_count = if rng.chance(0.5) { rng.between(1, 3) } else { case_count }
+  on_sale = List.filled_by(size_count, _ => 0.5 + rng.float())
+  sizes = List.filled_by(case_count, index => on_sale[index % size_count])
+  in_sizes(any_market(edit rng), sizes, compressor_share)
+}
+
+fn in_sizes(whole: Store, sizes: [F64], compressor_share: F64) -> Store {
   var cases = List<Case>()
-  for index in 0..case_count {
-    (kind, size) = (whole.cases[index % whole.cases.size], 0.5 + rng.float())
+  for index, size in sizes {
+    kind = whole.cases[index % whole.cases.size]
     cases.push(Case {
       ..kind,
       name: "{kind.name} {index}",

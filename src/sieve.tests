@@ -1,6 +1,6 @@
 import random
 import ./defrosts { Change }
-import ./samples { any_timetable, plain_outcome, plant_of, supermarket }
+import ./samples { any_supermarket, any_timetable, plain_outcome, plant_of, supermarket }
 import ./store { Store }
 import ./trials
 
@@ -28,8 +28,7 @@ fn expect_same_as_plain(store: Store, child_count: Size, edit rng: random.Rng) -
 }
 
 // Every case is over its limit for part of the time, so that any slip shows in the count.
-fn warm_supermarket(case_count: Size, compressor_share: F64, edit rng: random.Rng) -> Store {
-  var store = supermarket(case_count, compressor_share, edit rng)
+fn too_warm(take store: Store) -> Store {
   for edit case in store.cases { case.food_limit_c = case.setpoint_c + 2.0 }
   store
 }
@@ -37,7 +36,7 @@ fn warm_supermarket(case_count: Size, compressor_share: F64, edit rng: random.Rn
 test "the minutes over are the plain simulation's, in generated supermarkets" (seed: u64) {
   set_time_limit(120s)
   var rng = random.new(seed)
-  var store = warm_supermarket(rng.between(17, 64), 0.7 + 0.25 * rng.float(), edit rng)
+  var store = too_warm(any_supermarket(rng.between(17, 64), 0.7 + 0.25 * rng.float(), edit rng))
   if rng.chance(0.5) { store.opening_hours.friday = "06:55-23:05" }
   _ = expect_same_as_plain(store, 1, edit rng)
 }
@@ -47,7 +46,7 @@ test "they still are when a child is short later in the week, whether or not its
   var rng = random.new(3)
   (compressor_share, is_parent_short) = each((0.78, false), (0.76, true))
   minutes_short =
-    expect_same_as_plain(warm_supermarket(64, compressor_share, edit rng), 4, edit rng)
+    expect_same_as_plain(too_warm(supermarket(64, compressor_share, edit rng)), 4, edit rng)
   expect (minutes_short[0] > 0) == is_parent_short
   expect minutes_short.any(minutes => minutes != minutes_short[0])
 }

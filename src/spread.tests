@@ -1,7 +1,8 @@
 import random
 import ./defrosts { Timetable }
 import ./samples {
-  all_together, any_store, any_timetable, plain_outcome, plant_of, small_market, supermarket,
+  all_together, any_store, any_supermarket, any_timetable, plain_outcome, plant_of, small_market,
+  supermarket,
 }
 import ./store { Store }
 
@@ -23,7 +24,7 @@ test "a week matches the plain one, in generated stores" (seed: u64) {
 test "a week matches the plain one, in generated supermarkets" (seed: u64) {
   set_time_limit(120s)
   var rng = random.new(seed)
-  store = supermarket(rng.between(5, 70), 0.5 + 0.6 * rng.float(), edit rng)
+  store = any_supermarket(rng.between(5, 70), 0.5 + 0.6 * rng.float(), edit rng)
   expect_same_as_plain(store, any_timetable(store, edit rng))
 }
 

@@ -1,11 +1,11 @@
 import random
 import ./defrosts { Change }
-import ./samples { any_timetable, plain_outcome, plant_of, supermarket }
+import ./samples { any_supermarket, any_timetable, plain_outcome, plant_of, supermarket }
 
 test "all methods pass the same children, with the same outcomes" (seed: u64) {
   set_time_limit(120s)
   var rng = random.new(seed)
-  store = supermarket(rng.between(17, 24), 0.8 + 0.25 * rng.float(), edit rng)
+  store = any_supermarket(rng.between(17, 24), 0.8 + 0.25 * rng.float(), edit rng)
   layout = Layout.of(plant_of(store))
   timetable = any_timetable(store, edit rng)
   var parents = [Candidate { timetable, outcome: plain_outcome(layout.plant, timetable) }]
