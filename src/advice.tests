@@ -1,7 +1,7 @@
 import random
 import sim
 import tasks
-import ./samples { any_store, plant_of, small_market }
+import /test/samples { any_store, plant_of, small_market }
 
 fn advice_for(store: Store, rounds: Size) -> Advice { advise(store, plant_of(store), rounds, 1) }
 

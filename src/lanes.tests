@@ -1,6 +1,6 @@
 import random
 import ./defrosts { Rule }
-import ./samples { all_together, any_store, any_timetable, plant_of, small_market }
+import /test/samples { all_together, any_store, any_timetable, plant_of, small_market }
 import ./store { Store }
 
 fn expect_same_as_plain(store: Store, timetables: [Timetable]) {

@@ -3,7 +3,7 @@ import json
 import random
 import server/scenarios { CommandResult, run_command }
 import ./defrosts { Rule }
-import ./samples { any_store, plant_of, small_market }
+import /test/samples { any_store, plant_of, small_market }
 
 fn run_on(given: store.Store, options: Str) -> CommandResult {
   var outcome = CommandResult {}

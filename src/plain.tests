@@ -1,7 +1,7 @@
 // These check the physics against figures that can be worked out by hand.
 import sim
 import ./defrosts { Rule }
-import ./samples { all_together, plant_of, small_market }
+import /test/samples { all_together, plant_of, small_market }
 import ./store { Case, Store }
 
 fn week_of(store: Store) -> Week { simulate_week(plant_of(store), all_together(store)) }

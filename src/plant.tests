@@ -1,4 +1,4 @@
-import ./samples
+import /test/samples
 
 test "saturated air holds what the published tables say" {
   expect saturated_kg_per_m3(0.0).is_near(0.00485, 0.00005)

@@ -1,6 +1,6 @@
 import ./lanes
 import ./outcome { Outcome }
-import ./samples { any_store, plain_outcome, plant_of, small_market, supermarket }
+import /test/samples { any_store, plain_outcome, plant_of, small_market, supermarket }
 import ./store { Store }
 
 fn best_after(rounds: Size, store: Store, seed: u64 = 1) -> Candidate {

@@ -1,6 +1,6 @@
 import random
 import ./defrosts { Change }
-import ./samples { any_supermarket, any_timetable, plain_outcome, plant_of, supermarket }
+import /test/samples { any_supermarket, any_timetable, plain_outcome, plant_of, supermarket }
 import ./store { Store }
 import ./trials
 

@@ -1,6 +1,6 @@
 import random
 import ./defrosts { Timetable }
-import ./samples {
+import /test/samples {
   all_together, any_store, any_supermarket, any_timetable, plain_outcome, plant_of, small_market,
   supermarket,
 }

@@ -1,4 +1,4 @@
-import ./samples
+import /test/samples
 
 // Reads the sample with some of its text replaced, and returns the complaint.
 fn complaint(from: Str, to: Str) -> Text {

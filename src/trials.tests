@@ -1,6 +1,6 @@
 import random
 import ./defrosts { Change }
-import ./samples { any_supermarket, any_timetable, plain_outcome, plant_of, supermarket }
+import /test/samples { any_supermarket, any_timetable, plain_outcome, plant_of, supermarket }
 
 test "all methods pass the same children, with the same outcomes" (seed: u64) {
   set_time_limit(120s)

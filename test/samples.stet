@@ -1,11 +1,11 @@
-// Stores that several modules' tests use.
+// Stores for the modules' tests and for the scripts.
 import random
-import ./defrosts { Rule, Times, Timetable }
-import ./outcome { Outcome }
-import ./plain
-import ./plant { Plant }
-import ./store { Case, Store }
-import ./week { DayHours, OpeningHours, minutes_per_day, time_text }
+import /src/defrosts { Rule, Times, Timetable }
+import /src/outcome { Outcome }
+import /src/plain
+import /src/plant { Plant }
+import /src/store { Case, Store }
+import /src/week { DayHours, OpeningHours, minutes_per_day, time_text }
 
 pub const market_json: [u8] = embed "../examples/market.json"
 
