@@ -21,40 +21,61 @@ pub fn best_candidate(plant: Plant, rules: [Rule], rounds: Size, seed: u64) -> C
   claim follows(result.timetable, rules)
 
   layout = Layout.of(plant)
-  first = staggered(rules)
-  Trial { outcome, record } = trials.in_full(layout, first)
-  var rng = random.new(seed)
-  var survivors: List<Candidate> = [Candidate { timetable: first, outcome, record }]
+  var rng = random.new(seed), survivors: List<Candidate> = [first_candidate(layout, rules)]
   for _ in 0..rounds {
     invariant every survivor in survivors { follows(survivor.timetable, rules) }
 
-    var children = List<Child>()
-    for _ in 0..timetables_per_round / lane_count {
-      // A batch has one parent, since the lanes run fastest when their defrosts mostly coincide.
-      parent = rng.below(survivors.size)
-      warm_cases = survivors[parent].outcome.warm_cases()
-      for _ in 0..lane_count {
-        children.push(Child {
-          parent,
-          changes: variation(survivors[parent].timetable, warm_cases, edit rng),
-        })
-      }
-    }
-
-    bar = bar_for(survivors)
-    method = trials.best_method(layout, survivors, children, bar)
-    trials.prepare(edit survivors, layout, method)
-    tried = trials.run_all(method, layout, survivors, children, bar)
-
-    // Children go first and so win ties, which lets the search drift across level ground.
-    survivors = best_few(contenders(survivors, children, tried) + survivors)
+    children = children_of(survivors, edit rng)
+    survivors = next_survivors(layout, survivors, children)
   }
 
   survivors[0]
 }
 
+pub fn first_candidate(layout: Layout, rules: [Rule]) -> Candidate {
+  timetable = staggered(rules)
+  Trial { outcome, record } = trials.in_full(layout, timetable)
+  Candidate { timetable, outcome, record }
+}
+
+pub fn children_of(parents: [Candidate], edit rng: Rng) -> List<Child> {
+  var children = List<Child>()
+  for _ in 0..timetables_per_round / lane_count {
+    // A batch has one parent, since the lanes run fastest when their defrosts mostly coincide.
+    parent = rng.below(parents.size)
+    warm_cases = parents[parent].outcome.warm_cases()
+    for _ in 0..lane_count {
+      children.push(Child {
+        parent,
+        changes: variation(parents[parent].timetable, warm_cases, edit rng),
+      })
+    }
+  }
+
+  children
+}
+
+// Runs a round, and returns the best few of the parents and their children, in order.
+pub fn next_survivors(
+  layout: Layout,
+  take parents: List<Candidate>,
+  children: [Child],
+) -> List<Candidate> {
+  claim every kept in result {
+    any parent in old parents { has_same_rules(kept.timetable, parent.timetable) }
+  }
+
+  bar = bar_for(parents)
+  method = trials.best_method(layout, parents, children, bar)
+  trials.prepare(edit parents, layout, method)
+  tried = trials.run_all(method, layout, parents, children, bar)
+
+  // Children go first and so win ties, which lets the search drift across level ground.
+  best_few(contenders(parents, children, tried) + parents)
+}
+
 // Once there's no room for more survivors, a child has to be as good as the last.
-fn bar_for(survivors: [Candidate]) -> Bar {
+pub fn bar_for(survivors: [Candidate]) -> Bar {
   if survivors.get(survivor_count - 1) is some(last) { Bar.set_by(last.outcome) } else { Bar {} }
 }
 

@@ -69,6 +69,8 @@ fn any_day(edit rng: random.Rng) -> DayHours {
   step = if rng.chance(0.5) { 60 } else { 1 }
   opens = step * rng.below(minutes_per_day / step)
   closes = (opens + step * rng.between(1, minutes_per_day / step - 1)) % minutes_per_day
+
+  // allow(slow-guard): it reads eleven characters, in a test.
   "{time_text(opens)}-{time_text(closes)}"
 }
 

@@ -1,0 +1,120 @@
+// Follows whole searches of large stores, round by round, beside one that takes no shortcuts. That
+// one runs every child's whole week in batches, and ranks them all. test/rounds.sh runs it.
+import error
+import parallel
+import random
+import /src/children { Candidate, Child }
+import /src/lanes
+import /src/rows { CaseRow }
+import /src/search
+import /src/spread { Layout, Record, Run }
+import /src/store { Store }
+import /src/trials { Method }
+import /test/samples { any_supermarket, plant_of }
+
+// What the searches went through, so that this can't pass by missing the shortcuts.
+data Seen {
+  rounds_by_method: [Int; 3] = [0; 3],
+  patched_records: Int = 0,
+  worn_records: Int = 0,  // patched so often that they had to be made afresh
+}
+
+fn check(is_true: Bool, complaint: LogLine) {
+  if not is_true { fail error.other(complaint) }
+}
+
+fn survivors_in_full(layout: Layout, parents: [Candidate], children: [Child]) -> List<Candidate> {
+  timetables = children.map(child => child.timetable(parents))
+  outcomes = parallel
+    .map(timetables.chunks(16).list(), batch => lanes.simulate_weeks(layout.plant, batch))
+    .flatten()
+  var all =
+    List.filled_by(children.size, i => Candidate { timetable: timetables[i], outcome: outcomes[i] })
+  all.extend(parents)
+  all.sort_by(candidate => (candidate.outcome.minutes_over.sum(), candidate.outcome.peak_kj))
+  all.truncate(4)
+  all
+}
+
+// Runs the week with demand added up in the plain order, and compares all that the record holds.
+fn check_record(layout: Layout, candidate: Candidate, record: Record) {
+  masks = spread.masks_of(layout, candidate.timetable)
+  check(record.masks == masks, "a record has another timetable's defrosts")
+
+  exact = Layout { ..layout, can_run_apart: false }
+  var run = Run.from(layout.units.map(units => CaseRow.at_start(units))), short = List<Int>()
+  for period, estimates in record.demand {
+    if period % 32 == 0 { check_checkpoint(record, period / 32, run) }
+    for minute, demand in run.advance(exact, layout.units, masks, period) {
+      is_short = max(demand, estimates[minute]) > layout.plant.capacity
+      slack = if is_short { 0.0 } else { record.slack }
+      check((estimates[minute] - demand).abs() <= slack, "an estimate is outside its slack")
+      if is_short { short.push(period * 15 + minute) }
+    }
+  }
+
+  check_checkpoint(record, 24, run)
+  check(record.short_minutes == short, "a record has the wrong shortages")
+}
+
+fn check_checkpoint(record: Record, index: Size, run: Run) {
+  check(record.checkpoints.map(row => row.value[index]) == run.cases, "a checkpoint is wrong")
+}
+
+fn follow(store: Store, rounds: Size, edit rng: random.Rng, edit seen: Seen) {
+  layout = Layout.of(plant_of(store))
+  var survivors: List<Candidate> = [search.first_candidate(layout, store.defrost_rules())]
+  for round in 0..rounds {
+    children = search.children_of(survivors, edit rng)
+    method = trials.best_method(layout, survivors, children, search.bar_for(survivors))
+    seen.rounds_by_method[Int(method)] += 1
+
+    expected = survivors_in_full(layout, survivors, children)
+    survivors = search.next_survivors(layout, survivors, children)
+    check(
+      survivors.map(kept => (kept.timetable, kept.outcome))
+        == expected.map(kept => (kept.timetable, kept.outcome)),
+      "round {round}, by {method.name}, has the wrong survivors",
+    )
+
+    for survivor in survivors {
+      record = survivor.record else continue
+      check_record(layout, survivor, record)
+      seen.patched_records += Int(record.slack > layout.slack())
+      seen.worn_records += Int(record.slack > 2.0 * layout.slack())
+    }
+  }
+}
+
+// The food's margin and the compressors' share decide which methods a search takes.
+fn store_for(seed: u64, edit rng: random.Rng) -> Store {
+  (case_count, margin_c, compressor_share) = match seed % 4 {
+    0 => (rng.between(12, 40), 30.0, 0.6 + 0.4 * rng.float())
+    1 => (rng.between(12, 70), 1.0, 0.75 + 0.3 * rng.float())
+    else => (rng.between(48, 100), -1.0, 0.7 + 0.2 * rng.float())
+  }
+
+  var store = any_supermarket(case_count, compressor_share, edit rng)
+  for edit case in store.cases { case.food_limit_c += margin_c }
+  store
+}
+
+// An argument asks for more stores than the usual 12.
+fn main() {
+  store_count = Env.args().first()?.to_u64() else 12
+  var seen = Seen {}
+  for seed in 0..store_count {
+    var rng = random.new(seed)
+    store = store_for(seed, edit rng)
+    follow(store, if seed % 4 < 2 { 120 } else { 40 }, edit rng, edit seen) catch e {
+      fail error.other("store {seed}: {e}")
+    }
+  }
+
+  Console.print("{seen}")
+  for method in Method.all {
+    check(seen.rounds_by_method[Int(method)] >= 50, "too few rounds went by {method.name}")
+  }
+
+  check(seen.patched_records >= 500 and seen.worn_records >= 10, "too few records were patched")
+}
