@@ -16,6 +16,7 @@ pub type Advice {
 
 pub fn advise(store: Store, plant: Plant, rounds: Size, seed: u64) -> Advice {
   require plant.units.size == store.cases.size
+  proved require plant.stands_for(store)
   claim result.timetable.size == store.cases.size
   claim every i in 0..store.cases.size { result.timetable[i].rule == store.cases[i].defrosts }
   claim identical(result.week, plain.simulate_week(plant, result.timetable))
@@ -24,6 +25,13 @@ pub fn advise(store: Store, plant: Plant, rounds: Size, seed: u64) -> Advice {
   claim if result.is_recommended {
     every i in 0..plant.units.size {
       not (result.week.cases[i].warmest_c > plant.units[i].limit_c)
+    }
+  }
+
+  // And against the limit as the engineer wrote it, which was rounded to a 32-bit float.
+  claim if result.is_recommended {
+    every i in 0..store.cases.size {
+      F64(result.week.cases[i].warmest_c) <= store.cases[i].food_limit_c + 0.00001
     }
   }
 

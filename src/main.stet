@@ -22,6 +22,25 @@ fn report_error(exit_code: u8, message: Str) -> u8 {
 }
 
 fn main() -> u8 {
+  // The advice is for the store that was read, and for the plant that was made from it.
+  claim before advice.advise(given, plant, _, _) {
+    last store.read returned read
+      and identical(read, given)
+      and last Plant.of(from) returned made
+      and identical(from, given)
+      and identical(made, plant)
+  }
+
+  // Unless output was lost, that advice is all that's printed, and it decides the exit code.
+  claim every advice.advise(given, _, _, _) returned answer {
+    result == 3
+      or (result == (if answer.is_recommended { 0 } else { 1 })
+        and io.printed() == report.text(given, answer).bytes)
+  }
+
+  // With no advice it exits with 2, unless the command line was only a request for help, or wrong.
+  claim advice.advise called or result == 2 or cli.read<Options> failed _
+
   options = cli.read<Options>("defrost") catch e { return cli.report(e) }
   source = io.reader_or_stdin(options.file.path()).read_all() catch e {
     return report_error(2, "{e}")

@@ -80,8 +80,18 @@ test "a missing file, bad JSON and a bad option exit with 2" with scenarios {
 
 fn number(digits: Str) -> Int { digits.to_int() else panic("{digits} isn't a number") }
 
-test "the printed times keep each rule, and have the printed minutes over" (seed: u64)
-    with scenarios {
+fn day_minute(time: Str) -> Int { number(time[..2]) * 60 + number(time[3..]) }
+
+fn week_minute(day: Str, time: Str) -> Int {
+  days = ["Mon", "Tue", "Wed", "Thu", "Fri", "Sat", "Sun"].find(day) else panic("{day} isn't a day")
+  days * 1440 + day_minute(time)
+}
+
+fn expect_near(printed: Str, exact: F64, half_step: F64) {
+  expect printed.to_float() is some(read) and (read - exact).abs() <= half_step + 1e-9
+}
+
+test "the printed times keep each rule, and have the printed figures" (seed: u64) with scenarios {
   set_time_limit(120s)
   var rng = random.new(seed), given = any_store(edit rng)
   for edit case in given.cases { case.name = case.name.replace(" ", "-") }
@@ -91,7 +101,7 @@ test "the printed times keep each rule, and have the printed minutes over" (seed
   var total_over = 0
   for index, case in given.cases {
     cells = printed.stdout.lines()[3 + index].words().list()
-    starts = cells[6..].map(time => number(time[..2]) * 60 + number(time[3..]))
+    starts = cells[6..].map(time => day_minute(time))
     expect cells[0] == case.name and starts.size == case.defrosts.per_day
     for at, start in starts {
       next = starts.get(at + 1) else starts[0] + 1440
@@ -100,8 +110,15 @@ test "the printed times keep each rule, and have the printed minutes over" (seed
 
     expect starts == answer.timetable[index].starts.map(start => Int(start)).sorted()
     expect number(cells[5]) == answer.week.cases[index].minutes_over
+    expect_near(cells[1], case.food_limit_c, 0.005)
+    expect_near(cells[2], F64(answer.week.cases[index].warmest_c), 0.005)
+    expect week_minute(cells[3], cells[4]) == answer.week.cases[index].warmest_at
     total_over += number(cells[5])
   }
+
+  peak = printed.stdout.lines()[4 + given.cases.size].words().list()
+  expect_near(peak[2], F64(answer.week.peak_kj) / 900.0, 0.05)
+  expect week_minute(peak[9], peak[10]) == answer.week.peak_at
 
   expect printed.exit_code == if total_over == 0 { 0 } else { 1 }
   expect printed.stdout.starts_with("Recommended") == (total_over == 0)

@@ -34,7 +34,27 @@ pub data Plant {
   units: List<Unit>,
 }
 
+// The plant has the store's cases in their order, each with its own limit, thermostat, coil and
+// heater. The figures that take more working out are only tested.
+pub spec fn Plant.stands_for(self, store: Store) -> Bool {
+  @store_c == F32(store.temperature_c)
+    and @capacity == F32(store.compressor_kw * 60.0)
+    and @units.size == store.cases.size
+    and every i in 0..store.cases.size { @units[i].stands_for(store.cases[i]) }
+}
+
+pub spec fn Unit.stands_for(self, case: Case) -> Bool {
+  @limit_c == F32(case.food_limit_c)
+    and @cut_out_c == F32(case.setpoint_c)
+    and @cut_in_c == F32(case.setpoint_c + case.differential_c)
+    and @cooling == F32(case.cooling_kw * 60.0)
+    and @heater == F32(case.heater_kw * 60.0)
+}
+
 pub fn Plant.of(store: Store) -> Plant {
+  claim if succeeds { result.stands_for(store) }
+  claim if succeeds { result.is_open == store.opening_hours.by_minute() }
+
   Plant {
     store_c: F32(store.temperature_c),
     capacity: F32(store.compressor_kw * 60.0),
@@ -44,6 +64,8 @@ pub fn Plant.of(store: Store) -> Plant {
 }
 
 fn unit_of(store: Store, case: Case) -> Unit {
+  claim if succeeds { result.stands_for(case) }
+
   gain = case.heat_gain_w_per_c * 60.0 / 1000.0
   cooling = case.cooling_kw * 60.0
   food_contact = case.food_kj_per_c / case.food_lag_minutes

@@ -8,6 +8,7 @@ import ./week { day_and_time_text, time_text }
 
 pub fn text(store: Store, advice: Advice) -> Text {
   require advice.timetable.size == store.cases.size, advice.week.cases.size == store.cases.size
+  claim result.starts_with(if advice.is_recommended { "Recommended" } else { "NOT RECOMMENDED" })
 
   heading = if advice.is_recommended {
     "Recommended timetable: all food stays within its limit."

@@ -37,6 +37,11 @@ sed 's/"compressor_kw": 30/"compressor_kw": 12/' "$market" > weak.json
 expect_exit 1 "$PROGRAM" weak.json --rounds 10
 grep -q '^NOT RECOMMENDED' out
 
+# An answer that couldn't be written isn't passed off as one.
+if [ -w /dev/full ]; then
+  expect_exit 3 sh -c '"$0" "$1" --rounds 40 > /dev/full' "$PROGRAM" "$market"
+fi
+
 # A hypermarket of 200 cases: 25 of each of the sample's, with half a degree to spare.
 awk '
   /"cases"/ { print; in_cases = 1; next }
