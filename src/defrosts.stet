@@ -77,6 +77,13 @@ pub fn Times.shift_one(edit self, index: Size, minutes: Int) -> Bool {
   true
 }
 
+// Says whether a defrost is under way in this minute of the day.
+pub spec fn Times.is_on_at(self, minute: Int) -> Bool {
+  opaque
+
+  any start in @starts { (minute - start).floor_mod(minutes_per_day) < @rule.minutes }
+}
+
 pub fn Times.covers(self, minute: DayMinute) -> Bool {
   @starts.any(
     start => minute - start + (if minute < start { minutes_per_day } else { 0 }) < @rule.minutes

@@ -3,6 +3,7 @@
 import ./defrosts { Times }
 import ./plant { Plant, Unit }
 import ./week { DayMinute, WeekMinute, minutes_per_day, minutes_per_week }
+import ./model { Heat, Model, end_time }
 
 pub const demand_period = 15  // Demand is averaged over each quarter of an hour.
 
@@ -29,6 +30,14 @@ pub fn simulate_week(plant: Plant, timetable: [Times]) -> Week {
   claim result.cases.size == plant.units.size
   claim every i in 0..plant.units.size { is_consistent(result.cases[i], plant.units[i].limit_c) }
 
+  spec model = Model { plant, timetable }
+  claim every i in 0..plant.units.size {
+    result.cases[i].minutes_over == model.state(i, end_time).minutes_over
+  }
+
+  claim identical(result.peak_kj, model.peak_kj(end_time / demand_period))
+  claim result.minutes_short == model.minutes_short(end_time)
+
   var states = plant.units.map(unit => State {
     air_c: unit.cut_in_c,
     food_c: (unit.cut_out_c + unit.cut_in_c) * 0.5,
@@ -38,12 +47,39 @@ pub fn simulate_week(plant: Plant, timetable: [Times]) -> Week {
 
   // The Sunday before isn't counted. It lets Monday begin with real frost and warmth.
   for minute in sunday..minutes_per_week {
-    _ = run_minute(plant, day[minute % minutes_per_day], minute, edit states)
+    invariant are_at(model, states, minute - sunday)
+
+    _ = run_minute(
+      plant,
+      day[minute % minutes_per_day],
+      minute,
+      edit states,
+      proof_only(model),
+      proof_only(minute - sunday),
+    )
   }
 
   var seen = Week { cases: List.filled(states.size, CaseWeek {}) }, period_kj = F32(0)
   for minute in 0..minutes_per_week {
-    demand = run_minute(plant, day[minute % minutes_per_day], minute, edit states)
+    spec time = minutes_per_day + minute
+
+    invariant are_at(model, states, time)
+    invariant every i in 0..plant.units.size {
+      seen.cases[i].minutes_over == model.state(i, time).minutes_over
+    }
+
+    invariant identical(period_kj, model.kj(time - time % demand_period, time))
+    invariant identical(seen.peak_kj, model.peak_kj(time / demand_period))
+    invariant seen.minutes_short == model.minutes_short(time)
+
+    demand = run_minute(
+      plant,
+      day[minute % minutes_per_day],
+      minute,
+      edit states,
+      proof_only(model),
+      proof_only(time),
+    )
     if demand > plant.capacity { seen.minutes_short += 1 }
 
     period_kj += demand
@@ -57,6 +93,12 @@ pub fn simulate_week(plant: Plant, timetable: [Times]) -> Week {
     }
 
     for index, state in states {
+      invariant every i in 0..plant.units.size {
+        seen.cases[i].minutes_over
+          == model.state(i, if i < index { time + 1 } else { time }).minutes_over
+      }
+
+      proof model.counts(index, time)
       seen.cases[index].observe(state, plant.units[index].limit_c, minute)
     }
   }
@@ -80,9 +122,34 @@ pub spec fn is_consistent(case: CaseWeek, limit_c: F32) -> Bool {
 }
 
 // Returns the cooling that the cases asked for. If it's too much, each gets the same share of it.
-fn run_minute(plant: Plant, defrosting: [Bool], minute: WeekMinute, edit states: [State]) -> F32 {
+fn run_minute(
+  plant: Plant,
+  defrosting: [Bool],
+  minute: WeekMinute,
+  edit states: [State],
+  model: ProofOnly<Model>,
+  time: ProofOnly<Int>,
+) -> F32 {
+  proved require identical(model.plant, plant),
+    time >= 0,
+    minute == (time + sunday) % minutes_per_week
+  proved require are_at(model, states, time), defrosting.size == states.size
+  proved require every i in 0..states.size { defrosting[i] == model.is_defrosting(i, time) }
+  claim are_at(model, states, time + 1)
+  claim identical(result, model.demand(time))
+
   var demand = F32(0)
   for index, unit in plant.units {
+    invariant identical(demand, model.demand_of_first(index, time))
+    invariant every i in 0..states.size {
+      if i < index {
+        has_switched(states[i], model.state(i, time).heat)
+      } else {
+        is_at(model, states[i], i, time)
+      }
+    }
+
+    proof model.adds_demand(index, time)
     edit state = states[index]
     state.is_calling = state.air_c > if state.is_calling { unit.cut_out_c } else { unit.cut_in_c }
     if not defrosting[index] { demand += cooling_asked(unit, state) }
@@ -90,6 +157,17 @@ fn run_minute(plant: Plant, defrosting: [Bool], minute: WeekMinute, edit states:
 
   share = if demand > plant.capacity { plant.capacity / demand } else { 1.0 }
   for index, unit in plant.units {
+    invariant every i in 0..states.size {
+      if i < index {
+        is_at(model, states[i], i, time + 1)
+      } else {
+        has_switched(states[i], model.state(i, time).heat)
+      }
+    }
+
+    proof model.steps(index, time)
+    proof unfold model.state(index, time).heat
+      .next(unit, plant.store_c, plant.is_open[minute], defrosting[index], share)
     edit state = states[index]
     gain = unit.gains[Int(plant.is_open[minute])]
     to_food = unit.food_contact * (state.air_c - state.food_c)
@@ -119,16 +197,40 @@ fn run_minute(plant: Plant, defrosting: [Bool], minute: WeekMinute, edit states:
   demand
 }
 
+spec fn are_at(model: Model, states: [State], time: Int) -> Bool {
+  states.size == model.size() and every i in 0..states.size { is_at(model, states[i], i, time) }
+}
+
+spec fn is_at(model: Model, state: State, case: Int, time: Int) -> Bool {
+  unit = model.unit(case)
+  switch_c = if state.is_calling { unit.cut_out_c } else { unit.cut_in_c }
+  identical(
+    Heat { air_c: state.air_c, food_c: state.food_c, frost: state.frost, switch_c },
+    model.state(case, time).heat,
+  )
+}
+
+// Halfway through a minute, only the thermostat has moved on.
+spec fn has_switched(state: State, heat: Heat) -> Bool {
+  identical((state.air_c, state.food_c, state.frost), (heat.air_c, heat.food_c, heat.frost))
+    and state.is_calling == (heat.air_c > heat.switch_c)
+}
+
 fn cooling_asked(unit: Unit, state: State) -> F32 {
   possible = unit.cooling - state.frost * unit.choking
   if state.is_calling and possible > 0.0 { possible } else { 0.0 }
 }
 
 fn defrosting_at(timetable: [Times], minute: DayMinute) -> List<Bool> {
+  claim result.size == timetable.size
+  claim every i in 0..timetable.size { result[i] == timetable[i].is_on_at(minute) }
+
   timetable.map(times => is_defrosting(times, minute))
 }
 
 fn is_defrosting(times: Times, minute: DayMinute) -> Bool {
+  claim result == times.is_on_at(minute) by { unfold times.is_on_at(minute) }
+
   times.starts.any(start => (minute - start).floor_mod(minutes_per_day) < times.rule.minutes)
 }
 

@@ -12,7 +12,14 @@ fn run_minute_of(
   minute: WeekMinute,
   edit states: [State],
 ) -> F32 {
-  run_minute(plant, defrosting_at(timetable, minute % minutes_per_day), minute, edit states)
+  run_minute(
+    plant,
+    defrosting_at(timetable, minute % minutes_per_day),
+    minute,
+    edit states,
+    proof_only(Model { plant, timetable }),
+    proof_only(minute),
+  )
 }
 
 test "a defrost lasts its length, even across midnight" {

@@ -1,0 +1,220 @@
+// The week as the proofs see it: each case's state, as a function of the minute. The plain
+// simulation and all the fast ones are proved to follow it, and so agree. None of it ever runs.
+//
+// Time counts from the start of the uncounted Sunday.
+import ./defrosts { Times }
+import ./outcome { Outcome }
+import ./plant { Plant, Unit }
+import ./rows { Setting }
+import ./week { minutes_per_day, minutes_per_week }
+
+pub const end_time = minutes_per_day + minutes_per_week
+
+// The thermostat calls for cooling if the air is above `switch_c`.
+pub spec data Heat { air_c: F32, food_c: F32, frost: F32, switch_c: F32 }
+
+pub spec data CaseState { heat: Heat, minutes_over: u32 }
+
+pub spec fn CaseState.at_start(unit: Unit) -> CaseState {
+  food_c = (unit.cut_out_c + unit.cut_in_c) * 0.5
+  CaseState {
+    heat: Heat { air_c: unit.cut_in_c, food_c, frost: 0.0, switch_c: unit.cut_in_c },
+    minutes_over: 0,
+  }
+}
+
+pub spec fn Heat.asked(self, unit: Unit, is_defrosting: Bool) -> F32 {
+  possible = unit.cooling - @frost * unit.choking
+  if @air_c > @switch_c and not is_defrosting and possible > 0.0 { possible } else { 0.0 }
+}
+
+pub spec fn Heat.next(
+  self,
+  unit: Unit,
+  store_c: F32,
+  is_open: Bool,
+  is_defrosting: Bool,
+  share: F32,
+) -> Heat {
+  opaque
+
+  to_food = unit.food_contact * (@air_c - @food_c)
+  leak = unit.gains[Int(is_open)] * (store_c - @air_c) - to_food
+  melting = unit.heater + unit.frost_contact * if @air_c > 0.0 { @air_c } else { 0.0 }
+  melted = if @frost < melting { @frost } else { melting }
+  cooling = @asked(unit, false) * share
+  to_air = if is_defrosting {
+    leak + (unit.heater - melted)
+  } else {
+    leak - cooling * unit.dry_share
+  }
+
+  Heat {
+    air_c: @air_c + to_air * unit.air_c_per_kj,
+    food_c: @food_c + to_food * unit.food_c_per_kj,
+    frost: if is_defrosting { @frost - melted } else { @frost + cooling * unit.frosting },
+    switch_c: if @air_c > @switch_c { unit.cut_out_c } else { unit.cut_in_c },
+  }
+}
+
+pub spec fn CaseState.next(
+  self,
+  unit: Unit,
+  setting: Setting,
+  is_defrosting: Bool,
+  share: F32,
+) -> CaseState {
+  heat = @heat.next(unit, setting.store_c, setting.is_open, is_defrosting, share)
+  is_over = setting.is_counted and heat.food_c > unit.limit_c
+  CaseState { heat, minutes_over: @minutes_over +% u32(is_over) }
+}
+
+pub spec fn share_of(demand: F32, capacity: F32) -> F32 {
+  if demand > capacity { capacity / demand } else { 1.0 }
+}
+
+pub spec fn setting_at(plant: Plant, time: Int) -> Setting {
+  Setting {
+    store_c: plant.store_c,
+    is_open: plant.is_open[(time - minutes_per_day).floor_mod(minutes_per_week)],
+    is_counted: time >= minutes_per_day,
+  }
+}
+
+// Past the last case there are spare ones, of all zeros, as there are in a row's spare lanes.
+pub spec fn unit_at(units: [Unit], case: Int) -> Unit {
+  if 0 <= case < units.size { return units[case] }
+
+  Unit {
+    cut_out_c: 0.0,
+    cut_in_c: 0.0,
+    limit_c: 0.0,
+    gains: [0.0, 0.0],
+    food_contact: 0.0,
+    frost_contact: 0.0,
+    air_c_per_kj: 0.0,
+    food_c_per_kj: 0.0,
+    cooling: 0.0,
+    choking: 0.0,
+    dry_share: 0.0,
+    frosting: 0.0,
+    heater: 0.0,
+  }
+}
+
+pub spec data Model { plant: Plant, timetable: List<Times> }
+
+pub spec fn Model.size(self) -> Int { @plant.units.size }
+
+pub spec fn Model.unit(self, case: Int) -> Unit { unit_at(@plant.units, case) }
+
+pub spec fn Model.is_defrosting(self, case: Int, time: Int) -> Bool {
+  0 <= case < @timetable.size and @timetable[case].is_on_at(time.floor_mod(minutes_per_day))
+}
+
+// A case's state as a minute begins.
+pub spec fn Model.state(self, case: Int, time: Int) -> CaseState {
+  opaque
+
+  decreases (max(time, 0), 0)
+  claim result.minutes_over <= max(time - minutes_per_day, 0)
+
+  if time <= 0 { return CaseState.at_start(@unit(case)) }
+
+  share = share_of(@demand_of_first(@size(), time - 1), @plant.capacity)
+  @state(case, time - 1)
+    .next(@unit(case), setting_at(@plant, time - 1), @is_defrosting(case, time - 1), share)
+}
+
+// The order of these additions decides how they're rounded.
+pub spec fn Model.demand_of_first(self, count: Int, time: Int) -> F32 {
+  opaque
+
+  decreases (max(time, 0), max(count, 0) + 1)
+  claim result > 0.0 or identical(result, F32(0))
+
+  if count <= 0 { return 0.0 }
+
+  case = count - 1
+  @demand_of_first(case, time)
+    + @state(case, time).heat.asked(@unit(case), @is_defrosting(case, time))
+}
+
+pub spec fn Model.asked(self, case: Int, time: Int) -> F32 {
+  @state(case, time).heat.asked(@unit(case), @is_defrosting(case, time))
+}
+
+pub spec fn Model.demand(self, time: Int) -> F32 { @demand_of_first(@size(), time) }
+
+pub spec fn Model.share(self, time: Int) -> F32 { share_of(@demand(time), @plant.capacity) }
+
+pub spec fn Model.is_short(self, time: Int) -> Bool { @demand(time) > @plant.capacity }
+
+// The demand of some minutes in a row, added up.
+pub spec fn Model.kj(self, from: Int, to: Int) -> F32 {
+  opaque
+
+  decreases max(to - from, 0)
+
+  if to <= from { 0.0 } else { @kj(from, to - 1) + @demand(to - 1) }
+}
+
+// The highest of the counted quarter hours among the first few.
+pub spec fn Model.peak_kj(self, periods: Int) -> F32 {
+  opaque
+
+  claim result > 0.0 or identical(result, F32(0))
+
+  if periods <= minutes_per_day / 15 { return 0.0 }
+
+  (last_kj, earlier_kj) = (@kj(15 * (periods - 1), 15 * periods), @peak_kj(periods - 1))
+  if last_kj > earlier_kj { last_kj } else { earlier_kj }
+}
+
+pub spec fn Model.minutes_short(self, time: Int) -> Int {
+  opaque
+
+  if time <= minutes_per_day { 0 } else { @minutes_short(time - 1) + Int(@is_short(time - 1)) }
+}
+
+pub spec fn Model.has_outcome(self, outcome: Outcome) -> Bool {
+  outcome.minutes_over.size == @size()
+    and (every case in 0..@size() {
+      outcome.minutes_over[case] == @state(case, end_time).minutes_over
+    })
+    and identical(outcome.peak_kj, @peak_kj(end_time / 15))
+    and outcome.minutes_short == @minutes_short(end_time)
+}
+
+pub proof fn Model.steps(self, case: Int, time: Int) {
+  require time >= 0
+  claim identical(
+    @state(case, time + 1),
+    @state(case, time)
+      .next(@unit(case), setting_at(@plant, time), @is_defrosting(case, time), @share(time)),
+  )
+
+  unfold @state(case, time + 1)
+}
+
+// The count never wraps.
+pub proof fn Model.counts(self, case: Int, time: Int) {
+  require 0 <= time < end_time
+
+  spec is_over =
+    time >= minutes_per_day and @state(case, time + 1).heat.food_c > @unit(case).limit_c
+  claim @state(case, time + 1).minutes_over == @state(case, time).minutes_over + Int(is_over)
+
+  @steps(case, time)
+}
+
+// A case that asks for nothing can be left out of the sum.
+pub proof fn Model.adds_demand(self, case: Int, time: Int) {
+  require case >= 0
+
+  spec (before, after) = (@demand_of_first(case, time), @demand_of_first(case + 1, time))
+  claim identical(after, before + @asked(case, time))
+  claim identical(before + 0.0, before)
+
+  unfold @demand_of_first(case + 1, time)
+}
