@@ -81,10 +81,33 @@ pub fn Times.shift_one(edit self, index: Size, minutes: Int) -> Bool {
 pub spec fn Times.is_on_at(self, minute: Int) -> Bool {
   opaque
 
-  any start in @starts { (minute - start).floor_mod(minutes_per_day) < @rule.minutes }
+  any start in @starts { minutes_since(start, minute) < @rule.minutes }
+}
+
+pub spec fn minutes_since(start: Int, minute: Int) -> Int {
+  (minute - start).floor_mod(minutes_per_day)
+}
+
+// The same, of only the first few defrosts.
+pub spec fn Times.is_among_first(self, count: Int, minute: Int) -> Bool {
+  opaque
+
+  any i in 0..min(count, @starts.size) { minutes_since(@starts[i], minute) < @rule.minutes }
+}
+
+pub proof fn Times.never_overlap(self, index: Int, minute: Int) {
+  require 0 <= index < @starts.size
+
+  spec is_on = minutes_since(@starts[index], minute) < @rule.minutes
+  claim @is_among_first(index + 1, minute) == (@is_among_first(index, minute) != is_on)
+
+  unfold @is_among_first(index + 1, minute)
+  unfold @is_among_first(index, minute)
 }
 
 pub fn Times.covers(self, minute: DayMinute) -> Bool {
+  claim result == @is_on_at(minute) by { unfold @is_on_at(minute) }
+
   @starts.any(
     start => minute - start + (if minute < start { minutes_per_day } else { 0 }) < @rule.minutes
   )
