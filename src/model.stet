@@ -15,6 +15,9 @@ pub spec data Heat { air_c: F32, food_c: F32, frost: F32, switch_c: F32 }
 
 pub spec data CaseState { heat: Heat, minutes_over: u32 }
 
+// Unlike a NaN or a negative zero, such a number is exactly the same once zero is added to it.
+pub spec fn is_amount(kj: F32) -> Bool { kj > 0.0 or identical(kj, F32(0)) }
+
 pub spec fn CaseState.at_start(unit: Unit) -> CaseState {
   food_c = (unit.cut_out_c + unit.cut_in_c) * 0.5
   CaseState {
@@ -131,7 +134,7 @@ pub spec fn Model.demand_of_first(self, count: Int, time: Int) -> F32 {
   opaque
 
   decreases (max(time, 0), max(count, 0) + 1)
-  claim result > 0.0 or identical(result, F32(0))
+  claim is_amount(result)
 
   if count <= 0 { return 0.0 }
 
@@ -163,7 +166,7 @@ pub spec fn Model.kj(self, from: Int, to: Int) -> F32 {
 pub spec fn Model.peak_kj(self, periods: Int) -> F32 {
   opaque
 
-  claim result > 0.0 or identical(result, F32(0))
+  claim is_amount(result)
 
   if periods <= minutes_per_day / 15 { return 0.0 }
 

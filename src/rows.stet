@@ -1,7 +1,10 @@
 // The physics in SIMD lanes. A row is a vector with one case in each lane. It does the plain
 // simulation's arithmetic in the same order, so the two agree to the last bit.
+part proofs/rows
+
 import masks as bit_masks
 import ./defrosts { Length, Times, minutes_since }
+import ./model { CaseState, Heat, is_amount, setting_at, share_of, unit_at }
 import ./plain { demand_period }
 import ./plant { Plant, Unit }
 import ./vectors { Lane, LaneMask, Row, has_lane, lane_count, larger, smaller }
@@ -48,6 +51,7 @@ pub type UnitRow {
 // A spare lane gets a case of all zeros, which never asks for cooling or goes over its limit.
 pub fn UnitRow.of(units: [Unit]) -> UnitRow {
   require units.size <= lane_count
+  claim every k in 0..lane_count { identical(result.in_lane(k), unit_at(units, k)) }
 
   UnitRow {
     cut_out_c: column(units, unit => unit.cut_out_c),
@@ -104,7 +108,23 @@ pub data CaseRow {
   minutes_over: [u32; lane_count] = [0; lane_count],
 }
 
+pub spec fn CaseRow.lane(self, lane: Lane) -> CaseState {
+  CaseState {
+    heat: Heat {
+      air_c: @air_c[lane],
+      food_c: @food_c[lane],
+      frost: @frost[lane],
+      switch_c: @switch_c[lane],
+    },
+    minutes_over: @minutes_over[lane],
+  }
+}
+
 pub fn CaseRow.at_start<U: Units>(units: U) -> CaseRow {
+  claim every k in 0..lane_count {
+    identical(result.lane(k), CaseState.at_start(units.in_lane(k)))
+  }
+
   var cut_in_c = [F32(0); lane_count], food_c = [F32(0); lane_count]
   for k in 0..lane_count {
     unit = units.in_lane(k)
@@ -147,6 +167,10 @@ pub inline fn CaseRow.lanes_unlike(self, other: CaseRow) -> LaneMask {
 pub data Setting { store_c: F32, is_open: Bool, is_counted: Bool }
 
 pub inline fn Setting.of(plant: Plant, period: Period, minute: Int) -> Setting {
+  claim if 0 <= minute < demand_period {
+    identical(result, setting_at(plant, period * demand_period + minute))
+  }
+
   Setting {
     store_c: plant.store_c,
     is_open: plant.is_open[week_minute(period) + minute],
@@ -156,8 +180,19 @@ pub inline fn Setting.of(plant: Plant, period: Period, minute: Int) -> Setting {
 
 // Says whether the store neither opens nor closes within the period.
 pub inline fn is_steady(plant: Plant, period: Period) -> Bool {
+  claim if result { stays_the_same(plant, period) }
+
   minutes = plant.is_open[week_minute(period)..][..demand_period]
   not minutes.has(not minutes[0])
+}
+
+pub spec fn stays_the_same(plant: Plant, period: Int) -> Bool {
+  every minute in 0..demand_period {
+    identical(
+      setting_at(plant, period * demand_period + minute),
+      setting_at(plant, period * demand_period),
+    )
+  }
 }
 
 inline fn week_minute(period: Period) -> Int {
@@ -339,6 +374,15 @@ pub inline fn Masks.during(self, period: Period) -> [PeriodMasks] {
 
 // Adds the cooling that each lane wants in the coming minute to `sum`.
 pub inline fn CaseRow.add_asked<U: Units>(self, units: U, defrosting: LaneMask, edit sum: Row) {
+  claim every k in 0..lane_count {
+    if is_amount((old sum)[k]) {
+      identical(
+        sum[k],
+        (old sum)[k] + @lane(k).heat.asked(units.in_lane(k), has_lane(defrosting, k)),
+      )
+    }
+  }
+
   for k in 0..lane_count {
     unit = units.in_lane(k)
     possible = larger(unit.cooling - @frost[k] * unit.choking, 0.0)
@@ -349,6 +393,8 @@ pub inline fn CaseRow.add_asked<U: Units>(self, units: U, defrosting: LaneMask, 
 
 // The part of what it asked that each lane gets, given its store's whole demand.
 pub inline fn shares(demand: Row, capacity: F32) -> Row {
+  claim every k in 0..lane_count { identical(result[k], share_of(demand[k], capacity)) }
+
   var share = [F32(0); lane_count]
   for k in 0..lane_count {
     share[k] = if demand[k] > capacity { capacity / demand[k] } else { 1.0 }
@@ -365,6 +411,13 @@ pub inline fn CaseRow.step_with_share<U: Units>(
   defrosting: LaneMask,
   share: Row,
 ) {
+  claim every k in 0..lane_count {
+    identical(
+      @lane(k),
+      (old self).lane(k).next(units.in_lane(k), setting, has_lane(defrosting, k), share[k]),
+    )
+  }
+
   var supplied = [F32(0); lane_count]
   @step(units, setting, defrosting, true, share, edit supplied)
 }
@@ -378,7 +431,26 @@ pub inline fn CaseRow.step_apart<U: Units>(
   defrosting: LaneMask,
   edit demand: Row,
 ) {
+  claim every k in 0..lane_count {
+    (unit, was, is_defrosting) = (units.in_lane(k), (old self).lane(k), has_lane(defrosting, k))
+    if can_skip_tests(unit, was.heat) {
+      identical(@lane(k), was.next(unit, setting, is_defrosting, 1.0))
+        and if is_amount((old demand)[k]) {
+          identical(demand[k], (old demand)[k] + was.heat.asked(unit, is_defrosting))
+        }
+    }
+  }
+
   @step(units, setting, defrosting, false, [1.0; lane_count], edit demand)
+}
+
+// The coil's cooling isn't below zero, and cooling by zero would change nothing.
+pub spec fn can_skip_tests(unit: Unit, heat: Heat) -> Bool {
+  is_amount(unit.cooling - heat.frost * unit.choking)
+    and is_amount(heat.frost)
+    and is_amount(unit.dry_share)
+    and unit.dry_share <= 1.0
+    and 0.0 <= unit.frosting <= 1.0
 }
 
 inline fn CaseRow.step<U: Units>(
@@ -390,8 +462,48 @@ inline fn CaseRow.step<U: Units>(
   share: Row,
   edit supplied: Row,
 ) {
+  spec was = old self
+  claim every k in 0..lane_count {
+    has_stepped(
+      units.in_lane(k),
+      setting,
+      has_lane(defrosting, k),
+      is_shared,
+      share[k],
+      was.lane(k),
+      @lane(k),
+      (old supplied)[k],
+      supplied[k],
+    )
+  }
+
   for k in 0..lane_count {
+    invariant every i in 0..k {
+      has_stepped(
+        units.in_lane(i),
+        setting,
+        has_lane(defrosting, i),
+        is_shared,
+        share[i],
+        was.lane(i),
+        @lane(i),
+        (old supplied)[i],
+        supplied[i],
+      )
+    }
+
+    invariant every i in k..lane_count {
+      identical(@lane(i), was.lane(i)) and identical(supplied[i], (old supplied)[i])
+    }
+
     unit = units.in_lane(k)
+    proof unfold was.lane(k).heat.next(
+      unit,
+      setting.store_c,
+      setting.is_open,
+      has_lane(defrosting, k),
+      if is_shared { share[k] } else { 1.0 },
+    )
     var air_c = @air_c[k], food_c = @food_c[k], frost = @frost[k]
     is_calling = air_c > @switch_c[k]
     is_defrosting = has_lane(defrosting, k)
@@ -420,5 +532,29 @@ inline fn CaseRow.step<U: Units>(
 
     // This can't wrap, since it counts at most the minutes of a week. A guard would cost time.
     @minutes_over[k] +%= u32(setting.is_counted) & u32(food_c > unit.limit_c)
+
+    spec heat = was.lane(k).heat
+    spec next = heat.next(
+      unit,
+      setting.store_c,
+      setting.is_open,
+      is_defrosting,
+      if is_shared { share[k] } else { 1.0 },
+    )
+    spec applies = is_shared or can_skip_tests(unit, heat)
+    spec leak = unit.gains[Int(setting.is_open)] * (setting.store_c - heat.air_c) - to_food
+    proof if can_skip_tests(unit, heat) {
+      skipping_changes_nothing(unit, heat, leak, (old supplied)[k])
+    }
+
+    prove identical(@switch_c[k], next.switch_c)
+    prove identical(food_c, next.food_c)
+    prove if applies { identical(frost, next.frost) }
+    prove if applies { identical(air_c, next.air_c) }
+    prove @minutes_over[k]
+      == was.minutes_over[k] +% u32(setting.is_counted and food_c > unit.limit_c)
+    prove if not is_shared and applies and is_amount((old supplied)[k]) {
+      identical(supplied[k], (old supplied)[k] + heat.asked(unit, is_defrosting))
+    }
   }
 }
