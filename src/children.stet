@@ -1,9 +1,10 @@
 // The timetables of a round: the survivors so far, and their variations.
 import ./defrosts { Change, Timetable, changed }
 import ./outcome { Outcome }
-import ./rows { Masks, PeriodMasks }
+import ./rows { PeriodMasks }
 import ./vectors { lane_count }
 import ./spread { Record }
+import ./defrost_masks { Masks }
 
 pub const survivor_count = 4
 

@@ -4,9 +4,10 @@ import ./defrosts { Timetable }
 import ./outcome { Outcome }
 import ./plain { demand_period }
 import ./plant { Plant }
-import ./rows { CaseRow, Masks, Period, PeriodMasks, Setting, period_count, periods_per_day }
+import ./rows { CaseRow, Period, PeriodMasks, Setting, period_count, periods_per_day }
 import ./vectors { PeriodRows, Row, lane_count, larger }
 import ./apart
+import ./defrost_masks { Masks }
 
 pub fn simulate_weeks(plant: Plant, timetables: [Timetable]) -> List<Outcome> {
   require timetables.size <= lane_count,

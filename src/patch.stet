@@ -10,10 +10,11 @@ import ./children { Candidate, Child, survivor_count }
 import ./outcome { Bar, Outcome }
 import ./plain { demand_period }
 import ./plant { Unit }
-import ./rows { CaseRow, Masks, Period, Setting, UnitRow, period_count, periods_per_day }
+import ./rows { CaseRow, Period, Setting, UnitRow, period_count, periods_per_day }
 import ./vectors { PeriodRows, Row, lane_count, larger }
 import ./spread { Layout, Minutes, Record, Trial, periods_per_checkpoint }
 import ./week { minutes_per_day }
+import ./defrost_masks { Masks }
 
 // `coupled` means that the child's other cases may be affected, so it needs a full simulation.
 pub type Verdict = missed | coupled | finished(Trial)

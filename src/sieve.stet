@@ -9,9 +9,10 @@ import cpu/simd512
 import ./children { Candidate, Child, Cooling }
 import ./outcome { Bar }
 import ./plain { demand_period }
-import ./rows { CaseRow, Masks, Period, Setting, UnitRow, period_count }
+import ./rows { CaseRow, Period, Setting, UnitRow, period_count }
 import ./vectors { lane_count }
 import ./spread { Layout, Minutes, Record, Run, periods_per_checkpoint }
+import ./defrost_masks { Masks }
 
 // Works out when each case was cooled, for each row and period of a recorded week.
 pub fn cooling_in(layout: Layout, record: Record) -> List<List<Cooling>> {

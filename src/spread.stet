@@ -9,12 +9,11 @@ import ./defrosts { Times }
 import ./outcome { Bar, Outcome }
 import ./plain { demand_period }
 import ./plant { Plant }
-import ./rows {
-  CaseRow, Masks, Period, PeriodMasks, Setting, UnitRow, period_count, periods_per_day,
-}
+import ./rows { CaseRow, Period, PeriodMasks, Setting, UnitRow, period_count, periods_per_day }
 import ./vectors { PeriodRows, Row, lane_count, larger }
 import ./apart
 import ./week { minutes_per_day }
+import ./defrost_masks { Masks }
 
 // A store's demand in each minute of a period. The spare item is 0.
 pub type Minutes = [F32; demand_period + 1]
