@@ -1,31 +1,51 @@
 // The hot loops. They run a period in which the store neither opens nor closes, and each case gets
 // all the cooling that it asks.
+part proofs/apart
+
 import cpu/simd512
+import ./model { CaseState, Heat, Model, is_amount, setting_at, unit_at }
 import ./plain { demand_period }
 import ./plant { Plant, Unit }
-import ./rows { CaseRow, PeriodMasks, Setting, UnitRow, Units }
+import ./rows { CaseRow, PeriodMasks, Setting, UnitRow, Units, can_skip_tests }
 import ./vectors { Row, lane_count }
 
 // Says whether these loops give the right answers for a plant, as they do for any real one. They
-// don't test for cooling below zero, which takes more frost than blocks the coil. If a minute's
-// frost takes at most a sixteenth of the cooling that's left, not even rounding can build that up.
+// don't test for cooling below zero, which takes more frost than blocks the coil.
 pub fn suits(plant: Plant) -> Bool {
-  plant.capacity > 0.0
-    and plant.units.all(unit => is_ordinary(unit) and unit.frosting * unit.choking <= 0.0625)
+  claim if result { is_suitable(plant) }
+
+  plant.capacity > 0.0 and plant.units.all(unit => is_ordinary(unit) and never_blocks(unit))
 }
 
 // Any case from a store file is. With such figures, frost stays finite and is never negative.
 fn is_ordinary(unit: Unit) -> Bool {
-  figures = [
-    unit.cooling,
-    unit.choking,
-    unit.dry_share,
-    unit.frosting,
-    unit.heater,
-    unit.frost_contact,
-  ]
-  figures.all(figure => 0.0 <= figure <= 1e12) and unit.frost_contact > 0.0
+  0.01 <= unit.cooling <= 1e12
+    and 1e-12 <= unit.choking <= 1e12
+    and (0.0 < unit.dry_share <= 1.0 or unit.dry_share.bits() == 0)
+    and 0.0 <= unit.frosting <= 1.0
+    and 0.0 <= unit.heater <= 1e12
+    and 0.0 < unit.frost_contact <= 1e12
 }
+
+// Says whether frost is sure to stop at `most_frost`, however it's rounded. It does if a minute's
+// frost takes at most a sixteenth of the cooling that's left. The other tests confirm that for the
+// last two floats on the way, where a proof can't tell which way a sum is rounded.
+fn never_blocks(unit: Unit) -> Bool {
+  (most, below) = (most_frost(unit), just_below(most_frost(unit)))
+  left_below = F64(unit.cooling) * 1.0000002 - F64(below) * F64(unit.choking)
+  unit.frosting * unit.choking <= 0.0625
+    and 0.01 <= below <= most <= 1e25
+    and most * unit.choking <= unit.cooling
+    and most + (unit.cooling - most * unit.choking) * unit.frosting <= most
+    and F64(below) + left_below * F64(unit.frosting) * 1.000001 < F64(most) * 0.999999999
+}
+
+inline fn most_frost(unit: Unit) -> F32 {
+  blocking = unit.cooling / unit.choking
+  if blocking * unit.choking <= unit.cooling { blocking } else { just_below(blocking) }
+}
+
+inline fn just_below(positive: F32) -> F32 { F32.from_bits(positive.bits() -% 1) }
 
 // Runs a steady period on the guess that the compressors keep up. The cases then don't affect each
 // other, so a few rows at a time can stay in registers. `demand` has each lane's sum added, over

@@ -3,12 +3,11 @@
 part proofs/rows
 
 import masks as bit_masks
-import ./defrosts { Length, Times, minutes_since }
 import ./model { CaseState, Heat, is_amount, setting_at, share_of, unit_at }
 import ./plain { demand_period }
 import ./plant { Plant, Unit }
 import ./vectors { Lane, LaneMask, Row, has_lane, lane_count, larger, smaller }
-import ./week { DayMinute, minutes_per_day, minutes_per_week }
+import ./week { minutes_per_day, minutes_per_week }
 
 // Time goes by in demand periods, and starts with the Sunday before, which isn't counted.
 pub const periods_per_day = minutes_per_day / demand_period
