@@ -7,7 +7,7 @@ import ./model { CaseState, Heat, Model, is_amount, setting_at, unit_at }
 import ./plain { demand_period }
 import ./plant { Plant, Unit }
 import ./rows { CaseRow, PeriodMasks, Setting, UnitRow, Units, can_skip_tests }
-import ./vectors { Row, lane_count }
+import ./vectors { Lane, Row, has_lane, lane_count }
 
 // Says whether these loops give the right answers for a plant, as they do for any real one. They
 // don't test for cooling below zero, which takes more frost than blocks the coil.
@@ -60,6 +60,7 @@ pub simd fn run_apart<U: Units>(
 ) {
   require masks.size == units.size, before.size == units.size, after.size == units.size
   require demand.size <= demand_period
+  claim has_run_apart(units, setting, masks, before, after, old demand, demand)
 
   simd512.enable()
 
@@ -96,9 +97,15 @@ inline fn run_in_groups<U: Units>(
 ) {
   require masks.size == units.size, before.size == units.size, after.size == units.size
   require demand.size <= demand_period
+  claim has_run_apart(units, setting, masks, before, after, old demand, demand)
 
   var at: Size = 0
   while at < units.size {
+    invariant at <= units.size
+    invariant have_run(units, setting, masks, before, after, at, demand.size)
+    invariant have_asked(units, setting, masks, before, at, old demand, demand)
+
+    spec (done, so_far) = (at, demand)
     left = units.size - at
     if left == 3 or left > 4 {
       run_group<3, U>(
@@ -131,6 +138,17 @@ inline fn run_in_groups<U: Units>(
       )
       at += 1
     }
+
+    prove have_asked(
+      units[done..at],
+      setting,
+      masks[done..at],
+      before[done..at],
+      at - done,
+      so_far,
+      demand,
+    )
+    proof groups_add_up(units, setting, masks, before, done, at, old demand, so_far, demand)
   }
 }
 
@@ -144,27 +162,100 @@ inline fn run_group<n, U: Units>(
 ) {
   require units.size == n, masks.size == n, before.size == n, after.size == n
   require demand.size <= demand_period
+  claim has_run_apart(units, setting, masks, before, after, old demand, demand)
 
   var group = [before[0].in_registers(); n]
   for row in 1..n { group[row] = before[row] }
 
   // With a constant bound this would be unrolled, into far too much code.
   for minute in 0..demand.size {
+    invariant have_run(units, setting, masks, before, group, n, minute)
+    invariant have_asked(units, setting, masks, before, n, (old demand)[..minute], demand[..minute])
+    invariant every later in minute..demand.size { identical(demand[later], (old demand)[later]) }
+
     var sum = demand[minute]
     for row in 0..n {
-      // For most of the day no lane defrosts. With a mask of 0, the compiler drops that work.
-      defrosting = masks[row][minute]
-      if defrosting == 0 {
-        group[row].step_apart(units[row], setting, 0, edit sum)
-      } else {
-        group[row].step_apart(units[row], setting, defrosting, edit sum)
+      invariant every r in 0..n {
+        is_solo_row(
+          units[r],
+          setting,
+          masks[r],
+          before[r],
+          group[r],
+          if r < row { minute + 1 } else { minute },
+        )
       }
+
+      invariant have_asked_in(minute, units, setting, masks, before, row, (old demand)[minute], sum)
+
+      spec so_far = sum
+      step_solo(
+        units[row],
+        setting,
+        masks[row],
+        minute,
+        edit group[row],
+        edit sum,
+        proof_only(before[row]),
+      )
+      proof row_adds_up(
+        minute,
+        units,
+        setting,
+        masks,
+        before,
+        row,
+        (old demand)[minute],
+        so_far,
+        sum,
+      )
     }
 
     demand[minute] = sum
   }
 
   for row in 0..n { after[row] = group[row] }
+}
+
+inline fn step_solo<U: Units>(
+  units: U,
+  setting: Setting,
+  masks: PeriodMasks,
+  minute: Int,
+  edit row: CaseRow,
+  edit sum: Row,
+  start: ProofOnly<CaseRow>,
+) {
+  proved require 0 <= minute < demand_period
+  proved require is_solo_row(units, setting, masks, start, row, minute)
+  claim is_solo_row(units, setting, masks, start, row, minute + 1)
+  claim every k in 0..lane_count {
+    solo = Solo.of(units, setting, masks, start, k)
+    if solo.is_sound() and is_amount((old sum)[k]) {
+      identical(sum[k], (old sum)[k] + solo.asked(minute))
+    }
+  }
+
+  prove every k in 0..lane_count {
+    solo = Solo.of(units, setting, masks, start, k)
+    if solo.is_sound() {
+      can_skip_tests(solo.unit, row.lane(k).heat)
+        and identical(
+          solo.state(minute + 1),
+          row.lane(k).next(solo.unit, setting, has_lane(masks[minute], k), 1.0),
+        )
+    }
+  } by {
+    Solo.of(units, setting, masks, start, k).steps(minute)
+  }
+
+  // For most of the day no lane defrosts. With a mask of 0, the compiler drops that work.
+  defrosting = masks[minute]
+  if defrosting == 0 {
+    row.step_apart(units, setting, 0, edit sum)
+  } else {
+    row.step_apart(units, setting, defrosting, edit sum)
+  }
 }
 
 // Runs a steady period in which the compressors keep up, for the same cases under two timetables.

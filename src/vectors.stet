@@ -51,7 +51,7 @@ pub inline fn exceeds(row: Row, limit: F32) -> Bool {
   lanes != 0
 }
 
-pub inline fn has_lane(mask: LaneMask, lane: Int) -> Bool { u32(mask) & (u32(1) << lane) != 0 }
+pub inline fn has_lane(mask: LaneMask, lane: Lane) -> Bool { u32(mask) & (u32(1) << lane) != 0 }
 
 // Each of these is one instruction, which `max` and `min` aren't, because of their care for NaN.
 pub inline fn larger(a: F32, b: F32) -> F32 {

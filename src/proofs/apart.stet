@@ -136,3 +136,289 @@ pub proof fn always_sound(model: Model, case: Int, time: Int) {
     )
   }
 }
+
+// One lane through a period, as it goes if it gets all the cooling that it asks.
+pub spec data Solo {
+  unit: Unit,
+  setting: Setting,
+  masks: PeriodMasks,
+  start: CaseState,
+  lane: Lane,
+}
+
+pub spec fn Solo.of<U: Units>(
+  units: U,
+  setting: Setting,
+  masks: PeriodMasks,
+  start: CaseRow,
+  lane: Lane,
+) -> Solo {
+  Solo { unit: units.in_lane(lane), setting, masks, start: start.lane(lane), lane }
+}
+
+pub spec fn Solo.is_defrosting(self, minute: Int) -> Bool {
+  0 <= minute < demand_period and has_lane(@masks[minute], @lane)
+}
+
+pub spec fn Solo.state(self, minute: Int) -> CaseState {
+  opaque
+
+  if minute <= 0 { return @start }
+  @state(minute - 1).next(@unit, @setting, @is_defrosting(minute - 1), 1.0)
+}
+
+pub spec fn Solo.asked(self, minute: Int) -> F32 {
+  @state(minute).heat.asked(@unit, @is_defrosting(minute))
+}
+
+pub spec fn Solo.is_sound(self) -> Bool { is_sound(@unit, @start.heat) }
+
+proof fn Solo.steps(self, minute: Int) {
+  require minute >= 0, @is_sound()
+  decreases minute
+  claim is_sound(@unit, @state(minute).heat) and can_skip_tests(@unit, @state(minute).heat)
+  claim identical(
+    @state(minute + 1),
+    @state(minute).next(@unit, @setting, @is_defrosting(minute), 1.0),
+  )
+
+  unfold @state(minute + 1)
+  unfold @state(minute)
+  if minute > 0 {
+    @steps(minute - 1)
+    stays_sound(
+      @unit,
+      @state(minute - 1).heat,
+      @setting.store_c,
+      @setting.is_open,
+      @is_defrosting(minute - 1),
+      1.0,
+    )
+  }
+
+  sound_case(@unit, @state(minute).heat, false)
+}
+
+// What a lane of the first few rows asks in a minute, added to `sum` in the rows' order.
+pub spec fn solo_sum<U: Units>(
+  units: [U],
+  setting: Setting,
+  masks: [PeriodMasks],
+  before: [CaseRow],
+  lane: Lane,
+  minute: Int,
+  sum: F32,
+  count: Int,
+) -> F32 {
+  opaque
+
+  require count <= units.size, count <= masks.size, count <= before.size
+  decreases max(count, 0)
+  claim if is_amount(sum) { is_amount(result) }
+  claim if count <= 0 { identical(result, sum) }
+
+  if count <= 0 { return sum }
+
+  row = count - 1
+  solo_sum(units, setting, masks, before, lane, minute, sum, row)
+    + Solo.of(units[row], setting, masks[row], before[row], lane).asked(minute)
+}
+
+pub spec fn is_sound_row<U: Units>(units: U, row: CaseRow) -> Bool {
+  every k in 0..lane_count { is_sound(units.in_lane(k), row.lane(k).heat) }
+}
+
+pub spec fn are_sound<U: Units>(units: [U], rows: [CaseRow]) -> Bool {
+  units.size == rows.size and every r in 0..units.size { is_sound_row(units[r], rows[r]) }
+}
+
+pub spec fn is_solo_row<U: Units>(
+  units: U,
+  setting: Setting,
+  masks: PeriodMasks,
+  start: CaseRow,
+  row: CaseRow,
+  minute: Int,
+) -> Bool {
+  every k in 0..lane_count {
+    solo = Solo.of(units, setting, masks, start, k)
+    if solo.is_sound() { identical(row.lane(k), solo.state(minute)) }
+  }
+}
+
+pub spec fn have_run<U: Units>(
+  units: [U],
+  setting: Setting,
+  masks: [PeriodMasks],
+  before: [CaseRow],
+  after: [CaseRow],
+  count: Int,
+  minutes: Int,
+) -> Bool {
+  count <= min(min(units.size, masks.size), min(before.size, after.size)) and every r in 0..count {
+    is_solo_row(units[r], setting, masks[r], before[r], after[r], minutes)
+  }
+}
+
+pub spec fn have_asked<U: Units>(
+  units: [U],
+  setting: Setting,
+  masks: [PeriodMasks],
+  before: [CaseRow],
+  count: Int,
+  at_first: [Row],
+  demand: [Row],
+) -> Bool {
+  at_first.size == demand.size and every minute in 0..demand.size {
+    have_asked_in(minute, units, setting, masks, before, count, at_first[minute], demand[minute])
+  }
+}
+
+pub spec fn have_asked_in<U: Units>(
+  minute: Int,
+  units: [U],
+  setting: Setting,
+  masks: [PeriodMasks],
+  before: [CaseRow],
+  count: Int,
+  at_first: Row,
+  sum: Row,
+) -> Bool {
+  count <= min(units.size, min(masks.size, before.size)) and every k in 0..lane_count {
+    if are_sound(units, before) and is_amount(at_first[k]) {
+      identical(sum[k], solo_sum(units, setting, masks, before, k, minute, at_first[k], count))
+    }
+  }
+}
+
+proof fn row_adds_up<U: Units>(
+  minute: Int,
+  units: [U],
+  setting: Setting,
+  masks: [PeriodMasks],
+  before: [CaseRow],
+  row: Int,
+  at_first: Row,
+  so_far: Row,
+  sum: Row,
+) {
+  require 0 <= row < units.size, masks.size == units.size, before.size == units.size
+  require have_asked_in(minute, units, setting, masks, before, row, at_first, so_far)
+  require every k in 0..lane_count {
+    solo = Solo.of(units[row], setting, masks[row], before[row], k)
+    if solo.is_sound() and is_amount(so_far[k]) {
+      identical(sum[k], so_far[k] + solo.asked(minute))
+    }
+  }
+
+  claim have_asked_in(minute, units, setting, masks, before, row + 1, at_first, sum)
+
+  prove every k in 0..lane_count {
+    if are_sound(units, before) and is_amount(at_first[k]) {
+      identical(sum[k], solo_sum(units, setting, masks, before, k, minute, at_first[k], row + 1))
+    }
+  } by {
+    unfold solo_sum(units, setting, masks, before, k, minute, at_first[k], row + 1)
+  }
+}
+
+pub spec fn has_run_apart<U: Units>(
+  units: [U],
+  setting: Setting,
+  masks: [PeriodMasks],
+  before: [CaseRow],
+  after: [CaseRow],
+  at_first: [Row],
+  demand: [Row],
+) -> Bool {
+  have_run(units, setting, masks, before, after, units.size, demand.size)
+    and have_asked(units, setting, masks, before, units.size, at_first, demand)
+}
+
+proof fn groups_add_up<U: Units>(
+  units: [U],
+  setting: Setting,
+  masks: [PeriodMasks],
+  before: [CaseRow],
+  from: Int,
+  to: Int,
+  at_first: [Row],
+  so_far: [Row],
+  demand: [Row],
+) {
+  require 0 <= from <= to <= units.size, masks.size == units.size, before.size == units.size
+  require have_asked(units, setting, masks, before, from, at_first, so_far)
+  require have_asked(
+    units[from..to],
+    setting,
+    masks[from..to],
+    before[from..to],
+    to - from,
+    so_far,
+    demand,
+  )
+  claim have_asked(units, setting, masks, before, to, at_first, demand)
+
+  prove if are_sound(units, before) { are_sound(units[from..to], before[from..to]) }
+  prove every minute in 0..demand.size {
+    every k in 0..lane_count {
+      if are_sound(units, before) and is_amount(at_first[minute][k]) {
+        identical(
+          demand[minute][k],
+          solo_sum(units, setting, masks, before, k, minute, at_first[minute][k], to),
+        )
+      }
+    }
+  } by {
+    sum_goes_on(units, setting, masks, before, k, minute, at_first[minute][k], from, to, to - from)
+  }
+}
+
+proof fn sum_goes_on<U: Units>(
+  units: [U],
+  setting: Setting,
+  masks: [PeriodMasks],
+  before: [CaseRow],
+  lane: Lane,
+  minute: Int,
+  sum: F32,
+  from: Int,
+  to: Int,
+  count: Int,
+) {
+  require 0 <= from <= from + count <= to <= units.size,
+    masks.size == units.size,
+    before.size == units.size
+  decreases count
+
+  spec so_far = solo_sum(units, setting, masks, before, lane, minute, sum, from)
+  spec in_parts = solo_sum(
+    units[from..to],
+    setting,
+    masks[from..to],
+    before[from..to],
+    lane,
+    minute,
+    so_far,
+    count,
+  )
+  claim identical(
+    solo_sum(units, setting, masks, before, lane, minute, sum, from + count),
+    in_parts,
+  )
+
+  if count > 0 {
+    sum_goes_on(units, setting, masks, before, lane, minute, sum, from, to, count - 1)
+    unfold solo_sum(units, setting, masks, before, lane, minute, sum, from + count)
+    unfold solo_sum(
+      units[from..to],
+      setting,
+      masks[from..to],
+      before[from..to],
+      lane,
+      minute,
+      so_far,
+      count,
+    )
+  }
+}
