@@ -6,7 +6,9 @@ import cpu/simd512
 import ./model { CaseState, Heat, Model, is_amount, setting_at, unit_at }
 import ./plain { demand_period }
 import ./plant { Plant, Unit }
-import ./rows { CaseRow, PeriodMasks, Setting, UnitRow, Units, can_skip_tests }
+import ./rows {
+  CaseRow, PeriodMasks, Setting, UnitRow, Units, can_skip_tests, periods_per_day, stays_the_same,
+}
 import ./vectors { Lane, Row, has_lane, lane_count }
 
 // Says whether these loops give the right answers for a plant, as they do for any real one. They

@@ -135,6 +135,7 @@ pub spec fn Model.demand_of_first(self, count: Int, time: Int) -> F32 {
 
   decreases (max(time, 0), max(count, 0) + 1)
   claim is_amount(result)
+  claim if count <= 0 { identical(result, F32(0)) }
 
   if count <= 0 { return 0.0 }
 
@@ -152,6 +153,10 @@ pub spec fn Model.demand(self, time: Int) -> F32 { @demand_of_first(@size(), tim
 pub spec fn Model.share(self, time: Int) -> F32 { share_of(@demand(time), @plant.capacity) }
 
 pub spec fn Model.is_short(self, time: Int) -> Bool { @demand(time) > @plant.capacity }
+
+pub spec fn Model.keeps_up(self, from: Int, to: Int) -> Bool {
+  every time in from..to { not @is_short(time) }
+}
 
 // The demand of some minutes in a row, added up.
 pub spec fn Model.kj(self, from: Int, to: Int) -> F32 {
@@ -220,4 +225,23 @@ pub proof fn Model.adds_demand(self, case: Int, time: Int) {
   claim identical(before + 0.0, before)
 
   unfold @demand_of_first(case + 1, time)
+}
+
+pub proof fn Model.no_more_short(self, from: Int, to: Int) {
+  require from <= to, @keeps_up(from, to)
+  decreases to - from
+  claim @minutes_short(to) == @minutes_short(from)
+
+  if from < to {
+    @no_more_short(from, to - 1)
+    unfold @minutes_short(to)
+    unfold @minutes_short(to - 1)
+  }
+}
+
+pub proof fn Model.has_one_outcome(self, a: Outcome, b: Outcome) {
+  require @has_outcome(a), @has_outcome(b)
+  claim identical(a, b)
+
+  prove a.minutes_over == b.minutes_over
 }

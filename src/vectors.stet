@@ -40,12 +40,22 @@ pub inline fn every_other(a: Row, b: Row, first: Int) -> Row {
   row
 }
 
+pub spec fn is_clear(demand: PeriodRows) -> Bool {
+  every minute in 0..demand_period {
+    every k in 0..lane_count { identical(demand[minute][k], F32(0)) }
+  }
+}
+
 pub inline fn clear(edit demand: PeriodRows) {
+  claim is_clear(demand)
+
   for minute in 0..demand_period { demand[minute] = [0.0; lane_count] }
 }
 
 // Says whether any lane is above the limit.
 pub inline fn exceeds(row: Row, limit: F32) -> Bool {
+  claim result == any k in 0..lane_count { row[k] > limit }
+
   var lanes: u32 = 0
   for k in 0..lane_count { lanes |= u32(row[k] > limit) << k }
   lanes != 0

@@ -422,3 +422,42 @@ proof fn sum_goes_on<U: Units>(
     )
   }
 }
+
+// The lane starts the period as this case of the model does, and has its defrosts and surroundings.
+pub spec fn Solo.starts_as(self, model: Model, case: Int, period: Int) -> Bool {
+  time = period * demand_period
+  period >= 0
+    and identical(@unit, model.unit(case))
+    and identical(@start.heat, model.state(case, time).heat)
+    and (every minute in 0..demand_period {
+      @is_defrosting(minute) == model.is_defrosting(case, time + minute)
+    })
+    and stays_the_same(model.plant, period)
+    and identical(@setting.store_c, model.plant.store_c)
+    and @setting.is_open == setting_at(model.plant, time).is_open
+}
+
+// It then goes as the model does, for as long as the compressors keep up.
+pub proof fn Solo.goes_as(self, model: Model, case: Int, period: Int, minute: Int) {
+  spec time = period * demand_period
+
+  require @starts_as(model, case, period), 0 <= minute <= demand_period
+  require model.keeps_up(time, time + minute)
+  decreases minute
+
+  claim identical(@state(minute).heat, model.state(case, time + minute).heat)
+  claim if @setting.is_counted == (period >= periods_per_day)
+      and @start.minutes_over == model.state(case, time).minutes_over {
+    @state(minute).minutes_over == model.state(case, time + minute).minutes_over
+  }
+
+  claim if minute < demand_period { identical(@asked(minute), model.asked(case, time + minute)) }
+
+  unfold @state(minute)
+  if minute > 0 {
+    @goes_as(model, case, period, minute - 1)
+    model.steps(case, time + minute - 1)
+    prove not model.is_short(time + minute - 1)
+    prove identical(setting_at(model.plant, time + (minute - 1)), setting_at(model.plant, time))
+  }
+}
