@@ -5,9 +5,10 @@ import parallel
 import random
 import /src/children { Candidate, Child }
 import /src/lanes
+import /src/layout { Layout }
 import /src/rows { CaseRow }
 import /src/search
-import /src/spread { Layout, Record, Run }
+import /src/spread { Record, Run }
 import /src/store { Store }
 import /src/trials { Method }
 import /test/samples { any_supermarket, plant_of }
@@ -41,11 +42,10 @@ fn check_record(layout: Layout, candidate: Candidate, record: Record) {
   masks = spread.masks_of(layout, candidate.timetable)
   check(record.masks == masks, "a record has another timetable's defrosts")
 
-  exact = Layout { ..layout, can_run_apart: false }
   var run = Run.from(layout.units.map(units => CaseRow.at_start(units))), short = List<Int>()
   for period, estimates in record.demand {
     if period % 32 == 0 { check_checkpoint(record, period / 32, run) }
-    for minute, demand in run.advance(exact, layout.units, masks, period) {
+    for minute, demand in run.advance_together(layout, layout.units, masks, period) {
       is_short = max(demand, estimates[minute]) > layout.plant.capacity
       slack = if is_short { 0.0 } else { record.slack }
       check((estimates[minute] - demand).abs() <= slack, "an estimate is outside its slack")

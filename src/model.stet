@@ -245,3 +245,33 @@ pub proof fn Model.has_one_outcome(self, a: Outcome, b: Outcome) {
 
   prove a.minutes_over == b.minutes_over
 }
+
+pub proof fn amounts_add_up(a: F32, b: F32) {
+  require is_amount(a), is_amount(b)
+  claim is_amount(a + b), identical(a + 0.0, a), identical(0.0 + b, b)
+}
+
+pub proof fn Model.spare_case_is_idle(self, case: Int, time: Int) {
+  require not (0 <= case < @size())
+  decreases max(time, 0)
+
+  spec heat = @state(case, time).heat
+  claim heat.switch_c == 0.0,
+    heat.air_c == 0.0 or heat.air_c.is_nan(),
+    heat.food_c == 0.0 or heat.food_c.is_nan()
+  claim identical(@asked(case, time), F32(0)), @state(case, time).minutes_over == 0
+
+  if time <= 0 {
+    unfold @state(case, time)
+  } else {
+    @spare_case_is_idle(case, time - 1)
+    @steps(case, time - 1)
+    unfold @state(case, time - 1).heat.next(
+      @unit(case),
+      @plant.store_c,
+      setting_at(@plant, time - 1).is_open,
+      @is_defrosting(case, time - 1),
+      @share(time - 1),
+    )
+  }
+}

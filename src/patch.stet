@@ -12,7 +12,8 @@ import ./plain { demand_period }
 import ./plant { Unit }
 import ./rows { CaseRow, Period, Setting, UnitRow, period_count, periods_per_day }
 import ./vectors { PeriodRows, Row, lane_count, larger }
-import ./spread { Layout, Minutes, Record, Trial, periods_per_checkpoint }
+import ./layout { Layout }
+import ./spread { Minutes, Record, Trial, periods_per_checkpoint }
 import ./week { minutes_per_day }
 import ./defrost_masks { Masks }
 

@@ -5,7 +5,8 @@ import ./defrosts { Change, Rule, Times, Timetable, follows, has_same_rules, kee
 import ./outcome { Bar }
 import ./plant { Plant }
 import ./vectors { lane_count }
-import ./spread { Layout, Trial }
+import ./layout { Layout }
+import ./spread { Trial }
 import ./trials
 import ./week { minutes_per_day }
 

@@ -11,7 +11,8 @@ import ./outcome { Bar }
 import ./plain { demand_period }
 import ./rows { CaseRow, Period, Setting, UnitRow, period_count }
 import ./vectors { lane_count }
-import ./spread { Layout, Minutes, Record, Run, periods_per_checkpoint }
+import ./layout { Layout }
+import ./spread { Minutes, Record, Run, periods_per_checkpoint }
 import ./defrost_masks { Masks }
 
 // Works out when each case was cooled, for each row and period of a recorded week.

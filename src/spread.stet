@@ -6,9 +6,9 @@
 // wherever that could matter: near the compressors' capacity, and near the peak.
 import cpu/simd512
 import ./defrosts { Times }
+import ./layout { Layout }
 import ./outcome { Bar, Outcome }
 import ./plain { demand_period }
-import ./plant { Plant }
 import ./rows { CaseRow, Period, PeriodMasks, Setting, UnitRow, period_count, periods_per_day }
 import ./vectors { PeriodRows, Row, lane_count, larger }
 import ./apart
@@ -19,31 +19,6 @@ import ./defrost_masks { Masks }
 pub type Minutes = [F32; demand_period + 1]
 
 pub const periods_per_checkpoint = 32
-
-// A plant with case i in lane `i % 16` of row `i / 16`.
-pub data Layout {
-  plant: Plant,
-  units: List<UnitRow>,
-  can_run_apart: Bool,
-  is_steady: List<Bool>,  // for each period
-  rounding: F32,          // twice the most by which one addition of demand can be rounded
-}
-
-pub fn Layout.of(take plant: Plant) -> Layout {
-  units = plant.units.chunks(lane_count).map(units => UnitRow.of(units))
-  all_cooling = plant.units.sum(unit => F64(unit.cooling))
-  Layout {
-    units,
-    can_run_apart: apart.suits(plant),
-    is_steady: List.filled_by(period_count, period => rows.is_steady(plant, period)),
-    rounding: F32(all_cooling) * F32.epsilon(),
-    plant,
-  }
-}
-
-// The plain sum takes an addition for each case, and a record's figure no more than that. The rest
-// covers the roundings of the comparisons.
-pub fn Layout.slack(self) -> F32 { F32(@plant.units.size + 32) * @rounding }
 
 // What a week leaves behind, so that a part of it can be run again.
 pub data Record {
@@ -230,7 +205,7 @@ inline fn halved(a: Row, b: Row) -> Row {
 }
 
 // Runs a period with the compressors shared, and returns its exact demand.
-fn Run.advance_together(
+pub fn Run.advance_together(
   edit self,
   layout: Layout,
   units: [UnitRow],

@@ -8,7 +8,8 @@ import ./outcome { Bar }
 import ./patch
 import ./vectors { lane_count }
 import ./sieve
-import ./spread { Layout, Record, Trial }
+import ./layout { Layout }
+import ./spread { Record, Trial }
 
 pub type Method = batches | patches | sieves
 
