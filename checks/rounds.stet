@@ -45,7 +45,13 @@ fn check_record(layout: Layout, candidate: Candidate, record: Record) {
   var run = Run.from(layout.units.map(units => CaseRow.at_start(units))), short = List<Int>()
   for period, estimates in record.demand {
     if period % 32 == 0 { check_checkpoint(record, period / 32, run) }
-    for minute, demand in run.advance_together(layout, layout.units, masks, period) {
+    for minute, demand in run.advance_together(
+      layout,
+      layout.units,
+      masks,
+      period,
+      proof_only(layout.seating(candidate.timetable)),
+    ) {
       is_short = max(demand, estimates[minute]) > layout.plant.capacity
       slack = if is_short { 0.0 } else { record.slack }
       check((estimates[minute] - demand).abs() <= slack, "an estimate is outside its slack")

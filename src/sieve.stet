@@ -88,7 +88,7 @@ pub fn minutes_over_of(layout: Layout, parents: [Candidate], child: Child, bar: 
       pack = none
       first = checkpoint * periods_per_checkpoint
       for period in first..first + periods_per_checkpoint {
-        _ = run.advance(layout, layout.units, masks, period)
+        _ = run.advance(layout, layout.units, masks, period, proof_only(layout.seating([])))
       }
     }
 
@@ -153,7 +153,7 @@ fn run_packed(
 
   first = checkpoint * periods_per_checkpoint
   for period in first..first + periods_per_checkpoint {
-    asked = run.advance(layout, pack.units, pack.masks, period)
+    asked = run.advance(layout, pack.units, pack.masks, period, proof_only(layout.seating([])))
     if not is_sure_to_keep_up(layout, record, parent.cooling, pack.cases, period, asked) {
       return false
     }

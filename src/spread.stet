@@ -4,14 +4,19 @@
 // The lanes add up demand in another order than the plain simulation, which rounds differently. So
 // their sums are estimates with a known `slack`, and a period is run again with the plain order
 // wherever that could matter: near the compressors' capacity, and near the peak.
+part proofs/spread
+
 import cpu/simd512
 import ./defrosts { Times }
 import ./layout { Layout }
+import ./model { amounts_add_up, setting_at, share_of }
 import ./outcome { Bar, Outcome }
 import ./plain { demand_period }
 import ./rows { CaseRow, Period, PeriodMasks, Setting, UnitRow, period_count, periods_per_day }
-import ./vectors { PeriodRows, Row, lane_count, larger }
-import ./apart
+import ./seating { Seating }
+import ./sums { Demands, across, step_error }
+import ./vectors { Lane, PeriodRows, Row, has_lane, lane_count, larger }
+import ./apart { Solo }
 import ./week { minutes_per_day }
 import ./defrost_masks { Masks }
 
@@ -50,7 +55,7 @@ pub simd fn simulate_week(layout: Layout, take masks: Masks, bar: Bar) -> Trial?
       for row, case in run.cases { checkpoints[row].push(case) }
     }
 
-    demand = run.advance(layout, layout.units, masks, period)
+    demand = run.advance(layout, layout.units, masks, period, proof_only(layout.seating([])))
     demands.push(demand)
     if vectors.exceeds(demand, layout.plant.capacity) {
       for minute in 0..demand_period {
@@ -141,11 +146,17 @@ pub simd fn exact_peak(layout: Layout, record: Record) -> F32 {
     }
 
     for earlier in next_period..period {
-      _ = run.advance(layout, layout.units, record.masks, earlier)
+      _ = run.advance(layout, layout.units, record.masks, earlier, proof_only(layout.seating([])))
     }
 
     var period_kj = F32(0)
-    for demand in run.advance_together(layout, layout.units, record.masks, period) {
+    for demand in run.advance_together(
+      layout,
+      layout.units,
+      record.masks,
+      period,
+      proof_only(layout.seating([])),
+    ) {
       period_kj += demand
     }
 
@@ -172,24 +183,54 @@ pub simd fn Run.advance(
   units: [UnitRow],
   masks: Masks,
   period: Period,
+  seating: ProofOnly<Seating>,
 ) -> Minutes {
+  spec time = period * demand_period
+  spec is_seated = can_advance(layout, seating, units, masks) and seating.has_rows(old @cases, time)
+  claim result[demand_period] == 0.0
+  claim if is_seated and seating.suffices(time, time + demand_period) {
+    seating.has_rows(@cases, time + demand_period)
+  }
+
+  claim every minute in 0..demand_period {
+    if is_seated and seating.suffices(time, time + minute) {
+      if layout.can_run_apart {
+        seating.is_estimate(result[minute], time + minute)
+      } else {
+        identical(result[minute], seating.demand(time + minute))
+      }
+    }
+  }
+
   simd512.enable()
   if layout.can_run_apart and layout.is_steady[period] {
-    setting = Setting.of(layout.plant, period, 0)
+    (setting, defrosting) = (Setting.of(layout.plant, period, 0), masks.during(period))
     vectors.clear(edit @by_lane)
-    apart.run_apart(units, setting, masks.during(period), @cases, edit @spare, edit @by_lane)
+    spec zeros = @by_lane
+    apart.run_apart(units, setting, defrosting, @cases, edit @spare, edit @by_lane)
     demand = sums_of(@by_lane)
     if is_ample(demand, layout.slack(), layout.plant.capacity) {
+      proof if is_seated {
+        prove are_masks_of(seating, defrosting, period)
+        guess_holds(layout, seating, period, units, defrosting, @cases, @spare, zeros, @by_lane)
+      }
+
       swap(edit @cases, edit @spare)
       return demand
     }
   }
 
-  @advance_together(layout, units, masks, period)
+  @advance_together(layout, units, masks, period, seating)
 }
 
 // Adds up each row. Every step halves the sums of two rows, and packs them into one.
 inline fn sums_of(by_lane: PeriodRows) -> Minutes {
+  claim every minute in 0..demand_period { identical(result[minute], across(by_lane[minute])) } by {
+    cases minute
+  }
+
+  claim result[demand_period] == 0.0
+
   var eights = [[F32(0); lane_count]; 8], fours = [[F32(0); lane_count]; 4]
   for i in 0..7 { eights[i] = halved(by_lane[2 * i], by_lane[2 * i + 1]) }
   eights[7] = halved(by_lane[14], [0.0; lane_count])
@@ -198,6 +239,13 @@ inline fn sums_of(by_lane: PeriodRows) -> Minutes {
 }
 
 inline fn halved(a: Row, b: Row) -> Row {
+  claim every k in 0..lane_count {
+    identical(
+      result[k],
+      if k < 8 { a[2 * k] + a[2 * k + 1] } else { b[2 * k - 16] + b[2 * k - 15] },
+    )
+  }
+
   var sums = vectors.every_other(a, b, 0)
   odd = vectors.every_other(a, b, 1)
   for k in 0..lane_count { sums[k] += odd[k] }
@@ -211,21 +259,75 @@ pub fn Run.advance_together(
   units: [UnitRow],
   masks: Masks,
   period: Period,
+  seating: ProofOnly<Seating>,
 ) -> Minutes {
+  spec time = period * demand_period
+  spec is_seated = can_advance(layout, seating, units, masks) and seating.has_rows(old @cases, time)
+  claim result[demand_period] == 0.0
+  claim if is_seated and seating.suffices(time, time + demand_period) {
+    seating.has_rows(@cases, time + demand_period)
+  }
+
+  claim every minute in 0..demand_period {
+    if is_seated and seating.suffices(time, time + minute) {
+      identical(result[minute], seating.demand(time + minute))
+    }
+  }
+
+  defrosting = masks.during(period)
+  prove if is_seated { are_masks_of(seating, defrosting, period) }
   var demand = [F32(0); demand_period + 1], asked = List.filled(@cases.size, [F32(0); lane_count])
   for minute in 0..demand_period {
-    find_asked(units, @cases, masks.during(period), minute, edit asked)
-    var sum = F32(0)
-    for row in asked {
-      for kj in row { sum += kj }
+    spec is_on_track = is_seated and seating.suffices(time, time + minute)
+
+    invariant demand[demand_period] == 0.0, asked.size == @cases.size
+    invariant if is_on_track { seating.has_rows(@cases, time + minute) }
+    invariant every earlier in 0..minute {
+      if is_seated and seating.suffices(time, time + earlier) {
+        identical(demand[earlier], seating.demand(time + earlier))
+      }
     }
 
+    find_asked(units, @cases, defrosting, minute, edit asked)
+    proof if is_on_track {
+      seats_ask(seating, units, @cases, defrosting, period, minute, asked)
+    }
+
+    sum = sum_in_order(asked, proof_only(seating.demands(time + minute)))
     demand[minute] = sum
+
+    spec before = @cases
     setting = Setting.of(layout.plant, period, minute)
-    step_all(units, layout.plant.capacity, setting, masks.during(period), minute, sum, edit @cases)
+    step_all(units, layout.plant.capacity, setting, defrosting, minute, sum, edit @cases)
+    proof if is_seated and seating.suffices(time, time + minute + 1) {
+      prove is_on_track
+      seats_step(seating, units, defrosting, period, minute, before, @cases)
+    }
   }
 
   demand
+}
+
+inline fn sum_in_order(asked: [Row], demands: ProofOnly<Demands>) -> F32 {
+  claim if are_demands(asked, demands) {
+    identical(result, demands.in_order(lane_count * asked.size))
+  }
+
+  var sum = F32(0)
+  for at, row in asked {
+    invariant if are_demands(asked, demands) { identical(sum, demands.in_order(lane_count * at)) }
+
+    for k, kj in row {
+      invariant if are_demands(asked, demands) {
+        identical(sum, demands.in_order(lane_count * at + k))
+      }
+
+      proof unfold demands.in_order(lane_count * at + k + 1)
+      sum += kj
+    }
+  }
+
+  sum
 }
 
 simd fn find_asked(
@@ -235,8 +337,13 @@ simd fn find_asked(
   minute: Size,
   edit asked: [Row],
 ) {
+  proved require minute < demand_period
+  claim have_asked(units, cases, masks, minute, asked, cases.size)
+
   simd512.enable()
   for row, case in cases {
+    invariant have_asked(units, cases, masks, minute, asked, row)
+
     var sum = [F32(0); lane_count]
     case.add_asked(units[row], masks[row][minute], edit sum)
     asked[row] = sum
@@ -252,9 +359,33 @@ simd fn step_all(
   demand: F32,
   edit cases: [CaseRow],
 ) {
+  proved require minute < demand_period
+  claim have_stepped(
+    units,
+    setting,
+    masks,
+    minute,
+    share_of(demand, capacity),
+    old cases,
+    cases,
+    cases.size,
+  )
+
   simd512.enable()
   share = rows.shares([demand; lane_count], capacity)
   for row in 0..cases.size {
+    invariant have_stepped(
+      units,
+      setting,
+      masks,
+      minute,
+      share_of(demand, capacity),
+      old cases,
+      cases,
+      row,
+    )
+    invariant every later in row..cases.size { identical(cases[later], (old cases)[later]) }
+
     var case = cases[row].in_registers()
     case.step_with_share(units[row], setting, masks[row][minute], share)
     cases[row] = case

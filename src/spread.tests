@@ -44,7 +44,13 @@ test "estimates are within their slack, and are exact above capacity" {
 
   var run = Run.from(layout.units.map(units => CaseRow.at_start(units))), inexact = 0, short = 0
   for period, estimates in record.demand {
-    for minute, demand in run.advance_together(layout, layout.units, masks, period) {
+    for minute, demand in run.advance_together(
+      layout,
+      layout.units,
+      masks,
+      period,
+      proof_only(layout.seating(timetable)),
+    ) {
       is_short = max(demand, estimates[minute]) > layout.plant.capacity
       expect estimates[minute].is_near(demand, if is_short { 0.0 } else { record.slack })
       (inexact, short) = (inexact + Int(estimates[minute] != demand), short + Int(is_short))
