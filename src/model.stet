@@ -3,7 +3,7 @@
 //
 // Time counts from the start of the uncounted Sunday.
 import ./defrosts { Times }
-import ./outcome { Outcome }
+import ./outcome { Bar, Outcome }
 import ./plant { Plant, Unit }
 import ./rows { Setting }
 import ./week { minutes_per_day, minutes_per_week }
@@ -163,6 +163,8 @@ pub spec fn Model.kj(self, from: Int, to: Int) -> F32 {
   opaque
 
   decreases max(to - from, 0)
+  claim is_amount(result)
+  claim if to <= from { identical(result, F32(0)) }
 
   if to <= from { 0.0 } else { @kj(from, to - 1) + @demand(to - 1) }
 }
@@ -183,6 +185,27 @@ pub spec fn Model.minutes_short(self, time: Int) -> Int {
   opaque
 
   if time <= minutes_per_day { 0 } else { @minutes_short(time - 1) + Int(@is_short(time - 1)) }
+}
+
+pub spec fn Model.minutes_over_of_first(self, count: Int, time: Int) -> Int {
+  opaque
+
+  claim result >= 0, if count <= 0 { result == 0 }
+
+  if count <= 0 {
+    0
+  } else {
+    @minutes_over_of_first(count - 1, time) + @state(count - 1, time).minutes_over
+  }
+}
+
+// In all cases together.
+pub spec fn Model.minutes_over(self, time: Int) -> Int { @minutes_over_of_first(@size(), time) }
+
+pub spec fn Model.misses(self, bar: Bar) -> Bool {
+  minutes_over = @minutes_over(end_time)
+  minutes_over > bar.minutes_over
+    or (minutes_over == bar.minutes_over and @peak_kj(end_time / 15) > bar.peak_kj)
 }
 
 pub spec fn Model.has_outcome(self, outcome: Outcome) -> Bool {
@@ -274,4 +297,37 @@ pub proof fn Model.spare_case_is_idle(self, case: Int, time: Int) {
       @share(time - 1),
     )
   }
+}
+
+pub proof fn Model.minutes_over_only_grow(self, time: Int) {
+  require 0 <= time <= end_time
+  decreases end_time - time
+  claim @minutes_over(time) <= @minutes_over(end_time)
+
+  if time < end_time {
+    @minutes_over_only_grow(time + 1)
+    @first_few_only_grow(@size(), time)
+  }
+}
+
+proof fn Model.first_few_only_grow(self, count: Int, time: Int) {
+  require count >= 0, 0 <= time < end_time
+  decreases count
+  claim @minutes_over_of_first(count, time) <= @minutes_over_of_first(count, time + 1)
+
+  if count > 0 {
+    @first_few_only_grow(count - 1, time)
+    @counts(count - 1, time)
+    unfold @minutes_over_of_first(count, time)
+    unfold @minutes_over_of_first(count, time + 1)
+  }
+}
+
+pub proof fn Model.peak_is_highest(self, period: Int, periods: Int) {
+  require minutes_per_day / 15 <= period < periods
+  decreases periods
+  claim @kj(15 * period, 15 * period + 15) <= @peak_kj(periods)
+
+  unfold @peak_kj(periods)
+  if period < periods - 1 { @peak_is_highest(period, periods - 1) }
 }

@@ -244,7 +244,7 @@ fn finish(
     demand: take runner.demand,
   }
 
-  peak_kj = spread.exact_peak(layout, record)
+  peak_kj = spread.exact_peak(layout, record, proof_only(child.timetable(parents)))
   :finished(Trial {
     outcome: Outcome { minutes_over, peak_kj, minutes_short: parent.outcome.minutes_short },
     record,

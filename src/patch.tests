@@ -7,8 +7,12 @@ import /test/samples {
 import ./store { Store }
 
 fn parent_of(layout: Layout, timetable: Timetable) -> Candidate {
-  trial = spread.simulate_week(layout, spread.masks_of(layout, timetable), Bar {})
-    else panic("there's no bar")
+  trial = spread.simulate_week(
+    layout,
+    spread.masks_of(layout, timetable),
+    Bar {},
+    proof_only(timetable),
+  ) else panic("there's no bar")
   Candidate { timetable, outcome: trial.outcome, record: trial.record }
 }
 

@@ -22,11 +22,15 @@ pub spec fn Seating.has_units(self, units: [UnitRow]) -> Bool {
   }
 }
 
-pub spec fn Seating.has_masks(self, masks: Masks) -> Bool {
+pub spec fn Seating.has_masks(self, masks: Masks) -> Bool { @has_first_masks(masks, @cases.size) }
+
+// The masks have the defrosts of the first few seats, and no others.
+pub spec fn Seating.has_first_masks(self, masks: Masks, count: Int) -> Bool {
   masks.row_count == @row_count() and every row in 0..masks.row_count {
     every k in 0..lane_count {
       every minute in 0..minutes_per_day {
-        masks.has(row, k, minute) == @model.is_defrosting(@case(lane_count * row + k), minute)
+        seat = lane_count * row + k
+        masks.has(row, k, minute) == (seat < count and @model.is_defrosting(@case(seat), minute))
       }
     }
   }

@@ -92,10 +92,13 @@ pub fn minutes_over_of(layout: Layout, parents: [Candidate], child: Child, bar: 
       }
     }
 
-    if spread.total_minutes_over(run.cases) > bar.minutes_over { return none }
+    if spread.total_minutes_over(run.cases, proof_only(layout.seating([])), proof_only(0))
+        > bar.minutes_over {
+      return none
+    }
   }
 
-  spread.total_minutes_over(run.cases)
+  spread.total_minutes_over(run.cases, proof_only(layout.seating([])), proof_only(0))
 }
 
 fn is_short_after(record: Record, checkpoint: Size) -> Bool {

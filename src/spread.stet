@@ -4,17 +4,18 @@
 // The lanes add up demand in another order than the plain simulation, which rounds differently. So
 // their sums are estimates with a known `slack`, and a period is run again with the plain order
 // wherever that could matter: near the compressors' capacity, and near the peak.
-part proofs/spread
+part proofs/spread, proofs/record
 
 import cpu/simd512
 import ./defrosts { Times }
 import ./layout { Layout }
-import ./model { amounts_add_up, setting_at, share_of }
+import ./model { Model, amounts_add_up, end_time, is_amount, setting_at, share_of }
 import ./outcome { Bar, Outcome }
 import ./plain { demand_period }
 import ./rows { CaseRow, Period, PeriodMasks, Setting, UnitRow, period_count, periods_per_day }
 import ./seating { Seating }
-import ./sums { Demands, across, step_error }
+import ./rounding { Scale }
+import ./sums { Demands, across, by_pairs, pairs_are_near, step_error }
 import ./vectors { Lane, PeriodRows, Row, has_lane, lane_count, larger }
 import ./apart { Solo }
 import ./week { minutes_per_day }
@@ -24,6 +25,7 @@ import ./defrost_masks { Masks }
 pub type Minutes = [F32; demand_period + 1]
 
 pub const periods_per_checkpoint = 32
+pub const checkpoint_count = period_count / periods_per_checkpoint + 1
 
 // What a week leaves behind, so that a part of it can be run again.
 pub data Record {
@@ -42,85 +44,216 @@ pub data Record {
 pub data Trial { outcome: Outcome, record: Record? = none }
 
 // Returns none only if the timetable misses the bar.
-pub simd fn simulate_week(layout: Layout, take masks: Masks, bar: Bar) -> Trial? {
+pub simd fn simulate_week(
+  layout: Layout,
+  take masks: Masks,
+  bar: Bar,
+  timetable: ProofOnly<List<Times>>,
+) -> Trial? {
+  spec seating = layout.seating(timetable)
+  spec model = layout.model(timetable)
+  proved require seating.has_masks(masks)
+  claim if result is some(trial) {
+    trial.is_of(layout, timetable) and trial.record is not none
+  } else {
+    model.misses(bar)
+  }
+
   simd512.enable()
-  var run = Run.from(layout.units.map(units => CaseRow.at_start(units)))
+  proof can_advance_all(layout, timetable, masks)
+  proof has_slack(layout)
+  var run = Run.from(rows_at_start(layout.units, proof_only(seating)))
   var demands = List<Minutes>(), short_minutes = List<Int>()
   var checkpoints = List.filled(layout.units.size, List<CaseRow>())
   var minutes_over = 0, least_peak_kj = F32(0)
   demands.reserve(period_count)
-  for edit row in checkpoints { row.reserve(period_count / periods_per_checkpoint + 1) }
+  for edit row in checkpoints { row.reserve(checkpoint_count) }
   for period in 0..period_count {
+    spec time = period * demand_period
+
+    invariant seating.has_rows(run.cases, time)
+    invariant demands.size == period, are_estimates(layout, timetable, demands, layout.slack())
+    invariant has_counted(model, short_minutes, time)
+    invariant have_checkpoints(seating, checkpoints, period.ceil_div(periods_per_checkpoint))
+    invariant minutes_over <= model.minutes_over(end_time),
+      least_peak_kj <= model.peak_kj(period_count)
+
     if period % periods_per_checkpoint == 0 {
-      for row, case in run.cases { checkpoints[row].push(case) }
+      add_checkpoint(
+        edit checkpoints,
+        run.cases,
+        proof_only(seating),
+        proof_only(period / periods_per_checkpoint),
+      )
     }
 
-    demand = run.advance(layout, layout.units, masks, period, proof_only(layout.seating([])))
+    demand = run.advance(layout, layout.units, masks, period, proof_only(seating))
+    proof advance_estimates(layout, timetable, demand, period)
     demands.push(demand)
-    if vectors.exceeds(demand, layout.plant.capacity) {
-      for minute in 0..demand_period {
-        if demand[minute] > layout.plant.capacity {
-          short_minutes.push(period * demand_period + minute)
-        }
-      }
-    }
+    add_shortages(edit short_minutes, demand, period, layout.plant.capacity, proof_only(model))
 
     if period < periods_per_day { continue }
-    if period % 4 == 3 { minutes_over = total_minutes_over(run.cases) }
+    if period % 4 == 3 {
+      minutes_over =
+        total_minutes_over(run.cases, proof_only(seating), proof_only(time + demand_period))
+      proof model.minutes_over_only_grow(time + demand_period)
+    }
+
+    proof period_is_near(layout, timetable, demand, period, layout.slack())
+    proof model.peak_is_highest(period, period_count)
     least_peak_kj = larger(estimated_kj(demand) - period_slack(layout.slack()), least_peak_kj)
     if bar.is_missed_by(minutes_over, least_peak_kj) { return none }
   }
 
-  var frozen = List<Frozen<List<CaseRow>>>()
-  for row, case in run.cases { checkpoints[row].push(case) }
-  for row in take checkpoints { frozen.push(Frozen.of(row)) }
+  add_checkpoint(edit checkpoints, run.cases, proof_only(seating), proof_only(checkpoint_count - 1))
   record = Record {
     masks,
     demand: demands,
     slack: layout.slack(),
     short_minutes,
-    checkpoints: frozen,
+    checkpoints: frozen(checkpoints),
   }
+
+  prove record.is_of(layout, timetable) by { unfold record.is_of(layout, timetable) }
 
   outcome = Outcome {
     minutes_over: List.filled_by(
       layout.plant.units.size,
       i => Int(run.cases[i / lane_count].minutes_over[i % lane_count]),
     ),
-    peak_kj: exact_peak(layout, record),
+    peak_kj: exact_peak(layout, record, timetable),
     minutes_short: record.short_minutes.count(minute => minute >= minutes_per_day),
   }
 
   Trial { outcome, record }
 }
 
+pub fn rows_at_start(units: [UnitRow], seating: ProofOnly<Seating>) -> List<CaseRow> {
+  claim result.size == units.size
+  claim if seating.has_units(units) { seating.has_rows(result, 0) }
+
+  units.map(row => CaseRow.at_start(row))
+}
+
+inline fn add_checkpoint(
+  edit checkpoints: [List<CaseRow>],
+  cases: [CaseRow],
+  seating: ProofOnly<Seating>,
+  count: ProofOnly<Int>,
+) {
+  proved require have_checkpoints(seating, checkpoints, count)
+  proved require seating.has_rows(cases, count * periods_per_checkpoint * demand_period)
+  claim have_checkpoints(seating, checkpoints, count + 1)
+
+  for row, case in cases {
+    invariant every r in 0..cases.size {
+      are_checkpoints(seating, r, checkpoints[r], if r < row { count + 1 } else { count })
+    }
+
+    checkpoints[row].push(case)
+  }
+}
+
+fn frozen(take checkpoints: List<List<CaseRow>>) -> List<Frozen<List<CaseRow>>> {
+  claim result.size == (old checkpoints).size
+  claim every row in 0..result.size { identical(result[row].value, (old checkpoints)[row]) }
+
+  var shared = List<Frozen<List<CaseRow>>>()
+  for row in take checkpoints { shared.push(Frozen.of(row)) }
+  shared
+}
+
+inline fn add_shortages(
+  edit short_minutes: List<Int>,
+  demand: Minutes,
+  period: Period,
+  capacity: F32,
+  model: ProofOnly<Model>,
+) {
+  spec time = period * demand_period
+  proved require has_counted(model, short_minutes, time)
+  proved require every minute in 0..demand_period {
+    (demand[minute] > capacity) == model.is_short(time + minute)
+  }
+
+  claim has_counted(model, short_minutes, time + demand_period)
+
+  if not vectors.exceeds(demand, capacity) {
+    prove every later in time..time + demand_period {
+      (demand[later - time] > capacity) == model.is_short(later)
+    }
+
+    proof model.no_more_short(time, time + demand_period)
+    return
+  }
+
+  for minute in 0..demand_period {
+    invariant has_counted(model, short_minutes, time + minute)
+
+    proof unfold model.minutes_short(time + minute + 1)
+    proof unfold model.minutes_short(time + minute)
+    if demand[minute] > capacity { short_minutes.push(period * demand_period + minute) }
+  }
+}
+
 pub fn masks_of(layout: Layout, timetable: [Times]) -> Masks {
+  require timetable.size == layout.plant.units.size
+  claim layout.seating(timetable).has_masks(result)
+
   var masks = Masks.new(layout.units.size)
-  for case, times in timetable { masks.toggle(case / lane_count, case % lane_count, times) }
+  for case, times in timetable {
+    invariant masks.row_count == layout.units.size
+    invariant layout.seating(timetable).has_first_masks(masks, case)
+
+    masks.toggle(case / lane_count, case % lane_count, times)
+  }
+
   masks
 }
 
-pub inline fn total_minutes_over(cases: [CaseRow]) -> Int {
+pub inline fn total_minutes_over(
+  cases: [CaseRow],
+  seating: ProofOnly<Seating>,
+  time: ProofOnly<Int>,
+) -> Int {
+  proved require seating.is_whole(), seating.has_rows(cases, time)
+  claim result == seating.model.minutes_over(time)
+
   var total = 0
-  for case in cases {
-    for k in 0..lane_count { total += case.minutes_over[k] }
+  for row, case in cases {
+    invariant total
+      == seating.model.minutes_over_of_first(min(lane_count * row, seating.cases.size), time)
+
+    for k in 0..lane_count {
+      spec seat = lane_count * row + k
+
+      invariant total == seating.model.minutes_over_of_first(min(seat, seating.cases.size), time)
+
+      proof seating.model.spare_case_is_idle(-1, time)
+      proof unfold seating.model.minutes_over_of_first(seat + 1, time)
+      total += case.minutes_over[k]
+    }
   }
 
   total
 }
 
-// A period's estimate has the slack of its 15 minutes. Adding those up, here and in the plain
-// order, rounds by less than 7 more, since a slack is at least 33 times `rounding`.
+// A period's estimate has the slack of its 15 minutes, and the rest is for adding those up, here
+// and in the plain order. `period_is_near` proves that it's enough.
 pub inline fn period_slack(slack: F32) -> F32 { 24.0 * slack }
 
 // Says whether the compressors are sure to keep up with an estimated demand.
 pub inline fn is_ample(demand: Minutes, slack: F32, capacity: F32) -> Bool {
-  // A capacity so large that this rounds by more than the slack is beyond all the cases' cooling.
   not vectors.exceeds(demand, capacity - slack)
 }
 
 // Goes by halves, so that each step is one vector instruction.
 pub inline fn estimated_kj(demand: Minutes) -> F32 {
+  claim identical(
+    result,
+    by_pairs(quarter(demand, 0), quarter(demand, 2), quarter(demand, 1), quarter(demand, 3)),
+  )
+
   var eight = [F32(0); 8], four = [F32(0); 4]
   for k in 0..8 { eight[k] = demand[k] + demand[k + 8] }
   for k in 0..4 { four[k] = eight[k] + eight[k + 4] }
@@ -128,15 +261,34 @@ pub inline fn estimated_kj(demand: Minutes) -> F32 {
 }
 
 // Runs again, from its checkpoint, each period whose estimate is so high that it may be the peak.
-pub simd fn exact_peak(layout: Layout, record: Record) -> F32 {
+pub simd fn exact_peak(layout: Layout, record: Record, timetable: ProofOnly<List<Times>>) -> F32 {
+  spec seating = layout.seating(timetable)
+  spec model = layout.model(timetable)
+  proved require record.is_of(layout, timetable)
+  claim identical(result, model.peak_kj(period_count))
+
   simd512.enable()
+  proof unfold record.is_of(layout, timetable)
   estimates = record.demand.map(demand => estimated_kj(demand))
   slack = period_slack(record.slack)
   var least_kj = F32(0), peak_kj = F32(0)
-  for estimate in estimates[periods_per_day..] { least_kj = larger(estimate - slack, least_kj) }
+  for period in periods_per_day..period_count {
+    invariant least_kj <= model.peak_kj(period_count)
+
+    proof period_is_near(layout, timetable, record.demand[period], period, record.slack)
+    proof model.peak_is_highest(period, period_count)
+    least_kj = larger(estimates[period] - slack, least_kj)
+  }
 
   var run = Run.from([]), next_period = 0
   for period in periods_per_day..period_count {
+    invariant 0 <= next_period <= period
+    invariant next_period == 0 or seating.has_rows(run.cases, next_period * demand_period)
+    invariant is_amount(peak_kj), peak_kj <= model.peak_kj(period)
+    invariant model.peak_kj(period) <= peak_kj or model.peak_kj(period) < least_kj
+
+    proof period_is_near(layout, timetable, record.demand[period], period, record.slack)
+    proof unfold model.peak_kj(period + 1)
     if estimates[period] + slack < least_kj { continue }
 
     checkpoint = period / periods_per_checkpoint
@@ -145,26 +297,49 @@ pub simd fn exact_peak(layout: Layout, record: Record) -> F32 {
       next_period = checkpoint * periods_per_checkpoint
     }
 
-    for earlier in next_period..period {
-      _ = run.advance(layout, layout.units, record.masks, earlier, proof_only(layout.seating([])))
-    }
-
-    var period_kj = F32(0)
-    for demand in run.advance_together(
-      layout,
-      layout.units,
-      record.masks,
-      period,
-      proof_only(layout.seating([])),
-    ) {
-      period_kj += demand
-    }
-
-    peak_kj = larger(period_kj, peak_kj)
+    peak_kj =
+      larger(exact_kj(layout, record.masks, next_period, period, edit run, timetable), peak_kj)
     next_period = period + 1
   }
 
   peak_kj
+}
+
+// Takes the run from one period to the end of another, and returns the demand in that last one.
+inline fn exact_kj(
+  layout: Layout,
+  masks: Masks,
+  from: Int,
+  period: Period,
+  edit run: Run,
+  timetable: ProofOnly<List<Times>>,
+) -> F32 {
+  spec seating = layout.seating(timetable)
+  spec time = period * demand_period
+  proved require 0 <= from <= period,
+    seating.has_masks(masks),
+    seating.has_rows(run.cases, from * demand_period)
+  claim seating.has_rows(run.cases, time + demand_period)
+  claim identical(result, seating.model.kj(time, time + demand_period))
+
+  proof can_advance_all(layout, timetable, masks)
+  for earlier in from..period {
+    invariant seating.has_rows(run.cases, earlier * demand_period)
+
+    _ = run.advance(layout, layout.units, masks, earlier, proof_only(seating))
+  }
+
+  demand = run.advance_together(layout, layout.units, masks, period, proof_only(seating))
+  var period_kj = F32(0)
+  for minute in 0..demand_period {
+    invariant identical(period_kj, seating.model.kj(time, time + minute))
+
+    proof layout.bounds_demand(timetable, time + minute)
+    proof unfold seating.model.kj(time, time + minute + 1)
+    period_kj += demand[minute]
+  }
+
+  period_kj
 }
 
 // Rows on their way through the week.

@@ -6,12 +6,15 @@ import /test/samples {
 }
 import ./store { Store }
 
+fn week_of(layout: Layout, timetable: Timetable, bar: Bar) -> Trial? {
+  simulate_week(layout, masks_of(layout, timetable), bar, proof_only(timetable))
+}
+
 // The bar is the timetable's own outcome, which is the hardest that it has to pass.
 fn expect_same_as_plain(store: Store, timetable: Timetable) {
   layout = Layout.of(plant_of(store))
   expected = plain_outcome(layout.plant, timetable)
-  expect simulate_week(layout, masks_of(layout, timetable), Bar.set_by(expected))?.outcome
-    == expected
+  expect week_of(layout, timetable, Bar.set_by(expected))?.outcome == expected
 }
 
 test "a week matches the plain one, in generated stores" (seed: u64) {
@@ -38,8 +41,7 @@ test "estimates are within their slack, and are exact above capacity" {
   var rng = random.new(1)
   store = supermarket(120, 0.62, edit rng)
   (layout, timetable) = (Layout.of(plant_of(store)), any_timetable(store, edit rng))
-  record =
-    simulate_week(layout, masks_of(layout, timetable), Bar {})?.record else panic("there's no bar")
+  record = week_of(layout, timetable, Bar {})?.record else panic("there's no bar")
   masks = masks_of(layout, timetable)
 
   var run = Run.from(layout.units.map(units => CaseRow.at_start(units))), inexact = 0, short = 0
@@ -66,10 +68,7 @@ test "a week that misses the bar is given up, for its food or for its peak" {
   store.cases[1].food_limit_c = 15.0
   layout = Layout.of(plant_of(store))
   peak_kj = if store.cases[0].food_limit_c == 2.0 { F32.max_value() } else { 1000.0 }
-  expect simulate_week(layout, masks_of(layout, all_together(store)), Bar {
-    minutes_over: 0,
-    peak_kj,
-  }) is none
+  expect week_of(layout, all_together(store), Bar { minutes_over: 0, peak_kj }) is none
 }
 
 test "a high peak doesn't stop a week whose food does better than the bar" {
@@ -77,5 +76,5 @@ test "a high peak doesn't stop a week whose food does better than the bar" {
   layout = Layout.of(plant_of(store))
   expected = plain_outcome(layout.plant, all_together(store))
   bar = Bar { minutes_over: expected.minutes_over.sum() + 1, peak_kj: 0.0 }
-  expect simulate_week(layout, masks_of(layout, all_together(store)), bar)?.outcome == expected
+  expect week_of(layout, all_together(store), bar)?.outcome == expected
 }

@@ -65,7 +65,7 @@ fn with_sieves(layout: Layout, parents: [Candidate], children: [Child], bar: Bar
   most = counts.filter_map(count => count).sorted().get(survivor_count - 1) else bar.minutes_over
   parallel.filled_by(children.size, index => {
     if (try counts[index]) > most { return none }
-    passing(try spread.simulate_week(layout, children[index].masks(parents), bar), bar)
+    passing(try whole_week(layout, parents, children[index], bar), bar)
   })
 }
 
@@ -136,7 +136,7 @@ fn run_job(
   for at, verdict in take verdicts {
     found = match take verdict {
       :missed => none
-      :coupled => spread.simulate_week(layout, children[indexes[at]].masks(parents), bar)
+      :coupled => whole_week(layout, parents, children[indexes[at]], bar)
       :finished(trial) => some(trial)
     }
 
@@ -146,6 +146,10 @@ fn run_job(
   }
 
   passed
+}
+
+fn whole_week(layout: Layout, parents: [Candidate], child: Child, bar: Bar) -> Trial? {
+  spread.simulate_week(layout, child.masks(parents), bar, proof_only(child.timetable(parents)))
 }
 
 fn passing(take trial: Trial, bar: Bar) -> Trial? {
@@ -181,6 +185,6 @@ fn needs_record(parent: Candidate, layout: Layout) -> Bool {
 }
 
 pub fn in_full(layout: Layout, timetable: [Times]) -> Trial {
-  spread.simulate_week(layout, spread.masks_of(layout, timetable), Bar {})
+  spread.simulate_week(layout, spread.masks_of(layout, timetable), Bar {}, proof_only(timetable))
     else panic("there's no bar to miss")
 }
