@@ -1,8 +1,10 @@
 // The timetables of a round: the survivors so far, and their variations.
-import ./defrosts { Change, Timetable, changed }
+import ./defrosts { Change, Times, Timetable, applied, are_changes_to, changed, has_same_rules }
+import ./layout { Layout }
 import ./outcome { Outcome }
 import ./rows { PeriodMasks }
 import ./vectors { lane_count }
+import ./sieve
 import ./spread { Record }
 import ./defrost_masks { Masks }
 
@@ -16,6 +18,15 @@ pub data Candidate {
   cooling: List<List<Cooling>> = [],  // for each row and period
 }
 
+// All that the candidate holds is true of its own timetable.
+pub spec fn Candidate.is_true(self, layout: Layout) -> Bool {
+  model = layout.model(@timetable)
+  @timetable.size == layout.plant.units.size
+    and model.has_outcome(@outcome)
+    and (if @record is some(record) { record.is_of(layout, @timetable) })
+    and (@cooling.is_empty() or sieve.is_cooling_of(model, @cooling))
+}
+
 // A lower bound on what a row's cases asked in a period, in one cache line.
 pub data Cooling {
   running: PeriodMasks,           // the lanes that asked for any, in each minute
@@ -25,16 +36,40 @@ pub data Cooling {
 // A variation of one of the round's parents.
 pub data Child { parent: Size, changes: List<Change> }
 
+pub spec fn Child.is_of(self, parents: [Candidate]) -> Bool {
+  @parent < parents.size and are_changes_to(parents[@parent].timetable, @changes)
+}
+
+// Its parent's timetable, with its changes made.
+pub spec fn Child.times(self, parents: [Candidate]) -> [Times] {
+  if @parent < parents.size {
+    applied(parents[@parent].timetable, @changes, @changes.size)
+  } else {
+    []
+  }
+}
+
 pub fn Child.timetable(self, parents: [Candidate]) -> Timetable {
+  proved require @is_of(parents)
+  claim identical(result, @times(parents)), has_same_rules(result, parents[@parent].timetable)
+
   changed(parents[@parent].timetable, @changes)
 }
 
-// The same as `spread.masks_of` gives for its timetable. The parent needs a record.
-pub fn Child.masks(self, parents: [Candidate]) -> Masks {
+// The parent needs a record.
+pub fn Child.masks(self, layout: ProofOnly<Layout>, parents: [Candidate]) -> Masks {
+  proved require @is_of(parents), parents[@parent].is_true(layout)
+  claim layout.seating(@times(parents)).has_masks(result)
+
   parent = parents[@parent]
   record = parent.record else panic("a parent has no record")
+  proof unfold record.is_of(layout, parent.timetable)
   var masks = copy record.masks
-  for change in @changes {
+  for done, change in @changes {
+    invariant layout.seating(applied(parent.timetable, @changes, done)).has_masks(masks)
+
+    proof defrosts.applied_is(parent.timetable, @changes, done)
+    proof unfold applied(parent.timetable, @changes, done + 1)
     (row, lane) = (change.case / lane_count, change.case % lane_count)
     masks.toggle(row, lane, parent.timetable[change.case])
     masks.toggle(row, lane, change.times)

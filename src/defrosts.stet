@@ -132,17 +132,63 @@ pub spec fn has_same_rules(a: [Times], b: [Times]) -> Bool {
 // New times for one case. A variation of a timetable is a list of these, each for another case.
 pub data Change { case: Size, times: Times }
 
-pub fn keeps_rules(timetable: [Times], changes: [Change]) -> Bool {
-  changes.all(
-    change => change.case < timetable.size and change.times.rule == timetable[change.case].rule
-  )
+pub spec fn are_changes_to(timetable: [Times], changes: [Change]) -> Bool {
+  (every change in changes {
+    change.case < timetable.size and change.times.rule == timetable[change.case].rule
+  })
+    and every j in 0..changes.size {
+      every i in 0..j { changes[i].case != changes[j].case }
+    }
+}
+
+// The timetable with the first few changes made.
+pub spec fn applied(timetable: [Times], changes: [Change], count: Int) -> [Times] {
+  opaque
+
+  claim result.size == timetable.size
+  claim if count <= 0 { identical(result, timetable) }
+
+  if count <= 0 { return timetable }
+
+  so_far = applied(timetable, changes, count - 1)
+  if changes.get(count - 1) is some(change) and change.case < so_far.size {
+    so_far.with_item_at(change.case, change.times)
+  } else {
+    so_far
+  }
+}
+
+// Each changed case has its new times, and the others keep theirs.
+pub proof fn applied_is(timetable: [Times], changes: [Change], count: Int) {
+  require are_changes_to(timetable, changes), 0 <= count <= changes.size
+  decreases count
+
+  spec varied = applied(timetable, changes, count)
+  claim has_same_rules(varied, timetable)
+  claim every i in 0..count { identical(varied[changes[i].case], changes[i].times) }
+  claim every case in 0..timetable.size {
+    identical(varied[case], timetable[case]) or any i in 0..count { changes[i].case == case }
+  }
+
+  if count > 0 {
+    applied_is(timetable, changes, count - 1)
+    unfold applied(timetable, changes, count)
+  }
 }
 
 pub fn changed(timetable: [Times], changes: [Change]) -> Timetable {
-  require keeps_rules(timetable, changes)
+  proved require are_changes_to(timetable, changes)
+  claim identical(result, applied(timetable, changes, changes.size))
   claim has_same_rules(result, timetable)
 
+  proof applied_is(timetable, changes, changes.size)
   var varied = copy timetable
-  for change in changes { varied[change.case] = change.times }
+  for done, change in changes {
+    invariant identical(varied, applied(timetable, changes, done))
+
+    proof unfold applied(timetable, changes, done + 1)
+    varied[change.case] = change.times
+  }
+
   varied
 }

@@ -2,6 +2,10 @@
 pub data Outcome { minutes_over: List<Int>, peak_kj: F32, minutes_short: Int = 0 }
 
 pub fn Outcome.warm_cases(self) -> List<Size> {
+  claim every j in 0..result.size {
+    result[j] < @minutes_over.size and every i in 0..j { result[i] < result[j] }
+  }
+
   var cases = List<Size>()
   for case, minutes in @minutes_over {
     if minutes > 0 { cases.push(case) }

@@ -237,7 +237,7 @@ fn finish(
   }
 
   record = Record {
-    masks: child.masks(parents),
+    masks: child.masks(proof_only(layout), parents),
     slack: runner.slack,
     short_minutes: runner.parent.short_minutes,
     checkpoints,

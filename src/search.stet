@@ -1,7 +1,7 @@
 // Looks for a good timetable: each round varies the best so far, and simulates the variations.
 import random { Rng }
 import ./children { Candidate, Child, survivor_count }
-import ./defrosts { Change, Rule, Times, Timetable, follows, has_same_rules, keeps_rules }
+import ./defrosts { Change, Rule, Times, Timetable, are_changes_to, follows, has_same_rules }
 import ./outcome { Bar }
 import ./plant { Plant }
 import ./vectors { lane_count }
@@ -40,6 +40,8 @@ pub fn first_candidate(layout: Layout, rules: [Rule]) -> Candidate {
 }
 
 pub fn children_of(parents: [Candidate], edit rng: Rng) -> List<Child> {
+  claim every child in result { child.is_of(parents) }
+
   var children = List<Child>()
   for _ in 0..timetables_per_round / lane_count {
     // A batch has one parent, since the lanes run fastest when their defrosts mostly coincide.
@@ -133,10 +135,19 @@ pub fn staggered(rules: [Rule]) -> Timetable {
 // Changes a case or a few. Those whose food got too warm have an extra chance, or a large store
 // would spend most of its rounds on the others.
 fn variation(parent: [Times], warm_cases: [Size], edit rng: Rng) -> List<Change> {
-  claim keeps_rules(parent, result)
+  proved require every j in 0..warm_cases.size {
+    every i in 0..j { warm_cases[i] < warm_cases[j] }
+  }
+
+  claim are_changes_to(parent, result)
 
   var changes = List<Change>()
-  for case in warm_cases {
+  for done, case in warm_cases {
+    invariant are_changes_to(parent, changes)
+    invariant every change in changes {
+      every later in done..warm_cases.size { change.case < warm_cases[later] }
+    }
+
     if rng.chance(0.3) {
       var times = copy parent[case]
       vary(edit times, edit rng)
@@ -145,6 +156,8 @@ fn variation(parent: [Times], warm_cases: [Size], edit rng: Rng) -> List<Change>
   }
 
   loop {
+    invariant are_changes_to(parent, changes)
+
     case = rng.below(parent.size)
     at = changes.find_where(change => change.case == case) else changes.size
     if at == changes.size { changes.push(Change { case, times: parent[case] }) }

@@ -7,10 +7,11 @@ import masks as bit_masks
 import parallel
 import cpu/simd512
 import ./children { Candidate, Child, Cooling }
+import ./model { Model }
 import ./outcome { Bar }
 import ./plain { demand_period }
 import ./rows { CaseRow, Period, Setting, UnitRow, period_count }
-import ./vectors { lane_count }
+import ./vectors { Lane, has_lane, lane_count }
 import ./layout { Layout }
 import ./spread { Minutes, Record, Run, periods_per_checkpoint }
 import ./defrost_masks { Masks }
@@ -69,7 +70,7 @@ fn Pack.of(take cases: List<Size>, layout: Layout, parent: Candidate, child: Chi
 pub fn minutes_over_of(layout: Layout, parents: [Candidate], child: Child, bar: Bar) -> Int? {
   parent = parents[child.parent]
   record = parent.record else panic("a parent has no record")
-  masks = child.masks(parents)
+  masks = child.masks(proof_only(layout), parents)
   var run = Run.from(layout.units.map(units => CaseRow.at_start(units))), pack: Pack? = none
   for checkpoint in 0..period_count / periods_per_checkpoint {
     if is_short_after(record, checkpoint) {
@@ -217,3 +218,27 @@ simd fn is_sure_to_keep_up(
 
   spread.is_ample(most, slack, layout.plant.capacity)
 }
+
+pub spec fn is_cooling_of(model: Model, cooling: [List<Cooling>]) -> Bool {
+  opaque
+
+  every case in 0..model.size() {
+    case / lane_count < cooling.size
+      and cooling[case / lane_count].size == period_count
+      and every period in 0..period_count {
+        is_under(cooling[case / lane_count][period], case % lane_count, model, case, period)
+      }
+  }
+}
+
+spec fn is_under(cooling: Cooling, lane: Lane, model: Model, case: Int, period: Int) -> Bool {
+  every minute in 0..demand_period {
+    if has_lane(cooling.running[minute], lane) {
+      0.0
+        <= least_of(cooling.least_bits[lane])
+        <= model.asked(case, period * demand_period + minute)
+    }
+  }
+}
+
+inline fn least_of(top_half: u16) -> F32 { F32.from_bits(u32(top_half) << 16) }

@@ -149,7 +149,12 @@ fn run_job(
 }
 
 fn whole_week(layout: Layout, parents: [Candidate], child: Child, bar: Bar) -> Trial? {
-  spread.simulate_week(layout, child.masks(parents), bar, proof_only(child.timetable(parents)))
+  spread.simulate_week(
+    layout,
+    child.masks(proof_only(layout), parents),
+    bar,
+    proof_only(child.timetable(parents)),
+  )
 }
 
 fn passing(take trial: Trial, bar: Bar) -> Trial? {
