@@ -16,7 +16,9 @@ import ./vectors { Lane, Row, has_lane, lane_count }
 pub fn suits(plant: Plant) -> Bool {
   claim if result { is_suitable(plant) }
 
-  plant.capacity > 0.0 and plant.units.all(unit => is_ordinary(unit) and never_blocks(unit))
+  plant.capacity > 0.0
+    and plant.store_c.abs() <= 1e12
+    and plant.units.all(unit => is_ordinary(unit) and never_blocks(unit))
 }
 
 // Any case from a store file is. With such figures, frost stays finite and is never negative.

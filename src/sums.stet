@@ -290,3 +290,82 @@ pub proof fn Demands.across_is_near(self, rows: Int, row: [F32; 16]) {
     by_pairs(row[12], row[13], row[14], row[15]),
   )
 }
+
+// These demands, with the first few of some cases asking for other amounts.
+pub spec fn Demands.replaced(self, cases: [Int], given: Demands, count: Int) -> Demands {
+  opaque
+
+  claim result.kjs.size == @kjs.size, identical(result.scale, @scale)
+  claim if count <= 0 { identical(result, self) }
+
+  if count <= 0 { return self }
+
+  so_far = @replaced(cases, given, count - 1)
+  if cases.get(count - 1) is some(case) and 0 <= case < @kjs.size {
+    Demands { scale: @scale, kjs: so_far.kjs.with_item_at(case, given.kj(count - 1)) }
+  } else {
+    so_far
+  }
+}
+
+pub proof fn Demands.replaces(self, cases: [Int], taken: Demands, given: Demands, count: Int) {
+  require identical(taken.scale, @scale), identical(given.scale, @scale), 0 <= count <= cases.size
+  require every j in 0..cases.size {
+    0 <= cases[j] < @kjs.size
+      and identical(taken.kj(j), @kjs[cases[j]])
+      and every i in 0..j { cases[i] != cases[j] }
+  }
+
+  decreases count
+
+  spec mixed = @replaced(cases, given, count)
+  claim every i in 0..count { identical(mixed.kjs[cases[i]], given.kj(i)) }
+  claim every case in 0..@kjs.size {
+    identical(mixed.kjs[case], @kjs[case]) or any i in 0..count { cases[i] == case }
+  }
+
+  claim mixed.exact() == @exact() + given.exact_of_first(count) - taken.exact_of_first(count)
+
+  if count > 0 {
+    spec (so_far, case) = (@replaced(cases, given, count - 1), cases[count - 1])
+    @replaces(cases, taken, given, count - 1)
+    unfold @replaced(cases, given, count)
+    unfold given.exact_of_first(count)
+    unfold taken.exact_of_first(count)
+    prove identical(so_far.kjs[case], @kjs[case])
+    so_far.differs_in_one(mixed, case, @kjs.size)
+  }
+}
+
+proof fn Demands.differs_in_one(self, other: Demands, case: Int, count: Int) {
+  require identical(other.scale, @scale),
+    other.kjs.size == @kjs.size,
+    0 <= case,
+    0 <= count <= @kjs.size
+  require every i in 0..@kjs.size { i == case or identical(other.kjs[i], @kjs[i]) }
+  decreases count
+  claim other.exact_of_first(count)
+    == @exact_of_first(count) + if case < count { other.ticks(case) - @ticks(case) } else { 0 }
+
+  if count > 0 {
+    @differs_in_one(other, case, count - 1)
+    unfold @exact_of_first(count)
+    unfold other.exact_of_first(count)
+  }
+}
+
+pub spec fn zeros(scale: Scale, size: Int) -> Demands {
+  Demands { scale, kjs: range_list(0, size).map(_ => F32(0)) }
+}
+
+pub proof fn zeros_add_nothing(scale: Scale, size: Int, count: Int) {
+  require scale.is_valid(), 0 <= count <= size
+  decreases count
+  claim zeros(scale, size).exact_of_first(count) == 0
+
+  if count > 0 {
+    zeros_add_nothing(scale, size, count - 1)
+    scale.zero(0.0)
+    unfold zeros(scale, size).exact_of_first(count)
+  }
+}

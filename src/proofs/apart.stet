@@ -1,7 +1,9 @@
 part of apart
 
 pub spec fn is_suitable(plant: Plant) -> Bool {
-  plant.capacity > 0.0 and every unit in plant.units { is_suitable_unit(unit) }
+  plant.capacity > 0.0
+    and plant.store_c.abs() <= 1e12
+    and every unit in plant.units { is_suitable_unit(unit) }
 }
 
 spec fn is_suitable_unit(unit: Unit) -> Bool { is_ordinary(unit) and never_blocks(unit) }
@@ -134,6 +136,37 @@ pub proof fn always_sound(model: Model, case: Int, time: Int) {
       model.is_defrosting(case, time - 1),
       model.share(time - 1),
     )
+  }
+}
+
+// A spare lane is the same in every week, and at every time.
+pub proof fn spare_case_never_changes(model: Model, time: Int) {
+  require is_suitable(model.plant)
+  decreases max(time, 0)
+
+  spec zero = F32(0)
+  claim identical(model.state(-1, time), CaseState {
+    heat: Heat { air_c: zero, food_c: zero, frost: zero, switch_c: zero },
+    minutes_over: 0,
+  })
+
+  model.spare_case_is_idle(-1, time)
+  if time <= 0 {
+    unfold model.state(-1, time)
+  } else {
+    spec (heat, setting, share) =
+      (model.state(-1, time - 1).heat, setting_at(model.plant, time - 1), model.share(time - 1))
+    spare_case_never_changes(model, time - 1)
+    model.steps(-1, time - 1)
+    prove 0.0 <= share <= 1.0
+    unfold heat.next(model.unit(-1), setting.store_c, setting.is_open, false, share)
+    spec leak = zero * (setting.store_c - zero) - zero * (zero - zero)
+    spec to_air = leak - zero * share * zero
+    prove to_air * zero == 0.0 and zero * share * zero == 0.0
+    no_negative_zero(zero, to_air * zero)
+    no_negative_zero(zero, zero * share * zero)
+    is_an_amount(zero + to_air * zero)
+    is_an_amount(zero + zero * share * zero)
   }
 }
 
