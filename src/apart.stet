@@ -3,7 +3,7 @@
 part proofs/apart
 
 import cpu/simd512
-import ./model { CaseState, Heat, Model, is_amount, setting_at, unit_at }
+import ./model { CaseState, Heat, Model, amounts_add_up, is_amount, setting_at, unit_at }
 import ./plain { demand_period }
 import ./plant { Plant, Unit }
 import ./rows {
@@ -240,18 +240,7 @@ inline fn step_solo<U: Units>(
     }
   }
 
-  prove every k in 0..lane_count {
-    solo = Solo.of(units, setting, masks, start, k)
-    if solo.is_sound() {
-      can_skip_tests(solo.unit, row.lane(k).heat)
-        and identical(
-          solo.state(minute + 1),
-          row.lane(k).next(solo.unit, setting, has_lane(masks[minute], k), 1.0),
-        )
-    }
-  } by {
-    Solo.of(units, setting, masks, start, k).steps(minute)
-  }
+  proof solos_step(units, setting, masks, start, row, minute)
 
   // For most of the day no lane defrosts. With a mask of 0, the compiler drops that work.
   defrosting = masks[minute]
@@ -272,12 +261,19 @@ pub simd fn run_pair(
   edit extra: [Row],
 ) {
   require masks.size == 2, extra.size <= demand_period
+  claim has_run_pair(units, setting, masks[0], masks[1], old pair, pair, extra)
 
   simd512.enable()
   (uncounted, counted) =
     (Setting { ..setting, is_counted: false }, Setting { ..setting, is_counted: true })
   var first = pair[0].in_registers(), second = pair[1].in_registers()
   for minute in 0..extra.size {
+    invariant is_solo_row(units, uncounted, masks[0], pair[0], first, minute)
+    invariant is_solo_row(units, counted, masks[1], pair[1], second, minute)
+    invariant are_differences(units, setting, masks[0], masks[1], pair, extra, minute)
+
+    proof solos_step(units, uncounted, masks[0], pair[0], first, minute)
+    proof solos_step(units, counted, masks[1], pair[1], second, minute)
     var less = [F32(0); lane_count], more = [F32(0); lane_count]
     first.step_apart(units, uncounted, masks[0][minute], edit less)
     second.step_apart(units, counted, masks[1][minute], edit more)

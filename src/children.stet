@@ -27,6 +27,11 @@ pub spec fn Candidate.is_true(self, layout: Layout) -> Bool {
     and (@cooling.is_empty() or sieve.is_cooling_of(model, @cooling))
 }
 
+// Generations of patches add to a record's slack, so it's made afresh once that has doubled.
+pub fn Candidate.is_worn(self, layout: Layout) -> Bool {
+  @record is some(record) and record.slack > 2.0 * layout.slack()
+}
+
 // A lower bound on what a row's cases asked in a period, in one cache line.
 pub data Cooling {
   running: PeriodMasks,           // the lanes that asked for any, in each minute

@@ -331,3 +331,18 @@ pub proof fn Model.peak_is_highest(self, period: Int, periods: Int) {
   unfold @peak_kj(periods)
   if period < periods - 1 { @peak_is_highest(period, periods - 1) }
 }
+
+pub proof fn Model.adds_up_minutes(self, minutes_over: [Int], count: Int) {
+  require 0 <= count <= minutes_over.size
+  require every case in 0..minutes_over.size {
+    minutes_over[case] == @state(case, end_time).minutes_over
+  }
+
+  decreases count
+  claim minutes_over[..count].sum() == @minutes_over_of_first(count, end_time)
+
+  if count > 0 {
+    @adds_up_minutes(minutes_over, count - 1)
+    unfold @minutes_over_of_first(count, end_time)
+  }
+}

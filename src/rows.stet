@@ -145,6 +145,10 @@ pub inline fn CaseRow.in_registers(self) -> CaseRow {
 }
 
 pub fn CaseRow.copy_lane(edit self, lane: Lane, from: CaseRow, from_lane: Lane) {
+  claim every k in 0..lane_count {
+    identical(@lane(k), if k == lane { from.lane(from_lane) } else { (old self).lane(k) })
+  }
+
   @air_c[lane] = from.air_c[from_lane]
   @food_c[lane] = from.food_c[from_lane]
   @frost[lane] = from.frost[from_lane]

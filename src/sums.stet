@@ -369,3 +369,15 @@ pub proof fn zeros_add_nothing(scale: Scale, size: Int, count: Int) {
     unfold zeros(scale, size).exact_of_first(count)
   }
 }
+
+pub proof fn Demands.is_part_of_all(self, index: Int) {
+  require @are_measured(), 0 <= index < @kjs.size
+  claim @scale.is_near(@kj(index), @ticks(index), 0), 0 <= @ticks(index) <= @exact()
+  claim @exact_of_first(index + 1) == @exact_of_first(index) + @ticks(index)
+  claim 0 <= @exact_of_first(index) and @exact_of_first(index + 1) <= @exact()
+
+  @has_ticks(index)
+  @grows(index, index + 1)
+  @grows(index + 1, @kjs.size)
+  unfold @exact_of_first(index + 1)
+}

@@ -183,10 +183,8 @@ pub fn prepare(edit parents: [Candidate], layout: Layout, method: Method) {
   }
 }
 
-// Generations of patches add to a record's slack, so it's made afresh once that has doubled.
 fn needs_record(parent: Candidate, layout: Layout) -> Bool {
-  record = parent.record else return true
-  record.slack > 2.0 * layout.slack()
+  parent.record is none or parent.is_worn(layout)
 }
 
 pub fn in_full(layout: Layout, timetable: [Times]) -> Trial {

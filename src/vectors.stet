@@ -12,16 +12,54 @@ pub type PeriodRows = [Row; demand_period]
 
 // Turns a row for each minute into a row for each lane, whose spare item is 0.
 pub inline fn transpose(by_minute: PeriodRows, edit by_lane: [Row; lane_count]) {
+  claim is_transposed(by_minute, by_lane)
+
   var square = [[F32(0); lane_count]; lane_count], other = [[F32(0); lane_count]; lane_count]
   for minute in 0..demand_period { square[minute] = by_minute[minute] }
+  spec given = square
   deal(square, edit other)
   deal(other, edit square)
+  prove every row in 0..lane_count {
+    every k in 0..lane_count {
+      identical(square[row][k], given[4 * (row % 4) + k / 4][4 * (k % 4) + row / 4])
+    }
+  } by {
+    cases row, k
+  }
+
+  spec halfway = square
   deal(square, edit other)
   deal(other, edit by_lane)
+  prove every row in 0..lane_count {
+    every k in 0..lane_count {
+      identical(by_lane[row][k], halfway[4 * (row % 4) + k / 4][4 * (k % 4) + row / 4])
+    }
+  } by {
+    cases row, k
+  }
+
+  prove every row in 0..lane_count {
+    every k in 0..lane_count { identical(by_lane[row][k], given[k][row]) }
+  } by {
+    cases row, k
+  }
+}
+
+pub spec fn is_transposed(by_minute: PeriodRows, by_lane: [Row; lane_count]) -> Bool {
+  every k in 0..lane_count {
+    by_lane[k][demand_period] == 0.0
+      and every minute in 0..demand_period { identical(by_lane[k][minute], by_minute[minute][k]) }
+  }
 }
 
 // Moves the items in even places to the top half, and the others to the bottom.
 inline fn deal(square: [Row; lane_count], edit halves: [Row; lane_count]) {
+  claim every row in 0..lane_count {
+    every k in 0..lane_count {
+      identical(halves[row][k], square[2 * (row % 8) + k / 8][2 * (k % 8) + row / 8])
+    }
+  }
+
   for row in 0..8 {
     halves[row] = every_other(square[2 * row], square[2 * row + 1], 0)
     halves[row + 8] = every_other(square[2 * row], square[2 * row + 1], 1)

@@ -86,13 +86,13 @@ pub proof fn stays_sound(
   }
 }
 
-proof fn no_negative_zero(a: F32, b: F32) {
+pub proof fn no_negative_zero(a: F32, b: F32) {
   claim if is_amount(a) {
     not identical(a + b, F32(-0.0)) and not identical(a - b, F32(-0.0))
   }
 }
 
-proof fn is_an_amount(kj: F32) {
+pub proof fn is_an_amount(kj: F32) {
   require kj >= 0.0, not identical(kj, F32(-0.0))
   claim is_amount(kj)
 }
@@ -493,4 +493,78 @@ pub proof fn Solo.goes_as(self, model: Model, case: Int, period: Int, minute: In
     prove not model.is_short(time + minute - 1)
     prove identical(setting_at(model.plant, time + (minute - 1)), setting_at(model.plant, time))
   }
+}
+
+// What `step_apart` needs, in each lane, to take a row through one more minute.
+proof fn solos_step<U: Units>(
+  units: U,
+  setting: Setting,
+  masks: PeriodMasks,
+  start: CaseRow,
+  row: CaseRow,
+  minute: Int,
+) {
+  require 0 <= minute < demand_period, is_solo_row(units, setting, masks, start, row, minute)
+  claim every k in 0..lane_count {
+    solo = Solo.of(units, setting, masks, start, k)
+    if solo.is_sound() {
+      can_skip_tests(solo.unit, row.lane(k).heat)
+        and identical(
+          solo.state(minute + 1),
+          row.lane(k).next(solo.unit, setting, has_lane(masks[minute], k), 1.0),
+        )
+        and identical(0.0 + solo.asked(minute), solo.asked(minute))
+    }
+  } by {
+    Solo.of(units, setting, masks, start, k).steps(minute)
+    amounts_add_up(0.0, Solo.of(units, setting, masks, start, k).asked(minute))
+  }
+}
+
+spec fn are_differences(
+  units: UnitRow,
+  setting: Setting,
+  old_masks: PeriodMasks,
+  new_masks: PeriodMasks,
+  before: [CaseRow; 2],
+  extra: [Row],
+  minutes: Int,
+) -> Bool {
+  minutes <= extra.size and every minute in 0..minutes {
+    every k in 0..lane_count {
+      first = Solo.of(units, Setting { ..setting, is_counted: false }, old_masks, before[0], k)
+      second = Solo.of(units, Setting { ..setting, is_counted: true }, new_masks, before[1], k)
+      if first.is_sound() and second.is_sound() {
+        identical(extra[minute][k], second.asked(minute) - first.asked(minute))
+      }
+    }
+  }
+}
+
+pub spec fn has_run_pair(
+  units: UnitRow,
+  setting: Setting,
+  old_masks: PeriodMasks,
+  new_masks: PeriodMasks,
+  before: [CaseRow; 2],
+  after: [CaseRow; 2],
+  extra: [Row],
+) -> Bool {
+  are_differences(units, setting, old_masks, new_masks, before, extra, extra.size)
+    and is_solo_row(
+      units,
+      Setting { ..setting, is_counted: false },
+      old_masks,
+      before[0],
+      after[0],
+      extra.size,
+    )
+    and every k in 0..lane_count {
+      second = Solo.of(units, Setting { ..setting, is_counted: true }, new_masks, before[1], k)
+      if second.is_sound() {
+        identical(after[1].lane(k).heat, second.state(extra.size).heat)
+          and after[1].minutes_over[k]
+            == if setting.is_counted { second.state(extra.size).minutes_over } else { 0 }
+      }
+    }
 }
