@@ -158,11 +158,15 @@ pub fn CaseRow.copy_lane(edit self, lane: Lane, from: CaseRow, from_lane: Lane) 
 
 // The lanes that would go on differently. Their minutes over so far don't matter to that.
 pub inline fn CaseRow.lanes_unlike(self, other: CaseRow) -> LaneMask {
+  claim every k in 0..lane_count {
+    has_lane(result, k) or identical(@lane(k).heat, other.lane(k).heat)
+  }
+
   bit_masks.bitmask_x16(k => {
-    (@air_c[k] != other.air_c[k])
-      | (@food_c[k] != other.food_c[k])
-      | (@frost[k] != other.frost[k])
-      | (@switch_c[k] != other.switch_c[k])
+    (@air_c[k].bits() != other.air_c[k].bits())
+      | (@food_c[k].bits() != other.food_c[k].bits())
+      | (@frost[k].bits() != other.frost[k].bits())
+      | (@switch_c[k].bits() != other.switch_c[k].bits())
   })
 }
 

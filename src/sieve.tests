@@ -55,8 +55,9 @@ test "the cooling that's kept for a parent is a little under what its cases aske
   var rng = random.new(1)
   store = supermarket(20, 0.7, edit rng)
   layout = Layout.of(plant_of(store))
-  record = trials.in_full(layout, any_timetable(store, edit rng)).record else panic("no record")
-  cooling = cooling_in(layout, record)
+  timetable = any_timetable(store, edit rng)
+  record = trials.in_full(layout, timetable).record else panic("no record")
+  cooling = cooling_in(layout, record, proof_only(timetable))
   for period, demands in record.demand {
     for minute, demand in demands {
       var least = F32(0)

@@ -178,7 +178,7 @@ pub fn prepare(edit parents: [Candidate], layout: Layout, method: Method) {
 
   for edit parent in parents {
     if method is :sieves and parent.cooling.is_empty() and parent.record is some(record) {
-      parent.cooling = sieve.cooling_in(layout, record)
+      parent.cooling = sieve.cooling_in(layout, record, proof_only(parent.timetable))
     }
   }
 }

@@ -193,7 +193,7 @@ pub proof fn Twins.bound(self, timetable: [Times], time: Int) {
   require @are_valid()
 
   spec given = @seating(timetable).demands(time)
-  claim given.are_measured(), 0 <= given.exact() <= most_demand
+  claim given.are_measured(), 0 <= given.exact() <= @exact(timetable, time) <= most_demand
 
   spec whole = @layout.seating(timetable).demands(time)
   spec (nothing, taken) = (sums.zeros(whole.scale, @size()), sums.zeros(whole.scale, @cases.size))
@@ -204,11 +204,7 @@ pub proof fn Twins.bound(self, timetable: [Times], time: Int) {
   nothing.replaces(@cases, taken, given, @cases.size)
   sums.zeros_add_nothing(whole.scale, @size(), @size())
   sums.zeros_add_nothing(whole.scale, @cases.size, @cases.size)
-  prove every case in 0..@size() {
-    0.0 <= mixed.kjs[case] <= @layout.plant.units[case].cooling
-  } by {
-    @layout.bounds_case(timetable, case, time)
-  }
-
-  @layout.bounds(mixed)
+  prove every case in 0..@size() { 0.0 <= mixed.kjs[case] <= whole.kjs[case] }
+  mixed.are_under(whole, @size())
+  given.grows(0, @cases.size)
 }

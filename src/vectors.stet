@@ -101,6 +101,12 @@ pub inline fn exceeds(row: Row, limit: F32) -> Bool {
 
 pub inline fn has_lane(mask: LaneMask, lane: Lane) -> Bool { u32(mask) & (u32(1) << lane) != 0 }
 
+pub inline fn with_lane(mask: LaneMask, lane: Lane) -> LaneMask {
+  claim every k in 0..lane_count { has_lane(result, k) == (k == lane or has_lane(mask, k)) }
+
+  mask | (LaneMask(1) << lane)
+}
+
 // Each of these is one instruction, which `max` and `min` aren't, because of their care for NaN.
 pub inline fn larger(a: F32, b: F32) -> F32 {
   if a > b { a } else { b }
