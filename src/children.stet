@@ -45,6 +45,11 @@ pub spec fn Child.is_of(self, parents: [Candidate]) -> Bool {
   @parent < parents.size and are_changes_to(parents[@parent].timetable, @changes)
 }
 
+pub spec fn are_family(layout: Layout, parents: [Candidate], children: [Child]) -> Bool {
+  (every parent in parents { parent.is_true(layout) })
+    and every child in children { child.is_of(parents) }
+}
+
 // Its parent's timetable, with its changes made.
 pub spec fn Child.times(self, parents: [Candidate]) -> [Times] {
   if @parent < parents.size {

@@ -346,3 +346,10 @@ pub proof fn Model.adds_up_minutes(self, minutes_over: [Int], count: Int) {
     unfold @minutes_over_of_first(count, end_time)
   }
 }
+
+pub proof fn Model.has_figures(self, outcome: Outcome) {
+  require @has_outcome(outcome)
+  claim outcome.minutes_over.sum() == @minutes_over(end_time), is_amount(outcome.peak_kj)
+
+  @adds_up_minutes(outcome.minutes_over, outcome.minutes_over.size)
+}

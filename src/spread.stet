@@ -54,7 +54,9 @@ pub simd fn simulate_week(
   spec model = layout.model(timetable)
   proved require seating.has_masks(masks)
   claim if result is some(trial) {
-    trial.is_of(layout, timetable) and trial.record is not none
+    trial.is_of(layout, timetable)
+      and trial.record is some(record)
+      and identical(record.slack, layout.slack())
   } else {
     model.misses(bar)
   }

@@ -1,10 +1,13 @@
 // Finds out how a round's children would do, with as little simulation as gives exact answers.
 // The choices here only decide how long that takes.
+part proofs/trials
+
 import parallel
-import ./children { Candidate, Child, survivor_count }
+import ./children { Candidate, Child, are_family, survivor_count }
 import ./defrosts { Times }
 import ./lanes
-import ./outcome { Bar }
+import ./model { Model, end_time }
+import ./outcome { Bar, Outcome }
 import ./patch
 import ./vectors { lane_count }
 import ./sieve
@@ -33,7 +36,36 @@ pub fn best_method(layout: Layout, parents: [Candidate], children: [Child], bar:
   if case_count >= 48 and minutes_short <= 20 { :sieves } else { :batches }
 }
 
-// Returns each child's trial, or none if it can't survive. The parents have to be prepared.
+// Each trial has the plain simulation's figures for that very child's timetable. A child has none
+// only if it can't survive.
+pub spec fn are_trials_of(
+  trials: [Trial?],
+  layout: Layout,
+  parents: [Candidate],
+  children: [Child],
+  bar: Bar,
+) -> Bool {
+  trials.size == children.size and every i in 0..children.size {
+    timetable = children[i].times(parents)
+    if trials[i] is some(trial) {
+      trial.is_of(layout, timetable)
+    } else {
+      cannot_survive(layout.model(timetable), bar, trials)
+    }
+  }
+}
+
+// It's worse than the bar, or four of the other children have fewer minutes over.
+pub spec fn cannot_survive(model: Model, bar: Bar, trials: [Trial?]) -> Bool {
+  minutes_over = model.minutes_over(end_time)
+  model.misses(bar) or trials.count(trial => has_fewer_than(trial, minutes_over)) >= survivor_count
+}
+
+pub spec fn has_fewer_than(trial: Trial?, minutes_over: Int) -> Bool {
+  trial is some(found) and found.outcome.minutes_over.sum() < minutes_over
+}
+
+// The parents have to be prepared.
 pub fn run_all(
   method: Method,
   layout: Layout,
@@ -41,6 +73,10 @@ pub fn run_all(
   children: [Child],
   bar: Bar,
 ) -> List<Trial?> {
+  proved require are_family(layout, parents, children)
+  proved require method is :batches or every parent in parents { not parent.is_worn(layout) }
+  claim are_trials_of(result, layout, parents, children, bar)
+
   match method {
     :batches => in_batches(layout, parents, children, bar)
     :patches => with_patches(layout, parents, children, bar)
@@ -50,23 +86,67 @@ pub fn run_all(
 
 // Runs every case of 16 children at a time, and leaves out those that miss the bar.
 fn in_batches(layout: Layout, parents: [Candidate], children: [Child], bar: Bar) -> List<Trial?> {
-  parallel
-    .map(children.chunks(lane_count).list(), batch => {
-      outcomes = lanes.simulate_weeks(layout.plant, batch.map(child => child.timetable(parents)))
-      outcomes.map(outcome => passing(Trial { outcome }, bar))
-    })
-    .flatten()
+  proved require are_family(layout, parents, children)
+  claim are_trials_of(result, layout, parents, children, bar) by {
+    fair_ones_will_do(result, layout, parents, children, bar)
+  }
+
+  batches = parallel.filled_by(children.size.ceil_div(lane_count), batch => {
+    first = lane_count * batch
+    run_batch(layout, parents, children[first..min(first + lane_count, children.size)], bar)
+  })
+
+  List.filled_by(children.size, index => batches[index / lane_count][index % lane_count])
+}
+
+fn run_batch(layout: Layout, parents: [Candidate], batch: [Child], bar: Bar) -> List<Trial?> {
+  proved require every child in batch { child.is_of(parents) }
+  claim are_all_fair(result, layout, parents, batch, bar)
+
+  outcomes = lanes.simulate_weeks(layout.plant, batch.map(child => child.timetable(parents)))
+  var trials = List<Trial?>()
+  for index, outcome in outcomes {
+    invariant trials.size == index,
+      every i in 0..index { is_fair(trials[i], layout, batch[i].times(parents), bar) }
+
+    trials.push(
+      passing(Trial { outcome }, bar, proof_only(layout), proof_only(batch[index].times(parents)))
+    )
+  }
+
+  trials
 }
 
 // Counts each child's minutes over. Only those with few enough to survive are then run in full,
 // for their peaks.
 fn with_sieves(layout: Layout, parents: [Candidate], children: [Child], bar: Bar) -> List<Trial?> {
+  proved require are_family(layout, parents, children)
+  claim are_trials_of(result, layout, parents, children, bar)
+
   counts = parallel.map(children, child => sieve.minutes_over_of(layout, parents, child, bar))
-  most = counts.filter_map(count => count).sorted().get(survivor_count - 1) else bar.minutes_over
-  parallel.filled_by(children.size, index => {
-    if (try counts[index]) > most { return none }
-    passing(try whole_week(layout, parents, children[index], bar), bar)
+  prove are_counts_of(counts, layout, parents, children, bar)
+  most = most_to_survive(counts, bar)
+  trials = parallel.filled_by(children.size, index => {
+    if counts[index] is some(count) and count <= most {
+      whole_week(layout, parents, children[index], bar)
+    } else {
+      none
+    }
   })
+
+  proof sieved_will_do(trials, counts, most, layout, parents, children, bar)
+  trials
+}
+
+fn most_to_survive(counts: [Int?], bar: Bar) -> Int {
+  claim result == bar.minutes_over
+    or counts.count(count => is_at_most(count, result)) >= survivor_count
+
+  sorted = counts.filter_map(count => count).sorted()
+  most = sorted.get(survivor_count - 1) else return bar.minutes_over
+  proof four_are_at_most(sorted)
+  proof known_ones_count(counts, most)
+  most
 }
 
 // Work for one core: the indexes of children that share a row of lanes, or of one that needs all.
@@ -74,22 +154,63 @@ type Job = patched(List<Int>) | whole(Int)
 
 // Patches a parent's record where it can, and runs the other children in full, one by one.
 fn with_patches(layout: Layout, parents: [Candidate], children: [Child], bar: Bar) -> List<Trial?> {
-  passed =
-    parallel.map(jobs_for(parents, children), job => run_job(job, layout, parents, children, bar))
+  proved require are_family(layout, parents, children),
+    every parent in parents { not parent.is_worn(layout) }
+  claim are_trials_of(result, layout, parents, children, bar) by {
+    fair_ones_will_do(result, layout, parents, children, bar)
+  }
+
+  jobs = jobs_for(parents, children)
+  tried = parallel.map(jobs, job => run_job(job, layout, parents, children, bar))
+  spec by_job = tried
   var trials = List<Trial?>.filled(children.size, none)
-  for of_job in take passed {
-    for (index, trial) in take of_job { trials[index] = trial }
+  for done, of_job in take tried {
+    invariant trials.size == children.size
+    invariant every i in 0..children.size {
+      is_fair(trials[i], layout, children[i].times(parents), bar)
+        or any later in done..jobs.size { jobs[later].has(i) }
+    }
+
+    put_in_place(edit trials, of_job)
   }
 
   trials
 }
 
+fn put_in_place(edit trials: [Trial?], take tried: List<(Int, Trial?)>) {
+  spec given = old tried
+  claim every i in 0..trials.size {
+    (any entry in given { entry.0 == i and identical(trials[i], entry.1) })
+      or (not is_tried(given, i) and identical(trials[i], (old trials)[i]))
+  }
+
+  for done, (index, trial) in take tried {
+    invariant every i in 0..trials.size {
+      (any j in 0..done { given[j].0 == i and identical(trials[i], given[j].1) })
+        or ((every j in 0..done { given[j].0 != i }) and identical(trials[i], (old trials)[i]))
+    }
+
+    trials[index] = trial
+  }
+}
+
 // A row runs until its last child is given up, and the less a child differs the longer it tends to
 // last. So like children share a row, and the jobs that take longest come first.
 fn jobs_for(parents: [Candidate], children: [Child]) -> List<Job> {
+  claim every i in 0..children.size {
+    any job in result { job.has(i) }
+  }
+
   var packed = List<List<Int>>(), free_lanes = List<Int>(), whole = List<Job>()
   all_indexes = List.filled_by(children.size, index => index)
-  for index in all_indexes.sorted_by(i => moved_count(parents, children[i])) {
+  prove every i in 0..children.size { all_indexes[i] == i and all_indexes.has(i) }
+  in_order = all_indexes.sorted_by(i => moved_count(parents, children[i]))
+  prove every i in 0..children.size { in_order.has(i) }
+  for done, index in in_order {
+    invariant every i in 0..done {
+      (any job in whole { job.has(in_order[i]) }) or any row in packed { row.has(in_order[i]) }
+    }
+
     child = children[index]
     if not patch.is_promising(parents[child.parent], child) {
       whole.push(:whole(index))
@@ -97,13 +218,28 @@ fn jobs_for(parents: [Candidate], children: [Child]) -> List<Job> {
     }
 
     row = free_lanes.find_where(free => free >= child.changes.size) else packed.size
-    packed.grow_to(row + 1, [])
+    add_to_row(edit packed, row, index)
     free_lanes.grow_to(row + 1, lane_count)
-    packed[row].push(index)
     free_lanes[row] -= child.changes.size
   }
 
-  packed.map(indexes => Job.patched(indexes)) + whole
+  patched = packed.map(indexes => Job.patched(indexes))
+  prove every row in 0..packed.size {
+    every index in packed[row] { (patched + whole)[row].has(index) }
+  }
+
+  prove every at in 0..whole.size { identical((patched + whole)[patched.size + at], whole[at]) }
+  patched + whole
+}
+
+fn add_to_row(edit packed: List<List<Int>>, row: Size, index: Int) {
+  claim row < packed.size, packed[row].has(index), packed.size >= (old packed).size
+  claim every r in 0..(old packed).size {
+    every earlier in (old packed)[r] { packed[r].has(earlier) }
+  }
+
+  packed.grow_to(row + 1, [])
+  packed[row].push(index)
 }
 
 fn moved_count(parents: [Candidate], child: Child) -> Int {
@@ -116,48 +252,85 @@ fn moved_count(parents: [Candidate], child: Child) -> Int {
   count
 }
 
-// Returns the children that pass the bar, by their indexes.
+// Returns the trials of the job's children, by their indexes.
 fn run_job(
   job: Job,
   layout: Layout,
   parents: [Candidate],
   children: [Child],
   bar: Bar,
-) -> List<(Int, Trial)> {
-  (indexes, verdicts) = match job {
-    :patched(indexes) => (
-      copy indexes,
-      patch.simulate_weeks(layout, parents, indexes.map(index => children[index]), bar),
-    )
-    :whole(index) => (List.filled(1, index), List.filled(1, patch.Verdict.coupled))
+) -> List<(Int, Trial?)> {
+  proved require are_family(layout, parents, children),
+    every parent in parents { not parent.is_worn(layout) }
+  claim are_fair_at(result, layout, parents, children, bar)
+  claim every i in 0..children.size {
+    if job.has(i) { is_tried(result, i) }
   }
 
-  var passed = List<(Int, Trial)>()
+  indexes = match job {
+    :whole(index) => return [(index, whole_week(layout, parents, children[index], bar))]
+    :patched(indexes) => indexes
+  }
+
+  verdicts = patch.simulate_weeks(layout, parents, indexes.map(index => children[index]), bar)
+  var tried = List<(Int, Trial?)>()
   for at, verdict in take verdicts {
-    found = match take verdict {
-      :missed => none
-      :coupled => whole_week(layout, parents, children[indexes[at]], bar)
-      :finished(trial) => some(trial)
-    }
+    invariant tried.size == at, are_fair_at(tried, layout, parents, children, bar)
+    invariant every j in 0..at { tried[j].0 == indexes[j] }
 
-    if take found is some(trial) and passing(trial, bar) is some(kept) {
-      passed.push((indexes[at], kept))
-    }
+    tried.push((indexes[at], trial_after(verdict, layout, parents, children[indexes[at]], bar)))
   }
 
-  passed
+  tried
+}
+
+fn trial_after(
+  take verdict: patch.Verdict,
+  layout: Layout,
+  parents: [Candidate],
+  child: Child,
+  bar: Bar,
+) -> Trial? {
+  spec timetable = child.times(parents)
+  proved require child.is_of(parents),
+    parents[child.parent].is_true(layout),
+    verdict.is_of(layout, timetable, bar)
+  claim is_fair(result, layout, timetable, bar) by {
+    unfold is_fair(result, layout, timetable, bar)
+  }
+
+  proof unfold verdict.is_of(layout, timetable, bar)
+  match take verdict {
+    :missed => none
+    :coupled => whole_week(layout, parents, child, bar)
+    :finished(trial) => passing(trial, bar, proof_only(layout), proof_only(timetable))
+  }
 }
 
 fn whole_week(layout: Layout, parents: [Candidate], child: Child, bar: Bar) -> Trial? {
-  spread.simulate_week(
-    layout,
-    child.masks(proof_only(layout), parents),
-    bar,
-    proof_only(child.timetable(parents)),
-  )
+  spec timetable = child.times(parents)
+  proved require child.is_of(parents), parents[child.parent].is_true(layout)
+  claim is_fair(result, layout, timetable, bar) by {
+    unfold is_fair(result, layout, timetable, bar)
+  }
+
+  masks = child.masks(proof_only(layout), parents)
+  trial = try spread.simulate_week(layout, masks, bar, proof_only(timetable))
+  passing(trial, bar, proof_only(layout), proof_only(timetable))
 }
 
-fn passing(take trial: Trial, bar: Bar) -> Trial? {
+fn passing(
+  take trial: Trial,
+  bar: Bar,
+  layout: ProofOnly<Layout>,
+  timetable: ProofOnly<List<Times>>,
+) -> Trial? {
+  proved require trial.is_of(layout, timetable)
+  claim is_fair(result, layout, timetable, bar) by {
+    unfold is_fair(result, layout, timetable, bar)
+  }
+
+  proof layout.model(timetable).has_figures(trial.outcome)
   if bar.is_missed_by(trial.outcome.minutes_over.sum(), trial.outcome.peak_kj) { return none }
 
   // With no bar every child passes, and their records would be most of the program's memory.
@@ -167,19 +340,38 @@ fn passing(take trial: Trial, bar: Bar) -> Trial? {
 
 // Works out what the method needs to know of the parents' weeks. Most rounds, they have it all.
 pub fn prepare(edit parents: [Candidate], layout: Layout, method: Method) {
-  claim every i in 0..parents.size { identical(parents[i].timetable, (old parents)[i].timetable) }
+  proved require every parent in parents { parent.is_true(layout) }
+  claim every i in 0..parents.size { is_still(parents[i], (old parents)[i], layout) }
+  claim method is :batches or every parent in parents { not parent.is_worn(layout) }
 
   if method is :batches { return }
   if parents.any(parent => needs_record(parent, layout)) {
-    parents.parallel_each((_, edit parent) => {
-      if needs_record(parent, layout) { parent.record = in_full(layout, parent.timetable).record }
-    })
+    parents.parallel_each((_, edit parent) => give_record(edit parent, layout))
   }
 
-  for edit parent in parents {
-    if method is :sieves and parent.cooling.is_empty() and parent.record is some(record) {
-      parent.cooling = sieve.cooling_in(layout, record, proof_only(parent.timetable))
-    }
+  if method is :sieves {
+    for edit parent in parents { give_cooling(edit parent, layout) }
+  }
+}
+
+pub spec fn is_still(now: Candidate, before: Candidate, layout: Layout) -> Bool {
+  identical(now.timetable, before.timetable)
+    and identical(now.outcome, before.outcome)
+    and if before.is_true(layout) { now.is_true(layout) }
+}
+
+fn give_record(edit parent: Candidate, layout: Layout) {
+  claim is_still(parent, old parent, layout), not parent.is_worn(layout)
+
+  if needs_record(parent, layout) { parent.record = in_full(layout, parent.timetable).record }
+}
+
+fn give_cooling(edit parent: Candidate, layout: Layout) {
+  proved require parent.is_true(layout)
+  claim is_still(parent, old parent, layout), identical(parent.record, old parent.record)
+
+  if parent.cooling.is_empty() and parent.record is some(record) {
+    parent.cooling = sieve.cooling_in(layout, record, proof_only(parent.timetable))
   }
 }
 
@@ -188,6 +380,10 @@ fn needs_record(parent: Candidate, layout: Layout) -> Bool {
 }
 
 pub fn in_full(layout: Layout, timetable: [Times]) -> Trial {
+  claim result.is_of(layout, timetable)
+  claim result.record is some(record) and not (record.slack > 2.0 * layout.slack())
+
+  proof spread.has_slack(layout)
   spread.simulate_week(layout, spread.masks_of(layout, timetable), Bar {}, proof_only(timetable))
     else panic("there's no bar to miss")
 }

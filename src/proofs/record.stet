@@ -129,9 +129,13 @@ proof fn advance_estimates(layout: Layout, timetable: [Times], demand: Minutes, 
 }
 
 pub proof fn has_slack(layout: Layout) {
-  claim is_slack(layout, layout.slack())
+  claim is_slack(layout, layout.slack()), not (layout.slack() > 2.0 * layout.slack())
 
-  if layout.can_run_apart { layout.can_estimate() }
+  if layout.can_run_apart {
+    layout.can_estimate()
+    layout.scale().multiplies(layout.slack())
+    layout.scale().keeps_order(2.0 * layout.slack(), layout.slack())
+  }
 }
 
 // This is what `period_slack` is for.
