@@ -25,6 +25,8 @@ fn check(is_true: Bool, complaint: LogLine) {
 }
 
 fn survivors_in_full(layout: Layout, parents: [Candidate], children: [Child]) -> List<Candidate> {
+  proved require every child in children { child.is_of(parents) }
+
   timetables = children.map(child => child.timetable(parents))
   outcomes = parallel
     .map(timetables.chunks(16).list(), batch => lanes.simulate_weeks(layout.plant, batch))
@@ -71,6 +73,8 @@ fn follow(store: Store, rounds: Size, edit rng: random.Rng, edit seen: Seen) {
   layout = Layout.of(plant_of(store))
   var survivors: List<Candidate> = [search.first_candidate(layout, store.defrost_rules())]
   for round in 0..rounds {
+    invariant search.are_ranked(survivors), every survivor in survivors { survivor.is_true(layout) }
+
     children = search.children_of(survivors, edit rng)
     method = trials.best_method(layout, survivors, children, search.bar_for(survivors))
     seen.rounds_by_method[Int(method)] += 1

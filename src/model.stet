@@ -190,7 +190,8 @@ pub spec fn Model.minutes_short(self, time: Int) -> Int {
 pub spec fn Model.minutes_over_of_first(self, count: Int, time: Int) -> Int {
   opaque
 
-  claim result >= 0, if count <= 0 { result == 0 }
+  claim 0 <= result <= max(count, 0) * minutes_per_week or (result >= 0 and time > end_time)
+  claim if count <= 0 { result == 0 }
 
   if count <= 0 {
     0

@@ -1,13 +1,16 @@
 // Looks for a good timetable: each round varies the best so far, and simulates the variations.
+part proofs/search
+
 import random { Rng }
-import ./children { Candidate, Child, survivor_count }
+import ./children { Candidate, Child, Figures, are_family, figures_of, survivor_count }
 import ./defrosts { Change, Rule, Times, Timetable, are_changes_to, follows, has_same_rules }
+import ./model { Model, end_time, is_amount }
 import ./outcome { Bar }
 import ./plant { Plant }
 import ./vectors { lane_count }
 import ./layout { Layout }
 import ./spread { Trial }
-import ./trials
+import ./trials { cannot_survive, has_fewer_than }
 import ./week { minutes_per_day }
 
 // This doesn't depend on the number of cores, so that the answer doesn't either.
@@ -20,11 +23,16 @@ const reaches = [5, 20, 90, 720]
 pub fn best_candidate(plant: Plant, rules: [Rule], rounds: Size, seed: u64) -> Candidate {
   require rules.size == plant.units.size, rules.size > 0
   claim follows(result.timetable, rules)
+  claim Model { plant, timetable: result.timetable }.has_outcome(result.outcome)
 
   layout = Layout.of(plant)
   var rng = random.new(seed), survivors: List<Candidate> = [first_candidate(layout, rules)]
   for _ in 0..rounds {
-    invariant every survivor in survivors { follows(survivor.timetable, rules) }
+    invariant every survivor in survivors {
+      follows(survivor.timetable, rules) and survivor.is_true(layout)
+    }
+
+    invariant are_ranked(survivors)
 
     children = children_of(survivors, edit rng)
     survivors = next_survivors(layout, survivors, children)
@@ -34,6 +42,9 @@ pub fn best_candidate(plant: Plant, rules: [Rule], rounds: Size, seed: u64) -> C
 }
 
 pub fn first_candidate(layout: Layout, rules: [Rule]) -> Candidate {
+  require rules.size == layout.plant.units.size
+  claim follows(result.timetable, rules), result.is_true(layout)
+
   timetable = staggered(rules)
   Trial { outcome, record } = trials.in_full(layout, timetable)
   Candidate { timetable, outcome, record }
@@ -64,36 +75,157 @@ pub fn next_survivors(
   take parents: List<Candidate>,
   children: [Child],
 ) -> List<Candidate> {
+  spec before = old parents
+  proved require are_family(layout, parents, children), are_ranked(parents)
+  claim are_ranked(result)
   claim every kept in result {
-    any parent in old parents { has_same_rules(kept.timetable, parent.timetable) }
+    kept.is_true(layout)
+      and any parent in before { has_same_rules(kept.timetable, parent.timetable) }
+  }
+
+  // Whatever the shortcuts did, this is so of each child's week in the plain simulation.
+  claim every child in children {
+    is_kept_or_beaten(result, child.times(before), figures_of(layout.model(child.times(before))))
+  }
+
+  claim every parent in before {
+    is_kept_or_beaten(result, parent.timetable, parent.figures())
+  }
+
+  // The harm: no timetable that was tried keeps more food cold than the one that comes first.
+  claim every child in children {
+    result[0].outcome.minutes_over.sum() <= layout.model(child.times(before)).minutes_over(end_time)
   }
 
   bar = bar_for(parents)
   method = trials.best_method(layout, parents, children, bar)
   trials.prepare(edit parents, layout, method)
+  prove every child in children {
+    child.is_of(parents) and identical(child.times(parents), child.times(before))
+  }
+
+  prove every i in 0..before.size { identical(parents[i].figures(), before[i].figures()) }
   tried = trials.run_all(method, layout, parents, children, bar)
+  best_of_round(proof_only(layout), parents, children, tried, proof_only(bar))
+}
+
+fn best_of_round(
+  layout: ProofOnly<Layout>,
+  take parents: List<Candidate>,
+  children: [Child],
+  take tried: List<Trial?>,
+  bar: ProofOnly<Bar>,
+) -> List<Candidate> {
+  spec before = old parents
+  spec given = old tried
+  proved require are_family(layout, parents, children),
+    are_ranked(parents),
+    is_bar_for(bar, parents)
+  proved require trials.are_trials_of(tried, layout, parents, children, bar)
+  claim are_ranked(result)
+  claim every kept in result {
+    kept.is_true(layout)
+      and any parent in before { has_same_rules(kept.timetable, parent.timetable) }
+  }
+
+  claim every child in children {
+    is_kept_or_beaten(result, child.times(before), figures_of(layout.model(child.times(before))))
+  }
+
+  claim every parent in before {
+    is_kept_or_beaten(result, parent.timetable, parent.figures())
+  }
+
+  found = contenders(parents, children, tried)
+  spec passed = indexes_of(given, given.size)
+  spec all = found + before
+  prove every j in 0..found.size {
+    found[j].is_true(layout)
+      and has_same_rules(found[j].timetable, before[children[passed[j]].parent].timetable)
+  }
+
+  prove every candidate in all {
+    candidate.is_true(layout)
+      and any parent in before { has_same_rules(candidate.timetable, parent.timetable) }
+  }
+
+  prove every i in 0..children.size {
+    model = layout.model(children[i].times(before))
+    if given[i] is not none {
+      any candidate in all {
+        identical(candidate.timetable, model.timetable)
+          and identical(candidate.figures(), figures_of(model))
+      }
+    } else {
+      count_as_good(all, figures_of(model)) >= survivor_count
+    }
+  } by {
+    spec model = layout.model(children[i].times(before))
+    if given[i] is some(trial) {
+      model.has_figures(trial.outcome)
+      prove passed.has(i)
+      prove every j in 0..found.size { identical(all[j], found[j]) }
+    } else {
+      four_beat(model, bar, given, found, before)
+    }
+  }
+
+  prove every i in 0..before.size { identical(all[found.size + i], before[i]) }
 
   // Children go first and so win ties, which lets the search drift across level ground.
-  best_few(contenders(parents, children, tried) + parents)
+  best_few(found + parents)
+}
+
+// There's at least one, and the best come first.
+pub spec fn are_ranked(candidates: [Candidate]) -> Bool {
+  candidates.size > 0 and every j in 0..candidates.size {
+    is_amount(candidates[j].outcome.peak_kj) and every i in 0..j {
+      candidates[i].figures().are_as_good_as(candidates[j].figures())
+    }
+  }
+}
+
+// The timetable survives with these figures, or else there's no room and all survivors are as good.
+pub spec fn is_kept_or_beaten(
+  survivors: [Candidate],
+  timetable: [Times],
+  figures: Figures,
+) -> Bool {
+  (any kept in survivors {
+    identical(kept.timetable, timetable) and identical(kept.figures(), figures)
+  })
+    or (survivors.size == survivor_count
+      and every kept in survivors { kept.figures().are_as_good_as(figures) })
 }
 
 // Once there's no room for more survivors, a child has to be as good as the last.
 pub fn bar_for(survivors: [Candidate]) -> Bar {
+  claim is_bar_for(result, survivors)
+
   if survivors.get(survivor_count - 1) is some(last) { Bar.set_by(last.outcome) } else { Bar {} }
 }
 
-// The children that have a trial, in their order.
+// The children that have a trial, in their order. Each holds the very timetable that was simulated.
 fn contenders(
   parents: [Candidate],
   children: [Child],
   take tried: List<Trial?>,
 ) -> List<Candidate> {
-  claim every found in result {
-    any parent in parents { has_same_rules(found.timetable, parent.timetable) }
+  spec given = old tried
+  proved require tried.size == children.size, every child in children { child.is_of(parents) }
+  claim are_contenders(result, parents, children, given, given.size)
+  claim every minutes: Int {
+    count_fewer(result, minutes) == given.count(trial => has_fewer_than(trial, minutes))
   }
 
   var found = List<Candidate>()
   for index, passed in take tried {
+    invariant are_contenders(found, parents, children, given, index)
+    invariant every minutes: Int {
+      count_fewer(found, minutes) == given[..index].count(trial => has_fewer_than(trial, minutes))
+    }
+
+    proof unfold indexes_of(given, index + 1)
     Trial { outcome, record } = take passed else continue
     found.push(Candidate { timetable: children[index].timetable(parents), outcome, record })
   }
@@ -101,21 +233,69 @@ fn contenders(
   found
 }
 
+spec fn are_contenders(
+  found: [Candidate],
+  parents: [Candidate],
+  children: [Child],
+  tried: [Trial?],
+  count: Int,
+) -> Bool {
+  passed = indexes_of(tried, count)
+  found.size == passed.size and children.size == tried.size and every j in 0..found.size {
+    child = children[passed[j]]
+    child.is_of(parents)
+      and identical(found[j].timetable, child.times(parents))
+      and has_same_rules(found[j].timetable, parents[child.parent].timetable)
+      and found[j].cooling.is_empty()
+      and tried[passed[j]] is some(trial)
+      and identical(found[j].outcome, trial.outcome)
+      and identical(found[j].record, trial.record)
+  }
+}
+
 // Food comes first. Power only decides between timetables with the same minutes over.
 fn best_few(take candidates: List<Candidate>) -> List<Candidate> {
+  spec all = old candidates
+  proved require candidates.size > 0, every given in candidates { is_amount(given.outcome.peak_kj) }
   claim every kept in result {
-    any given in old candidates { identical(kept, given) }
+    any given in all { identical(kept, given) }
   }
 
-  claim if (old candidates).size > 0 { result.size > 0 }
-  claim every given in old candidates {
+  claim are_ranked(result)
+  claim every given in all {
     result[0].outcome.minutes_over.sum() <= given.outcome.minutes_over.sum()
+  }
+
+  claim every given in all { is_kept_or_beaten(result, given.timetable, given.figures()) }
+  claim every figures: Figures {
+    if count_as_good(all, figures) >= survivor_count {
+      result.size == survivor_count
+        and every kept in result { kept.figures().are_as_good_as(figures) }
+    }
   }
 
   // The peak is compared by its bits, since a key with a NaN in it would sort last.
   candidates.sort_by(candidate => {
     (candidate.outcome.minutes_over.sum(), candidate.outcome.peak_kj.ordered_bits())
   })
+
+  prove every j in 0..candidates.size {
+    every i in 0..j {
+      candidates[i].figures().are_as_good_as(candidates[j].figures())
+    }
+  } by {
+    order_of_peaks(candidates[i].outcome.peak_kj, candidates[j].outcome.peak_kj)
+  }
+
+  prove are_ranked(candidates)
+  prove every figures: Figures {
+    if count_as_good(all, figures) >= survivor_count {
+      candidates.size >= survivor_count
+        and candidates[survivor_count - 1].figures().are_as_good_as(figures)
+    }
+  } by {
+    fourth_is_as_good(candidates, figures)
+  }
 
   candidates.truncate(survivor_count)
   candidates
