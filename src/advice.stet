@@ -2,10 +2,12 @@
 // lanes with food: it runs the week again in the plain simulation, and goes by that.
 import ./children { Candidate }
 import ./defrosts { Timetable }
+import ./model { Model, end_time }
 import ./plain { Week }
 import ./plant { Plant }
 import ./search
 import ./store { Store }
+import ./week { minutes_per_day }
 
 pub type Advice {
   pub readonly is_recommended: Bool,
@@ -28,10 +30,13 @@ pub fn advise(store: Store, plant: Plant, rounds: Size, seed: u64) -> Advice {
     }
   }
 
-  // And against the limit as the engineer wrote it, which was rounded to a 32-bit float.
+  // And at every minute, against the limit as it was written, before it became a 32-bit float.
+  spec model = Model { plant, timetable: result.timetable }
   claim if result.is_recommended {
     every i in 0..store.cases.size {
-      F64(result.week.cases[i].warmest_c) <= store.cases[i].food_limit_c + 0.00001
+      every time in minutes_per_day + 1..end_time + 1 {
+        F64(model.state(i, time).heat.food_c) <= store.cases[i].food_limit_c + 0.00001
+      }
     }
   }
 
@@ -44,6 +49,8 @@ fn judged(plant: Plant, best: Candidate) -> Advice {
   if minutes_over != best.outcome.minutes_over or week.peak_kj != best.outcome.peak_kj {
     panic("the lanes and the plain simulation disagree")
   }
+
+  if week.cases.any(case => case.has_diverged) { panic("the simulation diverged") }
 
   Advice {
     is_recommended: week.cases.all(case => case.minutes_over == 0),

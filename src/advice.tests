@@ -29,6 +29,16 @@ test "a wrong count from the lanes is never passed on" {
   expect tasks.isolated(() => judged(plant, best).is_recommended) fails tasks.StopReport { .. }
 }
 
+test "food whose temperature isn't a number never passes for cold" {
+  sim.allow_panics(1)
+  store = small_market(1)
+  var plant = plant_of(store)
+  plant.units[0].food_c_per_kj = F32.nan()
+  best = search.best_candidate(plant, store.defrost_rules(), 0, 1)
+  expect best.outcome.minutes_over == [0]
+  expect tasks.isolated(() => judged(plant, best).is_recommended) fails tasks.StopReport { .. }
+}
+
 test "a generated store is recommended a timetable just when its food stays cold" (seed: u64) {
   set_time_limit(120s)
   var rng = random.new(seed)

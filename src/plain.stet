@@ -13,6 +13,7 @@ pub data CaseWeek {
   minutes_over: Int = 0,
   warmest_c: F32 = -F32.infinity(),  // of the food
   warmest_at: WeekMinute = 0,
+  has_diverged: Bool = false,        // Its food was NaN, which is above no limit.
   is_clear_on_sunday: Bool = false,  // If it never is, next week starts worse than this one did.
 }
 
@@ -35,6 +36,7 @@ pub fn simulate_week(plant: Plant, timetable: [Times]) -> Week {
     result.cases[i].minutes_over == model.state(i, end_time).minutes_over
   }
 
+  claim every i in 0..plant.units.size { is_warmest(result.cases[i], model, i, end_time) }
   claim identical(result.peak_kj, model.peak_kj(end_time / demand_period))
   claim result.minutes_short == model.minutes_short(end_time)
 
@@ -68,6 +70,7 @@ pub fn simulate_week(plant: Plant, timetable: [Times]) -> Week {
       seen.cases[i].minutes_over == model.state(i, time).minutes_over
     }
 
+    invariant every i in 0..plant.units.size { is_warmest(seen.cases[i], model, i, time) }
     invariant identical(period_kj, model.kj(time - time % demand_period, time))
     invariant identical(seen.peak_kj, model.peak_kj(time / demand_period))
     invariant seen.minutes_short == model.minutes_short(time)
@@ -98,6 +101,10 @@ pub fn simulate_week(plant: Plant, timetable: [Times]) -> Week {
           == model.state(i, if i < index { time + 1 } else { time }).minutes_over
       }
 
+      invariant every i in 0..plant.units.size {
+        is_warmest(seen.cases[i], model, i, if i < index { time + 1 } else { time })
+      }
+
       proof model.counts(index, time)
       seen.cases[index].observe(state, plant.units[index].limit_c, minute)
     }
@@ -111,6 +118,7 @@ fn CaseWeek.observe(edit self, state: State, limit_c: F32, minute: WeekMinute) {
 
   if state.food_c > limit_c { @minutes_over += 1 }
   if state.food_c > @warmest_c { (@warmest_c, @warmest_at) = (state.food_c, minute) }
+  if state.food_c.is_nan() { @has_diverged = true }
   if minute >= sunday and state.frost == 0.0 { @is_clear_on_sunday = true }
 }
 
@@ -119,6 +127,15 @@ pub spec fn is_consistent(case: CaseWeek, limit_c: F32) -> Bool {
   not case.warmest_c.is_nan()
     and case.minutes_over >= 0
     and (case.minutes_over > 0) == (case.warmest_c > limit_c)
+}
+
+// The food was no warmer after any counted minute so far, and was this warm after `warmest_at`.
+pub spec fn is_warmest(seen: CaseWeek, model: Model, case: Int, time: Int) -> Bool {
+  (every counted in minutes_per_day + 1..time + 1 {
+    seen.has_diverged or model.state(case, counted).heat.food_c <= seen.warmest_c
+  })
+    and (seen.warmest_c == -F32.infinity()
+      or seen.warmest_c == model.state(case, minutes_per_day + seen.warmest_at + 1).heat.food_c)
 }
 
 // Returns the cooling that the cases asked for. If it's too much, each gets the same share of it.
