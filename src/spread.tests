@@ -78,3 +78,10 @@ test "a high peak doesn't stop a week whose food does better than the bar" {
   bar = Bar { minutes_over: expected.minutes_over.sum() + 1, peak_kj: 0.0 }
   expect week_of(layout, all_together(store), bar)?.outcome == expected
 }
+
+test "a week matches, and isn't given up for its estimates, in a plant whose sums have no bound" {
+  var store = small_market(2)
+  store.cases[0].blocking_frost_kg = 0.001
+  expect Layout.of(plant_of(store)).slack() == F32.infinity()
+  expect_same_as_plain(store, all_together(store))
+}
