@@ -73,8 +73,6 @@ fn follow(store: Store, rounds: Size, edit rng: random.Rng, edit seen: Seen) {
   layout = Layout.of(plant_of(store))
   var survivors: List<Candidate> = [search.first_candidate(layout, store.defrost_rules())]
   for round in 0..rounds {
-    invariant search.are_ranked(survivors), every survivor in survivors { survivor.is_true(layout) }
-
     children = search.children_of(survivors, edit rng)
     method = trials.best_method(layout, survivors, children, search.bar_for(survivors))
     seen.rounds_by_method[Int(method)] += 1

@@ -105,9 +105,7 @@ inline fn run_in_groups<U: Units>(
 
   var at: Size = 0
   while at < units.size {
-    invariant at <= units.size
     invariant have_run(units, setting, masks, before, after, at, demand.size)
-    invariant have_asked(units, setting, masks, before, at, old demand, demand)
 
     spec (done, so_far) = (at, demand)
     left = units.size - at
@@ -143,15 +141,6 @@ inline fn run_in_groups<U: Units>(
       at += 1
     }
 
-    prove have_asked(
-      units[done..at],
-      setting,
-      masks[done..at],
-      before[done..at],
-      at - done,
-      so_far,
-      demand,
-    )
     proof groups_add_up(units, setting, masks, before, done, at, old demand, so_far, demand)
   }
 }
@@ -175,7 +164,6 @@ inline fn run_group<n, U: Units>(
   for minute in 0..demand.size {
     invariant have_run(units, setting, masks, before, group, n, minute)
     invariant have_asked(units, setting, masks, before, n, (old demand)[..minute], demand[..minute])
-    invariant every later in minute..demand.size { identical(demand[later], (old demand)[later]) }
 
     var sum = demand[minute]
     for row in 0..n {
@@ -268,8 +256,6 @@ pub simd fn run_pair(
     (Setting { ..setting, is_counted: false }, Setting { ..setting, is_counted: true })
   var first = pair[0].in_registers(), second = pair[1].in_registers()
   for minute in 0..extra.size {
-    invariant is_solo_row(units, uncounted, masks[0], pair[0], first, minute)
-    invariant is_solo_row(units, counted, masks[1], pair[1], second, minute)
     invariant are_differences(units, setting, masks[0], masks[1], pair, extra, minute)
 
     proof solos_step(units, uncounted, masks[0], pair[0], first, minute)

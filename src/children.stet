@@ -90,13 +90,11 @@ pub fn Child.masks(self, layout: ProofOnly<Layout>, parents: [Candidate]) -> Mas
 
   parent = parents[@parent]
   record = parent.record else panic("a parent has no record")
-  proof unfold record.is_of(layout, parent.timetable)
   var masks = copy record.masks
   for done, change in @changes {
     invariant layout.seating(applied(parent.timetable, @changes, done)).has_masks(masks)
 
     proof defrosts.applied_is(parent.timetable, @changes, done)
-    proof unfold applied(parent.timetable, @changes, done + 1)
     (row, lane) = (change.case / lane_count, change.case % lane_count)
     masks.toggle(row, lane, parent.timetable[change.case])
     masks.toggle(row, lane, change.times)

@@ -52,7 +52,6 @@ pub simd fn Masks.toggle(edit self, row: Size, lane: Lane, times: Times) {
 
   spec before = @by_period
   for done, start in times.starts {
-    invariant @by_period.size == before.size
     invariant every r in 0..@row_count {
       every k in 0..lane_count {
         every minute in 0..minutes_per_day {
@@ -68,16 +67,7 @@ pub simd fn Masks.toggle(edit self, row: Size, lane: Lane, times: Times) {
       times.is_among_first(done + 1, minute)
         == (times.is_among_first(done, minute)
           != (minutes_since(start, minute) < times.rule.minutes))
-    } by {
-      times.never_overlap(done, minute)
     }
-  }
-
-  prove every minute in 0..minutes_per_day {
-    times.is_among_first(times.starts.size, minute) == times.is_on_at(minute)
-  } by {
-    unfold times.is_on_at(minute)
-    unfold times.is_among_first(times.starts.size, minute)
   }
 }
 
@@ -105,7 +95,6 @@ inline fn toggle_defrost(
   var period = start / demand_period, from = i16(start % demand_period)
   for pass in 0..most_periods {
     invariant period == (start / demand_period + pass) % periods_per_day
-    invariant from == start % demand_period - pass * demand_period
     invariant every r in 0..row_count {
       every k in 0..lane_count {
         every minute in 0..minutes_per_day {
@@ -151,9 +140,6 @@ inline fn toggle_minutes(
               and from <= minute % demand_period < to))
       }
     }
-  } by {
-    unfold is_set(by_period, row_count, r, k, minute)
-    unfold is_set(old by_period, row_count, r, k, minute)
   }
 
   bit = LaneMask(1) << lane

@@ -100,13 +100,10 @@ pub proof fn Times.never_overlap(self, index: Int, minute: Int) {
 
   spec is_on = minutes_since(@starts[index], minute) < @rule.minutes
   claim @is_among_first(index + 1, minute) == (@is_among_first(index, minute) != is_on)
-
-  unfold @is_among_first(index + 1, minute)
-  unfold @is_among_first(index, minute)
 }
 
 pub fn Times.covers(self, minute: DayMinute) -> Bool {
-  claim result == @is_on_at(minute) by { unfold @is_on_at(minute) }
+  claim result == @is_on_at(minute)
 
   @starts.any(
     start => minute - start + (if minute < start { minutes_per_day } else { 0 }) < @rule.minutes
@@ -170,10 +167,7 @@ pub proof fn applied_is(timetable: [Times], changes: [Change], count: Int) {
     identical(varied[case], timetable[case]) or any i in 0..count { changes[i].case == case }
   }
 
-  if count > 0 {
-    applied_is(timetable, changes, count - 1)
-    unfold applied(timetable, changes, count)
-  }
+  if count > 0 { applied_is(timetable, changes, count - 1) }
 }
 
 pub fn changed(timetable: [Times], changes: [Change]) -> Timetable {
@@ -181,14 +175,8 @@ pub fn changed(timetable: [Times], changes: [Change]) -> Timetable {
   claim identical(result, applied(timetable, changes, changes.size))
   claim has_same_rules(result, timetable)
 
-  proof applied_is(timetable, changes, changes.size)
   var varied = copy timetable
-  for done, change in changes {
-    invariant identical(varied, applied(timetable, changes, done))
-
-    proof unfold applied(timetable, changes, done + 1)
-    varied[change.case] = change.times
-  }
+  for change in changes { varied[change.case] = change.times }
 
   varied
 }

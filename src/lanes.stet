@@ -17,11 +17,7 @@ pub fn simulate_weeks(plant: Plant, timetables: [Timetable]) -> List<Outcome> {
   require timetables.size <= lane_count,
     timetables.all(timetable => timetable.size == plant.units.size)
   claim are_outcomes_of(result, plant, timetables)
-  claim if plain_outcomes(plant, timetables) returns expected { identical(result, expected) } by {
-    if plain_outcomes(plant, timetables) returns other {
-      only_one_list(result, other, plant, timetables)
-    }
-  }
+  claim if plain_outcomes(plant, timetables) returns expected { identical(result, expected) }
 
   if timetables.is_empty() { return [] }
 
@@ -116,9 +112,6 @@ simd fn run_week(
       was_short = is_short(demand, plant.capacity)
     }
 
-    prove are_at(models, cases, time + demand_period, is_counted)
-    prove are_demands_of(models, demand, period, demand_period)
-    prove was_short or is_within(demand, plant.capacity)
     if period < periods_per_day {
       proof nothing_counts_yet(models, peak_kj, minutes_short, period)
       continue
@@ -133,8 +126,6 @@ simd fn run_week(
         prove every later in time..time + demand_period {
           identical(demand[later - time][k], models[k].demand(later))
         }
-
-        models[k].no_more_short(time, time + demand_period)
       }
     }
 
@@ -144,19 +135,7 @@ simd fn run_week(
         identical(period_kj[k], models[k].kj(time, time + minute))
       }
 
-      prove every k in 0..lane_count {
-        identical(models[k].kj(time, time + minute + 1), period_kj[k] + demand[minute][k])
-      } by {
-        unfold models[k].kj(time, time + minute + 1)
-      }
-
       for k in 0..lane_count { period_kj[k] += demand[minute][k] }
-    }
-
-    prove every k in 0..lane_count {
-      identical(models[k].peak_kj(period + 1), larger(period_kj[k], peak_kj[k]))
-    } by {
-      unfold models[k].peak_kj(period + 1)
     }
 
     for k in 0..lane_count { peak_kj[k] = larger(period_kj[k], peak_kj[k]) }
@@ -197,12 +176,6 @@ inline fn count_short(
   for minute, row in demand {
     invariant every k in 0..lane_count {
       minutes_short[k] == models[k].minutes_short(time + minute)
-    }
-
-    prove every k in 0..lane_count {
-      models[k].minutes_short(time + minute + 1) == minutes_short[k] + Int(row[k] > capacity)
-    } by {
-      unfold models[k].minutes_short(time + minute + 1)
     }
 
     for k in 0..lane_count { minutes_short[k] += u32(row[k] > capacity) }
@@ -249,8 +222,6 @@ simd fn run_together(
   simd512.enable()
   var sum = [F32(0); lane_count]
   for index, case in cases {
-    invariant is_demand_of_first(index, models, sum, time)
-
     spec so_far = sum
     case.add_asked(plant.units[index], masks[index][0], edit sum)
     proof case_adds_up(index, plant, models, case, masks[index][0], time, so_far, sum)
@@ -259,8 +230,6 @@ simd fn run_together(
   for minute in 0..demand.size {
     spec now_time = time + minute
 
-    invariant are_at(models, cases, now_time, is_counted)
-    invariant are_demands_of(models, demand, period, minute)
     invariant if minute < demand_period { is_demand_of_first(cases.size, models, sum, now_time) }
 
     setting = Setting { ..Setting.of(plant, period, minute), is_counted: true }

@@ -1,11 +1,11 @@
 // A plant laid out in rows, with the slack that its estimates of demand need.
 import ./defrosts { Times }
-import ./model { Model, end_time, unit_at }
+import ./model { Model, unit_at }
 import ./plant { Plant, Unit }
 import ./rounding { Scale, rounding_for }
 import ./rows { UnitRow, period_count }
 import ./seating { Seating }
-import ./sums { Demands, most_cases, most_demand }
+import ./sums { Demands, most_cases }
 import ./vectors { lane_count }
 import ./apart
 
@@ -64,17 +64,7 @@ fn all_cooling_of(units: [Unit]) -> F32 {
   }
 
   var sum = F32(0)
-  for done, unit in units {
-    invariant every scale: F32 { identical(sum, coolings(units, scale).in_order(done)) }
-
-    prove every scale: F32 {
-      identical(sum + unit.cooling, coolings(units, scale).in_order(done + 1))
-    } by {
-      unfold coolings(units, scale).in_order(done + 1)
-    }
-
-    sum += unit.cooling
-  }
+  for unit in units { sum += unit.cooling }
 
   sum
 }
@@ -125,7 +115,6 @@ proof fn scale_fits(plant: Plant, all_cooling: F32) {
 
   rounding.all_cooling_fits(all_cooling)
   clean.are_bounded_by(all_cooling, plant.units.size)
-  unfold can_estimate(plant, rounding_for(all_cooling))
 }
 
 pub proof fn Layout.can_estimate(self) {
@@ -142,9 +131,7 @@ pub proof fn Layout.bounds(self, demands: Demands) {
   require every i in 0..demands.kjs.size { 0.0 <= demands.kjs[i] <= @plant.units[i].cooling }
   claim demands.are_bounded(), 0 <= demands.exact()
 
-  unfold can_estimate(@plant, @rounding)
   demands.are_under(coolings(@plant.units, @rounding), demands.kjs.size)
-  demands.grows(0, demands.kjs.size)
 }
 
 pub proof fn Layout.bounds_case(self, timetable: [Times], case: Int, time: Int) {
@@ -153,7 +140,6 @@ pub proof fn Layout.bounds_case(self, timetable: [Times], case: Int, time: Int) 
   spec model = @model(timetable)
   claim 0.0 <= model.asked(case, time) <= model.unit(case).cooling
 
-  @can_estimate()
   apart.always_sound(model, case, time)
   apart.sound_case(model.unit(case), model.state(case, time).heat, model.is_defrosting(case, time))
 }
@@ -188,8 +174,6 @@ pub proof fn Layout.supplies(self, kj: F32) {
   require @can_run_apart, @scale().fits(kj), @can_supply(@scale().ticks(kj))
   claim kj <= @plant.capacity
 
-  @can_estimate()
-  @scale().keeps_order(kj, kj)
   if kj > @plant.capacity { @scale().lies_under(@plant.capacity, kj) }
 }
 
@@ -201,7 +185,6 @@ pub proof fn Layout.has_room(self, kj: F32, slack: F32) {
 
   claim if not (kj > capacity - slack) { @can_supply(scale.ticks(kj) + scale.ticks(slack) - 2000) }
 
-  @can_estimate()
   if scale.fits(capacity) and scale.ticks(capacity) <= 21_000_000_000 {
     scale.lies_under(capacity, capacity)
     scale.subtracts(capacity, slack)

@@ -225,8 +225,6 @@ pub proof fn Model.steps(self, case: Int, time: Int) {
     @state(case, time)
       .next(@unit(case), setting_at(@plant, time), @is_defrosting(case, time), @share(time)),
   )
-
-  unfold @state(case, time + 1)
 }
 
 // The count never wraps.
@@ -236,8 +234,6 @@ pub proof fn Model.counts(self, case: Int, time: Int) {
   spec is_over =
     time >= minutes_per_day and @state(case, time + 1).heat.food_c > @unit(case).limit_c
   claim @state(case, time + 1).minutes_over == @state(case, time).minutes_over + Int(is_over)
-
-  @steps(case, time)
 }
 
 // A case that asks for nothing can be left out of the sum.
@@ -247,8 +243,6 @@ pub proof fn Model.adds_demand(self, case: Int, time: Int) {
   spec (before, after) = (@demand_of_first(case, time), @demand_of_first(case + 1, time))
   claim identical(after, before + @asked(case, time))
   claim identical(before + 0.0, before)
-
-  unfold @demand_of_first(case + 1, time)
 }
 
 pub proof fn Model.no_more_short(self, from: Int, to: Int) {
@@ -256,18 +250,12 @@ pub proof fn Model.no_more_short(self, from: Int, to: Int) {
   decreases to - from
   claim @minutes_short(to) == @minutes_short(from)
 
-  if from < to {
-    @no_more_short(from, to - 1)
-    unfold @minutes_short(to)
-    unfold @minutes_short(to - 1)
-  }
+  if from < to { @no_more_short(from, to - 1) }
 }
 
 pub proof fn Model.has_one_outcome(self, a: Outcome, b: Outcome) {
   require @has_outcome(a), @has_outcome(b)
   claim identical(a, b)
-
-  prove a.minutes_over == b.minutes_over
 }
 
 pub proof fn amounts_add_up(a: F32, b: F32) {
@@ -305,23 +293,7 @@ pub proof fn Model.minutes_over_only_grow(self, time: Int) {
   decreases end_time - time
   claim @minutes_over(time) <= @minutes_over(end_time)
 
-  if time < end_time {
-    @minutes_over_only_grow(time + 1)
-    @first_few_only_grow(@size(), time)
-  }
-}
-
-proof fn Model.first_few_only_grow(self, count: Int, time: Int) {
-  require count >= 0, 0 <= time < end_time
-  decreases count
-  claim @minutes_over_of_first(count, time) <= @minutes_over_of_first(count, time + 1)
-
-  if count > 0 {
-    @first_few_only_grow(count - 1, time)
-    @counts(count - 1, time)
-    unfold @minutes_over_of_first(count, time)
-    unfold @minutes_over_of_first(count, time + 1)
-  }
+  if time < end_time { @minutes_over_only_grow(time + 1) }
 }
 
 pub proof fn Model.peak_is_highest(self, period: Int, periods: Int) {
@@ -329,7 +301,6 @@ pub proof fn Model.peak_is_highest(self, period: Int, periods: Int) {
   decreases periods
   claim @kj(15 * period, 15 * period + 15) <= @peak_kj(periods)
 
-  unfold @peak_kj(periods)
   if period < periods - 1 { @peak_is_highest(period, periods - 1) }
 }
 
@@ -342,15 +313,10 @@ pub proof fn Model.adds_up_minutes(self, minutes_over: [Int], count: Int) {
   decreases count
   claim minutes_over[..count].sum() == @minutes_over_of_first(count, end_time)
 
-  if count > 0 {
-    @adds_up_minutes(minutes_over, count - 1)
-    unfold @minutes_over_of_first(count, end_time)
-  }
+  if count > 0 { @adds_up_minutes(minutes_over, count - 1) }
 }
 
 pub proof fn Model.has_figures(self, outcome: Outcome) {
   require @has_outcome(outcome)
   claim outcome.minutes_over.sum() == @minutes_over(end_time), is_amount(outcome.peak_kj)
-
-  @adds_up_minutes(outcome.minutes_over, outcome.minutes_over.size)
 }

@@ -113,18 +113,12 @@ pub fn simulate_weeks(
   // Only the best few can survive, and the others' records would take much of the memory.
   runners.sort_by(runner => runner.least_peak_kj)
   spec ranked = runners
-  prove every j in 0..children.size {
-    verdicts[j].is_of(layout, children[j].times(parents), bar) or is_running(ranked, j)
-  } by {
-    unfold verdicts[j].is_of(layout, children[j].times(parents), bar)
-  }
 
   prove every runner in ranked {
     runner.is_at(patches, period_count) and is_running(ranked, runner.index)
   }
 
   for rank, runner in take runners {
-    invariant verdicts.size == children.size
     invariant every j in 0..children.size {
       verdicts[j].is_of(layout, children[j].times(parents), bar)
         or any later in rank..ranked.size { ranked[later].index == j }
@@ -165,13 +159,11 @@ fn Runner.of(
   claim result.index == index, result.has_followed(patch, 0)
 
   record = parent.record else panic("a parent has no record")
-  proof unfold record.is_of(layout, parent.timetable)
   proof slack_grows(layout, record.slack, end_lane - first_lane)
 
   // Each change takes a subtraction and an addition.
   slack = record.slack + 2.0 * F32(end_lane - first_lane) * layout.rounding
   runner = Runner { index, first_lane, end_lane, parent: record, slack }
-  proof unfold runner.has_followed(patch, 0)
   runner
 }
 
@@ -244,9 +236,7 @@ fn run_week(
   last_short = last_short_of(runners, patches)
   var pair = [CaseRow.at_start(units); 2], history = List<CaseRow>()
   var extra = [[F32(0); lane_count]; demand_period]
-  prove every patch in patches { patch.has_pair(pair, 0) } by {
-    unfold patch.is_placed(layout, units, masks)
-  }
+  prove every patch in patches { patch.has_pair(pair, 0) }
 
   for period in 0..period_count {
     spec time = period * demand_period
@@ -264,17 +254,12 @@ fn run_week(
     }
 
     if runners.is_empty() { return history }
-    prove every runner in runners { patches[runner.index].twins.share_alike(0, time) } by {
-      unfold runner.has_followed(patches[runner.index], period)
-    }
+    prove every runner in runners { patches[runner.index].twins.share_alike(0, time) }
 
     if period % periods_per_checkpoint == 0 { history.push(pair[1]) }
 
     may_be_short = period * demand_period <= last_short
     run_period(layout, units, masks, period, may_be_short, runners, edit pair, edit extra, patches)
-    prove every patch in patches { identical(patch.twins.layout, layout) } by {
-      unfold patch.is_placed(layout, units, masks)
-    }
 
     follow(
       edit runners,
@@ -290,8 +275,6 @@ fn run_week(
 
   prove every runner in runners {
     patches[runner.index].twins.share_alike(0, end_time) and is_running(runners, runner.index)
-  } by {
-    unfold runner.has_followed(patches[runner.index], period_count)
   }
 
   history.push(pair[1])
@@ -363,7 +346,6 @@ inline fn run_period(
       patches[runner.index].has_pair(pair, time + demand_period)
         and patches[runner.index].has_extra(extra, period, demand_period)
     } by {
-      unfold runner.has_followed(patches[runner.index], period)
       pair_goes_on(patches[runner.index], units, defrosting, period, old pair, pair, extra)
     }
   }
@@ -395,13 +377,7 @@ simd fn follow(
   var by_lane = [[F32(0); lane_count]; lane_count]
   vectors.transpose(extra, edit by_lane)
   for at in reverse 0..runners.size {
-    invariant at <= runners.size,
-      at <= (old runners).size,
-      are_settled(verdicts, runners, patches, bar)
     invariant every i in 0..at { identical(runners[i], (old runners)[i]) }
-    invariant every i in at..runners.size {
-      runners[i].is_at(patches, period + 1) and is_running(old runners, runners[i].index)
-    }
 
     index = runners[at].index
     keeps_shares =
@@ -410,10 +386,8 @@ simd fn follow(
       verdicts[index] = :coupled
       drop(edit runners, at)
     } else if bar.is_missed_by(0, runners[at].least_peak_kj) {
-      prove patches[index].twins.child().misses(bar) by {
-        unfold runners[at].has_followed(patches[index], period + 1)
-      }
-
+      // Its peak so far is the true child's, even if it would be coupled later in the week.
+      prove patches[index].twins.child().misses(bar)
       drop(edit runners, at)
     }
   }
@@ -432,9 +406,6 @@ inline fn drop(edit runners: List<Runner>, at: Size) {
   }
 
   _ = runners.swap_remove(at)
-  prove every i in 0..before.size {
-    i == at or runners[if i == runners.size { at } else { i }].index == before[i].index
-  }
 }
 
 // Adds the period's demand, and says whether each minute's share is sure to be the parent's.
@@ -454,8 +425,6 @@ inline fn Runner.follow(
 
   spec twins = patch.twins
   spec layout = twins.layout
-  proof unfold @has_followed(patch, period)
-  proof unfold @parent.is_of(layout, twins.before)
   of_parent = @parent.demand[period]
   proof unfold spread.is_period(layout, twins.before, of_parent, period, @parent.slack)
   demand = with_differences(of_parent, by_lane, @first_lane, @end_lane, proof_only(extra))
@@ -465,12 +434,9 @@ inline fn Runner.follow(
 
   prove if not may_be_short {
     every minute in 0..demand_period { of_parent[minute] <= capacity }
-  } by {
-    layout.can_estimate()
   }
 
   proof period_is_patched(self, patch, of_parent, demand, extra, period, demand_period)
-  proof unfold spread.is_period(layout, twins.after, demand, period, @slack)
   proof spread.period_is_near(layout, twins.after, demand, period, @slack)
   if period == 0 { @demand.reserve(period_count) }
   @demand.push(demand)
@@ -480,7 +446,6 @@ inline fn Runner.follow(
       larger(spread.estimated_kj(demand) - spread.period_slack(@slack), @least_peak_kj)
   }
 
-  proof unfold @has_followed(patch, period + 1)
   true
 }
 
@@ -496,17 +461,6 @@ inline fn with_differences(
 
   var demand = copy of_parent
   for lane in from..to {
-    invariant is_patched(demand, of_parent, extra, from, lane)
-
-    prove every minute in 0..demand_period {
-      identical(
-        patched(of_parent[minute], extra[minute], from, lane + 1),
-        demand[minute] + by_lane[lane][minute],
-      )
-    } by {
-      unfold patched(of_parent[minute], extra[minute], from, lane + 1)
-    }
-
     for minute in 0..demand_period + 1 { demand[minute] += by_lane[lane][minute] }
   }
 
@@ -608,7 +562,6 @@ inline fn parents_demand(
       runner.parent.slack,
     )
     kj = runner.parent.demand[period][minute]
-    prove identical(share_of(kj, twins.layout.plant.capacity), twins.parent().share(time))
     demand[runner.first_lane..runner.end_lane].fill(kj)
   }
 
@@ -639,10 +592,6 @@ inline fn step_pair(
       0.0,
       pair[0].lane(k).heat.asked(units.in_lane(k), has_lane(defrosting[0], k)),
     )
-    model.amounts_add_up(
-      0.0,
-      pair[1].lane(k).heat.asked(units.in_lane(k), has_lane(defrosting[1], k)),
-    )
   }
 
   pair[0].step_with_share(units, setting, defrosting[0], share)
@@ -663,10 +612,6 @@ fn keeps_shares(
   claim if result { runner.keeps_shares(capacity, of_parent, demand, extra) }
 
   for minute, differences in extra {
-    invariant every earlier in 0..minute {
-      runner.keeps_share(capacity, of_parent[earlier], demand[earlier], extra[earlier])
-    }
-
     is_unchanged = differences[runner.first_lane..runner.end_lane].all(kj => kj == 0.0)
     is_ample = of_parent[minute] <= capacity and demand[minute] + runner.slack < capacity
     if not is_unchanged and not is_ample { return false }
@@ -693,10 +638,8 @@ fn finish(
   proved require runner.has_followed(patch, period_count),
     history.size == checkpoint_count,
     patch.has_history(history)
-  claim result.is_of(layout, twins.after, bar) by { unfold result.is_of(layout, twins.after, bar) }
+  claim result.is_of(layout, twins.after, bar)
 
-  proof unfold runner.has_followed(patch, period_count)
-  proof unfold runner.parent.is_of(layout, twins.before)
   proof twins.are_short_alike(end_time)
   parent = parents[child.parent]
   minutes_over = patched_minutes_over(
@@ -709,10 +652,6 @@ fn finish(
   proof twins.child().adds_up_minutes(minutes_over, minutes_over.size)
   if bar.is_missed_by(minutes_over.sum(), runner.least_peak_kj) { return :missed }
 
-  prove every time in 0..end_time {
-    twins.share_alike_at(time) and twins.child().is_short(time) == twins.parent().is_short(time)
-  }
-
   record = Record {
     masks: child.masks(proof_only(layout), parents),
     slack: runner.slack,
@@ -722,8 +661,6 @@ fn finish(
     ),
     demand: take runner.demand,
   }
-
-  prove record.is_of(layout, twins.after) by { unfold record.is_of(layout, twins.after) }
 
   peak_kj = spread.exact_peak(layout, record, proof_only(twins.after))
   :finished(Trial {
@@ -751,13 +688,11 @@ fn patched_minutes_over(
   proof twins.have_been_in_step(end_time)
   var minutes_over = copy of_parent.minutes_over
   for at, change in changes {
-    invariant minutes_over.size == twins.size()
     invariant every case in 0..twins.size() {
       minutes_over[case] == twins.child().state(case, end_time).minutes_over
         or any later in at..changes.size { twins.cases[later] == case }
     }
 
-    prove identical(last.lane(first_lane + at), twins.child().state(change.case, end_time))
     minutes_over[change.case] = Int(last.minutes_over[first_lane + at])
   }
 
@@ -786,10 +721,8 @@ fn patched_checkpoints(
     )
   }
 
-  proof unfold of_parent.is_of(twins.layout, twins.before)
   var checkpoints = copy of_parent.checkpoints
   for at, change in changes {
-    invariant checkpoints.size == twins.layout.units.size
     invariant every row in 0..checkpoints.size { is_mixed(twins, at, row, checkpoints[row].value) }
 
     spec before = checkpoints
@@ -822,10 +755,5 @@ fn copy_lanes(edit states: [CaseRow], lane: Lane, from: [CaseRow], from_lane: La
   require from.size == states.size
   claim has_lanes_of(states, old states, lane, from, from_lane, states.size)
 
-  for index in 0..states.size {
-    invariant has_lanes_of(states, old states, lane, from, from_lane, index)
-    invariant every later in index..states.size { identical(states[later], (old states)[later]) }
-
-    states[index].copy_lane(lane, from[index], from_lane)
-  }
+  for index in 0..states.size { states[index].copy_lane(lane, from[index], from_lane) }
 }

@@ -158,13 +158,6 @@ fn run_minute(
   var demand = F32(0)
   for index, unit in plant.units {
     invariant identical(demand, model.demand_of_first(index, time))
-    invariant every i in 0..states.size {
-      if i < index {
-        has_switched(states[i], model.state(i, time).heat)
-      } else {
-        is_at(model, states[i], i, time)
-      }
-    }
 
     proof model.adds_demand(index, time)
     edit state = states[index]
@@ -183,8 +176,6 @@ fn run_minute(
     }
 
     proof model.steps(index, time)
-    proof unfold model.state(index, time).heat
-      .next(unit, plant.store_c, plant.is_open[minute], defrosting[index], share)
     edit state = states[index]
     gain = unit.gains[Int(plant.is_open[minute])]
     to_food = unit.food_contact * (state.air_c - state.food_c)
@@ -246,7 +237,7 @@ fn defrosting_at(timetable: [Times], minute: DayMinute) -> List<Bool> {
 }
 
 fn is_defrosting(times: Times, minute: DayMinute) -> Bool {
-  claim result == times.is_on_at(minute) by { unfold times.is_on_at(minute) }
+  claim result == times.is_on_at(minute)
 
   times.starts.any(start => (minute - start).floor_mod(minutes_per_day) < times.rule.minutes)
 }

@@ -70,8 +70,6 @@ pub proof fn Scale.counts(self, count: Int, factor: F32) {
   require @is_valid(), 0 <= count <= 200_000, (F64(factor) - F64(count)).abs() <= 0.02
   claim @is_near(factor * @rounding, 1000 * count, 40)
 
-  prove (@scaled(factor * @rounding) - 1000.0 * F64(count)).abs() <= 35.0
-
   unfold @fits(factor * @rounding)
   @measures(factor * @rounding)
 }
@@ -93,9 +91,6 @@ pub proof fn Scale.multiplies(self, kj: F32) {
 pub proof fn Scale.zero(self, kj: F32) {
   require @is_valid(), kj == 0.0
   claim @fits(kj), @ticks(kj) == 0
-
-  unfold @fits(kj)
-  @measures(kj)
 }
 
 pub proof fn Scale.keeps_order(self, a: F32, b: F32) {
@@ -120,9 +115,8 @@ pub proof fn Scale.lies_under(self, kj: F32, most: F32) {
   require @fits(most), 0.0 <= kj <= most
   claim @is_valid(), @fits(kj), 0 <= @ticks(kj) <= @ticks(most)
 
-  @measures(most)
   prove 0.0 <= @scaled(kj) <= @scaled(most)
-  unfold @fits(kj)
+
   @zero(0.0)
   @keeps_order(0.0, kj)
   @keeps_order(kj, most)
@@ -133,11 +127,6 @@ pub proof fn all_cooling_fits(all_cooling: F32) {
 
   spec scale = Scale { rounding: rounding_for(all_cooling) }
   claim scale.is_valid(), scale.fits(all_cooling), scale.ticks(all_cooling) <= 6_700_000_000
-
-  prove scale.is_valid()
-  prove 0.0 <= scale.scaled(all_cooling) <= 6.69e9
-  unfold scale.fits(all_cooling)
-  scale.measures(all_cooling)
 }
 
 proof fn Scale.measures(self, kj: F32) {
@@ -155,9 +144,6 @@ proof fn Scale.measures(self, kj: F32) {
 proof fn Scale.can_measure(self, kj: F32) {
   require @is_valid(), kj.abs() <= 1e30, @scaled(kj).abs() <= 1e12
   claim @fits(kj)
-
-  unfold @fits(kj)
-  cases kj >= 0.0
 }
 
 proof fn sum_is_close(a: F32, b: F32, per_kj: F64) {

@@ -331,13 +331,6 @@ inline fn CaseRow.step<U: Units>(
     }
 
     unit = units.in_lane(k)
-    proof unfold was.lane(k).heat.next(
-      unit,
-      setting.store_c,
-      setting.is_open,
-      has_lane(defrosting, k),
-      if is_shared { share[k] } else { 1.0 },
-    )
     var air_c = @air_c[k], food_c = @food_c[k], frost = @frost[k]
     is_calling = air_c > @switch_c[k]
     is_defrosting = has_lane(defrosting, k)
@@ -381,12 +374,7 @@ inline fn CaseRow.step<U: Units>(
       skipping_changes_nothing(unit, heat, leak, (old supplied)[k])
     }
 
-    prove identical(@switch_c[k], next.switch_c)
-    prove identical(food_c, next.food_c)
     prove if applies { identical(frost, next.frost) }
-    prove if applies { identical(air_c, next.air_c) }
-    prove @minutes_over[k]
-      == was.minutes_over[k] +% u32(setting.is_counted and food_c > unit.limit_c)
     prove if not is_shared and applies and is_amount((old supplied)[k]) {
       identical(supplied[k], (old supplied)[k] + heat.asked(unit, is_defrosting))
     }

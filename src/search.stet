@@ -32,6 +32,7 @@ pub fn best_candidate(plant: Plant, rules: [Rule], rounds: Size, seed: u64) -> C
       follows(survivor.timetable, rules) and survivor.is_true(layout)
     }
 
+    // The last survivor sets the bar, so their order matters.
     invariant are_ranked(survivors)
 
     children = children_of(survivors, edit rng)
@@ -104,7 +105,6 @@ pub fn next_survivors(
     child.is_of(parents) and identical(child.times(parents), child.times(before))
   }
 
-  prove every i in 0..before.size { identical(parents[i].figures(), before[i].figures()) }
   tried = trials.run_all(method, layout, parents, children, bar)
   best_of_round(proof_only(layout), parents, children, tried, proof_only(bar))
 }
@@ -139,10 +139,6 @@ fn best_of_round(
   found = contenders(parents, children, tried)
   spec passed = indexes_of(given, given.size)
   spec all = found + before
-  prove every j in 0..found.size {
-    found[j].is_true(layout)
-      and has_same_rules(found[j].timetable, before[children[passed[j]].parent].timetable)
-  }
 
   prove every candidate in all {
     candidate.is_true(layout)
@@ -164,13 +160,10 @@ fn best_of_round(
     if given[i] is some(trial) {
       model.has_figures(trial.outcome)
       prove passed.has(i)
-      prove every j in 0..found.size { identical(all[j], found[j]) }
     } else {
       four_beat(model, bar, given, found, before)
     }
   }
-
-  prove every i in 0..before.size { identical(all[found.size + i], before[i]) }
 
   // Children go first and so win ties, which lets the search drift across level ground.
   best_few(found + parents)
@@ -220,12 +213,9 @@ fn contenders(
 
   var found = List<Candidate>()
   for index, passed in take tried {
+    // Trials and children are matched by their positions.
     invariant are_contenders(found, parents, children, given, index)
-    invariant every minutes: Int {
-      count_fewer(found, minutes) == given[..index].count(trial => has_fewer_than(trial, minutes))
-    }
 
-    proof unfold indexes_of(given, index + 1)
     Trial { outcome, record } = take passed else continue
     found.push(Candidate { timetable: children[index].timetable(parents), outcome, record })
   }
@@ -283,8 +273,6 @@ fn best_few(take candidates: List<Candidate>) -> List<Candidate> {
     every i in 0..j {
       candidates[i].figures().are_as_good_as(candidates[j].figures())
     }
-  } by {
-    order_of_peaks(candidates[i].outcome.peak_kj, candidates[j].outcome.peak_kj)
   }
 
   prove are_ranked(candidates)
@@ -323,7 +311,6 @@ fn variation(parent: [Times], warm_cases: [Size], edit rng: Rng) -> List<Change>
 
   var changes = List<Change>()
   for done, case in warm_cases {
-    invariant are_changes_to(parent, changes)
     invariant every change in changes {
       every later in done..warm_cases.size { change.case < warm_cases[later] }
     }

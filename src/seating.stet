@@ -102,8 +102,6 @@ pub proof fn Seating.spare_seats_add_nothing(self, count: Int, time: Int) {
 
   if count > 0 {
     @spare_seats_add_nothing(count - 1, time)
-    @asks(count - 1, time)
-    unfold @demands(time).in_order(count)
     model.amounts_add_up(@demands(time).in_order(count - 1), @demands(time).kj(count - 1))
   }
 }
@@ -118,10 +116,5 @@ pub proof fn Seating.has_whole_demand(self, count: Int, time: Int) {
   decreases count
   claim identical(@demands(time).in_order(count), @model.demand_of_first(count, time))
 
-  if count > 0 {
-    @has_whole_demand(count - 1, time)
-    @asks(count - 1, time)
-    @model.adds_demand(count - 1, time)
-    unfold @demands(time).in_order(count)
-  }
+  if count > 0 { @has_whole_demand(count - 1, time) }
 }

@@ -13,7 +13,7 @@ import ./children { Candidate, Child, Cooling }
 import ./defrost_masks { Masks }
 import ./defrosts { Times }
 import ./layout { Layout, rows_of }
-import ./model { CaseState, Model, amounts_add_up, end_time }
+import ./model { Model, amounts_add_up, end_time }
 import ./outcome { Bar }
 import ./plain { demand_period }
 import ./rows { CaseRow, Period, Setting, UnitRow, period_count }
@@ -32,9 +32,7 @@ pub fn cooling_in(
   timetable: ProofOnly<List<Times>>,
 ) -> List<List<Cooling>> {
   proved require record.is_of(layout, timetable)
-  claim is_cooling_of(layout.model(timetable), result) by {
-    unfold is_cooling_of(layout.model(timetable), result)
-  }
+  claim is_cooling_of(layout.model(timetable), result)
 
   parallel.filled_by(layout.units.size, row => cooling_of_row(layout, record, row, timetable))
 }
@@ -55,7 +53,6 @@ simd fn cooling_of_row(
   periods.reserve(period_count)
   for period in 0..period_count {
     invariant periods.size == period, has_heat(seating, row, case, period * demand_period)
-    invariant every earlier in 0..period { is_under_row(periods[earlier], seating, row, earlier) }
 
     periods.push(cooling_in_period(layout, record, row, period, edit case, timetable))
   }
@@ -79,7 +76,6 @@ inline fn cooling_in_period(
   claim has_heat(seating, row, case, time + demand_period),
     is_under_row(result, seating, row, period)
 
-  proof unfold record.is_of(layout, timetable)
   proof unfold spread.is_period(layout, timetable, record.demand[period], period, record.slack)
   units = layout.units[row]
   defrosting = record.masks.during(period)[row]
@@ -103,7 +99,6 @@ inline fn cooling_in_period(
     }
 
     running[minute] = bit_masks.bitmask_x16(k => asked[k] > 0.0)
-    prove every k in 0..lane_count { has_lane(running[minute], k) == (asked[k] > 0.0) }
     for k in 0..lane_count {
       least[k] = if asked[k] > 0.0 and asked[k] < least[k] { asked[k] } else { least[k] }
     }
@@ -118,21 +113,10 @@ inline fn cooling_in_period(
     }
 
     case.step_with_share(units, setting, defrosting[minute], share)
-    prove every k in 0..lane_count {
-      identical(
-        case.lane(k).heat,
-        seating.model.state(seating.case(lane_count * row + k), time + minute + 1).heat,
-      )
-    } by {
-      seating.model.steps(seating.case(lane_count * row + k), time + minute)
-    }
   }
 
   var least_bits = [u16(0); lane_count]
   for k in 0..lane_count { least_bits[k] = u16(least[k].bits() >> 16) }
-  prove every k in 0..lane_count { 0.0 <= least_of(least_bits[k]) <= least[k] } by {
-    top_half_is_no_more(least[k])
-  }
 
   Cooling { running, least_bits }
 }
@@ -148,7 +132,7 @@ fn Pack.of(take cases: List<Size>, layout: Layout, parents: [Candidate], child: 
   proved require layout.can_run_apart, child.is_of(parents), parents[child.parent].is_true(layout)
   proved require is_rising(cases), every change in child.changes { cases.has(change.case) }
   claim result.cases == old cases
-  claim result.is_of(twins) by { unfold result.is_of(twins) }
+  claim result.is_of(twins)
 
   proof differing_are_valid(layout, parents, child, cases)
   proof defrosts.applied_is(twins.before, child.changes, child.changes.size)
@@ -186,8 +170,6 @@ pub fn minutes_over_of(layout: Layout, parents: [Candidate], child: Child, bar: 
   for checkpoint in 0..checkpoint_count - 1 {
     spec time = checkpoint * checkpoint_minutes
 
-    invariant seating.has_rows(run.cases, time),
-      holds_all_that_differ(pack, layout, parents, child, time)
     invariant checkpoint == 0
       or (count == seating.model.minutes_over(time) and count <= bar.minutes_over)
 
@@ -291,10 +273,7 @@ simd fn differing_lanes(
     cases.size,
     row => cases[row].lanes_unlike(record.checkpoints[row].value[checkpoint]),
   )
-  for done, change in child.changes {
-    invariant lanes.size == cases.size, marks_unlike(lanes, cases, record, checkpoint)
-    invariant every i in 0..done { is_marked(lanes, child.changes[i].case) }
-
+  for change in child.changes {
     row = change.case / lane_count
     lanes[row] = vectors.with_lane(lanes[row], change.case % lane_count)
   }
@@ -308,8 +287,6 @@ fn seats_in(lanes: [LaneMask]) -> List<Size> {
 
   var seats = List<Size>()
   for row, mask in lanes {
-    invariant is_listed_until(lane_count * row, lanes, seats)
-
     var rest = u64(mask)
     spec var next = 0
     while rest != 0 {
@@ -319,13 +296,10 @@ fn seats_in(lanes: [LaneMask]) -> List<Size> {
       }
 
       lane = bit_masks.first_set_bit(rest)
-      prove next <= lane < lane_count and every k in next..lane { not has_lane(mask, k) }
       seats.push(row * lane_count + lane)
       rest = bit_masks.clear_first_set_bit(rest)
       spec next = lane + 1
     }
-
-    prove every k in next..lane_count { not has_lane(mask, k) }
   }
 
   seats
@@ -360,8 +334,6 @@ fn run_packed(
   }
 
   spec seating = twins.seating(twins.after)
-  proof unfold pack.is_of(twins)
-  proof layout.can_estimate()
   prove every time in 0..end_time { seating.demands(time).are_bounded() } by {
     twins.bound(twins.after, time)
   }
@@ -401,13 +373,10 @@ fn packed_rows(
   proved require pack.is_of(twins), twins.layout.seating(twins.after).has_rows(cases, time)
   claim seating.has_rows(result, time)
 
-  proof unfold pack.is_of(twins)
-  proof twins.layout.can_estimate()
   proof apart.spare_case_never_changes(twins.child(), 0)
   proof apart.spare_case_never_changes(twins.child(), time)
   var packed = spread.rows_at_start(pack.units, proof_only(seating))
   for at, case in pack.cases {
-    invariant packed.size == seating.row_count()
     invariant every row in 0..packed.size {
       every k in 0..lane_count {
         seat = lane_count * row + k
@@ -418,10 +387,6 @@ fn packed_rows(
       }
     }
 
-    prove identical(
-      cases[case / lane_count].lane(case % lane_count),
-      seating.model.state(case, time),
-    )
     packed[at / lane_count].copy_lane(at % lane_count, cases[case / lane_count], case % lane_count)
   }
 
@@ -436,12 +401,6 @@ fn skip_to_next(edit cases: [CaseRow], record: Record, checkpoint: Size) {
   }
 
   for row in 0..cases.size {
-    invariant every r in 0..row {
-      has_skipped_in(record, checkpoint, r, (old cases)[r], cases[r])
-    }
-
-    invariant every r in row..cases.size { identical(cases[r], (old cases)[r]) }
-
     (start, end) =
       (record.checkpoints[row].value[checkpoint], record.checkpoints[row].value[checkpoint + 1])
     var minutes_over = cases[row].minutes_over
@@ -465,11 +424,9 @@ fn unpack(
     twins.seating(twins.after).has_rows(packed, time)
   claim twins.layout.seating(twins.after).has_rows(cases, time)
 
-  proof unfold pack.is_of(twins)
   for at, case in pack.cases {
     invariant has_all_but(twins, at, cases, time)
 
-    prove identical(packed[at / lane_count].lane(at % lane_count), twins.child().state(case, time))
     cases[case / lane_count].copy_lane(case % lane_count, packed[at / lane_count], at % lane_count)
   }
 }

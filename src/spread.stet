@@ -147,13 +147,7 @@ inline fn add_checkpoint(
   proved require seating.has_rows(cases, count * periods_per_checkpoint * demand_period)
   claim have_checkpoints(seating, checkpoints, count + 1)
 
-  for row, case in cases {
-    invariant every r in 0..cases.size {
-      are_checkpoints(seating, r, checkpoints[r], if r < row { count + 1 } else { count })
-    }
-
-    checkpoints[row].push(case)
-  }
+  for row, case in cases { checkpoints[row].push(case) }
 }
 
 fn frozen(take checkpoints: List<List<CaseRow>>) -> List<Frozen<List<CaseRow>>> {
@@ -180,14 +174,7 @@ inline fn add_shortages(
 
   claim has_counted(model, short_minutes, time + demand_period)
 
-  if not vectors.exceeds(demand, capacity) {
-    prove every later in time..time + demand_period {
-      (demand[later - time] > capacity) == model.is_short(later)
-    }
-
-    proof model.no_more_short(time, time + demand_period)
-    return
-  }
+  if not vectors.exceeds(demand, capacity) { return }
 
   for minute in 0..demand_period {
     invariant has_counted(model, short_minutes, time + minute)
@@ -204,7 +191,6 @@ pub fn masks_of(layout: Layout, timetable: [Times]) -> Masks {
 
   var masks = Masks.new(layout.units.size)
   for case, times in timetable {
-    invariant masks.row_count == layout.units.size
     invariant layout.seating(timetable).has_first_masks(masks, case)
 
     masks.toggle(case / lane_count, case % lane_count, times)
@@ -232,7 +218,6 @@ pub inline fn total_minutes_over(
       invariant total == seating.model.minutes_over_of_first(min(seat, seating.cases.size), time)
 
       proof seating.model.spare_case_is_idle(-1, time)
-      proof unfold seating.model.minutes_over_of_first(seat + 1, time)
       total += case.minutes_over[k]
     }
   }
@@ -270,7 +255,6 @@ pub simd fn exact_peak(layout: Layout, record: Record, timetable: ProofOnly<List
   claim identical(result, model.peak_kj(period_count))
 
   simd512.enable()
-  proof unfold record.is_of(layout, timetable)
   estimates = record.demand.map(demand => estimated_kj(demand))
   slack = period_slack(record.slack)
   var least_kj = F32(0), peak_kj = F32(0)
@@ -284,13 +268,11 @@ pub simd fn exact_peak(layout: Layout, record: Record, timetable: ProofOnly<List
 
   var run = Run.from([]), next_period = 0
   for period in periods_per_day..period_count {
-    invariant 0 <= next_period <= period
     invariant next_period == 0 or seating.has_rows(run.cases, next_period * demand_period)
     invariant is_amount(peak_kj), peak_kj <= model.peak_kj(period)
     invariant model.peak_kj(period) <= peak_kj or model.peak_kj(period) < least_kj
 
     proof period_is_near(layout, timetable, record.demand[period], period, record.slack)
-    proof unfold model.peak_kj(period + 1)
     if estimates[period] + slack < least_kj { continue }
 
     checkpoint = period / periods_per_checkpoint
@@ -337,7 +319,6 @@ inline fn exact_kj(
     invariant identical(period_kj, seating.model.kj(time, time + minute))
 
     proof layout.bounds_demand(timetable, time + minute)
-    proof unfold seating.model.kj(time, time + minute + 1)
     period_kj += demand[minute]
   }
 
@@ -402,9 +383,7 @@ pub simd fn Run.advance(
 
 // Adds up each row. Every step halves the sums of two rows, and packs them into one.
 inline fn sums_of(by_lane: PeriodRows) -> Minutes {
-  claim every minute in 0..demand_period { identical(result[minute], across(by_lane[minute])) } by {
-    cases minute
-  }
+  claim every minute in 0..demand_period { identical(result[minute], across(by_lane[minute])) }
 
   claim result[demand_period] == 0.0
 
@@ -457,13 +436,7 @@ pub fn Run.advance_together(
   for minute in 0..demand_period {
     spec is_on_track = is_seated and seating.suffices(time, time + minute)
 
-    invariant demand[demand_period] == 0.0, asked.size == @cases.size
     invariant if is_on_track { seating.has_rows(@cases, time + minute) }
-    invariant every earlier in 0..minute {
-      if is_seated and seating.suffices(time, time + earlier) {
-        identical(demand[earlier], seating.demand(time + earlier))
-      }
-    }
 
     find_asked(units, @cases, defrosting, minute, edit asked)
     proof if is_on_track {
@@ -477,7 +450,6 @@ pub fn Run.advance_together(
     setting = Setting.of(layout.plant, period, minute)
     step_all(units, layout.plant.capacity, setting, defrosting, minute, sum, edit @cases)
     proof if is_seated and seating.suffices(time, time + minute + 1) {
-      prove is_on_track
       seats_step(seating, units, defrosting, period, minute, before, @cases)
     }
   }
@@ -492,14 +464,11 @@ inline fn sum_in_order(asked: [Row], demands: ProofOnly<Demands>) -> F32 {
 
   var sum = F32(0)
   for at, row in asked {
-    invariant if are_demands(asked, demands) { identical(sum, demands.in_order(lane_count * at)) }
-
     for k, kj in row {
       invariant if are_demands(asked, demands) {
         identical(sum, demands.in_order(lane_count * at + k))
       }
 
-      proof unfold demands.in_order(lane_count * at + k + 1)
       sum += kj
     }
   }
@@ -519,8 +488,6 @@ simd fn find_asked(
 
   simd512.enable()
   for row, case in cases {
-    invariant have_asked(units, cases, masks, minute, asked, row)
-
     var sum = [F32(0); lane_count]
     case.add_asked(units[row], masks[row][minute], edit sum)
     asked[row] = sum
@@ -561,7 +528,6 @@ simd fn step_all(
       cases,
       row,
     )
-    invariant every later in row..cases.size { identical(cases[later], (old cases)[later]) }
 
     var case = cases[row].in_registers()
     case.step_with_share(units[row], setting, masks[row][minute], share)

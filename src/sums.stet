@@ -70,7 +70,6 @@ pub proof fn Demands.has_ticks(self, index: Int) {
   claim @scale.fits(@kj(index)), @ticks(index) >= 0
   claim if not (0 <= index < @kjs.size) { @ticks(index) == 0 }
 
-  @scale.zero(0.0)
   @scale.keeps_order(0.0, @kj(index))
 }
 
@@ -83,7 +82,6 @@ pub proof fn Demands.grows(self, fewer: Int, more: Int) {
   if more > 0 {
     @grows(min(fewer, more - 1), more - 1)
     @has_ticks(more - 1)
-    unfold @exact_of_first(more)
   }
 }
 
@@ -95,11 +93,8 @@ pub proof fn Demands.in_order_is_near(self, count: Int) {
   @scale.zero(0.0)
   if count > 0 {
     @in_order_is_near(count - 1)
-    @has_ticks(count - 1)
     @grows(count - 1, count)
     @grows(count, @kjs.size)
-    unfold @exact_of_first(count)
-    unfold @in_order(count)
     @scale.adds(@in_order(count - 1), @kj(count - 1))
   }
 }
@@ -115,14 +110,8 @@ pub proof fn Demands.are_bounded_by(self, all_cooling: F32, count: Int) {
   @is_not_negative(count)
   @scale.lies_under(@in_order(count), all_cooling)
   if count > 0 {
-    unfold @exact_of_first(count)
-    unfold @in_order(count)
-    @is_not_negative(count - 1)
-    prove @kj(count - 1) >= 0.0
     sum_is_no_less(@in_order(count - 1), @kj(count - 1))
     @are_bounded_by(all_cooling, count - 1)
-    @scale.lies_under(@in_order(count - 1), all_cooling)
-    @scale.lies_under(@kj(count - 1), all_cooling)
     @scale.adds(@in_order(count - 1), @kj(count - 1))
   }
 }
@@ -156,8 +145,6 @@ pub proof fn Demands.are_under(self, most: Demands, count: Int) {
   if count > 0 {
     @are_under(most, count - 1)
     @scale.lies_under(@kj(count - 1), most.kj(count - 1))
-    unfold @exact_of_first(count)
-    unfold most.exact_of_first(count)
   }
 }
 
@@ -192,14 +179,7 @@ proof fn Demands.gains_a_row(self, lanes: Int, rows: Int) {
   claim @exact_in_lanes(lanes, rows + 1) - @exact_in_lanes(lanes, rows)
     == @exact_of_first(16 * rows + lanes) - @exact_of_first(16 * rows)
 
-  if lanes > 0 {
-    @gains_a_row(lanes - 1, rows)
-    unfold @exact_in_lanes(lanes, 0)
-    unfold @exact_in_lanes(lanes, rows)
-    unfold @exact_in_lanes(lanes, rows + 1)
-    unfold @exact_in_lane(lanes - 1, rows + 1)
-    unfold @exact_of_first(16 * rows + lanes)
-  }
+  if lanes > 0 { @gains_a_row(lanes - 1, rows) }
 }
 
 proof fn Demands.lanes_have_all(self, rows: Int) {
@@ -225,9 +205,6 @@ proof fn Demands.lane_is_near(self, lane: Int, rows: Int) {
     @grows(16 * (rows - 1), index)
     @grows(index + 1, 16 * rows)
     @grows(min(16 * rows, @kjs.size), max(16 * rows, @kjs.size))
-    unfold @exact_of_first(index + 1)
-    unfold @exact_in_lane(lane, rows)
-    unfold @in_lane(lane, rows)
     @scale.adds(@in_lane(lane, rows - 1), @kj(index))
   }
 }
@@ -329,10 +306,6 @@ pub proof fn Demands.replaces(self, cases: [Int], taken: Demands, given: Demands
   if count > 0 {
     spec (so_far, case) = (@replaced(cases, given, count - 1), cases[count - 1])
     @replaces(cases, taken, given, count - 1)
-    unfold @replaced(cases, given, count)
-    unfold given.exact_of_first(count)
-    unfold taken.exact_of_first(count)
-    prove identical(so_far.kjs[case], @kjs[case])
     so_far.differs_in_one(mixed, case, @kjs.size)
   }
 }
@@ -347,11 +320,7 @@ proof fn Demands.differs_in_one(self, other: Demands, case: Int, count: Int) {
   claim other.exact_of_first(count)
     == @exact_of_first(count) + if case < count { other.ticks(case) - @ticks(case) } else { 0 }
 
-  if count > 0 {
-    @differs_in_one(other, case, count - 1)
-    unfold @exact_of_first(count)
-    unfold other.exact_of_first(count)
-  }
+  if count > 0 { @differs_in_one(other, case, count - 1) }
 }
 
 pub spec fn zeros(scale: Scale, size: Int) -> Demands {
@@ -366,7 +335,6 @@ pub proof fn zeros_add_nothing(scale: Scale, size: Int, count: Int) {
   if count > 0 {
     zeros_add_nothing(scale, size, count - 1)
     scale.zero(0.0)
-    unfold zeros(scale, size).exact_of_first(count)
   }
 }
 
@@ -377,7 +345,5 @@ pub proof fn Demands.is_part_of_all(self, index: Int) {
   claim 0 <= @exact_of_first(index) and @exact_of_first(index + 1) <= @exact()
 
   @has_ticks(index)
-  @grows(index, index + 1)
   @grows(index + 1, @kjs.size)
-  unfold @exact_of_first(index + 1)
 }

@@ -7,12 +7,12 @@ import ./children { Candidate, Child, are_family, survivor_count }
 import ./defrosts { Times }
 import ./lanes
 import ./model { Model, end_time }
-import ./outcome { Bar, Outcome }
+import ./outcome { Bar }
 import ./patch
 import ./vectors { lane_count }
 import ./sieve
 import ./layout { Layout }
-import ./spread { Record, Trial }
+import ./spread { Trial }
 
 pub type Method = batches | patches | sieves
 
@@ -124,7 +124,6 @@ fn with_sieves(layout: Layout, parents: [Candidate], children: [Child], bar: Bar
   claim are_trials_of(result, layout, parents, children, bar)
 
   counts = parallel.map(children, child => sieve.minutes_over_of(layout, parents, child, bar))
-  prove are_counts_of(counts, layout, parents, children, bar)
   most = most_to_survive(counts, bar)
   trials = parallel.filled_by(children.size, index => {
     if counts[index] is some(count) and count <= most {
@@ -165,7 +164,6 @@ fn with_patches(layout: Layout, parents: [Candidate], children: [Child], bar: Ba
   spec by_job = tried
   var trials = List<Trial?>.filled(children.size, none)
   for done, of_job in take tried {
-    invariant trials.size == children.size
     invariant every i in 0..children.size {
       is_fair(trials[i], layout, children[i].times(parents), bar)
         or any later in done..jobs.size { jobs[later].has(i) }
@@ -184,14 +182,7 @@ fn put_in_place(edit trials: [Trial?], take tried: List<(Int, Trial?)>) {
       or (not is_tried(given, i) and identical(trials[i], (old trials)[i]))
   }
 
-  for done, (index, trial) in take tried {
-    invariant every i in 0..trials.size {
-      (any j in 0..done { given[j].0 == i and identical(trials[i], given[j].1) })
-        or ((every j in 0..done { given[j].0 != i }) and identical(trials[i], (old trials)[i]))
-    }
-
-    trials[index] = trial
-  }
+  for (index, trial) in take tried { trials[index] = trial }
 }
 
 // A row runs until its last child is given up, and the less a child differs the longer it tends to
@@ -203,9 +194,7 @@ fn jobs_for(parents: [Candidate], children: [Child]) -> List<Job> {
 
   var packed = List<List<Int>>(), free_lanes = List<Int>(), whole = List<Job>()
   all_indexes = List.filled_by(children.size, index => index)
-  prove every i in 0..children.size { all_indexes[i] == i and all_indexes.has(i) }
   in_order = all_indexes.sorted_by(i => moved_count(parents, children[i]))
-  prove every i in 0..children.size { in_order.has(i) }
   for done, index in in_order {
     invariant every i in 0..done {
       (any job in whole { job.has(in_order[i]) }) or any row in packed { row.has(in_order[i]) }
@@ -224,11 +213,7 @@ fn jobs_for(parents: [Candidate], children: [Child]) -> List<Job> {
   }
 
   patched = packed.map(indexes => Job.patched(indexes))
-  prove every row in 0..packed.size {
-    every index in packed[row] { (patched + whole)[row].has(index) }
-  }
 
-  prove every at in 0..whole.size { identical((patched + whole)[patched.size + at], whole[at]) }
   patched + whole
 }
 
@@ -276,7 +261,6 @@ fn run_job(
   var tried = List<(Int, Trial?)>()
   for at, verdict in take verdicts {
     invariant tried.size == at, are_fair_at(tried, layout, parents, children, bar)
-    invariant every j in 0..at { tried[j].0 == indexes[j] }
 
     tried.push((indexes[at], trial_after(verdict, layout, parents, children[indexes[at]], bar)))
   }
@@ -295,11 +279,8 @@ fn trial_after(
   proved require child.is_of(parents),
     parents[child.parent].is_true(layout),
     verdict.is_of(layout, timetable, bar)
-  claim is_fair(result, layout, timetable, bar) by {
-    unfold is_fair(result, layout, timetable, bar)
-  }
+  claim is_fair(result, layout, timetable, bar)
 
-  proof unfold verdict.is_of(layout, timetable, bar)
   match take verdict {
     :missed => none
     :coupled => whole_week(layout, parents, child, bar)
@@ -310,9 +291,7 @@ fn trial_after(
 fn whole_week(layout: Layout, parents: [Candidate], child: Child, bar: Bar) -> Trial? {
   spec timetable = child.times(parents)
   proved require child.is_of(parents), parents[child.parent].is_true(layout)
-  claim is_fair(result, layout, timetable, bar) by {
-    unfold is_fair(result, layout, timetable, bar)
-  }
+  claim is_fair(result, layout, timetable, bar)
 
   masks = child.masks(proof_only(layout), parents)
   trial = try spread.simulate_week(layout, masks, bar, proof_only(timetable))
@@ -326,11 +305,8 @@ fn passing(
   timetable: ProofOnly<List<Times>>,
 ) -> Trial? {
   proved require trial.is_of(layout, timetable)
-  claim is_fair(result, layout, timetable, bar) by {
-    unfold is_fair(result, layout, timetable, bar)
-  }
+  claim is_fair(result, layout, timetable, bar)
 
-  proof layout.model(timetable).has_figures(trial.outcome)
   if bar.is_missed_by(trial.outcome.minutes_over.sum(), trial.outcome.peak_kj) { return none }
 
   // With no bar every child passes, and their records would be most of the program's memory.
@@ -383,7 +359,6 @@ pub fn in_full(layout: Layout, timetable: [Times]) -> Trial {
   claim result.is_of(layout, timetable)
   claim result.record is some(record) and not (record.slack > 2.0 * layout.slack())
 
-  proof spread.has_slack(layout)
   spread.simulate_week(layout, spread.masks_of(layout, timetable), Bar {}, proof_only(timetable))
     else panic("there's no bar to miss")
 }

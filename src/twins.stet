@@ -3,7 +3,7 @@ import ./defrosts { Times }
 import ./layout { Layout }
 import ./model { Model, end_time }
 import ./seating { Seating }
-import ./sums { Demands, most_demand }
+import ./sums { most_demand }
 
 pub spec data Twins { layout: Layout, before: List<Times>, after: List<Times>, cases: List<Int> }
 
@@ -81,11 +81,6 @@ proof fn Twins.case_stays_in_step(self, case: Int, from: Int, to: Int) {
   if from < to {
     @case_stays_in_step(case, from, to - 1)
     prove @share_alike_at(to - 1)
-    prove identical(child.share(to - 1), parent.share(to - 1))
-    child.steps(case, to - 1)
-    parent.steps(case, to - 1)
-    child.counts(case, to - 1)
-    parent.counts(case, to - 1)
   }
 }
 
@@ -97,13 +92,6 @@ pub proof fn Twins.have_been_in_step(self, time: Int) {
     @cases.has(case) or identical(@child().state(case, time), @parent().state(case, time))
   }
 
-  prove every case in 0..@size() {
-    identical(@child().state(case, 0), @parent().state(case, 0))
-  } by {
-    unfold @child().state(case, 0)
-    unfold @parent().state(case, 0)
-  }
-
   @stay_in_step(0, time)
 }
 
@@ -112,12 +100,7 @@ pub proof fn Twins.are_short_alike(self, time: Int) {
   decreases time
   claim @child().minutes_short(time) == @parent().minutes_short(time)
 
-  unfold @child().minutes_short(time)
-  unfold @parent().minutes_short(time)
-  if time > 0 {
-    @are_short_alike(time - 1)
-    prove @share_alike_at(time - 1)
-  }
+  if time > 0 { @are_short_alike(time - 1) }
 }
 
 // If every case asks the same, the plain simulation adds up the same.
@@ -133,8 +116,6 @@ pub proof fn Twins.ask_alike(self, count: Int, time: Int) {
   if count > 0 {
     @ask_alike(count - 1, time)
     @child().adds_demand(count - 1, time)
-    @parent().adds_demand(count - 1, time)
-    cases @cases.has(count - 1)
   }
 }
 
@@ -183,8 +164,6 @@ pub proof fn Twins.mix(self, count: Int, time: Int) {
     prove every case in 0..@size() { identical(mixed.kjs[case], of_child.kjs[case]) } by {
       cases @cases.has(case)
     }
-
-    prove identical(mixed.kjs, of_child.kjs)
   }
 }
 
@@ -198,12 +177,10 @@ pub proof fn Twins.bound(self, timetable: [Times], time: Int) {
   spec whole = @layout.seating(timetable).demands(time)
   spec (nothing, taken) = (sums.zeros(whole.scale, @size()), sums.zeros(whole.scale, @cases.size))
   spec mixed = nothing.replaced(@cases, given, @cases.size)
-  @layout.can_estimate()
   @layout.bounds_demand(timetable, time)
   prove every i in 0..@cases.size { identical(given.kjs[i], whole.kjs[@cases[i]]) }
   nothing.replaces(@cases, taken, given, @cases.size)
   sums.zeros_add_nothing(whole.scale, @size(), @size())
-  sums.zeros_add_nothing(whole.scale, @cases.size, @cases.size)
   prove every case in 0..@size() { 0.0 <= mixed.kjs[case] <= whole.kjs[case] }
   mixed.are_under(whole, @size())
   given.grows(0, @cases.size)

@@ -23,8 +23,6 @@ pub inline fn transpose(by_minute: PeriodRows, edit by_lane: [Row; lane_count]) 
     every k in 0..lane_count {
       identical(square[row][k], given[4 * (row % 4) + k / 4][4 * (k % 4) + row / 4])
     }
-  } by {
-    cases row, k
   }
 
   spec halfway = square
@@ -34,14 +32,6 @@ pub inline fn transpose(by_minute: PeriodRows, edit by_lane: [Row; lane_count]) 
     every k in 0..lane_count {
       identical(by_lane[row][k], halfway[4 * (row % 4) + k / 4][4 * (k % 4) + row / 4])
     }
-  } by {
-    cases row, k
-  }
-
-  prove every row in 0..lane_count {
-    every k in 0..lane_count { identical(by_lane[row][k], given[k][row]) }
-  } by {
-    cases row, k
   }
 }
 

@@ -215,8 +215,6 @@ proof fn Solo.steps(self, minute: Int) {
     @state(minute).next(@unit, @setting, @is_defrosting(minute), 1.0),
   )
 
-  unfold @state(minute + 1)
-  unfold @state(minute)
   if minute > 0 {
     @steps(minute - 1)
     stays_sound(
@@ -345,14 +343,6 @@ proof fn row_adds_up<U: Units>(
   }
 
   claim have_asked_in(minute, units, setting, masks, before, row + 1, at_first, sum)
-
-  prove every k in 0..lane_count {
-    if are_sound(units, before) and is_amount(at_first[k]) {
-      identical(sum[k], solo_sum(units, setting, masks, before, k, minute, at_first[k], row + 1))
-    }
-  } by {
-    unfold solo_sum(units, setting, masks, before, k, minute, at_first[k], row + 1)
-  }
 }
 
 pub spec fn has_run_apart<U: Units>(
@@ -392,7 +382,6 @@ proof fn groups_add_up<U: Units>(
   )
   claim have_asked(units, setting, masks, before, to, at_first, demand)
 
-  prove if are_sound(units, before) { are_sound(units[from..to], before[from..to]) }
   prove every minute in 0..demand.size {
     every k in 0..lane_count {
       if are_sound(units, before) and is_amount(at_first[minute][k]) {
@@ -442,17 +431,6 @@ proof fn sum_goes_on<U: Units>(
 
   if count > 0 {
     sum_goes_on(units, setting, masks, before, lane, minute, sum, from, to, count - 1)
-    unfold solo_sum(units, setting, masks, before, lane, minute, sum, from + count)
-    unfold solo_sum(
-      units[from..to],
-      setting,
-      masks[from..to],
-      before[from..to],
-      lane,
-      minute,
-      so_far,
-      count,
-    )
   }
 }
 
@@ -486,13 +464,7 @@ pub proof fn Solo.goes_as(self, model: Model, case: Int, period: Int, minute: In
 
   claim if minute < demand_period { identical(@asked(minute), model.asked(case, time + minute)) }
 
-  unfold @state(minute)
-  if minute > 0 {
-    @goes_as(model, case, period, minute - 1)
-    model.steps(case, time + minute - 1)
-    prove not model.is_short(time + minute - 1)
-    prove identical(setting_at(model.plant, time + (minute - 1)), setting_at(model.plant, time))
-  }
+  if minute > 0 { @goes_as(model, case, period, minute - 1) }
 }
 
 // What `step_apart` needs, in each lane, to take a row through one more minute.

@@ -107,12 +107,6 @@ proof fn case_adds_up(
   }
 
   claim is_demand_of_first(case + 1, models, sum, time)
-
-  prove every k in 0..lane_count {
-    identical(sum[k], models[k].demand_of_first(case + 1, time))
-  } by {
-    models[k].adds_demand(case, time)
-  }
 }
 
 proof fn case_steps(
@@ -139,14 +133,6 @@ proof fn case_steps(
   }
 
   claim is_at(models, after, case, time + 1, is_counted)
-
-  prove every k in 0..lane_count {
-    state = models[k].state(case, time + 1)
-    identical(after.lane(k).heat, state.heat)
-      and if is_counted { after.minutes_over[k] == state.minutes_over }
-  } by {
-    models[k].steps(case, time)
-  }
 }
 
 spec fn can_guess(
@@ -194,16 +180,6 @@ proof fn guess_holds(
     every k in 0..lane_count { apart.is_sound(plant.units[i], before[i].lane(k).heat) }
   } by {
     apart.always_sound(models[k], i, time)
-  }
-
-  prove apart.are_sound(plant.units, before)
-  prove every minute in 0..demand_period {
-    every k in 0..lane_count {
-      identical(
-        demand[minute][k],
-        apart.solo_sum(plant.units, setting, masks, before, k, minute, 0.0, before.size),
-      )
-    }
   }
 
   if is_within(demand, plant.capacity) {
@@ -269,7 +245,6 @@ proof fn lane_keeps_up(
   if minutes > 0 {
     lane_keeps_up(plant, models, period, masks, before, demand, lane, minutes - 1)
     sum_is_demand(plant, models, period, masks, before, lane, minutes - 1, before.size)
-    prove not (demand[minutes - 1][lane] > plant.capacity)
   }
 }
 
@@ -297,21 +272,10 @@ proof fn sum_is_demand(
     models[lane].demand_of_first(count, time + minute),
   )
 
-  unfold apart.solo_sum(plant.units, setting, masks, before, lane, minute, 0.0, count)
   if count > 0 {
     spec case = count - 1
     sum_is_demand(plant, models, period, masks, before, lane, minute, case)
     Solo.of(plant.units[case], setting, masks[case], before[case], lane)
       .goes_as(models[lane], case, period, minute)
-    models[lane].adds_demand(case, time + minute)
-  }
-}
-
-proof fn only_one_list(a: [Outcome], b: [Outcome], plant: Plant, timetables: [Timetable]) {
-  require are_outcomes_of(a, plant, timetables), are_outcomes_of(b, plant, timetables)
-  claim identical(a, b)
-
-  prove every i in 0..a.size { identical(a[i], b[i]) } by {
-    Model { plant, timetable: timetables[i] }.has_one_outcome(a[i], b[i])
   }
 }

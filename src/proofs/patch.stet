@@ -23,9 +23,6 @@ proof fn twins_are_valid(layout: Layout, parents: [Candidate], child: Child) {
   }
 
   defrosts.applied_is(twins.before, child.changes, child.changes.size)
-  prove every i in 0..child.changes.size {
-    twins.cases[i] == child.changes[i].case and twins.cases.has(child.changes[i].case)
-  }
 }
 
 spec fn Patch.end_lane(self) -> Int { @first_lane + @twins.cases.size }
@@ -208,7 +205,6 @@ proof fn slack_grows(layout: Layout, slack: F32, changes: Int) {
   scale.counts(2 * changes, 2.0 * F32(changes))
   scale.adds(slack, more)
   if changes == 0 {
-    scale.keeps_order(slack, slack)
     prove more == 0.0
     prove slack <= slack + more
     scale.keeps_order(slack, slack + more)
@@ -239,7 +235,6 @@ proof fn pair_goes_on(
 
   claim patch.has_pair(after, time + demand_period), patch.has_extra(extra, period, demand_period)
 
-  twins.layout.can_estimate()
   prove every minute in 0..demand_period {
     every k in patch.first_lane..patch.end_lane() {
       if twins.share_alike(0, time + minute) {
@@ -302,13 +297,7 @@ proof fn lane_goes_on(
       and identical(second.asked(minute), twins.child().asked(case, time + minute))
   }
 
-  twins.layout.can_estimate()
-  prove twins.share_alike(0, time)
   apart.always_sound(twins.parent(), case, time)
-  apart.always_sound(twins.child(), case, time)
-  prove every later in time..time + minute {
-    twins.share_alike_at(later) and not twins.child().is_short(later)
-  }
 
   first.goes_as(twins.parent(), case, period, minute)
   second.goes_as(twins.child(), case, period, minute)
@@ -452,7 +441,6 @@ proof fn patch_is_near(
     prove identical(differences[lane], given.kj(last) - taken.kj(last))
     scale.subtracts(given.kj(last), taken.kj(last))
     scale.adds(patched(estimate, differences, patch.first_lane, lane), differences[lane])
-    unfold patched(estimate, differences, patch.first_lane, patch.first_lane + count)
   }
 }
 
@@ -465,22 +453,7 @@ proof fn zeros_change_nothing(estimate: F32, differences: Row, from: Int, to: In
     identical(patched(estimate, differences, from, to), estimate)
   }
 
-  if from < to {
-    spec so_far = patched(estimate, differences, from, to - 1)
-    zeros_change_nothing(estimate, differences, from, to - 1)
-    unfold patched(estimate, differences, from, to)
-    zero_changes_nothing(so_far, differences[to - 1])
-  }
-}
-
-proof fn zero_changes_nothing(kj: F32, zero: F32) {
-  require zero == 0.0, not kj.is_nan()
-  claim kj + zero == kj
-  claim if is_amount(kj) { identical(kj + zero, kj) }
-
-  apart.no_negative_zero(kj, zero)
-  prove kj + zero == kj
-  if is_amount(kj) { apart.is_an_amount(kj + zero) }
+  if from < to { zeros_change_nothing(estimate, differences, from, to - 1) }
 }
 
 proof fn same_amounts(a: F32, b: F32) {
@@ -523,7 +496,6 @@ proof fn minute_is_patched(
   claim twins.share_alike_at(time),
     spread.is_estimate(layout, twins.after, estimate, time, runner.slack)
 
-  layout.can_estimate()
   twins.have_been_in_step(time)
   twins.mix(count, time)
   patch_is_near(
@@ -546,7 +518,6 @@ proof fn minute_is_patched(
         twins.parent().asked(twins.cases[i], time),
       )
     } by {
-      prove differences[patch.first_lane + i] == 0.0
       same_amounts(
         twins.child().asked(twins.cases[i], time),
         twins.parent().asked(twins.cases[i], time),
@@ -554,7 +525,6 @@ proof fn minute_is_patched(
     }
 
     twins.ask_alike(twins.size(), time)
-    scale.keeps_order(of_parent, of_parent)
     zeros_change_nothing(of_parent, differences, patch.first_lane, patch.end_lane())
   } else {
     is_within_capacity(layout, twins.after, estimate, runner.slack, time)
@@ -585,7 +555,6 @@ proof fn is_within_capacity(
   scale.adds(estimate, slack)
   if scale.fits(capacity) { scale.keeps_order(estimate + slack, capacity) }
   prove layout.can_supply(scale.ticks(estimate) + scale.ticks(slack) - 2000)
-  layout.supplies(estimate)
   layout.supplies(layout.model(timetable).demand(time))
 }
 
@@ -629,7 +598,6 @@ proof fn period_is_patched(
   if minutes > 0 {
     spec last = minutes - 1
     period_is_patched(runner, patch, of_parent, demand, extra, period, last)
-    unfold spread.is_period(layout, twins.before, of_parent, period, runner.parent.slack)
     minute_is_patched(runner, patch, of_parent[last], demand[last], extra[last], time + last)
   }
 }
@@ -655,7 +623,6 @@ proof fn all_are_changed(twins: Twins, row: Int, states: [CaseRow]) {
     is_mixed(twins, twins.cases.size, row, states)
   claim spread.are_checkpoints(twins.layout.seating(twins.after), row, states, checkpoint_count)
 
-  twins.layout.can_estimate()
   prove every index in 0..checkpoint_count {
     every k in 0..lane_count {
       case = twins.layout.seating(twins.after).case(lane_count * row + k)

@@ -124,18 +124,10 @@ proof fn advance_estimates(layout: Layout, timetable: [Times], demand: Minutes, 
   } by {
     layout.bounds_demand(timetable, time + minute)
   }
-
-  unfold is_period(layout, timetable, demand, period, layout.slack())
 }
 
 pub proof fn has_slack(layout: Layout) {
   claim is_slack(layout, layout.slack()), not (layout.slack() > 2.0 * layout.slack())
-
-  if layout.can_run_apart {
-    layout.can_estimate()
-    layout.scale().multiplies(layout.slack())
-    layout.scale().keeps_order(2.0 * layout.slack(), layout.slack())
-  }
 }
 
 // This is what `period_slack` is for.
@@ -155,8 +147,6 @@ pub proof fn period_is_near(
   claim not (estimate - period_slack(slack) > kj), not (estimate + period_slack(slack) < kj)
 
   if layout.can_run_apart {
-    layout.can_estimate()
-    unfold is_period(layout, timetable, demand, period, slack)
     scale.zero(demand[demand_period])
     prove every minute in 0..demand_period { scale.is_near(demand[minute], 0, 7_300_000_000) } by {
       layout.bounds_demand(timetable, time + minute)
@@ -164,7 +154,6 @@ pub proof fn period_is_near(
 
     halves_are_near(scale, demand)
     minutes_are_near(layout, timetable, demand, period, slack, demand_period)
-    unfold ticks_in(scale, demand, demand_period + 1)
     scale.multiplies(slack)
     scale.adds(estimate, period_slack(slack))
     scale.subtracts(estimate, period_slack(slack))
@@ -196,9 +185,7 @@ proof fn halves_are_near(scale: Scale, demand: Minutes) {
   pairs_are_near(scale, demand[1], demand[9], demand[5], demand[13])
   pairs_are_near(scale, demand[2], demand[10], demand[6], demand[14])
   pairs_are_near(scale, demand[3], demand[11], demand[7], demand[15])
-  prove every first in 0..4 { scale.is_near(quarter(demand, first), 0, 30_000_000_000) } by {
-    cases first
-  }
+  prove every first in 0..4 { scale.is_near(quarter(demand, first), 0, 30_000_000_000) }
 
   pairs_are_near(
     scale,
@@ -240,12 +227,9 @@ proof fn minutes_are_near(
 
   layout.can_estimate()
   scale.zero(0.0)
-  unfold model.kj(time, time + minutes)
-  unfold ticks_in(scale, demand, minutes)
   if minutes > 0 {
     spec last = minutes - 1
     minutes_are_near(layout, timetable, demand, period, slack, last)
-    unfold is_period(layout, timetable, demand, period, slack)
     layout.bounds_demand(timetable, time + last)
     prove is_estimate(layout, timetable, demand[last], time + last, slack)
     scale.adds(model.kj(time, time + last), model.demand(time + last))

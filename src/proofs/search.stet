@@ -1,23 +1,10 @@
 part of search
 
-proof fn order_of_peaks(a: F32, b: F32) {
-  require is_amount(a), is_amount(b)
-  claim (a.ordered_bits() <= b.ordered_bits()) == (a <= b)
-}
-
 // If four of them are as good as these figures, so is the fourth best.
 proof fn fourth_is_as_good(sorted: [Candidate], figures: Figures) {
   require are_ranked(sorted), count_as_good(sorted, figures) >= survivor_count
   claim sorted.size >= survivor_count
     and sorted[survivor_count - 1].figures().are_as_good_as(figures)
-
-  spec last = survivor_count - 1
-  prove identical(sorted, sorted[..last] + sorted[last..])
-  if not sorted[last].figures().are_as_good_as(figures) {
-    prove every candidate in sorted[last..] { not candidate.figures().are_as_good_as(figures) }
-    prove count_as_good(sorted[last..], figures) == 0
-    prove count_as_good(sorted[..last], figures) <= last
-  }
 }
 
 spec fn count_as_good(candidates: [Candidate], figures: Figures) -> Int {
@@ -42,13 +29,7 @@ proof fn four_beat(
   claim count_as_good(found + parents, figures_of(model)) >= survivor_count
 
   if model.misses(bar) {
-    prove parents.size >= survivor_count
-    prove every parent in parents[..survivor_count] {
-      parent.figures().are_as_good_as(figures_of(model))
-    }
-
     prove count_as_good(parents[..survivor_count], figures_of(model)) == survivor_count
-    prove identical(parents, parents[..survivor_count] + parents[survivor_count..])
     prove count_as_good(parents, figures_of(model)) >= survivor_count
   } else {
     prove count_as_good(found, figures_of(model))

@@ -38,14 +38,6 @@ spec fn has_heat(seating: Seating, row: Int, cases: CaseRow, time: Int) -> Bool 
   }
 }
 
-proof fn top_half_is_no_more(kj: F32) {
-  require kj > 0.0
-  claim 0.0 <= least_of(u16(kj.bits() >> 16)) <= kj
-
-  spec bits = u32(u16(kj.bits() >> 16)) << 16
-  prove bits <= kj.bits() and kj.bits() <= 0x7f80_0000
-}
-
 spec fn twins_of(layout: Layout, parents: [Candidate], child: Child, cases: [Size]) -> Twins {
   Twins {
     layout,
@@ -81,7 +73,6 @@ proof fn differing_are_valid(layout: Layout, parents: [Candidate], child: Child,
   claim twins.are_valid()
 
   defrosts.applied_is(twins.before, child.changes, child.changes.size)
-  prove every i in 0..cases.size { twins.cases[i] == cases[i] and twins.cases.has(cases[i]) }
 }
 
 spec fn is_listed_until(seat: Int, lanes: [LaneMask], seats: [Size]) -> Bool {
@@ -131,13 +122,10 @@ proof fn most_begins(twins: Twins, record: Record, period: Period, minute: Int, 
 
   spec of_parent = record.demand[period][minute]
   layout.can_estimate()
-  unfold record.is_of(layout, twins.before)
-  unfold spread.is_period(layout, twins.before, record.demand[period], period, record.slack)
   prove spread.is_estimate(layout, twins.before, of_parent, time, record.slack)
   layout.bounds_demand(twins.before, time)
   twins.bound(twins.after, time)
   layout.scale().adds(of_parent, asked)
-  unfold is_most(twins, record, of_parent + asked, 0, time)
 }
 
 // Nothing is taken off for a case that wasn't running.
@@ -163,10 +151,6 @@ proof fn most_goes_on(
 
   spec taken = twins.seating(twins.before).demands(time)
   layout.can_estimate()
-  unfold record.is_of(layout, twins.before)
-  unfold is_most(twins, record, most, count, time)
-  unfold is_most(twins, record, next, count + 1, time)
-  layout.bounds_demand(twins.before, time)
   twins.bound(twins.before, time)
   twins.bound(twins.after, time)
   taken.is_part_of_all(count)
@@ -189,9 +173,6 @@ proof fn most_is_ample(twins: Twins, record: Record, most: F32, count: Int, time
   claim has_room(twins, time)
 
   layout.can_estimate()
-  unfold record.is_of(layout, twins.before)
-  unfold is_most(twins, record, most, count, time)
-  layout.bounds_demand(twins.before, time)
   twins.bound(twins.before, time)
   twins.bound(twins.after, time)
   twins.seating(twins.before).demands(time).grows(count, twins.cases.size)
@@ -222,9 +203,7 @@ proof fn child_keeps_up(twins: Twins, asked: Minutes, period: Period, minutes: I
     layout.can_estimate()
     twins.bound(twins.after, now)
     seating.demands(now).in_order_is_near(twins.cases.size)
-    prove seating.is_close(asked[last], time + last)
     room_is_enough(twins, now)
-    prove not twins.parent().is_short(now)
   }
 }
 
@@ -238,7 +217,6 @@ proof fn room_is_enough(twins: Twins, time: Int) {
 
   claim not twins.child().is_short(time), not seating.is_short(time)
 
-  layout.can_estimate()
   twins.mix(twins.cases.size, time)
   twins.bound(twins.after, time)
   layout.bounds_demand(twins.after, time)
@@ -288,10 +266,8 @@ proof fn others_skip(
 
   claim has_all_but(twins, 0, after, to)
 
-  twins.layout.can_estimate()
   unfold record.is_of(twins.layout, twins.before)
   twins.stay_in_step(from, to)
-  apart.spare_case_never_changes(twins.parent(), from)
   apart.spare_case_never_changes(twins.parent(), to)
   apart.spare_case_never_changes(twins.child(), from)
   apart.spare_case_never_changes(twins.child(), to)

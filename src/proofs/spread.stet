@@ -85,7 +85,6 @@ proof fn guess_holds(
     apart.always_sound(model, seating.case(lane_count * row + k), time)
   }
 
-  prove apart.are_sound(units, before)
   prove are_solo_sums(units, setting, masks, before, by_lane)
   prove every minute in 0..demand_period {
     if seating.suffices(time, time + minute) {
@@ -155,7 +154,6 @@ proof fn keeps_up(
   if minutes > 0 {
     keeps_up(layout, seating, period, units, masks, before, by_lane, minutes - 1)
     is_estimated(layout, seating, period, units, masks, before, by_lane, minutes - 1)
-    prove not seating.model.is_short(time + (minutes - 1))
   }
 }
 
@@ -186,7 +184,6 @@ proof fn is_estimated(
     lane_adds_up(layout, seating, period, units, masks, before, k, minute, before.size)
   }
 
-  prove demands.are_bounded()
   demands.across_is_near(before.size, by_lane[minute])
   is_within_capacity(layout, demands, estimate)
 }
@@ -200,11 +197,9 @@ proof fn is_within_capacity(layout: Layout, demands: Demands, estimate: F32) {
   claim estimate <= layout.plant.capacity,
     demands.in_order(demands.kjs.size) <= layout.plant.capacity
 
-  layout.can_estimate()
   demands.in_order_is_near(demands.kjs.size)
   layout.has_room(estimate, layout.slack())
   layout.supplies(estimate)
-  layout.supplies(demands.in_order(demands.kjs.size))
 }
 
 proof fn lane_adds_up(
@@ -238,8 +233,6 @@ proof fn lane_adds_up(
     Solo.of(units[row], setting, masks[row], before[row], lane)
       .goes_as(seating.model, seating.case(seat), period, minute)
     seating.asks(seat, time + minute)
-    unfold apart.solo_sum(units, setting, masks, before, lane, minute, 0.0, count)
-    unfold seating.demands(time + minute).in_lane(lane, count)
   }
 }
 
@@ -353,13 +346,4 @@ proof fn seats_step(
   require seating.suffices(time, time + 1)
 
   claim seating.has_rows(after, time + 1)
-
-  prove identical(share, model.share(time))
-  prove every row in 0..after.size {
-    every k in 0..lane_count {
-      identical(after[row].lane(k), model.state(seating.case(lane_count * row + k), time + 1))
-    }
-  } by {
-    model.steps(seating.case(lane_count * row + k), time)
-  }
 }

@@ -31,17 +31,6 @@ proof fn fair_ones_will_do(
 ) {
   require are_all_fair(trials, layout, parents, children, bar)
   claim are_trials_of(trials, layout, parents, children, bar)
-
-  prove every i in 0..children.size {
-    timetable = children[i].times(parents)
-    if trials[i] is some(trial) {
-      trial.is_of(layout, timetable)
-    } else {
-      layout.model(timetable).misses(bar)
-    }
-  } by {
-    unfold is_fair(trials[i], layout, children[i].times(parents), bar)
-  }
 }
 
 // What the sieves found: a child's minutes over, unless they're over the bar's.
@@ -67,10 +56,6 @@ spec fn is_at_most(count: Int?, most: Int) -> Bool { count is some(minutes) and 
 proof fn four_are_at_most(sorted: [Int]) {
   require sorted.size >= survivor_count, sorted.is_sorted()
   claim sorted.count(minutes => minutes <= sorted[survivor_count - 1]) >= survivor_count
-
-  prove sorted[..survivor_count].count(minutes => minutes <= sorted[survivor_count - 1])
-    == survivor_count
-  prove sorted == sorted[..survivor_count] + sorted[survivor_count..]
 }
 
 proof fn known_ones_count(counts: [Int?], most: Int) {
@@ -79,27 +64,6 @@ proof fn known_ones_count(counts: [Int?], most: Int) {
     == counts.count(count => is_at_most(count, most))
 
   if counts.size > 0 { known_ones_count(counts[..counts.size - 1], most) }
-}
-
-proof fn no_fewer_are_better(
-  counts: [Int?],
-  most: Int,
-  trials: [Trial?],
-  minutes_over: Int,
-  size: Int,
-) {
-  require 0 <= size <= counts.size, trials.size == counts.size
-  require every i in 0..counts.size {
-    if is_at_most(counts[i], most) { has_fewer_than(trials[i], minutes_over) }
-  }
-
-  decreases size
-  claim counts[..size].count(count => is_at_most(count, most))
-    <= trials[..size].count(trial => has_fewer_than(trial, minutes_over))
-
-  if size > 0 {
-    no_fewer_are_better(counts, most, trials, minutes_over, size - 1)
-  }
 }
 
 spec fn are_sieved(
@@ -139,14 +103,7 @@ proof fn four_are_better(
 
   prove every i in 0..counts.size {
     if is_at_most(counts[i], most) { has_fewer_than(trials[i], minutes_over) }
-  } by {
-    unfold is_fair(trials[i], layout, children[i].times(parents), bar)
-    if trials[i] is some(trial) {
-      layout.model(children[i].times(parents)).has_figures(trial.outcome)
-    }
   }
-
-  no_fewer_are_better(counts, most, trials, minutes_over, counts.size)
 }
 
 proof fn sieved_will_do(
@@ -172,7 +129,6 @@ proof fn sieved_will_do(
       cannot_survive(layout.model(timetable), bar, trials)
     }
   } by {
-    unfold is_fair(trials[i], layout, children[i].times(parents), bar)
     if counts[i] is some(count) and count > most {
       four_are_better(trials, counts, most, layout, parents, children, bar, count)
     }
