@@ -38,6 +38,8 @@ fn main() -> u8 {
         and io.printed() == report.text(given, answer).bytes)
   }
 
+  claim result != 3 or io.with_stdout failed _ or cli.read<Options> failed _
+
   // With no advice it exits with 2, unless the command line was only a request for help, or wrong.
   claim advice.advise called or result == 2 or cli.read<Options> failed _
 
