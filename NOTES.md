@@ -24,6 +24,8 @@
 5. The figures that are printed belong to the times that are printed.
 6. The same store, options and seed give the same answer, on any number of cores.
 7. No shortcut changes an answer: a timetable is dropped early only if it's sure not to survive.
+8. The cases that are simulated are those that were read, each with its own limit, and the printed
+   verdict and the exit code agree with what was found.
 
 ## Other rules
 - A store is simulated at one temperature and humidity all week, with no deliveries of warm food.
@@ -31,6 +33,10 @@
   band. Nothing in it can break a limit.
 - Food that is exactly at its limit is within it. The comparison is made before rounding, so a
   warmest moment that prints as the limit can still have minutes over.
+- Temperatures and limits are 32-bit floats, so a limit may be taken up to 0.00001 °C from what was
+  written.
+- If a food's temperature stops being a number, the program panics and gives no answer. No store
+  file is known to cause that.
 - A defrost always runs for its full length, even once the frost is gone.
 - Ties for the warmest moment or the peak go to the earliest in the week.
 - "Closest" means the fewest minutes over, added up across cases, and then the lowest peak.

@@ -90,23 +90,45 @@ long. [test/supermarket.awk](test/supermarket.awk) makes the first two stores of
 | 120 cases, with compressors that are short half the week | 11 s | 7 MB |
 
 ## What's proved and what's tested
-Proved, for every run that gives an answer:
+The proofs are about runs that give an answer. They don't rule out a panic, and say nothing of time.
+They go through [src/model.stet](src/model.stet), which describes the week once more for the prover.
+The plain simulation and each fast method are proved to follow it, rounding included.
+
+Proved of the answer:
 - Every case has exactly its required defrosts each day, and keeps its minimum gap between any two
   of them, even across midnight.
 - The answer's minutes over, warmest moments and peak are the plain simulation's, for its timetable.
 - That timetable is recommended exactly when the plain simulation has no minute over in any case.
-  No recommended timetable has a warmest moment above its limit.
-- Of the timetables that reach the ranking at the end of a round, it puts first one with the fewest
-  minutes over, whatever its peak. That none is wrongly dropped before then is only tested.
+  Its food is then within the limit that was read, to 0.00001 °C, in every minute of the week.
+- The plant that's simulated has the cases that were read, in their order, each with its own limit,
+  thermostat, cooling and heater, and has the store's temperature, hours and compressors. Working
+  out its other coefficients, and turning the hours into minutes, are only tested.
+- The report on that answer is all that's printed. It begins with "Recommended" and the exit code
+  is 0 if the timetable is recommended, and otherwise with "NOT RECOMMENDED" and 1. If it couldn't
+  be written, the code is 3. The rest of its wording, and its table, are only tested.
 
-Checked on every run: the lanes' minutes over, for each case, and their peak equal the plain
-simulation's for the timetable that's printed. If not, the program stops without an answer.
+Proved of the search, for every round and by all three methods:
+- A timetable that's ranked has the plain simulation's minutes over in each case, and its exact peak.
+- A variation is dropped early only if four others are better in the plain simulation. Each one
+  either survives the round, or leaves four survivors that are as good, and so does each earlier
+  survivor. Which of two equally good ones survives is only tested.
+- Survivors are ranked by minutes over and then by peak, so the first has no more minutes over than
+  any variation of its round, whatever their peaks.
+- The shortcuts' bounds on rounding hold ([src/rounding.stet](src/rounding.stet),
+  [src/sums.stet](src/sums.stet)), and in the hot loops frost never takes cooling below zero. A plant
+  that's outside those bounds, with a coil that frost blocks within minutes or over 100,000 cases,
+  is run in batches.
+
+Checked on every run, for the timetable that's printed. If either fails, there's no answer.
+- No food's temperature is NaN, which would be above no limit.
+- The lanes' minutes over and peak equal the plain simulation's. That's also proved, but this
+  checks the machine code.
 
 Only tested:
-- The lanes match the plain simulation exactly for other timetables too, by all three methods.
-- The search finds the very timetable that it would if it ran every week in full, plainly. That
-  relies on bounds for rounding, which are argued in src/spread.stet and src/apart.stet.
 - The physics, against figures worked out by hand, and that its numbers stay finite.
-- Reading the store file and converting its units, printing the answer, and the exit codes.
+- Reading the store file, and refusing a bad one.
 - The search lowers the peak, and gives the same answer on one core as on several. It needn't find
   the best timetable there is.
+- Real stores do take the shortcuts, and no search panics. [checks/rounds.stet](checks/rounds.stet)
+  follows twelve generated supermarkets for 40 or 120 rounds each, beside a search with no
+  shortcuts, and compares every round's survivors and records.
