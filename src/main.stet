@@ -21,6 +21,15 @@ fn report_error(exit_code: u8, message: Str) -> u8 {
   io.report(exit_code, "defrost: {system.unquoted_line(message)}")
 }
 
+// Returns the exit code, or 3 if the text was lost. Buffered prints would choose a code themselves.
+fn print_for_exit(text: Str, exit_code: u8) -> u8 {
+  io.write_stdout(text) catch e {
+    return report_error(3, "the output is incomplete: {e.text()}")
+  }
+
+  exit_code
+}
+
 fn main() -> u8 {
   // The advice is for the store that was read, and for the plant that was made from it.
   claim before advice.advise(given, plant, _, _) {
@@ -38,12 +47,17 @@ fn main() -> u8 {
         and io.printed() == report.text(given, answer).bytes)
   }
 
-  claim result != 3 or io.with_stdout failed _ or cli.read<Options> failed _
+  claim if io.write_stdout failed _ { result == 3 }
+  claim result != 3 or io.write_stdout failed _ or cli.read<Options> failed _
 
   // With no advice it exits with 2, unless the command line was only a request for help, or wrong.
   claim advice.advise called or result == 2 or cli.read<Options> failed _
 
-  options = cli.read<Options>("defrost") catch e { return cli.report(e) }
+  options = cli.read<Options>("defrost", prints_help: false) catch e {
+    if e.reason is not :help { return cli.report(e) }
+    return print_for_exit(e.help.map(line => "{line}\n").join(""), 0)
+  }
+
   source = io.reader_or_stdin(options.file.path()).read_all() catch e {
     return report_error(2, "{e}")
   }
@@ -52,9 +66,5 @@ fn main() -> u8 {
   plant = Plant.of(given) catch e { return report_error(2, e.message) }
 
   answer = advice.advise(given, plant, options.rounds, options.seed)
-  io.with_stdout(add => add(report.text(given, answer))) catch e {
-    return report_error(3, "the output is incomplete: {e.text()}")
-  }
-
-  if answer.is_recommended { 0 } else { 1 }
+  print_for_exit(report.text(given, answer), if answer.is_recommended { 0 } else { 1 })
 }
