@@ -23,6 +23,11 @@ pub fn advise(store: Store, plant: Plant, rounds: Size, seed: u64) -> Advice {
   claim every i in 0..store.cases.size { result.timetable[i].rule == store.cases[i].defrosts }
   claim identical(result.week, plain.simulate_week(plant, result.timetable))
 
+  // "This came closest" is only true of the timetable that the search put first.
+  claim last search.best_candidate(searched, _, _, _) returned best
+    and identical(searched, plant)
+    and identical(result.timetable, best.timetable)
+
   // This is the harm itself, in degrees and not in minutes.
   claim if result.is_recommended {
     every i in 0..plant.units.size {

@@ -25,21 +25,37 @@ pub fn best_candidate(plant: Plant, rules: [Rule], rounds: Size, seed: u64) -> C
   claim follows(result.timetable, rules)
   claim Model { plant, timetable: result.timetable }.has_outcome(result.outcome)
 
+  // The harm: a timetable that was tried keeps more food cold, or as much with a lower peak.
+  claim beats_all_tried(result.figures())
+  claim next_survivors.calls.size == rounds
+
   layout = Layout.of(plant)
   var rng = random.new(seed), survivors: List<Candidate> = [first_candidate(layout, rules)]
-  for _ in 0..rounds {
+  for round in 0..rounds {
     invariant every survivor in survivors {
       follows(survivor.timetable, rules) and survivor.is_true(layout)
     }
 
     // The last survivor sets the bar, so their order matters.
     invariant are_ranked(survivors)
+    invariant beats_all_tried(survivors[0].figures())
+    invariant next_survivors.calls.size == round
 
     children = children_of(survivors, edit rng)
     survivors = next_survivors(layout, survivors, children)
   }
 
   survivors[0]
+}
+
+// They're as good as the first timetable's, and as the plain simulation's for each child so far.
+spec fn beats_all_tried(best: Figures) -> Bool {
+  (every first_candidate(_, _) returned first { best.are_as_good_as(first.figures()) })
+    and every next_survivors(layout, parents, children) returned _ {
+      every child in children {
+        best.are_as_good_as(figures_of(layout.model(child.times(parents))))
+      }
+    }
 }
 
 pub fn first_candidate(layout: Layout, rules: [Rule]) -> Candidate {
