@@ -53,6 +53,14 @@ fn main() -> u8 {
   // With no advice it exits with 2, unless the command line was only a request for help, or wrong.
   claim advice.advise called or result == 2 or cli.read<Options> failed _
 
+  // A store is only refused if it can't be read, or is invalid.
+  claim advice.advise called
+    or cli.read<Options> failed _
+    or io.reader_or_stdin failed _
+    or io.Reader.read_all failed _
+    or store.read failed _
+    or Plant.of failed _
+
   options = cli.read<Options>("defrost", prints_help: false) catch e {
     if e.reason is not :help { return cli.report(e) }
     return print_for_exit(e.help.map(line => "{line}\n").join(""), 0)

@@ -17,6 +17,8 @@ import ./spread { Trial }
 pub type Method = batches | patches | sieves
 
 pub fn best_method(layout: Layout, parents: [Candidate], children: [Child], bar: Bar) -> Method {
+  claim result is :batches or layout.can_run_apart
+
   case_count = layout.plant.units.size
   minutes_short = parents.map(parent => parent.outcome.minutes_short).max() else 0
 
