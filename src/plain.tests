@@ -104,6 +104,32 @@ test "frost that the defrosts can't shed chokes the coil and warms the food" {
   expect not case.is_clear_on_sunday and case.warmest_c > 15.0
 }
 
+test "a coil that was only clear earlier in the week isn't clear on Sunday" {
+  var store = small_market(1)
+  store.cases[0].closed_gain_percent = 0.0
+  store.cases[0].defrosts = Rule { per_day: 1, minutes: 1, min_gap_minutes: 0 }
+  var plant = plant_of(store)
+  plant.is_open.fill(false)
+  expect simulate_week(plant, all_together(store)).cases[0].is_clear_on_sunday
+
+  // No frost forms until the store opens, for Saturday afternoon.
+  plant.is_open[sunday - 720..sunday].fill(true)
+  expect not simulate_week(plant, all_together(store)).cases[0].is_clear_on_sunday
+}
+
+test "a tie for the warmest moment or the peak goes to the earliest" {
+  var store = Store { ..small_market(1), humidity_percent: 0.0, compressor_kw: 0.001 }
+  store.cases[0].heater_kw = 0.0
+
+  // The case asks for 6 kW in every quarter hour that has no defrost. Its first ends at 00:35.
+  expect week_of(store).peak_at == 45
+
+  // Sealed, it has settled at one temperature before Monday.
+  var plant = plant_of(store)
+  plant.units[0].gains = [0.0, 0.0]
+  expect simulate_week(plant, all_together(store)).cases[0].warmest_at == 0
+}
+
 fn any_extreme() -> store.Positive { sim.one_of([0.001, 1.0, 1_000_000.0]) }
 
 // A NaN is above no limit, so food at such a temperature would pass for safe.

@@ -12,6 +12,13 @@ test "the sample is read, with its defaults" {
   expect store.cases[0].name == "Milk" and store.cases[0].differential_c == 2.0
 }
 
+test "a case has no night blinds and no heater, unless it says so" {
+  source =
+    samples.market_json.replace(`, "closed_gain_percent": 50`, "").replace(`, "heater_kw": 1.5`, "")
+  milk = read(source).cases[0]
+  expect milk.closed_gain_percent == 100.0 and milk.heater_kw == 0.0
+}
+
 test "a mistake is reported with its place" {
   expect complaint(`"humidity_percent": 55`, `"humidity_percent": 101`)
     == `"humidity_percent": must be 0 to 100`

@@ -26,6 +26,26 @@ test "the store is open from its opening minute until just before it closes" {
   expect is_open.count(open => open) == 390
 }
 
+test "each day has its own hours" {
+  is_open = OpeningHours {
+    monday: "01:00-01:01",
+    tuesday: "02:00-02:01",
+    wednesday: "03:00-03:01",
+    thursday: "04:00-04:01",
+    friday: "05:00-05:01",
+    saturday: "06:00-06:01",
+    sunday: "07:00-07:01",
+  }.by_minute()
+
+  var open = List<Text>()
+  for minute in 0..minutes_per_week {
+    if is_open[minute] { open.push(day_and_time_text(minute)) }
+  }
+
+  expect open.join(", ")
+    == "Mon 01:00, Tue 02:00, Wed 03:00, Thu 04:00, Fri 05:00, Sat 06:00, Sun 07:00"
+}
+
 test "a store can be open all day, or closed" {
   expect only_on_sunday("00:00-24:00").count(open => open) == minutes_per_day
   expect not only_on_sunday("closed").has(true)
