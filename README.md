@@ -1,7 +1,7 @@
 # defrost
 
 Simulates a supermarket's chilled cases under many defrost timetables, and recommends the one with
-the lowest peak demand among those that keep all food within its limit.
+the lowest peak demand among those that keep all food within its limit for a week.
 
     stet build -o tmp/defrost
     tmp/defrost examples/market.json
@@ -29,12 +29,16 @@ and runs a week of each in SIMD lanes. `--rounds N` sets how many rounds (500), 
 another path, and `-` reads the store from standard input.
 
 The exit code is 0 for a recommendation, 2 for bad input and 3 if output was lost. It's 1 if no safe
-timetable was found, though one may exist. The closest is then printed under NOT RECOMMENDED, to
-show which cases are at fault.
+timetable was found, though another seed may find one. The closest is then printed under NOT
+RECOMMENDED. It has the fewest minutes over in all, so it may also let a case go over that another
+timetable would keep cold.
 
 **Set each food limit with a margin.** The search uses all the room that it's given, and the model
 hasn't been calibrated against real cases. In a store that's only 0.3 °C warmer, its timetables can
 cross a limit, and peak several percent higher.
+
+**Only one week is judged.** No two weeks are quite alike, even in the model, and the timetable above
+has 11 minutes over in its second. If there's a warning about frost, later weeks can be far warmer.
 
 ## The store file
 It's JSON, as in [examples/market.json](examples/market.json). Unknown fields are refused.
@@ -66,8 +70,9 @@ It's JSON, as in [examples/market.json](examples/market.json). Unknown fields ar
 uncounted Sunday to settle in. A running coil chills the air and freezes its moisture, and the food
 follows the air. A defrost stops the cooling, and its heat melts the frost before it warms the case.
 When the cases ask for more than the compressors have, each gets the same share of what it asked.
-That can happen for a few minutes even if the peak, which is a quarter hour's average, is below
-capacity. A case that's never clear of frost on Sunday gets a warning, as later weeks may be worse.
+That can happen for a few minutes even if the peak is below capacity. The peak is the average of a
+quarter hour by the clock, and 15 minutes that straddle two of them can be higher. A case that's
+never clear of frost on Sunday gets a warning, as later weeks may be worse.
 
 ## Speed
 The search skips only work that can't change its answer. Each round,
@@ -90,7 +95,8 @@ long. [test/supermarket.awk](test/supermarket.awk) makes the first two stores of
 | 120 cases, with compressors that are short half the week | 11 s | 7 MB |
 
 ## What's proved and what's tested
-The proofs are about runs that give an answer. They don't rule out a panic, and say nothing of time.
+The proofs are about runs that give an answer. They don't rule out a panic, and say nothing of time,
+or of any week but the one that's simulated.
 They go through [src/model.stet](src/model.stet), which describes the week once more for the prover.
 The plain simulation and each fast method are proved to follow it, rounding included.
 
@@ -100,6 +106,9 @@ Proved of the answer:
 - The answer's minutes over, warmest moments and peak are the plain simulation's, for its timetable.
 - That timetable is recommended exactly when the plain simulation has no minute over in any case.
   Its food is then within the limit that was read, to 0.00001 °C, in every minute of the week.
+- No timetable that was tried has fewer minutes over, or as few and a lower peak. So if any was safe,
+  one is recommended.
+- A store that's read, and passes its checks, is never refused after that.
 - The plant that's simulated has the cases that were read, in their order, each with its own limit,
   thermostat, cooling and heater, and has the store's temperature, hours and compressors. Working
   out its other coefficients, and turning the hours into minutes, are only tested.
@@ -127,6 +136,7 @@ Checked on every run, for the timetable that's printed. If either fails, there's
 Only tested:
 - The physics, against figures worked out by hand, and that its numbers stay finite.
 - Reading the store file, and refusing a bad one.
+- The time of the peak, which of two tied moments is given, and the warning about frost.
 - The search lowers the peak, and gives the same answer on one core as on several. It needn't find
   the best timetable there is.
 - Real stores do take the shortcuts, and no search panics. [checks/rounds.stet](checks/rounds.stet)
