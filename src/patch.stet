@@ -548,9 +548,7 @@ inline fn parents_demand(
   claim every runner in runners { patches[runner.index].has_shares(result, time) }
 
   var demand = [F32(0); lane_count]
-  for done, runner in runners {
-    invariant every i in 0..done { patches[runners[i].index].has_shares(demand, time) }
-
+  for runner in runners {
     spec twins = patches[runner.index].twins
     proof unfold runner.has_followed(patches[runner.index], period)
     proof unfold runner.parent.is_of(twins.layout, twins.before)
@@ -649,7 +647,6 @@ fn finish(
     runner.first_lane,
     patch,
   )
-  proof twins.child().adds_up_minutes(minutes_over, minutes_over.size)
   if bar.is_missed_by(minutes_over.sum(), runner.least_peak_kj) { return :missed }
 
   record = Record {

@@ -70,7 +70,6 @@ pub proof fn Scale.counts(self, count: Int, factor: F32) {
   require @is_valid(), 0 <= count <= 200_000, (F64(factor) - F64(count)).abs() <= 0.02
   claim @is_near(factor * @rounding, 1000 * count, 40)
 
-  unfold @fits(factor * @rounding)
   @measures(factor * @rounding)
 }
 
@@ -117,8 +116,6 @@ pub proof fn Scale.lies_under(self, kj: F32, most: F32) {
 
   prove 0.0 <= @scaled(kj) <= @scaled(most)
 
-  @zero(0.0)
-  @keeps_order(0.0, kj)
   @keeps_order(kj, most)
 }
 

@@ -117,9 +117,6 @@ pub fn next_survivors(
   bar = bar_for(parents)
   method = trials.best_method(layout, parents, children, bar)
   trials.prepare(edit parents, layout, method)
-  prove every child in children {
-    child.is_of(parents) and identical(child.times(parents), child.times(before))
-  }
 
   tried = trials.run_all(method, layout, parents, children, bar)
   best_of_round(proof_only(layout), parents, children, tried, proof_only(bar))

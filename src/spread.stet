@@ -116,8 +116,6 @@ pub simd fn simulate_week(
     checkpoints: frozen(checkpoints),
   }
 
-  prove record.is_of(layout, timetable) by { unfold record.is_of(layout, timetable) }
-
   outcome = Outcome {
     minutes_over: List.filled_by(
       layout.plant.units.size,

@@ -69,8 +69,6 @@ pub proof fn Demands.has_ticks(self, index: Int) {
   require @are_measured()
   claim @scale.fits(@kj(index)), @ticks(index) >= 0
   claim if not (0 <= index < @kjs.size) { @ticks(index) == 0 }
-
-  @scale.keeps_order(0.0, @kj(index))
 }
 
 pub proof fn Demands.grows(self, fewer: Int, more: Int) {

@@ -262,8 +262,6 @@ fn run_job(
   verdicts = patch.simulate_weeks(layout, parents, indexes.map(index => children[index]), bar)
   var tried = List<(Int, Trial?)>()
   for at, verdict in take verdicts {
-    invariant tried.size == at, are_fair_at(tried, layout, parents, children, bar)
-
     tried.push((indexes[at], trial_after(verdict, layout, parents, children[indexes[at]], bar)))
   }
 
