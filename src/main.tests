@@ -3,7 +3,7 @@ import json
 import random
 import server/scenarios { CommandResult, run_command }
 import ./defrosts { Rule }
-import /test/samples { any_store, plant_of, small_market }
+import /test/samples { any_store, cold_room, heaterless_freezer, market, plant_of, small_market }
 
 fn run_on(given: store.Store, options: Str) -> CommandResult {
   var outcome = CommandResult {}
@@ -44,6 +44,81 @@ test "an unsafe one is marked, and frost that stays is pointed out" with scenari
     Peak demand: 3.5 kW, over the quarter hour from Tue 00:15
     Compressors: 30 kW, short of demand for 0 minutes of the week
     Warning: Milk is never clear of frost on Sunday, so later weeks may be warmer.
+
+    """
+
+  expect run_on(given, "--rounds 0") == CommandResult { exit_code: 1, stdout }
+}
+
+test "a freezer that thaws in its third week isn't recommended" with scenarios {
+  stdout = """
+    NOT RECOMMENDED: no timetable was found that keeps all food within its limit for 12 weeks. This came closest.
+
+    Case     Limit °C  Warmest °C  When              Minutes over  Defrosts start at
+    Freezer    -18.00        0.34  week 4 Mon 00:33         96539  00:00 12:00
+
+    Peak demand: 1.3 kW, over the quarter hour from week 1 Sat 00:15
+    Compressors: 10 kW, short of demand for 0 minutes of the 12 weeks
+    Warning: Freezer is never clear of frost on the last Sunday, so later weeks may be warmer.
+
+    """
+
+  expect run_on(heaterless_freezer(40.0), "--rounds 0") == CommandResult { exit_code: 1, stdout }
+}
+
+test "nor is a cold room whose heavy food warms for weeks" with scenarios {
+  stdout = """
+    NOT RECOMMENDED: no timetable was found that keeps all food within its limit for 12 weeks. This came closest.
+
+    Case       Limit °C  Warmest °C  When               Minutes over  Defrosts start at
+    Cold room      5.00        6.42  week 12 Sun 12:26        100420  00:00 12:00
+
+    Peak demand: 1.5 kW, over the quarter hour from week 1 Mon 00:30
+    Compressors: 10 kW, short of demand for 0 minutes of the 12 weeks
+
+    """
+
+  expect run_on(cold_room(), "--rounds 0") == CommandResult { exit_code: 1, stdout }
+}
+
+test "nor is a timetable whose first week was lucky" with scenarios {
+  var given = market()
+  given.cases[0].food_limit_c = 5.2
+  given.cases[3].food_limit_c = 4.3
+  given.cases[7].food_limit_c = 8.3
+  stdout = """
+    NOT RECOMMENDED: no timetable was found that keeps all food within its limit for 12 weeks. This came closest.
+
+    Case        Limit °C  Warmest °C  When               Minutes over  Defrosts start at
+    Milk            5.20        5.16  week 2 Sun 12:42              0  00:00 06:00 12:00 18:00
+    Yogurt          5.00        4.84  week 12 Sun 13:27             0  00:45 06:45 12:45 18:45
+    Cheese          8.00        6.68  week 7 Fri 09:44              0  01:00 05:00 09:00 13:00 17:00 21:00
+    Fresh meat      4.30        4.24  week 5 Sat 08:52              0  02:15 08:15 14:15 20:15
+    Poultry         4.00        4.15  week 5 Sat 09:37            136  03:00 09:00 15:00 21:00
+    Fish            3.00        2.97  week 12 Sat 10:16             0  03:45 09:45 15:45 21:45
+    Sandwiches      8.00        7.54  week 8 Wed 07:31              0  03:00 07:00 11:00 15:00 19:00 23:00
+    Salads          8.30        8.19  week 7 Wed 08:13              0  03:30 07:30 11:30 15:30 19:30 23:30
+
+    Peak demand: 25.6 kW, over the quarter hour from week 8 Mon 08:45
+    Compressors: 30 kW, short of demand for 1,354 minutes of the 12 weeks
+
+    """
+
+  expect run_on(given, "--rounds 0") == CommandResult { exit_code: 1, stdout }
+}
+
+test "nor is one that only fails on the last Sunday" with scenarios {
+  var given = heaterless_freezer(200.0)
+  given.cases[0].food_limit_c = -22.0
+  stdout = """
+    NOT RECOMMENDED: no timetable was found that keeps all food within its limit for 12 weeks. This came closest.
+
+    Case     Limit °C  Warmest °C  When               Minutes over  Defrosts start at
+    Freezer    -22.00      -20.99  week 12 Sun 23:59          1412  00:00 12:00
+
+    Peak demand: 1.4 kW, over the quarter hour from week 5 Sat 12:15
+    Compressors: 10 kW, short of demand for 0 minutes of the 12 weeks
+    Warning: Freezer is never clear of frost on the last Sunday, so later weeks may be warmer.
 
     """
 

@@ -19,6 +19,42 @@ pub fn small_market(case_count: Size) -> Store {
   Store { ..whole, cases: copy whole.cases[..case_count] }
 }
 
+// It never sheds its frost, so the less that it takes to block the coil, the sooner it thaws.
+pub fn heaterless_freezer(blocking_frost_kg: store.Positive) -> Store {
+  alone(Case {
+    name: "Freezer",
+    setpoint_c: -25.0,
+    food_limit_c: -18.0,
+    cooling_kw: 3.0,
+    heat_gain_w_per_c: 15.0,
+    air_exchange_m3_per_h: 8.0,
+    case_kj_per_c: 150.0,
+    food_kj_per_c: 800.0,
+    food_lag_minutes: 120.0,
+    blocking_frost_kg,
+    defrosts: Rule { per_day: 2, minutes: 20, min_gap_minutes: 300 },
+  })
+}
+
+// It has too little cooling, but its food is so heavy that it takes weeks to warm.
+pub fn cold_room() -> Store {
+  alone(Case {
+    name: "Cold room",
+    setpoint_c: 0.0,
+    food_limit_c: 5.0,
+    cooling_kw: 1.5,
+    heat_gain_w_per_c: 100.0,
+    air_exchange_m3_per_h: 0.0,
+    case_kj_per_c: 500.0,
+    food_kj_per_c: 100_000.0,
+    food_lag_minutes: 480.0,
+    blocking_frost_kg: 20.0,
+    defrosts: Rule { per_day: 2, minutes: 20, min_gap_minutes: 300 },
+  })
+}
+
+fn alone(case: Case) -> Store { Store { ..market(), compressor_kw: 10.0, cases: [case] } }
+
 pub fn plant_of(store: Store) -> Plant {
   Plant.of(store) catch e { panic("{e.message}") }
 }
