@@ -2,12 +2,12 @@
 // lanes with food: it runs the week again in the plain simulation, and goes by that.
 import ./children { Candidate }
 import ./defrosts { Timetable }
-import ./model { Model, end_time }
+import ./model { Model }
 import ./plain { Week }
 import ./plant { Plant }
 import ./search
 import ./store { Store }
-import ./week { minutes_per_day }
+import ./week { minutes_per_day, minutes_per_week }
 
 pub type Advice {
   pub readonly is_recommended: Bool,
@@ -35,11 +35,12 @@ pub fn advise(store: Store, plant: Plant, rounds: Size, seed: u64) -> Advice {
     }
   }
 
-  // And at every minute, against the limit as it was written, before it became a 32-bit float.
+  // And at every minute of twelve weeks in a row, against the limit as it was written, before it
+  // became a 32-bit float.
   spec model = Model { plant, timetable: result.timetable }
   claim if result.is_recommended {
     every i in 0..store.cases.size {
-      every time in minutes_per_day + 1..end_time + 1 {
+      every time in minutes_per_day + 1..minutes_per_day + 12 * minutes_per_week + 1 {
         F64(model.state(i, time).heat.food_c) <= store.cases[i].food_limit_c + 0.00001
       }
     }
