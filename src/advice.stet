@@ -1,27 +1,27 @@
 // Decides whether the search's best timetable is recommended. It trusts neither the search nor the
-// lanes with food: it runs the week again in the plain simulation, and goes by that.
-import ./children { Candidate }
+// lanes with food: it runs twelve weeks in the plain simulation, and goes by that.
 import ./defrosts { Timetable }
 import ./model { Model }
-import ./plain { Week }
+import ./outcome { Outcome }
+import ./plain { Summary }
 import ./plant { Plant }
 import ./search
 import ./store { Store }
-import ./week { minutes_per_day, minutes_per_week }
+import ./week { judged_weeks, minutes_per_day, minutes_per_week }
 
 pub type Advice {
   pub readonly is_recommended: Bool,
   pub readonly timetable: Timetable,
-  pub readonly week: Week,
+  pub readonly summary: Summary,
 }
-  claim @is_recommended == every case in @week.cases { case.minutes_over == 0 }
+  claim @is_recommended == every case in @summary.cases { case.minutes_over == 0 }
 
 pub fn advise(store: Store, plant: Plant, rounds: Size, seed: u64) -> Advice {
   require plant.units.size == store.cases.size
   proved require plant.stands_for(store)
   claim result.timetable.size == store.cases.size
   claim every i in 0..store.cases.size { result.timetable[i].rule == store.cases[i].defrosts }
-  claim identical(result.week, plain.simulate_week(plant, result.timetable))
+  claim identical(result.summary, plain.simulate(plant, result.timetable, judged_weeks))
 
   // "This came closest" is only true of the timetable that the search put first.
   claim last search.best_candidate(searched, _, _, _) returned best
@@ -31,7 +31,7 @@ pub fn advise(store: Store, plant: Plant, rounds: Size, seed: u64) -> Advice {
   // This is the harm itself, in degrees and not in minutes.
   claim if result.is_recommended {
     every i in 0..plant.units.size {
-      not (result.week.cases[i].warmest_c > plant.units[i].limit_c)
+      not (result.summary.cases[i].warmest_c > plant.units[i].limit_c)
     }
   }
 
@@ -46,21 +46,21 @@ pub fn advise(store: Store, plant: Plant, rounds: Size, seed: u64) -> Advice {
     }
   }
 
-  judged(plant, search.best_candidate(plant, store.defrost_rules(), rounds, seed))
+  best = search.best_candidate(plant, store.defrost_rules(), rounds, seed)
+  check_lanes(best.outcome, plain.simulate(plant, best.timetable, 1))
+  judged(plant, best.timetable)
 }
 
-fn judged(plant: Plant, best: Candidate) -> Advice {
-  week = plain.simulate_week(plant, best.timetable)
-  minutes_over = week.cases.map(case => case.minutes_over)
-  if minutes_over != best.outcome.minutes_over or week.peak_kj != best.outcome.peak_kj {
+fn check_lanes(outcome: Outcome, summary: Summary) {
+  minutes_over = summary.cases.map(case => case.minutes_over)
+  if minutes_over != outcome.minutes_over or summary.peak_kj != outcome.peak_kj {
     panic("the lanes and the plain simulation disagree")
   }
+}
 
-  if week.cases.any(case => case.has_diverged) { panic("the simulation diverged") }
+fn judged(plant: Plant, timetable: Timetable) -> Advice {
+  summary = plain.simulate(plant, timetable, judged_weeks)
+  if summary.cases.any(case => case.has_diverged) { panic("the simulation diverged") }
 
-  Advice {
-    is_recommended: week.cases.all(case => case.minutes_over == 0),
-    timetable: best.timetable,
-    week,
-  }
+  Advice { is_recommended: summary.cases.all(case => case.minutes_over == 0), timetable, summary }
 }

@@ -17,7 +17,7 @@ test "one case that can't be kept cold stops the recommendation" {
   store.cases[1].food_limit_c = 2.0
   advice = advice_for(store, 1)
   expect not advice.is_recommended
-  expect advice.week.cases[0].minutes_over == 0 and advice.week.cases[1].minutes_over > 0
+  expect advice.summary.cases[0].minutes_over == 0 and advice.summary.cases[1].minutes_over > 0
 }
 
 test "a wrong count from the lanes is never passed on" {
@@ -25,8 +25,10 @@ test "a wrong count from the lanes is never passed on" {
   store = small_market(1)
   plant = plant_of(store)
   var best = search.best_candidate(plant, store.defrost_rules(), 0, 1)
+  summary = plain.simulate(plant, best.timetable, 1)
+  check_lanes(best.outcome, summary)
   best.outcome.minutes_over = [0]
-  expect tasks.isolated(() => judged(plant, best).is_recommended) fails tasks.StopReport { .. }
+  expect tasks.isolated(() => check_lanes(best.outcome, summary)) fails tasks.StopReport { .. }
 }
 
 test "food whose temperature isn't a number never passes for cold" {
@@ -36,7 +38,9 @@ test "food whose temperature isn't a number never passes for cold" {
   plant.units[0].food_c_per_kj = F32.nan()
   best = search.best_candidate(plant, store.defrost_rules(), 0, 1)
   expect best.outcome.minutes_over == [0]
-  expect tasks.isolated(() => judged(plant, best).is_recommended) fails tasks.StopReport { .. }
+  expect tasks.isolated(() => judged(plant, best.timetable).is_recommended) fails tasks.StopReport {
+    ..,
+  }
 }
 
 test "a generated store is recommended a timetable just when its food stays cold" (seed: u64) {
@@ -45,7 +49,7 @@ test "a generated store is recommended a timetable just when its food stays cold
   store = any_store(edit rng)
   advice = advice_for(store, 1)
   is_cold = List.filled_by(store.cases.size, i => {
-    advice.week.cases[i].warmest_c <= F32(store.cases[i].food_limit_c)
+    advice.summary.cases[i].warmest_c <= F32(store.cases[i].food_limit_c)
   })
 
   expect advice.is_recommended == not is_cold.has(false)

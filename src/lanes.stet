@@ -56,7 +56,7 @@ fn plain_outcomes(plant: Plant, timetables: [Timetable]) -> List<Outcome> {
   claim are_outcomes_of(result, plant, timetables)
 
   timetables.map(timetable => {
-    seen = plain.simulate_week(plant, timetable)
+    seen = plain.simulate(plant, timetable, 1)
     Outcome {
       minutes_over: seen.cases.map(case => case.minutes_over),
       peak_kj: seen.peak_kj,

@@ -18,14 +18,14 @@ test "a safe timetable is recommended" with scenarios {
   var given = small_market(2)
   for edit case in given.cases { case.food_limit_c = 6.0 }
   stdout = """
-    Recommended timetable: all food stays within its limit.
+    Recommended timetable: all food stays within its limit for 12 weeks.
 
-    Case    Limit °C  Warmest °C  When       Minutes over  Defrosts start at
-    Milk        6.00        5.10  Sun 12:42             0  00:00 06:00 12:00 18:00
-    Yogurt      6.00        5.16  Sat 09:41             0  03:00 09:00 15:00 21:00
+    Case    Limit °C  Warmest °C  When              Minutes over  Defrosts start at
+    Milk        6.00        5.10  week 1 Sun 12:42             0  00:00 06:00 12:00 18:00
+    Yogurt      6.00        5.16  week 1 Sat 09:41             0  03:00 09:00 15:00 21:00
 
-    Peak demand: 7.4 kW, over the quarter hour from Sat 09:45
-    Compressors: 30 kW, short of demand for 0 minutes of the week
+    Peak demand: 7.4 kW, over the quarter hour from week 1 Sat 09:45
+    Compressors: 30 kW, short of demand for 0 minutes of the 12 weeks
 
     """
 
@@ -36,14 +36,14 @@ test "an unsafe one is marked, and frost that stays is pointed out" with scenari
   var given = small_market(1)
   given.cases[0].defrosts = Rule { per_day: 1, minutes: 5, min_gap_minutes: 0 }
   stdout = """
-    NOT RECOMMENDED: every timetable that was tried breaks a food limit. This came closest.
+    NOT RECOMMENDED: no timetable was found that keeps all food within its limit for 12 weeks. This came closest.
 
-    Case  Limit °C  Warmest °C  When       Minutes over  Defrosts start at
-    Milk      5.00       18.78  Tue 00:00          7664  00:00
+    Case  Limit °C  Warmest °C  When              Minutes over  Defrosts start at
+    Milk      5.00       18.78  week 1 Tue 00:00         93464  00:00
 
-    Peak demand: 3.5 kW, over the quarter hour from Tue 00:15
-    Compressors: 30 kW, short of demand for 0 minutes of the week
-    Warning: Milk is never clear of frost on Sunday, so later weeks may be warmer.
+    Peak demand: 3.5 kW, over the quarter hour from week 1 Tue 00:15
+    Compressors: 30 kW, short of demand for 0 minutes of the 12 weeks
+    Warning: Milk is never clear of frost on the last Sunday, so later weeks may be warmer.
 
     """
 
@@ -125,6 +125,22 @@ test "nor is one that only fails on the last Sunday" with scenarios {
   expect run_on(given, "--rounds 0") == CommandResult { exit_code: 1, stdout }
 }
 
+test "a warning about frost doesn't stop a recommendation" with scenarios {
+  stdout = """
+    Recommended timetable: all food stays within its limit for 12 weeks.
+
+    Case     Limit °C  Warmest °C  When               Minutes over  Defrosts start at
+    Freezer    -18.00      -20.99  week 12 Sun 23:59             0  00:00 12:00
+
+    Peak demand: 1.4 kW, over the quarter hour from week 5 Sat 12:15
+    Compressors: 10 kW, short of demand for 0 minutes of the 12 weeks
+    Warning: Freezer is never clear of frost on the last Sunday, so later weeks may be warmer.
+
+    """
+
+  expect run_on(heaterless_freezer(200.0), "--rounds 0") == CommandResult { stdout }
+}
+
 test "a name can't send control characters to the terminal" with scenarios {
   var given = small_market(1)
   given.cases[0].name = "a\u{1b}[2J\nb"
@@ -157,9 +173,10 @@ fn number(digits: Str) -> Int { digits.to_int() else panic("{digits} isn't a num
 
 fn day_minute(time: Str) -> Int { number(time[..2]) * 60 + number(time[3..]) }
 
-fn week_minute(day: Str, time: Str) -> Int {
+fn moment(words: [Str]) -> Int {
+  ["week", count, day, time] = words else panic("{words} isn't a moment")
   days = ["Mon", "Tue", "Wed", "Thu", "Fri", "Sat", "Sun"].find(day) else panic("{day} isn't a day")
-  days * 1440 + day_minute(time)
+  ((number(count) - 1) * 7 + days) * 1440 + day_minute(time)
 }
 
 fn expect_near(printed: Str, exact: F64, half_step: F64) {
@@ -176,7 +193,7 @@ test "the printed times keep each rule, and have the printed figures" (seed: u64
   var total_over = 0
   for index, case in given.cases {
     cells = printed.stdout.lines()[3 + index].words().list()
-    starts = cells[6..].map(time => day_minute(time))
+    starts = cells[8..].map(time => day_minute(time))
     expect cells[0] == case.name and starts.size == case.defrosts.per_day
     for at, start in starts {
       next = starts.get(at + 1) else starts[0] + 1440
@@ -184,16 +201,16 @@ test "the printed times keep each rule, and have the printed figures" (seed: u64
     }
 
     expect starts == answer.timetable[index].starts.map(start => Int(start)).sorted()
-    expect number(cells[5]) == answer.week.cases[index].minutes_over
+    expect number(cells[7]) == answer.summary.cases[index].minutes_over
     expect_near(cells[1], case.food_limit_c, 0.005)
-    expect_near(cells[2], F64(answer.week.cases[index].warmest_c), 0.005)
-    expect week_minute(cells[3], cells[4]) == answer.week.cases[index].warmest_at
-    total_over += number(cells[5])
+    expect_near(cells[2], F64(answer.summary.cases[index].warmest_c), 0.005)
+    expect moment(cells[3..7]) == answer.summary.cases[index].warmest_at
+    total_over += number(cells[7])
   }
 
   peak = printed.stdout.lines()[4 + given.cases.size].words().list()
-  expect_near(peak[2], F64(answer.week.peak_kj) / 900.0, 0.05)
-  expect week_minute(peak[9], peak[10]) == answer.week.peak_at
+  expect_near(peak[2], F64(answer.summary.peak_kj) / 900.0, 0.05)
+  expect moment(peak[9..]) == answer.summary.peak_at
 
   expect printed.exit_code == if total_over == 0 { 0 } else { 1 }
   expect printed.stdout.starts_with("Recommended") == (total_over == 0)

@@ -1,4 +1,4 @@
-// The week as the proofs see it: each case's state, as a function of the minute. The plain
+// The weeks as the proofs see it: each case's state, as a function of the minute. The plain
 // simulation and all the fast ones are proved to follow it, and so agree. None of it ever runs.
 //
 // Time counts from the start of the uncounted Sunday.
@@ -6,9 +6,12 @@ import ./defrosts { Times }
 import ./outcome { Bar, Outcome }
 import ./plant { Plant, Unit }
 import ./rows { Setting }
-import ./week { minutes_per_day, minutes_per_week }
+import ./week { judged_weeks, minutes_per_day, minutes_per_week }
 
+// The end of the first week, which is as far as the search's shortcuts go.
 pub const end_time = minutes_per_day + minutes_per_week
+
+pub spec fn end_of(weeks: Int) -> Int { minutes_per_day + weeks * minutes_per_week }
 
 // The thermostat calls for cooling if the air is above `switch_c`.
 pub spec data Heat { air_c: F32, food_c: F32, frost: F32, switch_c: F32 }
@@ -229,7 +232,7 @@ pub proof fn Model.steps(self, case: Int, time: Int) {
 
 // The count never wraps.
 pub proof fn Model.counts(self, case: Int, time: Int) {
-  require 0 <= time < end_time
+  require 0 <= time < end_of(judged_weeks)
 
   spec is_over =
     time >= minutes_per_day and @state(case, time + 1).heat.food_c > @unit(case).limit_c

@@ -2,43 +2,44 @@
 // that's printed comes from it.
 import ./defrosts { Times }
 import ./plant { Plant, Unit }
-import ./week { DayMinute, WeekMinute, minutes_per_day, minutes_per_week }
-import ./model { Heat, Model, end_time }
+import ./week { CountedMinute, DayMinute, WeekCount, WeekMinute, minutes_per_day, minutes_per_week }
+import ./model { Heat, Model, end_of }
 
 pub const demand_period = 15  // Demand is averaged over each quarter of an hour.
 
 const sunday = minutes_per_week - minutes_per_day
 
-pub data CaseWeek {
+pub data CaseSummary {
   minutes_over: Int = 0,
   warmest_c: F32 = -F32.infinity(),  // of the food
-  warmest_at: WeekMinute = 0,
+  warmest_at: CountedMinute = 0,
   has_diverged: Bool = false,        // Its food was NaN, which is above no limit.
-  is_clear_on_sunday: Bool = false,  // If it never is, next week starts worse than this one did.
+  is_clear_on_sunday: Bool = false,  // the last one. If it never is, later weeks may be warmer.
 }
 
-pub data Week {
-  cases: List<CaseWeek>,
-  peak_kj: F32 = 0.0,       // the cooling that was asked for in the busiest period
-  peak_at: WeekMinute = 0,  // when that period began
-  minutes_short: Int = 0,   // when the compressors couldn't supply all that was asked
+pub data Summary {
+  cases: List<CaseSummary>,
+  peak_kj: F32 = 0.0,          // the cooling that was asked for in the busiest period
+  peak_at: CountedMinute = 0,  // when that period began
+  minutes_short: Int = 0,      // when the compressors couldn't supply all that was asked
 }
 
 data State { air_c: F32, food_c: F32, frost: F32 = 0.0, is_calling: Bool = false }
 
-pub fn simulate_week(plant: Plant, timetable: [Times]) -> Week {
+// Each week carries on from the one before, and the figures cover them all.
+pub fn simulate(plant: Plant, timetable: [Times], weeks: WeekCount) -> Summary {
   require timetable.size == plant.units.size
   claim result.cases.size == plant.units.size
   claim every i in 0..plant.units.size { is_consistent(result.cases[i], plant.units[i].limit_c) }
 
   spec model = Model { plant, timetable }
   claim every i in 0..plant.units.size {
-    result.cases[i].minutes_over == model.state(i, end_time).minutes_over
+    result.cases[i].minutes_over == model.state(i, end_of(weeks)).minutes_over
   }
 
-  claim every i in 0..plant.units.size { is_warmest(result.cases[i], model, i, end_time) }
-  claim identical(result.peak_kj, model.peak_kj(end_time / demand_period))
-  claim result.minutes_short == model.minutes_short(end_time)
+  claim every i in 0..plant.units.size { is_warmest(result.cases[i], model, i, end_of(weeks)) }
+  claim identical(result.peak_kj, model.peak_kj(end_of(weeks) / demand_period))
+  claim result.minutes_short == model.minutes_short(end_of(weeks))
 
   var states = plant.units.map(unit => State {
     air_c: unit.cut_in_c,
@@ -61,8 +62,9 @@ pub fn simulate_week(plant: Plant, timetable: [Times]) -> Week {
     )
   }
 
-  var seen = Week { cases: List.filled(states.size, CaseWeek {}) }, period_kj = F32(0)
-  for minute in 0..minutes_per_week {
+  var seen = Summary { cases: List.filled(states.size, CaseSummary {}) }, period_kj = F32(0)
+  last_sunday = weeks * minutes_per_week - minutes_per_day
+  for minute in 0..weeks * minutes_per_week {
     spec time = minutes_per_day + minute
 
     invariant are_at(model, states, time)
@@ -78,7 +80,7 @@ pub fn simulate_week(plant: Plant, timetable: [Times]) -> Week {
     demand = run_minute(
       plant,
       day[minute % minutes_per_day],
-      minute,
+      minute % minutes_per_week,
       edit states,
       proof_only(model),
       proof_only(time),
@@ -106,31 +108,37 @@ pub fn simulate_week(plant: Plant, timetable: [Times]) -> Week {
       }
 
       proof model.counts(index, time)
-      seen.cases[index].observe(state, plant.units[index].limit_c, minute)
+      seen.cases[index].observe(state, plant.units[index].limit_c, minute, minute >= last_sunday)
     }
   }
 
   seen
 }
 
-fn CaseWeek.observe(edit self, state: State, limit_c: F32, minute: WeekMinute) {
+fn CaseSummary.observe(
+  edit self,
+  state: State,
+  limit_c: F32,
+  minute: CountedMinute,
+  is_last_sunday: Bool,
+) {
   claim if is_consistent(old self, limit_c) { is_consistent(self, limit_c) }
 
   if state.food_c > limit_c { @minutes_over += 1 }
   if state.food_c > @warmest_c { (@warmest_c, @warmest_at) = (state.food_c, minute) }
   if state.food_c.is_nan() { @has_diverged = true }
-  if minute >= sunday and state.frost == 0.0 { @is_clear_on_sunday = true }
+  if is_last_sunday and state.frost == 0.0 { @is_clear_on_sunday = true }
 }
 
 // Food has minutes over its limit exactly when its warmest moment is over it.
-pub spec fn is_consistent(case: CaseWeek, limit_c: F32) -> Bool {
+pub spec fn is_consistent(case: CaseSummary, limit_c: F32) -> Bool {
   not case.warmest_c.is_nan()
     and case.minutes_over >= 0
     and (case.minutes_over > 0) == (case.warmest_c > limit_c)
 }
 
 // The food was no warmer after any counted minute so far, and was this warm after `warmest_at`.
-pub spec fn is_warmest(seen: CaseWeek, model: Model, case: Int, time: Int) -> Bool {
+pub spec fn is_warmest(seen: CaseSummary, model: Model, case: Int, time: Int) -> Bool {
   (every counted in minutes_per_day + 1..time + 1 {
     seen.has_diverged or model.state(case, counted).heat.food_c <= seen.warmest_c
   })

@@ -4,7 +4,7 @@ import ./defrosts { Rule }
 import /test/samples { all_together, plant_of, small_market }
 import ./store { Case, Store }
 
-fn week_of(store: Store) -> Week { simulate_week(plant_of(store), all_together(store)) }
+fn week_of(store: Store) -> Summary { simulate(plant_of(store), all_together(store), 1) }
 
 fn run_minute_of(
   plant: Plant,
@@ -110,11 +110,28 @@ test "a coil that was only clear earlier in the week isn't clear on Sunday" {
   store.cases[0].defrosts = Rule { per_day: 1, minutes: 1, min_gap_minutes: 0 }
   var plant = plant_of(store)
   plant.is_open.fill(false)
-  expect simulate_week(plant, all_together(store)).cases[0].is_clear_on_sunday
+  expect simulate(plant, all_together(store), 1).cases[0].is_clear_on_sunday
 
   // No frost forms until the store opens, for Saturday afternoon.
   plant.is_open[sunday - 720..sunday].fill(true)
-  expect not simulate_week(plant, all_together(store)).cases[0].is_clear_on_sunday
+  expect not simulate(plant, all_together(store), 1).cases[0].is_clear_on_sunday
+}
+
+test "only the last Sunday's frost is looked at" {
+  var store = small_market(1)
+  store.cases[0].defrosts = Rule { per_day: 1, minutes: 1, min_gap_minutes: 0 }
+  var plant = plant_of(store)
+  plant.is_open.fill(false)
+  plant.units[0].gains[0] = 0.0
+
+  // The coil sheds nothing, and the case warms so slowly that it first runs after week 1.
+  plant.units[0].heater = 0.0
+  plant.units[0].frost_contact = 0.0
+  plant.units[0].cut_in_c = 20.0
+  plant.units[0].cut_out_c = -20.0
+  plant.is_open[sunday - 60..sunday].fill(true)
+  expect simulate(plant, all_together(store), 1).cases[0].is_clear_on_sunday
+  expect not simulate(plant, all_together(store), 12).cases[0].is_clear_on_sunday
 }
 
 test "a tie for the warmest moment or the peak goes to the earliest" {
@@ -122,18 +139,19 @@ test "a tie for the warmest moment or the peak goes to the earliest" {
   store.cases[0].heater_kw = 0.0
 
   // The case asks for 6 kW in every quarter hour that has no defrost. Its first ends at 00:35.
-  expect week_of(store).peak_at == 45
+  weeks = each(1, 12)
+  expect simulate(plant_of(store), all_together(store), weeks).peak_at == 45
 
   // Sealed, it has settled at one temperature before Monday.
   var plant = plant_of(store)
   plant.units[0].gains = [0.0, 0.0]
-  expect simulate_week(plant, all_together(store)).cases[0].warmest_at == 0
+  expect simulate(plant, all_together(store), weeks).cases[0].warmest_at == 0
 }
 
 fn any_extreme() -> store.Positive { sim.one_of([0.001, 1.0, 1_000_000.0]) }
 
 // A NaN is above no limit, so food at such a temperature would pass for safe.
-test "the most extreme stores that are accepted stay finite all week" (rule: Rule) {
+test "the most extreme stores that are accepted stay finite for twelve weeks" (rule: Rule) {
   set_time_limit(120s)
   market = small_market(1)
   var case = Case {
@@ -158,6 +176,9 @@ test "the most extreme stores that are accepted stay finite all week" (rule: Rul
   plant = plant_of(extreme)
   timetable = all_together(extreme)
   var states = [State { air_c: plant.units[0].cut_in_c, food_c: plant.units[0].cut_out_c }]
-  for minute in 0..minutes_per_week { _ = run_minute_of(plant, timetable, minute, edit states) }
+  for minute in 0..12 * minutes_per_week {
+    _ = run_minute_of(plant, timetable, minute % minutes_per_week, edit states)
+  }
+
   expect states[0].air_c.is_finite() and states[0].food_c.is_finite() and states[0].frost >= 0.0
 }

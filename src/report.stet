@@ -4,20 +4,21 @@ import unicode
 import ./advice { Advice }
 import ./plain
 import ./store { Store }
-import ./week { day_and_time_text, time_text }
+import ./week { judged_weeks, moment_text, time_text }
 
 pub fn text(store: Store, advice: Advice) -> Text {
-  require advice.timetable.size == store.cases.size, advice.week.cases.size == store.cases.size
+  require advice.timetable.size == store.cases.size, advice.summary.cases.size == store.cases.size
   claim result.starts_with(if advice.is_recommended { "Recommended" } else { "NOT RECOMMENDED" })
 
   heading = if advice.is_recommended {
-    "Recommended timetable: all food stays within its limit."
+    "Recommended timetable: all food stays within its limit for {judged_weeks} weeks."
   } else {
-    "NOT RECOMMENDED: every timetable that was tried breaks a food limit. This came closest."
+    "NOT RECOMMENDED: no timetable was found that keeps all food within its limit for "
+      + "{judged_weeks} weeks. This came closest."
   }
 
-  "{heading}\n\n{case_table(store, advice)}\n{demand_lines(store, advice.week)}"
-    + frost_warnings(store, advice.week)
+  "{heading}\n\n{case_table(store, advice)}\n{demand_lines(store, advice.summary)}"
+    + frost_warnings(store, advice.summary)
 }
 
 fn case_table(store: Store, advice: Advice) -> Text {
@@ -26,12 +27,12 @@ fn case_table(store: Store, advice: Advice) -> Text {
   ]
 
   for index, case in store.cases {
-    seen = advice.week.cases[index]
+    seen = advice.summary.cases[index]
     rows.push([
       case.name,
       case.food_limit_c.to_fixed(2),
       seen.warmest_c.to_fixed(2),
-      day_and_time_text(seen.warmest_at),
+      moment_text(seen.warmest_at),
       "{seen.minutes_over}",
       advice.timetable[index].starts.sorted().map(start => time_text(start)).join(" "),
     ])
@@ -40,19 +41,19 @@ fn case_table(store: Store, advice: Advice) -> Text {
   unicode.format_table(rows, [:left, :right, :right, :left, :right, :left])
 }
 
-fn demand_lines(store: Store, seen: plain.Week) -> Text {
+fn demand_lines(store: Store, seen: plain.Summary) -> Text {
   peak_kw = plain.average_kw(seen.peak_kj).to_fixed(1)
-  "Peak demand: {peak_kw} kW, over the quarter hour from {day_and_time_text(seen.peak_at)}\n"
-    + "Compressors: {store.compressor_kw} kW, "
-    + "short of demand for {seen.minutes_short.with_noun("minute", "minutes")} of the week\n"
+  "Peak demand: {peak_kw} kW, over the quarter hour from {moment_text(seen.peak_at)}\n"
+    + "Compressors: {store.compressor_kw} kW, short of demand for "
+    + "{seen.minutes_short.with_noun("minute", "minutes")} of the {judged_weeks} weeks\n"
 }
 
-fn frost_warnings(store: Store, seen: plain.Week) -> Text {
+fn frost_warnings(store: Store, seen: plain.Summary) -> Text {
   var warnings = ""
   for index, case in store.cases {
     if seen.cases[index].is_clear_on_sunday { continue }
     warnings.add("Warning: {printf.replace_control_chars(case.name)} is never clear of frost on ")
-    warnings.add("Sunday, so later weeks may be warmer.\n")
+    warnings.add("the last Sunday, so later weeks may be warmer.\n")
   }
 
   warnings

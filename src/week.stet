@@ -4,8 +4,15 @@ import json { Json }
 pub const minutes_per_day = 24 * 60
 pub const minutes_per_week = 7 * minutes_per_day
 
+// A timetable runs for months. No run can settle "for ever", so it has to last this long.
+pub const judged_weeks = 12
+
+pub type WeekCount = Int where 1 <= it <= judged_weeks
 pub type DayMinute = Int where 0 <= it < minutes_per_day
 pub type WeekMinute = Int where 0 <= it < minutes_per_week  // 0 is midnight before Monday.
+
+// from week 1's Monday
+pub type CountedMinute = Int where 0 <= it < judged_weeks * minutes_per_week
 
 const day_names = ["Mon", "Tue", "Wed", "Thu", "Fri", "Sat", "Sun"]
 
@@ -13,8 +20,12 @@ pub fn time_text(minute: DayMinute) -> Text {
   "{(minute / 60).zero_pad(2)}:{(minute % 60).zero_pad(2)}"
 }
 
-pub fn day_and_time_text(minute: WeekMinute) -> Text {
+fn day_and_time_text(minute: WeekMinute) -> Text {
   "{day_names[minute / minutes_per_day]} {time_text(minute % minutes_per_day)}"
+}
+
+pub fn moment_text(minute: CountedMinute) -> Text {
+  "week {minute / minutes_per_week + 1} {day_and_time_text(minute % minutes_per_week)}"
 }
 
 // Reads HH:MM, up to 24:00, as minutes since midnight.

@@ -15,6 +15,8 @@ const sunday_start = 6 * minutes_per_day
 expect day_and_time_text(0) == "Mon 00:00"
 expect day_and_time_text(minutes_per_day + 9 * 60 + 5) == "Tue 09:05"
 expect day_and_time_text(minutes_per_week - 1) == "Sun 23:59"
+expect moment_text(minutes_per_week - 1) == "week 1 Sun 23:59"
+expect moment_text(2 * minutes_per_week + 12 * 60 + 42) == "week 3 Mon 12:42"
 
 test "every time of day reads back" (minute: DayMinute) {
   expect parse_time(time_text(minute)) == minute

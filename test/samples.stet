@@ -182,7 +182,7 @@ pub fn any_timetable(store: Store, edit rng: random.Rng) -> Timetable {
 }
 
 pub fn plain_outcome(plant: Plant, timetable: Timetable) -> Outcome {
-  seen = plain.simulate_week(plant, timetable)
+  seen = plain.simulate(plant, timetable, 1)
   Outcome {
     minutes_over: seen.cases.map(case => case.minutes_over),
     peak_kj: seen.peak_kj,
