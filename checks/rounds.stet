@@ -29,7 +29,7 @@ fn survivors_in_full(layout: Layout, parents: [Candidate], children: [Child]) ->
 
   timetables = children.map(child => child.timetable(parents))
   outcomes = parallel
-    .map(timetables.chunks(16).list(), batch => lanes.simulate_weeks(layout.plant, batch))
+    .map(timetables.chunks(16).list(), batch => lanes.simulate_weeks(layout.plant, batch, 1))
     .flatten()
   var all =
     List.filled_by(children.size, i => Candidate { timetable: timetables[i], outcome: outcomes[i] })

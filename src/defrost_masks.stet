@@ -1,7 +1,7 @@
 // Turns defrost times into a bit for each lane and minute of the day.
 import ./defrosts { Length, Times, minutes_since }
 import ./plain { demand_period }
-import ./rows { Period, PeriodMasks, periods_per_day }
+import ./rows { BatchPeriod, PeriodMasks, periods_per_day }
 import ./vectors { Lane, LaneMask, has_lane, lane_count }
 import ./week { DayMinute, minutes_per_day }
 
@@ -150,7 +150,7 @@ inline fn toggle_minutes(
 }
 
 // Has an item for each row.
-pub inline fn Masks.during(self, period: Period) -> [PeriodMasks] {
+pub inline fn Masks.during(self, period: BatchPeriod) -> [PeriodMasks] {
   claim result.size == @row_count
   claim every row in 0..@row_count {
     every lane in 0..lane_count {

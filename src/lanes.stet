@@ -1,23 +1,23 @@
-// Simulates a batch: a week for each of 16 timetables at once, one in each SIMD lane.
+// Simulates a batch: a week or more for each of 16 timetables at once, one in each SIMD lane.
 part proofs/lanes
 
 import cpu/simd512
 import ./defrosts { Timetable }
-import ./model { Model, end_time, is_amount, setting_at }
+import ./model { Model, end_of, is_amount, setting_at }
 import ./outcome { Outcome }
 import ./plain { demand_period }
 import ./plant { Plant }
-import ./rows { CaseRow, Period, PeriodMasks, Setting, period_count, periods_per_day }
+import ./rows { BatchPeriod, CaseRow, PeriodMasks, Setting, periods_per_day }
 import ./vectors { Lane, PeriodRows, Row, has_lane, lane_count, larger }
 import ./apart { Solo }
-import ./week { minutes_per_day }
+import ./week { WeekCount, minutes_per_day }
 import ./defrost_masks { Masks }
 
-pub fn simulate_weeks(plant: Plant, timetables: [Timetable]) -> List<Outcome> {
+pub fn simulate_weeks(plant: Plant, timetables: [Timetable], weeks: WeekCount) -> List<Outcome> {
   require timetables.size <= lane_count,
     timetables.all(timetable => timetable.size == plant.units.size)
-  claim are_outcomes_of(result, plant, timetables)
-  claim if plain_outcomes(plant, timetables) returns expected { identical(result, expected) }
+  claim are_outcomes_of(result, plant, timetables, weeks)
+  claim if plain_outcomes(plant, timetables, weeks) returns expected { identical(result, expected) }
 
   if timetables.is_empty() { return [] }
 
@@ -36,7 +36,7 @@ pub fn simulate_weeks(plant: Plant, timetables: [Timetable]) -> List<Outcome> {
   }
 
   var cases = plant.units.map(unit => CaseRow.at_start(unit))
-  (peak_kj, minutes_short) = run_week(plant, masks, edit cases, proof_only(models))
+  (peak_kj, minutes_short) = run_weeks(plant, masks, weeks, edit cases, proof_only(models))
   List.filled_by(timetables.size, lane => Outcome {
     minutes_over: cases.map(case => Int(case.minutes_over[lane])),
     peak_kj: peak_kj[lane],
@@ -44,19 +44,24 @@ pub fn simulate_weeks(plant: Plant, timetables: [Timetable]) -> List<Outcome> {
   })
 }
 
-pub spec fn are_outcomes_of(outcomes: [Outcome], plant: Plant, timetables: [Timetable]) -> Bool {
+pub spec fn are_outcomes_of(
+  outcomes: [Outcome],
+  plant: Plant,
+  timetables: [Timetable],
+  weeks: Int,
+) -> Bool {
   outcomes.size == timetables.size and every i in 0..timetables.size {
-    Model { plant, timetable: timetables[i] }.has_outcome(outcomes[i])
+    Model { plant, timetable: timetables[i] }.has_outcome_at(end_of(weeks), outcomes[i])
   }
 }
 
-fn plain_outcomes(plant: Plant, timetables: [Timetable]) -> List<Outcome> {
+fn plain_outcomes(plant: Plant, timetables: [Timetable], weeks: WeekCount) -> List<Outcome> {
   require timetables.size <= lane_count,
     timetables.all(timetable => timetable.size == plant.units.size)
-  claim are_outcomes_of(result, plant, timetables)
+  claim are_outcomes_of(result, plant, timetables, weeks)
 
   timetables.map(timetable => {
-    seen = plain.simulate(plant, timetable, 1)
+    seen = plain.simulate(plant, timetable, weeks)
     Outcome {
       minutes_over: seen.cases.map(case => case.minutes_over),
       peak_kj: seen.peak_kj,
@@ -66,22 +71,23 @@ fn plain_outcomes(plant: Plant, timetables: [Timetable]) -> List<Outcome> {
 }
 
 // Returns each lane's peak and minutes short.
-simd fn run_week(
+simd fn run_weeks(
   plant: Plant,
   masks: Masks,
+  weeks: WeekCount,
   edit cases: List<CaseRow>,
   models: ProofOnly<List<Model>>,
 ) -> (Row, [u32; lane_count]) {
   proved require is_batch(plant, models), is_masked_until(plant.units.size, 0, masks, models)
   proved require are_at(models, cases, 0, false)
-  claim are_at(models, cases, end_time, true)
-  claim have_figures(models, result.0, result.1, period_count)
+  claim are_at(models, cases, end_of(weeks), true)
+  claim have_figures(models, result.0, result.1, end_of(weeks) / demand_period)
 
   simd512.enable()
   can_run_apart = apart.suits(plant)
   var next = copy cases, demand = [[F32(0); lane_count]; demand_period]
   var peak_kj = [F32(0); lane_count], minutes_short = [u32(0); lane_count], was_short = false
-  for period in 0..period_count {
+  for period in 0..(1 + 7 * weeks) * periods_per_day {
     spec time = period * demand_period
 
     invariant are_at(models, cases, time, period > periods_per_day), next.size == cases.size
@@ -205,7 +211,7 @@ inline fn is_short(demand: PeriodRows, capacity: F32) -> Bool {
 // be cooled, so each pass over them finishes one minute and adds up the demand for the next.
 simd fn run_together(
   plant: Plant,
-  period: Period,
+  period: BatchPeriod,
   masks: [PeriodMasks],
   edit cases: [CaseRow],
   edit demand: [Row],

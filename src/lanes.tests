@@ -3,9 +3,9 @@ import ./defrosts { Rule }
 import /test/samples { all_together, any_store, any_timetable, plant_of, small_market }
 import ./store { Store }
 
-fn expect_same_as_plain(store: Store, timetables: [Timetable]) {
+fn expect_same_as_plain(store: Store, timetables: [Timetable], weeks: WeekCount = 1) {
   plant = plant_of(store)
-  expect simulate_weeks(plant, timetables) == plain_outcomes(plant, timetables)
+  expect simulate_weeks(plant, timetables, weeks) == plain_outcomes(plant, timetables, weeks)
 }
 
 test "every lane matches the plain simulation, in generated stores" (seed: u64) {
@@ -16,12 +16,19 @@ test "every lane matches the plain simulation, in generated stores" (seed: u64) 
   expect_same_as_plain(store, List.filled_by(count, _ => any_timetable(store, edit rng)))
 }
 
+test "the lanes match over several weeks too" (seed: u64, weeks: WeekCount) {
+  set_time_limit(120s)
+  var rng = random.new(seed)
+  store = any_store(edit rng)
+  expect_same_as_plain(store, List.filled_by(2, _ => any_timetable(store, edit rng)), weeks)
+}
+
 test "a full batch matches, where the timetables differ in their minutes over" {
   var rng = random.new(1), store = Store { ..small_market(3), compressor_kw: 11.0 }
   timetables = List.filled_by(lane_count, _ => any_timetable(store, edit rng))
   expect_same_as_plain(store, timetables)
 
-  outcomes = simulate_weeks(plant_of(store), timetables)
+  outcomes = simulate_weeks(plant_of(store), timetables, 1)
   expect Set.of(outcomes.map(outcome => outcome.minutes_over)).size > lane_count / 2
 }
 
@@ -70,9 +77,9 @@ test "even a plant that no store file can give matches" {
   }
 
   timetables = [all_together(store)]
-  expect simulate_weeks(plant, timetables) == plain_outcomes(plant, timetables)
+  expect simulate_weeks(plant, timetables, 1) == plain_outcomes(plant, timetables, 1)
 }
 
 test "an empty batch has no outcomes" {
-  expect simulate_weeks(plant_of(small_market(1)), []).is_empty()
+  expect simulate_weeks(plant_of(small_market(1)), [], 1).is_empty()
 }

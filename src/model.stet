@@ -212,13 +212,16 @@ pub spec fn Model.misses(self, bar: Bar) -> Bool {
     or (minutes_over == bar.minutes_over and @peak_kj(end_time / 15) > bar.peak_kj)
 }
 
-pub spec fn Model.has_outcome(self, outcome: Outcome) -> Bool {
+// In the first week.
+pub spec fn Model.has_outcome(self, outcome: Outcome) -> Bool { @has_outcome_at(end_time, outcome) }
+
+pub spec fn Model.has_outcome_at(self, time: Int, outcome: Outcome) -> Bool {
   outcome.minutes_over.size == @size()
     and (every case in 0..@size() {
-      outcome.minutes_over[case] == @state(case, end_time).minutes_over
+      outcome.minutes_over[case] == @state(case, time).minutes_over
     })
-    and identical(outcome.peak_kj, @peak_kj(end_time / 15))
-    and outcome.minutes_short == @minutes_short(end_time)
+    and identical(outcome.peak_kj, @peak_kj(time / 15))
+    and outcome.minutes_short == @minutes_short(time)
 }
 
 pub proof fn Model.steps(self, case: Int, time: Int) {

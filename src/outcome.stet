@@ -1,4 +1,4 @@
-// All that the search needs to know of a week. The minutes short only guide how it's simulated.
+// All that the search needs to know of a run. The minutes short only guide how it's simulated.
 pub data Outcome { minutes_over: List<Int>, peak_kj: F32, minutes_short: Int = 0 }
 
 pub fn Outcome.warm_cases(self) -> List<Size> {

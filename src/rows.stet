@@ -7,13 +7,16 @@ import ./model { CaseState, Heat, is_amount, setting_at, share_of, unit_at }
 import ./plain { demand_period }
 import ./plant { Plant, Unit }
 import ./vectors { Lane, LaneMask, Row, has_lane, lane_count, larger, smaller }
-import ./week { minutes_per_day, minutes_per_week }
+import ./week { judged_weeks, minutes_per_day, minutes_per_week }
 
 // Time goes by in demand periods, and starts with the Sunday before, which isn't counted.
 pub const periods_per_day = minutes_per_day / demand_period
 pub const period_count = 8 * periods_per_day
 
 pub type Period = Int where 0 <= it < period_count
+
+// Only batches go on past the first week.
+pub type BatchPeriod = Int where 0 <= it < (1 + 7 * judged_weeks) * periods_per_day
 
 // The lanes that defrost in each minute of a period. The spare item fills up a vector.
 pub type PeriodMasks = [LaneMask; demand_period + 1]
@@ -173,7 +176,7 @@ pub inline fn CaseRow.lanes_unlike(self, other: CaseRow) -> LaneMask {
 // What's around the cases in a minute.
 pub data Setting { store_c: F32, is_open: Bool, is_counted: Bool }
 
-pub inline fn Setting.of(plant: Plant, period: Period, minute: Int) -> Setting {
+pub inline fn Setting.of(plant: Plant, period: BatchPeriod, minute: Int) -> Setting {
   claim if 0 <= minute < demand_period {
     identical(result, setting_at(plant, period * demand_period + minute))
   }
@@ -186,7 +189,7 @@ pub inline fn Setting.of(plant: Plant, period: Period, minute: Int) -> Setting {
 }
 
 // Says whether the store neither opens nor closes within the period.
-pub inline fn is_steady(plant: Plant, period: Period) -> Bool {
+pub inline fn is_steady(plant: Plant, period: BatchPeriod) -> Bool {
   claim if result { stays_the_same(plant, period) }
 
   minutes = plant.is_open[week_minute(period)..][..demand_period]
@@ -202,7 +205,7 @@ pub spec fn stays_the_same(plant: Plant, period: Int) -> Bool {
   }
 }
 
-inline fn week_minute(period: Period) -> Int {
+inline fn week_minute(period: BatchPeriod) -> Int {
   ((period - periods_per_day) * demand_period).floor_mod(minutes_per_week)
 }
 
@@ -357,7 +360,7 @@ inline fn CaseRow.step<U: Units>(
     food_c += to_food * unit.food_c_per_kj
     (@air_c[k], @food_c[k], @frost[k]) = (air_c, food_c, frost)
 
-    // This can't wrap, since it counts at most the minutes of a week. A guard would cost time.
+    // This can't wrap, since it counts at most the minutes of 12 weeks. A guard would cost time.
     @minutes_over[k] +%= u32(setting.is_counted) & u32(food_c > unit.limit_c)
 
     spec heat = was.lane(k).heat

@@ -31,7 +31,7 @@ test "rounds lower the peak, and the outcome is that of the timetable" {
   for edit case in store.cases { case.food_limit_c = 15.0 }
   best = best_after(3, store)
   expect best.outcome.peak_kj < best_after(0, store).outcome.peak_kj
-  expect lanes.simulate_weeks(plant_of(store), [best.timetable]) == [best.outcome]
+  expect lanes.simulate_weeks(plant_of(store), [best.timetable], 1) == [best.outcome]
 }
 
 test "rounds cool food that the first timetable leaves too warm" {

@@ -105,7 +105,7 @@ fn run_batch(layout: Layout, parents: [Candidate], batch: [Child], bar: Bar) -> 
   proved require every child in batch { child.is_of(parents) }
   claim are_all_fair(result, layout, parents, batch, bar)
 
-  outcomes = lanes.simulate_weeks(layout.plant, batch.map(child => child.timetable(parents)))
+  outcomes = lanes.simulate_weeks(layout.plant, batch.map(child => child.timetable(parents)), 1)
   var trials = List<Trial?>()
   for index, outcome in outcomes {
     invariant trials.size == index,
