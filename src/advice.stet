@@ -1,6 +1,7 @@
-// Decides whether the search's best timetable is recommended. It trusts neither the search nor the
-// lanes with food: it runs twelve weeks in the plain simulation, and goes by that.
+// Picks the timetable to show, and decides whether it's recommended. It trusts neither search, nor
+// the lanes, with food: it runs twelve weeks in the plain simulation, and goes by that.
 import ./defrosts { Timetable }
+import ./lasting
 import ./model { Model }
 import ./outcome { Outcome }
 import ./plain { Summary }
@@ -46,9 +47,16 @@ pub fn advise(store: Store, plant: Plant, rounds: Size, seed: u64) -> Advice {
     }
   }
 
-  best = search.best_candidate(plant, store.defrost_rules(), rounds, seed)
+  rules = store.defrost_rules()
+  best = search.best_candidate(plant, rules, rounds, seed)
   check_lanes(best.outcome, plain.simulate(plant, best.timetable, 1))
-  judged(plant, best.timetable)
+  advice = judged(plant, best.timetable)
+  if advice.is_recommended or best.outcome.minutes_over.sum() > 0 or rounds == 0 { return advice }
+
+  found = lasting.best_candidate(plant, rules, best.timetable, rounds, seed)
+  second = judged(plant, found.timetable)
+  check_lanes(found.outcome, second.summary)
+  second
 }
 
 fn check_lanes(outcome: Outcome, summary: Summary) {

@@ -11,6 +11,14 @@ test "a timetable is recommended once one keeps the food cold" {
   expect advice_for(store, 5).is_recommended
 }
 
+test "a best timetable that fails in a later week gives way to one that lasts" {
+  store = small_market(2)
+  plant = plant_of(store)
+  best = search.best_candidate(plant, store.defrost_rules(), 2, 1)
+  expect best.outcome.minutes_over == [0, 0] and not judged(plant, best.timetable).is_recommended
+  expect advice_for(store, 2).is_recommended
+}
+
 test "one case that can't be kept cold stops the recommendation" {
   var store = small_market(2)
   store.cases[0].food_limit_c = 15.0

@@ -257,7 +257,7 @@ spec fn are_contenders(
 }
 
 // Food comes first. Power only decides between timetables with the same minutes over.
-fn best_few(take candidates: List<Candidate>) -> List<Candidate> {
+pub fn best_few(take candidates: List<Candidate>) -> List<Candidate> {
   spec all = old candidates
   proved require candidates.size > 0, every given in candidates { is_amount(given.outcome.peak_kj) }
   claim every kept in result {

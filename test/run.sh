@@ -1,7 +1,11 @@
 #!/bin/sh
-# Runs the built program, $PROGRAM, whose vector code panics if it disagrees with the plain
-# simulation about the timetable that it picks.
+# Runs the built program, whose vector code panics if it disagrees with the plain simulation about
+# the timetable that it picks. It's built here, since the one that Stet gives a script isn't
+# optimized, and would take 25 times as long.
 set -eu
+
+PROGRAM=$PWD/defrost
+stet build "$(dirname "$0")/../src/main.stet" -o "$PROGRAM"
 
 market=$(dirname "$0")/../examples/market.json
 
@@ -24,8 +28,15 @@ staggered_kw=$(peak_kw)
 expect_exit 0 "$PROGRAM" "$market" --rounds 40
 awk -v before="$staggered_kw" -v after="$(peak_kw)" 'BEGIN { exit !(after < 0.95 * before) }'
 
+# The sample's best timetables fail after their first week, so these have to go on looking.
+for seed in 1 2 3 4 5 6 7 8 9 10; do
+  expect_exit 0 "$PROGRAM" "$market" --seed $seed
+  awk -v kw="$(peak_kw)" 'BEGIN { exit !(kw < 24) }'
+done
+
 # One core gives the same answer as all of them.
 if command -v taskset > /dev/null; then
+  expect_exit 0 "$PROGRAM" "$market" --rounds 40
   mv out expected
   first_core=$(taskset -cp $$ | sed 's/.*: //; s/[-,].*//')
   expect_exit 0 taskset -c "$first_core" "$PROGRAM" "$market" --rounds 40
@@ -107,8 +118,8 @@ Peak demand: 24.8 kW, over the quarter hour from week 10 Fri 13:30
 Compressors: 30 kW, short of demand for 1,411 minutes of the 12 weeks
 END
 
-# Tuning must change no answer. These sums are for the timetables that the program found when it
-# still ran every case of every timetable through the whole week.
+# Tuning must change no answer. These sums are for the timetables that are found by running every
+# case of every timetable in full.
 expect_answer() {
   expected_sum=$1
   shift
@@ -122,6 +133,12 @@ expect_answer() {
 supermarket() { awk -v seed=1 -v drawn="$1" -f "$(dirname "$0")/supermarket.awk" "$market"; }
 supermarket 0 > safe.json
 supermarket 1 > warm.json
-expect_answer "691230453 1090" 1 "$PROGRAM" "$market"
+expect_answer "77667550 1049" 0 "$PROGRAM" "$market"
 expect_answer "1118736983 12119" 0 "$PROGRAM" safe.json
 expect_answer "2597690785 12382" 1 "$PROGRAM" warm.json --rounds 40
+
+# With less to spare, the supermarket's best timetable fails after its first week. One that lasts is
+# found all the same.
+awk '$3 == "\"food_limit_c\":" { $4 = $4 - 0.35 "," } { print }' safe.json > tight.json
+expect_exit 0 "$PROGRAM" tight.json
+[ "$(grep -c ' 0  [0-9][0-9]:' out)" = 120 ]

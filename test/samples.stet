@@ -5,7 +5,7 @@ import /src/outcome { Outcome }
 import /src/plain
 import /src/plant { Plant }
 import /src/store { Case, Store }
-import /src/week { DayHours, OpeningHours, minutes_per_day, time_text }
+import /src/week { DayHours, OpeningHours, WeekCount, minutes_per_day, time_text }
 
 pub const market_json: [u8] = embed "../examples/market.json"
 
@@ -181,8 +181,8 @@ pub fn any_timetable(store: Store, edit rng: random.Rng) -> Timetable {
   timetable
 }
 
-pub fn plain_outcome(plant: Plant, timetable: Timetable) -> Outcome {
-  seen = plain.simulate(plant, timetable, 1)
+pub fn plain_outcome(plant: Plant, timetable: Timetable, weeks: WeekCount = 1) -> Outcome {
+  seen = plain.simulate(plant, timetable, weeks)
   Outcome {
     minutes_over: seen.cases.map(case => case.minutes_over),
     peak_kj: seen.peak_kj,

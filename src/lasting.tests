@@ -1,0 +1,35 @@
+import /test/samples {
+  all_together, any_store, any_timetable, heaterless_freezer, plain_outcome, plant_of, small_market,
+}
+
+test "the outcome is the plain one of twelve weeks, and no worse than the start's" (seed: u64) {
+  set_time_limit(120s)
+  var rng = random.new(seed)
+  store = any_store(edit rng)
+  (plant, start) = (plant_of(store), any_timetable(store, edit rng))
+  found = best_candidate(plant, store.defrost_rules(), start, 1, seed)
+  expect found.outcome == plain_outcome(plant, found.timetable, 12)
+
+  before = plain_outcome(plant, start, 12)
+  expect (found.outcome.minutes_over.sum(), found.outcome.peak_kj)
+    <= (before.minutes_over.sum(), before.peak_kj)
+}
+
+test "if none lasts, the fewest minutes over in twelve weeks come first" {
+  store = heaterless_freezer(40.0)
+  (plant, start) = (plant_of(store), all_together(store))
+  found = best_candidate(plant, store.defrost_rules(), start, 2, 1)
+  expect 0 < found.outcome.minutes_over[0] < plain_outcome(plant, start, 12).minutes_over[0]
+}
+
+test "a staggered timetable that lasts isn't passed over" {
+  var store = small_market(1)
+  store.cases[0].food_limit_c = 5.11
+  var start = all_together(store)
+  _ = start[0].shift_one(2, 140)
+  (plant, rules) = (plant_of(store), store.defrost_rules())
+  expect plain_outcome(plant, start, 12).minutes_over[0] > 0
+
+  found = best_candidate(plant, rules, start, 0, 1)
+  expect found.timetable == search.staggered(rules) and found.outcome.minutes_over == [0]
+}
