@@ -2,7 +2,7 @@
 // the lanes, with food: it runs twelve weeks in the plain simulation, and goes by that.
 import ./defrosts { Timetable }
 import ./lasting
-import ./model { Model }
+import ./model { Model, end_of }
 import ./outcome { Outcome }
 import ./plain { Summary }
 import ./plant { Plant }
@@ -24,10 +24,17 @@ pub fn advise(store: Store, plant: Plant, rounds: Size, seed: u64) -> Advice {
   claim every i in 0..store.cases.size { result.timetable[i].rule == store.cases[i].defrosts }
   claim identical(result.summary, plain.simulate(plant, result.timetable, judged_weeks))
 
-  // "This came closest" is only true of the timetable that the search put first.
+  // The search's best timetable is shown, unless it's safe in its first week and fails later. Then
+  // it's the best of those that were run for twelve weeks, starting from that one.
   claim last search.best_candidate(searched, _, _, _) returned best
     and identical(searched, plant)
-    and identical(result.timetable, best.timetable)
+    and if rounds > 0 and only_fails_later(Model { plant, timetable: best.timetable }) {
+      last lasting.best_candidate(continued, _, start, more_rounds, _) returned found
+        and identical((continued, start, more_rounds), (plant, best.timetable, rounds))
+        and identical(result.timetable, found.timetable)
+    } else {
+      identical(result.timetable, best.timetable) and lasting.best_candidate never called
+    }
 
   // This is the harm itself, in degrees and not in minutes.
   claim if result.is_recommended {
@@ -51,12 +58,21 @@ pub fn advise(store: Store, plant: Plant, rounds: Size, seed: u64) -> Advice {
   best = search.best_candidate(plant, rules, rounds, seed)
   check_lanes(best.outcome, plain.simulate(plant, best.timetable, 1))
   advice = judged(plant, best.timetable)
+  spec first = Model { plant, timetable: best.timetable }
+  proof first.has_figures(best.outcome)
+  prove only_fails_later(first)
+    == (not advice.is_recommended and best.outcome.minutes_over.sum() <= 0)
   if advice.is_recommended or best.outcome.minutes_over.sum() > 0 or rounds == 0 { return advice }
 
   found = lasting.best_candidate(plant, rules, best.timetable, rounds, seed)
   second = judged(plant, found.timetable)
   check_lanes(found.outcome, second.summary)
   second
+}
+
+spec fn only_fails_later(model: Model) -> Bool {
+  model.minutes_over(end_of(1)) == 0
+    and any case in 0..model.size() { model.state(case, end_of(judged_weeks)).minutes_over > 0 }
 }
 
 fn check_lanes(outcome: Outcome, summary: Summary) {
