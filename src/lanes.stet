@@ -91,6 +91,8 @@ simd fn run_weeks(
     spec time = period * demand_period
 
     invariant are_at(models, cases, time, period > periods_per_day), next.size == cases.size
+
+    // The figures run on from one week into the next.
     invariant have_figures(models, peak_kj, minutes_short, period)
 
     // `run_together` counts even on the first Sunday, which saves it a test.

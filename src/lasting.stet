@@ -32,9 +32,9 @@ pub fn best_candidate(
   claim last search.staggered(_) returned by_hand
     and result.figures().are_as_good_as(figures_of(plant, by_hand))
 
-  // It gives up only once it has had all its rounds.
-  claim result.outcome.minutes_over.sum() == 0 or search.children_of.calls.size == rounds
-  claim search.children_of.calls.size <= rounds
+  // It gives up only once it has run all its rounds, besides the start and the staggered timetable.
+  claim result.outcome.minutes_over.sum() == 0 or next_survivors.calls.size == rounds + 2
+  claim next_survivors.calls.size <= rounds + 2
 
   var rng = random.new(seed), survivors = next_survivors(plant, [], [start]), safe_rounds = 0
   for round in 0..rounds {
@@ -42,7 +42,7 @@ pub fn best_candidate(
     invariant beats_all_tried(survivors[0].figures())
     invariant survivors[0].figures().are_as_good_as(figures_of(plant, start))
     invariant safe_rounds == 0 or survivors[0].outcome.minutes_over.sum() == 0
-    invariant search.children_of.calls.size == round
+    invariant next_survivors.calls.size == round + 1
 
     if safe_rounds == flattening_rounds { break }
     if survivors[0].outcome.minutes_over.sum() == 0 { safe_rounds += 1 }
