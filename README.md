@@ -1,44 +1,52 @@
 # defrost
 
 Simulates a supermarket's chilled cases under many defrost timetables, and recommends the one with
-the lowest peak demand among those that keep all food within its limit for a week.
+the lowest peak demand among those that keep all food within its limit for twelve weeks.
 
     stet build -o tmp/defrost
     tmp/defrost examples/market.json
 
 prints
 
-    Recommended timetable: all food stays within its limit.
+    Recommended timetable: all food stays within its limit for 12 weeks.
 
-    Case        Limit °C  Warmest °C  When       Minutes over  Defrosts start at
-    Milk            5.00        4.98  Mon 12:42             0  00:00 06:00 12:00 18:00
-    Yogurt          5.00        4.68  Sun 13:31             0  00:49 06:49 12:49 19:03
-    Cheese          8.00        7.01  Tue 16:31             0  01:00 05:00 09:03 13:00 15:47 21:00
-    Fresh meat      4.00        3.82  Sun 13:09             0  00:34 06:32 12:32 18:32
-    Poultry         4.00        3.95  Sun 12:01             0  05:24 11:24 17:38 23:24
-    Fish            3.00        2.95  Fri 22:45             0  03:36 09:35 18:16 22:14
-    Sandwiches      8.00        7.05  Sun 11:15             0  02:44 06:44 10:44 14:44 18:44 22:44
-    Salads          8.00        7.91  Mon 08:04             0  03:20 07:20 11:20 15:20 19:20 23:20
+    Case        Limit °C  Warmest °C  When              Minutes over  Defrosts start at
+    Milk            5.00        4.93  week 2 Mon 20:03             0  01:23 06:20 13:23 19:21
+    Yogurt          5.00        4.86  week 1 Sun 13:26             0  00:44 06:44 12:44 18:58
+    Cheese          8.00        6.95  week 1 Fri 08:44             0  05:07 08:00 13:05 17:10 21:07 23:54
+    Fresh meat      4.00        3.79  week 1 Sat 13:13             0  00:34 06:32 12:36 18:34
+    Poultry         4.00        3.87  week 2 Wed 11:07             0  03:59 10:30 16:17 23:01
+    Fish            3.00        2.97  week 2 Mon 16:02             0  04:48 10:47 15:31 23:26
+    Sandwiches      8.00        7.32  week 1 Tue 08:21             0  02:48 07:50 11:50 15:50 19:50 23:50
+    Salads          8.00        7.82  week 1 Sat 10:37             0  01:02 05:53 09:53 13:53 17:53 21:50
 
-    Peak demand: 22.9 kW, over the quarter hour from Mon 14:00
-    Compressors: 30 kW, short of demand for 90 minutes of the week
+    Peak demand: 23.1 kW, over the quarter hour from week 1 Sun 14:30
+    Compressors: 30 kW, short of demand for 1,174 minutes of the 12 weeks
 
 The times repeat every day. The search starts with evenly staggered defrosts, which in this store
-peak at 25.1 kW and let some food get too warm. Each round varies the best timetables into 64 more,
-and runs a week of each in SIMD lanes. `--rounds N` sets how many rounds (500), `--seed N` takes
-another path, and `-` reads the store from standard input.
+peak at 25.6 kW and let some food get too warm. Each round varies the best timetables into 64 more,
+and runs the first week of each in SIMD lanes. `--rounds N` sets how many rounds (500), `--seed N`
+takes another path, and `-` reads the store from standard input. `--rounds 0` shows the staggered
+timetable.
+
+The best timetable is then run for twelve weeks, and every printed figure covers all twelve. If it's
+safe in its first week but fails later, the search goes on from it, and now runs each variation for
+twelve weeks. **That goes on for up to as many rounds again,** but stops 50 rounds after one is found
+that lasts. Those 50 bring its peak down. The staggered timetable is tried too, and of all these the
+one that's shown has the fewest minutes over, and then the lowest peak.
 
 The exit code is 0 for a recommendation, 2 for bad input and 3 if output was lost. It's 1 if no safe
-timetable was found, though another seed may find one. The closest is then printed under NOT
-RECOMMENDED. It has the fewest minutes over in all, so it may also let a case go over that another
-timetable would keep cold.
+timetable was found, though another seed may find one. One minute over is enough for that. The
+closest is then printed under NOT RECOMMENDED. It has the fewest minutes over in all cases together,
+so it may also let a case go over that another timetable would keep cold. Mend the worst case, and
+run it again. If no timetable got through its first week, the closest is chosen by that week alone.
 
 **Set each food limit with a margin.** The search uses all the room that it's given, and the model
 hasn't been calibrated against real cases. In a store that's only 0.3 °C warmer, its timetables can
 cross a limit, and peak several percent higher.
 
-**Only one week is judged.** No two weeks are quite alike, even in the model, and the timetable above
-has 11 minutes over in its second. If there's a warning about frost, later weeks can be far warmer.
+**Only twelve weeks are judged.** No two weeks are quite alike, even in the model, and a thirteenth
+may go over. If there's a warning about frost, later weeks can be far warmer.
 
 ## The store file
 It's JSON, as in [examples/market.json](examples/market.json). Unknown fields are refused.
@@ -66,17 +74,25 @@ It's JSON, as in [examples/market.json](examples/market.json). Unknown fields ar
 | `defrosts` | `per_day`, the `minutes` that each lasts, and `min_gap_minutes` from one's end to the next's start |
 
 ## The model
-[src/plain.stet](src/plain.stet) steps through Monday to Sunday a minute at a time, after an
-uncounted Sunday to settle in. A running coil chills the air and freezes its moisture, and the food
-follows the air. A defrost stops the cooling, and its heat melts the frost before it warms the case.
+[src/plain.stet](src/plain.stet) steps through twelve weeks of Monday to Sunday a minute at a time,
+after an uncounted Sunday to settle in. Each week carries on from the one before, with its air, food,
+frost and thermostats. A running coil chills the air and freezes its moisture, and the food follows
+the air. A defrost stops the cooling, and its heat melts the frost before it warms the case. A case
+that's never clear of frost on the last Sunday gets a warning, as later weeks may be worse.
+
 When the cases ask for more than the compressors have, each gets the same share of what it asked.
-That can happen for a few minutes even if the peak is below capacity. The peak is the average of a
-quarter hour by the clock, and 15 minutes that straddle two of them can be higher. A case that's
-never clear of frost on Sunday gets a warning, as later weeks may be worse.
+That can happen for a few minutes even if the peak is below capacity. The peak is the cooling that
+they ask for, and not electrical power, so it leaves out the heaters. It's the average of a quarter
+hour by the clock, as a demand meter counts it, and 15 minutes that straddle two can be higher.
+
+- **A very light case can be warmer than it's shown.** Steps of a minute are coarse near the least
+  `case_kj_per_c`. With 70, the sample's Milk alone is understated by 0.25 °C.
+- **Every coil frosts,** even one that runs above 0 °C.
 
 ## Speed
-The search skips only work that can't change its answer. Each round,
-[src/trials.stet](src/trials.stet) picks one of three methods.
+The search skips only work that can't change its answer. In each round that compares first weeks,
+[src/trials.stet](src/trials.stet) picks one of three methods. The rounds of twelve weeks, in
+[src/lasting.stet](src/lasting.stet), always use batches.
 
 | Method | When | What's simulated |
 |-|-|-|
@@ -89,25 +105,33 @@ long. [test/supermarket.awk](test/supermarket.awk) makes the first two stores of
 
 | Store | Time | Memory |
 |-|-|-|
-| The sample's 8 cases | 0.7 s | 3 MB |
+| The sample's 8 cases | 1.2 s | 4 MB |
 | 120 cases, all kept cold | 0.5 s | 12 MB |
 | 120 cases, of which about 40 can't be | 4 s | 9 MB |
-| 120 cases, with compressors that are short half the week | 11 s | 7 MB |
+| 120 cases, with compressors that are short half the week | 12 s | 7 MB |
+| 120 cases, whose best timetable fails after its first week | 6 s | 14 MB |
+| 120 cases and a freezer that thaws in week 3, whatever the timetable | 51 s | 12 MB |
 
 ## What's proved and what's tested
 The proofs are about runs that give an answer. They don't rule out a panic, and say nothing of time,
-or of any week but the one that's simulated.
-They go through [src/model.stet](src/model.stet), which describes the week once more for the prover.
+or of any week after the twelfth.
+They go through [src/model.stet](src/model.stet), which describes the weeks once more for the prover.
 The plain simulation and each fast method are proved to follow it, rounding included.
 
 Proved of the answer:
 - Every case has exactly its required defrosts each day, and keeps its minimum gap between any two
   of them, even across midnight.
-- The answer's minutes over, warmest moments and peak are the plain simulation's, for its timetable.
+- The answer's minutes over, warmest moments, peak and minutes short are the plain simulation's, for
+  twelve weeks of its timetable.
 - That timetable is recommended exactly when the plain simulation has no minute over in any case.
-  Its food is then within the limit that was read, to 0.00001 °C, in every minute of the week.
-- No timetable that was tried has fewer minutes over, or as few and a lower peak. So if any was safe,
-  one is recommended.
+  Its food is then within the limit that was read, to 0.00001 °C, in every minute of twelve weeks
+  in a row.
+- The search's best timetable is the answer, unless it's safe in its first week, fails later, and
+  `--rounds` isn't 0. No timetable that was tried has fewer minutes over in its first week, or as few
+  and a lower peak.
+- Otherwise the search goes on. No timetable that it runs for twelve weeks has fewer minutes over in
+  them than the answer, or as few and a lower peak. So if any lasts, one is recommended. They include
+  the first search's best and the staggered one, and it only gives up after all its rounds.
 - A store that's read, and passes its checks, is never refused after that.
 - The plant that's simulated has the cases that were read, in their order, each with its own limit,
   thermostat, cooling and heater, and has the store's temperature, hours and compressors. Working
@@ -116,7 +140,7 @@ Proved of the answer:
   is 0 if the timetable is recommended, and otherwise with "NOT RECOMMENDED" and 1. If it couldn't
   be written, the code is 3. The rest of its wording, and its table, are only tested.
 
-Proved of the search, for every round and by all three methods:
+Proved of the search, for every round that compares first weeks, and by all three methods:
 - A timetable that's ranked has the plain simulation's minutes over in each case, and its exact peak.
 - A variation is dropped early only if four others are better in the plain simulation. Each one
   either survives the round, or leaves four survivors that are as good, and so does each earlier
@@ -128,17 +152,19 @@ Proved of the search, for every round and by all three methods:
   that's outside those bounds, with a coil that frost blocks within minutes or over 100,000 cases,
   is run in batches.
 
-Checked on every run, for the timetable that's printed. If either fails, there's no answer.
-- No food's temperature is NaN, which would be above no limit.
-- The lanes' minutes over and peak equal the plain simulation's. That's also proved, but this
-  checks the machine code.
+Checked on every run. If either fails, there's no answer.
+- With the timetable that's printed, no food's temperature is NaN, which would be above no limit.
+- The lanes' minutes over and peak equal the plain simulation's, for the best first week, and for the
+  best twelve weeks if the search went on. That's also proved, but this checks the machine code.
 
 Only tested:
 - The physics, against figures worked out by hand, and that its numbers stay finite.
 - Reading the store file, and refusing a bad one.
 - The time of the peak, which of two tied moments is given, and the warning about frost.
 - The search lowers the peak, and gives the same answer on one core as on several. It needn't find
-  the best timetable there is.
+  the best timetable there is, or one that lasts. For the sample, each of seeds 1 to 10 finds one
+  that lasts, at under 24 kW.
+- The search stops 50 rounds after it finds one that lasts, and `--rounds 0` shows the staggered one.
 - Real stores do take the shortcuts, and no search panics. [checks/rounds.stet](checks/rounds.stet)
   follows twelve generated supermarkets for 40 or 120 rounds each, beside a search with no
   shortcuts, and compares every round's survivors and records.

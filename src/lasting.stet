@@ -57,7 +57,7 @@ pub fn best_candidate(
 }
 
 // It keeps the rules, and has the outcome of its own twelve weeks.
-pub spec fn is_true(candidate: Candidate, plant: Plant, rules: [Rule]) -> Bool {
+spec fn is_true(candidate: Candidate, plant: Plant, rules: [Rule]) -> Bool {
   follows(candidate.timetable, rules) and has_own_outcome(candidate, plant)
 }
 
@@ -68,7 +68,7 @@ spec fn has_own_outcome(candidate: Candidate, plant: Plant) -> Bool {
   )
 }
 
-pub spec fn figures_of(plant: Plant, timetable: [Times]) -> Figures {
+spec fn figures_of(plant: Plant, timetable: [Times]) -> Figures {
   (model, end) = (Model { plant, timetable }, end_of(judged_weeks))
   Figures { minutes_over: model.minutes_over(end), peak_kj: model.peak_kj(end / 15) }
 }

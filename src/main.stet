@@ -8,7 +8,7 @@ import ./report
 import ./store
 
 // Looks for a defrost timetable that keeps food cold and flattens the compressor load. Exits with 1
-// if it finds none that keeps all food within its limit.
+// if it finds none that keeps all food within its limit for 12 weeks.
 data Options {
   file: cli.FileOrDash,  // the store and its cases, in JSON
   rounds: u32 = 500,     // how many times to vary the best timetables

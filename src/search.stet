@@ -1,4 +1,5 @@
-// Looks for a good timetable: each round varies the best so far, and simulates the variations.
+// Looks for a good timetable: each round varies the best so far, and simulates the variations'
+// first weeks.
 part proofs/search
 
 import random { Rng }

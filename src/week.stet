@@ -11,7 +11,7 @@ pub type WeekCount = Int where 1 <= it <= judged_weeks
 pub type DayMinute = Int where 0 <= it < minutes_per_day
 pub type WeekMinute = Int where 0 <= it < minutes_per_week  // 0 is midnight before Monday.
 
-// from week 1's Monday
+// 0 is midnight before the first Monday.
 pub type CountedMinute = Int where 0 <= it < judged_weeks * minutes_per_week
 
 const day_names = ["Mon", "Tue", "Wed", "Thu", "Fri", "Sat", "Sun"]
