@@ -6,18 +6,22 @@ None.
 ## Rules that must always hold
 1. The minutes above the limit are those of a plain simulation, for every case.
 2. A recommended timetable keeps all food within its limit at every minute of twelve weeks in a row,
-   whatever power another would save.
+   in every condition, whatever power another would save.
 3. Every case gets exactly its required defrosts, every day.
 4. A case's minimum gap is kept between all of its defrosts, even across midnight.
-5. Every printed figure is a plain twelve-week simulation's, for the printed times and the limits in
-   the store file.
+5. Each condition's figures are a plain twelve-week simulation's, for the printed times and the
+   limits in the store file, in a store that has just that condition's values. Every other printed
+   figure is the sum or the highest of those.
 6. The same store, options and seed give the same answer, on any number of cores.
 7. No shortcut changes an answer: a timetable is dropped early only if it's sure not to survive.
 8. The cases that are simulated are those that were read, each with its own limit, and the printed
    verdict and the exit code agree with what was found.
 
 ## Other rules
-- A store is simulated at one temperature and humidity throughout, with no deliveries of warm food.
+- A condition is simulated at one temperature and humidity throughout, with no deliveries of warm
+  food. Each has its own uncounted Sunday and twelve weeks, and nothing carries from one to another.
+- A day's opening hours belong to the day on which they begin. A condition that gives Saturday
+  replaces what the store's Saturday runs into Sunday, and keeps what its Friday runs into Saturday.
 - The uncounted Sunday starts with clean coils, and with food in the middle of the thermostat's
   band. Nothing in it can break a limit.
 - Food that is exactly at its limit is within it. The comparison is made before rounding, so a
@@ -31,7 +35,12 @@ None.
 - No lane changes its timetable during a run, but a timetable's cases may be spread over several
   lanes, and a case that's sure to repeat an earlier run isn't run again.
 - A defrost always runs for its full length, even once the frost is gone.
-- Ties for the warmest moment or the peak go to the earliest in the twelve weeks.
+- Warmest moments and peaks are compared before rounding. Ties go to the first condition, and then
+  to the earliest moment in its twelve weeks.
 - A warning about frost doesn't stop a recommendation.
 - Opening hours whose two times are equal are refused, since they could mean all day or never.
-- Case names have to differ, and a setpoint has to be below the store's temperature.
+- Case names have to differ, and so do conditions' names. They're compared exactly as written, so
+  `usual` is allowed, and a condition may have a case's name.
+- A setpoint has to be below every condition's temperature. If the store has conditions, the error
+  names the condition, even if that's `Usual`.
+- A condition's field may be left out, but can't be `null`.
