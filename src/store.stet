@@ -2,7 +2,7 @@
 // real case needs, and keep the simulation's 32-bit floats finite.
 import json { Json }
 import ./defrosts
-import ./week { OpeningHours }
+import ./week { ChangedHours, OpeningHours }
 
 pub type Celsius = F64 where -60.0 <= it <= 60.0, "must be -60 to 60"
 pub type Percent = F64 where 0.0 <= it <= 100.0, "must be 0 to 100"
@@ -33,31 +33,97 @@ pub data Case {
 
 pub type Cases = List<Case> where it.size > 0, "needs at least one case"
 
+// A season or a mishap that the timetable has to hold in. What it leaves out is the store's own.
+pub data Condition {
+  name: Name,
+  temperature_c: Celsius? = none,
+  humidity_percent: Percent? = none,
+  compressor_kw: Positive? = none,
+  opening_hours: ChangedHours = ChangedHours {},
+}
+
+pub type Conditions = List<Condition> where it.size <= 12, "can't have more than 12"
+
+const usual_name = "Usual"
+
 pub data Store {
   temperature_c: Celsius,
   humidity_percent: Percent,
   compressor_kw: Positive,  // the cooling that the compressors can supply to all cases together
   opening_hours: OpeningHours,
   cases: Cases,
+  conditions: Conditions = [],
 }
 
 pub Case is Json
+pub Condition is Json { null_is_none = false }
 pub Store is Json
 
 pub data Invalid { message: Text }
 
 pub fn read(source: [u8]) -> Store {
-  store = json.decode_strict<Store>(source) catch e { fail Invalid { message: "{e}" } }
+  store = json.decode_strict<Store>(source) catch e { fail Invalid { message: message_for(e) } }
+  check_condition_names(store.conditions)
+
+  conditions = store.all_conditions()
   var names = Set<Text>()
   for case in store.cases {
     if names.has(case.name) { fail Invalid { message: "two cases are named {case.name}" } }
     names.add(case.name)
-    if case.setpoint_c >= store.temperature_c {
-      fail Invalid { message: "{case.name}: setpoint_c must be below the store's temperature_c" }
+    for condition in conditions {
+      if case.setpoint_c >= (condition.temperature_c else store.temperature_c) {
+        fail Invalid {
+          message: "{case.name}: setpoint_c must be below the store's temperature_c"
+            + store.in_words(condition),
+        }
+      }
     }
   }
 
   store
+}
+
+// A case's field is an easy thing to try in a condition, so there an unknown field is always named.
+fn message_for(e: json.Error) -> Text {
+  if e.path.starts_with("conditions[") { e.public_message() } else { "{e}" }
+}
+
+fn check_condition_names(conditions: [Condition]) {
+  var names = Set<Text>()
+  for condition in conditions {
+    if condition.name == usual_name {
+      fail Invalid { message: "no condition can be named {usual_name}, which is the store's own" }
+    }
+
+    if names.has(condition.name) {
+      fail Invalid { message: "two conditions are named {condition.name}" }
+    }
+
+    names.add(condition.name)
+  }
+}
+
+// The conditions that are judged. The first changes nothing, and so has the store's own values.
+pub fn Store.all_conditions(self) -> List<Condition> {
+  var all: List<Condition> = [Condition { name: usual_name }]
+  all.extend(@conditions)
+  all
+}
+
+// The store that has just this condition's values.
+pub fn Store.under(self, condition: Condition) -> Store {
+  Store {
+    temperature_c: condition.temperature_c else @temperature_c,
+    humidity_percent: condition.humidity_percent else @humidity_percent,
+    compressor_kw: condition.compressor_kw else @compressor_kw,
+    opening_hours: @opening_hours.changed(condition.opening_hours),
+    cases: @cases,
+  }
+}
+
+// Such as " in Summer". A store that names no conditions never hears of them.
+pub fn Store.in_words(self, condition: Condition) -> Text {
+  if @conditions.is_empty() { "" } else { " in {condition.name}" }
 }
 
 pub fn Store.defrost_rules(self) -> List<defrosts.Rule> { @cases.map(case => case.defrosts) }

@@ -51,3 +51,89 @@ test "a damaged file is read or refused, without a panic" (position: u16, new_by
   if new_byte is some(byte) { source[index] = byte } else { source.truncate(index) }
   _ = read(source) catch e { expect not e.message.is_empty() }
 }
+
+fn with_conditions(list: Str) -> List<u8> {
+  samples.market_json.replace(`"cases":`, `"conditions": ` + list + `, "cases":`)
+}
+
+fn complaint_about(conditions: Str) -> Text {
+  _ = read(with_conditions(conditions)) catch e { return e.message }
+  "none"
+}
+
+test "what a condition leaves out is the store's own, and not an earlier condition's" {
+  list = `
+    [{"name": "Summer", "temperature_c": 23, "humidity_percent": 60, "compressor_kw": 28,
+      "opening_hours": {"monday": "closed"}},
+     {"name": "Christmas", "opening_hours": {"sunday": "08:00-22:00"}},
+     {"name": "As ever"}]
+    `
+  given = read(with_conditions(list))
+  conditions = given.all_conditions()
+  expect conditions.map(condition => condition.name) == ["Usual", "Summer", "Christmas", "As ever"]
+
+  own = samples.market()
+  summer = Store {
+    ..own,
+    temperature_c: 23.0,
+    humidity_percent: 60.0,
+    compressor_kw: 28.0,
+    opening_hours: OpeningHours { ..own.opening_hours, monday: "closed" },
+  }
+
+  christmas = Store {
+    ..own,
+    opening_hours: OpeningHours { ..own.opening_hours, sunday: "08:00-22:00" },
+  }
+
+  expect conditions.map(condition => given.under(condition)) == [own, summer, christmas, own]
+}
+
+test "an empty list of conditions is the same as none" {
+  expect read(with_conditions("[]")) == samples.market()
+}
+
+fn numbered_conditions(count: Size) -> Text {
+  "[{List.filled_by(count, index => "\{\"name\": \"{index}\"}").join(", ")}]"
+}
+
+test "a thirteenth condition is refused" {
+  expect complaint_about(numbered_conditions(12)) == "none"
+  expect complaint_about(numbered_conditions(13)) == `"conditions": can't have more than 12`
+}
+
+test "a condition needs a name of its own" {
+  expect complaint_about(`[{}]`) == `"conditions[0].name": is needed`
+  expect complaint_about(`[{"name": " "}]`) == `"conditions[0].name": can't be blank`
+  expect complaint_about(`[{"name": "A"}, {"name": "B"}, {"name": "A"}]`)
+    == "two conditions are named A"
+  expect complaint_about(`[{"name": "Usual"}]`)
+    == "no condition can be named Usual, which is the store's own"
+  expect complaint_about(`[{"name": "usual"}, {"name": "Milk"}]`) == "none"
+}
+
+test "a condition's values have the store's ranges, and it can't have other fields" {
+  (field, place) = each(
+    (`"temperature_c": 61`, "temperature_c"),
+    (`"temperature_c": null`, "temperature_c"),
+    (`"humidity_percent": -1`, "humidity_percent"),
+    (`"compressor_kw": 0`, "compressor_kw"),
+    (`"opening_hours": {"friday": "08:00-08:00"}`, "opening_hours.friday"),
+    (`"opening_hours": {"friday": null}`, "opening_hours.friday"),
+    (`"opening_hours": {"holiday": "closed"}`, "opening_hours.holiday"),
+    (`"setpoint_c": 0`, "setpoint_c"),
+  )
+  expect complaint_about(`[{"name": "A", ` + field + `}]`).starts_with("\"conditions[0].{place}\"")
+}
+
+test "a setpoint has to be below every condition's temperature" {
+  expect complaint_about(`[{"name": "Cool", "temperature_c": 3.01}]`) == "none"
+  expect complaint_about(`[{"name": "Summer"}, {"name": "Unheated", "temperature_c": 3}]`)
+    == "Cheese: setpoint_c must be below the store's temperature_c in Unheated"
+
+  cold = with_conditions(`[{"name": "Summer", "temperature_c": 23}]`)
+    .replace(`"temperature_c": 21`, `"temperature_c": 3`)
+  expect read(cold) fails Invalid {
+    message: "Cheese: setpoint_c must be below the store's temperature_c in Usual",
+  }
+}

@@ -65,6 +65,31 @@ pub data OpeningHours {
 
 pub OpeningHours is Json
 
+// Other hours for some of the days.
+pub data ChangedHours {
+  monday: DayHours? = none,
+  tuesday: DayHours? = none,
+  wednesday: DayHours? = none,
+  thursday: DayHours? = none,
+  friday: DayHours? = none,
+  saturday: DayHours? = none,
+  sunday: DayHours? = none,
+}
+
+pub ChangedHours is Json { null_is_none = false }
+
+pub fn OpeningHours.changed(self, changes: ChangedHours) -> OpeningHours {
+  OpeningHours {
+    monday: changes.monday else @monday,
+    tuesday: changes.tuesday else @tuesday,
+    wednesday: changes.wednesday else @wednesday,
+    thursday: changes.thursday else @thursday,
+    friday: changes.friday else @friday,
+    saturday: changes.saturday else @saturday,
+    sunday: changes.sunday else @sunday,
+  }
+}
+
 // Says for each minute of the week whether the store is open.
 pub fn OpeningHours.by_minute(self) -> [Bool; minutes_per_week] {
   var is_open = [false; minutes_per_week]

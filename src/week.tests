@@ -48,6 +48,30 @@ test "each day has its own hours" {
     == "Mon 01:00, Tue 02:00, Wed 03:00, Thu 04:00, Fri 05:00, Sat 06:00, Sun 07:00"
 }
 
+test "a change replaces the days that it gives, and no others" {
+  hours = OpeningHours {
+    monday: "01:00-02:00",
+    tuesday: "02:00-03:00",
+    wednesday: "03:00-04:00",
+    thursday: "04:00-05:00",
+    friday: "05:00-06:00",
+    saturday: "06:00-07:00",
+    sunday: "07:00-08:00",
+  }
+
+  (day, before) = each(
+    ("monday", hours.monday),
+    ("tuesday", hours.tuesday),
+    ("wednesday", hours.wednesday),
+    ("thursday", hours.thursday),
+    ("friday", hours.friday),
+    ("saturday", hours.saturday),
+    ("sunday", hours.sunday),
+  )
+  changes = json.decode<ChangedHours>(json.object().put(day, "closed").finish())
+  expect json.encode(hours.changed(changes)) == json.encode(hours).replace(before, "closed")
+}
+
 test "a store can be open all day, or closed" {
   expect only_on_sunday("00:00-24:00").count(open => open) == minutes_per_day
   expect not only_on_sunday("closed").has(true)
