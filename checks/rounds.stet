@@ -4,6 +4,7 @@ import error
 import parallel
 import random
 import /src/children { Candidate, Child }
+import /src/contender { Contender, is_child_of, timetable_of }
 import /src/lanes
 import /src/layout { Layout }
 import /src/rows { CaseRow }
@@ -11,7 +12,7 @@ import /src/search
 import /src/spread { Record, Run }
 import /src/store { Store }
 import /src/trials { Method }
-import /test/samples { any_supermarket, plant_of }
+import /test/samples { any_supermarket, plants_of, total_of, with_any_conditions }
 
 // What the searches went through, so that this can't pass by missing the shortcuts.
 data Seen {
@@ -24,19 +25,34 @@ fn check(is_true: Bool, complaint: LogLine) {
   if not is_true { fail error.other(complaint) }
 }
 
-fn survivors_in_full(layout: Layout, parents: [Candidate], children: [Child]) -> List<Candidate> {
-  proved require every child in children { child.is_of(parents) }
+fn survivors_in_full(
+  layouts: [Layout],
+  parents: [Contender],
+  children: [Child],
+) -> List<Contender> {
+  proved require every child in children { is_child_of(child, parents) }
 
-  timetables = children.map(child => child.timetable(parents))
-  outcomes = parallel
-    .map(timetables.chunks(16).list(), batch => lanes.simulate_weeks(layout.plant, batch, 1))
-    .flatten()
-  var all =
-    List.filled_by(children.size, i => Candidate { timetable: timetables[i], outcome: outcomes[i] })
+  timetables = children.map(child => timetable_of(child, parents))
+  outcomes = layouts.map(layout => {
+    parallel
+      .map(timetables.chunks(16).list(), batch => lanes.simulate_weeks(layout.plant, batch, 1))
+      .flatten()
+  })
+
+  var all = List.filled_by(children.size, i => Contender {
+    outcome: total_of(outcomes.map(row => row[i])),
+    by_condition: outcomes.map(row => Candidate { timetable: timetables[i], outcome: row[i] }),
+  })
+
   all.extend(parents)
   all.sort_by(candidate => (candidate.outcome.minutes_over.sum(), candidate.outcome.peak_kj))
   all.truncate(4)
   all
+}
+
+fn without_records(contender: Contender) -> Contender {
+  by_condition = contender.by_condition.map(kept => Candidate { ..kept, record: none, cooling: [] })
+  Contender { outcome: contender.outcome, by_condition }
 }
 
 // Runs the week with demand added up in the plain order, and compares all that the record holds.
@@ -70,26 +86,32 @@ fn check_checkpoint(record: Record, index: Size, run: Run) {
 }
 
 fn follow(store: Store, rounds: Size, edit rng: random.Rng, edit seen: Seen) {
-  layout = Layout.of(plant_of(store))
-  var survivors: List<Candidate> = [search.first_candidate(layout, store.defrost_rules())]
+  layouts = plants_of(store).map(plant => Layout.of(plant))
+  var survivors: List<Contender> = [search.first_candidate(layouts, store.defrost_rules())]
   for round in 0..rounds {
-    children = search.children_of(survivors, edit rng)
-    method = trials.best_method(layout, survivors, children, search.bar_for(survivors))
-    seen.rounds_by_method[Int(method)] += 1
+    (children, bar) = (search.children_of(survivors, edit rng), search.bar_for(survivors))
+    methods = List.filled_by(layouts.size, condition => {
+      parents = survivors.map(parent => parent.by_condition[condition])
+      trials.best_method(layouts[condition], parents, children, bar, layouts.size == 1)
+    })
 
-    expected = survivors_in_full(layout, survivors, children)
-    survivors = search.next_survivors(layout, survivors, children)
+    for method in methods { seen.rounds_by_method[Int(method)] += 1 }
+
+    expected = survivors_in_full(layouts, survivors, children)
+    survivors = search.next_survivors(layouts, survivors, children)
     check(
-      survivors.map(kept => (kept.timetable, kept.outcome))
-        == expected.map(kept => (kept.timetable, kept.outcome)),
-      "round {round}, by {method.name}, has the wrong survivors",
+      survivors.map(kept => without_records(kept)) == expected.map(kept => without_records(kept)),
+      "round {round}, by {methods.map(method => method.name)}, has the wrong survivors",
     )
 
     for survivor in survivors {
-      record = survivor.record else continue
-      check_record(layout, survivor, record)
-      seen.patched_records += Int(record.slack > layout.slack())
-      seen.worn_records += Int(record.slack > 2.0 * layout.slack())
+      for condition, layout in layouts {
+        candidate = survivor.by_condition[condition]
+        record = candidate.record else continue
+        check_record(layout, candidate, record)
+        seen.patched_records += Int(record.slack > layout.slack())
+        seen.worn_records += Int(record.slack > 2.0 * layout.slack())
+      }
     }
   }
 }
@@ -110,19 +132,24 @@ fn store_for(seed: u64, edit rng: random.Rng) -> Store {
 // An argument asks for more stores than the usual 12.
 fn main() {
   store_count = Env.args().first()?.to_u64() else 12
-  var seen = Seen {}
+  var seen = Seen {}, with_conditions = Seen {}
   for seed in 0..store_count {
     var rng = random.new(seed)
     store = store_for(seed, edit rng)
-    follow(store, if seed % 4 < 2 { 120 } else { 40 }, edit rng, edit seen) catch e {
-      fail error.other("store {seed}: {e}")
+    rounds = if seed % 4 < 2 { 120 } else { 40 }
+    follow(store, rounds, edit rng, edit seen) catch e { fail error.other("store {seed}: {e}") }
+
+    seasonal = with_any_conditions(store, rng.between(1, 3), edit rng)
+    follow(seasonal, rounds / 2, edit rng, edit with_conditions) catch e {
+      fail error.other("store {seed}, with conditions: {e}")
     }
   }
 
-  Console.print("{seen}")
+  Console.print("{seen}\n{with_conditions}")
   for method in Method.all {
     check(seen.rounds_by_method[Int(method)] >= 50, "too few rounds went by {method.name}")
   }
 
   check(seen.patched_records >= 500 and seen.worn_records >= 10, "too few records were patched")
+  check(with_conditions.patched_records >= 500, "too few records were patched with conditions")
 }

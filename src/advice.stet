@@ -27,13 +27,13 @@ pub fn advise(store: Store, plant: Plant, rounds: Size, seed: u64) -> Advice {
   // The search's best timetable is shown, unless it's safe in its first week and fails later. Then
   // it's the best of those that were run for twelve weeks, starting from that one.
   claim last search.best_candidate(searched, _, _, _) returned best
-    and identical(searched, plant)
-    and if rounds > 0 and only_fails_later(Model { plant, timetable: best.timetable }) {
+    and identical(searched, [plant])
+    and if rounds > 0 and only_fails_later(Model { plant, timetable: best.timetable() }) {
       last lasting.best_candidate(continued, _, start, more_rounds, _) returned found
-        and identical((continued, start, more_rounds), (plant, best.timetable, rounds))
-        and identical(result.timetable, found.timetable)
+        and identical((continued, start, more_rounds), ([plant], best.timetable(), rounds))
+        and identical(result.timetable, found.timetable())
     } else {
-      identical(result.timetable, best.timetable) and lasting.best_candidate never called
+      identical(result.timetable, best.timetable()) and lasting.best_candidate never called
     }
 
   // This is the harm itself, in degrees and not in minutes.
@@ -55,17 +55,17 @@ pub fn advise(store: Store, plant: Plant, rounds: Size, seed: u64) -> Advice {
   }
 
   rules = store.defrost_rules()
-  best = search.best_candidate(plant, rules, rounds, seed)
-  check_lanes(best.outcome, plain.simulate(plant, best.timetable, 1))
-  advice = judged(plant, best.timetable)
-  spec first = Model { plant, timetable: best.timetable }
+  best = search.best_candidate([plant], rules, rounds, seed)
+  check_lanes(best.outcome, plain.simulate(plant, best.timetable(), 1))
+  advice = judged(plant, best.timetable())
+  spec first = Model { plant, timetable: best.timetable() }
   proof first.has_figures(best.outcome)
   prove only_fails_later(first)
     == (not advice.is_recommended and best.outcome.minutes_over.sum() <= 0)
   if advice.is_recommended or best.outcome.minutes_over.sum() > 0 or rounds == 0 { return advice }
 
-  found = lasting.best_candidate(plant, rules, best.timetable, rounds, seed)
-  second = judged(plant, found.timetable)
+  found = lasting.best_candidate([plant], rules, best.timetable(), rounds, seed)
+  second = judged(plant, found.timetable())
   check_lanes(found.outcome, second.summary)
   second
 }

@@ -14,8 +14,8 @@ test "a timetable is recommended once one keeps the food cold" {
 test "a best timetable that fails in a later week gives way to one that lasts" {
   store = small_market(2)
   plant = plant_of(store)
-  best = search.best_candidate(plant, store.defrost_rules(), 2, 1)
-  expect best.outcome.minutes_over == [0, 0] and not judged(plant, best.timetable).is_recommended
+  best = search.best_candidate([plant], store.defrost_rules(), 2, 1)
+  expect best.outcome.minutes_over == [0, 0] and not judged(plant, best.timetable()).is_recommended
   expect advice_for(store, 2).is_recommended
 }
 
@@ -32,8 +32,8 @@ test "a wrong count from the lanes is never passed on" {
   sim.allow_panics(1)
   store = small_market(1)
   plant = plant_of(store)
-  var best = search.best_candidate(plant, store.defrost_rules(), 0, 1)
-  summary = plain.simulate(plant, best.timetable, 1)
+  var best = search.best_candidate([plant], store.defrost_rules(), 0, 1)
+  summary = plain.simulate(plant, best.timetable(), 1)
   check_lanes(best.outcome, summary)
   best.outcome.minutes_over = [0]
   expect tasks.isolated(() => check_lanes(best.outcome, summary)) fails tasks.StopReport { .. }
@@ -44,11 +44,11 @@ test "food whose temperature isn't a number never passes for cold" {
   store = small_market(1)
   var plant = plant_of(store)
   plant.units[0].food_c_per_kj = F32.nan()
-  best = search.best_candidate(plant, store.defrost_rules(), 0, 1)
+  best = search.best_candidate([plant], store.defrost_rules(), 0, 1)
   expect best.outcome.minutes_over == [0]
-  expect tasks.isolated(() => judged(plant, best.timetable).is_recommended) fails tasks.StopReport {
-    ..,
-  }
+  expect tasks.isolated(
+    () => judged(plant, best.timetable()).is_recommended
+  ) fails tasks.StopReport { .. }
 }
 
 test "a generated store is recommended a timetable just when its food stays cold" (seed: u64) {

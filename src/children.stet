@@ -1,9 +1,8 @@
 // The timetables of a round: the survivors so far, and their variations.
 import ./defrosts { Change, Times, Timetable, applied, are_changes_to, changed, has_same_rules }
 import ./layout { Layout }
-import ./model { Model, end_time }
 import ./outcome { Outcome }
-import ./rows { PeriodMasks, period_count }
+import ./rows { PeriodMasks }
 import ./vectors { lane_count }
 import ./sieve
 import ./spread { Record }
@@ -11,7 +10,8 @@ import ./defrost_masks { Masks }
 
 pub const survivor_count = 4
 
-// The record and the cooling are only worked out once its children need them.
+// A timetable in one condition. The record and the cooling are only worked out once its children
+// need them.
 pub data Candidate {
   timetable: Timetable,
   outcome: Outcome,
@@ -26,22 +26,6 @@ pub spec fn Candidate.is_true(self, layout: Layout) -> Bool {
     and model.has_outcome(@outcome)
     and (if @record is some(record) { record.is_of(layout, @timetable) })
     and (@cooling.is_empty() or sieve.is_cooling_of(model, @cooling))
-}
-
-// What a timetable is ranked by.
-pub spec data Figures { minutes_over: Int, peak_kj: F32 }
-
-pub spec fn Figures.are_as_good_as(self, other: Figures) -> Bool {
-  @minutes_over < other.minutes_over
-    or (@minutes_over == other.minutes_over and @peak_kj <= other.peak_kj)
-}
-
-pub spec fn figures_of(model: Model) -> Figures {
-  Figures { minutes_over: model.minutes_over(end_time), peak_kj: model.peak_kj(period_count) }
-}
-
-pub spec fn Candidate.figures(self) -> Figures {
-  Figures { minutes_over: @outcome.minutes_over.sum(), peak_kj: @outcome.peak_kj }
 }
 
 // Generations of patches add to a record's slack, so it's made afresh once that has doubled.

@@ -2,10 +2,11 @@
 // varies timetables as the search does, but each candidate's outcome is that of all twelve weeks.
 import parallel
 import random
-import ./children { Candidate, Figures }
-import ./defrosts { Rule, Times, Timetable, follows }
+import ./children { Candidate }
+import ./contender { Contender, Figures, figures_of, timetable_of }
+import ./defrosts { Rule, Timetable, follows }
 import ./lanes
-import ./model { Model, end_of }
+import ./outcome { Outcome }
 import ./plant { Plant }
 import ./search { are_ranked }
 import ./vectors { lane_count }
@@ -16,31 +17,33 @@ const flattening_rounds = 50
 
 // Runs at most `rounds` rounds. The result may still break a food limit, if all that was tried did.
 pub fn best_candidate(
-  plant: Plant,
+  plants: [Plant],
   rules: [Rule],
   start: Timetable,
   rounds: Size,
   seed: u64,
-) -> Candidate {
-  proved require rules.size == plant.units.size, follows(start, rules)
-  claim is_true(result, plant, rules)
+) -> Contender {
+  proved require plants.size > 0, every plant in plants { plant.units.size == rules.size }
+  proved require follows(start, rules)
+  claim is_true(result, plants, rules)
 
   // The harm: a timetable that was run for twelve weeks keeps more food cold in them, or as much
   // with a lower peak.
   claim beats_all_tried(result.figures())
-  claim result.figures().are_as_good_as(figures_of(plant, start))
+  claim result.figures().are_as_good_as(figures_of(plants, start, judged_weeks))
   claim last search.staggered(_) returned by_hand
-    and result.figures().are_as_good_as(figures_of(plant, by_hand))
+    and result.figures().are_as_good_as(figures_of(plants, by_hand, judged_weeks))
 
   // It gives up only once it has run all its rounds, besides the start and the staggered timetable.
   claim result.outcome.minutes_over.sum() == 0 or next_survivors.calls.size == rounds + 2
   claim next_survivors.calls.size <= rounds + 2
 
-  var rng = random.new(seed), survivors = next_survivors(plant, [], [start]), safe_rounds = 0
+  var rng = random.new(seed), survivors = next_survivors(plants, [], [start]), safe_rounds = 0
   for round in 0..rounds {
-    invariant are_ranked(survivors), every survivor in survivors { is_true(survivor, plant, rules) }
+    invariant are_ranked(survivors),
+      every survivor in survivors { is_true(survivor, plants, rules) }
     invariant beats_all_tried(survivors[0].figures())
-    invariant survivors[0].figures().are_as_good_as(figures_of(plant, start))
+    invariant survivors[0].figures().are_as_good_as(figures_of(plants, start, judged_weeks))
     invariant safe_rounds == 0 or survivors[0].outcome.minutes_over.sum() == 0
     invariant next_survivors.calls.size == round + 1
 
@@ -48,59 +51,64 @@ pub fn best_candidate(
     if survivors[0].outcome.minutes_over.sum() == 0 { safe_rounds += 1 }
 
     children = search.children_of(survivors, edit rng)
-    survivors = next_survivors(plant, survivors, children.map(child => child.timetable(survivors)))
+    timetables = children.map(child => timetable_of(child, survivors))
+    survivors = next_survivors(plants, survivors, timetables)
   }
 
   // The search may have left behind a staggered timetable that lasts. It's tried last, or its
   // variations would crowd out the flatter ones.
-  next_survivors(plant, survivors, [search.staggered(rules)])[0]
+  next_survivors(plants, survivors, [search.staggered(rules)])[0]
 }
 
-// It keeps the rules, and has the outcome of its own twelve weeks.
-spec fn is_true(candidate: Candidate, plant: Plant, rules: [Rule]) -> Bool {
-  follows(candidate.timetable, rules) and has_own_outcome(candidate, plant)
-}
-
-spec fn has_own_outcome(candidate: Candidate, plant: Plant) -> Bool {
-  Model { plant, timetable: candidate.timetable }.has_outcome_at(
-    end_of(judged_weeks),
-    candidate.outcome,
-  )
-}
-
-spec fn figures_of(plant: Plant, timetable: [Times]) -> Figures {
-  (model, end) = (Model { plant, timetable }, end_of(judged_weeks))
-  Figures { minutes_over: model.minutes_over(end), peak_kj: model.peak_kj(end / 15) }
+// It keeps the rules, and has the outcomes of its own twelve weeks.
+spec fn is_true(candidate: Contender, plants: [Plant], rules: [Rule]) -> Bool {
+  follows(candidate.timetable(), rules) and candidate.is_true(plants, judged_weeks)
 }
 
 spec fn beats_all_tried(best: Figures) -> Bool {
-  every next_survivors(plant, _, timetables) returned _ {
-    every timetable in timetables { best.are_as_good_as(figures_of(plant, timetable)) }
+  every next_survivors(plants, _, timetables) returned _ {
+    every timetable in timetables {
+      best.are_as_good_as(figures_of(plants, timetable, judged_weeks))
+    }
   }
 }
 
-// Runs each timetable for twelve weeks, and returns the best few of those and the parents, in
-// order.
+// Runs each timetable for twelve weeks in every condition, and returns the best few of those and
+// the parents, in order.
 fn next_survivors(
-  plant: Plant,
-  take parents: List<Candidate>,
+  plants: [Plant],
+  take parents: List<Contender>,
   timetables: [Timetable],
-) -> List<Candidate> {
+) -> List<Contender> {
   spec before = old parents
-  proved require timetables.size > 0 or parents.size > 0
-  proved require every parent in parents { has_own_outcome(parent, plant) }
+  proved require plants.size > 0, timetables.size > 0 or parents.size > 0
+  proved require every parent in parents { parent.is_true(plants, judged_weeks) }
   claim are_ranked(result)
   claim every kept in result {
-    has_own_outcome(kept, plant)
+    kept.is_true(plants, judged_weeks)
       and ((any parent in before { identical(kept, parent) })
-        or any timetable in timetables { identical(kept.timetable, timetable) })
+        or any timetable in timetables { identical(kept.timetable(), timetable) })
   }
 
   claim every timetable in timetables {
-    result[0].figures().are_as_good_as(figures_of(plant, timetable))
+    result[0].figures().are_as_good_as(figures_of(plants, timetable, judged_weeks))
   }
 
   claim every parent in before { result[0].figures().are_as_good_as(parent.figures()) }
+
+  outcomes = plants.map(plant => outcomes_in(plant, timetables))
+  tried = List.filled_by(timetables.size, index => {
+    Contender.of(outcomes.map(in_condition => Candidate {
+      timetable: timetables[index],
+      outcome: in_condition[index],
+    }))
+  })
+
+  search.best_few(tried + parents)
+}
+
+fn outcomes_in(plant: Plant, timetables: [Timetable]) -> List<Outcome> {
+  claim lanes.are_outcomes_of(result, plant, timetables, judged_weeks)
 
   batches = parallel.filled_by(timetables.size.ceil_div(lane_count), batch => {
     first = lane_count * batch
@@ -111,10 +119,5 @@ fn next_survivors(
     )
   })
 
-  tried = List.filled_by(timetables.size, index => Candidate {
-    timetable: timetables[index],
-    outcome: batches[index / lane_count][index % lane_count],
-  })
-
-  search.best_few(tried + parents)
+  List.filled_by(timetables.size, index => batches[index / lane_count][index % lane_count])
 }

@@ -1,6 +1,15 @@
 // All that the search needs to know of a run. The minutes short only guide how it's simulated.
 pub data Outcome { minutes_over: List<Int>, peak_kj: F32, minutes_short: Int = 0 }
 
+// Takes in the same timetable's run in another condition.
+pub fn Outcome.add(edit self, other: Outcome) {
+  require other.minutes_over.size == @minutes_over.size
+
+  for case, minutes in other.minutes_over { @minutes_over[case] += minutes }
+  if other.peak_kj > @peak_kj { @peak_kj = other.peak_kj }
+  @minutes_short += other.minutes_short
+}
+
 pub fn Outcome.warm_cases(self) -> List<Size> {
   claim every j in 0..result.size {
     result[j] < @minutes_over.size and every i in 0..j { result[i] < result[j] }

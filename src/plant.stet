@@ -63,6 +63,21 @@ pub fn Plant.of(store: Store) -> Plant {
   }
 }
 
+// One plant for each condition, in their order.
+pub fn plants_for(store: Store) -> List<Plant> {
+  claim if succeeds { stand_for(result, store) }
+
+  store.all_conditions().map(condition => Plant.of(store.under(condition)))
+}
+
+pub spec fn stand_for(plants: [Plant], store: Store) -> Bool {
+  conditions = store.all_conditions()
+  plants.size == conditions.size and every c in 0..conditions.size {
+    alone = store.under(conditions[c])
+    plants[c].stands_for(alone) and plants[c].is_open == alone.opening_hours.by_minute()
+  }
+}
+
 fn unit_of(store: Store, case: Case) -> Unit {
   claim if succeeds { result.stands_for(case) }
 

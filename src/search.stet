@@ -1,17 +1,19 @@
 // Looks for a good timetable: each round varies the best so far, and simulates the variations'
-// first weeks.
+// first weeks in every condition. There's a plant for each condition.
 part proofs/search
 
 import random { Rng }
-import ./children { Candidate, Child, Figures, are_family, figures_of, survivor_count }
+import ./children { Candidate, Child, survivor_count }
+import ./contender { ByCondition, Contender, Figures, figures_of, is_child_of, times_of }
 import ./defrosts { Change, Rule, Times, Timetable, are_changes_to, follows, has_same_rules }
-import ./model { Model, end_time, is_amount }
+import ./model { is_amount }
 import ./outcome { Bar }
 import ./plant { Plant }
 import ./vectors { lane_count }
 import ./layout { Layout }
+import ./round { are_family, cannot_survive, has_fewer_than, is_ready, plants_in }
 import ./spread { Trial }
-import ./trials { cannot_survive, has_fewer_than }
+import ./trials
 import ./week { minutes_per_day }
 
 // This doesn't depend on the number of cores, so that the answer doesn't either.
@@ -21,55 +23,56 @@ pub const timetables_per_round = 4 * lane_count
 const reaches = [5, 20, 90, 720]
 
 // The result may still break a food limit, if everything that was tried did.
-pub fn best_candidate(plant: Plant, rules: [Rule], rounds: Size, seed: u64) -> Candidate {
-  require rules.size == plant.units.size, rules.size > 0
-  claim follows(result.timetable, rules)
-  claim Model { plant, timetable: result.timetable }.has_outcome(result.outcome)
+pub fn best_candidate(plants: [Plant], rules: [Rule], rounds: Size, seed: u64) -> Contender {
+  require plants.size > 0, rules.size > 0, plants.all(plant => plant.units.size == rules.size)
+  claim follows(result.timetable(), rules), result.is_true(plants, 1)
 
   // The harm: a timetable that was tried keeps more food cold, or as much with a lower peak.
-  claim beats_all_tried(result.figures())
+  claim beats_all_tried(result.figures(), plants)
   claim next_survivors.calls.size == rounds
 
-  layout = Layout.of(plant)
-  var rng = random.new(seed), survivors: List<Candidate> = [first_candidate(layout, rules)]
-  for round in 0..rounds {
+  layouts = plants.map(plant => Layout.of(plant))
+  var rng = random.new(seed), survivors: List<Contender> = [first_candidate(layouts, rules)]
+  for done in 0..rounds {
     invariant every survivor in survivors {
-      follows(survivor.timetable, rules) and survivor.is_true(layout)
+      follows(survivor.timetable(), rules) and is_ready(survivor, layouts)
     }
 
     // The last survivor sets the bar, so their order matters.
     invariant are_ranked(survivors)
-    invariant beats_all_tried(survivors[0].figures())
-    invariant next_survivors.calls.size == round
+    invariant beats_all_tried(survivors[0].figures(), plants)
+    invariant next_survivors.calls.size == done
 
     children = children_of(survivors, edit rng)
-    survivors = next_survivors(layout, survivors, children)
+    survivors = next_survivors(layouts, survivors, children)
   }
 
   survivors[0]
 }
 
 // They're as good as the first timetable's, and as the plain simulation's for each child so far.
-spec fn beats_all_tried(best: Figures) -> Bool {
+spec fn beats_all_tried(best: Figures, plants: [Plant]) -> Bool {
   (every first_candidate(_, _) returned first { best.are_as_good_as(first.figures()) })
-    and every next_survivors(layout, parents, children) returned _ {
+    and every next_survivors(_, parents, children) returned _ {
       every child in children {
-        best.are_as_good_as(figures_of(layout.model(child.times(parents))))
+        best.are_as_good_as(figures_of(plants, times_of(child, parents), 1))
       }
     }
 }
 
-pub fn first_candidate(layout: Layout, rules: [Rule]) -> Candidate {
-  require rules.size == layout.plant.units.size
-  claim follows(result.timetable, rules), result.is_true(layout)
+pub fn first_candidate(layouts: [Layout], rules: [Rule]) -> Contender {
+  require layouts.size > 0, layouts.all(layout => layout.plant.units.size == rules.size)
+  claim follows(result.timetable(), rules), is_ready(result, layouts)
 
   timetable = staggered(rules)
-  Trial { outcome, record } = trials.in_full(layout, timetable)
-  Candidate { timetable, outcome, record }
+  Contender.of(layouts.map(layout => {
+    Trial { outcome, record } = trials.in_full(layout, timetable)
+    Candidate { timetable, outcome, record }
+  }))
 }
 
-pub fn children_of(parents: [Candidate], edit rng: Rng) -> List<Child> {
-  claim every child in result { child.is_of(parents) }
+pub fn children_of(parents: [Contender], edit rng: Rng) -> List<Child> {
+  claim every child in result { is_child_of(child, parents) }
 
   var children = List<Child>()
   for _ in 0..timetables_per_round / lane_count {
@@ -79,7 +82,7 @@ pub fn children_of(parents: [Candidate], edit rng: Rng) -> List<Child> {
     for _ in 0..lane_count {
       children.push(Child {
         parent,
-        changes: variation(parents[parent].timetable, warm_cases, edit rng),
+        changes: variation(parents[parent].timetable(), warm_cases, edit rng),
       })
     }
   }
@@ -89,93 +92,90 @@ pub fn children_of(parents: [Candidate], edit rng: Rng) -> List<Child> {
 
 // Runs a round, and returns the best few of the parents and their children, in order.
 pub fn next_survivors(
-  layout: Layout,
-  take parents: List<Candidate>,
+  layouts: [Layout],
+  take parents: List<Contender>,
   children: [Child],
-) -> List<Candidate> {
+) -> List<Contender> {
   spec before = old parents
-  proved require are_family(layout, parents, children), are_ranked(parents)
+  spec plants = plants_in(layouts)
+  proved require are_family(layouts, parents, children), are_ranked(parents)
   claim are_ranked(result)
   claim every kept in result {
-    kept.is_true(layout)
-      and any parent in before { has_same_rules(kept.timetable, parent.timetable) }
+    is_ready(kept, layouts)
+      and any parent in before { has_same_rules(kept.timetable(), parent.timetable()) }
   }
 
-  // Whatever the shortcuts did, this is so of each child's week in the plain simulation.
+  // Whatever the shortcuts did, this is so of each child's weeks in the plain simulation.
   claim every child in children {
-    is_kept_or_beaten(result, child.times(before), figures_of(layout.model(child.times(before))))
+    timetable = times_of(child, before)
+    is_kept_or_beaten(result, timetable, figures_of(plants, timetable, 1))
   }
 
   claim every parent in before {
-    is_kept_or_beaten(result, parent.timetable, parent.figures())
+    is_kept_or_beaten(result, parent.timetable(), parent.figures())
   }
 
   // The harm: no timetable that was tried keeps more food cold than the one that comes first.
   claim every child in children {
-    result[0].outcome.minutes_over.sum() <= layout.model(child.times(before)).minutes_over(end_time)
+    result[0].outcome.minutes_over.sum()
+      <= figures_of(plants, times_of(child, before), 1).minutes_over
   }
 
   bar = bar_for(parents)
-  method = trials.best_method(layout, parents, children, bar)
-  trials.prepare(edit parents, layout, method)
-
-  tried = trials.run_all(method, layout, parents, children, bar)
-  best_of_round(proof_only(layout), parents, children, tried, proof_only(bar))
+  tried = round.run_children(layouts, edit parents, children, bar)
+  best_of_round(proof_only(layouts), parents, proof_only(children), tried, proof_only(bar))
 }
 
 fn best_of_round(
-  layout: ProofOnly<Layout>,
-  take parents: List<Candidate>,
-  children: [Child],
-  take tried: List<Trial?>,
+  layouts: ProofOnly<List<Layout>>,
+  take parents: List<Contender>,
+  children: ProofOnly<List<Child>>,
+  take tried: List<Contender?>,
   bar: ProofOnly<Bar>,
-) -> List<Candidate> {
+) -> List<Contender> {
   spec before = old parents
   spec given = old tried
-  proved require are_family(layout, parents, children),
+  spec plants = plants_in(layouts)
+  proved require are_family(layouts, parents, children),
     are_ranked(parents),
     is_bar_for(bar, parents)
-  proved require trials.are_trials_of(tried, layout, parents, children, bar)
+  proved require round.are_results_of(tried, layouts, parents, children, bar)
   claim are_ranked(result)
   claim every kept in result {
-    kept.is_true(layout)
-      and any parent in before { has_same_rules(kept.timetable, parent.timetable) }
+    is_ready(kept, layouts)
+      and any parent in before { has_same_rules(kept.timetable(), parent.timetable()) }
   }
 
   claim every child in children {
-    is_kept_or_beaten(result, child.times(before), figures_of(layout.model(child.times(before))))
+    timetable = times_of(child, before)
+    is_kept_or_beaten(result, timetable, figures_of(plants, timetable, 1))
   }
 
   claim every parent in before {
-    is_kept_or_beaten(result, parent.timetable, parent.figures())
+    is_kept_or_beaten(result, parent.timetable(), parent.figures())
   }
 
-  found = contenders(parents, children, tried)
-  spec passed = indexes_of(given, given.size)
+  found = contenders(tried)
   spec all = found + before
 
   prove every candidate in all {
-    candidate.is_true(layout)
-      and any parent in before { has_same_rules(candidate.timetable, parent.timetable) }
+    is_ready(candidate, layouts)
+      and any parent in before { has_same_rules(candidate.timetable(), parent.timetable()) }
   }
 
   prove every i in 0..children.size {
-    model = layout.model(children[i].times(before))
+    timetable = times_of(children[i], before)
     if given[i] is not none {
       any candidate in all {
-        identical(candidate.timetable, model.timetable)
-          and identical(candidate.figures(), figures_of(model))
+        identical(candidate.timetable(), timetable)
+          and identical(candidate.figures(), figures_of(plants, timetable, 1))
       }
     } else {
-      count_as_good(all, figures_of(model)) >= survivor_count
+      count_as_good(all, figures_of(plants, timetable, 1)) >= survivor_count
     }
   } by {
-    spec model = layout.model(children[i].times(before))
-    if given[i] is some(trial) {
-      model.has_figures(trial.outcome)
-      prove passed.has(i)
-    } else {
-      four_beat(model, bar, given, found, before)
+    if given[i] is none {
+      four_beat(figures_of(plants, times_of(children[i], before), 1), bar, given, found, before)
     }
   }
 
@@ -184,7 +184,7 @@ fn best_of_round(
 }
 
 // There's at least one, and the best come first.
-pub spec fn are_ranked(candidates: [Candidate]) -> Bool {
+pub spec fn are_ranked(candidates: [Contender]) -> Bool {
   candidates.size > 0 and every j in 0..candidates.size {
     is_amount(candidates[j].outcome.peak_kj) and every i in 0..j {
       candidates[i].figures().are_as_good_as(candidates[j].figures())
@@ -194,71 +194,49 @@ pub spec fn are_ranked(candidates: [Candidate]) -> Bool {
 
 // The timetable survives with these figures, or else there's no room and all survivors are as good.
 pub spec fn is_kept_or_beaten(
-  survivors: [Candidate],
+  survivors: [Contender],
   timetable: [Times],
   figures: Figures,
 ) -> Bool {
   (any kept in survivors {
-    identical(kept.timetable, timetable) and identical(kept.figures(), figures)
+    identical(kept.timetable(), timetable) and identical(kept.figures(), figures)
   })
     or (survivors.size == survivor_count
       and every kept in survivors { kept.figures().are_as_good_as(figures) })
 }
 
 // Once there's no room for more survivors, a child has to be as good as the last.
-pub fn bar_for(survivors: [Candidate]) -> Bar {
+pub fn bar_for(survivors: [Contender]) -> Bar {
   claim is_bar_for(result, survivors)
 
   if survivors.get(survivor_count - 1) is some(last) { Bar.set_by(last.outcome) } else { Bar {} }
 }
 
-// The children that have a trial, in their order. Each holds the very timetable that was simulated.
-fn contenders(
-  parents: [Candidate],
-  children: [Child],
-  take tried: List<Trial?>,
-) -> List<Candidate> {
+// The children that may survive, in their order.
+fn contenders(take tried: List<Contender?>) -> List<Contender> {
   spec given = old tried
-  proved require tried.size == children.size, every child in children { child.is_of(parents) }
-  claim are_contenders(result, parents, children, given, given.size)
+  claim every kept in result {
+    any entry in given { identical(entry, some(kept)) }
+  }
+
+  claim every entry in given {
+    if entry is some(passed) {
+      any kept in result { identical(kept, passed) }
+    }
+  }
+
   claim every minutes: Int {
-    count_fewer(result, minutes) == given.count(trial => has_fewer_than(trial, minutes))
+    count_fewer(result, minutes) == given.count(entry => has_fewer_than(entry, minutes))
   }
 
-  var found = List<Candidate>()
-  for index, passed in take tried {
-    // Trials and children are matched by their positions.
-    invariant are_contenders(found, parents, children, given, index)
-
-    Trial { outcome, record } = take passed else continue
-    found.push(Candidate { timetable: children[index].timetable(parents), outcome, record })
-  }
+  var found = List<Contender>()
+  for entry in take tried { found.push(take entry else continue) }
 
   found
 }
 
-spec fn are_contenders(
-  found: [Candidate],
-  parents: [Candidate],
-  children: [Child],
-  tried: [Trial?],
-  count: Int,
-) -> Bool {
-  passed = indexes_of(tried, count)
-  found.size == passed.size and children.size == tried.size and every j in 0..found.size {
-    child = children[passed[j]]
-    child.is_of(parents)
-      and identical(found[j].timetable, child.times(parents))
-      and has_same_rules(found[j].timetable, parents[child.parent].timetable)
-      and found[j].cooling.is_empty()
-      and tried[passed[j]] is some(trial)
-      and identical(found[j].outcome, trial.outcome)
-      and identical(found[j].record, trial.record)
-  }
-}
-
 // Food comes first. Power only decides between timetables with the same minutes over.
-pub fn best_few(take candidates: List<Candidate>) -> List<Candidate> {
+pub fn best_few(take candidates: List<Contender>) -> List<Contender> {
   spec all = old candidates
   proved require candidates.size > 0, every given in candidates { is_amount(given.outcome.peak_kj) }
   claim every kept in result {
@@ -270,7 +248,10 @@ pub fn best_few(take candidates: List<Candidate>) -> List<Candidate> {
     result[0].outcome.minutes_over.sum() <= given.outcome.minutes_over.sum()
   }
 
-  claim every given in all { is_kept_or_beaten(result, given.timetable, given.figures()) }
+  claim every given in all {
+    is_kept_or_beaten(result, given.timetable(), given.figures())
+  }
+
   claim every figures: Figures {
     if count_as_good(all, figures) >= survivor_count {
       result.size == survivor_count

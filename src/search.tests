@@ -1,14 +1,16 @@
 import ./lanes
 import ./outcome { Outcome }
-import /test/samples { any_store, plain_outcome, plant_of, small_market, supermarket }
+import /test/samples {
+  any_store, plain_total, plant_of, plants_of, small_market, supermarket, with_any_conditions,
+}
 import ./store { Store }
 
-fn best_after(rounds: Size, store: Store, seed: u64 = 1) -> Candidate {
-  best_candidate(plant_of(store), store.defrost_rules(), rounds, seed)
+fn best_after(rounds: Size, store: Store, seed: u64 = 1) -> Contender {
+  best_candidate(plants_of(store), store.defrost_rules(), rounds, seed)
 }
 
-fn with_outcome(minutes_over: List<Int>, peak_kj: F32) -> Candidate {
-  Candidate { timetable: [], outcome: Outcome { minutes_over, peak_kj } }
+fn with_outcome(minutes_over: List<Int>, peak_kj: F32) -> Contender {
+  Contender.of([Candidate { timetable: [], outcome: Outcome { minutes_over, peak_kj } }])
 }
 
 test "one minute of warm food outweighs any saving in power" {
@@ -31,7 +33,7 @@ test "rounds lower the peak, and the outcome is that of the timetable" {
   for edit case in store.cases { case.food_limit_c = 15.0 }
   best = best_after(3, store)
   expect best.outcome.peak_kj < best_after(0, store).outcome.peak_kj
-  expect lanes.simulate_weeks(plant_of(store), [best.timetable], 1) == [best.outcome]
+  expect lanes.simulate_weeks(plant_of(store), [best.timetable()], 1) == [best.outcome]
 }
 
 test "rounds cool food that the first timetable leaves too warm" {
@@ -44,31 +46,34 @@ test "rounds cool food that the first timetable leaves too warm" {
 test "a seed repeats its search, and another takes a different path" {
   store = small_market(1)
   expect best_after(1, store, 7) == best_after(1, store, 7)
-  expect best_after(1, store, 7).timetable != best_after(1, store, 8).timetable
+  expect best_after(1, store, 7).timetable() != best_after(1, store, 8).timetable()
 }
 
 // The search as it would be with no thought for speed: it simulates every child in full, plainly.
 fn plain_best(rounds: Size, store: Store, seed: u64) -> Candidate {
-  plant = plant_of(store)
+  plants = plants_of(store)
   var rng = random.new(seed)
-  var survivors: List<Candidate> = [plain_candidate(plant, staggered(store.defrost_rules()))]
+  var survivors: List<Candidate> = [plain_candidate(plants, staggered(store.defrost_rules()))]
   for _ in 0..rounds {
     var children = List<Candidate>()
     for _ in 0..4 {
       parent = survivors[rng.below(survivors.size)]
       for _ in 0..16 {
-        children.push(plain_candidate(plant, plain_varied(parent, edit rng)))
+        children.push(plain_candidate(plants, plain_varied(parent, edit rng)))
       }
     }
 
-    survivors = best_few(children + survivors)
+    survivors = (children + survivors).sorted_by(
+      candidate => (candidate.outcome.minutes_over.sum(), candidate.outcome.peak_kj)
+    )
+    survivors.truncate(4)
   }
 
   survivors[0]
 }
 
-fn plain_candidate(plant: Plant, timetable: Timetable) -> Candidate {
-  Candidate { timetable, outcome: plain_outcome(plant, timetable) }
+fn plain_candidate(plants: [Plant], timetable: Timetable) -> Candidate {
+  Candidate { timetable, outcome: plain_total(plants, timetable) }
 }
 
 fn plain_varied(parent: Candidate, edit rng: Rng) -> Timetable {
@@ -85,7 +90,7 @@ fn plain_varied(parent: Candidate, edit rng: Rng) -> Timetable {
 
 fn expect_same_as_plain(rounds: Size, store: Store, seed: u64) {
   (found, expected) = (best_after(rounds, store, seed), plain_best(rounds, store, seed))
-  expect found.timetable == expected.timetable and found.outcome == expected.outcome
+  expect found.timetable() == expected.timetable and found.outcome == expected.outcome
 }
 
 test "the search finds what a plain one does, in generated stores" (seed: u64) {
@@ -99,4 +104,17 @@ test "the search finds what a plain one does, in a store that's large enough for
   var rng = random.new(1), store = supermarket(24, 0.95, edit rng)
   for edit case in store.cases { case.food_limit_c += 1.0 }
   expect_same_as_plain(3, store, 1)
+}
+
+test "the search finds what a plain one does, in generated conditions" (seed: u64) {
+  set_time_limit(120s)
+  var rng = random.new(seed)
+  expect_same_as_plain(2, with_any_conditions(any_store(edit rng), 1, edit rng), seed)
+}
+
+test "the search finds what a plain one does, with shortcuts in several conditions" {
+  set_time_limit(120s)
+  var rng = random.new(1), store = supermarket(16, 0.95, edit rng)
+  for edit case in store.cases { case.food_limit_c += 1.0 }
+  expect_same_as_plain(3, with_any_conditions(store, 2, edit rng), 1)
 }

@@ -16,8 +16,15 @@ import ./spread { Trial }
 
 pub type Method = batches | patches | sieves
 
-pub fn best_method(layout: Layout, parents: [Candidate], children: [Child], bar: Bar) -> Method {
+pub fn best_method(
+  layout: Layout,
+  parents: [Candidate],
+  children: [Child],
+  bar: Bar,
+  is_only_condition: Bool,
+) -> Method {
   claim result is :batches or layout.can_run_apart
+  claim is_only_condition or result is not :sieves
 
   case_count = layout.plant.units.size
   minutes_short = parents.map(parent => parent.outcome.minutes_short).max() else 0
@@ -35,7 +42,8 @@ pub fn best_method(layout: Layout, parents: [Candidate], children: [Child], bar:
     return :patches
   }
 
-  if case_count >= 48 and minutes_short <= 20 { :sieves } else { :batches }
+  // A sieve drops a child that four others beat, but in another condition it might beat them.
+  if is_only_condition and case_count >= 48 and minutes_short <= 20 { :sieves } else { :batches }
 }
 
 // Each trial has the plain simulation's figures for that very child's timetable. A child has none

@@ -3,9 +3,9 @@ import random
 import /src/defrosts { Rule, Times, Timetable }
 import /src/outcome { Outcome }
 import /src/plain
-import /src/plant { Plant }
-import /src/store { Case, Store }
-import /src/week { DayHours, OpeningHours, WeekCount, minutes_per_day, time_text }
+import /src/plant { Plant, plants_for }
+import /src/store { Case, Condition, Store }
+import /src/week { ChangedHours, DayHours, OpeningHours, WeekCount, minutes_per_day, time_text }
 
 pub const market_json: [u8] = embed "../examples/market.json"
 
@@ -57,6 +57,37 @@ fn alone(case: Case) -> Store { Store { ..market(), compressor_kw: 10.0, cases: 
 
 pub fn plant_of(store: Store) -> Plant {
   Plant.of(store) catch e { panic("{e.message}") }
+}
+
+pub fn plants_of(store: Store) -> List<Plant> {
+  plants_for(store) catch e { panic("{e.message}") }
+}
+
+// Each leaves some of the store's values alone, and may be easier or harder than it.
+pub fn with_any_conditions(store: Store, count: Size, edit rng: random.Rng) -> Store {
+  var conditions = List<Condition>()
+  for index in 0..count {
+    var condition = Condition { name: "Season-{index}" }
+    if rng.chance(0.6) {
+      condition.temperature_c = store.temperature_c - 2.0 + 4.0 * rng.float()
+    }
+
+    if rng.chance(0.6) { condition.humidity_percent = 30.0 + 35.0 * rng.float() }
+    if rng.chance(0.4) {
+      condition.compressor_kw = store.compressor_kw * (0.8 + 0.4 * rng.float())
+    }
+
+    if rng.chance(0.4) {
+      condition.opening_hours = ChangedHours {
+        saturday: any_day(edit rng),
+        sunday: any_day(edit rng),
+      }
+    }
+
+    conditions.push(condition)
+  }
+
+  Store { ..store, conditions }
 }
 
 // Every case starts its first defrost at midnight.
@@ -187,5 +218,20 @@ pub fn plain_outcome(plant: Plant, timetable: Timetable, weeks: WeekCount = 1) -
     minutes_over: seen.cases.map(case => case.minutes_over),
     peak_kj: seen.peak_kj,
     minutes_short: seen.minutes_short,
+  }
+}
+
+// The same, of all conditions together.
+pub fn plain_total(plants: [Plant], timetable: Timetable, weeks: WeekCount = 1) -> Outcome {
+  total_of(plants.map(plant => plain_outcome(plant, timetable, weeks)))
+}
+
+pub fn total_of(outcomes: [Outcome]) -> Outcome {
+  Outcome {
+    minutes_over: List.filled_by(outcomes[0].minutes_over.size, case => {
+      outcomes.sum(outcome => outcome.minutes_over[case])
+    }),
+    peak_kj: outcomes.map(outcome => outcome.peak_kj).max() else panic("there's no condition"),
+    minutes_short: outcomes.sum(outcome => outcome.minutes_short),
   }
 }
