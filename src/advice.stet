@@ -1,36 +1,45 @@
 // Picks the timetable to show, and decides whether it's recommended. It trusts neither search, nor
-// the lanes, with food: it runs twelve weeks in the plain simulation, and goes by that.
-import ./defrosts { Timetable }
+// the lanes, with food: it runs twelve weeks of each condition in the plain simulation, and goes by
+// that.
+import parallel
+import ./contender { Contender, figures_of }
+import ./defrosts { Times, Timetable }
 import ./lasting
 import ./model { Model, end_of }
 import ./outcome { Outcome }
 import ./plain { Summary }
-import ./plant { Plant }
+import ./plant { Plant, stand_for }
 import ./search
 import ./store { Store }
-import ./week { judged_weeks, minutes_per_day, minutes_per_week }
+import ./week { WeekCount, judged_weeks, minutes_per_day, minutes_per_week }
 
 pub type Advice {
   pub readonly is_recommended: Bool,
   pub readonly timetable: Timetable,
-  pub readonly summary: Summary,
+  pub readonly summaries: List<Summary>,  // for each condition
 }
-  claim @is_recommended == every case in @summary.cases { case.minutes_over == 0 }
+  claim @is_recommended == every summary in @summaries {
+    every case in summary.cases { case.minutes_over == 0 }
+  }
 
-pub fn advise(store: Store, plant: Plant, rounds: Size, seed: u64) -> Advice {
-  require plant.units.size == store.cases.size
-  proved require plant.stands_for(store)
+// There's a plant for each of the store's conditions.
+pub fn advise(store: Store, plants: [Plant], rounds: Size, seed: u64) -> Advice {
+  proved require stand_for(plants, store)
   claim result.timetable.size == store.cases.size
   claim every i in 0..store.cases.size { result.timetable[i].rule == store.cases[i].defrosts }
-  claim identical(result.summary, plain.simulate(plant, result.timetable, judged_weeks))
+  claim result.summaries.size == plants.size
+  claim every c in 0..plants.size {
+    identical(result.summaries[c], plain.simulate(plants[c], result.timetable, judged_weeks))
+  }
 
-  // The search's best timetable is shown, unless it's safe in its first week and fails later. Then
-  // it's the best of those that were run for twelve weeks, starting from that one.
+  // The search's best timetable is shown, unless it's safe in every first week and fails later.
+  // Then it's the best of those that were run for twelve weeks, starting from that one.
   claim last search.best_candidate(searched, _, _, _) returned best
-    and identical(searched, [plant])
-    and if rounds > 0 and only_fails_later(Model { plant, timetable: best.timetable() }) {
+    and identical(searched, plants)
+    and if rounds > 0 and only_fails_later(plants, best.timetable()) {
       last lasting.best_candidate(continued, _, start, more_rounds, _) returned found
-        and identical((continued, start, more_rounds), ([plant], best.timetable(), rounds))
+        and identical((continued, more_rounds), (plants, rounds))
+        and identical(start, best.timetable())
         and identical(result.timetable, found.timetable())
     } else {
       identical(result.timetable, best.timetable()) and lasting.best_candidate never called
@@ -38,41 +47,53 @@ pub fn advise(store: Store, plant: Plant, rounds: Size, seed: u64) -> Advice {
 
   // This is the harm itself, in degrees and not in minutes.
   claim if result.is_recommended {
-    every i in 0..plant.units.size {
-      not (result.summary.cases[i].warmest_c > plant.units[i].limit_c)
+    every c in 0..plants.size {
+      every i in 0..plants[c].units.size {
+        not (result.summaries[c].cases[i].warmest_c > plants[c].units[i].limit_c)
+      }
     }
   }
 
-  // And at every minute of twelve weeks in a row, against the limit as it was written, before it
-  // became a 32-bit float.
-  spec model = Model { plant, timetable: result.timetable }
+  // And at every minute of twelve weeks in a row in every condition, against the limit as it was
+  // written, before it became a 32-bit float.
   claim if result.is_recommended {
-    every i in 0..store.cases.size {
-      every time in minutes_per_day + 1..minutes_per_day + 12 * minutes_per_week + 1 {
-        F64(model.state(i, time).heat.food_c) <= store.cases[i].food_limit_c + 0.00001
+    every c in 0..plants.size {
+      model = Model { plant: plants[c], timetable: result.timetable }
+      every i in 0..store.cases.size {
+        every time in minutes_per_day + 1..minutes_per_day + 12 * minutes_per_week + 1 {
+          F64(model.state(i, time).heat.food_c) <= store.cases[i].food_limit_c + 0.00001
+        }
       }
     }
   }
 
   rules = store.defrost_rules()
-  best = search.best_candidate([plant], rules, rounds, seed)
-  check_lanes(best.outcome, plain.simulate(plant, best.timetable(), 1))
-  advice = judged(plant, best.timetable())
-  spec first = Model { plant, timetable: best.timetable() }
-  proof first.has_figures(best.outcome)
-  prove only_fails_later(first)
-    == (not advice.is_recommended and best.outcome.minutes_over.sum() <= 0)
+  best = search.best_candidate(plants, rules, rounds, seed)
+  check_all_lanes(best, summaries_of(plants, best.timetable(), 1))
+  advice = judged(plants, best.timetable())
   if advice.is_recommended or best.outcome.minutes_over.sum() > 0 or rounds == 0 { return advice }
 
-  found = lasting.best_candidate([plant], rules, best.timetable(), rounds, seed)
-  second = judged(plant, found.timetable())
-  check_lanes(found.outcome, second.summary)
+  found = lasting.best_candidate(plants, rules, best.timetable(), rounds, seed)
+  second = judged(plants, found.timetable())
+  check_all_lanes(found, second.summaries)
   second
 }
 
-spec fn only_fails_later(model: Model) -> Bool {
-  model.minutes_over(end_of(1)) == 0
-    and any case in 0..model.size() { model.state(case, end_of(judged_weeks)).minutes_over > 0 }
+spec fn only_fails_later(plants: [Plant], timetable: [Times]) -> Bool {
+  figures_of(plants, timetable, 1).minutes_over == 0 and any plant in plants {
+    model = Model { plant, timetable }
+    any case in 0..model.size() { model.state(case, end_of(judged_weeks)).minutes_over > 0 }
+  }
+}
+
+fn summaries_of(plants: [Plant], timetable: [Times], weeks: WeekCount) -> List<Summary> {
+  parallel.map(plants, plant => plain.simulate(plant, timetable, weeks))
+}
+
+fn check_all_lanes(found: Contender, summaries: [Summary]) {
+  for condition, summary in summaries {
+    check_lanes(found.by_condition[condition].outcome, summary)
+  }
 }
 
 fn check_lanes(outcome: Outcome, summary: Summary) {
@@ -82,9 +103,12 @@ fn check_lanes(outcome: Outcome, summary: Summary) {
   }
 }
 
-fn judged(plant: Plant, timetable: Timetable) -> Advice {
-  summary = plain.simulate(plant, timetable, judged_weeks)
-  if summary.cases.any(case => case.has_diverged) { panic("the simulation diverged") }
+fn judged(plants: [Plant], timetable: Timetable) -> Advice {
+  summaries = summaries_of(plants, timetable, judged_weeks)
+  if summaries.any(summary => summary.cases.any(case => case.has_diverged)) {
+    panic("the simulation diverged")
+  }
 
-  Advice { is_recommended: summary.cases.all(case => case.minutes_over == 0), timetable, summary }
+  is_recommended = summaries.all(summary => summary.cases.all(case => case.minutes_over == 0))
+  Advice { is_recommended, timetable, summaries }
 }

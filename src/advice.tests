@@ -1,9 +1,9 @@
 import random
 import sim
 import tasks
-import /test/samples { any_store, plant_of, small_market }
+import /test/samples { any_store, plant_of, plants_of, small_market }
 
-fn advice_for(store: Store, rounds: Size) -> Advice { advise(store, plant_of(store), rounds, 1) }
+fn advice_for(store: Store, rounds: Size) -> Advice { advise(store, plants_of(store), rounds, 1) }
 
 test "a timetable is recommended once one keeps the food cold" {
   store = small_market(1)
@@ -15,7 +15,8 @@ test "a best timetable that fails in a later week gives way to one that lasts" {
   store = small_market(2)
   plant = plant_of(store)
   best = search.best_candidate([plant], store.defrost_rules(), 2, 1)
-  expect best.outcome.minutes_over == [0, 0] and not judged(plant, best.timetable()).is_recommended
+  expect best.outcome.minutes_over == [0, 0]
+    and not judged([plant], best.timetable()).is_recommended
   expect advice_for(store, 2).is_recommended
 }
 
@@ -25,7 +26,8 @@ test "one case that can't be kept cold stops the recommendation" {
   store.cases[1].food_limit_c = 2.0
   advice = advice_for(store, 1)
   expect not advice.is_recommended
-  expect advice.summary.cases[0].minutes_over == 0 and advice.summary.cases[1].minutes_over > 0
+  expect advice.summaries[0].cases[0].minutes_over == 0
+    and advice.summaries[0].cases[1].minutes_over > 0
 }
 
 test "a wrong count from the lanes is never passed on" {
@@ -47,7 +49,7 @@ test "food whose temperature isn't a number never passes for cold" {
   best = search.best_candidate([plant], store.defrost_rules(), 0, 1)
   expect best.outcome.minutes_over == [0]
   expect tasks.isolated(
-    () => judged(plant, best.timetable()).is_recommended
+    () => judged([plant], best.timetable()).is_recommended
   ) fails tasks.StopReport { .. }
 }
 
@@ -57,7 +59,7 @@ test "a generated store is recommended a timetable just when its food stays cold
   store = any_store(edit rng)
   advice = advice_for(store, 1)
   is_cold = List.filled_by(store.cases.size, i => {
-    advice.summary.cases[i].warmest_c <= F32(store.cases[i].food_limit_c)
+    advice.summaries[0].cases[i].warmest_c <= F32(store.cases[i].food_limit_c)
   })
 
   expect advice.is_recommended == not is_cold.has(false)

@@ -3,12 +3,12 @@ import cli
 import io
 import system
 import ./advice
-import ./plant { Plant }
+import ./plant { plants_for }
 import ./report
 import ./store
 
 // Looks for a defrost timetable that keeps food cold and flattens the compressor load. Exits with 1
-// if it finds none that keeps all food within its limit for 12 weeks.
+// if it finds none that keeps all food within its limit for 12 weeks in every condition.
 data Options {
   file: cli.FileOrDash,  // the store and its cases, in JSON
   rounds: u32 = 500,     // how many times to vary the best timetables
@@ -31,13 +31,13 @@ fn print_for_exit(text: Str, exit_code: u8) -> u8 {
 }
 
 fn main() -> u8 {
-  // The advice is for the store that was read, and for the plant that was made from it.
-  claim before advice.advise(given, plant, _, _) {
+  // The advice is for the store that was read, and for the plants that were made from it.
+  claim before advice.advise(given, plants, _, _) {
     last store.read returned read
       and identical(read, given)
-      and last Plant.of(from) returned made
+      and last plants_for(from) returned made
       and identical(from, given)
-      and identical(made, plant)
+      and identical(made, plants)
   }
 
   // Unless output was lost, that advice is all that's printed, and it decides the exit code.
@@ -59,7 +59,7 @@ fn main() -> u8 {
     or io.reader_or_stdin failed _
     or io.Reader.read_all failed _
     or store.read failed _
-    or Plant.of failed _
+    or plants_for failed _
 
   options = cli.read<Options>("defrost", prints_help: false) catch e {
     if e.reason is not :help { return cli.report(e) }
@@ -71,8 +71,8 @@ fn main() -> u8 {
   }
 
   given = store.read(source) catch e { return report_error(2, e.message) }
-  plant = Plant.of(given) catch e { return report_error(2, e.message) }
+  plants = plants_for(given) catch e { return report_error(2, e.message) }
 
-  answer = advice.advise(given, plant, options.rounds, options.seed)
+  answer = advice.advise(given, plants, options.rounds, options.seed)
   print_for_exit(report.text(given, answer), if answer.is_recommended { 0 } else { 1 })
 }

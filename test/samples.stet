@@ -8,9 +8,15 @@ import /src/store { Case, Condition, Store }
 import /src/week { ChangedHours, DayHours, OpeningHours, WeekCount, minutes_per_day, time_text }
 
 pub const market_json: [u8] = embed "../examples/market.json"
+const seasons_json: [u8] = embed "../examples/seasons.json"
 
 pub fn market() -> Store {
   store.read(market_json) catch e { panic("{e.message}") }
+}
+
+// The market with half a degree more for its food, in four conditions.
+pub fn seasons() -> Store {
+  store.read(seasons_json) catch e { panic("{e.message}") }
 }
 
 // The market with only its first few cases, which is quicker to simulate.
