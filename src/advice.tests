@@ -1,6 +1,7 @@
 import random
 import sim
 import tasks
+import ./store { Condition }
 import /test/samples { any_store, plant_of, plants_of, small_market }
 
 fn advice_for(store: Store, rounds: Size) -> Advice { advise(store, plants_of(store), rounds, 1) }
@@ -18,6 +19,28 @@ test "a best timetable that fails in a later week gives way to one that lasts" {
   expect best.outcome.minutes_over == [0, 0]
     and not judged([plant], best.timetable()).is_recommended
   expect advice_for(store, 2).is_recommended
+}
+
+test "so does one that only fails later, and only in the last condition" {
+  var store = small_market(2)
+  store.temperature_c = 17.0
+  store.conditions = [Condition { name: "Warm", temperature_c: 21.0 }]
+  plants = plants_of(store)
+  best = search.best_candidate(plants, store.defrost_rules(), 2, 1)
+  lasts = judged(plants, best.timetable()).summaries
+    .map(summary => summary.cases.all(case => case.minutes_over == 0))
+  expect best.outcome.minutes_over == [0, 0] and lasts == [true, false]
+  expect advice_for(store, 2).is_recommended
+}
+
+test "the search looks for a timetable that suits a condition, and doesn't only check one" {
+  var store = small_market(1)
+  store.temperature_c = 17.0
+  for_usual = advice_for(store, 5)
+  store.conditions = [Condition { name: "Warm", temperature_c: 21.0 }]
+  expect for_usual.is_recommended
+    and not judged(plants_of(store), for_usual.timetable).is_recommended
+  expect advice_for(store, 5).is_recommended
 }
 
 test "one case that can't be kept cold stops the recommendation" {
@@ -51,6 +74,23 @@ test "food whose temperature isn't a number never passes for cold" {
   expect tasks.isolated(
     () => judged([plant], best.timetable()).is_recommended
   ) fails tasks.StopReport { .. }
+}
+
+test "both of those are checked in every condition" {
+  sim.allow_panics(2)
+  var store = small_market(1)
+  store.conditions = [Condition { name: "As ever" }]
+  var plants = plants_of(store), best = search.best_candidate(plants, store.defrost_rules(), 0, 1)
+  summaries = summaries_of(plants, best.timetable(), 1)
+  check_all_lanes(best, summaries)
+  best.by_condition[1].outcome.minutes_over = [0]
+  expect tasks.isolated(() => check_all_lanes(best, summaries)) fails tasks.StopReport { .. }
+
+  plants[1].units[0].food_c_per_kj = F32.nan()
+  timetable = best.timetable()
+  expect tasks.isolated(() => judged(plants, timetable).is_recommended) fails tasks.StopReport {
+    ..,
+  }
 }
 
 test "a generated store is recommended a timetable just when its food stays cold" (seed: u64) {

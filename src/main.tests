@@ -6,8 +6,11 @@ import ./defrosts { Rule }
 import ./store { Condition, Store }
 import ./week { ChangedHours }
 import /test/samples {
-  any_store, cold_room, heaterless_freezer, market, plants_of, seasons, small_market,
+  any_store, cold_room, heaterless_freezer, market, plants_of, seasons, small_market, plant_of,
+  with_any_conditions,
 }
+import ./plain
+import ./search
 
 fn run_on(given: Store, options: Str) -> CommandResult {
   var outcome = CommandResult {}
@@ -401,4 +404,45 @@ test "the printed times keep each rule, and have the printed figures" (seed: u64
 
   expect printed.exit_code == if total_over == 0 { 0 } else { 1 }
   expect printed.stdout.starts_with("Recommended") == (total_over == 0)
+}
+
+test "each condition's figures are those of a store with just its values" (seed: u64)
+    with scenarios {
+  set_time_limit(120s)
+  var rng = random.new(seed), given = with_any_conditions(any_store(edit rng), 2, edit rng)
+  for edit case in given.cases { case.name = case.name.replace(" ", "-") }
+  printed = run_on(given, "--rounds 0")
+  lines = printed.stdout.lines().map(line => line.words().list())
+  (conditions, timetable) = (given.all_conditions(), search.staggered(given.defrost_rules()))
+  seen =
+    conditions.map(condition => plain.simulate(plant_of(given.under(condition)), timetable, 12))
+
+  for index in 0..given.cases.size {
+    (cells, in_each) = (lines[3 + index], seen.map(summary => summary.cases[index]))
+    warmest = first_highest(in_each.map(case => case.warmest_c))
+    expect_near(cells[2], F64(in_each[warmest].warmest_c), 0.005)
+    expect cells[3] == conditions[warmest].name
+      and moment(cells[4..8]) == in_each[warmest].warmest_at
+    expect number(cells[8]) == in_each.sum(case => case.minutes_over)
+  }
+
+  for index, summary in seen {
+    cells = lines[5 + given.cases.size + index]
+    expect cells[0] == conditions[index].name and number(cells[4]) == summary.minutes_short
+    expect number(cells[5]) == summary.cases.sum(case => case.minutes_over)
+    expect_near(cells[6], F64(summary.peak_kj) / 900.0, 0.05)
+    expect moment(cells[7..]) == summary.peak_at
+  }
+
+  (peak, busiest) =
+    (lines[9 + given.cases.size], first_highest(seen.map(summary => summary.peak_kj)))
+  expect peak[5] == "{conditions[busiest].name}," and moment(peak[11..]) == seen[busiest].peak_at
+
+  warm_count = seen.sum(summary => summary.cases.count(case => case.minutes_over > 0))
+  expect printed.stdout.count("Too warm") == warm_count
+  expect printed.exit_code == if warm_count == 0 { 0 } else { 1 }
+}
+
+fn first_highest(figures: [F32]) -> Int {
+  figures.find_where(figure => figures.all(other => other <= figure)) else panic("there are none")
 }
