@@ -142,3 +142,37 @@ expect_answer "2597690785 12382" 1 "$PROGRAM" warm.json --rounds 40
 awk '$3 == "\"food_limit_c\":" { $4 = $4 - 0.35 "," } { print }' safe.json > tight.json
 expect_exit 0 "$PROGRAM" tight.json
 [ "$(grep -c ' 0  [0-9][0-9]:' out)" = 120 ]
+
+# The sample with conditions is recommended below its staggered peak, on any number of cores.
+# slow/seeds.sh tries other seeds.
+seasons=$(dirname "$0")/../examples/seasons.json
+expect_exit 0 "$PROGRAM" "$seasons"
+awk -v kw="$(peak_kw)" 'BEGIN { exit !(kw < 29.7) }'
+if command -v taskset > /dev/null; then
+  expect_exit 0 "$PROGRAM" "$seasons" --rounds 40
+  mv out expected
+  expect_exit 0 taskset -c "$first_core" "$PROGRAM" "$seasons" --rounds 40
+  diff expected out
+fi
+
+with_conditions() { sed "s/\"cases\":/\"conditions\": [$1], &/" "$2"; }
+
+# An empty list of conditions changes nothing.
+with_conditions "" safe.json > empty.json
+expect_answer "1118736983 12119" 0 "$PROGRAM" empty.json
+
+# A supermarket that's easily kept cold in four conditions takes a minute at most.
+awk '$3 == "\"food_limit_c\":" { $4 = $4 + 3 "," } { print }' safe.json > easy.json
+with_conditions '{ "name": "Summer", "temperature_c": 23, "humidity_percent": 60 }, \
+  { "name": "Dry spell", "humidity_percent": 35 }, \
+  { "name": "Winter", "temperature_c": 19, "humidity_percent": 40 }' easy.json > four.json
+began=$(date +%s)
+expect_exit 0 "$PROGRAM" four.json
+[ $(($(date +%s) - began)) -le 60 ]
+[ "$(grep -c ' 0  [0-9][0-9]:' out)" = 120 ]
+
+# The same in as many conditions as it may have.
+twelve=$(seq 12 23 | sed 's/.*/{ "name": "At &", "temperature_c": & }/' | paste -s -d , -)
+with_conditions "$twelve" easy.json > thirteen.json
+expect_exit 0 "$PROGRAM" thirteen.json --rounds 10
+grep -q 'in each of 13 conditions' out
