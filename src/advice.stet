@@ -65,6 +65,8 @@ pub fn advise(store: Store, plants: [Plant], rounds: Size, seed: u64) -> Advice 
         }
       }
     }
+  } by {
+    if result.is_recommended { limits_are_as_written(store, plants, result.timetable) }
   }
 
   rules = store.defrost_rules()
@@ -86,7 +88,44 @@ spec fn only_fails_later(plants: [Plant], timetable: [Times]) -> Bool {
   }
 }
 
+spec fn all_stays_cold(plants: [Plant], timetable: [Times]) -> Bool {
+  every c in 0..plants.size {
+    every i in 0..plants[c].units.size {
+      every time in minutes_per_day + 1..end_of(judged_weeks) + 1 {
+        food_c = Model { plant: plants[c], timetable }.state(i, time).heat.food_c
+        not food_c.is_nan() and not (food_c > plants[c].units[i].limit_c)
+      }
+    }
+  }
+}
+
+proof fn limits_are_as_written(store: Store, plants: [Plant], timetable: [Times]) {
+  require stand_for(plants, store), all_stays_cold(plants, timetable)
+  claim every c in 0..plants.size {
+    every i in 0..store.cases.size {
+      every time in minutes_per_day + 1..end_of(judged_weeks) + 1 {
+        food_c = Model { plant: plants[c], timetable }.state(i, time).heat.food_c
+        F64(food_c) <= store.cases[i].food_limit_c + 0.00001
+      }
+    }
+  } by {
+    spec food_c = Model { plant: plants[c], timetable }.state(i, time).heat.food_c
+    prove plants[c].units.size == store.cases.size
+    prove plants[c].units[i].limit_c == F32(store.cases[i].food_limit_c)
+    prove food_c <= F32(store.cases[i].food_limit_c)
+  }
+}
+
 fn summaries_of(plants: [Plant], timetable: [Times], weeks: WeekCount) -> List<Summary> {
+  claim result.size == plants.size
+  claim every c in 0..plants.size {
+    model = Model { plant: plants[c], timetable }
+    result[c].cases.size == model.size() and every i in 0..model.size() {
+      plain.is_warmest(result[c].cases[i], model, i, end_of(weeks))
+        and plain.is_consistent(result[c].cases[i], plants[c].units[i].limit_c)
+    }
+  }
+
   parallel.map(plants, plant => plain.simulate(plant, timetable, weeks))
 }
 
@@ -104,6 +143,8 @@ fn check_lanes(outcome: Outcome, summary: Summary) {
 }
 
 fn judged(plants: [Plant], timetable: Timetable) -> Advice {
+  claim if result.is_recommended { all_stays_cold(plants, timetable) }
+
   summaries = summaries_of(plants, timetable, judged_weeks)
   if summaries.any(summary => summary.cases.any(case => case.has_diverged)) {
     panic("the simulation diverged")

@@ -96,15 +96,25 @@ fn next_survivors(
 
   claim every parent in before { result[0].figures().are_as_good_as(parent.figures()) }
 
+  search.best_few(contenders_for(plants, timetables) + parents)
+}
+
+fn contenders_for(plants: [Plant], timetables: [Timetable]) -> List<Contender> {
+  proved require plants.size > 0
+  claim result.size == timetables.size
+  claim every i in 0..timetables.size {
+    identical(result[i].timetable(), timetables[i]) and result[i].is_true(plants, judged_weeks)
+  } by {
+    contender.true_runs_add_up(result[i].by_condition, plants, timetables[i], judged_weeks)
+  }
+
   outcomes = plants.map(plant => outcomes_in(plant, timetables))
-  tried = List.filled_by(timetables.size, index => {
+  List.filled_by(timetables.size, index => {
     Contender.of(outcomes.map(in_condition => Candidate {
       timetable: timetables[index],
       outcome: in_condition[index],
     }))
   })
-
-  search.best_few(tried + parents)
 }
 
 fn outcomes_in(plant: Plant, timetables: [Timetable]) -> List<Outcome> {

@@ -310,16 +310,16 @@ pub proof fn Model.peak_is_highest(self, period: Int, periods: Int) {
   if period < periods - 1 { @peak_is_highest(period, periods - 1) }
 }
 
-pub proof fn Model.adds_up_minutes(self, minutes_over: [Int], count: Int) {
+pub proof fn Model.adds_up_minutes(self, minutes_over: [Int], count: Int, time: Int) {
   require 0 <= count <= minutes_over.size
   require every case in 0..minutes_over.size {
-    minutes_over[case] == @state(case, end_time).minutes_over
+    minutes_over[case] == @state(case, time).minutes_over
   }
 
   decreases count
-  claim minutes_over[..count].sum() == @minutes_over_of_first(count, end_time)
+  claim minutes_over[..count].sum() == @minutes_over_of_first(count, time)
 
-  if count > 0 { @adds_up_minutes(minutes_over, count - 1) }
+  if count > 0 { @adds_up_minutes(minutes_over, count - 1, time) }
 }
 
 pub proof fn Model.has_figures(self, outcome: Outcome) {

@@ -70,10 +70,10 @@ pub fn plants_for(store: Store) -> List<Plant> {
   store.all_conditions().map(condition => Plant.of(store.under(condition)))
 }
 
+// The store's own values come first, and then each of the conditions that it names.
 pub spec fn stand_for(plants: [Plant], store: Store) -> Bool {
-  conditions = store.all_conditions()
-  plants.size == conditions.size and every c in 0..conditions.size {
-    alone = store.under(conditions[c])
+  plants.size == store.conditions.size + 1 and every c in 0..plants.size {
+    alone = if c == 0 { store } else { store.under(store.conditions[c - 1]) }
     plants[c].stands_for(alone) and plants[c].is_open == alone.opening_hours.by_minute()
   }
 }

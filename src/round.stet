@@ -2,9 +2,13 @@
 //
 // All conditions have the same bar. A child that misses it in one is sure to miss it in all of them
 // together, as the others can only add to its minutes over and raise its peak.
+part proofs/round
+
 import ./children { Candidate, Child, survivor_count }
-import ./contender { Contender, Figures, figures_of, is_child_of, times_of, timetable_of }
+import ./contender { Contender, Figures, figures_of, total_of, is_child_of, times_of, timetable_of }
+import ./defrosts { Times }
 import ./layout { Layout }
+import ./model { end_time }
 import ./outcome { Bar, Outcome }
 import ./plant { Plant }
 import ./spread { Trial }
@@ -59,38 +63,41 @@ pub fn run_children(
   children: [Child],
   bar: Bar,
 ) -> List<Contender?> {
-  var passed = List.filled(children.size, List<Candidate>())
-  for condition, layout in layouts {
-    tried = trials_in(layout, condition, layouts.size == 1, edit parents, children, bar)
-    for index, trial in take tried {
-      Trial { outcome, record } = take trial else continue
-      timetable = timetable_of(children[index], parents)
-      passed[index].push(Candidate { timetable, outcome, record })
-    }
+  spec before = old parents
+  proved require layouts.size > 0, are_family(layouts, parents, children)
+  claim are_still(parents, before, layouts)
+  claim are_results_of(result, layouts, before, children, bar)
+
+  var tried = List<List<Trial?>>()
+  for condition in 0..layouts.size {
+    invariant are_still(parents, before, layouts), tried.size == condition
+    invariant every c in 0..condition { are_trials_in(c, tried[c], layouts, before, children, bar) }
+
+    tried.push(trials_in(condition, layouts, edit parents, children, bar))
   }
 
-  var found = List<Contender?>()
-  for by_condition in take passed {
-    found.push(if by_condition.size == layouts.size { Contender.of(by_condition) } else { none })
-  }
-
-  found
+  contenders_of(tried, proof_only(layouts), parents, children, proof_only(bar))
 }
 
 fn trials_in(
-  layout: Layout,
   condition: Size,
-  is_only_condition: Bool,
+  layouts: [Layout],
   edit parents: [Contender],
   children: [Child],
   bar: Bar,
 ) -> List<Trial?> {
+  spec before = old parents
+  proved require condition < layouts.size, are_family(layouts, parents, children)
+  claim are_still(parents, before, layouts)
+  claim are_trials_in(condition, result, layouts, before, children, bar)
+
   // The parents' records are too large to copy in every round, so they're lent and then put back.
   blank = Candidate { timetable: [], outcome: Outcome { minutes_over: [], peak_kj: 0.0 } }
   var lent = List.filled(parents.size, blank)
   exchange(edit parents, condition, edit lent)
 
-  method = trials.best_method(layout, lent, children, bar, is_only_condition)
+  layout = layouts[condition]
+  method = trials.best_method(layout, lent, children, bar, layouts.size == 1)
   trials.prepare(edit lent, layout, method)
   tried = trials.run_all(method, layout, lent, children, bar)
 
@@ -99,7 +106,91 @@ fn trials_in(
 }
 
 fn exchange(edit parents: [Contender], condition: Size, edit lent: [Candidate]) {
+  proved require lent.size == parents.size,
+    every parent in parents { condition < parent.by_condition.size }
+  claim every i in 0..parents.size {
+    before = (old parents)[i]
+    identical(lent[i], before.by_condition[condition])
+      and identical(parents[i].outcome, before.outcome)
+      and identical(
+        parents[i].by_condition,
+        before.by_condition.with_item_at(condition, (old lent)[i]),
+      )
+  }
+
   for index in 0..parents.size {
     swap(edit parents[index].by_condition[condition], edit lent[index])
   }
+}
+
+// There's a list of trials for each condition. A child needs one in all of them.
+fn contenders_of(
+  take tried: List<List<Trial?>>,
+  layouts: ProofOnly<List<Layout>>,
+  parents: [Contender],
+  children: [Child],
+  bar: ProofOnly<Bar>,
+) -> List<Contender?> {
+  spec given = old tried
+  proved require tried.size == layouts.size > 0, are_family(layouts, parents, children)
+  proved require every c in 0..layouts.size {
+    are_trials_in(c, tried[c], layouts, parents, children, bar)
+  }
+
+  claim are_results_of(result, layouts, parents, children, bar) by {
+    results_are_fair(result, given, layouts, parents, children, bar)
+  }
+
+  var found = List<Contender?>()
+  for index, child in children {
+    invariant tried.size == given.size, found.size == index
+    invariant every c in 0..given.size {
+      tried[c].size == children.size
+        and every i in index..children.size { identical(tried[c][i], given[c][i]) }
+    }
+
+    invariant every i in 0..index {
+      is_made_of(found[i], given, i, times_of(children[i], parents))
+    }
+
+    found.push(take_contender(edit tried, index, child, parents))
+  }
+
+  found
+}
+
+fn take_contender(
+  edit tried: [List<Trial?>],
+  index: Size,
+  child: Child,
+  parents: [Contender],
+) -> Contender? {
+  spec given = old tried
+  proved require tried.size > 0,
+    is_child_of(child, parents),
+    every row in tried { index < row.size }
+  claim is_made_of(result, given, index, times_of(child, parents))
+  claim every c in 0..given.size {
+    tried[c].size == given[c].size
+      and every i in index + 1..given[c].size { identical(tried[c][i], given[c][i]) }
+  }
+
+  var by_condition = List<Candidate>()
+  for condition in 0..tried.size {
+    invariant by_condition.size == condition
+    invariant every c in 0..condition {
+      is_run(by_condition[c], given[c][index], times_of(child, parents))
+    }
+
+    invariant every c in 0..given.size {
+      tried[c].size == given[c].size and every i in 0..given[c].size {
+        (i == index and c < condition) or identical(tried[c][i], given[c][i])
+      }
+    }
+
+    Trial { outcome, record } = tried[condition][index].take() else return none
+    by_condition.push(Candidate { timetable: timetable_of(child, parents), outcome, record })
+  }
+
+  Contender.of(by_condition)
 }

@@ -62,7 +62,10 @@ spec fn beats_all_tried(best: Figures, plants: [Plant]) -> Bool {
 
 pub fn first_candidate(layouts: [Layout], rules: [Rule]) -> Contender {
   require layouts.size > 0, layouts.all(layout => layout.plant.units.size == rules.size)
-  claim follows(result.timetable(), rules), is_ready(result, layouts)
+  claim follows(result.timetable(), rules)
+  claim is_ready(result, layouts) by {
+    contender.true_runs_add_up(result.by_condition, plants_in(layouts), result.timetable(), 1)
+  }
 
   timetable = staggered(rules)
   Contender.of(layouts.map(layout => {
@@ -98,7 +101,7 @@ pub fn next_survivors(
 ) -> List<Contender> {
   spec before = old parents
   spec plants = plants_in(layouts)
-  proved require are_family(layouts, parents, children), are_ranked(parents)
+  proved require layouts.size > 0, are_family(layouts, parents, children), are_ranked(parents)
   claim are_ranked(result)
   claim every kept in result {
     is_ready(kept, layouts)
@@ -157,6 +160,17 @@ fn best_of_round(
 
   found = contenders(tried)
   spec all = found + before
+
+  prove every child in children {
+    has_same_rules(times_of(child, before), before[child.parent].timetable())
+  } by {
+    defrosts.applied_is(before[child.parent].timetable(), child.changes, child.changes.size)
+  }
+
+  prove every candidate in found {
+    is_ready(candidate, layouts)
+      and any child in children { identical(candidate.timetable(), times_of(child, before)) }
+  }
 
   prove every candidate in all {
     is_ready(candidate, layouts)

@@ -65,6 +65,18 @@ pub spec fn are_trials_of(
   }
 }
 
+pub spec fn only_drop_misses(
+  trials: [Trial?],
+  layout: Layout,
+  parents: [Candidate],
+  children: [Child],
+  bar: Bar,
+) -> Bool {
+  trials.size == children.size and every i in 0..children.size {
+    trials[i] is not none or layout.model(children[i].times(parents)).misses(bar)
+  }
+}
+
 // It's worse than the bar, or four of the other children have fewer minutes over.
 pub spec fn cannot_survive(model: Model, bar: Bar, trials: [Trial?]) -> Bool {
   minutes_over = model.minutes_over(end_time)
@@ -86,6 +98,7 @@ pub fn run_all(
   proved require are_family(layout, parents, children)
   proved require method is :batches or every parent in parents { not parent.is_worn(layout) }
   claim are_trials_of(result, layout, parents, children, bar)
+  claim method is :sieves or only_drop_misses(result, layout, parents, children, bar)
 
   match method {
     :batches => in_batches(layout, parents, children, bar)
@@ -97,6 +110,10 @@ pub fn run_all(
 // Runs every case of 16 children at a time, and leaves out those that miss the bar.
 fn in_batches(layout: Layout, parents: [Candidate], children: [Child], bar: Bar) -> List<Trial?> {
   proved require are_family(layout, parents, children)
+  claim only_drop_misses(result, layout, parents, children, bar) by {
+    fair_ones_will_do(result, layout, parents, children, bar)
+  }
+
   claim are_trials_of(result, layout, parents, children, bar) by {
     fair_ones_will_do(result, layout, parents, children, bar)
   }
@@ -165,6 +182,10 @@ type Job = patched(List<Int>) | whole(Int)
 fn with_patches(layout: Layout, parents: [Candidate], children: [Child], bar: Bar) -> List<Trial?> {
   proved require are_family(layout, parents, children),
     every parent in parents { not parent.is_worn(layout) }
+  claim only_drop_misses(result, layout, parents, children, bar) by {
+    fair_ones_will_do(result, layout, parents, children, bar)
+  }
+
   claim are_trials_of(result, layout, parents, children, bar) by {
     fair_ones_will_do(result, layout, parents, children, bar)
   }

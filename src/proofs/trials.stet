@@ -30,6 +30,7 @@ proof fn fair_ones_will_do(
   bar: Bar,
 ) {
   require are_all_fair(trials, layout, parents, children, bar)
+  claim only_drop_misses(trials, layout, parents, children, bar)
   claim are_trials_of(trials, layout, parents, children, bar)
 }
 
