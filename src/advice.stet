@@ -73,6 +73,10 @@ pub fn advise(store: Store, plants: [Plant], rounds: Size, seed: u64) -> Advice 
   best = search.best_candidate(plants, rules, rounds, seed)
   check_all_lanes(best, summaries_of(plants, best.timetable(), 1))
   advice = judged(plants, best.timetable())
+
+  // The test below is the one in the claim.
+  prove only_fails_later(plants, best.timetable())
+    == (not advice.is_recommended and best.outcome.minutes_over.sum() <= 0)
   if advice.is_recommended or best.outcome.minutes_over.sum() > 0 or rounds == 0 { return advice }
 
   found = lasting.best_candidate(plants, rules, best.timetable(), rounds, seed)
@@ -143,7 +147,7 @@ fn check_lanes(outcome: Outcome, summary: Summary) {
 }
 
 fn judged(plants: [Plant], timetable: Timetable) -> Advice {
-  claim if result.is_recommended { all_stays_cold(plants, timetable) }
+  claim if result.is_recommended { all_stays_cold(plants, result.timetable) }
 
   summaries = summaries_of(plants, timetable, judged_weeks)
   if summaries.any(summary => summary.cases.any(case => case.has_diverged)) {

@@ -17,11 +17,7 @@ pub fn Contender.of(take by_condition: ByCondition) -> Contender {
   claim identical(result.figures(), total_of(result.by_condition))
 
   var outcome = copy by_condition[0].outcome
-  for condition in 1..by_condition.size {
-    invariant identical(Figures.of(outcome), total_of(by_condition[..condition]))
-
-    outcome.add(by_condition[condition].outcome)
-  }
+  for condition in 1..by_condition.size { outcome.add(by_condition[condition].outcome) }
 
   Contender { outcome, by_condition }
 }
@@ -110,12 +106,9 @@ pub proof fn true_runs_add_up(runs: [Candidate], plants: [Plant], timetable: [Ti
   decreases runs.size
   claim identical(total_of(runs), figures_of(plants, timetable, weeks))
 
-  unfold total_of(runs)
-  unfold figures_of(plants, timetable, weeks)
   if runs.size > 0 {
     spec last = runs.size - 1
     true_runs_add_up(runs[..last], plants[..last], timetable, weeks)
-    unfold figures_of(plants[..last], timetable, weeks)
     Model { plant: plants[last], timetable }.adds_up_minutes(
       runs[last].outcome.minutes_over,
       plants[last].units.size,

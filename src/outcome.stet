@@ -7,12 +7,7 @@ pub fn Outcome.add(edit self, other: Outcome) {
   claim @minutes_over.sum() == (old @minutes_over).sum() + other.minutes_over.sum()
   claim identical(@peak_kj, if other.peak_kj > old @peak_kj { other.peak_kj } else { old @peak_kj })
 
-  for case, minutes in other.minutes_over {
-    invariant @minutes_over.sum() == (old @minutes_over).sum() + other.minutes_over[..case].sum()
-
-    @minutes_over[case] += minutes
-  }
-
+  for case, minutes in other.minutes_over { @minutes_over[case] += minutes }
   if other.peak_kj > @peak_kj { @peak_kj = other.peak_kj }
   @minutes_short += other.minutes_short
 }

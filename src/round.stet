@@ -143,7 +143,6 @@ fn contenders_of(
 
   var found = List<Contender?>()
   for index, child in children {
-    invariant tried.size == given.size, found.size == index
     invariant every c in 0..given.size {
       tried[c].size == children.size
         and every i in index..children.size { identical(tried[c][i], given[c][i]) }
@@ -180,12 +179,6 @@ fn take_contender(
     invariant by_condition.size == condition
     invariant every c in 0..condition {
       is_run(by_condition[c], given[c][index], times_of(child, parents))
-    }
-
-    invariant every c in 0..given.size {
-      tried[c].size == given[c].size and every i in 0..given[c].size {
-        (i == index and c < condition) or identical(tried[c][i], given[c][i])
-      }
     }
 
     Trial { outcome, record } = tried[condition][index].take() else return none

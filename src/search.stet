@@ -122,6 +122,9 @@ pub fn next_survivors(
   claim every child in children {
     result[0].outcome.minutes_over.sum()
       <= figures_of(plants, times_of(child, before), 1).minutes_over
+  } by {
+    spec timetable = times_of(child, before)
+    first_is_as_good(result, timetable, figures_of(plants, timetable, 1))
   }
 
   bar = bar_for(parents)
@@ -165,11 +168,6 @@ fn best_of_round(
     has_same_rules(times_of(child, before), before[child.parent].timetable())
   } by {
     defrosts.applied_is(before[child.parent].timetable(), child.changes, child.changes.size)
-  }
-
-  prove every candidate in found {
-    is_ready(candidate, layouts)
-      and any child in children { identical(candidate.timetable(), times_of(child, before)) }
   }
 
   prove every candidate in all {
@@ -284,7 +282,6 @@ pub fn best_few(take candidates: List<Contender>) -> List<Contender> {
     }
   }
 
-  prove are_ranked(candidates)
   prove every figures: Figures {
     if count_as_good(all, figures) >= survivor_count {
       candidates.size >= survivor_count

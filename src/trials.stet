@@ -114,9 +114,7 @@ fn in_batches(layout: Layout, parents: [Candidate], children: [Child], bar: Bar)
     fair_ones_will_do(result, layout, parents, children, bar)
   }
 
-  claim are_trials_of(result, layout, parents, children, bar) by {
-    fair_ones_will_do(result, layout, parents, children, bar)
-  }
+  claim are_trials_of(result, layout, parents, children, bar)
 
   batches = parallel.filled_by(children.size.ceil_div(lane_count), batch => {
     first = lane_count * batch
@@ -186,9 +184,7 @@ fn with_patches(layout: Layout, parents: [Candidate], children: [Child], bar: Ba
     fair_ones_will_do(result, layout, parents, children, bar)
   }
 
-  claim are_trials_of(result, layout, parents, children, bar) by {
-    fair_ones_will_do(result, layout, parents, children, bar)
-  }
+  claim are_trials_of(result, layout, parents, children, bar)
 
   jobs = jobs_for(parents, children)
   tried = parallel.map(jobs, job => run_job(job, layout, parents, children, bar))

@@ -117,6 +117,4 @@ proof fn one_miss_is_enough(layouts: [Layout], condition: Int, timetable: [Times
   claim if layouts[condition].model(timetable).misses(bar) {
     figures_of(plants_in(layouts), timetable, 1).miss(bar)
   }
-
-  prove identical(plants_in(layouts)[condition], layouts[condition].plant)
 }

@@ -7,6 +7,11 @@ proof fn fourth_is_as_good(sorted: [Contender], figures: Figures) {
     and sorted[survivor_count - 1].figures().are_as_good_as(figures)
 }
 
+proof fn first_is_as_good(survivors: [Contender], timetable: [Times], figures: Figures) {
+  require are_ranked(survivors), is_kept_or_beaten(survivors, timetable, figures)
+  claim survivors[0].figures().are_as_good_as(figures)
+}
+
 spec fn count_as_good(candidates: [Contender], figures: Figures) -> Int {
   candidates.count(candidate => candidate.figures().are_as_good_as(figures))
 }
@@ -28,6 +33,7 @@ proof fn four_beat(
     == tried.count(trial => has_fewer_than(trial, figures.minutes_over))
   claim count_as_good(found + parents, figures) >= survivor_count
 
+  // The bar is the fourth parent's figures, so if it's missed the four are the parents.
   if figures.miss(bar) {
     prove count_as_good(parents[..survivor_count], figures) == survivor_count
     prove count_as_good(parents, figures) >= survivor_count
