@@ -1,7 +1,8 @@
 # defrost
 
 Simulates a supermarket's chilled cases under many defrost timetables, and recommends the one with
-the lowest peak demand among those that keep all food within its limit for twelve weeks.
+the lowest peak demand among those that keep all food within its limit for twelve weeks, in every
+[condition](#conditions) that you name.
 
     stet build -o tmp/defrost
     tmp/defrost examples/market.json
@@ -48,6 +49,50 @@ cross a limit, and peak several percent higher.
 **Only twelve weeks are judged.** No two weeks are quite alike, even in the model, and a thirteenth
 may go over. If there's a warning about frost, later weeks can be far warmer.
 
+## Conditions
+A store isn't the same all year, and a timetable that suits one season may fail in another. Name
+the conditions that it has to hold in, as [examples/seasons.json](examples/seasons.json) does.
+
+    "conditions": [
+      { "name": "Summer", "temperature_c": 23, "humidity_percent": 60, "compressor_kw": 28 },
+      { "name": "Dry spell", "humidity_percent": 35 },
+      { "name": "Winter", "temperature_c": 19, "humidity_percent": 40 }
+    ]
+
+For that store it prints
+
+    Recommended timetable: all food stays within its limit for 12 weeks in each of 4 conditions.
+
+    Case        Limit °C  Warmest °C  Condition  When               Minutes over  Defrosts start at
+    Milk            5.50        5.43  Summer     week 11 Thu 12:58             0  00:05 05:11 12:14 17:28
+    Yogurt          5.50        5.50  Summer     week 2 Thu 11:59              0  05:49 11:16 16:06 23:17
+    Cheese          8.50        7.16  Dry spell  week 1 Thu 16:12              0  02:28 07:29 11:29 15:29 19:29 23:15
+    Fresh meat      4.50        4.34  Dry spell  week 2 Mon 09:55              0  03:21 09:19 15:33 21:20
+    Poultry         4.50        4.34  Dry spell  week 2 Mon 09:26              0  03:00 08:50 15:00 19:37
+    Fish            3.50        3.36  Dry spell  week 1 Thu 15:10              0  01:57 09:42 14:39 20:26
+    Sandwiches      8.50        8.00  Dry spell  week 1 Mon 21:52              0  03:03 07:06 11:06 15:06 18:56 21:22
+    Salads          8.50        8.38  Summer     week 11 Sun 10:51             0  02:58 06:06 10:06 14:06 18:06 22:06
+
+    Condition  Store °C  Humidity %  Compressors kW  Minutes short  Minutes over  Peak kW  From
+    Usual            21          55              30           1205             0     23.8  week 6 Sat 16:45
+    Summer           23          60              28           7969             0     27.5  week 1 Sun 13:00
+    Dry spell        21          35              30           1008             0     22.1  week 1 Mon 16:45
+    Winter           19          40              30           1252             0     21.2  week 2 Thu 21:45
+
+    Peak demand: 27.5 kW in Summer, over the quarter hour from week 1 Sun 13:00
+
+The store's own values are always judged too, first, as `Usual`. Each condition is its own twelve
+weeks, with the same cases and times. A timetable's minutes over are added up over all cases and
+conditions, and its peak is the highest in any. The search runs its variations in all of them, and
+goes on looking if its best is safe in every first week but fails later in any.
+
+A case's row has its warmest moment in any condition, and its minutes over in all of them. After the
+peak comes a line for each case and condition with minutes over, as in `Too warm: Yogurt in Summer,
+for 3,819 minutes.`, and then any warnings about frost.
+
+**Weather between the named conditions isn't judged,** and nor is the change from one to another.
+Milder isn't always safer: above, most cases are at their warmest in the dry spell.
+
 ## The store file
 It's JSON, as in [examples/market.json](examples/market.json). Unknown fields are refused.
 
@@ -56,7 +101,14 @@ It's JSON, as in [examples/market.json](examples/market.json). Unknown fields ar
 | `temperature_c`, `humidity_percent` | The store's air |
 | `compressor_kw` | The cooling that the compressors can supply to all cases together |
 | `opening_hours` | `monday` to `sunday`, each like `07:00-22:00`, `18:00-02:00`, `00:00-24:00` or `closed` |
-| `cases` | A list of the following |
+| `conditions` (none) | A list of up to 12 conditions |
+| `cases` | A list of cases |
+
+| Condition | Meaning |
+|-|-|
+| `name` | What to call it. It can't be `Usual`, or another condition's |
+| `temperature_c`, `humidity_percent`, `compressor_kw` | As for the store. One that's left out is the store's own. Every setpoint has to be below the temperature |
+| `opening_hours` | Any of the days. The others stay the store's |
 
 | Case | Meaning |
 |-|-|
@@ -91,13 +143,13 @@ hour by the clock, as a demand meter counts it, and 15 minutes that straddle two
 
 ## Speed
 The search skips only work that can't change its answer. In each round that compares first weeks,
-[src/trials.stet](src/trials.stet) picks one of three methods. The rounds of twelve weeks, in
-[src/lasting.stet](src/lasting.stet), always use batches.
+[src/trials.stet](src/trials.stet) picks one of three methods for each condition. The rounds of
+twelve weeks, in [src/lasting.stet](src/lasting.stet), always use batches.
 
 | Method | When | What's simulated |
 |-|-|-|
 | [Patches](src/patch.stet) | Little or no food is too warm | The cases that a variation changed, one in each lane, until it peaks too high. One that changes a shortage gets [all the lanes](src/spread.stet) |
-| [Sieves](src/sieve.stet) | Many cases are too warm | The cases that aren't yet back in step with the timetable that was varied |
+| [Sieves](src/sieve.stet) | Many cases are too warm, and the store names no conditions | The cases that aren't yet back in step with the timetable that was varied |
 | [Batches](src/lanes.stet) | The store is small, or often short of cooling | Everything, with one timetable in each lane |
 
 These are the times for 500 rounds on four cores with AVX-512. AVX2 takes two to three times as
@@ -111,6 +163,11 @@ long. [test/supermarket.awk](test/supermarket.awk) makes the first two stores of
 | 120 cases, with compressors that are short half the week | 12 s | 7 MB |
 | 120 cases, whose best timetable fails after its first week | 6 s | 14 MB |
 | 120 cases and a freezer that thaws in week 3, whatever the timetable | 51 s | 12 MB |
+| The sample's 8 cases, in four conditions | 4 s | 4 MB |
+| 120 cases, easily kept cold in four conditions | 7 s | 30 MB |
+| The same in thirteen | 22 s | 76 MB |
+| 120 cases in four conditions, with less to spare | 9 to 37 s | 38 MB |
+| The same, with compressors that are short for nearly half of one | 55 s | 45 MB |
 
 ## What's proved and what's tested
 The proofs are about runs that give an answer. They don't rule out a panic, and say nothing of time,
@@ -121,27 +178,32 @@ The plain simulation and each fast method are proved to follow it, rounding incl
 Proved of the answer:
 - Every case has exactly its required defrosts each day, and keeps its minimum gap between any two
   of them, even across midnight.
-- The answer's minutes over, warmest moments, peak and minutes short are the plain simulation's, for
-  twelve weeks of its timetable.
-- That timetable is recommended exactly when the plain simulation has no minute over in any case.
-  Its food is then within the limit that was read, to 0.00001 °C, in every minute of twelve weeks
-  in a row.
-- The search's best timetable is the answer, unless it's safe in its first week, fails later, and
-  `--rounds` isn't 0. No timetable that was tried has fewer minutes over in its first week, or as few
-  and a lower peak.
+- Each condition's minutes over, warmest moments, peak and minutes short are the plain simulation's,
+  for twelve weeks of the answer's timetable in that condition alone.
+- That timetable is recommended exactly when the plain simulation has no minute over in any case or
+  condition. Its food is then within the limit that was read, to 0.00001 °C, in every minute of
+  twelve weeks in a row, in every condition.
+- The search's best timetable is the answer, unless it's safe in every condition's first week, fails
+  later in one, and `--rounds` isn't 0. No timetable that was tried has fewer minutes over in its
+  first weeks, or as few and a lower peak. Here and below, minutes over are those of all conditions
+  together, and the peak is the highest in any.
 - Otherwise the search goes on. No timetable that it runs for twelve weeks has fewer minutes over in
   them than the answer, or as few and a lower peak. So if any lasts, one is recommended. They include
   the first search's best and the staggered one, and it only gives up after all its rounds.
 - A store that's read, and passes its checks, is never refused after that.
-- The plant that's simulated has the cases that were read, in their order, each with its own limit,
-  thermostat, cooling and heater, and has the store's temperature, hours and compressors. Working
-  out its other coefficients, and turning the hours into minutes, are only tested.
+- A plant is simulated for the store's own values, and then one for each condition that was read.
+  Each has the cases that were read, in their order, each with its own limit, thermostat, cooling
+  and heater, and has its condition's temperature, hours and compressors. Putting a condition's
+  values in place of the store's, working out the other coefficients, which is where humidity comes
+  in, and turning the hours into minutes, are only tested.
 - The report on that answer is all that's printed. It begins with "Recommended" and the exit code
   is 0 if the timetable is recommended, and otherwise with "NOT RECOMMENDED" and 1. If it couldn't
-  be written, the code is 3. The rest of its wording, and its table, are only tested.
+  be written, the code is 3. The rest of its wording, and its tables with their totals and highest
+  figures, are only tested.
 
 Proved of the search, for every round that compares first weeks, and by all three methods:
-- A timetable that's ranked has the plain simulation's minutes over in each case, and its exact peak.
+- A timetable that's ranked has the plain simulation's minutes over in each case, and its exact peak,
+  in every condition.
 - A variation is dropped early only if four others are better in the plain simulation. Each one
   either survives the round, or leaves four survivors that are as good, and so does each earlier
   survivor. Which of two equally good ones survives is only tested.
@@ -152,7 +214,7 @@ Proved of the search, for every round that compares first weeks, and by all thre
   that's outside those bounds, with a coil that frost blocks within minutes or over 100,000 cases,
   is run in batches.
 
-Checked on every run. If either fails, there's no answer.
+Checked on every run, in every condition. If either fails, there's no answer.
 - With the timetable that's printed, no food's temperature is NaN, which would be above no limit.
 - The lanes' minutes over and peak equal the plain simulation's, for the best first week, and for the
   best twelve weeks if the search went on. That's also proved, but this checks the machine code.
@@ -160,11 +222,14 @@ Checked on every run. If either fails, there's no answer.
 Only tested:
 - The physics, against figures worked out by hand, and that its numbers stay finite.
 - Reading the store file, and refusing a bad one.
-- The time of the peak, which of two tied moments is given, and the warning about frost.
+- The time of the peak, which of two tied moments or conditions is given, and the warning about frost.
 - The search lowers the peak, and gives the same answer on one core as on several. It needn't find
   the best timetable there is, or one that lasts. For the sample, each of seeds 1 to 10 finds one
-  that lasts, at under 24 kW.
+  that lasts, at under 24 kW. For the sample with conditions, the default seed finds one below the
+  staggered 29.7 kW, and [slow/seeds.sh](slow/seeds.sh) checks that at least eight of those ten find
+  one. All ten do, at 26.3 to 31.0 kW.
 - The search stops 50 rounds after it finds one that lasts, and `--rounds 0` shows the staggered one.
 - Real stores do take the shortcuts, and no search panics. [checks/rounds.stet](checks/rounds.stet)
   follows twelve generated supermarkets for 40 or 120 rounds each, beside a search with no
-  shortcuts, and compares every round's survivors and records.
+  shortcuts, and compares every round's survivors and records. It then follows each for half as
+  many rounds with generated conditions.
