@@ -1,7 +1,10 @@
 # Notes
 
 ## Open questions
-None.
+- What if a case's defrosts and gaps fit in a day, but not on the steps? Five that must start 285
+  minutes apart would need 300 with `--step 30`. No timetable then keeps rules 3, 4 and 9, so for
+  now the store is refused with exit code 2, even with `--rounds 0`, and the error names the first
+  such case.
 
 ## Rules that must always hold
 1. The minutes above the limit are those of a plain simulation, for every case.
@@ -16,6 +19,10 @@ None.
 7. No shortcut changes an answer: a timetable is dropped early only if it's sure not to survive.
 8. The cases that are simulated are those that were read, each with its own limit, and the printed
    verdict and the exit code agree with what was found.
+9. Every start time that's printed is a whole number of steps after midnight, whether the timetable
+   is recommended or only the closest.
+10. The verdict and every figure are those of the times that are printed. No time is rounded after
+    it's simulated.
 
 ## Other rules
 - A condition is simulated at one temperature and humidity throughout, with no deliveries of warm
@@ -32,6 +39,7 @@ None.
   file is known to cause that.
 - Only the food has a limit. The air may be warmer.
 - Different cases may defrost together.
+- Only `--step` sets the step. In the store file, `step` is an unknown field.
 - No lane changes its timetable during a run, but a timetable's cases may be spread over several
   lanes, and a case that's sure to repeat an earlier run isn't run again.
 - A defrost always runs for its full length, even once the frost is gone.
