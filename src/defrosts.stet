@@ -7,12 +7,16 @@ pub type PerDay = Int where 1 <= it <= minutes_per_day
 pub type Length = Int where 1 <= it <= minutes_per_day
 pub type Gap = Int where 0 <= it <= minutes_per_day
 
-// The gap runs from the end of one defrost to the start of the next.
-pub data Rule { per_day: PerDay, minutes: Length, min_gap_minutes: Gap }
-  where per_day * (minutes + min_gap_minutes) <= minutes_per_day,
+// The minutes between the start times that a controller can be set to.
+pub type Step = Int
+  where 1 <= it <= 60 and 60 % it == 0, "must be 1, 2, 3, 4, 5, 6, 10, 12, 15, 20, 30 or 60"
+
+// The gap runs from the end of one defrost to the start of the next, which then waits for a step.
+pub data Rule { per_day: PerDay, minutes: Length, min_gap_minutes: Gap, step: Step = 1 }
+  where per_day * (minutes + min_gap_minutes).round_up(step) <= minutes_per_day,
     "these defrosts and their gaps don't fit in a day"
 
-pub Rule is Json
+pub Rule is Json { skip step }
 
 // The least time from one start to the next.
 pub fn Rule.spacing(self) -> Int {
@@ -24,6 +28,7 @@ pub fn Rule.spacing(self) -> Int {
 // The minutes at which a case's defrosts start, in any order. They're the same every day.
 pub type Times { pub readonly rule: Rule, pub readonly starts: List<DayMinute> }
   claim @starts.size == @rule.per_day
+  claim every start in @starts { start % @rule.step == 0 }
   claim every i in 0..@starts.size {
     every j in 0..@starts.size {
       if i != j { are_apart(@starts[i], @starts[j], @rule.spacing()) }
@@ -47,28 +52,33 @@ pub proof fn gap_is_always_kept(times: Times, i: Size, day_i: Int, j: Size, day_
   }
 }
 
-// Spreads the defrosts over the day, with the first at midnight.
-pub fn Times.evenly_spaced(rule: Rule) -> Times {
+// Spreads the defrosts over the day from `first`, and moves each back to the step at or before it.
+pub fn Times.evenly_spaced(rule: Rule, first: DayMinute = 0) -> Times {
   claim result.rule == rule
 
-  step = minutes_per_day / rule.per_day
-  Times { rule, starts: List.filled_by(rule.per_day, i => DayMinute(i * step)) }
+  interval = minutes_per_day / rule.per_day
+  starts = List.filled_by(rule.per_day, i => {
+    exact = after(first, i * interval)
+    DayMinute(exact - exact % rule.step)
+  })
+
+  Times { rule, starts }
 }
 
-// Makes every defrost later by the same time, or earlier if that's negative.
-pub fn Times.shift_all(edit self, minutes: Int) {
+// Makes every defrost later by the same number of steps, or earlier if that's negative.
+pub fn Times.shift_all(edit self, steps: Int) {
   claim @rule == old @rule
 
-  later = minutes.floor_mod(minutes_per_day)
+  later = (steps * @rule.step).floor_mod(minutes_per_day)
   @starts = @starts.map(start => after(start, later))
 }
 
 // Moves one defrost in the same way, unless that would break a gap. Says whether it moved.
-pub fn Times.shift_one(edit self, index: Size, minutes: Int) -> Bool {
+pub fn Times.shift_one(edit self, index: Size, steps: Int) -> Bool {
   require index < @starts.size
   claim @rule == old @rule
 
-  moved = after(@starts[index], minutes.floor_mod(minutes_per_day))
+  moved = after(@starts[index], (steps * @rule.step).floor_mod(minutes_per_day))
   for other, start in @starts {
     if other != index and not are_apart(start, moved, @rule.spacing()) { return false }
   }

@@ -19,7 +19,8 @@ import ./week { minutes_per_day }
 // This doesn't depend on the number of cores, so that the answer doesn't either.
 pub const timetables_per_round = 4 * lane_count
 
-// A move is up to one of these many minutes, so that some explore and others refine.
+// A move is up to one of these many minutes, rounded up to whole steps, so that some explore and
+// others refine.
 const reaches = [5, 20, 90, 720]
 
 // The result may still break a food limit, if everything that was tried did.
@@ -300,9 +301,8 @@ pub fn staggered(rules: [Rule]) -> Timetable {
   claim follows(result, rules)
 
   List.filled_by(rules.size, index => {
-    var times = Times.evenly_spaced(rules[index])
-    times.shift_all(index * minutes_per_day / (rules[index].per_day * rules.size))
-    times
+    first = index * minutes_per_day / (rules[index].per_day * rules.size)
+    Times.evenly_spaced(rules[index], first)
   })
 }
 
@@ -343,8 +343,8 @@ fn variation(parent: [Times], warm_cases: [Size], edit rng: Rng) -> List<Change>
 fn vary(edit times: Times, edit rng: Rng) {
   claim times.rule == old times.rule
 
-  reach = reaches[rng.below(reaches.size)]
-  minutes = rng.between(1, reach) * if rng.chance(0.5) { 1 } else { -1 }
-  if rng.chance(0.7) and times.shift_one(rng.below(times.starts.size), minutes) { return }
-  times.shift_all(minutes)
+  reach = reaches[rng.below(reaches.size)].ceil_div(times.rule.step)
+  steps = rng.between(1, reach) * if rng.chance(0.5) { 1 } else { -1 }
+  if rng.chance(0.7) and times.shift_one(rng.below(times.starts.size), steps) { return }
+  times.shift_all(steps)
 }

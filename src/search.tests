@@ -28,6 +28,16 @@ test "the first timetable has the cases take turns" {
     == [[0, 720], [240, 960], [480, 1200]]
 }
 
+test "a defrost is moved even if a step is longer than the shortest reach" {
+  var rng = random.new(1)
+  var times = Times.evenly_spaced(Rule { per_day: 1, minutes: 30, min_gap_minutes: 0, step: 60 })
+  for _ in 0..100 {
+    before = times.starts[0]
+    vary(edit times, edit rng)
+    expect times.starts[0] != before and times.starts[0] % 60 == 0
+  }
+}
+
 test "rounds lower the peak, and the outcome is that of the timetable" {
   var store = small_market(3)
   for edit case in store.cases { case.food_limit_c = 15.0 }
