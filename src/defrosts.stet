@@ -18,6 +18,12 @@ pub data Rule { per_day: PerDay, minutes: Length, min_gap_minutes: Gap, step: St
 
 pub Rule is Json { skip step }
 
+// The same defrosts and gap, on these steps. It's none if they then don't fit in a day.
+pub fn Rule.on_steps(self, step: Step) -> Rule? {
+  if @per_day * @spacing().round_up(step) > minutes_per_day { return none }
+  Rule { ..self, step }
+}
+
 // The least time from one start to the next.
 pub fn Rule.spacing(self) -> Int {
   claim result == @minutes + @min_gap_minutes

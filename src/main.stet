@@ -1,8 +1,9 @@
-// defrost STORE.json [--rounds N] [--seed N]
+// defrost STORE.json [--rounds N] [--seed N] [--step N]
 import cli
 import io
 import system
 import ./advice
+import ./defrosts { Step }
 import ./plant { plants_for }
 import ./report
 import ./store
@@ -13,6 +14,7 @@ data Options {
   file: cli.FileOrDash,  // the store and its cases, in JSON
   rounds: u32 = 500,     // how many times to vary the best timetables
   seed: u64 = 1,         // another seed tries other variations
+  step: Step = 1,        // start defrosts on steps of N minutes, where N divides 60
 }
 
 Options is cli.Cli { file as "STORE" }
@@ -70,7 +72,7 @@ fn main() -> u8 {
     return report_error(2, "{e}")
   }
 
-  given = store.read(source) catch e { return report_error(2, e.message) }
+  given = store.read(source).on_steps(options.step) catch e { return report_error(2, e.message) }
   plants = plants_for(given) catch e { return report_error(2, e.message) }
 
   answer = advice.advise(given, plants, options.rounds, options.seed)

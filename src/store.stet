@@ -103,6 +103,19 @@ fn check_condition_names(conditions: [Condition]) {
   }
 }
 
+// The same store, with controllers that only take start times on these steps.
+pub fn Store.on_steps(self, step: defrosts.Step) -> Store {
+  cases = @cases.map(case => {
+    rule = case.defrosts.on_steps(step) else fail Invalid {
+      message: "{case.name}: its defrosts and their gaps don't fit in a day with --step {step}",
+    }
+
+    Case { ..case, defrosts: rule }
+  })
+
+  Store { ..self, cases }
+}
+
 // The conditions that are judged. The first changes nothing, and so has the store's own values.
 pub fn Store.all_conditions(self) -> List<Condition> {
   var all: List<Condition> = [Condition { name: usual_name }]

@@ -39,6 +39,23 @@ test "defrosts have to fit in a day, counting the gap across midnight" {
     == `"cases[0].defrosts": these defrosts and their gaps don't fit in a day`
 }
 
+test "they have to fit on the steps too, where each gap runs on to a step" {
+  var store = samples.small_market(3)
+  store.cases[1].defrosts = defrosts.Rule { per_day: 5, minutes: 35, min_gap_minutes: 250 }
+  expect store.on_steps(1) == store
+  expect store.on_steps(15).cases.all(case => case.defrosts.step == 15)
+
+  store.cases[1].defrosts = defrosts.Rule { per_day: 5, minutes: 35, min_gap_minutes: 251 }
+  expect store.on_steps(12).cases.all(case => case.defrosts.step == 12)
+  expect store.on_steps(15) fails Invalid {
+    message: "Yogurt: its defrosts and their gaps don't fit in a day with --step 15",
+  }
+}
+
+test "the store file can't give a case a step" {
+  expect complaint(`"per_day": 4,`, `"per_day": 4, "step": 5,`).contains("cases[0].defrosts")
+}
+
 test "cases need different names, and have to be colder than the store" {
   expect complaint("Yogurt", "Milk") == "two cases are named Milk"
   expect complaint(`"temperature_c": 21`, `"temperature_c": 3`)

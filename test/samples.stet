@@ -1,6 +1,6 @@
 // Stores for the modules' tests and for the scripts.
 import random
-import /src/defrosts { Rule, Times, Timetable }
+import /src/defrosts { Rule, Step, Times, Timetable }
 import /src/outcome { Outcome }
 import /src/plain
 import /src/plant { Plant, plants_for }
@@ -67,6 +67,17 @@ pub fn plant_of(store: Store) -> Plant {
 
 pub fn plants_of(store: Store) -> List<Plant> {
   plants_for(store) catch e { panic("{e.message}") }
+}
+
+pub fn on_steps(store: Store, step: Step) -> Store {
+  store.on_steps(step) catch e { panic("{e.message}") }
+}
+
+// A step that all the store's defrosts fit on. It's only one minute if they fit on no other.
+pub fn any_step(store: Store, edit rng: random.Rng) -> Step {
+  longer: List<Step> = [2, 3, 4, 5, 6, 10, 12, 15, 20, 30, 60]
+  fitting = longer.filter(step => store.cases.all(case => case.defrosts.on_steps(step) is not none))
+  rng.choice(fitting) else 1
 }
 
 // Each leaves some of the store's values alone, and may be easier or harder than it.
