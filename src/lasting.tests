@@ -1,6 +1,6 @@
 import /test/samples {
-  all_together, any_store, any_timetable, heaterless_freezer, plain_outcome, plain_total, plant_of,
-  plants_of, small_market, total_of, with_any_conditions,
+  all_together, any_store, any_timetable, heaterless_freezer, on_steps, plain_outcome, plain_total,
+  plant_of, plants_of, small_market, total_of, with_any_conditions,
 }
 
 test "the outcome is the plain one of twelve weeks, and no worse than the start's" (seed: u64) {
@@ -36,6 +36,14 @@ test "if none lasts, the fewest minutes over in twelve weeks come first" {
   (plant, start) = (plant_of(store), all_together(store))
   found = best_candidate([plant], store.defrost_rules(), start, 2, 1)
   expect 0 < found.outcome.minutes_over[0] < plain_outcome(plant, start, 12).minutes_over[0]
+}
+
+test "it goes on looking among timetables that are on the steps" {
+  store = on_steps(heaterless_freezer(40.0), 15)
+  (plant, start) = (plant_of(store), all_together(store))
+  found = best_candidate([plant], store.defrost_rules(), start, 2, 1)
+  expect found.timetable() != start and found.timetable()[0].starts.all(time => time % 15 == 0)
+  expect found.outcome == plain_outcome(plant, found.timetable(), 12)
 }
 
 test "a staggered timetable that lasts isn't passed over" {

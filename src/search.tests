@@ -1,7 +1,8 @@
 import ./lanes
 import ./outcome { Outcome }
 import /test/samples {
-  any_store, plain_total, plant_of, plants_of, small_market, supermarket, with_any_conditions,
+  any_step, any_store, on_steps, plain_total, plant_of, plants_of, small_market, supermarket,
+  with_any_conditions,
 }
 import ./store { Store }
 
@@ -26,6 +27,16 @@ test "the first timetable has the cases take turns" {
   rule = Rule { per_day: 2, minutes: 30, min_gap_minutes: 60 }
   expect staggered([rule, rule, rule]).map(times => times.starts)
     == [[0, 720], [240, 960], [480, 1200]]
+}
+
+test "on steps, each of its starts is moved back to the step at or before it" (seed: u64) {
+  var rng = random.new(seed)
+  store = any_store(edit rng)
+  step = any_step(store, edit rng)
+  moved = staggered(on_steps(store, step).defrost_rules())
+  for index, times in staggered(store.defrost_rules()) {
+    for at, start in times.starts { expect moved[index].starts[at] == start / step * step }
+  }
 }
 
 test "a defrost is moved even if a step is longer than the shortest reach" {
@@ -127,4 +138,12 @@ test "the search finds what a plain one does, with shortcuts in several conditio
   var rng = random.new(1), store = supermarket(16, 0.95, edit rng)
   for edit case in store.cases { case.food_limit_c += 1.0 }
   expect_same_as_plain(3, with_any_conditions(store, 2, edit rng), 1)
+}
+
+// With long steps, many cases start together, and a move may give a case the times that it had.
+test "the search finds what a plain one does, with shortcuts on steps" {
+  set_time_limit(120s)
+  var rng = random.new(1), store = supermarket(16, 0.95, edit rng)
+  for edit case in store.cases { case.food_limit_c += 1.0 }
+  expect_same_as_plain(3, on_steps(with_any_conditions(store, 1, edit rng), each(15, 60)), 1)
 }
