@@ -20,8 +20,40 @@ pub Rule is Json { skip step }
 
 // The same defrosts and gap, on these steps. It's none if they then don't fit in a day.
 pub fn Rule.on_steps(self, step: Step) -> Rule? {
+  claim if result is some(rule) { rule.is_on_steps(self, step) }
+
   if @per_day * @spacing().round_up(step) > minutes_per_day { return none }
   Rule { ..self, step }
+}
+
+pub spec fn Rule.is_on_steps(self, given: Rule, step: Int) -> Bool {
+  (@per_day, @minutes, @min_gap_minutes, @step)
+    == (given.per_day, given.minutes, given.min_gap_minutes, step)
+}
+
+// The harm: a rule is refused, though some times on the steps would keep it. They're in order here.
+pub proof fn no_possible_rule_is_refused(rule: Rule, step: Step, starts: [Int]) {
+  require starts.size == rule.per_day, are_spaced_on_steps(starts, rule.spacing(), step)
+  require starts[0] + 1440 - starts[starts.size - 1] >= rule.spacing()
+  claim rule.on_steps(step) is not none
+
+  each_takes_whole_steps(starts + [starts[0] + 1440], rule.spacing(), step, starts.size)
+}
+
+spec fn are_spaced_on_steps(starts: [Int], spacing: Int, step: Step) -> Bool {
+  (every start in starts { start % step == 0 })
+    and every i in 1..starts.size { starts[i] - starts[i - 1] >= spacing }
+}
+
+proof fn each_takes_whole_steps(starts: [Int], spacing: Size, step: Step, count: Int) {
+  require are_spaced_on_steps(starts, spacing, step), 0 <= count < starts.size
+  decreases count
+  claim starts[count] - starts[0] >= count * spacing.round_up(step)
+
+  if count > 0 {
+    each_takes_whole_steps(starts, spacing, step, count - 1)
+    prove starts[count] - starts[count - 1] >= spacing.round_up(step) by { cases step }
+  }
 }
 
 // The least time from one start to the next.
@@ -61,14 +93,31 @@ pub proof fn gap_is_always_kept(times: Times, i: Size, day_i: Int, j: Size, day_
 // Spreads the defrosts over the day from `first`, and moves each back to the step at or before it.
 pub fn Times.evenly_spaced(rule: Rule, first: DayMinute = 0) -> Times {
   claim result.rule == rule
+  claim every i in 0..rule.per_day {
+    0 <= (first + i * (1440 / rule.per_day)) % 1440 - result.starts[i] < rule.step
+  }
 
   interval = minutes_per_day / rule.per_day
-  starts = List.filled_by(rule.per_day, i => {
-    exact = after(first, i * interval)
-    DayMinute(exact - exact % rule.step)
-  })
+  starts = List.filled_by(rule.per_day, i => moved_back(after(first, i * interval), rule.step))
+
+  spec spacing = rule.spacing().round_up(rule.step)
+  prove spacing <= interval
+  prove every j in 0..rule.per_day {
+    every i in 0..j { are_apart(starts[i], starts[j], spacing) }
+  } by {
+    prove interval <= j * interval - i * interval <= minutes_per_day - interval
+    whole_steps_are_kept(after(first, i * interval), after(first, j * interval), spacing, rule.step)
+  }
 
   Times { rule, starts }
+}
+
+fn moved_back(start: DayMinute, step: Step) -> DayMinute { start - start % step }
+
+// Moving two starts back may bring them closer, but takes no whole step from between them.
+proof fn whole_steps_are_kept(a: DayMinute, b: DayMinute, spacing: Size, step: Step) {
+  require are_apart(a, b, spacing), spacing % step == 0
+  claim are_apart(moved_back(a, step), moved_back(b, step), spacing) by { cases step }
 }
 
 // Makes every defrost later by the same number of steps, or earlier if that's negative.

@@ -33,13 +33,27 @@ fn print_for_exit(text: Str, exit_code: u8) -> u8 {
 }
 
 fn main() -> u8 {
-  // The advice is for the store that was read, and for the plants that were made from it.
+  // The advice is for the store that was read, put on steps, and for the plants made from that.
   claim before advice.advise(given, plants, _, _) {
     last store.read returned read
-      and identical(read, given)
+      and last store.Store.on_steps(written, _) returned stepped
+      and identical((written, stepped), (read, given))
       and last plants_for(from) returned made
       and identical(from, given)
       and identical(made, plants)
+  }
+
+  // The step is the one that the command line asked for, and each of the advice's starts is on it.
+  claim before store.Store.on_steps(_, step) {
+    last cli.read<Options> returned asked and step == asked.step
+  }
+
+  claim every cli.read<Options> returned asked {
+    every advice.advise(_, _, _, _) returned answer {
+      every times in answer.timetable {
+        every start in times.starts { start % asked.step == 0 }
+      }
+    }
   }
 
   // Unless output was lost, that advice is all that's printed, and it decides the exit code.
@@ -55,12 +69,13 @@ fn main() -> u8 {
   // With no advice it exits with 2, unless the command line was only a request for help, or wrong.
   claim advice.advise called or result == 2 or cli.read<Options> failed _
 
-  // A store is only refused if it can't be read, or is invalid.
+  // A store is only refused if it can't be read, is invalid, or doesn't fit on the steps.
   claim advice.advise called
     or cli.read<Options> failed _
     or io.reader_or_stdin failed _
     or io.Reader.read_all failed _
     or store.read failed _
+    or store.Store.on_steps failed _
     or plants_for failed _
 
   options = cli.read<Options>("defrost", prints_help: false) catch e {

@@ -105,6 +105,16 @@ fn check_condition_names(conditions: [Condition]) {
 
 // The same store, with controllers that only take start times on these steps.
 pub fn Store.on_steps(self, step: defrosts.Step) -> Store {
+  claim fails == any case in @cases { case.defrosts.on_steps(step) is none }
+  claim if succeeds {
+    identical(Store { ..result, cases: @cases }, self)
+      and result.cases.size == @cases.size
+      and every i, case in result.cases {
+        case.defrosts.is_on_steps(@cases[i].defrosts, step)
+          and identical(Case { ..case, defrosts: @cases[i].defrosts }, @cases[i])
+      }
+  }
+
   cases = @cases.map(case => {
     rule = case.defrosts.on_steps(step) else fail Invalid {
       message: "{case.name}: its defrosts and their gaps don't fit in a day with --step {step}",
