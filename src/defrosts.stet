@@ -101,11 +101,12 @@ pub fn Times.evenly_spaced(rule: Rule, first: DayMinute = 0) -> Times {
   starts = List.filled_by(rule.per_day, i => moved_back(after(first, i * interval), rule.step))
 
   spec spacing = rule.spacing().round_up(rule.step)
+
+  // The rule fits in a day, so the interval has room for its spacing in whole steps.
   prove spacing <= interval
   prove every j in 0..rule.per_day {
     every i in 0..j { are_apart(starts[i], starts[j], spacing) }
   } by {
-    prove interval <= j * interval - i * interval <= minutes_per_day - interval
     whole_steps_are_kept(after(first, i * interval), after(first, j * interval), spacing, rule.step)
   }
 
