@@ -28,7 +28,7 @@ The times repeat every day. The search starts with evenly staggered defrosts, wh
 peak at 25.6 kW and let some food get too warm. Each round varies the best timetables into 64 more,
 and runs the first week of each in SIMD lanes. `--rounds N` sets how many rounds (500), `--seed N`
 takes another path, and `-` reads the store from standard input. `--rounds 0` shows the staggered
-timetable.
+timetable. `--step N` gives [start times that a controller can be set to](#steps).
 
 The best timetable is then run for twelve weeks, and every printed figure covers all twelve. If it's
 safe in its first week but fails later, the search goes on from it, and now runs each variation for
@@ -48,6 +48,22 @@ cross a limit, and peak several percent higher.
 
 **Only twelve weeks are judged.** No two weeks are quite alike, even in the model, and a thirteenth
 may go over. If there's a warning about frost, later weeks can be far warmer.
+
+## Steps
+Many controllers only take start times in steps of 5, 10 or 15 minutes. **Don't round a timetable by
+hand,** since that can take food over its limit. Ask for one that's on the steps:
+
+    tmp/defrost examples/market.json --step 15
+
+Every defrost in the store then starts a whole number of steps after midnight. It keeps its length,
+so it may end between steps. The step is 1 (the default), 2, 3, 4, 5, 6, 10, 12, 15, 20, 30 or 60
+minutes. The search starts from the staggered timetable, with each start moved back to the step at
+or before it, and only makes moves of whole steps. So the verdict and the figures are those of the
+times that are printed.
+
+No gap is shortened to reach a step. Five defrosts of 35 minutes with gaps of 250 fit in a day, but
+on steps of 30 they'd have to start 300 minutes apart, and don't. Such a store is refused with exit
+code 2, and the error names the case.
 
 ## Conditions
 A store isn't the same all year, and a timetable that suits one season may fail in another. Name
@@ -169,6 +185,9 @@ long. [test/supermarket.awk](test/supermarket.awk) makes the first two stores of
 | 120 cases in four conditions, with less to spare | 9 to 37 s | 38 MB |
 | The same, with compressors that are short for nearly half of one | 55 s | 45 MB |
 
+A round on steps takes about as long, unless they leave the compressors short. With `--step 60`, so
+many defrosts end together that the store of 0.5 s takes 1.7 s, and the one of 22 s takes 52 s.
+
 ## What's proved and what's tested
 The proofs are about runs that give an answer. They don't rule out a panic, and say nothing of time,
 or of any week after the twelfth.
@@ -178,6 +197,7 @@ The plain simulation and each fast method are proved to follow it, rounding incl
 Proved of the answer:
 - Every case has exactly its required defrosts each day, and keeps its minimum gap between any two
   of them, even across midnight.
+- Every start is on a step of the size that was asked for, whether or not it's recommended.
 - Each condition's minutes over, warmest moments, peak and minutes short are the plain simulation's,
   for twelve weeks of the answer's timetable in that condition alone.
 - That timetable is recommended exactly when the plain simulation has no minute over in any case or
@@ -190,7 +210,9 @@ Proved of the answer:
 - Otherwise the search goes on. No timetable that it runs for twelve weeks has fewer minutes over in
   them than the answer, or as few and a lower peak. So if any lasts, one is recommended. They include
   the first search's best and the staggered one, and it only gives up after all its rounds.
-- A store that's read, and passes its checks, is never refused after that.
+- A store that's read, and passes its checks, is never refused after that. It's refused for its step
+  only if a case has no times on those steps that keep its defrosts and gaps. The step changes
+  nothing else in the store.
 - A plant is simulated for the store's own values, and then one for each condition that was read.
   Each has the cases that were read, in their order, each with its own limit, thermostat, cooling
   and heater, and has its condition's temperature, hours and compressors. Putting a condition's
@@ -228,7 +250,10 @@ Only tested:
   that lasts, at under 24 kW. For the sample with conditions, the default seed finds one below the
   staggered 29.7 kW, and [slow/seeds.sh](slow/seeds.sh) checks that at least eight of those ten find
   one. All ten do, at 26.3 to 31.0 kW.
-- The search stops 50 rounds after it finds one that lasts, and `--rounds 0` shows the staggered one.
+- On steps of 5 and of 15, [test/steps.sh](test/steps.sh) checks that at least eight of those seeds
+  give the sample a recommendation under 25 kW. All ten do, at 22.5 to 24.5 kW.
+- The search stops 50 rounds after it finds one that lasts, and `--rounds 0` shows the staggered one,
+  moved back to the steps.
 - Real stores do take the shortcuts, and no search panics. [checks/rounds.stet](checks/rounds.stet)
   follows twelve generated supermarkets for 40 or 120 rounds each, beside a search with no
   shortcuts, and compares every round's survivors and records. It then follows each for half as
