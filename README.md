@@ -189,10 +189,10 @@ A round on steps takes about as long, unless they leave the compressors short. W
 many defrosts end together that the store of 0.5 s takes 1.7 s, and the one of 22 s takes 52 s.
 
 ## What's proved and what's tested
-The proofs are about runs that give an answer. They don't rule out a panic, and say nothing of time,
-or of any week after the twelfth.
-They go through [src/model.stet](src/model.stet), which describes the weeks once more for the prover.
-The plain simulation and each fast method are proved to follow it, rounding included.
+The proofs are about the simulated store, in runs that give an answer. They don't rule out a panic,
+and say nothing of how long a run takes, or of any week after the twelfth. The *plain simulation* is
+[the model above](#the-model), with no shortcuts. It and each fast method are proved to follow one
+description of the weeks, [src/model.stet](src/model.stet), rounding included.
 
 Proved of the answer:
 - Every case has exactly its required defrosts each day, and keeps its minimum gap between any two
@@ -203,36 +203,37 @@ Proved of the answer:
 - That timetable is recommended exactly when the plain simulation has no minute over in any case or
   condition. Its food is then within the limit that was read, to 0.00001 °C, in every minute of
   twelve weeks in a row, in every condition.
-- The search's best timetable is the answer, unless it's safe in every condition's first week, fails
-  later in one, and `--rounds` isn't 0. No timetable that was tried has fewer minutes over in its
-  first weeks, or as few and a lower peak. Here and below, minutes over are those of all conditions
-  together, and the peak is the highest in any.
-- Otherwise the search goes on. No timetable that it runs for twelve weeks has fewer minutes over in
-  them than the answer, or as few and a lower peak. So if any lasts, one is recommended. They include
-  the first search's best and the staggered one, and it only gives up after all its rounds.
-- A store that's read, and passes its checks, is never refused after that. It's refused for its step
-  only if a case has no times on those steps that keep its defrosts and gaps. The step changes
-  nothing else in the store.
-- A plant is simulated for the store's own values, and then one for each condition that was read.
-  Each has the cases that were read, in their order, each with its own limit, thermostat, cooling
-  and heater, and has its condition's temperature, hours and compressors. Putting a condition's
-  values in place of the store's, working out the other coefficients, which is where humidity comes
-  in, and turning the hours into minutes, are only tested.
 - The report on that answer is all that's printed. It begins with "Recommended" and the exit code
   is 0 if the timetable is recommended, and otherwise with "NOT RECOMMENDED" and 1. If it couldn't
-  be written, the code is 3. The rest of its wording, and its tables with their totals and highest
-  figures, are only tested.
+  be written, the code is 3. That the rest of it shows the answer's times and figures is only tested.
+
+Proved of which timetable is chosen. One is *better* than another if it has fewer minutes over in
+all conditions together, or as few and a lower peak, taking the highest in any condition.
+- The search finds a timetable, and none that it tried is better **in the first week.**
+- That one is the answer if it lasts twelve weeks, if it fails in its first, or if there are no
+  rounds. **Over twelve weeks, another that was tried may be better,** even the staggered one, which
+  `--rounds 0` shows.
+- Otherwise the search goes on, and no timetable that it runs for twelve weeks is better in them
+  than the answer. Those include the first search's best and the staggered one. If any of them
+  lasts, the answer is recommended, and the search only gives up after all its rounds.
+
+Proved of the store, once it's read:
+- It's simulated with its own values, and then in each of its conditions. Every simulation has all
+  the cases, in their order, each with its own limit, thermostat, cooling and heater.
+- A step is refused for a store only if some case has no times on it that keep its defrosts and
+  gaps. The step changes nothing else in the store.
+- A store that fits the step, and passes the checks on its values, is never refused.
 
 Proved of the search, for every round that compares first weeks, and by all three methods:
 - A timetable that's ranked has the plain simulation's minutes over in each case, and its exact peak,
   in every condition.
-- A variation is dropped early only if four others are better in the plain simulation. Each one
-  either survives the round, or leaves four survivors that are as good, and so does each earlier
-  survivor. Which of two equally good ones survives is only tested.
+- A variation is dropped early only if four others are better in the plain simulation. Up to four
+  timetables survive a round, and none that's left out is better than any of them. Which of two
+  equally good ones survives is only tested.
 - Survivors are ranked by minutes over and then by peak, so the first has no more minutes over than
   any variation of its round, whatever their peaks.
 - The shortcuts' bounds on rounding hold ([src/rounding.stet](src/rounding.stet),
-  [src/sums.stet](src/sums.stet)), and in the hot loops frost never takes cooling below zero. A plant
+  [src/sums.stet](src/sums.stet)), and in the hot loops frost never takes cooling below zero. A store
   that's outside those bounds, with a coil that frost blocks within minutes or over 100,000 cases,
   is run in batches.
 
@@ -243,13 +244,17 @@ Checked on every run, in every condition. If either fails, there's no answer.
 
 Only tested:
 - The physics, against figures worked out by hand, and that its numbers stay finite.
-- Reading the store file, and refusing a bad one.
+- Reading the store file, and that its checks pass a good store and refuse a bad one.
+- Putting a condition's values in place of the store's, turning opening hours into minutes, and
+  working out a case's heat gains, heat capacities and frost, which is where humidity comes in.
+- That `--rounds` and `--seed` reach the search as they were given.
 - The time of the peak, which of two tied moments or conditions is given, and the warning about frost.
-- The search lowers the peak, and gives the same answer on one core as on several. It needn't find
-  the best timetable there is, or one that lasts. For the sample, each of seeds 1 to 10 finds one
-  that lasts, at under 24 kW. For the sample with conditions, the default seed finds one below the
-  staggered 29.7 kW, and [slow/seeds.sh](slow/seeds.sh) checks that at least eight of those ten find
-  one. All ten do, at 26.3 to 31.0 kW.
+- The search gives the same answer on one core as on several.
+- It finds good timetables for the samples. It needn't find the best there is, or one that lasts,
+  or lower the peak. For the sample, each of seeds 1 to 10 finds one that lasts, at under 24 kW. For
+  the sample with conditions, the default seed finds one below the staggered 29.7 kW, and
+  [slow/seeds.sh](slow/seeds.sh) checks that at least eight of those ten seeds find one that lasts.
+  All ten do, at 26.3 to 31.0 kW.
 - On steps of 5 and of 15, [test/steps.sh](test/steps.sh) checks that at least eight of those seeds
   give the sample a recommendation under 25 kW. All ten do, at 22.5 to 24.5 kW.
 - The search stops 50 rounds after it finds one that lasts, and `--rounds 0` shows the staggered one,
