@@ -48,3 +48,48 @@ README.md names each of these gaps, and each could hurt a user.
 6. **Is a saving that only the meter sees enough?** The supermarket's peak falls from 301.8 to
    296.4 kW by the clock's quarter hours, as an earlier ticket settled, but over any 15 minutes it
    rises from 301.9 to 302.6 kW.
+
+## 2027-01-08, at 7d63af9
+No new bug. This review looked where the one above didn't: the physics, whole searches of large
+stores, and the gaps that it left untried. The code is the same, so its bug and questions stand.
+
+### Tried
+- The physics. Steady temperatures with too little cooling, and with the heater always on, match a
+  heat balance by hand. The sample's frost is 86 to 97% of the moisture that gets in. The sample at
+  64 times and a 64th of its size gets the same times and temperatures.
+- 128 searches of 500 rounds, on 12 to 200 cases that differ in size by up to 10,000 times, with
+  compressors from short to ample. None panicked, and each verdict, peak and case's minutes over
+  matched a throwaway simulation. That simulation also gave the figures below that no option prints.
+- Stores with a known answer: the samples and the supermarket, with limits 0.01 °C above a known
+  timetable's warmest, and up to 30 copies of the sample. All were recommended, but see question 7.
+- About 800 small stores with more rounds against fewer, conditions in reverse, and a condition
+  that changes nothing.
+- Sealed cases, stores that never open or never close, 0% and 100% humidity, 1 to 1,440 defrosts a
+  day, the least and greatest seeds, and a file with a byte order mark and CRLF.
+
+### For the owner to decide
+7. **Should the search try harder before it says NOT RECOMMENDED?** README.md allows it to miss a
+   safe timetable, but then tells the engineer to mend a case, which may need no mending.
+   - Take the sample's Milk, Cheese and Salads, with limits 0.2 °C lower, 11 kW and `--step 5`.
+     `--rounds` 10, 25, 50 and 100 each give a recommendation, but the default 500 ends 12 minutes
+     over. Seeds 2 to 20 all succeed. Of 99 small stores that failed, only this passed in fewer rounds.
+   - Take 15 copies of the sample's cases, with limits 0.2 °C lower and 450 kW. Five of seeds 1 to 10
+     fail. The default ends 3,138 minutes over in 22 cases, and 487 over with `--rounds 5000`. Yet
+     one copy's recommendation, repeated 15 times, is safe.
+8. **Does `heat_gain_w_per_c` have to include the warmth of the air that gets in?** README.md doesn't
+   say so, but `air_exchange_m3_per_h` only brings moisture: at 15% humidity, 0 and 1,000,000 give the
+   same report. Milk's 150 m³ an hour would bring about 50 W per °C. Milk alone is recommended with
+   its 130, and is 2,191 minutes over with 180, so leaving the air out errs on the unsafe side.
+9. **Should a timetable hold when the clock is off, or the weather changes?** With every defrost a
+   minute late, the sample's is 34 minutes over. An hour late, as on a controller that misses summer
+   time, it's 1,711 over. README.md doesn't mention clocks. It does say that a change of condition
+   isn't judged, and the timetable for examples/seasons.json is 27 minutes over in six weeks of Usual
+   and then six of Dry spell.
+10. **Should the heaters count?** The peak leaves them out, so the search may run them together. In
+    the sample their busiest quarter hour rises from the staggered 2.3 kW to 4.4, and to over 6.6 with
+    `--seed 6`. If a kW of electricity gives 2.5 kW of cooling, the staggered timetable draws 10.0 kW
+    at most, and those of seeds 1 to 10 draw 9.9 to 11.2. An electricity meter would see no saving.
+11. **Should a coil above 0 °C get a warning?** Take the sample's Cheese alone as a wine cabinet, with
+    a setpoint of 12 °C, a limit of 16, `blocking_frost_kg` 3 and one defrost of 20 minutes. Its coil
+    is at 4 °C, yet frost puts it 61,516 minutes over, and the report doesn't mention frost. With
+    `blocking_frost_kg` 1000000 it's recommended.
