@@ -348,6 +348,17 @@ test "a case that can't be simulated is refused" with scenarios {
   }
 }
 
+test "so is one whose heat gain leaves out the warmth of the air that gets in" with scenarios {
+  var given = small_market(1)
+  given.cases[0].cooling_kw = 3.0
+  given.cases[0].heat_gain_w_per_c = 30.0
+  expect run_on(given, "") == CommandResult {
+    exit_code: 2,
+    stderr: "defrost: Milk: heat_gain_w_per_c must be at least a third of air_exchange_m3_per_h, "
+      + "since it includes that air's warmth\n",
+  }
+}
+
 test "a missing file, bad JSON and a bad option exit with 2" with scenarios {
   scenarios.run(main, autostart: false, () => {
     expect run_command("x")
