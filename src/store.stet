@@ -62,6 +62,13 @@ pub Store is Json
 pub data Invalid { message: Text }
 
 pub fn read(source: [u8]) -> Store {
+  // No case gains less heat than its incoming air alone would bring, to twelve digits.
+  claim if succeeds {
+    every case in result.cases {
+      case.heat_gain_w_per_c >= 0.333333333333 * case.air_exchange_m3_per_h
+    }
+  }
+
   store = json.decode_strict<Store>(source) catch e { fail Invalid { message: message_for(e) } }
   check_condition_names(store.conditions)
 

@@ -1,3 +1,4 @@
+import random
 import /test/samples
 
 // Reads the sample with some of its text replaced, and returns the complaint.
@@ -60,6 +61,24 @@ test "cases need different names, and have to be colder than the store" {
   expect complaint("Yogurt", "Milk") == "two cases are named Milk"
   expect complaint(`"temperature_c": 21`, `"temperature_c": 3`)
     == "Cheese: setpoint_c must be below the store's temperature_c"
+}
+
+// Salads, the last case, with a gain and an air exchange that are written as these many millionths.
+fn complaint_about_gain(gain: Int, air: Int) -> Text {
+  complaint(
+    `"heat_gain_w_per_c": 125, "air_exchange_m3_per_h": 140`,
+    `"heat_gain_w_per_c": ` + "{gain}e-6, " + `"air_exchange_m3_per_h": ` + "{air}e-6",
+  )
+}
+
+test "a gain is refused just when it's below a third of the air exchange, as written" (seed: u64) {
+  var rng = random.new(seed)
+  third = rng.between(2, 333) * Int(10).pow(rng.between(3, 9))
+  expect complaint_about_gain(third, 3 * third) == "none"
+  expect complaint_about_gain(third, rng.below(3 * third)) == "none"
+  for gain in [third - 1, rng.between(1000, third - 1)] {
+    expect complaint_about_gain(gain, 3 * third).starts_with("Salads: heat_gain_w_per_c")
+  }
 }
 
 test "a damaged file is read or refused, without a panic" (position: u16, new_byte: u8?) {
