@@ -37,6 +37,8 @@
   written.
 - If a food's temperature stops being a number, the program panics and gives no answer. No store
   file is known to cause that.
+- A heat gain is compared with a third of the air exchange to about 15 digits, so 0.7 is exactly a
+  third of 2.1. It's the gain as written that counts, whatever `closed_gain_percent` is.
 - Only the food has a limit. The air may be warmer.
 - Different cases may defrost together.
 - Only `--step` sets the step. In the store file, `step` is an unknown field.

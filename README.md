@@ -132,7 +132,7 @@ It's JSON, as in [examples/market.json](examples/market.json). Unknown fields ar
 | `setpoint_c`, `differential_c` (2) | Cooling stops at the setpoint, and starts when the air is that much warmer |
 | `food_limit_c` | The food may never be warmer than this |
 | `cooling_kw` | What a clean coil draws |
-| `heat_gain_w_per_c` | Heat that leaks in, for each degree that the store is warmer than the case |
+| `heat_gain_w_per_c` | Heat that leaks in, for each degree that the store is warmer than the case. It includes the warmth of the air that gets in |
 | `air_exchange_m3_per_h` | Store air that gets in, whose moisture becomes frost |
 | `closed_gain_percent` (100) | What's left of those two while the store is closed |
 | `case_kj_per_c` | The heat capacity of the air, shelves and coil. If it's too small for one-minute steps, the error says how much is needed |
@@ -140,6 +140,11 @@ It's JSON, as in [examples/market.json](examples/market.json). Unknown fields ar
 | `blocking_frost_kg` | The frost that would stop all cooling. Less frost cuts it in proportion |
 | `heater_kw` (0) | The defrost heater. With none, only the case's air melts the frost |
 | `defrosts` | `per_day`, the `minutes` that each lasts, and `min_gap_minutes` from one's end to the next's start |
+
+**Count the incoming air in `heat_gain_w_per_c`.** Its warmth is about 1 for every 3 of
+`air_exchange_m3_per_h`, so a case with 30 for its walls and 150 m³ an hour needs 80. A case whose
+gain is less than a third of its air exchange is refused with exit code 2, and exactly a third is
+allowed. That can't catch every gain that's too low: walls of 60 would pass without the air's 50.
 
 ## The model
 [src/plain.stet](src/plain.stet) steps through twelve weeks of Monday to Sunday a minute at a time,
@@ -220,6 +225,7 @@ all conditions together, or as few and a lower peak, taking the highest in any c
 Proved of the store, once it's read:
 - It's simulated with its own values, and then in each of its conditions. Every simulation has all
   the cases, in their order, each with its own limit, thermostat, cooling and heater.
+- No case's heat gain is less than a third of its air exchange, to twelve digits.
 - A step is refused for a store only if some case has no times on it that keep its defrosts and
   gaps. The step changes nothing else in the store.
 - A store that fits the step, and passes the checks on its values, is never refused.

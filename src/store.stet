@@ -21,7 +21,7 @@ pub data Case {
   food_limit_c: Celsius,
   cooling_kw: Positive,                  // with a clean coil
   heat_gain_w_per_c: Positive,           // for each degree that the store is warmer than the case
-  air_exchange_m3_per_h: Amount,         // store air that gets in, and brings its moisture
+  air_exchange_m3_per_h: Amount,         // brings moisture. Its warmth is part of the heat gain.
   closed_gain_percent: Percent = 100.0,  // what's left of both under night blinds
   case_kj_per_c: Positive,               // the heat capacity of the air, shelves and coil
   food_kj_per_c: Positive,
@@ -77,6 +77,7 @@ pub fn read(source: [u8]) -> Store {
   for case in store.cases {
     if names.has(case.name) { fail Invalid { message: "two cases are named {case.name}" } }
     names.add(case.name)
+    check_gain(case)
     for condition in conditions {
       if case.setpoint_c >= (condition.temperature_c else store.temperature_c) {
         fail Invalid {
@@ -93,6 +94,17 @@ pub fn read(source: [u8]) -> Store {
 // A case's field is an easy thing to try in a condition, so there an unknown field is always named.
 fn message_for(e: json.Error) -> Text {
   if e.path.starts_with("conditions[") { e.public_message() } else { "{e}" }
+}
+
+// A cubic meter of air an hour brings about a third of a watt for each degree. Exactly a third has
+// to pass, though as floats three times 0.7 is less than 2.1.
+fn check_gain(case: Case) {
+  if 3.0 * case.heat_gain_w_per_c < case.air_exchange_m3_per_h * (1.0 - 1e-15) {
+    fail Invalid {
+      message: "{case.name}: heat_gain_w_per_c must be at least a third of air_exchange_m3_per_h, "
+        + "since it includes that air's warmth",
+    }
+  }
 }
 
 fn check_condition_names(conditions: [Condition]) {
