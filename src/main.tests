@@ -148,6 +148,43 @@ test "a warning about frost doesn't stop a recommendation" with scenarios {
   expect run_on(heaterless_freezer(200.0), "--rounds 0") == CommandResult { stdout }
 }
 
+test "a case that's set above 8 °C gathers no frost, and one at exactly 8 °C does" with scenarios {
+  produce = store.Case {
+    ..market().cases[2],
+    name: "Produce",
+    setpoint_c: 9.0,
+    food_limit_c: 16.0,
+    heater_kw: 3.0,
+    defrosts: Rule { per_day: 4, minutes: 30, min_gap_minutes: 120 },
+  }
+
+  wine = store.Case {
+    ..produce,
+    name: "Wine",
+    setpoint_c: 12.0,
+    blocking_frost_kg: 3.0,
+    heater_kw: 0.0,
+    defrosts: Rule { per_day: 1, minutes: 20, min_gap_minutes: 120 },
+  }
+
+  eggs = store.Case { ..produce, name: "Eggs", setpoint_c: 8.0 }
+  given = Store { ..market(), cases: [produce, wine, eggs] }
+  stdout = """
+    NOT RECOMMENDED: no timetable was found that keeps all food within its limit for 12 weeks. This came closest.
+
+    Case     Limit °C  Warmest °C  When              Minutes over  Defrosts start at
+    Produce     16.00       16.05  week 1 Sun 18:37            48  00:00 06:00 12:00 18:00
+    Wine        16.00       13.61  week 2 Fri 08:22             0  08:00
+    Eggs        16.00       14.45  week 1 Sun 04:38             0  04:00 10:00 16:00 22:00
+
+    Peak demand: 7.0 kW, over the quarter hour from week 1 Mon 12:30
+    Compressors: 30 kW, short of demand for 0 minutes of the 12 weeks
+
+    """
+
+  expect run_on(given, "--rounds 0") == CommandResult { exit_code: 1, stdout }
+}
+
 test "each condition is judged, and the report says where food is too warm" with scenarios {
   given = seasons()
   stdout = """
