@@ -69,6 +69,16 @@ pub fn advise(store: Store, plants: [Plant], rounds: Size, seed: u64) -> Advice 
     if result.is_recommended { limits_are_as_written(store, plants, result.timetable) }
   }
 
+  // A coil that runs above freezing has no frost at any minute, in any condition.
+  claim every c in 0..plants.size {
+    model = Model { plant: plants[c], timetable: result.timetable }
+    every i in 0..store.cases.size {
+      if store.cases[i].setpoint_c > 8.0 {
+        every time in 0..end_of(judged_weeks) + 1 { model.state(i, time).heat.frost == 0.0 }
+      }
+    }
+  }
+
   rules = store.defrost_rules()
   best = search.best_candidate(plants, rules, rounds, seed)
   check_all_lanes(best, summaries_of(plants, best.timetable(), 1))

@@ -1,7 +1,8 @@
 // These check the physics against figures that can be worked out by hand.
+import random
 import sim
 import ./defrosts { Rule }
-import /test/samples { all_together, plant_of, small_market }
+import /test/samples { all_together, any_store, plant_of, small_market }
 import ./store { Case, Store }
 
 fn week_of(store: Store) -> Summary { simulate(plant_of(store), all_together(store), 1) }
@@ -102,6 +103,29 @@ test "frost that the defrosts can't shed chokes the coil and warms the food" {
   store.cases[0].defrosts = Rule { per_day: 1, minutes: 5, min_gap_minutes: 0 }
   case = week_of(store).cases[0]
   expect not case.is_clear_on_sunday and case.warmest_c > 15.0
+}
+
+test "in damp air, a coil frosts just when its setpoint is 8 °C or lower" (seed: u64) {
+  var rng = random.new(seed)
+  var store = Store { ..any_store(edit rng), temperature_c: 30.0, humidity_percent: 90.0 }
+  for edit case in store.cases {
+    case.setpoint_c = rng.choice([8.0, 8.000000001, 16.0 * rng.float()]) else panic("it has three")
+  }
+
+  (plant, timetable) = (plant_of(store), all_together(store))
+  var states = plant.units.map(_ => State { air_c: 25.0, food_c: 25.0 })
+  var has_run = List.filled(states.size, false), has_frosted = List.filled(states.size, false)
+  for minute in 0..minutes_per_day {
+    _ = run_minute_of(plant, timetable, minute, edit states)
+    for index, state in states {
+      if state.is_calling and not is_defrosting(timetable[index], minute) { has_run[index] = true }
+      if state.frost != 0.0 { has_frosted[index] = true }
+    }
+  }
+
+  for index, case in store.cases {
+    expect has_frosted[index] == (has_run[index] and case.setpoint_c <= 8.0)
+  }
 }
 
 test "a coil that was only clear earlier in the week isn't clear on Sunday" {
