@@ -23,6 +23,7 @@
    is recommended or only the closest.
 10. The verdict and every figure are those of the times that are printed. No time is rounded after
     it's simulated.
+11. A case whose setpoint is above 8 °C never has frost.
 
 ## Other rules
 - A condition is simulated at one temperature and humidity throughout, with no deliveries of warm

@@ -153,14 +153,17 @@ frost and thermostats. A running coil chills the air and freezes its moisture, a
 the air. A defrost stops the cooling, and its heat melts the frost before it warms the case. A case
 that's never clear of frost on the last Sunday gets a warning, as later weeks may be worse.
 
+A coil runs 8 °C below its setpoint, so **a case whose setpoint is above 8 °C gathers no frost.** Its
+moisture takes the same share of the cooling as if it froze, and it still gets its defrosts, in which
+any heater only warms the case. At exactly 8 °C it frosts.
+
 When the cases ask for more than the compressors have, each gets the same share of what it asked.
 That can happen for a few minutes even if the peak is below capacity. The peak is the cooling that
 they ask for, and not electrical power, so it leaves out the heaters. It's the average of a quarter
 hour by the clock, as a demand meter counts it, and 15 minutes that straddle two can be higher.
 
-- **A very light case can be warmer than it's shown.** Steps of a minute are coarse near the least
-  `case_kj_per_c`. With 70, the sample's Milk alone is understated by 0.25 °C.
-- **Every coil frosts,** even one that runs above 0 °C.
+**A very light case can be warmer than it's shown.** Steps of a minute are coarse near the least
+`case_kj_per_c`. With 70, the sample's Milk alone is understated by 0.25 °C.
 
 ## Speed
 The search skips only work that can't change its answer. In each round that compares first weeks,
@@ -208,6 +211,7 @@ Proved of the answer:
 - That timetable is recommended exactly when the plain simulation has no minute over in any case or
   condition. Its food is then within the limit that was read, to 0.00001 °C, in every minute of
   twelve weeks in a row, in every condition.
+- A case whose setpoint is above 8 °C has no frost at any minute, in any condition.
 - The report on that answer is all that's printed. It begins with "Recommended" and the exit code
   is 0 if the timetable is recommended, and otherwise with "NOT RECOMMENDED" and 1. If it couldn't
   be written, the code is 3. That the rest of it shows the answer's times and figures is only tested.

@@ -5,7 +5,7 @@ import parallel
 import ./contender { Contender, figures_of }
 import ./defrosts { Times, Timetable }
 import ./lasting
-import ./model { Model, end_of }
+import ./model { Model, end_of, unit_at }
 import ./outcome { Outcome }
 import ./plain { Summary }
 import ./plant { Plant, stand_for }
@@ -71,12 +71,16 @@ pub fn advise(store: Store, plants: [Plant], rounds: Size, seed: u64) -> Advice 
 
   // A coil that runs above freezing has no frost at any minute, in any condition.
   claim every c in 0..plants.size {
-    model = Model { plant: plants[c], timetable: result.timetable }
     every i in 0..store.cases.size {
-      if store.cases[i].setpoint_c > 8.0 {
-        every time in 0..end_of(judged_weeks) + 1 { model.state(i, time).heat.frost == 0.0 }
+      every time in 0..end_of(judged_weeks) + 1 {
+        if store.cases[i].setpoint_c > 8.0 {
+          Model { plant: plants[c], timetable: result.timetable }.state(i, time).heat.frost == 0.0
+        }
       }
     }
+  } by {
+    warm_coil_is_frost_free(store, plants, c, i)
+    Model { plant: plants[c], timetable: result.timetable }.never_frosts(i, time)
   }
 
   rules = store.defrost_rules()
@@ -128,6 +132,12 @@ proof fn limits_are_as_written(store: Store, plants: [Plant], timetable: [Times]
     prove plants[c].units[i].limit_c == F32(store.cases[i].food_limit_c)
     prove food_c <= F32(store.cases[i].food_limit_c)
   }
+}
+
+proof fn warm_coil_is_frost_free(store: Store, plants: [Plant], condition: Int, case: Int) {
+  require stand_for(plants, store), 0 <= condition < plants.size, 0 <= case < store.cases.size
+  require store.cases[case].setpoint_c > 8.0
+  claim unit_at(plants[condition].units, case).is_frost_free(), plants[condition].capacity > 0.0
 }
 
 fn summaries_of(plants: [Plant], timetable: [Times], weeks: WeekCount) -> List<Summary> {

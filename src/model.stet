@@ -294,6 +294,37 @@ pub proof fn Model.spare_case_is_idle(self, case: Int, time: Int) {
   }
 }
 
+pub proof fn Model.never_frosts(self, case: Int, time: Int) {
+  require @unit(case).is_frost_free(), @plant.capacity > 0.0
+  decreases max(time, 0)
+  claim @state(case, time).heat.frost == 0.0
+
+  if time <= 0 {
+    unfold @state(case, time)
+  } else {
+    @never_frosts(case, time - 1)
+    @steps(case, time - 1)
+    @state(case, time - 1).heat.stays_clear(
+      @unit(case),
+      setting_at(@plant, time - 1),
+      @is_defrosting(case, time - 1),
+      @share(time - 1),
+    )
+  }
+}
+
+proof fn Heat.stays_clear(self, unit: Unit, setting: Setting, is_defrosting: Bool, share: F32) {
+  require unit.is_frost_free(), @frost == 0.0, 0.0 <= share <= 1.0
+  claim @next(unit, setting.store_c, setting.is_open, is_defrosting, share).frost == 0.0
+
+  unfold unit.is_frost_free()
+  unfold @next(unit, setting.store_c, setting.is_open, is_defrosting, share)
+  prove unit.heater + unit.frost_contact * (if @air_c > 0.0 { @air_c } else { 0.0 }) >= 0.0
+  prove @asked(unit, false).is_finite()
+  prove (@asked(unit, false) * share).is_finite()
+  prove @asked(unit, false) * share * unit.frosting == 0.0
+}
+
 pub proof fn Model.minutes_over_only_grow(self, time: Int) {
   require 0 <= time <= end_time
   decreases end_time - time

@@ -22,7 +22,7 @@ pub data Unit {
   food_c_per_kj: F32,
   cooling: F32,    // kJ a minute, with a clean coil
   choking: F32,    // the cooling that's lost for each kJ of frost
-  dry_share: F32,  // the share of the cooling that chills the air. The rest freezes its moisture.
+  dry_share: F32,  // the share of the cooling that chills the air. The rest goes on its moisture.
   frosting: F32,   // the frost that each kJ of cooling leaves
   heater: F32,     // kJ a minute
 }
@@ -35,7 +35,8 @@ pub data Plant {
 }
 
 // The plant has the store's cases in their order, each with its own limit, thermostat, coil and
-// heater. The figures that take more working out are only tested.
+// heater, and with no frosting if it's set above 8 °C. The figures that take more working out are
+// only tested.
 pub spec fn Plant.stands_for(self, store: Store) -> Bool {
   @store_c == F32(store.temperature_c)
     and @capacity == F32(store.compressor_kw * 60.0)
@@ -49,6 +50,18 @@ pub spec fn Unit.stands_for(self, case: Case) -> Bool {
     and @cut_in_c == F32(case.setpoint_c + case.differential_c)
     and @cooling == F32(case.cooling_kw * 60.0)
     and @heater == F32(case.heater_kw * 60.0)
+    and if case.setpoint_c > 8.0 { @is_frost_free() }
+}
+
+// The bounds keep out a NaN, which even a frosting of zero would pass on.
+pub spec fn Unit.is_frost_free(self) -> Bool {
+  opaque
+
+  @frosting == 0.0
+    and @cooling.is_finite()
+    and @choking.is_finite()
+    and @heater >= 0.0
+    and 0.0 < @frost_contact < F32.infinity()
 }
 
 pub fn Plant.of(store: Store) -> Plant {
@@ -96,7 +109,9 @@ fn unit_of(store: Store, case: Case) -> Unit {
     }
   }
 
+  // On a coil above freezing, the moisture takes its share of the cooling and then drains away.
   wet_share = wet_share_of(store, case)
+  frozen_share = if case.setpoint_c > coil_drop_c { 0.0 } else { wet_share }
   Unit {
     cut_out_c: F32(case.setpoint_c),
     cut_in_c: F32(case.setpoint_c + case.differential_c),
@@ -109,13 +124,13 @@ fn unit_of(store: Store, case: Case) -> Unit {
     cooling: F32(cooling),
     choking: F32(cooling / (case.blocking_frost_kg * melting_kj_per_kg)),
     dry_share: F32(1.0 - wet_share),
-    frosting: F32(wet_share * melting_kj_per_kg / vapor_to_ice_kj_per_kg),
+    frosting: F32(frozen_share * melting_kj_per_kg / vapor_to_ice_kj_per_kg),
     heater: F32(case.heater_kw * 60.0),
   }
 }
 
-// The share of a case's load, at its setpoint, that comes from freezing the store's moisture. Night
-// blinds cut heat and moisture alike, so it's the same at all hours.
+// The share of a case's load, at its setpoint, that comes from the store's moisture. Night blinds
+// cut heat and moisture alike, so it's the same at all hours.
 fn wet_share_of(store: Store, case: Case) -> F64 {
   in_store = saturated_kg_per_m3(store.temperature_c) * store.humidity_percent / 100.0
   at_coil = saturated_kg_per_m3(case.setpoint_c - coil_drop_c)
