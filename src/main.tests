@@ -82,6 +82,7 @@ test "nor is a cold room whose heavy food warms for weeks" with scenarios {
 
     Peak demand: 1.5 kW, over the quarter hour from week 1 Mon 00:30
     Compressors: 10 kW, short of demand for 0 minutes of the 12 weeks
+    Warning: Cold room never gets down to its setpoint in the last week, so later weeks may be warmer.
 
     """
 
@@ -146,6 +147,66 @@ test "a warning about frost doesn't stop a recommendation" with scenarios {
     """
 
   expect run_on(heaterless_freezer(200.0), "--rounds 0") == CommandResult { stdout }
+}
+
+// Its food is within its limit for twelve weeks, and over it for good from week 14.
+fn slower_cold_room() -> Store {
+  var given = cold_room()
+  edit room = given.cases[0]
+  (room.cooling_kw, room.case_kj_per_c, room.food_kj_per_c) = (1.62, 1000.0, 300_000.0)
+  given
+}
+
+test "nor does a warning that a case never gets down to its setpoint" with scenarios {
+  stdout = """
+    Recommended timetable: all food stays within its limit for 12 weeks.
+
+    Case       Limit °C  Warmest °C  When               Minutes over  Defrosts start at
+    Cold room      5.00        4.93  week 12 Sun 12:24             0  00:00 12:00
+
+    Peak demand: 1.6 kW, over the quarter hour from week 1 Mon 11:15
+    Compressors: 10 kW, short of demand for 0 minutes of the 12 weeks
+    Warning: Cold room never gets down to its setpoint in the last week, so later weeks may be warmer.
+
+    """
+
+  expect run_on(slower_cold_room(), "--rounds 0") == CommandResult { stdout }
+}
+
+test "warnings go by case and then by condition, and frost's stands alone" with scenarios {
+  var given = slower_cold_room()
+  given.cases.push(heaterless_freezer(40.0).cases[0])
+  given.cases.push(store.Case { ..market().cases[0], heat_gain_w_per_c: 50.0 })
+  given.conditions = [
+    Condition { name: "Dry", humidity_percent: 0.0 },
+    Condition { name: "Cool", temperature_c: 12.0 },
+  ]
+
+  stdout = """
+    NOT RECOMMENDED: no timetable was found that keeps all food within its limit for 12 weeks in each of 3 conditions. This came closest.
+
+    Case       Limit °C  Warmest °C  Condition  When               Minutes over  Defrosts start at
+    Cold room      5.00        4.96  Dry        week 12 Sun 12:24             0  00:00 12:00
+    Freezer      -18.00        0.41  Usual      week 3 Sun 16:36         170878  04:00 16:00
+    Milk           5.00        4.78  Dry        week 1 Sun 10:38              0  04:00 10:00 16:00 22:00
+
+    Condition  Store °C  Humidity %  Compressors kW  Minutes short  Minutes over  Peak kW  From
+    Usual            21          55              10             36         96594      6.7  week 2 Sat 16:30
+    Dry              21           0              10           3915             0      5.0  week 1 Sun 10:30
+    Cool             12          55              10             58         74284      5.7  week 4 Sat 16:30
+
+    Peak demand: 6.7 kW in Usual, over the quarter hour from week 2 Sat 16:30
+    Too warm: Freezer in Usual, for 96,594 minutes.
+    Too warm: Freezer in Cool, for 74,284 minutes.
+    Warning: Cold room never gets down to its setpoint in the last week in Usual, so later weeks may be warmer.
+    Warning: Cold room never gets down to its setpoint in the last week in Dry, so later weeks may be warmer.
+    Warning: Cold room never gets down to its setpoint in the last week in Cool, so later weeks may be warmer.
+    Warning: Freezer is never clear of frost on the last Sunday in Usual, so later weeks may be warmer.
+    Warning: Freezer is never clear of frost on the last Sunday in Cool, so later weeks may be warmer.
+
+    """
+
+  expect run_on(given, "--rounds 0") == CommandResult { exit_code: 1, stdout }
 }
 
 test "a case that's set above 8 °C gathers no frost, and one at exactly 8 °C does" with scenarios {
