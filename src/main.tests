@@ -246,6 +246,30 @@ test "a case that's set above 8 °C gathers no frost, and one at exactly 8 °C d
   expect run_on(given, "--rounds 0") == CommandResult { exit_code: 1, stdout }
 }
 
+test "a case is warned about just where its cooling can't match its heat gain" (seed: u64)
+    with scenarios {
+  set_time_limit(120s)
+  var rng = random.new(seed), given = cold_room()
+  given.conditions = [Condition { name: "Other", temperature_c: 10.0 + 25.0 * rng.float() }]
+  edit room = given.cases[0]
+  room.setpoint_c = -20.0 + 25.0 * rng.float()
+  room.food_limit_c = room.setpoint_c + 10.0 * rng.float()
+  room.cooling_kw = 0.5 + 4.0 * rng.float()
+  room.food_kj_per_c = 100.0 + 5000.0 * rng.float()
+
+  printed = run_on(given, "--rounds 0").stdout
+  for condition in given.all_conditions() {
+    case = given.cases[0]
+    needed_kw =
+      case.heat_gain_w_per_c * (given.under(condition).temperature_c - case.setpoint_c) / 1000.0
+    is_warned = printed.contains("to its setpoint in the last week in {condition.name}, so")
+
+    // With under a tenth to spare, it depends on how soon the case recovers from a defrost.
+    if case.cooling_kw < needed_kw { expect is_warned }
+    if case.cooling_kw > 1.1 * needed_kw { expect not is_warned }
+  }
+}
+
 test "each condition is judged, and the report says where food is too warm" with scenarios {
   given = seasons()
   stdout = """
