@@ -48,7 +48,8 @@
 - A defrost always runs for its full length, even once the frost is gone.
 - Warmest moments and peaks are compared before rounding. Ties go to the first condition, and then
   to the earliest moment in its twelve weeks.
-- A warning about frost doesn't stop a recommendation.
+- Air that's exactly at its setpoint has got down to it. Once in week 12 is enough, even while the
+  store is closed.
 - Opening hours whose two times are equal are refused, since they could mean all day or never.
 - Case names have to differ, and so do conditions' names. They're compared exactly as written, so
   `usual` is allowed, and a condition may have a case's name.

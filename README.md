@@ -47,7 +47,14 @@ hasn't been calibrated against real cases. In a store that's only 0.3 °C warmer
 cross a limit, and peak several percent higher.
 
 **Only twelve weeks are judged.** No two weeks are quite alike, even in the model, and a thirteenth
-may go over. If there's a warning about frost, later weeks can be far warmer.
+may go over. Later weeks can be far warmer if a case gets one of these warnings:
+
+    Warning: Freezer is never clear of frost on the last Sunday, so later weeks may be warmer.
+    Warning: Cold room never gets down to its setpoint in the last week, so later weeks may be warmer.
+
+The second means that its air stays above its setpoint throughout week 12. A case that has the first
+gets only that one. Neither changes the verdict or the exit code, and **having no warning promises
+nothing about later weeks.**
 
 ## Steps
 Many controllers only take start times in steps of 5, 10 or 15 minutes. **Don't round a timetable by
@@ -104,7 +111,8 @@ goes on looking if its best is safe in every first week but fails later in any.
 
 A case's row has its warmest moment in any condition, and its minutes over in all of them. After the
 peak comes a line for each case and condition with minutes over, as in `Too warm: Yogurt in Summer,
-for 3,819 minutes.`, and then any warnings about frost.
+for 3,819 minutes.`, and then any warnings, by case and then by condition. Each condition is judged
+for them separately, and is named, as in `in the last week in Summer, so`.
 
 **Weather between the named conditions isn't judged,** and nor is the change from one to another.
 Milder isn't always safer: above, most cases are at their warmest in the dry spell.
@@ -150,8 +158,7 @@ allowed. That can't catch every gain that's too low: walls of 60 would pass with
 [src/plain.stet](src/plain.stet) steps through twelve weeks of Monday to Sunday a minute at a time,
 after an uncounted Sunday to settle in. Each week carries on from the one before, with its air, food,
 frost and thermostats. A running coil chills the air and freezes its moisture, and the food follows
-the air. A defrost stops the cooling, and its heat melts the frost before it warms the case. A case
-that's never clear of frost on the last Sunday gets a warning, as later weeks may be worse.
+the air. A defrost stops the cooling, and its heat melts the frost before it warms the case.
 
 A coil runs 8 °C below its setpoint, so **a case whose setpoint is above 8 °C gathers no frost.** Its
 moisture takes the same share of the cooling as if it froze, and it still gets its defrosts, in which
@@ -212,6 +219,8 @@ Proved of the answer:
   condition. Its food is then within the limit that was read, to 0.00001 °C, in every minute of
   twelve weeks in a row, in every condition.
 - A case whose setpoint is above 8 °C has no frost at any minute, in any condition.
+- A case is found not to get down to its setpoint exactly when its air is never at or below it in
+  week 12 of that condition. Turning that into a warning is only tested.
 - The report on that answer is all that's printed. It begins with "Recommended" and the exit code
   is 0 if the timetable is recommended, and otherwise with "NOT RECOMMENDED" and 1. If it couldn't
   be written, the code is 3. That the rest of it shows the answer's times and figures is only tested.
@@ -258,7 +267,7 @@ Only tested:
 - Putting a condition's values in place of the store's, turning opening hours into minutes, and
   working out a case's heat gains, heat capacities and frost, which is where humidity comes in.
 - That `--rounds` and `--seed` reach the search as they were given.
-- The time of the peak, which of two tied moments or conditions is given, and the warning about frost.
+- The time of the peak, which of two tied moments or conditions is given, and the warnings.
 - The search gives the same answer on one core as on several.
 - It finds good timetables for the samples. It needn't find the best there is, or one that lasts,
   or lower the peak. For the sample, each of seeds 1 to 10 finds one that lasts, at under 24 kW. For

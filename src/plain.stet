@@ -14,7 +14,9 @@ pub data CaseSummary {
   warmest_c: F32 = -F32.infinity(),  // of the food
   warmest_at: CountedMinute = 0,
   has_diverged: Bool = false,        // Its food was NaN, which is above no limit.
-  is_clear_on_sunday: Bool = false,  // the last one. If it never is, later weeks may be warmer.
+  // If either of these is false, later weeks may be warmer.
+  is_clear_on_sunday: Bool = false,  // the last one
+  reaches_setpoint: Bool = false,    // with its air, in the last week
 }
 
 pub data Summary {
@@ -38,6 +40,10 @@ pub fn simulate(plant: Plant, timetable: [Times], weeks: WeekCount) -> Summary {
   }
 
   claim every i in 0..plant.units.size { is_warmest(result.cases[i], model, i, end_of(weeks)) }
+  claim every i in 0..plant.units.size {
+    result.cases[i].reaches_setpoint == has_reached_setpoint(model, i, weeks, end_of(weeks))
+  }
+
   claim identical(result.peak_kj, model.peak_kj(end_of(weeks) / demand_period))
   claim result.minutes_short == model.minutes_short(end_of(weeks))
 
@@ -63,7 +69,7 @@ pub fn simulate(plant: Plant, timetable: [Times], weeks: WeekCount) -> Summary {
   }
 
   var seen = Summary { cases: List.filled(states.size, CaseSummary {}) }, period_kj = F32(0)
-  last_sunday = weeks * minutes_per_week - minutes_per_day
+  last_monday = (weeks - 1) * minutes_per_week
   for minute in 0..weeks * minutes_per_week {
     spec time = minutes_per_day + minute
 
@@ -73,6 +79,10 @@ pub fn simulate(plant: Plant, timetable: [Times], weeks: WeekCount) -> Summary {
     }
 
     invariant every i in 0..plant.units.size { is_warmest(seen.cases[i], model, i, time) }
+    invariant every i in 0..plant.units.size {
+      seen.cases[i].reaches_setpoint == has_reached_setpoint(model, i, weeks, time)
+    }
+
     invariant identical(period_kj, model.kj(time - time % demand_period, time))
     invariant identical(seen.peak_kj, model.peak_kj(time / demand_period))
     invariant seen.minutes_short == model.minutes_short(time)
@@ -107,8 +117,13 @@ pub fn simulate(plant: Plant, timetable: [Times], weeks: WeekCount) -> Summary {
         is_warmest(seen.cases[i], model, i, if i < index { time + 1 } else { time })
       }
 
+      invariant every i in 0..plant.units.size {
+        seen.cases[i].reaches_setpoint
+          == has_reached_setpoint(model, i, weeks, if i < index { time + 1 } else { time })
+      }
+
       proof model.counts(index, time)
-      seen.cases[index].observe(state, plant.units[index].limit_c, minute, minute >= last_sunday)
+      seen.cases[index].observe(state, plant.units[index], minute, last_monday)
     }
   }
 
@@ -118,16 +133,17 @@ pub fn simulate(plant: Plant, timetable: [Times], weeks: WeekCount) -> Summary {
 fn CaseSummary.observe(
   edit self,
   state: State,
-  limit_c: F32,
+  unit: Unit,
   minute: CountedMinute,
-  is_last_sunday: Bool,
+  last_monday: CountedMinute,
 ) {
-  claim if is_consistent(old self, limit_c) { is_consistent(self, limit_c) }
+  claim if is_consistent(old self, unit.limit_c) { is_consistent(self, unit.limit_c) }
 
-  if state.food_c > limit_c { @minutes_over += 1 }
+  if state.food_c > unit.limit_c { @minutes_over += 1 }
   if state.food_c > @warmest_c { (@warmest_c, @warmest_at) = (state.food_c, minute) }
   if state.food_c.is_nan() { @has_diverged = true }
-  if is_last_sunday and state.frost == 0.0 { @is_clear_on_sunday = true }
+  if minute >= last_monday + sunday and state.frost == 0.0 { @is_clear_on_sunday = true }
+  if minute >= last_monday and state.air_c <= unit.cut_out_c { @reaches_setpoint = true }
 }
 
 // Food has minutes over its limit exactly when its warmest moment is over it.
@@ -144,6 +160,13 @@ pub spec fn is_warmest(seen: CaseSummary, model: Model, case: Int, time: Int) ->
   })
     and (seen.warmest_c == -F32.infinity()
       or seen.warmest_c == model.state(case, minutes_per_day + seen.warmest_at + 1).heat.food_c)
+}
+
+// The case's air was at or below its setpoint after some minute of the last week, so far.
+spec fn has_reached_setpoint(model: Model, case: Int, weeks: Int, time: Int) -> Bool {
+  any counted in end_of(weeks - 1) + 1..time + 1 {
+    model.state(case, counted).heat.air_c <= model.unit(case).cut_out_c
+  }
 }
 
 // Returns the cooling that the cases asked for. If it's too much, each gets the same share of it.

@@ -2,7 +2,7 @@
 import random
 import sim
 import ./defrosts { Rule }
-import /test/samples { all_together, any_store, plant_of, small_market }
+import /test/samples { all_together, any_store, heaterless_freezer, plant_of, small_market }
 import ./store { Case, Store }
 
 fn week_of(store: Store) -> Summary { simulate(plant_of(store), all_together(store), 1) }
@@ -156,6 +156,12 @@ test "only the last Sunday's frost is looked at" {
   plant.is_open[sunday - 60..sunday].fill(true)
   expect simulate(plant, all_together(store), 1).cases[0].is_clear_on_sunday
   expect not simulate(plant, all_together(store), 12).cases[0].is_clear_on_sunday
+}
+
+test "a setpoint that was only reached in earlier weeks doesn't count" {
+  store = heaterless_freezer(40.0)
+  expect week_of(store).cases[0].reaches_setpoint
+  expect not simulate(plant_of(store), all_together(store), 12).cases[0].reaches_setpoint
 }
 
 test "a tie for the warmest moment or the peak goes to the earliest" {

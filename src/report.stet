@@ -2,7 +2,7 @@
 import printf
 import unicode
 import ./advice { Advice }
-import ./plain { Summary }
+import ./plain { CaseSummary, Summary }
 import ./store { Store }
 import ./week { judged_weeks, moment_text, time_text }
 
@@ -26,7 +26,7 @@ pub fn text(store: Store, advice: Advice) -> Text {
     "{condition_table(store, seen)}\n{peak_line(store, seen)}{too_warm_lines(store, seen)}"
   }
 
-  "{heading}\n\n{case_table(store, advice)}\n{details}{frost_warnings(store, seen)}"
+  "{heading}\n\n{case_table(store, advice)}\n{details}{warning_lines(store, seen)}"
 }
 
 fn extent(store: Store) -> Text {
@@ -124,22 +124,28 @@ fn too_warm_lines(store: Store, seen: [Summary]) -> Text {
   lines
 }
 
-fn frost_warnings(store: Store, seen: [Summary]) -> Text {
+fn warning_lines(store: Store, seen: [Summary]) -> Text {
   conditions = store.all_conditions()
   var warnings = ""
   for index, case in store.cases {
     for at, condition in conditions {
-      if seen[at].cases[index].is_clear_on_sunday { continue }
+      sign = sign_of_warming(seen[at].cases[index]) else continue
       warnings.add(
         line(
-          "Warning: {case.name} is never clear of frost on the last Sunday"
-            + "{store.in_words(condition)}, so later weeks may be warmer."
+          "Warning: {case.name} {sign}{store.in_words(condition)}, so later weeks may be warmer."
         )
       )
     }
   }
 
   warnings
+}
+
+// A case with both signs only gets the first.
+fn sign_of_warming(seen: CaseSummary) -> Str? {
+  if not seen.is_clear_on_sunday { return "is never clear of frost on the last Sunday" }
+  if not seen.reaches_setpoint { return "never gets down to its setpoint in the last week" }
+  none
 }
 
 // The names in it come from the store file, and mustn't control the terminal.
