@@ -608,6 +608,44 @@ test "a timetable on steps is judged in every condition" with scenarios {
   expect run_on(given, "--step 5 --rounds 0") == CommandResult { exit_code: 1, stdout }
 }
 
+test "the staggered timetable is shown if it has a lower peak over twelve weeks" with scenarios {
+  set_time_limit(120s)
+  given = Store { ..market(), cases: copy market().cases[6..] }
+  stdout = """
+    Recommended timetable: all food stays within its limit for 12 weeks.
+
+    Case        Limit °C  Warmest °C  When              Minutes over  Defrosts start at
+    Sandwiches      8.00        7.49  week 3 Mon 08:31             0  00:00 04:00 08:00 12:00 16:00 20:00
+    Salads          8.00        7.98  week 1 Sun 10:44             0  02:00 06:00 10:00 14:00 18:00 22:00
+
+    Peak demand: 5.8 kW, over the quarter hour from week 1 Sun 10:45
+    Compressors: 30 kW, short of demand for 0 minutes of the 12 weeks
+
+    """
+
+  expect run_on(given, "--step 15") == CommandResult { stdout }
+}
+
+test "or if it has fewer minutes over, though neither is safe" with scenarios {
+  set_time_limit(120s)
+  var given = heaterless_freezer(40.0)
+  edit freezer = given.cases[0]
+  (freezer.food_limit_c, freezer.heater_kw) = (-22.0, 1.5)
+  freezer.defrosts = Rule { per_day: 3, minutes: 30, min_gap_minutes: 60 }
+  stdout = """
+    NOT RECOMMENDED: no timetable was found that keeps all food within its limit for 12 weeks. This came closest.
+
+    Case     Limit °C  Warmest °C  When              Minutes over  Defrosts start at
+    Freezer    -22.00      -21.73  week 1 Sun 08:40          5796  00:00 08:00 16:00
+
+    Peak demand: 3.0 kW, over the quarter hour from week 1 Mon 00:30
+    Compressors: 10 kW, short of demand for 0 minutes of the 12 weeks
+
+    """
+
+  expect run_on(given, "") == CommandResult { exit_code: 1, stdout }
+}
+
 test "a step that doesn't divide an hour is refused" with scenarios {
   refused = run_on(small_market(1), "--step {each("0", "45", "120", "7", "8", "-5", "2.5", "x")}")
   expect refused.exit_code == 2 and refused.stdout == "" and refused.stderr.contains("step")
