@@ -45,6 +45,12 @@ pub fn advise(store: Store, plants: [Plant], rounds: Size, seed: u64) -> Advice 
       identical(result.timetable, best.timetable()) and lasting.best_candidate never called
     }
 
+  // Searching never makes the answer worse over twelve weeks than it is with no rounds.
+  spec by_hand = search.staggered(store.defrost_rules())
+  claim if rounds == 0 { identical(result.timetable, by_hand) }
+  claim figures_of(plants, result.timetable, judged_weeks)
+    .are_as_good_as(figures_of(plants, by_hand, judged_weeks))
+
   // This is the harm itself, in degrees and not in minutes.
   claim if result.is_recommended {
     every c in 0..plants.size {

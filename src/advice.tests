@@ -2,7 +2,10 @@ import random
 import sim
 import tasks
 import ./store { Condition }
-import /test/samples { any_store, plant_of, plants_of, small_market }
+import /test/samples {
+  any_step, any_store, on_steps, plain_total, plant_of, plants_of, small_market,
+  with_any_conditions,
+}
 
 fn advice_for(store: Store, rounds: Size) -> Advice { advise(store, plants_of(store), rounds, 1) }
 
@@ -103,4 +106,21 @@ test "a generated store is recommended a timetable just when its food stays cold
   })
 
   expect advice.is_recommended == not is_cold.has(false)
+}
+
+test "a round never gives a worse twelve weeks than no rounds do" (seed: u64) {
+  set_time_limit(120s)
+  var rng = random.new(seed), drawn = any_store(edit rng)
+  drawn = with_any_conditions(drawn, rng.below(2), edit rng)
+
+  // With room to spare for the food, the peak decides.
+  if rng.chance(0.5) {
+    for edit case in drawn.cases { case.food_limit_c = 60.0 }
+  }
+
+  store = on_steps(drawn, any_step(drawn, edit rng))
+  searched = plain_total(plants_of(store), advice_for(store, 1).timetable, 12)
+  by_hand = plain_total(plants_of(store), advice_for(store, 0).timetable, 12)
+  expect (searched.minutes_over.sum(), searched.peak_kj)
+    <= (by_hand.minutes_over.sum(), by_hand.peak_kj)
 }
