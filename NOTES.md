@@ -24,6 +24,8 @@
 10. The verdict and every figure are those of the times that are printed. No time is rounded after
     it's simulated.
 11. A case whose setpoint is above 8 °C never has frost.
+12. The timetable that's shown is never worse over twelve weeks than the one that `--rounds 0` shows
+    for the same store and step.
 
 ## Other rules
 - A condition is simulated at one temperature and humidity throughout, with no deliveries of warm
@@ -50,6 +52,8 @@
   to the earliest moment in its twelve weeks.
 - Air that's exactly at its setpoint has got down to it. Once in week 12 is enough, even while the
   store is closed.
+- If the staggered timetable ties over twelve weeks with the search's best, the best is shown. But if
+  the search had to go on looking, a tie goes to the staggered one.
 - Opening hours whose two times are equal are refused, since they could mean all day or never.
 - Case names have to differ, and so do conditions' names. They're compared exactly as written, so
   `usual` is allowed, and a condition may have a case's name.

@@ -1,8 +1,8 @@
 # defrost
 
 Simulates a supermarket's chilled cases under many defrost timetables, and recommends the one with
-the lowest peak demand among those that keep all food within its limit for twelve weeks, in every
-[condition](#conditions) that you name.
+the lowest peak demand among those that it finds to keep all food within its limit for twelve weeks,
+in every [condition](#conditions) that you name.
 
     stet build -o tmp/defrost
     tmp/defrost examples/market.json
@@ -33,14 +33,16 @@ timetable. `--step N` gives [start times that a controller can be set to](#steps
 The best timetable is then run for twelve weeks, and every printed figure covers all twelve. If it's
 safe in its first week but fails later, the search goes on from it, and now runs each variation for
 twelve weeks. **That goes on for up to as many rounds again,** but stops 50 rounds after one is found
-that lasts. Those 50 bring its peak down. The staggered timetable is tried too, and of all these the
-one that's shown has the fewest minutes over, and then the lowest peak.
+that lasts. Those 50 bring its peak down. The staggered timetable is always run for twelve weeks too,
+and of all these the one that's shown has the fewest minutes over, and then the lowest peak. So the
+answer is never worse than that of `--rounds 0` on the same step.
 
 The exit code is 0 for a recommendation, 2 for bad input and 3 if output was lost. It's 1 if no safe
 timetable was found, though another seed may find one. One minute over is enough for that. The
 closest is then printed under NOT RECOMMENDED. It has the fewest minutes over in all cases together,
 so it may also let a case go over that another timetable would keep cold. Mend the worst case, and
-run it again. If no timetable got through its first week, the closest is chosen by that week alone.
+run it again. If no timetable got through its first week, the closest is the best in that week, or
+the staggered one if that's better over twelve.
 
 **Set each food limit with a margin.** The search uses all the room that it's given, and the model
 hasn't been calibrated against real cases. In a store that's only 0.3 °C warmer, its timetables can
@@ -70,7 +72,7 @@ times that are printed.
 
 No gap is shortened to reach a step. Five defrosts of 35 minutes with gaps of 250 fit in a day, but
 on steps of 30 they'd have to start 300 minutes apart, and don't. Such a store is refused with exit
-code 2, and the error names the case.
+code 2, even with `--rounds 0`, and the error names the case.
 
 ## Conditions
 A store isn't the same all year, and a timetable that suits one season may fail in another. Name
@@ -227,10 +229,11 @@ Proved of the answer:
 
 Proved of which timetable is chosen. One is *better* than another if it has fewer minutes over in
 all conditions together, or as few and a lower peak, taking the highest in any condition.
+- With no rounds the answer is the staggered timetable. With any number, the staggered one is never
+  better than the answer over twelve weeks.
 - The search finds a timetable, and none that it tried is better **in the first week.**
-- That one is the answer if it lasts twelve weeks, if it fails in its first, or if there are no
-  rounds. **Over twelve weeks, another that was tried may be better,** even the staggered one, which
-  `--rounds 0` shows.
+- If that one lasts twelve weeks, or fails in its first, it's the answer, unless the staggered one is
+  better over twelve weeks. Then that is. **Over twelve weeks, another that was tried may be better.**
 - Otherwise the search goes on, and no timetable that it runs for twelve weeks is better in them
   than the answer. Those include the first search's best and the staggered one. If any of them
   lasts, the answer is recommended, and the search only gives up after all its rounds.
@@ -258,8 +261,9 @@ Proved of the search, for every round that compares first weeks, and by all thre
 
 Checked on every run, in every condition. If either fails, there's no answer.
 - With the timetable that's printed, no food's temperature is NaN, which would be above no limit.
-- The lanes' minutes over and peak equal the plain simulation's, for the best first week, and for the
-  best twelve weeks if the search went on. That's also proved, but this checks the machine code.
+- If there are any rounds, the lanes' minutes over and peak equal the plain simulation's, for the best
+  first week, and for the best twelve weeks if the search went on. That's also proved, but this
+  checks the machine code.
 
 Only tested:
 - The physics, against figures worked out by hand, and that its numbers stay finite.
@@ -276,8 +280,8 @@ Only tested:
   All ten do, at 26.3 to 31.0 kW.
 - On steps of 5 and of 15, [test/steps.sh](test/steps.sh) checks that at least eight of those seeds
   give the sample a recommendation under 25 kW. All ten do, at 22.5 to 24.5 kW.
-- The search stops 50 rounds after it finds one that lasts, and `--rounds 0` shows the staggered one,
-  moved back to the steps.
+- The search stops 50 rounds after it finds one that lasts, and the staggered timetable has the cases
+  take turns, moved back to the steps.
 - Real stores do take the shortcuts, and no search panics. [checks/rounds.stet](checks/rounds.stet)
   follows twelve generated supermarkets for 40 or 120 rounds each, beside a search with no
   shortcuts, and compares every round's survivors and records. It then follows each for half as

@@ -2,6 +2,7 @@ import random
 import sim
 import tasks
 import ./store { Condition }
+import ./week { OpeningHours }
 import /test/samples {
   any_step, any_store, on_steps, plain_total, plant_of, plants_of, small_market,
   with_any_conditions,
@@ -44,6 +45,24 @@ test "the search looks for a timetable that suits a condition, and doesn't only 
   expect for_usual.is_recommended
     and not judged(plants_of(store), for_usual.timetable).is_recommended
   expect advice_for(store, 5).is_recommended
+}
+
+test "a staggered timetable that's only as good doesn't replace the search's" {
+  // Sealed, the case never warms, so every timetable has no minutes over and no peak.
+  var store = small_market(1)
+  store.opening_hours = OpeningHours {
+    monday: "closed",
+    tuesday: "closed",
+    wednesday: "closed",
+    thursday: "closed",
+    friday: "closed",
+    saturday: "closed",
+    sunday: "closed",
+  }
+
+  (store.cases[0].closed_gain_percent, store.cases[0].heater_kw) = (0.0, 0.0)
+  (searched, by_hand) = (advice_for(store, 1), advice_for(store, 0))
+  expect searched.summaries == by_hand.summaries and searched.timetable != by_hand.timetable
 }
 
 test "one case that can't be kept cold stops the recommendation" {

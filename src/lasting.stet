@@ -31,8 +31,7 @@ pub fn best_candidate(
   // with a lower peak.
   claim beats_all_tried(result.figures())
   claim result.figures().are_as_good_as(figures_of(plants, start, judged_weeks))
-  claim last search.staggered(_) returned by_hand
-    and result.figures().are_as_good_as(figures_of(plants, by_hand, judged_weeks))
+  claim result.figures().are_as_good_as(figures_of(plants, search.staggered(rules), judged_weeks))
 
   // It gives up only once it has run all its rounds, besides the start and the staggered timetable.
   claim result.outcome.minutes_over.sum() == 0 or next_survivors.calls.size == rounds + 2
