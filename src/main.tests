@@ -481,6 +481,22 @@ test "so is one whose heat gain leaves out the warmth of the air that gets in" w
   }
 }
 
+test "so are two cases whose names would print alike" with scenarios {
+  var given = Store { ..market(), cases: [market().cases[0], market().cases[2]] }
+  given.cases[1].name = "Milk "
+  expect run_on(given, "--rounds 0")
+    == CommandResult { exit_code: 2, stderr: "defrost: two cases are named Milk\n" }
+}
+
+test "and a condition whose name would print like the store's own" with scenarios {
+  condition = Condition { name: each(" Usual", "Usual "), temperature_c: 23.0 }
+  expect run_on(Store { ..small_market(1), conditions: [condition] }, "--rounds 0")
+    == CommandResult {
+      exit_code: 2,
+      stderr: "defrost: no condition can be named Usual, which is the store's own\n",
+    }
+}
+
 test "a missing file, bad JSON and a bad option exit with 2" with scenarios {
   scenarios.run(main, autostart: false, () => {
     expect run_command("x")
