@@ -173,3 +173,33 @@ test "a setpoint has to be below every condition's temperature" {
     message: "Cheese: setpoint_c must be below the store's temperature_c in Usual",
   }
 }
+
+fn any_padding(edit rng: random.Rng) -> Text {
+  spaces = [" ", " ", "\t", "\n", "\r", "\u{85}", "\u{a0}", "\u{2003}", "\u{2028}", "\u{3000}"]
+  List.filled_by(rng.below(3), _ => spaces[rng.below(spaces.size)]).join("")
+}
+
+test "a store is refused just when two names are the same but for their padding" (seed: u64) {
+  var rng = random.new(seed), given = samples.small_market(3)
+  given.conditions = [Condition { name: "A" }, Condition { name: "B" }]
+  words = ["Usual", "usual", "Dry spell", "Dry  spell", "Dryspell", "Crème", "Creme", "Milk"]
+
+  var case_words = Set<Int>(), condition_words = Set.of([0])
+  for edit case in given.cases {
+    word = rng.below(words.size)
+    case_words.add(word)
+    case.name = any_padding(edit rng) + words[word] + any_padding(edit rng)
+  }
+
+  for edit condition in given.conditions {
+    word = rng.below(words.size)
+    condition_words.add(word)
+    condition.name = any_padding(edit rng) + words[word] + any_padding(edit rng)
+  }
+
+  if case_words.size == 3 and condition_words.size == 3 {
+    expect read(json.encode(given)) == given
+  } else {
+    expect read(json.encode(given)) fails Invalid { .. }
+  }
+}
