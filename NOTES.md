@@ -1,10 +1,9 @@
 # Notes
 
 ## Open questions
-- What if a case's defrosts and gaps fit in a day, but not on the steps? Five that must start 285
-  minutes apart would need 300 with `--step 30`. No timetable then keeps rules 3, 4 and 9, so for
-  now the store is refused with exit code 2, even with `--rounds 0`, and the error names the first
-  such case.
+- Should names that differ only by an invisible character be refused too? For now white space is
+  what Unicode calls that, which includes tabs and no-break spaces. A zero-width space (U+200B)
+  isn't, so it can still make two names print alike.
 
 ## Rules that must always hold
 1. The minutes above the limit are those of a plain simulation, for every case.
@@ -55,8 +54,9 @@
 - If the staggered timetable ties over twelve weeks with the search's best, the best is shown. But if
   the search had to go on looking, a tie goes to the staggered one.
 - Opening hours whose two times are equal are refused, since they could mean all day or never.
-- Case names have to differ, and so do conditions' names. They're compared exactly as written, so
-  `usual` is allowed, and a condition may have a case's name.
+- Case names have to differ, and so do conditions' names. Apart from white space at either end,
+  they're compared exactly as written, so `usual` is allowed. A condition may have a case's name.
+  The error gives a repeated name without that white space.
 - A setpoint has to be below every condition's temperature. If the store has conditions, the error
   names the condition, even if that's `Usual`.
 - A condition's field may be left out, but can't be `null`.

@@ -138,7 +138,7 @@ It's JSON, as in [examples/market.json](examples/market.json). Unknown fields ar
 
 | Case | Meaning |
 |-|-|
-| `name` | What to call it |
+| `name` | What to call it. It can't be another case's |
 | `setpoint_c`, `differential_c` (2) | Cooling stops at the setpoint, and starts when the air is that much warmer |
 | `food_limit_c` | The food may never be warmer than this |
 | `cooling_kw` | What a clean coil draws |
@@ -150,6 +150,8 @@ It's JSON, as in [examples/market.json](examples/market.json). Unknown fields ar
 | `blocking_frost_kg` | The frost that would stop all cooling. Less frost cuts it in proportion |
 | `heater_kw` (0) | The defrost heater. With none, only the case's air melts the frost |
 | `defrosts` | `per_day`, the `minutes` that each lasts, and `min_gap_minutes` from one's end to the next's start |
+
+Names that differ only by white space at either end, such as `"Milk"` and `"Milk "`, are the same name.
 
 **Count the incoming air in `heat_gain_w_per_c`.** Its warmth is about 1 for every 3 of
 `air_exchange_m3_per_h`, so a case with 30 for its walls and 150 m³ an hour needs 80. A case whose

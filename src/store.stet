@@ -1,6 +1,7 @@
 // What the engineer supplies, in the units of the store file. The ranges are far wider than any
 // real case needs, and keep the simulation's 32-bit floats finite.
 import json { Json }
+import unicode
 import ./defrosts
 import ./week { ChangedHours, OpeningHours }
 
@@ -12,6 +13,7 @@ pub type Positive = F64 where 0.001 <= it <= 1_000_000.0, "must be 0.001 to 1000
 // Slower food would still remember its starting temperature after the day of settling in.
 pub type Lag = F64 where 1.0 <= it <= 480.0, "must be 1 to 480"
 
+// Names that differ only by white space at either end are the same, but each is kept as written.
 pub type Name = Text where not it.is_blank(), "can't be blank"
 
 pub data Case {
@@ -75,8 +77,9 @@ pub fn read(source: [u8]) -> Store {
   conditions = store.all_conditions()
   var names = Set<Text>()
   for case in store.cases {
-    if names.has(case.name) { fail Invalid { message: "two cases are named {case.name}" } }
-    names.add(case.name)
+    name = unicode.trim(case.name)
+    if names.has(name) { fail Invalid { message: "two cases are named {name}" } }
+    names.add(name)
     check_gain(case)
     for condition in conditions {
       if case.setpoint_c >= (condition.temperature_c else store.temperature_c) {
@@ -110,15 +113,13 @@ fn check_gain(case: Case) {
 fn check_condition_names(conditions: [Condition]) {
   var names = Set<Text>()
   for condition in conditions {
-    if condition.name == usual_name {
+    name = unicode.trim(condition.name)
+    if name == usual_name {
       fail Invalid { message: "no condition can be named {usual_name}, which is the store's own" }
     }
 
-    if names.has(condition.name) {
-      fail Invalid { message: "two conditions are named {condition.name}" }
-    }
-
-    names.add(condition.name)
+    if names.has(name) { fail Invalid { message: "two conditions are named {name}" } }
+    names.add(name)
   }
 }
 
