@@ -109,11 +109,6 @@ pub proof fn true_runs_add_up(runs: [Candidate], plants: [Plant], timetable: [Ti
   if runs.size > 0 {
     spec last = runs.size - 1
     true_runs_add_up(runs[..last], plants[..last], timetable, weeks)
-    Model { plant: plants[last], timetable }.adds_up_minutes(
-      runs[last].outcome.minutes_over,
-      plants[last].units.size,
-      end_of(weeks),
-    )
   }
 }
 

@@ -63,11 +63,6 @@ pub simd fn Masks.toggle(edit self, row: Size, lane: Lane, times: Times) {
     }
 
     toggle_defrost(edit @by_period, @row_count, row, lane, start, times.rule.minutes)
-    prove every minute in 0..minutes_per_day {
-      times.is_among_first(done + 1, minute)
-        == (times.is_among_first(done, minute)
-          != (minutes_since(start, minute) < times.rule.minutes))
-    }
   }
 }
 

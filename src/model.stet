@@ -299,11 +299,8 @@ pub proof fn Model.never_frosts(self, case: Int, time: Int) {
   decreases max(time, 0)
   claim @state(case, time).heat.frost == 0.0
 
-  if time <= 0 {
-    unfold @state(case, time)
-  } else {
+  if time > 0 {
     @never_frosts(case, time - 1)
-    @steps(case, time - 1)
     @state(case, time - 1).heat.stays_clear(
       @unit(case),
       setting_at(@plant, time - 1),

@@ -334,8 +334,6 @@ inline fn run_period(
     identical(patch.twins.layout, layout)
       and patch.has_unit_row(units)
       and patch.has_defrosting(defrosting, period)
-  } by {
-    unfold patch.is_placed(layout, units, masks)
   }
 
   if may_be_short or not layout.is_steady[period] {

@@ -78,10 +78,7 @@ proof fn Twins.case_stays_in_step(self, case: Int, from: Int, to: Int) {
   claim identical(child.state(case, to).heat, parent.state(case, to).heat)
   claim gained(child, case, from, to) == gained(parent, case, from, to)
 
-  if from < to {
-    @case_stays_in_step(case, from, to - 1)
-    prove @share_alike_at(to - 1)
-  }
+  if from < to { @case_stays_in_step(case, from, to - 1) }
 }
 
 // If the shares have been alike all along, the other cases have the same counts too.
