@@ -152,6 +152,8 @@ It's JSON, as in [examples/market.json](examples/market.json). Unknown fields ar
 | `defrosts` | `per_day`, the `minutes` that each lasts, and `min_gap_minutes` from one's end to the next's start |
 
 Names that differ only by white space at either end, such as `"Milk"` and `"Milk "`, are the same name.
+White space is what Unicode calls that, which includes tabs and no-break spaces. A zero-width space
+isn't, so names that differ by one are accepted, and can print alike.
 
 **Count the incoming air in `heat_gain_w_per_c`.** Its warmth is about 1 for every 3 of
 `air_exchange_m3_per_h`, so a case with 30 for its walls and 150 m³ an hour needs 80. A case whose
