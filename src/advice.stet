@@ -1,13 +1,14 @@
 // Picks the timetable to show, and decides whether it's recommended. It trusts neither search, nor
 // the lanes, with food: it runs twelve weeks of each condition in the plain simulation, and goes by
 // that.
+part proofs/advice
+
 import parallel
-import ./children { Candidate }
 import ./contender { Contender, figures_of }
 import ./defrosts { Times, Timetable }
 import ./lasting
-import ./model { Model, end_of, unit_at }
-import ./outcome { Bar, Outcome }
+import ./model { Model, end_of }
+import ./outcome { Outcome }
 import ./plain { Summary }
 import ./plant { Plant, stand_for }
 import ./search
@@ -26,166 +27,101 @@ pub type Advice {
 // There's a plant for each of the store's conditions.
 pub fn advise(store: Store, plants: [Plant], rounds: Size, seed: u64) -> Advice {
   proved require stand_for(plants, store)
-  claim result.timetable.size == store.cases.size
-  claim every i in 0..store.cases.size { result.timetable[i].rule == store.cases[i].defrosts }
-  claim result.summaries.size == plants.size
-  claim every c in 0..plants.size {
+  claim keeps_defrost_rules(result.timetable, store)
+  claim result.summaries.size == plants.size and every c in 0..plants.size {
     identical(result.summaries[c], plain.simulate(plants[c], result.timetable, judged_weeks))
   }
 
-  // With no rounds, the staggered timetable is shown. No answer is worse over twelve weeks.
   spec by_hand = search.staggered(store.defrost_rules())
   claim if rounds == 0 { identical(result.timetable, by_hand) }
-  claim figures_of(plants, result.timetable, judged_weeks)
-    .are_as_good_as(figures_of(plants, by_hand, judged_weeks))
-
-  // Otherwise it's the better of that and the search's best, unless the best is safe in every first
-  // week and fails later. Then it's the best of those that were run for twelve weeks from there.
   claim if rounds > 0 {
-    last search.best_candidate(searched, _, _, _) returned best
-      and identical(searched, plants)
-      and if only_fails_later(plants, best.timetable()) {
-        last lasting.best_candidate(continued, _, start, more_rounds, _) returned found
-          and identical((continued, more_rounds), (plants, rounds))
-          and identical(start, best.timetable())
-          and identical(result.timetable, found.timetable())
-      } else {
-        identical(result.timetable, the_better(plants, best.timetable(), by_hand))
-          and lasting.best_candidate never called
-      }
+    is_chosen_by_searching(result.timetable, plants, by_hand, rounds)
   }
 
-  // This is the harm itself, in degrees and not in minutes.
-  claim if result.is_recommended {
-    every c in 0..plants.size {
-      every i in 0..plants[c].units.size {
-        not (result.summaries[c].cases[i].warmest_c > plants[c].units[i].limit_c)
-      }
-    }
-  }
+  claim is_as_good_as(result.timetable, by_hand, plants)
 
-  // And at every minute of twelve weeks in a row in every condition, against the limit as it was
-  // written, before it became a 32-bit float.
-  claim if result.is_recommended {
-    every c in 0..plants.size {
-      model = Model { plant: plants[c], timetable: result.timetable }
-      every i in 0..store.cases.size {
-        every time in minutes_per_day + 1..minutes_per_day + 12 * minutes_per_week + 1 {
-          F64(model.state(i, time).heat.food_c) <= store.cases[i].food_limit_c + 0.00001
-        }
-      }
-    }
-  } by {
-    if result.is_recommended { limits_are_as_written(store, plants, result.timetable) }
-  }
-
-  // A coil that runs above freezing has no frost at any minute, in any condition.
-  claim every c in 0..plants.size {
-    every i in 0..store.cases.size {
-      every time in 0..end_of(judged_weeks) + 1 {
-        if store.cases[i].setpoint_c > 8.0 {
-          Model { plant: plants[c], timetable: result.timetable }.state(i, time).heat.frost == 0.0
-        }
-      }
-    }
-  } by {
-    warm_coil_is_frost_free(store, plants, c, i)
-    Model { plant: plants[c], timetable: result.timetable }.never_frosts(i, time)
+  claim if result.is_recommended { warmest_moments_are_within_limits(result.summaries, plants) }
+  claim if result.is_recommended { keeps_written_limits(result.timetable, store, plants) } by {
+    limits_are_as_written(store, plants, result.timetable)
   }
 
   rules = store.defrost_rules()
-  staggered = search.staggered(rules)
-  if rounds == 0 { return judged(plants, staggered) }
+  if rounds == 0 { return judged(plants, search.staggered(rules)) }
 
   best = search.best_candidate(plants, rules, rounds, seed)
   check_all_lanes(best, summaries_of(plants, best.timetable(), 1))
+  (searched, staggered) = both_judged(plants, best.timetable(), search.staggered(rules))
 
-  // A condition's plain simulation takes one core, so a second timetable adds little time.
-  timetables: [Timetable; 2] = [best.timetable(), staggered]
-  both = parallel.map(timetables, timetable => judged(plants, timetable))
-  advice = both[0]
-
-  // The test below is the one in the claim.
-  prove only_fails_later(plants, best.timetable())
-    == (not advice.is_recommended and best.outcome.minutes_over.sum() <= 0)
-  if advice.is_recommended or best.outcome.minutes_over.sum() > 0 {
-    return if is_better(both[1], advice, proof_only(plants)) { both[1] } else { advice }
+  // A timetable that only fails later may have a variation that lasts, so the search goes on. That
+  // search tries the staggered timetable too.
+  is_safe_in_first_week = best.outcome.minutes_over.sum() == 0
+  fails_later = is_safe_in_first_week and not searched.is_recommended
+  prove fails_later == only_fails_later(plants, best.timetable())
+  if fails_later {
+    found = lasting.best_candidate(plants, rules, best.timetable(), rounds, seed)
+    searched_further = judged(plants, found.timetable())
+    check_all_lanes(found, searched_further.summaries)
+    return searched_further
   }
 
-  found = lasting.best_candidate(plants, rules, best.timetable(), rounds, seed)
-  second = judged(plants, found.timetable())
-  check_all_lanes(found, second.summaries)
-  second
+  // The search only compared first weeks, so over twelve its starting point may still be better.
+  if staggered.is_better_than(searched, proof_only(plants)) { staggered } else { searched }
 }
 
-// On a tie, it's the first.
-spec fn the_better(plants: [Plant], first: [Times], second: [Times]) -> [Times] {
-  held = figures_of(plants, first, judged_weeks)
-  if held.are_as_good_as(figures_of(plants, second, judged_weeks)) { first } else { second }
-}
+fn judged(plants: [Plant], timetable: Timetable) -> Advice {
+  claim if result.is_recommended { all_stays_cold(plants, result.timetable) }
+  claim identical(result.timetable, timetable),
+    are_of(result.summaries, plants, timetable, judged_weeks)
 
-spec fn only_fails_later(plants: [Plant], timetable: [Times]) -> Bool {
-  figures_of(plants, timetable, 1).minutes_over == 0 and any plant in plants {
-    model = Model { plant, timetable }
-    any case in 0..model.size() { model.state(case, end_of(judged_weeks)).minutes_over > 0 }
+  summaries = summaries_of(plants, timetable, judged_weeks)
+  if summaries.any(summary => summary.cases.any(case => case.has_diverged)) {
+    panic("the simulation diverged")
   }
+
+  is_recommended = summaries.all(summary => summary.cases.all(case => case.minutes_over == 0))
+  Advice { is_recommended, timetable, summaries }
 }
 
-spec fn all_stays_cold(plants: [Plant], timetable: [Times]) -> Bool {
-  every c in 0..plants.size {
-    every i in 0..plants[c].units.size {
-      every time in minutes_per_day + 1..end_of(judged_weeks) + 1 {
-        food_c = Model { plant: plants[c], timetable }.state(i, time).heat.food_c
-        not food_c.is_nan() and not (food_c > plants[c].units[i].limit_c)
-      }
-    }
+// A condition's plain simulation takes one core, so a second timetable adds little time.
+fn both_judged(plants: [Plant], one: Timetable, other: Timetable) -> (Advice, Advice) {
+  both = parallel.map([one, other], timetable => judged(plants, timetable))
+  (both[0], both[1])
+}
+
+// Food comes first, and the peak only decides between equal minutes over.
+fn Advice.is_better_than(self, other: Advice, plants: ProofOnly<List<Plant>>) -> Bool {
+  proved require are_of(@summaries, plants, @timetable, judged_weeks)
+  proved require are_of(other.summaries, plants, other.timetable, judged_weeks)
+  claim result == not is_as_good_as(other.timetable, @timetable, plants)
+
+  @minutes_over_and_peak(plants) < other.minutes_over_and_peak(plants)
+}
+
+// The minutes over of all cases and conditions, and the highest peak in any condition.
+fn Advice.minutes_over_and_peak(self, plants: ProofOnly<List<Plant>>) -> (Int, F32) {
+  proved require are_of(@summaries, plants, @timetable, judged_weeks)
+  spec figures = figures_of(plants, @timetable, judged_weeks)
+  claim result.0 == figures.minutes_over, identical(result.1, figures.peak_kj)
+
+  var minutes_over = 0, peak_kj = F32(0)
+  for done, summary in @summaries {
+    spec so_far = figures_of(plants[..done], @timetable, judged_weeks)
+
+    invariant minutes_over == so_far.minutes_over, identical(peak_kj, so_far.peak_kj)
+
+    minutes_over += summary.cases.sum(case => case.minutes_over)
+    if summary.peak_kj > peak_kj { peak_kj = summary.peak_kj }
   }
-}
 
-proof fn limits_are_as_written(store: Store, plants: [Plant], timetable: [Times]) {
-  require stand_for(plants, store), all_stays_cold(plants, timetable)
-  claim every c in 0..plants.size {
-    every i in 0..store.cases.size {
-      every time in minutes_per_day + 1..end_of(judged_weeks) + 1 {
-        food_c = Model { plant: plants[c], timetable }.state(i, time).heat.food_c
-        F64(food_c) <= store.cases[i].food_limit_c + 0.00001
-      }
-    }
-  } by {
-    spec food_c = Model { plant: plants[c], timetable }.state(i, time).heat.food_c
-    prove plants[c].units.size == store.cases.size
-    prove plants[c].units[i].limit_c == F32(store.cases[i].food_limit_c)
-    prove food_c <= F32(store.cases[i].food_limit_c)
-  }
-}
-
-proof fn warm_coil_is_frost_free(store: Store, plants: [Plant], condition: Int, case: Int) {
-  require stand_for(plants, store), 0 <= condition < plants.size, 0 <= case < store.cases.size
-  require store.cases[case].setpoint_c > 8.0
-  claim unit_at(plants[condition].units, case).is_frost_free(), plants[condition].capacity > 0.0
-}
-
-// Each has the figures of this timetable's weeks in its own condition.
-spec fn are_of(summaries: [Summary], plants: [Plant], timetable: [Times], weeks: Int) -> Bool {
-  summaries.size == plants.size and every c in 0..plants.size {
-    (seen, model, end) = (summaries[c], Model { plant: plants[c], timetable }, end_of(weeks))
-    seen.cases.size == model.size()
-      and identical(seen.peak_kj, model.peak_kj(end / 15))
-      and seen.minutes_short == model.minutes_short(end)
-      and every i in 0..model.size() {
-        seen.cases[i].minutes_over == model.state(i, end).minutes_over
-          and plain.is_consistent(seen.cases[i], plants[c].units[i].limit_c)
-      }
-  }
+  (minutes_over, peak_kj)
 }
 
 fn summaries_of(plants: [Plant], timetable: [Times], weeks: WeekCount) -> List<Summary> {
   claim are_of(result, plants, timetable, weeks)
   claim every c in 0..plants.size {
     model = Model { plant: plants[c], timetable }
-    result[c].cases.size == model.size() and every i in 0..model.size() {
+    every i in 0..model.size() {
       plain.is_warmest(result[c].cases[i], model, i, end_of(weeks))
-        and plain.is_consistent(result[c].cases[i], plants[c].units[i].limit_c)
     }
   }
 
@@ -205,43 +141,68 @@ fn check_lanes(outcome: Outcome, summary: Summary) {
   }
 }
 
-fn judged(plants: [Plant], timetable: Timetable) -> Advice {
-  claim if result.is_recommended { all_stays_cold(plants, result.timetable) }
-  claim identical(result.timetable, timetable),
-    are_of(result.summaries, plants, timetable, judged_weeks)
-
-  summaries = summaries_of(plants, timetable, judged_weeks)
-  if summaries.any(summary => summary.cases.any(case => case.has_diverged)) {
-    panic("the simulation diverged")
-  }
-
-  is_recommended = summaries.all(summary => summary.cases.all(case => case.minutes_over == 0))
-  Advice { is_recommended, timetable, summaries }
+spec fn keeps_defrost_rules(timetable: [Times], store: Store) -> Bool {
+  timetable.size == store.cases.size
+    and every i in 0..store.cases.size { timetable[i].rule == store.cases[i].defrosts }
 }
 
-// Fewer minutes over in all conditions together, or as few and a lower peak.
-fn is_better(one: Advice, other: Advice, plants: ProofOnly<List<Plant>>) -> Bool {
-  proved require plants.size > 0, are_of(one.summaries, plants, one.timetable, judged_weeks)
-  proved require are_of(other.summaries, plants, other.timetable, judged_weeks)
-  claim result == not figures_of(plants, other.timetable, judged_weeks)
-    .are_as_good_as(figures_of(plants, one.timetable, judged_weeks))
-
-  held = other.as_contender(plants).outcome
-  Bar.set_by(one.as_contender(plants).outcome).is_missed_by(held.minutes_over.sum(), held.peak_kj)
+// It's the better of the search's best and the staggered timetable, unless the best is safe in
+// every first week and fails later. Then it's the best of those that were run for twelve weeks from
+// there.
+spec fn is_chosen_by_searching(
+  shown: [Times],
+  plants: [Plant],
+  by_hand: [Times],
+  rounds: Int,
+) -> Bool {
+  last search.best_candidate(searched, _, _, _) returned best
+    and identical(searched, plants)
+    and if only_fails_later(plants, best.timetable()) {
+      last lasting.best_candidate(continued, _, start, more_rounds, _) returned found
+        and identical((continued, more_rounds), (plants, rounds))
+        and identical(start, best.timetable())
+        and identical(shown, found.timetable())
+    } else {
+      identical(shown, the_better(plants, best.timetable(), by_hand))
+        and lasting.best_candidate never called
+    }
 }
 
-fn Advice.as_contender(self, plants: ProofOnly<List<Plant>>) -> Contender {
-  proved require plants.size > 0, are_of(@summaries, plants, @timetable, judged_weeks)
-  claim identical(result.figures(), figures_of(plants, @timetable, judged_weeks)) by {
-    contender.true_runs_add_up(result.by_condition, plants, @timetable, judged_weeks)
+spec fn only_fails_later(plants: [Plant], timetable: [Times]) -> Bool {
+  figures_of(plants, timetable, 1).minutes_over == 0 and any plant in plants {
+    model = Model { plant, timetable }
+    any case in 0..model.size() { model.state(case, end_of(judged_weeks)).minutes_over > 0 }
   }
+}
 
-  Contender.of(@summaries.map(summary => Candidate {
-    timetable: @timetable,
-    outcome: Outcome {
-      minutes_over: summary.cases.map(case => case.minutes_over),
-      peak_kj: summary.peak_kj,
-      minutes_short: summary.minutes_short,
-    },
-  }))
+// Over twelve weeks, in all conditions together.
+spec fn is_as_good_as(one: [Times], other: [Times], plants: [Plant]) -> Bool {
+  figures_of(plants, one, judged_weeks).are_as_good_as(figures_of(plants, other, judged_weeks))
+}
+
+// On a tie, it's the first.
+spec fn the_better(plants: [Plant], first: [Times], second: [Times]) -> [Times] {
+  if is_as_good_as(first, second, plants) { first } else { second }
+}
+
+// This rules out the harm itself, in degrees and not in minutes.
+spec fn warmest_moments_are_within_limits(summaries: [Summary], plants: [Plant]) -> Bool {
+  summaries.size == plants.size and every c in 0..plants.size {
+    summaries[c].cases.size == plants[c].units.size and every i in 0..plants[c].units.size {
+      not (summaries[c].cases[i].warmest_c > plants[c].units[i].limit_c)
+    }
+  }
+}
+
+// At every minute of twelve weeks in a row, in every condition, the food is within its limit as
+// that was written, before it became a 32-bit float.
+spec fn keeps_written_limits(timetable: [Times], store: Store, plants: [Plant]) -> Bool {
+  every c in 0..plants.size {
+    model = Model { plant: plants[c], timetable }
+    every i in 0..store.cases.size {
+      every time in minutes_per_day + 1..minutes_per_day + 12 * minutes_per_week + 1 {
+        F64(model.state(i, time).heat.food_c) <= store.cases[i].food_limit_c + 0.00001
+      }
+    }
+  }
 }

@@ -4,8 +4,9 @@
 // Time counts from the start of the uncounted Sunday.
 import ./defrosts { Times }
 import ./outcome { Bar, Outcome }
-import ./plant { Plant, Unit }
+import ./plant { Plant, Unit, stand_for }
 import ./rows { Setting }
+import ./store { Store }
 import ./week { judged_weeks, minutes_per_day, minutes_per_week }
 
 // The end of the first week, which is as far as the search's shortcuts go.
@@ -294,7 +295,31 @@ pub proof fn Model.spare_case_is_idle(self, case: Int, time: Int) {
   }
 }
 
-pub proof fn Model.never_frosts(self, case: Int, time: Int) {
+// A coil that runs above freezing has no frost at any minute, in any condition, whatever the
+// timetable. This states a rule, so no proof needs to call it.
+pub proof fn warm_coils_never_frost(store: Store, plants: [Plant], timetable: [Times]) {
+  require stand_for(plants, store)
+  claim every c in 0..plants.size {
+    every i in 0..store.cases.size {
+      every time in 0..end_of(judged_weeks) + 1 {
+        if store.cases[i].setpoint_c > 8.0 {
+          Model { plant: plants[c], timetable }.state(i, time).heat.frost == 0.0
+        }
+      }
+    }
+  } by {
+    warm_coil_is_frost_free(store, plants, c, i)
+    Model { plant: plants[c], timetable }.never_frosts(i, time)
+  }
+}
+
+proof fn warm_coil_is_frost_free(store: Store, plants: [Plant], condition: Int, case: Int) {
+  require stand_for(plants, store), 0 <= condition < plants.size, 0 <= case < store.cases.size
+  require store.cases[case].setpoint_c > 8.0
+  claim unit_at(plants[condition].units, case).is_frost_free(), plants[condition].capacity > 0.0
+}
+
+proof fn Model.never_frosts(self, case: Int, time: Int) {
   require @unit(case).is_frost_free(), @plant.capacity > 0.0
   decreases max(time, 0)
   claim @state(case, time).heat.frost == 0.0
