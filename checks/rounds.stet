@@ -3,8 +3,8 @@
 import error
 import parallel
 import random
-import /src/children { Candidate, Child }
-import /src/contender { Contender, is_child_of, timetable_of }
+import /src/children { ConditionRun, Child }
+import /src/overall { OverallRun, is_child_of, timetable_of }
 import /src/lanes
 import /src/layout { Layout }
 import /src/rows { CaseRow }
@@ -27,9 +27,9 @@ fn check(is_true: Bool, complaint: LogLine) {
 
 fn survivors_in_full(
   layouts: [Layout],
-  parents: [Contender],
+  parents: [OverallRun],
   children: [Child],
-) -> List<Contender> {
+) -> List<OverallRun> {
   proved require every child in children { is_child_of(child, parents) }
 
   timetables = children.map(child => timetable_of(child, parents))
@@ -39,25 +39,26 @@ fn survivors_in_full(
       .flatten()
   })
 
-  var all = List.filled_by(children.size, i => Contender {
+  var all = List.filled_by(children.size, i => OverallRun {
     outcome: total_of(outcomes.map(row => row[i])),
-    by_condition: outcomes.map(row => Candidate { timetable: timetables[i], outcome: row[i] }),
+    by_condition: outcomes.map(row => ConditionRun { timetable: timetables[i], outcome: row[i] }),
   })
 
   all.extend(parents)
-  all.sort_by(candidate => (candidate.outcome.minutes_over.sum(), candidate.outcome.peak_kj))
+  all.sort_by(run => (run.outcome.minutes_over.sum(), run.outcome.peak_kj))
   all.truncate(4)
   all
 }
 
-fn without_records(contender: Contender) -> Contender {
-  by_condition = contender.by_condition.map(kept => Candidate { ..kept, record: none, cooling: [] })
-  Contender { outcome: contender.outcome, by_condition }
+fn without_records(survivor: OverallRun) -> OverallRun {
+  by_condition =
+    survivor.by_condition.map(kept => ConditionRun { ..kept, record: none, cooling: [] })
+  OverallRun { outcome: survivor.outcome, by_condition }
 }
 
 // Runs the week with demand added up in the plain order, and compares all that the record holds.
-fn check_record(layout: Layout, candidate: Candidate, record: Record) {
-  masks = spread.masks_of(layout, candidate.timetable)
+fn check_record(layout: Layout, owner: ConditionRun, record: Record) {
+  masks = spread.masks_of(layout, owner.timetable)
   check(record.masks == masks, "a record has another timetable's defrosts")
 
   var run = Run.from(layout.units.map(units => CaseRow.at_start(units))), short = List<Int>()
@@ -68,7 +69,7 @@ fn check_record(layout: Layout, candidate: Candidate, record: Record) {
       layout.units,
       masks,
       period,
-      proof_only(layout.seating(candidate.timetable)),
+      proof_only(layout.seating(owner.timetable)),
     ) {
       is_short = max(demand, estimates[minute]) > layout.plant.capacity
       slack = if is_short { 0.0 } else { record.slack }
@@ -87,7 +88,7 @@ fn check_checkpoint(record: Record, index: Size, run: Run) {
 
 fn follow(store: Store, rounds: Size, edit rng: random.Rng, edit seen: Seen) {
   layouts = plants_of(store).map(plant => Layout.of(plant))
-  var survivors: List<Contender> = [search.first_candidate(layouts, store.defrost_rules())]
+  var survivors: List<OverallRun> = [search.staggered_run(layouts, store.defrost_rules())]
   for round in 0..rounds {
     (children, bar) = (search.children_of(survivors, edit rng), search.bar_for(survivors))
     methods = List.filled_by(layouts.size, condition => {
@@ -106,9 +107,9 @@ fn follow(store: Store, rounds: Size, edit rng: random.Rng, edit seen: Seen) {
 
     for survivor in survivors {
       for condition, layout in layouts {
-        candidate = survivor.by_condition[condition]
-        record = candidate.record else continue
-        check_record(layout, candidate, record)
+        owner = survivor.by_condition[condition]
+        record = owner.record else continue
+        check_record(layout, owner, record)
         seen.patched_records += Int(record.slack > layout.slack())
         seen.worn_records += Int(record.slack > 2.0 * layout.slack())
       }

@@ -4,7 +4,7 @@
 part proofs/advice
 
 import parallel
-import ./contender { Contender, figures_of }
+import ./overall { OverallRun, figures_of }
 import ./defrosts { Times, Timetable }
 import ./lasting
 import ./model { Model, end_of }
@@ -48,7 +48,7 @@ pub fn advise(store: Store, plants: [Plant], rounds: Size, seed: u64) -> Advice 
   rules = store.defrost_rules()
   if rounds == 0 { return judged(plants, search.staggered(rules)) }
 
-  best = search.best_candidate(plants, rules, rounds, seed)
+  best = search.best_in_first_week(plants, rules, rounds, seed)
   check_all_lanes(best, summaries_of(plants, best.timetable(), 1))
   (searched, staggered) = both_judged(plants, best.timetable(), search.staggered(rules))
 
@@ -58,7 +58,7 @@ pub fn advise(store: Store, plants: [Plant], rounds: Size, seed: u64) -> Advice 
   fails_later = is_safe_in_first_week and not searched.is_recommended
   prove fails_later == only_fails_later(plants, best.timetable())
   if fails_later {
-    found = lasting.best_candidate(plants, rules, best.timetable(), rounds, seed)
+    found = lasting.best_in_twelve_weeks(plants, rules, best.timetable(), rounds, seed)
     searched_further = judged(plants, found.timetable())
     check_all_lanes(found, searched_further.summaries)
     return searched_further
@@ -128,7 +128,7 @@ fn summaries_of(plants: [Plant], timetable: [Times], weeks: WeekCount) -> List<S
   parallel.map(plants, plant => plain.simulate(plant, timetable, weeks))
 }
 
-fn check_all_lanes(found: Contender, summaries: [Summary]) {
+fn check_all_lanes(found: OverallRun, summaries: [Summary]) {
   for condition, summary in summaries {
     check_lanes(found.by_condition[condition].outcome, summary)
   }
@@ -155,16 +155,16 @@ spec fn is_chosen_by_searching(
   by_hand: [Times],
   rounds: Int,
 ) -> Bool {
-  last search.best_candidate(searched, _, _, _) returned best
+  last search.best_in_first_week(searched, _, _, _) returned best
     and identical(searched, plants)
     and if only_fails_later(plants, best.timetable()) {
-      last lasting.best_candidate(continued, _, start, more_rounds, _) returned found
+      last lasting.best_in_twelve_weeks(continued, _, start, more_rounds, _) returned found
         and identical((continued, more_rounds), (plants, rounds))
         and identical(start, best.timetable())
         and identical(shown, found.timetable())
     } else {
       identical(shown, the_better(plants, best.timetable(), by_hand))
-        and lasting.best_candidate never called
+        and lasting.best_in_twelve_weeks never called
     }
 }
 

@@ -19,7 +19,7 @@ test "a timetable is recommended once one keeps the food cold" {
 test "a best timetable that fails in a later week gives way to one that lasts" {
   store = small_market(2)
   plant = plant_of(store)
-  best = search.best_candidate([plant], store.defrost_rules(), 2, 1)
+  best = search.best_in_first_week([plant], store.defrost_rules(), 2, 1)
   expect best.outcome.minutes_over == [0, 0]
     and not judged([plant], best.timetable()).is_recommended
   expect advice_for(store, 2).is_recommended
@@ -30,7 +30,7 @@ test "so does one that only fails later, and only in the last condition" {
   store.temperature_c = 17.0
   store.conditions = [Condition { name: "Warm", temperature_c: 21.0 }]
   plants = plants_of(store)
-  best = search.best_candidate(plants, store.defrost_rules(), 2, 1)
+  best = search.best_in_first_week(plants, store.defrost_rules(), 2, 1)
   lasts = judged(plants, best.timetable()).summaries
     .map(summary => summary.cases.all(case => case.minutes_over == 0))
   expect best.outcome.minutes_over == [0, 0] and lasts == [true, false]
@@ -79,7 +79,7 @@ test "a wrong count from the lanes is never passed on" {
   sim.allow_panics(1)
   store = small_market(1)
   plant = plant_of(store)
-  var best = search.best_candidate([plant], store.defrost_rules(), 0, 1)
+  var best = search.best_in_first_week([plant], store.defrost_rules(), 0, 1)
   summary = plain.simulate(plant, best.timetable(), 1)
   check_lanes(best.outcome, summary)
   best.outcome.minutes_over = [0]
@@ -91,7 +91,7 @@ test "food whose temperature isn't a number never passes for cold" {
   store = small_market(1)
   var plant = plant_of(store)
   plant.units[0].food_c_per_kj = F32.nan()
-  best = search.best_candidate([plant], store.defrost_rules(), 0, 1)
+  best = search.best_in_first_week([plant], store.defrost_rules(), 0, 1)
   expect best.outcome.minutes_over == [0]
   expect tasks.isolated(
     () => judged([plant], best.timetable()).is_recommended
@@ -102,7 +102,8 @@ test "both of those are checked in every condition" {
   sim.allow_panics(2)
   var store = small_market(1)
   store.conditions = [Condition { name: "As ever" }]
-  var plants = plants_of(store), best = search.best_candidate(plants, store.defrost_rules(), 0, 1)
+  var plants = plants_of(store)
+  var best = search.best_in_first_week(plants, store.defrost_rules(), 0, 1)
   summaries = summaries_of(plants, best.timetable(), 1)
   check_all_lanes(best, summaries)
   best.by_condition[1].outcome.minutes_over = [0]

@@ -10,17 +10,17 @@ import ./defrost_masks { Masks }
 
 pub const survivor_count = 4
 
-// A timetable in one condition. The record and the cooling are only worked out once its children
-// need them.
-pub data Candidate {
+// A timetable's run in one condition. The record and the cooling are only worked out once its
+// children need them.
+pub data ConditionRun {
   timetable: Timetable,
   outcome: Outcome,
   record: Record? = none,
   cooling: List<List<Cooling>> = [],  // for each row and period
 }
 
-// All that the candidate holds is true of its own timetable.
-pub spec fn Candidate.is_true(self, layout: Layout) -> Bool {
+// All that the run holds is true of its own timetable.
+pub spec fn ConditionRun.is_true(self, layout: Layout) -> Bool {
   model = layout.model(@timetable)
   @timetable.size == layout.plant.units.size
     and model.has_outcome(@outcome)
@@ -29,7 +29,7 @@ pub spec fn Candidate.is_true(self, layout: Layout) -> Bool {
 }
 
 // Generations of patches add to a record's slack, so it's made afresh once that has doubled.
-pub fn Candidate.is_worn(self, layout: Layout) -> Bool {
+pub fn ConditionRun.is_worn(self, layout: Layout) -> Bool {
   @record is some(record) and record.slack > 2.0 * layout.slack()
 }
 
@@ -42,17 +42,17 @@ pub data Cooling {
 // A variation of one of the round's parents.
 pub data Child { parent: Size, changes: List<Change> }
 
-pub spec fn Child.is_of(self, parents: [Candidate]) -> Bool {
+pub spec fn Child.is_of(self, parents: [ConditionRun]) -> Bool {
   @parent < parents.size and are_changes_to(parents[@parent].timetable, @changes)
 }
 
-pub spec fn are_family(layout: Layout, parents: [Candidate], children: [Child]) -> Bool {
+pub spec fn are_family(layout: Layout, parents: [ConditionRun], children: [Child]) -> Bool {
   (every parent in parents { parent.is_true(layout) })
     and every child in children { child.is_of(parents) }
 }
 
 // Its parent's timetable, with its changes made.
-pub spec fn Child.times(self, parents: [Candidate]) -> [Times] {
+pub spec fn Child.times(self, parents: [ConditionRun]) -> [Times] {
   if @parent < parents.size {
     applied(parents[@parent].timetable, @changes, @changes.size)
   } else {
@@ -60,7 +60,7 @@ pub spec fn Child.times(self, parents: [Candidate]) -> [Times] {
   }
 }
 
-pub fn Child.timetable(self, parents: [Candidate]) -> Timetable {
+pub fn Child.timetable(self, parents: [ConditionRun]) -> Timetable {
   proved require @is_of(parents)
   claim identical(result, @times(parents)), has_same_rules(result, parents[@parent].timetable)
 
@@ -68,7 +68,7 @@ pub fn Child.timetable(self, parents: [Candidate]) -> Timetable {
 }
 
 // The parent needs a record.
-pub fn Child.masks(self, layout: ProofOnly<Layout>, parents: [Candidate]) -> Masks {
+pub fn Child.masks(self, layout: ProofOnly<Layout>, parents: [ConditionRun]) -> Masks {
   proved require @is_of(parents), parents[@parent].is_true(layout)
   claim layout.seating(@times(parents)).has_masks(result)
 

@@ -1,9 +1,9 @@
 // Goes on looking when the search's best timetable is safe in its first week, and fails later. It
-// varies timetables as the search does, but each candidate's outcome is that of all twelve weeks.
+// varies timetables as the search does, but each run's outcome is that of all twelve weeks.
 import parallel
 import random
-import ./children { Candidate }
-import ./contender { Contender, Figures, figures_of, timetable_of }
+import ./children { ConditionRun }
+import ./overall { OverallRun, Figures, figures_of, timetable_of }
 import ./defrosts { Rule, Timetable, follows }
 import ./lanes
 import ./outcome { Outcome }
@@ -16,13 +16,13 @@ import ./week { judged_weeks }
 const flattening_rounds = 50
 
 // Runs at most `rounds` rounds. The result may still break a food limit, if all that was tried did.
-pub fn best_candidate(
+pub fn best_in_twelve_weeks(
   plants: [Plant],
   rules: [Rule],
   start: Timetable,
   rounds: Size,
   seed: u64,
-) -> Contender {
+) -> OverallRun {
   proved require plants.size > 0, every plant in plants { plant.units.size == rules.size }
   proved require follows(start, rules)
   claim is_true(result, plants, rules)
@@ -60,8 +60,8 @@ pub fn best_candidate(
 }
 
 // It keeps the rules, and has the outcomes of its own twelve weeks.
-spec fn is_true(candidate: Contender, plants: [Plant], rules: [Rule]) -> Bool {
-  follows(candidate.timetable(), rules) and candidate.is_true(plants, judged_weeks)
+spec fn is_true(run: OverallRun, plants: [Plant], rules: [Rule]) -> Bool {
+  follows(run.timetable(), rules) and run.is_true(plants, judged_weeks)
 }
 
 spec fn beats_all_tried(best: Figures) -> Bool {
@@ -76,9 +76,9 @@ spec fn beats_all_tried(best: Figures) -> Bool {
 // the parents, in order.
 fn next_survivors(
   plants: [Plant],
-  take parents: List<Contender>,
+  take parents: List<OverallRun>,
   timetables: [Timetable],
-) -> List<Contender> {
+) -> List<OverallRun> {
   spec before = old parents
   proved require plants.size > 0, timetables.size > 0 or parents.size > 0
   proved require every parent in parents { parent.is_true(plants, judged_weeks) }
@@ -95,21 +95,21 @@ fn next_survivors(
 
   claim every parent in before { result[0].figures().are_as_good_as(parent.figures()) }
 
-  search.best_few(contenders_for(plants, timetables) + parents)
+  search.best_few(run_twelve_weeks(plants, timetables) + parents)
 }
 
-fn contenders_for(plants: [Plant], timetables: [Timetable]) -> List<Contender> {
+fn run_twelve_weeks(plants: [Plant], timetables: [Timetable]) -> List<OverallRun> {
   proved require plants.size > 0
   claim result.size == timetables.size
   claim every i in 0..timetables.size {
     identical(result[i].timetable(), timetables[i]) and result[i].is_true(plants, judged_weeks)
   } by {
-    contender.true_runs_add_up(result[i].by_condition, plants, timetables[i], judged_weeks)
+    overall.true_runs_add_up(result[i].by_condition, plants, timetables[i], judged_weeks)
   }
 
   outcomes = plants.map(plant => outcomes_in(plant, timetables))
   List.filled_by(timetables.size, index => {
-    Contender.of(outcomes.map(in_condition => Candidate {
+    OverallRun.of(outcomes.map(in_condition => ConditionRun {
       timetable: timetables[index],
       outcome: in_condition[index],
     }))

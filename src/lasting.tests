@@ -8,7 +8,7 @@ test "the outcome is the plain one of twelve weeks, and no worse than the start'
   var rng = random.new(seed)
   store = any_store(edit rng)
   (plant, start) = (plant_of(store), any_timetable(store, edit rng))
-  found = best_candidate([plant], store.defrost_rules(), start, 1, seed)
+  found = best_in_twelve_weeks([plant], store.defrost_rules(), start, 1, seed)
   expect found.outcome == plain_outcome(plant, found.timetable(), 12)
 
   before = plain_outcome(plant, start, 12)
@@ -21,9 +21,9 @@ test "each condition's outcome is its own, and they're ranked all together" (see
   var rng = random.new(seed)
   store = with_any_conditions(any_store(edit rng), 1, edit rng)
   (plants, start) = (plants_of(store), any_timetable(store, edit rng))
-  found = best_candidate(plants, store.defrost_rules(), start, 1, seed)
+  found = best_in_twelve_weeks(plants, store.defrost_rules(), start, 1, seed)
   outcomes = plants.map(plant => plain_outcome(plant, found.timetable(), 12))
-  expect found.by_condition.map(candidate => candidate.outcome) == outcomes
+  expect found.by_condition.map(run => run.outcome) == outcomes
   expect found.outcome == total_of(outcomes)
 
   before = plain_total(plants, start, 12)
@@ -34,14 +34,14 @@ test "each condition's outcome is its own, and they're ranked all together" (see
 test "if none lasts, the fewest minutes over in twelve weeks come first" {
   store = heaterless_freezer(40.0)
   (plant, start) = (plant_of(store), all_together(store))
-  found = best_candidate([plant], store.defrost_rules(), start, 2, 1)
+  found = best_in_twelve_weeks([plant], store.defrost_rules(), start, 2, 1)
   expect 0 < found.outcome.minutes_over[0] < plain_outcome(plant, start, 12).minutes_over[0]
 }
 
 test "it goes on looking among timetables that are on the steps" {
   store = on_steps(heaterless_freezer(40.0), 15)
   (plant, start) = (plant_of(store), all_together(store))
-  found = best_candidate([plant], store.defrost_rules(), start, 2, 1)
+  found = best_in_twelve_weeks([plant], store.defrost_rules(), start, 2, 1)
   expect found.timetable() != start and found.timetable()[0].starts.all(time => time % 15 == 0)
   expect found.outcome == plain_outcome(plant, found.timetable(), 12)
 }
@@ -54,6 +54,6 @@ test "a staggered timetable that lasts isn't passed over" {
   (plant, rules) = (plant_of(store), store.defrost_rules())
   expect plain_outcome(plant, start, 12).minutes_over[0] > 0
 
-  found = best_candidate([plant], rules, start, 0, 1)
+  found = best_in_twelve_weeks([plant], rules, start, 0, 1)
   expect found.timetable() == search.staggered(rules) and found.outcome.minutes_over == [0]
 }

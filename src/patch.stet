@@ -8,7 +8,7 @@ part proofs/patch
 
 import cpu/simd512
 import ./apart { Solo }
-import ./children { Candidate, Child, survivor_count }
+import ./children { ConditionRun, Child, survivor_count }
 import ./defrost_masks { Masks }
 import ./defrosts { Change, Times }
 import ./layout { Layout }
@@ -26,7 +26,7 @@ import ./week { minutes_per_day }
 pub type Verdict = missed | coupled | finished(Trial)
 
 // Says whether patching is likely to give a verdict other than `coupled`.
-pub fn is_promising(parent: Candidate, child: Child) -> Bool {
+pub fn is_promising(parent: ConditionRun, child: Child) -> Bool {
   record = parent.record else return false
   if child.changes.size > lane_count or parent.outcome.minutes_short > 0 { return false }
 
@@ -53,7 +53,7 @@ data Runner {
 // The parents need records, and the children can have no more changes in all than there are lanes.
 pub fn simulate_weeks(
   layout: Layout,
-  parents: [Candidate],
+  parents: [ConditionRun],
   children: [Child],
   bar: Bar,
 ) -> List<Verdict> {
@@ -145,7 +145,7 @@ fn Runner.of(
   index: Size,
   first_lane: Size,
   end_lane: Size,
-  parent: Candidate,
+  parent: ConditionRun,
   layout: Layout,
   patch: ProofOnly<Patch>,
 ) -> Runner {
@@ -619,7 +619,7 @@ fn keeps_shares(
 // Puts a child's lanes into its parent's figures.
 fn finish(
   layout: Layout,
-  parents: [Candidate],
+  parents: [ConditionRun],
   child: Child,
   take runner: Runner,
   history: [CaseRow],

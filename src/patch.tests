@@ -6,23 +6,23 @@ import /test/samples {
 }
 import ./store { Store }
 
-fn parent_of(layout: Layout, timetable: Timetable) -> Candidate {
+fn parent_of(layout: Layout, timetable: Timetable) -> ConditionRun {
   trial = spread.simulate_week(
     layout,
     spread.masks_of(layout, timetable),
     Bar {},
     proof_only(timetable),
   ) else panic("there's no bar")
-  Candidate { timetable, outcome: trial.outcome, record: trial.record }
+  ConditionRun { timetable, outcome: trial.outcome, record: trial.record }
 }
 
-fn moved(parent: Candidate, case: Size, minutes: Int) -> Change {
+fn moved(parent: ConditionRun, case: Size, minutes: Int) -> Change {
   var times = copy parent.timetable[case]
   times.shift_all(minutes)
   Change { case, times }
 }
 
-fn any_child(parents: [Candidate], edit rng: random.Rng) -> Child {
+fn any_child(parents: [ConditionRun], edit rng: random.Rng) -> Child {
   parent = rng.below(parents.size)
   all_cases = List.filled_by(parents[parent].timetable.size, case => case)
   cases = rng.sample(all_cases, rng.between(1, min(all_cases.size, 4)))
@@ -50,7 +50,7 @@ fn expect_same_as_plain(store: Store, generations: Size, edit rng: random.Rng) -
         :coupled => {}
         :finished(trial) => {
           expect trial.outcome == outcome
-          parents[index % 2] = Candidate {
+          parents[index % 2] = ConditionRun {
             timetable: timetables[index],
             outcome,
             record: trial.record,

@@ -4,8 +4,8 @@
 // together, as the others can only add to its minutes over and raise its peak.
 part proofs/round
 
-import ./children { Candidate, Child, survivor_count }
-import ./contender { Contender, Figures, figures_of, total_of, is_child_of, times_of, timetable_of }
+import ./children { ConditionRun, Child, survivor_count }
+import ./overall { OverallRun, Figures, figures_of, total_of, is_child_of, times_of, timetable_of }
 import ./defrosts { Times }
 import ./layout { Layout }
 import ./model { end_time }
@@ -17,22 +17,22 @@ import ./trials
 pub spec fn plants_in(layouts: [Layout]) -> [Plant] { layouts.map(layout => layout.plant) }
 
 // All that it holds is true of its first week, so the shortcuts can start from it.
-pub spec fn is_ready(parent: Contender, layouts: [Layout]) -> Bool {
+pub spec fn is_ready(parent: OverallRun, layouts: [Layout]) -> Bool {
   parent.is_true(plants_in(layouts), 1)
     and every c in 0..layouts.size { parent.by_condition[c].is_true(layouts[c]) }
 }
 
-pub spec fn are_family(layouts: [Layout], parents: [Contender], children: [Child]) -> Bool {
+pub spec fn are_family(layouts: [Layout], parents: [OverallRun], children: [Child]) -> Bool {
   (every parent in parents { is_ready(parent, layouts) })
     and every child in children { is_child_of(child, parents) }
 }
 
-// Each contender has the plain simulation's figures for that very child's timetable. A child has
-// none only if it can't survive.
+// Each run has the plain simulation's figures for that very child's timetable. A child has none
+// only if it can't survive.
 pub spec fn are_results_of(
-  found: [Contender?],
+  found: [OverallRun?],
   layouts: [Layout],
-  parents: [Contender],
+  parents: [OverallRun],
   children: [Child],
   bar: Bar,
 ) -> Bool {
@@ -47,22 +47,22 @@ pub spec fn are_results_of(
 }
 
 // It's worse than the bar, or four of the other children have fewer minutes over.
-pub spec fn cannot_survive(figures: Figures, bar: Bar, found: [Contender?]) -> Bool {
+pub spec fn cannot_survive(figures: Figures, bar: Bar, found: [OverallRun?]) -> Bool {
   figures.miss(bar)
     or found.count(entry => has_fewer_than(entry, figures.minutes_over)) >= survivor_count
 }
 
-pub spec fn has_fewer_than(entry: Contender?, minutes_over: Int) -> Bool {
+pub spec fn has_fewer_than(entry: OverallRun?, minutes_over: Int) -> Bool {
   entry is some(passed) and passed.outcome.minutes_over.sum() < minutes_over
 }
 
-// Returns a contender for each child that may survive. The parents only gain records.
+// Returns an overall run for each child that may survive. The parents only gain records.
 pub fn run_children(
   layouts: [Layout],
-  edit parents: [Contender],
+  edit parents: [OverallRun],
   children: [Child],
   bar: Bar,
-) -> List<Contender?> {
+) -> List<OverallRun?> {
   spec before = old parents
   proved require layouts.size > 0, are_family(layouts, parents, children)
   claim are_still(parents, before, layouts)
@@ -76,13 +76,13 @@ pub fn run_children(
     tried.push(trials_in(condition, layouts, edit parents, children, bar))
   }
 
-  contenders_of(tried, proof_only(layouts), parents, children, proof_only(bar))
+  join_conditions(tried, proof_only(layouts), parents, children, proof_only(bar))
 }
 
 fn trials_in(
   condition: Size,
   layouts: [Layout],
-  edit parents: [Contender],
+  edit parents: [OverallRun],
   children: [Child],
   bar: Bar,
 ) -> List<Trial?> {
@@ -92,7 +92,7 @@ fn trials_in(
   claim are_trials_in(condition, result, layouts, before, children, bar)
 
   // The parents' records are too large to copy in every round, so they're lent and then put back.
-  blank = Candidate { timetable: [], outcome: Outcome { minutes_over: [], peak_kj: 0.0 } }
+  blank = ConditionRun { timetable: [], outcome: Outcome { minutes_over: [], peak_kj: 0.0 } }
   var lent = List.filled(parents.size, blank)
   exchange(edit parents, condition, edit lent)
 
@@ -105,7 +105,7 @@ fn trials_in(
   tried
 }
 
-fn exchange(edit parents: [Contender], condition: Size, edit lent: [Candidate]) {
+fn exchange(edit parents: [OverallRun], condition: Size, edit lent: [ConditionRun]) {
   proved require lent.size == parents.size,
     every parent in parents { condition < parent.by_condition.size }
   claim every i in 0..parents.size {
@@ -124,13 +124,13 @@ fn exchange(edit parents: [Contender], condition: Size, edit lent: [Candidate]) 
 }
 
 // There's a list of trials for each condition. A child needs one in all of them.
-fn contenders_of(
+fn join_conditions(
   take tried: List<List<Trial?>>,
   layouts: ProofOnly<List<Layout>>,
-  parents: [Contender],
+  parents: [OverallRun],
   children: [Child],
   bar: ProofOnly<Bar>,
-) -> List<Contender?> {
+) -> List<OverallRun?> {
   spec given = old tried
   proved require tried.size == layouts.size > 0, are_family(layouts, parents, children)
   proved require every c in 0..layouts.size {
@@ -141,7 +141,7 @@ fn contenders_of(
     results_are_fair(result, given, layouts, parents, children, bar)
   }
 
-  var found = List<Contender?>()
+  var found = List<OverallRun?>()
   for index, child in children {
     invariant every c in 0..given.size {
       tried[c].size == children.size
@@ -152,18 +152,18 @@ fn contenders_of(
       is_made_of(found[i], given, i, times_of(children[i], parents))
     }
 
-    found.push(take_contender(edit tried, index, child, parents))
+    found.push(take_overall_run(edit tried, index, child, parents))
   }
 
   found
 }
 
-fn take_contender(
+fn take_overall_run(
   edit tried: [List<Trial?>],
   index: Size,
   child: Child,
-  parents: [Contender],
-) -> Contender? {
+  parents: [OverallRun],
+) -> OverallRun? {
   spec given = old tried
   proved require tried.size > 0,
     is_child_of(child, parents),
@@ -174,7 +174,7 @@ fn take_contender(
       and every i in index + 1..given[c].size { identical(tried[c][i], given[c][i]) }
   }
 
-  var by_condition = List<Candidate>()
+  var by_condition = List<ConditionRun>()
   for condition in 0..tried.size {
     invariant by_condition.size == condition
     invariant every c in 0..condition {
@@ -182,8 +182,8 @@ fn take_contender(
     }
 
     Trial { outcome, record } = tried[condition][index].take() else return none
-    by_condition.push(Candidate { timetable: timetable_of(child, parents), outcome, record })
+    by_condition.push(ConditionRun { timetable: timetable_of(child, parents), outcome, record })
   }
 
-  Contender.of(by_condition)
+  OverallRun.of(by_condition)
 }

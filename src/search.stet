@@ -3,8 +3,8 @@
 part proofs/search
 
 import random { Rng }
-import ./children { Candidate, Child, survivor_count }
-import ./contender { ByCondition, Contender, Figures, figures_of, is_child_of, times_of }
+import ./children { ConditionRun, Child, survivor_count }
+import ./overall { ByCondition, OverallRun, Figures, figures_of, is_child_of, times_of }
 import ./defrosts { Change, Rule, Times, Timetable, are_changes_to, follows, has_same_rules }
 import ./model { is_amount }
 import ./outcome { Bar }
@@ -24,7 +24,7 @@ pub const timetables_per_round = 4 * lane_count
 const reaches = [5, 20, 90, 720]
 
 // The result may still break a food limit, if everything that was tried did.
-pub fn best_candidate(plants: [Plant], rules: [Rule], rounds: Size, seed: u64) -> Contender {
+pub fn best_in_first_week(plants: [Plant], rules: [Rule], rounds: Size, seed: u64) -> OverallRun {
   require plants.size > 0, rules.size > 0, plants.all(plant => plant.units.size == rules.size)
   claim follows(result.timetable(), rules), result.is_true(plants, 1)
 
@@ -33,7 +33,7 @@ pub fn best_candidate(plants: [Plant], rules: [Rule], rounds: Size, seed: u64) -
   claim next_survivors.calls.size == rounds
 
   layouts = plants.map(plant => Layout.of(plant))
-  var rng = random.new(seed), survivors: List<Contender> = [first_candidate(layouts, rules)]
+  var rng = random.new(seed), survivors: List<OverallRun> = [staggered_run(layouts, rules)]
   for done in 0..rounds {
     invariant every survivor in survivors {
       follows(survivor.timetable(), rules) and is_ready(survivor, layouts)
@@ -53,7 +53,7 @@ pub fn best_candidate(plants: [Plant], rules: [Rule], rounds: Size, seed: u64) -
 
 // They're as good as the first timetable's, and as the plain simulation's for each child so far.
 spec fn beats_all_tried(best: Figures, plants: [Plant]) -> Bool {
-  (every first_candidate(_, _) returned first { best.are_as_good_as(first.figures()) })
+  (every staggered_run(_, _) returned first { best.are_as_good_as(first.figures()) })
     and every next_survivors(_, parents, children) returned _ {
       every child in children {
         best.are_as_good_as(figures_of(plants, times_of(child, parents), 1))
@@ -61,21 +61,21 @@ spec fn beats_all_tried(best: Figures, plants: [Plant]) -> Bool {
     }
 }
 
-pub fn first_candidate(layouts: [Layout], rules: [Rule]) -> Contender {
+pub fn staggered_run(layouts: [Layout], rules: [Rule]) -> OverallRun {
   require layouts.size > 0, layouts.all(layout => layout.plant.units.size == rules.size)
   claim follows(result.timetable(), rules)
   claim is_ready(result, layouts) by {
-    contender.true_runs_add_up(result.by_condition, plants_in(layouts), result.timetable(), 1)
+    overall.true_runs_add_up(result.by_condition, plants_in(layouts), result.timetable(), 1)
   }
 
   timetable = staggered(rules)
-  Contender.of(layouts.map(layout => {
+  OverallRun.of(layouts.map(layout => {
     Trial { outcome, record } = trials.in_full(layout, timetable)
-    Candidate { timetable, outcome, record }
+    ConditionRun { timetable, outcome, record }
   }))
 }
 
-pub fn children_of(parents: [Contender], edit rng: Rng) -> List<Child> {
+pub fn children_of(parents: [OverallRun], edit rng: Rng) -> List<Child> {
   claim every child in result { is_child_of(child, parents) }
 
   var children = List<Child>()
@@ -97,9 +97,9 @@ pub fn children_of(parents: [Contender], edit rng: Rng) -> List<Child> {
 // Runs a round, and returns the best few of the parents and their children, in order.
 pub fn next_survivors(
   layouts: [Layout],
-  take parents: List<Contender>,
+  take parents: List<OverallRun>,
   children: [Child],
-) -> List<Contender> {
+) -> List<OverallRun> {
   spec before = old parents
   spec plants = plants_in(layouts)
   proved require layouts.size > 0, are_family(layouts, parents, children), are_ranked(parents)
@@ -135,11 +135,11 @@ pub fn next_survivors(
 
 fn best_of_round(
   layouts: ProofOnly<List<Layout>>,
-  take parents: List<Contender>,
+  take parents: List<OverallRun>,
   children: ProofOnly<List<Child>>,
-  take tried: List<Contender?>,
+  take tried: List<OverallRun?>,
   bar: ProofOnly<Bar>,
-) -> List<Contender> {
+) -> List<OverallRun> {
   spec before = old parents
   spec given = old tried
   spec plants = plants_in(layouts)
@@ -162,7 +162,7 @@ fn best_of_round(
     is_kept_or_beaten(result, parent.timetable(), parent.figures())
   }
 
-  found = contenders(tried)
+  found = without_dropped(tried)
   spec all = found + before
 
   prove every child in children {
@@ -171,17 +171,17 @@ fn best_of_round(
     defrosts.applied_is(before[child.parent].timetable(), child.changes, child.changes.size)
   }
 
-  prove every candidate in all {
-    is_ready(candidate, layouts)
-      and any parent in before { has_same_rules(candidate.timetable(), parent.timetable()) }
+  prove every run in all {
+    is_ready(run, layouts)
+      and any parent in before { has_same_rules(run.timetable(), parent.timetable()) }
   }
 
   prove every i in 0..children.size {
     timetable = times_of(children[i], before)
     if given[i] is not none {
-      any candidate in all {
-        identical(candidate.timetable(), timetable)
-          and identical(candidate.figures(), figures_of(plants, timetable, 1))
+      any run in all {
+        identical(run.timetable(), timetable)
+          and identical(run.figures(), figures_of(plants, timetable, 1))
       }
     } else {
       count_as_good(all, figures_of(plants, timetable, 1)) >= survivor_count
@@ -197,17 +197,16 @@ fn best_of_round(
 }
 
 // There's at least one, and the best come first.
-pub spec fn are_ranked(candidates: [Contender]) -> Bool {
-  candidates.size > 0 and every j in 0..candidates.size {
-    is_amount(candidates[j].outcome.peak_kj) and every i in 0..j {
-      candidates[i].figures().are_as_good_as(candidates[j].figures())
-    }
+pub spec fn are_ranked(runs: [OverallRun]) -> Bool {
+  runs.size > 0 and every j in 0..runs.size {
+    is_amount(runs[j].outcome.peak_kj)
+      and every i in 0..j { runs[i].figures().are_as_good_as(runs[j].figures()) }
   }
 }
 
 // The timetable survives with these figures, or else there's no room and all survivors are as good.
 pub spec fn is_kept_or_beaten(
-  survivors: [Contender],
+  survivors: [OverallRun],
   timetable: [Times],
   figures: Figures,
 ) -> Bool {
@@ -219,14 +218,14 @@ pub spec fn is_kept_or_beaten(
 }
 
 // Once there's no room for more survivors, a child has to be as good as the last.
-pub fn bar_for(survivors: [Contender]) -> Bar {
+pub fn bar_for(survivors: [OverallRun]) -> Bar {
   claim is_bar_for(result, survivors)
 
   if survivors.get(survivor_count - 1) is some(last) { Bar.set_by(last.outcome) } else { Bar {} }
 }
 
 // The children that may survive, in their order.
-fn contenders(take tried: List<Contender?>) -> List<Contender> {
+fn without_dropped(take tried: List<OverallRun?>) -> List<OverallRun> {
   spec given = old tried
   claim every kept in result {
     any entry in given { identical(entry, some(kept)) }
@@ -242,16 +241,16 @@ fn contenders(take tried: List<Contender?>) -> List<Contender> {
     count_fewer(result, minutes) == given.count(entry => has_fewer_than(entry, minutes))
   }
 
-  var found = List<Contender>()
+  var found = List<OverallRun>()
   for entry in take tried { found.push(take entry else continue) }
 
   found
 }
 
 // Food comes first. Power only decides between timetables with the same minutes over.
-pub fn best_few(take candidates: List<Contender>) -> List<Contender> {
-  spec all = old candidates
-  proved require candidates.size > 0, every given in candidates { is_amount(given.outcome.peak_kj) }
+pub fn best_few(take runs: List<OverallRun>) -> List<OverallRun> {
+  spec all = old runs
+  proved require runs.size > 0, every given in runs { is_amount(given.outcome.peak_kj) }
   claim every kept in result {
     any given in all { identical(kept, given) }
   }
@@ -273,27 +272,24 @@ pub fn best_few(take candidates: List<Contender>) -> List<Contender> {
   }
 
   // The peak is compared by its bits, since a key with a NaN in it would sort last.
-  candidates.sort_by(candidate => {
-    (candidate.outcome.minutes_over.sum(), candidate.outcome.peak_kj.ordered_bits())
+  runs.sort_by(run => {
+    (run.outcome.minutes_over.sum(), run.outcome.peak_kj.ordered_bits())
   })
 
-  prove every j in 0..candidates.size {
-    every i in 0..j {
-      candidates[i].figures().are_as_good_as(candidates[j].figures())
-    }
+  prove every j in 0..runs.size {
+    every i in 0..j { runs[i].figures().are_as_good_as(runs[j].figures()) }
   }
 
   prove every figures: Figures {
     if count_as_good(all, figures) >= survivor_count {
-      candidates.size >= survivor_count
-        and candidates[survivor_count - 1].figures().are_as_good_as(figures)
+      runs.size >= survivor_count and runs[survivor_count - 1].figures().are_as_good_as(figures)
     }
   } by {
-    fourth_is_as_good(candidates, figures)
+    fourth_is_as_good(runs, figures)
   }
 
-  candidates.truncate(survivor_count)
-  candidates
+  runs.truncate(survivor_count)
+  runs
 }
 
 // The timetable that one would write by hand: evenly spaced, with the cases taking turns.

@@ -6,12 +6,12 @@ import /test/samples {
 }
 import ./store { Store }
 
-fn best_after(rounds: Size, store: Store, seed: u64 = 1) -> Contender {
-  best_candidate(plants_of(store), store.defrost_rules(), rounds, seed)
+fn best_after(rounds: Size, store: Store, seed: u64 = 1) -> OverallRun {
+  best_in_first_week(plants_of(store), store.defrost_rules(), rounds, seed)
 }
 
-fn with_outcome(minutes_over: List<Int>, peak_kj: F32) -> Contender {
-  Contender.of([Candidate { timetable: [], outcome: Outcome { minutes_over, peak_kj } }])
+fn with_outcome(minutes_over: List<Int>, peak_kj: F32) -> OverallRun {
+  OverallRun.of([ConditionRun { timetable: [], outcome: Outcome { minutes_over, peak_kj } }])
 }
 
 test "one minute of warm food outweighs any saving in power" {
@@ -70,34 +70,36 @@ test "a seed repeats its search, and another takes a different path" {
   expect best_after(1, store, 7).timetable() != best_after(1, store, 8).timetable()
 }
 
+// The outcome is that of all conditions together.
+data PlainRun { timetable: Timetable, outcome: Outcome }
+
 // The search as it would be with no thought for speed: it simulates every child in full, plainly.
-fn plain_best(rounds: Size, store: Store, seed: u64) -> Candidate {
+fn plain_best(rounds: Size, store: Store, seed: u64) -> PlainRun {
   plants = plants_of(store)
   var rng = random.new(seed)
-  var survivors: List<Candidate> = [plain_candidate(plants, staggered(store.defrost_rules()))]
+  var survivors: List<PlainRun> = [plain_run(plants, staggered(store.defrost_rules()))]
   for _ in 0..rounds {
-    var children = List<Candidate>()
+    var children = List<PlainRun>()
     for _ in 0..4 {
       parent = survivors[rng.below(survivors.size)]
       for _ in 0..16 {
-        children.push(plain_candidate(plants, plain_varied(parent, edit rng)))
+        children.push(plain_run(plants, plain_varied(parent, edit rng)))
       }
     }
 
-    survivors = (children + survivors).sorted_by(
-      candidate => (candidate.outcome.minutes_over.sum(), candidate.outcome.peak_kj)
-    )
+    survivors =
+      (children + survivors).sorted_by(run => (run.outcome.minutes_over.sum(), run.outcome.peak_kj))
     survivors.truncate(4)
   }
 
   survivors[0]
 }
 
-fn plain_candidate(plants: [Plant], timetable: Timetable) -> Candidate {
-  Candidate { timetable, outcome: plain_total(plants, timetable) }
+fn plain_run(plants: [Plant], timetable: Timetable) -> PlainRun {
+  PlainRun { timetable, outcome: plain_total(plants, timetable) }
 }
 
-fn plain_varied(parent: Candidate, edit rng: Rng) -> Timetable {
+fn plain_varied(parent: PlainRun, edit rng: Rng) -> Timetable {
   var timetable = copy parent.timetable
   for index, minutes in parent.outcome.minutes_over {
     if minutes > 0 and rng.chance(0.3) { vary(edit timetable[index], edit rng) }

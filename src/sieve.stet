@@ -9,7 +9,7 @@ import masks as bit_masks
 import parallel
 import cpu/simd512
 import ./apart
-import ./children { Candidate, Child, Cooling }
+import ./children { ConditionRun, Child, Cooling }
 import ./defrost_masks { Masks }
 import ./defrosts { Times }
 import ./layout { Layout, rows_of }
@@ -126,7 +126,7 @@ inline fn least_of(top_half: u16) -> F32 { F32.from_bits(u32(top_half) << 16) }
 // Some of a child's cases, packed into the first lanes.
 data Pack { cases: List<Size>, units: List<UnitRow>, masks: Masks }
 
-fn Pack.of(take cases: List<Size>, layout: Layout, parents: [Candidate], child: Child) -> Pack {
+fn Pack.of(take cases: List<Size>, layout: Layout, parents: [ConditionRun], child: Child) -> Pack {
   require cases.size <= layout.plant.units.size, cases.all(case => case < layout.plant.units.size)
   spec twins = twins_of(layout, parents, child, old cases)
   proved require layout.can_run_apart, child.is_of(parents), parents[child.parent].is_true(layout)
@@ -152,7 +152,7 @@ fn Pack.of(take cases: List<Size>, layout: Layout, parents: [Candidate], child: 
 
 // Returns the child's minutes over, in all cases together, or none if that misses the bar. The
 // parent needs its record and its cooling.
-pub fn minutes_over_of(layout: Layout, parents: [Candidate], child: Child, bar: Bar) -> Int? {
+pub fn minutes_over_of(layout: Layout, parents: [ConditionRun], child: Child, bar: Bar) -> Int? {
   require layout.can_run_apart, not parents[child.parent].cooling.is_empty()
   spec seating = layout.seating(child.times(parents))
   spec minutes_over = seating.model.minutes_over(end_time)
@@ -209,7 +209,7 @@ pub fn minutes_over_of(layout: Layout, parents: [Candidate], child: Child, bar: 
 fn repack(
   edit pack: Pack?,
   layout: Layout,
-  parents: [Candidate],
+  parents: [ConditionRun],
   child: Child,
   checkpoint: Size,
   cases: [CaseRow],
@@ -310,7 +310,7 @@ fn seats_in(lanes: [LaneMask]) -> List<Size> {
 // were.
 fn run_packed(
   layout: Layout,
-  parent: Candidate,
+  parent: ConditionRun,
   pack: Pack,
   checkpoint: Size,
   edit cases: [CaseRow],

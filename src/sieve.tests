@@ -9,7 +9,7 @@ import ./trials
 fn expect_same_as_plain(store: Store, child_count: Size, edit rng: random.Rng) -> List<Int> {
   layout = Layout.of(plant_of(store))
   timetable = any_timetable(store, edit rng)
-  var parents = [Candidate { timetable, outcome: plain_outcome(layout.plant, timetable) }]
+  var parents = [ConditionRun { timetable, outcome: plain_outcome(layout.plant, timetable) }]
   trials.prepare(edit parents, layout, :sieves)
 
   var minutes_short = List.filled(1, parents[0].outcome.minutes_short)

@@ -3,7 +3,7 @@
 part proofs/trials
 
 import parallel
-import ./children { Candidate, Child, are_family, survivor_count }
+import ./children { ConditionRun, Child, are_family, survivor_count }
 import ./defrosts { Times }
 import ./lanes
 import ./model { Model, end_time }
@@ -18,7 +18,7 @@ pub type Method = batches | patches | sieves
 
 pub fn best_method(
   layout: Layout,
-  parents: [Candidate],
+  parents: [ConditionRun],
   children: [Child],
   bar: Bar,
   is_only_condition: Bool,
@@ -51,7 +51,7 @@ pub fn best_method(
 pub spec fn are_trials_of(
   trials: [Trial?],
   layout: Layout,
-  parents: [Candidate],
+  parents: [ConditionRun],
   children: [Child],
   bar: Bar,
 ) -> Bool {
@@ -68,7 +68,7 @@ pub spec fn are_trials_of(
 pub spec fn only_drop_misses(
   trials: [Trial?],
   layout: Layout,
-  parents: [Candidate],
+  parents: [ConditionRun],
   children: [Child],
   bar: Bar,
 ) -> Bool {
@@ -91,7 +91,7 @@ pub spec fn has_fewer_than(trial: Trial?, minutes_over: Int) -> Bool {
 pub fn run_all(
   method: Method,
   layout: Layout,
-  parents: [Candidate],
+  parents: [ConditionRun],
   children: [Child],
   bar: Bar,
 ) -> List<Trial?> {
@@ -108,7 +108,12 @@ pub fn run_all(
 }
 
 // Runs every case of 16 children at a time, and leaves out those that miss the bar.
-fn in_batches(layout: Layout, parents: [Candidate], children: [Child], bar: Bar) -> List<Trial?> {
+fn in_batches(
+  layout: Layout,
+  parents: [ConditionRun],
+  children: [Child],
+  bar: Bar,
+) -> List<Trial?> {
   proved require are_family(layout, parents, children)
   claim only_drop_misses(result, layout, parents, children, bar) by {
     fair_ones_will_do(result, layout, parents, children, bar)
@@ -124,7 +129,7 @@ fn in_batches(layout: Layout, parents: [Candidate], children: [Child], bar: Bar)
   List.filled_by(children.size, index => batches[index / lane_count][index % lane_count])
 }
 
-fn run_batch(layout: Layout, parents: [Candidate], batch: [Child], bar: Bar) -> List<Trial?> {
+fn run_batch(layout: Layout, parents: [ConditionRun], batch: [Child], bar: Bar) -> List<Trial?> {
   proved require every child in batch { child.is_of(parents) }
   claim are_all_fair(result, layout, parents, batch, bar)
 
@@ -144,7 +149,12 @@ fn run_batch(layout: Layout, parents: [Candidate], batch: [Child], bar: Bar) -> 
 
 // Counts each child's minutes over. Only those with few enough to survive are then run in full,
 // for their peaks.
-fn with_sieves(layout: Layout, parents: [Candidate], children: [Child], bar: Bar) -> List<Trial?> {
+fn with_sieves(
+  layout: Layout,
+  parents: [ConditionRun],
+  children: [Child],
+  bar: Bar,
+) -> List<Trial?> {
   proved require are_family(layout, parents, children)
   claim are_trials_of(result, layout, parents, children, bar)
 
@@ -177,7 +187,12 @@ fn most_to_survive(counts: [Int?], bar: Bar) -> Int {
 type Job = patched(List<Int>) | whole(Int)
 
 // Patches a parent's record where it can, and runs the other children in full, one by one.
-fn with_patches(layout: Layout, parents: [Candidate], children: [Child], bar: Bar) -> List<Trial?> {
+fn with_patches(
+  layout: Layout,
+  parents: [ConditionRun],
+  children: [Child],
+  bar: Bar,
+) -> List<Trial?> {
   proved require are_family(layout, parents, children),
     every parent in parents { not parent.is_worn(layout) }
   claim only_drop_misses(result, layout, parents, children, bar) by {
@@ -214,7 +229,7 @@ fn put_in_place(edit trials: [Trial?], take tried: List<(Int, Trial?)>) {
 
 // A row runs until its last child is given up, and the less a child differs the longer it tends to
 // last. So like children share a row, and the jobs that take longest come first.
-fn jobs_for(parents: [Candidate], children: [Child]) -> List<Job> {
+fn jobs_for(parents: [ConditionRun], children: [Child]) -> List<Job> {
   claim every i in 0..children.size {
     any job in result { job.has(i) }
   }
@@ -254,7 +269,7 @@ fn add_to_row(edit packed: List<List<Int>>, row: Size, index: Int) {
   packed[row].push(index)
 }
 
-fn moved_count(parents: [Candidate], child: Child) -> Int {
+fn moved_count(parents: [ConditionRun], child: Child) -> Int {
   var count = 0
   for change in child.changes {
     before = parents[child.parent].timetable[change.case].starts
@@ -268,7 +283,7 @@ fn moved_count(parents: [Candidate], child: Child) -> Int {
 fn run_job(
   job: Job,
   layout: Layout,
-  parents: [Candidate],
+  parents: [ConditionRun],
   children: [Child],
   bar: Bar,
 ) -> List<(Int, Trial?)> {
@@ -296,7 +311,7 @@ fn run_job(
 fn trial_after(
   take verdict: patch.Verdict,
   layout: Layout,
-  parents: [Candidate],
+  parents: [ConditionRun],
   child: Child,
   bar: Bar,
 ) -> Trial? {
@@ -313,7 +328,7 @@ fn trial_after(
   }
 }
 
-fn whole_week(layout: Layout, parents: [Candidate], child: Child, bar: Bar) -> Trial? {
+fn whole_week(layout: Layout, parents: [ConditionRun], child: Child, bar: Bar) -> Trial? {
   spec timetable = child.times(parents)
   proved require child.is_of(parents), parents[child.parent].is_true(layout)
   claim is_fair(result, layout, timetable, bar)
@@ -340,7 +355,7 @@ fn passing(
 }
 
 // Works out what the method needs to know of the parents' weeks. Most rounds, they have it all.
-pub fn prepare(edit parents: [Candidate], layout: Layout, method: Method) {
+pub fn prepare(edit parents: [ConditionRun], layout: Layout, method: Method) {
   proved require every parent in parents { parent.is_true(layout) }
   claim every i in 0..parents.size { is_still(parents[i], (old parents)[i], layout) }
   claim method is :batches or every parent in parents { not parent.is_worn(layout) }
@@ -355,19 +370,19 @@ pub fn prepare(edit parents: [Candidate], layout: Layout, method: Method) {
   }
 }
 
-pub spec fn is_still(now: Candidate, before: Candidate, layout: Layout) -> Bool {
+pub spec fn is_still(now: ConditionRun, before: ConditionRun, layout: Layout) -> Bool {
   identical(now.timetable, before.timetable)
     and identical(now.outcome, before.outcome)
     and if before.is_true(layout) { now.is_true(layout) }
 }
 
-fn give_record(edit parent: Candidate, layout: Layout) {
+fn give_record(edit parent: ConditionRun, layout: Layout) {
   claim is_still(parent, old parent, layout), not parent.is_worn(layout)
 
   if needs_record(parent, layout) { parent.record = in_full(layout, parent.timetable).record }
 }
 
-fn give_cooling(edit parent: Candidate, layout: Layout) {
+fn give_cooling(edit parent: ConditionRun, layout: Layout) {
   proved require parent.is_true(layout)
   claim is_still(parent, old parent, layout), identical(parent.record, old parent.record)
 
@@ -376,7 +391,7 @@ fn give_cooling(edit parent: Candidate, layout: Layout) {
   }
 }
 
-fn needs_record(parent: Candidate, layout: Layout) -> Bool {
+fn needs_record(parent: ConditionRun, layout: Layout) -> Bool {
   parent.record is none or parent.is_worn(layout)
 }
 

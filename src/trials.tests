@@ -8,7 +8,7 @@ test "all methods pass the same children, with the same outcomes" (seed: u64) {
   store = any_supermarket(rng.between(17, 24), 0.8 + 0.25 * rng.float(), edit rng)
   layout = Layout.of(plant_of(store))
   timetable = any_timetable(store, edit rng)
-  var parents = [Candidate { timetable, outcome: plain_outcome(layout.plant, timetable) }]
+  var parents = [ConditionRun { timetable, outcome: plain_outcome(layout.plant, timetable) }]
   prepare(edit parents, layout, :sieves)
 
   // These take several rows, and the last has more changes than a row has lanes.
@@ -36,7 +36,7 @@ test "a record is made again once its slack has doubled" {
   store = supermarket(2, 1.0, edit rng)
   layout = Layout.of(plant_of(store))
   timetable = any_timetable(store, edit rng)
-  var parents = [Candidate { timetable, outcome: plain_outcome(layout.plant, timetable) }]
+  var parents = [ConditionRun { timetable, outcome: plain_outcome(layout.plant, timetable) }]
   prepare(edit parents, layout, :patches)
 
   (growth, after) = each((F32(1.5), F32(1.5)), (F32(2.5), F32(1.0)))

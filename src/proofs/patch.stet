@@ -4,7 +4,7 @@ part of patch
 // the parent's times, and row 1 under the child's.
 spec data Patch { twins: Twins, first_lane: Int }
 
-spec fn twins_of(layout: Layout, parents: [Candidate], child: Child) -> Twins {
+spec fn twins_of(layout: Layout, parents: [ConditionRun], child: Child) -> Twins {
   Twins {
     layout,
     before: if child.parent < parents.size { parents[child.parent].timetable } else { [] },
@@ -13,7 +13,7 @@ spec fn twins_of(layout: Layout, parents: [Candidate], child: Child) -> Twins {
   }
 }
 
-proof fn twins_are_valid(layout: Layout, parents: [Candidate], child: Child) {
+proof fn twins_are_valid(layout: Layout, parents: [ConditionRun], child: Child) {
   require layout.can_run_apart, child.is_of(parents), parents[child.parent].is_true(layout)
 
   spec twins = twins_of(layout, parents, child)

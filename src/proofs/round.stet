@@ -1,7 +1,7 @@
 part of round
 
 // They have the same timetables and figures as before, and all that they hold is still true.
-pub spec fn are_still(now: [Contender], before: [Contender], layouts: [Layout]) -> Bool {
+pub spec fn are_still(now: [OverallRun], before: [OverallRun], layouts: [Layout]) -> Bool {
   now.size == before.size and every i in 0..now.size {
     identical(now[i].timetable(), before[i].timetable())
       and identical(now[i].outcome, before[i].outcome)
@@ -14,7 +14,7 @@ spec fn are_trials_in(
   condition: Int,
   tried: [Trial?],
   layouts: [Layout],
-  parents: [Contender],
+  parents: [OverallRun],
   children: [Child],
   bar: Bar,
 ) -> Bool {
@@ -30,7 +30,7 @@ spec fn are_trials_in(
   }
 }
 
-spec fn is_run(run: Candidate, tried: Trial?, timetable: [Times]) -> Bool {
+spec fn is_run(run: ConditionRun, tried: Trial?, timetable: [Times]) -> Bool {
   tried is some(trial)
     and identical(run.timetable, timetable)
     and identical(run.outcome, trial.outcome)
@@ -40,7 +40,7 @@ spec fn is_run(run: Candidate, tried: Trial?, timetable: [Times]) -> Bool {
 
 // It holds a child's trial from each condition, or there's none and one of those is missing.
 spec fn is_made_of(
-  entry: Contender?,
+  entry: OverallRun?,
   tried: [List<Trial?>],
   index: Int,
   timetable: [Times],
@@ -57,10 +57,10 @@ spec fn is_made_of(
 }
 
 proof fn results_are_fair(
-  found: [Contender?],
+  found: [OverallRun?],
   tried: [List<Trial?>],
   layouts: [Layout],
-  parents: [Contender],
+  parents: [OverallRun],
   children: [Child],
   bar: Bar,
 ) {
@@ -83,7 +83,7 @@ proof fn results_are_fair(
       spec timetable = times_of(children[i], parents)
       prove every c in 0..layouts.size { timetable.size == layouts[c].plant.units.size }
       prove every c in 0..layouts.size { passed.by_condition[c].is_true(layouts[c]) }
-      contender.true_runs_add_up(passed.by_condition, plants, timetable, 1)
+      overall.true_runs_add_up(passed.by_condition, plants, timetable, 1)
     }
   }
 

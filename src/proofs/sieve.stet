@@ -38,7 +38,7 @@ spec fn has_heat(seating: Seating, row: Int, cases: CaseRow, time: Int) -> Bool 
   }
 }
 
-spec fn twins_of(layout: Layout, parents: [Candidate], child: Child, cases: [Size]) -> Twins {
+spec fn twins_of(layout: Layout, parents: [ConditionRun], child: Child, cases: [Size]) -> Twins {
   Twins {
     layout,
     before: if child.parent < parents.size { parents[child.parent].timetable } else { [] },
@@ -64,7 +64,7 @@ spec fn is_rising(cases: [Size]) -> Bool {
   }
 }
 
-proof fn differing_are_valid(layout: Layout, parents: [Candidate], child: Child, cases: [Size]) {
+proof fn differing_are_valid(layout: Layout, parents: [ConditionRun], child: Child, cases: [Size]) {
   require layout.can_run_apart, child.is_of(parents), parents[child.parent].is_true(layout)
   require is_rising(cases), every change in child.changes { cases.has(change.case) }
   require every case in cases { case < layout.plant.units.size }
@@ -299,7 +299,7 @@ spec fn has_skipped_in(
 spec fn holds_all_that_differ(
   pack: Pack?,
   layout: Layout,
-  parents: [Candidate],
+  parents: [ConditionRun],
   child: Child,
   time: Int,
 ) -> Bool {

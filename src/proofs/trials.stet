@@ -14,7 +14,7 @@ spec fn is_fair(trial: Trial?, layout: Layout, timetable: [Times], bar: Bar) -> 
 spec fn are_all_fair(
   trials: [Trial?],
   layout: Layout,
-  parents: [Candidate],
+  parents: [ConditionRun],
   children: [Child],
   bar: Bar,
 ) -> Bool {
@@ -25,7 +25,7 @@ spec fn are_all_fair(
 proof fn fair_ones_will_do(
   trials: [Trial?],
   layout: Layout,
-  parents: [Candidate],
+  parents: [ConditionRun],
   children: [Child],
   bar: Bar,
 ) {
@@ -38,7 +38,7 @@ proof fn fair_ones_will_do(
 spec fn are_counts_of(
   counts: [Int?],
   layout: Layout,
-  parents: [Candidate],
+  parents: [ConditionRun],
   children: [Child],
   bar: Bar,
 ) -> Bool {
@@ -72,7 +72,7 @@ spec fn are_sieved(
   counts: [Int?],
   most: Int,
   layout: Layout,
-  parents: [Candidate],
+  parents: [ConditionRun],
   children: [Child],
   bar: Bar,
 ) -> Bool {
@@ -91,7 +91,7 @@ proof fn four_are_better(
   counts: [Int?],
   most: Int,
   layout: Layout,
-  parents: [Candidate],
+  parents: [ConditionRun],
   children: [Child],
   bar: Bar,
   minutes_over: Int,
@@ -112,7 +112,7 @@ proof fn sieved_will_do(
   counts: [Int?],
   most: Int,
   layout: Layout,
-  parents: [Candidate],
+  parents: [ConditionRun],
   children: [Child],
   bar: Bar,
 ) {
@@ -146,7 +146,7 @@ spec fn Job.has(self, index: Int) -> Bool {
 spec fn are_fair_at(
   tried: [(Int, Trial?)],
   layout: Layout,
-  parents: [Candidate],
+  parents: [ConditionRun],
   children: [Child],
   bar: Bar,
 ) -> Bool {

@@ -1,37 +1,37 @@
 // A timetable that has been run in every condition, and the figures that it's ranked by.
-import ./children { Candidate, Child }
+import ./children { ConditionRun, Child }
 import ./defrosts { Times, Timetable, applied, are_changes_to, changed, has_same_rules }
 import ./model { Model, end_of, is_amount }
 import ./outcome { Bar, Outcome }
 import ./plant { Plant }
 
-pub type ByCondition = List<Candidate> where it.size > 0
+pub type ByCondition = List<ConditionRun> where it.size > 0
 
-pub data Contender {
+pub data OverallRun {
   outcome: Outcome,           // of all conditions together
   by_condition: ByCondition,  // which all have the same timetable
 }
 
-pub fn Contender.of(take by_condition: ByCondition) -> Contender {
+pub fn OverallRun.of(take by_condition: ByCondition) -> OverallRun {
   claim identical(result.by_condition, old by_condition)
   claim identical(result.figures(), total_of(result.by_condition))
 
   var outcome = copy by_condition[0].outcome
   for condition in 1..by_condition.size { outcome.add(by_condition[condition].outcome) }
 
-  Contender { outcome, by_condition }
+  OverallRun { outcome, by_condition }
 }
 
-pub fn Contender.timetable(self) -> [Times] { @by_condition[0].timetable }
+pub fn OverallRun.timetable(self) -> [Times] { @by_condition[0].timetable }
 
 // It has the outcomes of its own timetable, in each condition and in all of them together.
-pub spec fn Contender.is_true(self, plants: [Plant], weeks: Int) -> Bool {
+pub spec fn OverallRun.is_true(self, plants: [Plant], weeks: Int) -> Bool {
   are_runs_of(@by_condition, plants, @timetable(), weeks)
     and identical(@figures(), figures_of(plants, @timetable(), weeks))
 }
 
 pub spec fn are_runs_of(
-  runs: [Candidate],
+  runs: [ConditionRun],
   plants: [Plant],
   timetable: [Times],
   weeks: Int,
@@ -68,7 +68,7 @@ spec fn Figures.plus(self, other: Figures) -> Figures {
   }
 }
 
-pub spec fn Contender.figures(self) -> Figures { Figures.of(@outcome) }
+pub spec fn OverallRun.figures(self) -> Figures { Figures.of(@outcome) }
 
 pub spec fn figures_in(plant: Plant, timetable: [Times], weeks: Int) -> Figures {
   (model, end) = (Model { plant, timetable }, end_of(weeks))
@@ -90,7 +90,7 @@ pub spec fn figures_of(plants: [Plant], timetable: [Times], weeks: Int) -> Figur
   figures_of(plants[..plants.size - 1], timetable, weeks).plus(figures_in(plant, timetable, weeks))
 }
 
-pub spec fn total_of(runs: [Candidate]) -> Figures {
+pub spec fn total_of(runs: [ConditionRun]) -> Figures {
   opaque
 
   run = runs.last() else return Figures { minutes_over: 0, peak_kj: 0.0 }
@@ -101,7 +101,12 @@ pub spec fn total_of(runs: [Candidate]) -> Figures {
   }
 }
 
-pub proof fn true_runs_add_up(runs: [Candidate], plants: [Plant], timetable: [Times], weeks: Int) {
+pub proof fn true_runs_add_up(
+  runs: [ConditionRun],
+  plants: [Plant],
+  timetable: [Times],
+  weeks: Int,
+) {
   require are_runs_of(runs, plants, timetable, weeks)
   decreases runs.size
   claim identical(total_of(runs), figures_of(plants, timetable, weeks))
@@ -112,12 +117,12 @@ pub proof fn true_runs_add_up(runs: [Candidate], plants: [Plant], timetable: [Ti
   }
 }
 
-pub spec fn is_child_of(child: Child, parents: [Contender]) -> Bool {
+pub spec fn is_child_of(child: Child, parents: [OverallRun]) -> Bool {
   child.parent < parents.size and are_changes_to(parents[child.parent].timetable(), child.changes)
 }
 
 // Its parent's timetable, with its changes made.
-pub spec fn times_of(child: Child, parents: [Contender]) -> [Times] {
+pub spec fn times_of(child: Child, parents: [OverallRun]) -> [Times] {
   if child.parent < parents.size {
     applied(parents[child.parent].timetable(), child.changes, child.changes.size)
   } else {
@@ -125,7 +130,7 @@ pub spec fn times_of(child: Child, parents: [Contender]) -> [Times] {
   }
 }
 
-pub fn timetable_of(child: Child, parents: [Contender]) -> Timetable {
+pub fn timetable_of(child: Child, parents: [OverallRun]) -> Timetable {
   proved require is_child_of(child, parents)
   claim identical(result, times_of(child, parents))
   claim has_same_rules(result, parents[child.parent].timetable())
