@@ -4,7 +4,7 @@ import error
 import parallel
 import random
 import /src/children { ConditionRun, Child }
-import /src/overall { OverallRun, is_child_of, timetable_of }
+import /src/overall { OverallRun }
 import /src/lanes
 import /src/layout { Layout }
 import /src/rows { CaseRow }
@@ -30,9 +30,9 @@ fn survivors_in_full(
   parents: [OverallRun],
   children: [Child],
 ) -> List<OverallRun> {
-  proved require every child in children { is_child_of(child, parents) }
+  proved require every child in children { child.is_of(parents) }
 
-  timetables = children.map(child => timetable_of(child, parents))
+  timetables = children.map(child => child.timetable(parents))
   outcomes = layouts.map(layout => {
     parallel
       .map(timetables.chunks(16).list(), batch => lanes.simulate_weeks(layout.plant, batch, 1))

@@ -39,11 +39,18 @@ pub data Cooling {
   least_bits: [u16; lane_count],  // the top half of the least F32 that each lane then asked for
 }
 
+// A run whose timetable can be varied, whether it's in one condition or in all.
+pub trait Parent { timetable(self) -> [Times] uses nothing }
+
+pub ConditionRun is Parent {
+  fn timetable(self) -> [Times] { @timetable }
+}
+
 // A variation of one of the round's parents.
 pub data Child { parent: Size, changes: List<Change> }
 
-pub spec fn Child.is_of(self, parents: [ConditionRun]) -> Bool {
-  @parent < parents.size and are_changes_to(parents[@parent].timetable, @changes)
+pub spec fn Child.is_of(self, parents: [any Parent]) -> Bool {
+  @parent < parents.size and are_changes_to(parents[@parent].timetable(), @changes)
 }
 
 pub spec fn are_family(layout: Layout, parents: [ConditionRun], children: [Child]) -> Bool {
@@ -52,19 +59,19 @@ pub spec fn are_family(layout: Layout, parents: [ConditionRun], children: [Child
 }
 
 // Its parent's timetable, with its changes made.
-pub spec fn Child.times(self, parents: [ConditionRun]) -> [Times] {
+pub spec fn Child.times(self, parents: [any Parent]) -> [Times] {
   if @parent < parents.size {
-    applied(parents[@parent].timetable, @changes, @changes.size)
+    applied(parents[@parent].timetable(), @changes, @changes.size)
   } else {
     []
   }
 }
 
-pub fn Child.timetable(self, parents: [ConditionRun]) -> Timetable {
+pub fn Child.timetable(self, parents: [any Parent]) -> Timetable {
   proved require @is_of(parents)
-  claim identical(result, @times(parents)), has_same_rules(result, parents[@parent].timetable)
+  claim identical(result, @times(parents)), has_same_rules(result, parents[@parent].timetable())
 
-  changed(parents[@parent].timetable, @changes)
+  changed(parents[@parent].timetable(), @changes)
 }
 
 // The parent needs a record.

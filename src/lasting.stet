@@ -3,7 +3,7 @@
 import parallel
 import random
 import ./children { ConditionRun }
-import ./overall { OverallRun, Figures, figures_of, timetable_of }
+import ./overall { OverallRun, Figures, figures_of }
 import ./defrosts { Rule, Timetable, follows }
 import ./lanes
 import ./outcome { Outcome }
@@ -50,7 +50,7 @@ pub fn best_in_twelve_weeks(
     if survivors[0].outcome.minutes_over.sum() == 0 { safe_rounds += 1 }
 
     children = search.children_of(survivors, edit rng)
-    timetables = children.map(child => timetable_of(child, survivors))
+    timetables = children.map(child => child.timetable(survivors))
     survivors = next_survivors(plants, survivors, timetables)
   }
 

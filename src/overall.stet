@@ -1,6 +1,6 @@
 // A timetable that has been run in every condition, and the figures that it's ranked by.
-import ./children { ConditionRun, Child }
-import ./defrosts { Times, Timetable, applied, are_changes_to, changed, has_same_rules }
+import ./children { ConditionRun, Parent }
+import ./defrosts { Times }
 import ./model { Model, end_of, is_amount }
 import ./outcome { Bar, Outcome }
 import ./plant { Plant }
@@ -22,7 +22,9 @@ pub fn OverallRun.of(take by_condition: ByCondition) -> OverallRun {
   OverallRun { outcome, by_condition }
 }
 
-pub fn OverallRun.timetable(self) -> [Times] { @by_condition[0].timetable }
+pub OverallRun is Parent {
+  fn timetable(self) -> [Times] { @by_condition[0].timetable }
+}
 
 // It has the outcomes of its own timetable, in each condition and in all of them together.
 pub spec fn OverallRun.is_true(self, plants: [Plant], weeks: Int) -> Bool {
@@ -115,25 +117,4 @@ pub proof fn true_runs_add_up(
     spec last = runs.size - 1
     true_runs_add_up(runs[..last], plants[..last], timetable, weeks)
   }
-}
-
-pub spec fn is_child_of(child: Child, parents: [OverallRun]) -> Bool {
-  child.parent < parents.size and are_changes_to(parents[child.parent].timetable(), child.changes)
-}
-
-// Its parent's timetable, with its changes made.
-pub spec fn times_of(child: Child, parents: [OverallRun]) -> [Times] {
-  if child.parent < parents.size {
-    applied(parents[child.parent].timetable(), child.changes, child.changes.size)
-  } else {
-    []
-  }
-}
-
-pub fn timetable_of(child: Child, parents: [OverallRun]) -> Timetable {
-  proved require is_child_of(child, parents)
-  claim identical(result, times_of(child, parents))
-  claim has_same_rules(result, parents[child.parent].timetable())
-
-  changed(parents[child.parent].timetable(), child.changes)
 }

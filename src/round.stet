@@ -5,7 +5,7 @@
 part proofs/round
 
 import ./children { ConditionRun, Child, survivor_count }
-import ./overall { OverallRun, Figures, figures_of, total_of, is_child_of, times_of, timetable_of }
+import ./overall { OverallRun, Figures, figures_of, total_of }
 import ./defrosts { Times }
 import ./layout { Layout }
 import ./model { end_time }
@@ -24,7 +24,7 @@ pub spec fn is_ready(parent: OverallRun, layouts: [Layout]) -> Bool {
 
 pub spec fn are_family(layouts: [Layout], parents: [OverallRun], children: [Child]) -> Bool {
   (every parent in parents { is_ready(parent, layouts) })
-    and every child in children { is_child_of(child, parents) }
+    and every child in children { child.is_of(parents) }
 }
 
 // Each run has the plain simulation's figures for that very child's timetable. A child has none
@@ -37,7 +37,7 @@ pub spec fn are_results_of(
   bar: Bar,
 ) -> Bool {
   found.size == children.size and every i in 0..children.size {
-    timetable = times_of(children[i], parents)
+    timetable = children[i].times(parents)
     if found[i] is some(passed) {
       is_ready(passed, layouts) and identical(passed.timetable(), timetable)
     } else {
@@ -148,9 +148,7 @@ fn join_conditions(
         and every i in index..children.size { identical(tried[c][i], given[c][i]) }
     }
 
-    invariant every i in 0..index {
-      is_made_of(found[i], given, i, times_of(children[i], parents))
-    }
+    invariant every i in 0..index { is_made_of(found[i], given, i, children[i].times(parents)) }
 
     found.push(take_overall_run(edit tried, index, child, parents))
   }
@@ -165,10 +163,8 @@ fn take_overall_run(
   parents: [OverallRun],
 ) -> OverallRun? {
   spec given = old tried
-  proved require tried.size > 0,
-    is_child_of(child, parents),
-    every row in tried { index < row.size }
-  claim is_made_of(result, given, index, times_of(child, parents))
+  proved require tried.size > 0, child.is_of(parents), every row in tried { index < row.size }
+  claim is_made_of(result, given, index, child.times(parents))
   claim every c in 0..given.size {
     tried[c].size == given[c].size
       and every i in index + 1..given[c].size { identical(tried[c][i], given[c][i]) }
@@ -178,11 +174,11 @@ fn take_overall_run(
   for condition in 0..tried.size {
     invariant by_condition.size == condition
     invariant every c in 0..condition {
-      is_run(by_condition[c], given[c][index], times_of(child, parents))
+      is_run(by_condition[c], given[c][index], child.times(parents))
     }
 
     Trial { outcome, record } = tried[condition][index].take() else return none
-    by_condition.push(ConditionRun { timetable: timetable_of(child, parents), outcome, record })
+    by_condition.push(ConditionRun { timetable: child.timetable(parents), outcome, record })
   }
 
   OverallRun.of(by_condition)

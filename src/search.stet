@@ -4,7 +4,7 @@ part proofs/search
 
 import random { Rng }
 import ./children { ConditionRun, Child, survivor_count }
-import ./overall { ByCondition, OverallRun, Figures, figures_of, is_child_of, times_of }
+import ./overall { ByCondition, OverallRun, Figures, figures_of }
 import ./defrosts { Change, Rule, Times, Timetable, are_changes_to, follows, has_same_rules }
 import ./model { is_amount }
 import ./outcome { Bar }
@@ -56,7 +56,7 @@ spec fn beats_all_tried(best: Figures, plants: [Plant]) -> Bool {
   (every staggered_run(_, _) returned first { best.are_as_good_as(first.figures()) })
     and every next_survivors(_, parents, children) returned _ {
       every child in children {
-        best.are_as_good_as(figures_of(plants, times_of(child, parents), 1))
+        best.are_as_good_as(figures_of(plants, child.times(parents), 1))
       }
     }
 }
@@ -76,7 +76,7 @@ pub fn staggered_run(layouts: [Layout], rules: [Rule]) -> OverallRun {
 }
 
 pub fn children_of(parents: [OverallRun], edit rng: Rng) -> List<Child> {
-  claim every child in result { is_child_of(child, parents) }
+  claim every child in result { child.is_of(parents) }
 
   var children = List<Child>()
   for _ in 0..timetables_per_round / lane_count {
@@ -111,7 +111,7 @@ pub fn next_survivors(
 
   // Whatever the shortcuts did, this is so of each child's weeks in the plain simulation.
   claim every child in children {
-    timetable = times_of(child, before)
+    timetable = child.times(before)
     is_kept_or_beaten(result, timetable, figures_of(plants, timetable, 1))
   }
 
@@ -121,10 +121,9 @@ pub fn next_survivors(
 
   // The harm: no timetable that was tried keeps more food cold than the one that comes first.
   claim every child in children {
-    result[0].outcome.minutes_over.sum()
-      <= figures_of(plants, times_of(child, before), 1).minutes_over
+    result[0].outcome.minutes_over.sum() <= figures_of(plants, child.times(before), 1).minutes_over
   } by {
-    spec timetable = times_of(child, before)
+    spec timetable = child.times(before)
     first_is_as_good(result, timetable, figures_of(plants, timetable, 1))
   }
 
@@ -154,7 +153,7 @@ fn best_of_round(
   }
 
   claim every child in children {
-    timetable = times_of(child, before)
+    timetable = child.times(before)
     is_kept_or_beaten(result, timetable, figures_of(plants, timetable, 1))
   }
 
@@ -166,7 +165,7 @@ fn best_of_round(
   spec all = found + before
 
   prove every child in children {
-    has_same_rules(times_of(child, before), before[child.parent].timetable())
+    has_same_rules(child.times(before), before[child.parent].timetable())
   } by {
     defrosts.applied_is(before[child.parent].timetable(), child.changes, child.changes.size)
   }
@@ -177,7 +176,7 @@ fn best_of_round(
   }
 
   prove every i in 0..children.size {
-    timetable = times_of(children[i], before)
+    timetable = children[i].times(before)
     if given[i] is not none {
       any run in all {
         identical(run.timetable(), timetable)
@@ -188,7 +187,7 @@ fn best_of_round(
     }
   } by {
     if given[i] is none {
-      four_beat(figures_of(plants, times_of(children[i], before), 1), bar, given, found, before)
+      four_beat(figures_of(plants, children[i].times(before), 1), bar, given, found, before)
     }
   }
 

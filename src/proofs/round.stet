@@ -19,7 +19,7 @@ spec fn are_trials_in(
   bar: Bar,
 ) -> Bool {
   0 <= condition < layouts.size and tried.size == children.size and every i in 0..children.size {
-    (layout, timetable) = (layouts[condition], times_of(children[i], parents))
+    (layout, timetable) = (layouts[condition], children[i].times(parents))
     if tried[i] is some(trial) {
       trial.is_of(layout, timetable)
     } else if layouts.size == 1 {
@@ -67,20 +67,18 @@ proof fn results_are_fair(
   require tried.size == layouts.size > 0, found.size == children.size
   require are_family(layouts, parents, children)
   require every c in 0..layouts.size { are_trials_in(c, tried[c], layouts, parents, children, bar) }
-  require every i in 0..children.size {
-    is_made_of(found[i], tried, i, times_of(children[i], parents))
-  }
+  require every i in 0..children.size { is_made_of(found[i], tried, i, children[i].times(parents)) }
 
   claim are_results_of(found, layouts, parents, children, bar)
 
   spec plants = plants_in(layouts)
   prove every i in 0..children.size {
     if found[i] is some(passed) {
-      is_ready(passed, layouts) and identical(passed.timetable(), times_of(children[i], parents))
+      is_ready(passed, layouts) and identical(passed.timetable(), children[i].times(parents))
     }
   } by {
     if found[i] is some(passed) {
-      spec timetable = times_of(children[i], parents)
+      spec timetable = children[i].times(parents)
       prove every c in 0..layouts.size { timetable.size == layouts[c].plant.units.size }
       prove every c in 0..layouts.size { passed.by_condition[c].is_true(layouts[c]) }
       overall.true_runs_add_up(passed.by_condition, plants, timetable, 1)
@@ -89,10 +87,10 @@ proof fn results_are_fair(
 
   prove every i in 0..children.size {
     if found[i] is none {
-      cannot_survive(figures_of(plants, times_of(children[i], parents), 1), bar, found)
+      cannot_survive(figures_of(plants, children[i].times(parents), 1), bar, found)
     }
   } by {
-    spec timetable = times_of(children[i], parents)
+    spec timetable = children[i].times(parents)
     prove every c in 0..layouts.size {
       if layouts[c].model(timetable).misses(bar) { figures_of(plants, timetable, 1).miss(bar) }
     } by {
