@@ -1,10 +1,17 @@
 import random
 import /test/samples
 
-// Reads the sample with some of its text replaced, and returns the complaint.
-fn complaint(from: Str, to: Str) -> Text {
-  _ = read(samples.market_json.replace(from, to)) catch e { return e.message }
+// The error that reading gives, or "none".
+fn complaint(source: [u8]) -> Text {
+  _ = read(source) catch e { return e.message }
   "none"
+}
+
+// The sample, with some of its text replaced.
+fn edited(from: Str, to: Str) -> List<u8> { samples.market_json.replace(from, to) }
+
+fn with_conditions(list: Str) -> List<u8> {
+  edited(`"cases":`, `"conditions": ` + list + `, "cases":`)
 }
 
 test "the sample is read, with its defaults" {
@@ -21,22 +28,22 @@ test "a case has no night blinds and no heater, unless it says so" {
 }
 
 test "a mistake is reported with its place" {
-  expect complaint(`"humidity_percent": 55`, `"humidity_percent": 101`)
+  expect complaint(edited(`"humidity_percent": 55`, `"humidity_percent": 101`))
     == `"humidity_percent": must be 0 to 100`
-  expect complaint(`"cooling_kw": 6,`, `"cooling_kw": 0,`)
+  expect complaint(edited(`"cooling_kw": 6,`, `"cooling_kw": 0,`))
     == `"cases[0].cooling_kw": must be 0.001 to 1000000`
-  expect complaint("10:00-16:00", "10-4")
+  expect complaint(edited("10:00-16:00", "10-4"))
     == `"opening_hours.sunday": must be like 07:00-22:00, 00:00-24:00 or closed`
 }
 
 test "a misspelled field isn't given its default" {
-  expect complaint("heater_kw", "heater_w").contains("heater_w")
+  expect complaint(edited("heater_kw", "heater_w")).contains("heater_w")
 }
 
 test "defrosts have to fit in a day, counting the gap across midnight" {
   rule = `"minutes": 35, "min_gap_minutes": 180`
-  expect complaint(rule, `"minutes": 35, "min_gap_minutes": 325`) == "none"
-  expect complaint(rule, `"minutes": 35, "min_gap_minutes": 326`)
+  expect complaint(edited(rule, `"minutes": 35, "min_gap_minutes": 325`)) == "none"
+  expect complaint(edited(rule, `"minutes": 35, "min_gap_minutes": 326`))
     == `"cases[0].defrosts": these defrosts and their gaps don't fit in a day`
 }
 
@@ -54,18 +61,19 @@ test "they have to fit on the steps too, where each gap runs on to a step" {
 }
 
 test "the store file can't give a case a step" {
-  expect complaint(`"per_day": 4,`, `"per_day": 4, "step": 5,`).contains("cases[0].defrosts")
+  expect complaint(edited(`"per_day": 4,`, `"per_day": 4, "step": 5,`))
+    .contains("cases[0].defrosts")
 }
 
 test "cases need different names, and have to be colder than the store" {
-  expect complaint("Yogurt", "Milk") == "two cases are named Milk"
-  expect complaint(`"temperature_c": 21`, `"temperature_c": 3`)
+  expect complaint(edited("Yogurt", "Milk")) == "two cases are named Milk"
+  expect complaint(edited(`"temperature_c": 21`, `"temperature_c": 3`))
     == "Cheese: setpoint_c must be below the store's temperature_c"
 }
 
 // Salads, the last case, with a gain and an air exchange that are written as these many millionths.
-fn complaint_about_gain(gain: Int, air: Int) -> Text {
-  complaint(
+fn with_gain(gain: Int, air: Int) -> List<u8> {
+  edited(
     `"heat_gain_w_per_c": 125, "air_exchange_m3_per_h": 140`,
     `"heat_gain_w_per_c": ` + "{gain}e-6, " + `"air_exchange_m3_per_h": ` + "{air}e-6",
   )
@@ -74,10 +82,10 @@ fn complaint_about_gain(gain: Int, air: Int) -> Text {
 test "a gain is refused just when it's below a third of the air exchange, as written" (seed: u64) {
   var rng = random.new(seed)
   third = rng.between(2, 333) * Int(10).pow(rng.between(3, 9))
-  expect complaint_about_gain(third, 3 * third) == "none"
-  expect complaint_about_gain(third, rng.below(3 * third)) == "none"
+  expect complaint(with_gain(third, 3 * third)) == "none"
+  expect complaint(with_gain(third, rng.below(3 * third))) == "none"
   for gain in [third - 1, rng.between(1000, third - 1)] {
-    expect complaint_about_gain(gain, 3 * third).starts_with("Salads: heat_gain_w_per_c")
+    expect complaint(with_gain(gain, 3 * third)).starts_with("Salads: heat_gain_w_per_c")
   }
 }
 
@@ -86,15 +94,6 @@ test "a damaged file is read or refused, without a panic" (position: u16, new_by
   index = Int(position) % source.size
   if new_byte is some(byte) { source[index] = byte } else { source.truncate(index) }
   _ = read(source) catch e { expect not e.message.is_empty() }
-}
-
-fn with_conditions(list: Str) -> List<u8> {
-  samples.market_json.replace(`"cases":`, `"conditions": ` + list + `, "cases":`)
-}
-
-fn complaint_about(conditions: Str) -> Text {
-  _ = read(with_conditions(conditions)) catch e { return e.message }
-  "none"
 }
 
 test "what a condition leaves out is the store's own, and not an earlier condition's" {
@@ -134,18 +133,19 @@ fn numbered_conditions(count: Size) -> Text {
 }
 
 test "a thirteenth condition is refused" {
-  expect complaint_about(numbered_conditions(12)) == "none"
-  expect complaint_about(numbered_conditions(13)) == `"conditions": can't have more than 12`
+  expect complaint(with_conditions(numbered_conditions(12))) == "none"
+  expect complaint(with_conditions(numbered_conditions(13)))
+    == `"conditions": can't have more than 12`
 }
 
 test "a condition needs a name of its own" {
-  expect complaint_about(`[{}]`) == `"conditions[0].name": is needed`
-  expect complaint_about(`[{"name": " "}]`) == `"conditions[0].name": can't be blank`
-  expect complaint_about(`[{"name": "A"}, {"name": "B"}, {"name": "A"}]`)
+  expect complaint(with_conditions(`[{}]`)) == `"conditions[0].name": is needed`
+  expect complaint(with_conditions(`[{"name": " "}]`)) == `"conditions[0].name": can't be blank`
+  expect complaint(with_conditions(`[{"name": "A"}, {"name": "B"}, {"name": "A"}]`))
     == "two conditions are named A"
-  expect complaint_about(`[{"name": "Usual"}]`)
+  expect complaint(with_conditions(`[{"name": "Usual"}]`))
     == "no condition can be named Usual, which is the store's own"
-  expect complaint_about(`[{"name": "usual"}, {"name": "Milk"}]`) == "none"
+  expect complaint(with_conditions(`[{"name": "usual"}, {"name": "Milk"}]`)) == "none"
 }
 
 test "a condition's values have the store's ranges, and it can't have other fields" {
@@ -159,13 +159,15 @@ test "a condition's values have the store's ranges, and it can't have other fiel
     (`"opening_hours": {"holiday": "closed"}`, "opening_hours.holiday"),
     (`"setpoint_c": 0`, "setpoint_c"),
   )
-  expect complaint_about(`[{"name": "A", ` + field + `}]`).starts_with("\"conditions[0].{place}\"")
+  expect complaint(with_conditions(`[{"name": "A", ` + field + `}]`))
+    .starts_with("\"conditions[0].{place}\"")
 }
 
 test "a setpoint has to be below every condition's temperature" {
-  expect complaint_about(`[{"name": "Cool", "temperature_c": 3.01}]`) == "none"
-  expect complaint_about(`[{"name": "Summer"}, {"name": "Unheated", "temperature_c": 3}]`)
-    == "Cheese: setpoint_c must be below the store's temperature_c in Unheated"
+  expect complaint(with_conditions(`[{"name": "Cool", "temperature_c": 3.01}]`)) == "none"
+  expect complaint(
+    with_conditions(`[{"name": "Summer"}, {"name": "Unheated", "temperature_c": 3}]`)
+  ) == "Cheese: setpoint_c must be below the store's temperature_c in Unheated"
 
   cold = with_conditions(`[{"name": "Summer", "temperature_c": 23}]`)
     .replace(`"temperature_c": 21`, `"temperature_c": 3`)
@@ -202,4 +204,35 @@ test "a store is refused just when two names are the same but for their padding"
   } else {
     expect read(json.encode(given)) fails Invalid { .. }
   }
+}
+
+test "of several mistakes, conditions' names come first, and then each case's in turn" {
+  var given = samples.small_market(3)
+  given.conditions = [
+    Condition { name: "A" },
+    Condition { name: "A" },
+    Condition { name: "Usual", temperature_c: 10.0 },
+  ]
+
+  given.cases[0].setpoint_c = 10.0
+  given.cases[1] = Case { ..given.cases[1], name: "Milk", heat_gain_w_per_c: 1.0, setpoint_c: 21.0 }
+  given.cases[2].name = "Milk"
+  expect complaint(json.encode(given)) == "two conditions are named A"
+
+  given.conditions[1].name = "B"
+  expect complaint(json.encode(given)).starts_with("no condition can be named Usual")
+
+  given.conditions[2].name = "C"
+  expect complaint(json.encode(given))
+    == "Milk: setpoint_c must be below the store's temperature_c in C"
+
+  given.cases[0].setpoint_c = 1.0
+  expect complaint(json.encode(given)) == "two cases are named Milk"
+
+  given.cases[1].name = "Yogurt"
+  expect complaint(json.encode(given)).starts_with("Yogurt: heat_gain_w_per_c")
+
+  given.cases[1].heat_gain_w_per_c = 100.0
+  expect complaint(json.encode(given))
+    == "Yogurt: setpoint_c must be below the store's temperature_c in Usual"
 }
