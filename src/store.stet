@@ -73,30 +73,40 @@ pub fn read(source: [u8]) -> Store {
 
   store = json.decode_strict<Store>(source) catch e { fail Invalid { message: message_for(e) } }
   check_condition_names(store.conditions)
-
-  conditions = store.all_conditions()
-  var names = Set<Text>()
-  for case in store.cases {
-    name = unicode.trim(case.name)
-    if names.has(name) { fail Invalid { message: "two cases are named {name}" } }
-    names.add(name)
-    check_gain(case)
-    for condition in conditions {
-      if case.setpoint_c >= (condition.temperature_c else store.temperature_c) {
-        fail Invalid {
-          message: "{case.name}: setpoint_c must be below the store's temperature_c"
-            + store.in_words(condition),
-        }
-      }
-    }
-  }
-
+  check_cases(store)
   store
 }
 
 // A case's field is an easy thing to try in a condition, so there an unknown field is always named.
 fn message_for(e: json.Error) -> Text {
   if e.path.starts_with("conditions[") { e.public_message() } else { "{e}" }
+}
+
+fn check_condition_names(conditions: [Condition]) {
+  var names = Set<Text>()
+  for condition in conditions {
+    add_new_name(edit names, condition.name, "conditions")
+    if names.has(usual_name) {
+      fail Invalid { message: "no condition can be named {usual_name}, which is the store's own" }
+    }
+  }
+}
+
+// Only the first mistake is reported, so each case is checked in full before the next.
+fn check_cases(store: Store) {
+  conditions = store.all_conditions()
+  var names = Set<Text>()
+  for case in store.cases {
+    add_new_name(edit names, case.name, "cases")
+    check_gain(case)
+    for condition in conditions { check_setpoint(case, store, condition) }
+  }
+}
+
+fn add_new_name(edit names: Set<Text>, written: Str, plural: Str) {
+  name = unicode.trim(written)
+  if names.has(name) { fail Invalid { message: "two {plural} are named {name}" } }
+  names.add(name)
 }
 
 // A cubic meter of air an hour brings about a third of a watt for each degree. Exactly a third has
@@ -110,16 +120,12 @@ fn check_gain(case: Case) {
   }
 }
 
-fn check_condition_names(conditions: [Condition]) {
-  var names = Set<Text>()
-  for condition in conditions {
-    name = unicode.trim(condition.name)
-    if name == usual_name {
-      fail Invalid { message: "no condition can be named {usual_name}, which is the store's own" }
+fn check_setpoint(case: Case, store: Store, condition: Condition) {
+  if case.setpoint_c >= store.temperature_under(condition) {
+    fail Invalid {
+      message: "{case.name}: setpoint_c must be below the store's temperature_c"
+        + store.in_words(condition),
     }
-
-    if names.has(name) { fail Invalid { message: "two conditions are named {name}" } }
-    names.add(name)
   }
 }
 
@@ -156,12 +162,17 @@ pub fn Store.all_conditions(self) -> List<Condition> {
 // The store that has just this condition's values.
 pub fn Store.under(self, condition: Condition) -> Store {
   Store {
-    temperature_c: condition.temperature_c else @temperature_c,
+    temperature_c: @temperature_under(condition),
     humidity_percent: condition.humidity_percent else @humidity_percent,
     compressor_kw: condition.compressor_kw else @compressor_kw,
     opening_hours: @opening_hours.changed(condition.opening_hours),
     cases: @cases,
   }
+}
+
+// Unlike `under`, this doesn't copy the cases.
+fn Store.temperature_under(self, condition: Condition) -> Celsius {
+  condition.temperature_c else @temperature_c
 }
 
 // Such as " in Summer". A store that names no conditions never hears of them.
