@@ -3,7 +3,7 @@ import printf
 import unicode
 import ./advice { Advice }
 import ./plain { CaseSummary, Summary }
-import ./store { Store }
+import ./store { Case, Condition, Store }
 import ./week { judged_weeks, moment_text, time_text }
 
 pub fn text(store: Store, advice: Advice) -> Text {
@@ -39,34 +39,36 @@ fn highest(seen: [Summary], figure: fn(Summary) -> F32) -> Int {
   seen.find_max_by(figure) else panic("the store's own condition is always judged")
 }
 
-fn case_table(store: Store, advice: Advice) -> Text {
-  var alignments: List<unicode.Align> = [:left, :right, :right, :left, :left, :right, :left]
-  var rows: List<List<Text>> = [
-    ["Case", "Limit °C", "Warmest °C", "Condition", "When", "Minutes over", "Defrosts start at"],
-  ]
+table CaseColumn | heading: Str        | alignment: unicode.Align {
+  case_name      | "Case"              | :left
+  limit          | "Limit °C"          | :right
+  warmest        | "Warmest °C"        | :right
+  condition      | "Condition"         | :left
+  moment         | "When"              | :left
+  minutes_over   | "Minutes over"      | :right
+  starts         | "Defrosts start at" | :left
+}
 
+fn case_table(store: Store, advice: Advice) -> Text {
+  has_conditions = not store.conditions.is_empty()
+  columns = CaseColumn.all.filter(column => column is not :condition or has_conditions)
   conditions = store.all_conditions()
+  var rows: List<List<Text>> = [columns.map(column => "{column.heading}")]
   for index, case in store.cases {
     warmest = highest(advice.summaries, summary => summary.cases[index].warmest_c)
     seen = advice.summaries[warmest].cases[index]
-    rows.push([
-      case.name,
-      case.food_limit_c.to_fixed(2),
-      seen.warmest_c.to_fixed(2),
-      conditions[warmest].name,
-      moment_text(seen.warmest_at),
-      "{advice.summaries.sum(summary => summary.cases[index].minutes_over)}",
-      advice.timetable[index].starts.sorted().map(start => time_text(start)).join(" "),
-    ])
+    rows.push(columns.map(column => match column {
+      :case_name => case.name
+      :limit => case.food_limit_c.to_fixed(2)
+      :warmest => seen.warmest_c.to_fixed(2)
+      :condition => conditions[warmest].name
+      :moment => moment_text(seen.warmest_at)
+      :minutes_over => "{advice.summaries.sum(summary => summary.cases[index].minutes_over)}"
+      :starts => advice.timetable[index].starts.sorted().map(start => time_text(start)).join(" ")
+    }))
   }
 
-  if store.conditions.is_empty() {
-    condition_column = 3
-    _ = alignments.remove(condition_column)
-    for edit row in rows { _ = row.remove(condition_column) }
-  }
-
-  unicode.format_table(rows, alignments)
+  unicode.format_table(rows, columns.map(column => column.alignment))
 }
 
 fn condition_table(store: Store, seen: [Summary]) -> Text {
@@ -109,36 +111,37 @@ fn compressor_line(store: Store, seen: Summary) -> Text {
     + "{seen.minutes_short.with_noun("minute", "minutes")} of the {judged_weeks} weeks\n"
 }
 
-fn too_warm_lines(store: Store, seen: [Summary]) -> Text {
+fn too_warm_lines(store: Store, summaries: [Summary]) -> Text {
+  lines_by_case(store, summaries, (case, condition, seen) => {
+    if seen.minutes_over == 0 { return none }
+    how_long = seen.minutes_over.with_noun("minute", "minutes")
+    "Too warm: {case.name} in {condition.name}, for {how_long}."
+  })
+}
+
+fn warning_lines(store: Store, summaries: [Summary]) -> Text {
+  lines_by_case(store, summaries, (case, condition, seen) => {
+    sign = try sign_of_warming(seen)
+    "Warning: {case.name} {sign}{store.in_words(condition)}, so later weeks may be warmer."
+  })
+}
+
+// A line wherever there's something to say, by case and then by condition.
+fn lines_by_case(
+  store: Store,
+  summaries: [Summary],
+  words_for: fn(Case, Condition, CaseSummary) -> Text?,
+) -> Text {
   conditions = store.all_conditions()
   var lines = ""
   for index, case in store.cases {
     for at, condition in conditions {
-      minutes = seen[at].cases[index].minutes_over
-      if minutes == 0 { continue }
-      how_long = minutes.with_noun("minute", "minutes")
-      lines.add(line("Too warm: {case.name} in {condition.name}, for {how_long}."))
+      words = words_for(case, condition, summaries[at].cases[index]) else continue
+      lines.add(line(words))
     }
   }
 
   lines
-}
-
-fn warning_lines(store: Store, seen: [Summary]) -> Text {
-  conditions = store.all_conditions()
-  var warnings = ""
-  for index, case in store.cases {
-    for at, condition in conditions {
-      sign = sign_of_warming(seen[at].cases[index]) else continue
-      warnings.add(
-        line(
-          "Warning: {case.name} {sign}{store.in_words(condition)}, so later weeks may be warmer."
-        )
-      )
-    }
-  }
-
-  warnings
 }
 
 // A case with both signs only gets the first.
