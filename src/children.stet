@@ -23,7 +23,7 @@ pub data ConditionRun {
 pub spec fn ConditionRun.is_true(self, layout: Layout) -> Bool {
   model = layout.model(@timetable)
   @timetable.size == layout.plant.units.size
-    and model.has_outcome(@outcome)
+    and model.has_first_week_outcome(@outcome)
     and (if @record is some(record) { record.is_of(layout, @timetable) })
     and (@cooling.is_empty() or sieve.is_cooling_of(model, @cooling))
 }

@@ -9,8 +9,8 @@ import ./rows { Setting }
 import ./store { Store }
 import ./week { judged_weeks, minutes_per_day, minutes_per_week }
 
-// The end of the first week, which is as far as the search's shortcuts go.
-pub const end_time = minutes_per_day + minutes_per_week
+// This is as far as the search's shortcuts go.
+pub const first_week_end = minutes_per_day + minutes_per_week
 
 pub spec fn end_of(weeks: Int) -> Int { minutes_per_day + weeks * minutes_per_week }
 
@@ -194,7 +194,7 @@ pub spec fn Model.minutes_short(self, time: Int) -> Int {
 pub spec fn Model.minutes_over_of_first(self, count: Int, time: Int) -> Int {
   opaque
 
-  claim 0 <= result <= max(count, 0) * minutes_per_week or (result >= 0 and time > end_time)
+  claim 0 <= result <= max(count, 0) * minutes_per_week or (result >= 0 and time > first_week_end)
   claim if count <= 0 { result == 0 }
 
   if count <= 0 {
@@ -207,14 +207,16 @@ pub spec fn Model.minutes_over_of_first(self, count: Int, time: Int) -> Int {
 // In all cases together.
 pub spec fn Model.minutes_over(self, time: Int) -> Int { @minutes_over_of_first(@size(), time) }
 
+// A bar only applies to the first week.
 pub spec fn Model.misses(self, bar: Bar) -> Bool {
-  minutes_over = @minutes_over(end_time)
+  minutes_over = @minutes_over(first_week_end)
   minutes_over > bar.minutes_over
-    or (minutes_over == bar.minutes_over and @peak_kj(end_time / 15) > bar.peak_kj)
+    or (minutes_over == bar.minutes_over and @peak_kj(first_week_end / 15) > bar.peak_kj)
 }
 
-// In the first week.
-pub spec fn Model.has_outcome(self, outcome: Outcome) -> Bool { @has_outcome_at(end_time, outcome) }
+pub spec fn Model.has_first_week_outcome(self, outcome: Outcome) -> Bool {
+  @has_outcome_at(first_week_end, outcome)
+}
 
 pub spec fn Model.has_outcome_at(self, time: Int, outcome: Outcome) -> Bool {
   outcome.minutes_over.size == @size()
@@ -261,7 +263,7 @@ pub proof fn Model.no_more_short(self, from: Int, to: Int) {
 }
 
 pub proof fn Model.has_one_outcome(self, a: Outcome, b: Outcome) {
-  require @has_outcome(a), @has_outcome(b)
+  require @has_first_week_outcome(a), @has_first_week_outcome(b)
   claim identical(a, b)
 }
 
@@ -348,11 +350,11 @@ proof fn Heat.stays_clear(self, unit: Unit, setting: Setting, is_defrosting: Boo
 }
 
 pub proof fn Model.minutes_over_only_grow(self, time: Int) {
-  require 0 <= time <= end_time
-  decreases end_time - time
-  claim @minutes_over(time) <= @minutes_over(end_time)
+  require 0 <= time <= first_week_end
+  decreases first_week_end - time
+  claim @minutes_over(time) <= @minutes_over(first_week_end)
 
-  if time < end_time { @minutes_over_only_grow(time + 1) }
+  if time < first_week_end { @minutes_over_only_grow(time + 1) }
 }
 
 pub proof fn Model.peak_is_highest(self, period: Int, periods: Int) {
@@ -376,6 +378,6 @@ pub proof fn Model.adds_up_minutes(self, minutes_over: [Int], count: Int, time: 
 }
 
 pub proof fn Model.has_figures(self, outcome: Outcome) {
-  require @has_outcome(outcome)
-  claim outcome.minutes_over.sum() == @minutes_over(end_time), is_amount(outcome.peak_kj)
+  require @has_first_week_outcome(outcome)
+  claim outcome.minutes_over.sum() == @minutes_over(first_week_end), is_amount(outcome.peak_kj)
 }

@@ -12,7 +12,7 @@ import ./children { ConditionRun, Child, survivor_count }
 import ./defrost_masks { Masks }
 import ./defrosts { Change, Times }
 import ./layout { Layout }
-import ./model { end_time, is_amount, setting_at, share_of }
+import ./model { first_week_end, is_amount, setting_at, share_of }
 import ./outcome { Bar, Outcome }
 import ./plain { demand_period }
 import ./plant { Unit }
@@ -51,7 +51,7 @@ data Runner {
 }
 
 // The parents need records, and the children can have no more changes in all than there are lanes.
-pub fn simulate_weeks(
+pub fn simulate_first_week(
   layout: Layout,
   parents: [ConditionRun],
   children: [Child],
@@ -249,7 +249,7 @@ fn run_week(
       if is_running(runners, index) {
         patch.has_pair(pair, time)
           and patch.has_history(history)
-          and patch.twins.parent().keeps_up(last_short + 1, end_time)
+          and patch.twins.parent().keeps_up(last_short + 1, first_week_end)
       }
     }
 
@@ -274,7 +274,7 @@ fn run_week(
   }
 
   prove every runner in runners {
-    patches[runner.index].twins.share_alike(0, end_time) and is_running(runners, runner.index)
+    patches[runner.index].twins.share_alike(0, first_week_end) and is_running(runners, runner.index)
   }
 
   history.push(pair[1])
@@ -285,14 +285,14 @@ fn run_week(
 fn last_short_of(runners: [Runner], patches: ProofOnly<List<Patch>>) -> Int {
   proved require every runner in runners { runner.is_at(patches, 0) }
   claim every runner in runners {
-    patches[runner.index].twins.parent().keeps_up(result + 1, end_time)
+    patches[runner.index].twins.parent().keeps_up(result + 1, first_week_end)
   }
 
   var last = -1
   for done, runner in runners {
     invariant last >= -1,
       every i in 0..done {
-        patches[runners[i].index].twins.parent().keeps_up(last + 1, end_time)
+        patches[runners[i].index].twins.parent().keeps_up(last + 1, first_week_end)
       }
 
     spec twins = patches[runner.index].twins
@@ -636,7 +636,7 @@ fn finish(
     patch.has_history(history)
   claim result.is_of(layout, twins.after, bar)
 
-  proof twins.are_short_alike(end_time)
+  proof twins.are_short_alike(first_week_end)
   parent = parents[child.parent]
   minutes_over = patched_minutes_over(
     parent.outcome,
@@ -673,18 +673,18 @@ fn patched_minutes_over(
 ) -> List<Int> {
   spec twins = patch.twins
   proved require patch.has_changes(changes, first_lane),
-    patch.has_row(last, end_time),
-    twins.parent().has_outcome(of_parent)
+    patch.has_row(last, first_week_end),
+    twins.parent().has_first_week_outcome(of_parent)
   claim result.size == twins.size()
   claim every case in 0..result.size {
-    result[case] == twins.child().state(case, end_time).minutes_over
+    result[case] == twins.child().state(case, first_week_end).minutes_over
   }
 
-  proof twins.have_been_in_step(end_time)
+  proof twins.have_been_in_step(first_week_end)
   var minutes_over = copy of_parent.minutes_over
   for at, change in changes {
     invariant every case in 0..twins.size() {
-      minutes_over[case] == twins.child().state(case, end_time).minutes_over
+      minutes_over[case] == twins.child().state(case, first_week_end).minutes_over
         or any later in at..changes.size { twins.cases[later] == case }
     }
 

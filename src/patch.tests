@@ -7,7 +7,7 @@ import /test/samples {
 import ./store { Store }
 
 fn parent_of(layout: Layout, timetable: Timetable) -> ConditionRun {
-  trial = spread.simulate_week(
+  trial = spread.simulate_first_week(
     layout,
     spread.masks_of(layout, timetable),
     Bar {},
@@ -43,7 +43,7 @@ fn expect_same_as_plain(store: Store, generations: Size, edit rng: random.Rng) -
 
     // The first child ties with the bar, and the others fall on either side.
     bar = Bar.set_by(expected[0])
-    for index, verdict in simulate_weeks(layout, parents, children, bar) {
+    for index, verdict in simulate_first_week(layout, parents, children, bar) {
       outcome = expected[index]
       match verdict {
         :missed => expect bar.is_missed_by(outcome.minutes_over.sum(), outcome.peak_kj)
@@ -103,7 +103,7 @@ test "a child is coupled if it changes a shortage, or has one that its parent di
   parent = parent_of(layout, timetable)
   child = Child { parent: 0, changes: [moved(parent, 1, shift)] }
   expect is_promising(parent, child) == (shift > 0)
-  expect simulate_weeks(layout, [parent], [child], Bar {})[0] is :coupled
+  expect simulate_first_week(layout, [parent], [child], Bar {})[0] is :coupled
 }
 
 test "a child that peaks too high is dropped" {
@@ -111,6 +111,6 @@ test "a child that peaks too high is dropped" {
   layout = Layout.of(plant_of(store))
   parent = parent_of(layout, all_together(store))
   child = Child { parent: 0, changes: [moved(parent, 1, 5)] }
-  expect simulate_weeks(layout, [parent], [child], Bar { minutes_over: 0, peak_kj: 1000.0 })[0]
+  expect simulate_first_week(layout, [parent], [child], Bar { minutes_over: 0, peak_kj: 1000.0 })[0]
     is :missed
 }

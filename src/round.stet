@@ -8,7 +8,7 @@ import ./children { ConditionRun, Child, survivor_count }
 import ./overall { OverallRun, Figures, figures_of, total_of }
 import ./defrosts { Times }
 import ./layout { Layout }
-import ./model { end_time }
+import ./model { first_week_end }
 import ./outcome { Bar, Outcome }
 import ./plant { Plant }
 import ./spread { Trial }

@@ -1,7 +1,7 @@
 // Which of a model's cases is in each lane of some rows, for proofs. Seat 16r + k is lane k of row
 // r, and the seats past the last case are spare.
 import ./defrost_masks { Masks }
-import ./model { Model, end_time, is_amount }
+import ./model { Model, first_week_end, is_amount }
 import ./rounding { Scale }
 import ./rows { CaseRow, UnitRow }
 import ./sums { Demands, step_error }
@@ -72,7 +72,7 @@ pub spec fn Seating.suffices(self, from: Int, to: Int) -> Bool {
 }
 
 pub spec fn Seating.is_bounded(self) -> Bool {
-  every time in 0..end_time { @demands(time).are_bounded() }
+  every time in 0..first_week_end { @demands(time).are_bounded() }
 }
 
 // An estimate is above capacity just when the true figure is, and is then exact.

@@ -13,7 +13,7 @@ import ./children { ConditionRun, Child, Cooling }
 import ./defrost_masks { Masks }
 import ./defrosts { Times }
 import ./layout { Layout, rows_of }
-import ./model { Model, amounts_add_up, end_time }
+import ./model { Model, amounts_add_up, first_week_end }
 import ./outcome { Bar }
 import ./plain { demand_period }
 import ./rows { CaseRow, Period, Setting, UnitRow, period_count }
@@ -155,7 +155,7 @@ fn Pack.of(take cases: List<Size>, layout: Layout, parents: [ConditionRun], chil
 pub fn minutes_over_of(layout: Layout, parents: [ConditionRun], child: Child, bar: Bar) -> Int? {
   require layout.can_run_apart, not parents[child.parent].cooling.is_empty()
   spec seating = layout.seating(child.times(parents))
-  spec minutes_over = seating.model.minutes_over(end_time)
+  spec minutes_over = seating.model.minutes_over(first_week_end)
   proved require child.is_of(parents), parents[child.parent].is_true(layout)
   claim if result is some(count) {
     count == minutes_over and count <= bar.minutes_over
@@ -334,7 +334,7 @@ fn run_packed(
   }
 
   spec seating = twins.seating(twins.after)
-  prove every time in 0..end_time { seating.demands(time).are_bounded() } by {
+  prove every time in 0..first_week_end { seating.demands(time).are_bounded() } by {
     twins.bound(twins.after, time)
   }
 

@@ -9,7 +9,7 @@ part proofs/spread, proofs/record
 import cpu/simd512
 import ./defrosts { Times }
 import ./layout { Layout }
-import ./model { Model, amounts_add_up, end_time, is_amount, setting_at, share_of }
+import ./model { Model, amounts_add_up, first_week_end, is_amount, setting_at, share_of }
 import ./outcome { Bar, Outcome }
 import ./plain { demand_period }
 import ./rows { CaseRow, Period, PeriodMasks, Setting, UnitRow, period_count, periods_per_day }
@@ -44,7 +44,7 @@ pub data Record {
 pub data Trial { outcome: Outcome, record: Record? = none }
 
 // Returns none only if the timetable misses the bar.
-pub simd fn simulate_week(
+pub simd fn simulate_first_week(
   layout: Layout,
   take masks: Masks,
   bar: Bar,
@@ -77,7 +77,7 @@ pub simd fn simulate_week(
     invariant demands.size == period, are_estimates(layout, timetable, demands, layout.slack())
     invariant has_counted(model, short_minutes, time)
     invariant have_checkpoints(seating, checkpoints, period.ceil_div(periods_per_checkpoint))
-    invariant minutes_over <= model.minutes_over(end_time),
+    invariant minutes_over <= model.minutes_over(first_week_end),
       least_peak_kj <= model.peak_kj(period_count)
 
     if period % periods_per_checkpoint == 0 {

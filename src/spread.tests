@@ -7,7 +7,7 @@ import /test/samples {
 import ./store { Store }
 
 fn week_of(layout: Layout, timetable: Timetable, bar: Bar) -> Trial? {
-  simulate_week(layout, masks_of(layout, timetable), bar, proof_only(timetable))
+  simulate_first_week(layout, masks_of(layout, timetable), bar, proof_only(timetable))
 }
 
 // The bar is the timetable's own outcome, which is the hardest that it has to pass.

@@ -6,7 +6,7 @@ import parallel
 import ./children { ConditionRun, Child, are_family, survivor_count }
 import ./defrosts { Times }
 import ./lanes
-import ./model { Model, end_time }
+import ./model { Model, first_week_end }
 import ./outcome { Bar }
 import ./patch
 import ./vectors { lane_count }
@@ -79,7 +79,7 @@ pub spec fn only_drop_misses(
 
 // It's worse than the bar, or four of the other children have fewer minutes over.
 pub spec fn cannot_survive(model: Model, bar: Bar, trials: [Trial?]) -> Bool {
-  minutes_over = model.minutes_over(end_time)
+  minutes_over = model.minutes_over(first_week_end)
   model.misses(bar) or trials.count(trial => has_fewer_than(trial, minutes_over)) >= survivor_count
 }
 
@@ -299,7 +299,7 @@ fn run_job(
     :patched(indexes) => indexes
   }
 
-  verdicts = patch.simulate_weeks(layout, parents, indexes.map(index => children[index]), bar)
+  verdicts = patch.simulate_first_week(layout, parents, indexes.map(index => children[index]), bar)
   var tried = List<(Int, Trial?)>()
   for at, verdict in take verdicts {
     tried.push((indexes[at], trial_after(verdict, layout, parents, children[indexes[at]], bar)))
@@ -334,7 +334,7 @@ fn whole_week(layout: Layout, parents: [ConditionRun], child: Child, bar: Bar) -
   claim is_fair(result, layout, timetable, bar)
 
   masks = child.masks(proof_only(layout), parents)
-  trial = try spread.simulate_week(layout, masks, bar, proof_only(timetable))
+  trial = try spread.simulate_first_week(layout, masks, bar, proof_only(timetable))
   passing(trial, bar, proof_only(layout), proof_only(timetable))
 }
 
@@ -399,6 +399,10 @@ pub fn in_full(layout: Layout, timetable: [Times]) -> Trial {
   claim result.is_of(layout, timetable)
   claim result.record is some(record) and not (record.slack > 2.0 * layout.slack())
 
-  spread.simulate_week(layout, spread.masks_of(layout, timetable), Bar {}, proof_only(timetable))
-    else panic("there's no bar to miss")
+  spread.simulate_first_week(
+    layout,
+    spread.masks_of(layout, timetable),
+    Bar {},
+    proof_only(timetable),
+  ) else panic("there's no bar to miss")
 }

@@ -1,7 +1,7 @@
 // Two timetables that differ in only some cases, for the proofs of the patches and the sieves.
 import ./defrosts { Times }
 import ./layout { Layout }
-import ./model { Model, end_time }
+import ./model { Model, first_week_end }
 import ./seating { Seating }
 import ./sums { most_demand }
 
@@ -51,7 +51,10 @@ pub spec fn gained(model: Model, case: Int, from: Int, to: Int) -> Int {
 
 // This is why the shortcuts work: cases affect each other only through the compressors' share.
 pub proof fn Twins.stay_in_step(self, from: Int, to: Int) {
-  require @are_valid(), 0 <= from <= to <= end_time, @are_in_step(from), @share_alike(from, to)
+  require @are_valid(),
+    0 <= from <= to <= first_week_end,
+    @are_in_step(from),
+    @share_alike(from, to)
   claim @are_in_step(to)
   claim every case in 0..@size() {
     @cases.has(case) or gained(@child(), case, from, to) == gained(@parent(), case, from, to)
@@ -70,7 +73,7 @@ pub proof fn Twins.stay_in_step(self, from: Int, to: Int) {
 proof fn Twins.case_stays_in_step(self, case: Int, from: Int, to: Int) {
   spec (parent, child) = (@parent(), @child())
 
-  require 0 <= from <= to <= end_time, @share_alike(from, to)
+  require 0 <= from <= to <= first_week_end, @share_alike(from, to)
   require 0 <= case < @before.size, case < @after.size, identical(@before[case], @after[case])
   require identical(child.state(case, from).heat, parent.state(case, from).heat)
   decreases to - from
@@ -83,7 +86,7 @@ proof fn Twins.case_stays_in_step(self, case: Int, from: Int, to: Int) {
 
 // If the shares have been alike all along, the other cases have the same counts too.
 pub proof fn Twins.have_been_in_step(self, time: Int) {
-  require @are_valid(), 0 <= time <= end_time, @share_alike(0, time)
+  require @are_valid(), 0 <= time <= first_week_end, @share_alike(0, time)
   claim @are_in_step(time)
   claim every case in 0..@size() {
     @cases.has(case) or identical(@child().state(case, time), @parent().state(case, time))

@@ -486,7 +486,7 @@ proof fn minute_is_patched(
   spec (scale, count) = (layout.scale(), twins.cases.size)
 
   require runner.is_for(patch),
-    0 <= time < end_time,
+    0 <= time < first_week_end,
     twins.share_alike(0, time),
     patch.has_differences(differences, time)
   require spread.is_estimate(layout, twins.before, of_parent, time, runner.parent.slack)
@@ -619,7 +619,7 @@ spec fn is_mixed(twins: Twins, count: Int, row: Int, states: [CaseRow]) -> Bool 
 
 proof fn all_are_changed(twins: Twins, row: Int, states: [CaseRow]) {
   require twins.are_valid(),
-    twins.share_alike(0, end_time),
+    twins.share_alike(0, first_week_end),
     is_mixed(twins, twins.cases.size, row, states)
   claim spread.are_checkpoints(twins.layout.seating(twins.after), row, states, checkpoint_count)
 
@@ -690,7 +690,7 @@ proof fn one_more_is_changed(
 // The runner has come through the week with these changes.
 spec fn Patch.has_changes(self, changes: [Change], first_lane: Int) -> Bool {
   @twins.are_valid()
-    and @twins.share_alike(0, end_time)
+    and @twins.share_alike(0, first_week_end)
     and @fits()
     and first_lane == @first_lane
     and changes.size == @twins.cases.size

@@ -8,7 +8,7 @@ pub spec fn Record.is_of(self, layout: Layout, timetable: [Times]) -> Bool {
     and is_slack(layout, @slack)
     and @demand.size == period_count
     and are_estimates(layout, timetable, @demand, @slack)
-    and has_shortages(layout.model(timetable), @short_minutes, end_time)
+    and has_shortages(layout.model(timetable), @short_minutes, first_week_end)
     and @checkpoints.size == layout.units.size
     and every row in 0..@checkpoints.size {
       are_checkpoints(layout.seating(timetable), row, @checkpoints[row].value, checkpoint_count)
@@ -82,7 +82,7 @@ pub spec fn are_checkpoints(seating: Seating, row: Int, states: [CaseRow], count
 }
 
 pub spec fn Trial.is_of(self, layout: Layout, timetable: [Times]) -> Bool {
-  layout.model(timetable).has_outcome(@outcome)
+  layout.model(timetable).has_first_week_outcome(@outcome)
     and if @record is some(record) { record.is_of(layout, timetable) }
 }
 
@@ -92,9 +92,9 @@ pub proof fn can_advance_all(layout: Layout, timetable: [Times], masks: Masks) {
 
   require seating.has_masks(masks)
 
-  claim can_advance(layout, seating, layout.units, masks), seating.suffices(0, end_time)
+  claim can_advance(layout, seating, layout.units, masks), seating.suffices(0, first_week_end)
 
-  prove every time in 0..end_time {
+  prove every time in 0..first_week_end {
     identical(seating.demand(time), seating.model.demand(time))
       and if layout.can_run_apart { seating.demands(time).are_bounded() }
   } by {

@@ -98,7 +98,7 @@ proof fn results_are_fair(
     }
 
     if layouts.size == 1 {
-      spec minutes_over = layouts[0].model(timetable).minutes_over(end_time)
+      spec minutes_over = layouts[0].model(timetable).minutes_over(first_week_end)
       prove figures_of(plants, timetable, 1).minutes_over == minutes_over
       prove every j in 0..found.size {
         has_fewer_than(found[j], minutes_over) == trials.has_fewer_than(tried[0][j], minutes_over)

@@ -43,7 +43,7 @@ spec fn are_counts_of(
   bar: Bar,
 ) -> Bool {
   counts.size == children.size and every i in 0..children.size {
-    minutes_over = layout.model(children[i].times(parents)).minutes_over(end_time)
+    minutes_over = layout.model(children[i].times(parents)).minutes_over(first_week_end)
     if counts[i] is some(count) {
       count == minutes_over and count <= bar.minutes_over
     } else {
