@@ -161,13 +161,6 @@ pub spec fn Times.is_among_first(self, count: Int, minute: Int) -> Bool {
   any i in 0..min(count, @starts.size) { minutes_since(@starts[i], minute) < @rule.minutes }
 }
 
-pub proof fn Times.never_overlap(self, index: Int, minute: Int) {
-  require 0 <= index < @starts.size
-
-  spec is_on = minutes_since(@starts[index], minute) < @rule.minutes
-  claim @is_among_first(index + 1, minute) == (@is_among_first(index, minute) != is_on)
-}
-
 pub fn Times.covers(self, minute: DayMinute) -> Bool {
   claim result == @is_on_at(minute)
 

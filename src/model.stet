@@ -262,11 +262,6 @@ pub proof fn Model.no_more_short(self, from: Int, to: Int) {
   if from < to { @no_more_short(from, to - 1) }
 }
 
-pub proof fn Model.has_one_outcome(self, a: Outcome, b: Outcome) {
-  require @has_first_week_outcome(a), @has_first_week_outcome(b)
-  claim identical(a, b)
-}
-
 pub proof fn amounts_add_up(a: F32, b: F32) {
   require is_amount(a), is_amount(b)
   claim is_amount(a + b), identical(a + 0.0, a), identical(0.0 + b, b)
@@ -375,9 +370,4 @@ pub proof fn Model.adds_up_minutes(self, minutes_over: [Int], count: Int, time: 
   claim minutes_over[..count].sum() == @minutes_over_of_first(count, time)
 
   if count > 0 { @adds_up_minutes(minutes_over, count - 1, time) }
-}
-
-pub proof fn Model.has_figures(self, outcome: Outcome) {
-  require @has_first_week_outcome(outcome)
-  claim outcome.minutes_over.sum() == @minutes_over(first_week_end), is_amount(outcome.peak_kj)
 }
