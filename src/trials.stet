@@ -16,6 +16,20 @@ import ./spread { Trial }
 
 pub type Method = batches | patches | sieves
 
+// A shortcut needs enough cases to fill the lanes. Timed on stores of 4 to 64 cases, these are the
+// sizes from which each beats batches.
+const fewest_cases_to_patch = 12
+const fewest_cases_to_sieve = 48
+
+// A child that changes a shortage has to be run in full, by itself, and if that's common a batch is
+// faster. These are rough limits on how likely it is. The minutes are of a parent's first week.
+const most_minutes_short_to_patch = 300
+const most_mean_changes_to_patch = 4
+
+// Each shortage can put every case out of step with its parent for days, and a sieve only skips the
+// cases that are in step. So it needs far fewer shortages than a patch does.
+const most_minutes_short_to_sieve = 20
+
 pub fn best_method(
   layout: Layout,
   parents: [ConditionRun],
@@ -29,21 +43,24 @@ pub fn best_method(
   case_count = layout.plant.units.size
   minutes_short = parents.map(parent => parent.outcome.minutes_short).max() else 0
 
-  // Shortcuts need enough cases to fill the lanes, and compressors that are seldom short.
-  if case_count < 12 or not layout.can_run_apart { return :batches }
+  if case_count < fewest_cases_to_patch or not layout.can_run_apart { return :batches }
 
   // Once all survivors are safe, most children miss the bar by Monday noon.
   if bar.minutes_over == 0 {
-    return if minutes_short <= 300 { :patches } else { :batches }
+    return if minutes_short <= most_minutes_short_to_patch { :patches } else { :batches }
   }
 
   // The more cases are warm, the more each child changes, and the likelier it changes a shortage.
-  if children.sum(child => child.changes.size) <= 4 * children.size and minutes_short == 0 {
+  change_count = children.sum(child => child.changes.size)
+  if change_count <= most_mean_changes_to_patch * children.size and minutes_short == 0 {
     return :patches
   }
 
   // A sieve drops a child that four others beat, but in another condition it might beat them.
-  if is_only_condition and case_count >= 48 and minutes_short <= 20 { :sieves } else { :batches }
+  if not is_only_condition { return :batches }
+
+  is_large = case_count >= fewest_cases_to_sieve
+  if is_large and minutes_short <= most_minutes_short_to_sieve { :sieves } else { :batches }
 }
 
 // Each trial has the plain simulation's figures for that very child's timetable. A child has none
