@@ -25,7 +25,7 @@ test "a best timetable that fails in a later week gives way to one that lasts" {
   expect advice_for(store, 2).is_recommended
 }
 
-test "so does one that only fails later, and only in the last condition" {
+test "a best timetable that only fails later in the last condition gives way to one that lasts" {
   var store = small_market(2)
   store.temperature_c = 17.0
   store.conditions = [Condition { name: "Warm", temperature_c: 21.0 }]
@@ -98,7 +98,7 @@ test "food whose temperature isn't a number never passes for cold" {
   ) fails tasks.StopReport { .. }
 }
 
-test "both of those are checked in every condition" {
+test "a wrong count from the lanes, and food that isn't a number, are caught in every condition" {
   sim.allow_panics(2)
   var store = small_market(1)
   store.conditions = [Condition { name: "As ever" }]

@@ -38,7 +38,7 @@ test "if none lasts, the fewest minutes over in twelve weeks come first" {
   expect 0 < found.outcome.minutes_over[0] < plain_outcome(plant, start, 12).minutes_over[0]
 }
 
-test "it goes on looking among timetables that are on the steps" {
+test "the search goes on looking among timetables that are on the steps" {
   store = on_steps(heaterless_freezer(40.0), 15)
   (plant, start) = (plant_of(store), all_together(store))
   found = best_in_twelve_weeks([plant], store.defrost_rules(), start, 2, 1)

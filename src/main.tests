@@ -7,7 +7,7 @@ import ./store { Condition, Store }
 import ./week { ChangedHours }
 import /test/samples {
   any_step, any_store, cold_room, heaterless_freezer, market, on_steps, plants_of, seasons,
-  small_market, plant_of, with_any_conditions,
+  small_market, plant_of, too_little_defrosting, with_any_conditions,
 }
 import ./plain
 import ./search
@@ -39,9 +39,9 @@ test "a safe timetable is recommended" with scenarios {
   expect run_on(given, "--rounds 0") == CommandResult { stdout }
 }
 
-test "an unsafe one is marked, and frost that stays is pointed out" with scenarios {
+test "an unsafe timetable is marked, and frost that stays is pointed out" with scenarios {
   var given = small_market(1)
-  given.cases[0].defrosts = Rule { per_day: 1, minutes: 5, min_gap_minutes: 0 }
+  given.cases[0].defrosts = too_little_defrosting
   stdout = """
     NOT RECOMMENDED: no timetable was found that keeps all food within its limit for 12 weeks. This came closest.
 
@@ -73,7 +73,7 @@ test "a freezer that thaws in its third week isn't recommended" with scenarios {
   expect run_on(heaterless_freezer(40.0), "--rounds 0") == CommandResult { exit_code: 1, stdout }
 }
 
-test "nor is a cold room whose heavy food warms for weeks" with scenarios {
+test "a cold room whose heavy food warms for weeks isn't recommended" with scenarios {
   stdout = """
     NOT RECOMMENDED: no timetable was found that keeps all food within its limit for 12 weeks. This came closest.
 
@@ -89,7 +89,7 @@ test "nor is a cold room whose heavy food warms for weeks" with scenarios {
   expect run_on(cold_room(), "--rounds 0") == CommandResult { exit_code: 1, stdout }
 }
 
-test "nor is a timetable whose first week was lucky" with scenarios {
+test "a timetable whose first week was lucky isn't recommended" with scenarios {
   var given = market()
   given.cases[0].food_limit_c = 5.2
   given.cases[3].food_limit_c = 4.3
@@ -115,7 +115,7 @@ test "nor is a timetable whose first week was lucky" with scenarios {
   expect run_on(given, "--rounds 0") == CommandResult { exit_code: 1, stdout }
 }
 
-test "nor is one that only fails on the last Sunday" with scenarios {
+test "a timetable that only fails on the last Sunday isn't recommended" with scenarios {
   var given = heaterless_freezer(200.0)
   given.cases[0].food_limit_c = -22.0
   stdout = """
@@ -157,7 +157,7 @@ fn slower_cold_room() -> Store {
   given
 }
 
-test "nor does a warning that a case never gets down to its setpoint" with scenarios {
+test "a warning about a setpoint doesn't stop a recommendation" with scenarios {
   stdout = """
     Recommended timetable: all food stays within its limit for 12 weeks.
 
@@ -342,7 +342,7 @@ fn yogurt_alone() -> Store {
   Store { ..market(), compressor_kw: 5.0, cases: [yogurt] }
 }
 
-test "ties go to the first condition" with scenarios {
+test "tied warmest moments and peaks go to the first condition" with scenarios {
   given = Store { ..yogurt_alone(), conditions: [Condition { name: "As ever" }] }
   stdout = """
     Recommended timetable: all food stays within its limit for 12 weeks in each of 2 conditions.
@@ -423,9 +423,7 @@ test "a bad condition is refused" with scenarios {
 
 test "warm food and then frost are listed by case, and within a case by condition" with scenarios {
   var given = small_market(2)
-  for edit case in given.cases {
-    case.defrosts = Rule { per_day: 1, minutes: 5, min_gap_minutes: 0 }
-  }
+  for edit case in given.cases { case.defrosts = too_little_defrosting }
 
   given.conditions = [
     Condition { name: "Dry", humidity_percent: 0.0 },
@@ -448,15 +446,15 @@ test "warm food and then frost are listed by case, and within a case by conditio
 test "a condition's name can't send control characters to the terminal" with scenarios {
   var given = small_market(1)
   given.conditions = [Condition { name: "a\u{1b}[2J\nb", temperature_c: 30.0 }]
-  given.cases[0].defrosts = Rule { per_day: 1, minutes: 5, min_gap_minutes: 0 }
+  given.cases[0].defrosts = too_little_defrosting
   output = run_on(given, "--rounds 0").stdout
   expect output.count("[2J") == 5 and not output.contains("\u{1b}") and not output.contains("\nb")
 }
 
-test "a name can't send control characters to the terminal" with scenarios {
+test "a case's name can't send control characters to the terminal" with scenarios {
   var given = small_market(1)
   given.cases[0].name = "a\u{1b}[2J\nb"
-  given.cases[0].defrosts = Rule { per_day: 1, minutes: 5, min_gap_minutes: 0 }
+  given.cases[0].defrosts = too_little_defrosting
   output = run_on(given, "--rounds 0").stdout
   expect output.contains("Warning") and not output.contains("\u{1b}") and not output.contains("\nb")
 }
@@ -470,7 +468,7 @@ test "a case that can't be simulated is refused" with scenarios {
   }
 }
 
-test "so is one whose heat gain leaves out the warmth of the air that gets in" with scenarios {
+test "a case whose heat gain leaves out the incoming air's warmth is refused" with scenarios {
   var given = small_market(1)
   given.cases[0].cooling_kw = 3.0
   given.cases[0].heat_gain_w_per_c = 30.0
@@ -481,14 +479,14 @@ test "so is one whose heat gain leaves out the warmth of the air that gets in" w
   }
 }
 
-test "so are two cases whose names would print alike" with scenarios {
+test "two cases whose names differ only by a space at one end are refused" with scenarios {
   var given = Store { ..market(), cases: [market().cases[0], market().cases[2]] }
   given.cases[1].name = "Milk "
   expect run_on(given, "--rounds 0")
     == CommandResult { exit_code: 2, stderr: "defrost: two cases are named Milk\n" }
 }
 
-test "and a condition whose name would print like the store's own" with scenarios {
+test "a condition that's named Usual with a space at one end is refused" with scenarios {
   condition = Condition { name: each(" Usual", "Usual "), temperature_c: 23.0 }
   expect run_on(Store { ..small_market(1), conditions: [condition] }, "--rounds 0")
     == CommandResult {
@@ -642,7 +640,7 @@ test "the staggered timetable is shown if it has a lower peak over twelve weeks"
   expect run_on(given, "--step 15") == CommandResult { stdout }
 }
 
-test "or if it has fewer minutes over, though neither is safe" with scenarios {
+test "an unsafe staggered timetable is shown if it has the fewest minutes over" with scenarios {
   set_time_limit(120s)
   var given = heaterless_freezer(40.0)
   edit freezer = given.cases[0]
@@ -696,7 +694,7 @@ test "the printed times keep each rule, and have the printed figures" (seed: u64
   expect_true_report(any_store(edit rng), 1, seed)
 }
 
-test "so do times on steps" (seed: u64) with scenarios {
+test "times on steps keep each rule, and have the printed figures" (seed: u64) with scenarios {
   set_time_limit(120s)
   var rng = random.new(seed)
   given = any_store(edit rng)

@@ -100,7 +100,7 @@ test "food is warmest after a defrost in opening hours, and only above its limit
 test "frost that the defrosts can't shed chokes the coil and warms the food" {
   var store = Store { ..small_market(1), humidity_percent: 90.0 }
   expect week_of(small_market(1)).cases[0].is_clear_on_sunday
-  store.cases[0].defrosts = Rule { per_day: 1, minutes: 5, min_gap_minutes: 0 }
+  store.cases[0].defrosts = samples.too_little_defrosting
   case = week_of(store).cases[0]
   expect not case.is_clear_on_sunday and case.warmest_c > 15.0
 }

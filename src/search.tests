@@ -29,7 +29,7 @@ test "the first timetable has the cases take turns" {
     == [[0, 720], [240, 960], [480, 1200]]
 }
 
-test "on steps, each of its starts is moved back to the step at or before it" (seed: u64) {
+test "on steps, each staggered start is moved back to the step at or before it" (seed: u64) {
   var rng = random.new(seed)
   store = any_store(edit rng)
   step = any_step(store, edit rng)

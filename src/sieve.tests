@@ -41,7 +41,7 @@ test "the minutes over are the plain simulation's, in generated supermarkets" (s
   _ = expect_same_as_plain(store, 1, edit rng)
 }
 
-test "they still are when a child is short later in the week, whether or not its parent is" {
+test "a child that's short later in the week is counted exactly, whatever its parent did" {
   set_time_limit(120s)
   var rng = random.new(3)
   (compressor_share, is_parent_short) = each((0.78, false), (0.76, true))

@@ -47,7 +47,7 @@ test "defrosts have to fit in a day, counting the gap across midnight" {
     == `"cases[0].defrosts": these defrosts and their gaps don't fit in a day`
 }
 
-test "they have to fit on the steps too, where each gap runs on to a step" {
+test "defrosts have to fit on the steps, where each gap runs on to a step" {
   var store = samples.small_market(3)
   store.cases[1].defrosts = defrosts.Rule { per_day: 5, minutes: 35, min_gap_minutes: 250 }
   expect store.on_steps(1) == store

@@ -10,6 +10,9 @@ import /src/week { ChangedHours, DayHours, OpeningHours, WeekCount, minutes_per_
 pub const market_json: [u8] = embed "../examples/market.json"
 const seasons_json: [u8] = embed "../examples/seasons.json"
 
+// One defrost of five minutes a day sheds less frost than a case gathers, so its coil ices up.
+pub const too_little_defrosting = Rule { per_day: 1, minutes: 5, min_gap_minutes: 0 }
+
 pub fn market() -> Store {
   store.read(market_json) catch e { panic("{e.message}") }
 }
