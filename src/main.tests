@@ -1,21 +1,31 @@
-// These tests run the real main on a simulated machine.
+// Runs the real main on a simulated machine. The tests here are of its command line, and those of
+// its answers are in src/command/, by subject.
 import json
 import random
 import server/scenarios { CommandResult, run_command }
 import ./defrosts { Rule }
+import ./plain
+import ./search
 import ./store { Condition, Store }
 import ./week { ChangedHours }
 import /test/samples {
-  any_step, any_store, cold_room, heaterless_freezer, market, on_steps, plants_of, seasons,
-  small_market, plant_of, too_little_defrosting, with_any_conditions,
+  any_step, any_store, cold_room, heaterless_freezer, market, on_steps, plant_of, plants_of,
+  seasons, small_market, too_little_defrosting, with_any_conditions,
 }
-import ./plain
-import ./search
 
-fn run_on(given: Store, options: Str) -> CommandResult {
+pub fn run_on(given: Store, options: Str) -> CommandResult {
   var outcome = CommandResult {}
   scenarios.run(main, autostart: false, files: [("store.json", json.encode(given))], () => {
     outcome = run_command("store.json {options}")
+  })
+
+  outcome
+}
+
+pub fn run_with_input(input: Str, options: Str) -> CommandResult {
+  var outcome = CommandResult {}
+  scenarios.run(main, autostart: false, () => {
+    outcome = run_command("- {options}", input: input)
   })
 
   outcome
@@ -37,24 +47,6 @@ test "a safe timetable is recommended" with scenarios {
     """
 
   expect run_on(given, "--rounds 0") == CommandResult { stdout }
-}
-
-test "an unsafe timetable is marked, and frost that stays is pointed out" with scenarios {
-  var given = small_market(1)
-  given.cases[0].defrosts = too_little_defrosting
-  stdout = """
-    NOT RECOMMENDED: no timetable was found that keeps all food within its limit for 12 weeks. This came closest.
-
-    Case  Limit °C  Warmest °C  When              Minutes over  Defrosts start at
-    Milk      5.00       18.78  week 1 Tue 00:00         93464  00:00
-
-    Peak demand: 3.5 kW, over the quarter hour from week 1 Tue 00:15
-    Compressors: 30 kW, short of demand for 0 minutes of the 12 weeks
-    Warning: Milk is never clear of frost on the last Sunday, so later weeks may be warmer.
-
-    """
-
-  expect run_on(given, "--rounds 0") == CommandResult { exit_code: 1, stdout }
 }
 
 test "a freezer that thaws in its third week isn't recommended" with scenarios {
@@ -133,82 +125,6 @@ test "a timetable that only fails on the last Sunday isn't recommended" with sce
   expect run_on(given, "--rounds 0") == CommandResult { exit_code: 1, stdout }
 }
 
-test "a warning about frost doesn't stop a recommendation" with scenarios {
-  stdout = """
-    Recommended timetable: all food stays within its limit for 12 weeks.
-
-    Case     Limit °C  Warmest °C  When               Minutes over  Defrosts start at
-    Freezer    -18.00      -20.99  week 12 Sun 23:59             0  00:00 12:00
-
-    Peak demand: 1.4 kW, over the quarter hour from week 5 Sat 12:15
-    Compressors: 10 kW, short of demand for 0 minutes of the 12 weeks
-    Warning: Freezer is never clear of frost on the last Sunday, so later weeks may be warmer.
-
-    """
-
-  expect run_on(heaterless_freezer(200.0), "--rounds 0") == CommandResult { stdout }
-}
-
-// Its food is within its limit for twelve weeks, and over it for good from week 14.
-fn slower_cold_room() -> Store {
-  var given = cold_room()
-  edit room = given.cases[0]
-  (room.cooling_kw, room.case_kj_per_c, room.food_kj_per_c) = (1.62, 1000.0, 300_000.0)
-  given
-}
-
-test "a warning about a setpoint doesn't stop a recommendation" with scenarios {
-  stdout = """
-    Recommended timetable: all food stays within its limit for 12 weeks.
-
-    Case       Limit °C  Warmest °C  When               Minutes over  Defrosts start at
-    Cold room      5.00        4.93  week 12 Sun 12:24             0  00:00 12:00
-
-    Peak demand: 1.6 kW, over the quarter hour from week 1 Mon 11:15
-    Compressors: 10 kW, short of demand for 0 minutes of the 12 weeks
-    Warning: Cold room never gets down to its setpoint in the last week, so later weeks may be warmer.
-
-    """
-
-  expect run_on(slower_cold_room(), "--rounds 0") == CommandResult { stdout }
-}
-
-test "warnings go by case and then by condition, and frost's stands alone" with scenarios {
-  var given = slower_cold_room()
-  given.cases.push(heaterless_freezer(40.0).cases[0])
-  given.cases.push(store.Case { ..market().cases[0], heat_gain_w_per_c: 50.0 })
-  given.conditions = [
-    Condition { name: "Dry", humidity_percent: 0.0 },
-    Condition { name: "Cool", temperature_c: 12.0 },
-  ]
-
-  stdout = """
-    NOT RECOMMENDED: no timetable was found that keeps all food within its limit for 12 weeks in each of 3 conditions. This came closest.
-
-    Case       Limit °C  Warmest °C  Condition  When               Minutes over  Defrosts start at
-    Cold room      5.00        4.96  Dry        week 12 Sun 12:24             0  00:00 12:00
-    Freezer      -18.00        0.41  Usual      week 3 Sun 16:36         170878  04:00 16:00
-    Milk           5.00        4.78  Dry        week 1 Sun 10:38              0  04:00 10:00 16:00 22:00
-
-    Condition  Store °C  Humidity %  Compressors kW  Minutes short  Minutes over  Peak kW  From
-    Usual            21          55              10             36         96594      6.7  week 2 Sat 16:30
-    Dry              21           0              10           3915             0      5.0  week 1 Sun 10:30
-    Cool             12          55              10             58         74284      5.7  week 4 Sat 16:30
-
-    Peak demand: 6.7 kW in Usual, over the quarter hour from week 2 Sat 16:30
-    Too warm: Freezer in Usual, for 96,594 minutes.
-    Too warm: Freezer in Cool, for 74,284 minutes.
-    Warning: Cold room never gets down to its setpoint in the last week in Usual, so later weeks may be warmer.
-    Warning: Cold room never gets down to its setpoint in the last week in Dry, so later weeks may be warmer.
-    Warning: Cold room never gets down to its setpoint in the last week in Cool, so later weeks may be warmer.
-    Warning: Freezer is never clear of frost on the last Sunday in Usual, so later weeks may be warmer.
-    Warning: Freezer is never clear of frost on the last Sunday in Cool, so later weeks may be warmer.
-
-    """
-
-  expect run_on(given, "--rounds 0") == CommandResult { exit_code: 1, stdout }
-}
-
 test "a case that's set above 8 °C gathers no frost, and one at exactly 8 °C does" with scenarios {
   produce = store.Case {
     ..market().cases[2],
@@ -244,30 +160,6 @@ test "a case that's set above 8 °C gathers no frost, and one at exactly 8 °C d
     """
 
   expect run_on(given, "--rounds 0") == CommandResult { exit_code: 1, stdout }
-}
-
-test "a case is warned about just where its cooling can't match its heat gain" (seed: u64)
-    with scenarios {
-  set_time_limit(120s)
-  var rng = random.new(seed), given = cold_room()
-  given.conditions = [Condition { name: "Other", temperature_c: 10.0 + 25.0 * rng.float() }]
-  edit room = given.cases[0]
-  room.setpoint_c = -20.0 + 25.0 * rng.float()
-  room.food_limit_c = room.setpoint_c + 10.0 * rng.float()
-  room.cooling_kw = 0.5 + 4.0 * rng.float()
-  room.food_kj_per_c = 100.0 + 5000.0 * rng.float()
-
-  printed = run_on(given, "--rounds 0").stdout
-  for condition in given.all_conditions() {
-    case = given.cases[0]
-    needed_kw =
-      case.heat_gain_w_per_c * (given.under(condition).temperature_c - case.setpoint_c) / 1000.0
-    is_warned = printed.contains("to its setpoint in the last week in {condition.name}, so")
-
-    // With under a tenth to spare, it depends on how soon the case recovers from a defrost.
-    if case.cooling_kw < needed_kw { expect is_warned }
-    if case.cooling_kw > 1.1 * needed_kw { expect not is_warned }
-  }
 }
 
 test "each condition is judged, and the report says where food is too warm" with scenarios {
@@ -405,44 +297,6 @@ test "an empty list of conditions leaves them out of the report" with scenarios 
   expect run_on(given, "--rounds 0") == CommandResult { stdout }
 }
 
-test "a bad condition is refused" with scenarios {
-  (condition, complaint) = each(
-    (
-      `{"name": "Summer", "temperature_c": 22}, {"name": "Unheated", "temperature_c": 3}`,
-      "Cheese: setpoint_c must be below the store's temperature_c in Unheated",
-    ),
-    (`{"name": "Usual", "temperature_c": 22}`, "no condition can be named Usual"),
-    (`{"name": "Summer", "setpoint_c": 0}`, "conditions[0].setpoint_c"),
-  )
-  input = json.encode(small_market(3)).replace(`"conditions":[`, `"conditions":[` + condition)
-  scenarios.run(main, autostart: false, () => {
-    refused = run_command("-", input: input)
-    expect refused.exit_code == 2 and refused.stdout == "" and refused.stderr.contains(complaint)
-  })
-}
-
-test "warm food and then frost are listed by case, and within a case by condition" with scenarios {
-  var given = small_market(2)
-  for edit case in given.cases { case.defrosts = too_little_defrosting }
-
-  given.conditions = [
-    Condition { name: "Dry", humidity_percent: 0.0 },
-    Condition { name: "Damp", humidity_percent: 70.0 },
-  ]
-
-  printed = run_on(given, "--rounds 0").stdout
-  expect printed.lines()[12..].map(line => line.cut(',').0) == [
-    "Too warm: Milk in Usual",
-    "Too warm: Milk in Damp",
-    "Too warm: Yogurt in Usual",
-    "Too warm: Yogurt in Damp",
-    "Warning: Milk is never clear of frost on the last Sunday in Usual",
-    "Warning: Milk is never clear of frost on the last Sunday in Damp",
-    "Warning: Yogurt is never clear of frost on the last Sunday in Usual",
-    "Warning: Yogurt is never clear of frost on the last Sunday in Damp",
-  ]
-}
-
 test "a condition's name can't send control characters to the terminal" with scenarios {
   var given = small_market(1)
   given.conditions = [Condition { name: "a\u{1b}[2J\nb", temperature_c: 30.0 }]
@@ -457,42 +311,6 @@ test "a case's name can't send control characters to the terminal" with scenario
   given.cases[0].defrosts = too_little_defrosting
   output = run_on(given, "--rounds 0").stdout
   expect output.contains("Warning") and not output.contains("\u{1b}") and not output.contains("\nb")
-}
-
-test "a case that can't be simulated is refused" with scenarios {
-  var given = small_market(1)
-  given.cases[0].case_kj_per_c = 1.0
-  expect run_on(given, "") == CommandResult {
-    exit_code: 2,
-    stderr: "defrost: Milk: case_kj_per_c must be at least 63 for steps of one minute\n",
-  }
-}
-
-test "a case whose heat gain leaves out the incoming air's warmth is refused" with scenarios {
-  var given = small_market(1)
-  given.cases[0].cooling_kw = 3.0
-  given.cases[0].heat_gain_w_per_c = 30.0
-  expect run_on(given, "") == CommandResult {
-    exit_code: 2,
-    stderr: "defrost: Milk: heat_gain_w_per_c must be at least a third of air_exchange_m3_per_h, "
-      + "since it includes that air's warmth\n",
-  }
-}
-
-test "two cases whose names differ only by a space at one end are refused" with scenarios {
-  var given = Store { ..market(), cases: [market().cases[0], market().cases[2]] }
-  given.cases[1].name = "Milk "
-  expect run_on(given, "--rounds 0")
-    == CommandResult { exit_code: 2, stderr: "defrost: two cases are named Milk\n" }
-}
-
-test "a condition that's named Usual with a space at one end is refused" with scenarios {
-  condition = Condition { name: each(" Usual", "Usual "), temperature_c: 23.0 }
-  expect run_on(Store { ..small_market(1), conditions: [condition] }, "--rounds 0")
-    == CommandResult {
-      exit_code: 2,
-      stderr: "defrost: no condition can be named Usual, which is the store's own\n",
-    }
 }
 
 test "a missing file, bad JSON and a bad option exit with 2" with scenarios {
@@ -658,20 +476,6 @@ test "an unsafe staggered timetable is shown if it has the fewest minutes over" 
     """
 
   expect run_on(given, "") == CommandResult { exit_code: 1, stdout }
-}
-
-test "a step that doesn't divide an hour is refused" with scenarios {
-  refused = run_on(small_market(1), "--step {each("0", "45", "120", "7", "8", "-5", "2.5", "x")}")
-  expect refused.exit_code == 2 and refused.stdout == "" and refused.stderr.contains("step")
-}
-
-test "no gap is shortened to get defrosts onto the steps" with scenarios {
-  var given = small_market(1)
-  given.cases[0].defrosts = Rule { per_day: 5, minutes: 35, min_gap_minutes: 250 }
-  expect run_on(given, "--step 30 --rounds {each(0, 1)}") == CommandResult {
-    exit_code: 2,
-    stderr: "defrost: Milk: its defrosts and their gaps don't fit in a day with --step 30\n",
-  }
 }
 
 fn number(digits: Str) -> Int { digits.to_int() else panic("{digits} isn't a number") }
