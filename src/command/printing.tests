@@ -1,6 +1,6 @@
 // Reads the report back, to see that it has the simulation's figures and is safe for a terminal.
 import random
-import server/scenarios
+import server/scenarios { CommandResult }
 import /src/advice
 import /src/defrosts { Step }
 import /src/main { run_on }
@@ -126,4 +126,23 @@ test "a condition's name can't send control characters to the terminal" with sce
   given.cases[0].defrosts = too_little_defrosting
   output = run_on(given, "--rounds 0").stdout
   expect output.count("[2J") == 5 and not output.contains("\u{1b}") and not output.contains("\nb")
+}
+
+test "names that differ by a zero-width space are accepted, and print alike" with scenarios {
+  var given = small_market(2)
+  for edit case in given.cases { case.food_limit_c = 6.0 }
+  given.cases[1].name = "Milk\u{200b}"
+  stdout = """
+    Recommended timetable: all food stays within its limit for 12 weeks.
+
+    Case  Limit °C  Warmest °C  When              Minutes over  Defrosts start at
+    Milk      6.00        5.10  week 1 Sun 12:42             0  00:00 06:00 12:00 18:00
+    Milk\u{200b}      6.00        5.16  week 1 Sat 09:41             0  03:00 09:00 15:00 21:00
+
+    Peak demand: 7.4 kW, over the quarter hour from week 1 Sat 09:45
+    Compressors: 30 kW, short of demand for 0 minutes of the 12 weeks
+
+    """
+
+  expect run_on(given, "--rounds 0") == CommandResult { stdout }
 }

@@ -8,7 +8,7 @@ import /test/samples { market, small_market }
 
 test "a case that can't be simulated is refused" with scenarios {
   var given = small_market(1)
-  given.cases[0].case_kj_per_c = 1.0
+  given.cases[0].case_kj_per_c = each(1.0, 62.0)
   expect run_on(given, "") == CommandResult {
     exit_code: 2,
     stderr: "defrost: Milk: case_kj_per_c must be at least 63 for steps of one minute\n",
@@ -33,6 +33,16 @@ test "two cases whose names differ only by a space at one end are refused" with 
     == CommandResult { exit_code: 2, stderr: "defrost: two cases are named Milk\n" }
 }
 
+test "the first case's setpoint is refused before the second's repeated name" with scenarios {
+  var given = small_market(2)
+  given.cases[0].setpoint_c = 21.0
+  given.cases[1].name = "Milk"
+  expect run_on(given, "") == CommandResult {
+    exit_code: 2,
+    stderr: "defrost: Milk: setpoint_c must be below the store's temperature_c\n",
+  }
+}
+
 test "a bad condition is refused" with scenarios {
   (condition, complaint) = each(
     (
@@ -45,6 +55,13 @@ test "a bad condition is refused" with scenarios {
   input = json.encode(small_market(3)).replace(`"conditions":[`, `"conditions":[` + condition)
   refused = run_with_input(input, "")
   expect refused.exit_code == 2 and refused.stdout == "" and refused.stderr.contains(complaint)
+}
+
+test "a store with thirteen conditions is refused" with scenarios {
+  thirteen = json.encode(List.filled_by(13, index => Condition { name: "Season {index}" }))
+  input = json.encode(small_market(1)).replace(`"conditions":[]`, `"conditions":` + thirteen)
+  expect run_with_input(input, "")
+    == CommandResult { exit_code: 2, stderr: "defrost: \"conditions\": can't have more than 12\n" }
 }
 
 test "a condition that's named Usual with a space at one end is refused" with scenarios {

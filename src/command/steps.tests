@@ -2,8 +2,8 @@
 import server/scenarios { CommandResult }
 import /src/defrosts { Rule }
 import /src/main { run_on }
-import /src/store { Store }
-import /test/samples { market, seasons }
+import /src/store { Condition, Store }
+import /test/samples { market, seasons, small_market }
 
 // Five defrosts a day, and seven, don't fall on round times.
 fn uneven_market() -> Store {
@@ -119,4 +119,26 @@ test "a timetable on steps is judged in every condition" with scenarios {
     """
 
   expect run_on(given, "--step 5 --rounds 0") == CommandResult { exit_code: 1, stdout }
+}
+
+test "a search on steps finds times that suit a warmer condition" with scenarios {
+  set_time_limit(120s)
+  var given = Store { ..small_market(2), temperature_c: 17.0, compressor_kw: 12.0 }
+  given.conditions = [Condition { name: "Warm", temperature_c: 21.0 }]
+  stdout = """
+    Recommended timetable: all food stays within its limit for 12 weeks in each of 2 conditions.
+
+    Case    Limit °C  Warmest °C  Condition  When              Minutes over  Defrosts start at
+    Milk        5.00        4.97  Warm       week 1 Sun 12:42             0  00:00 06:00 12:00 17:55
+    Yogurt      5.00        4.75  Warm       week 1 Sun 13:02             0  00:15 06:15 12:20 18:15
+
+    Condition  Store °C  Humidity %  Compressors kW  Minutes short  Minutes over  Peak kW  From
+    Usual            17          55              12              0             0      6.4  week 1 Mon 13:00
+    Warm             21          55              12              0             0      7.3  week 1 Mon 13:15
+
+    Peak demand: 7.3 kW in Warm, over the quarter hour from week 1 Mon 13:15
+
+    """
+
+  expect run_on(given, "--rounds 3 --seed 7 --step 5") == CommandResult { stdout }
 }

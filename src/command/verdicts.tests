@@ -173,3 +173,25 @@ test "an unsafe staggered timetable is shown if it has the fewest minutes over" 
 
   expect run_on(given, "") == CommandResult { exit_code: 1, stdout }
 }
+
+test "defrosts whose gaps fill the day stay evenly spaced in a search" with scenarios {
+  set_time_limit(120s)
+  whole = market()
+  var given = Store { ..whole, compressor_kw: 12.0, cases: [whole.cases[0], whole.cases[2]] }
+  for edit case in given.cases { case.food_limit_c += 0.5 }
+  given.cases[0].defrosts = Rule { per_day: 4, minutes: 35, min_gap_minutes: 325 }
+  given.cases[1].defrosts = Rule { per_day: 6, minutes: 40, min_gap_minutes: 200 }
+  stdout = """
+    Recommended timetable: all food stays within its limit for 12 weeks.
+
+    Case    Limit °C  Warmest °C  When              Minutes over  Defrosts start at
+    Milk        5.50        5.10  week 1 Sun 12:42             0  00:00 06:00 12:00 18:00
+    Cheese      8.50        6.57  week 1 Wed 11:26             0  02:42 06:42 10:42 14:42 18:42 22:42
+
+    Peak demand: 6.5 kW, over the quarter hour from week 1 Sat 12:45
+    Compressors: 12 kW, short of demand for 0 minutes of the 12 weeks
+
+    """
+
+  expect run_on(given, "--rounds 5 --seed 2") == CommandResult { stdout }
+}
