@@ -1,10 +1,6 @@
 #!/bin/sh
-# Runs whole searches with --step. The program is built here, for the reason that run.sh gives.
-set -eu
-
-here=$(dirname "$0")
-market=$here/../examples/market.json
-stet build "$here/../src/main.stet" -o "$PWD/defrost"
+# Runs whole searches with --step.
+. "$(dirname "$0")/common.sh"
 
 # The start times are those that follow a row's minutes over.
 expect_on_steps() {
@@ -13,15 +9,13 @@ expect_on_steps() {
     { echo "expected $2 start times on steps of $1, but got: $(cat out)"; exit 1; }
 }
 
-peak_kw() { awk '/^Peak demand/ { print $3 }' out; }
-
 # On steps of 5 and of 15, at least eight of ten seeds give the sample a recommendation under 25 kW.
 for step in 5 15; do
   flat=0
   for seed in 1 2 3 4 5 6 7 8 9 10; do
-    ./defrost "$market" --step $step --seed $seed > out || [ $? = 1 ]
+    "$PROGRAM" "$market" --step $step --seed $seed > out || [ $? = 1 ]
     expect_on_steps $step 38
-    if grep -q '^Recommended' out && awk -v kw="$(peak_kw)" 'BEGIN { exit !(kw < 25) }'; then
+    if grep -q '^Recommended' out && peak_is_below 25; then
       flat=$((flat + 1))
     fi
   done
@@ -31,16 +25,16 @@ for step in 5 15; do
 done
 
 # The times are on the steps with conditions too.
-./defrost "$here/../examples/seasons.json" --step 5 > out
+"$PROGRAM" "$seasons" --step 5 > out
 expect_on_steps 5 38
 
 # So they are in a store that takes the search's shortcuts.
-awk -v seed=1 -v drawn=0 -f "$here/supermarket.awk" "$market" > safe.json
-./defrost safe.json --step 60 > out
+safe_supermarket > safe.json
+"$PROGRAM" safe.json --step 60 > out
 expect_on_steps 60 570
 
 # And so they are if the timetable is only the closest.
-sed 's/"compressor_kw": 30/"compressor_kw": 12/' "$market" > weak.json
-./defrost weak.json --step 10 --rounds 10 > out || [ $? = 1 ]
+weak_market > weak.json
+"$PROGRAM" weak.json --step 10 --rounds 10 > out || [ $? = 1 ]
 grep -q '^NOT RECOMMENDED' out
 expect_on_steps 10 38

@@ -1,178 +1,0 @@
-#!/bin/sh
-# Runs the built program, whose vector code panics if it disagrees with the plain simulation about
-# the timetable that it picks. It's built here, since the one that Stet gives a script isn't
-# optimized, and would take 25 times as long.
-set -eu
-
-PROGRAM=$PWD/defrost
-stet build "$(dirname "$0")/../src/main.stet" -o "$PROGRAM"
-
-market=$(dirname "$0")/../examples/market.json
-
-expect_exit() {
-  expected_code=$1
-  shift
-  code=0
-  "$@" > out 2> err || code=$?
-  if [ "$code" != "$expected_code" ]; then
-    echo "$*: expected exit code $expected_code, but got $code: $(cat err)"
-    exit 1
-  fi
-}
-
-peak_kw() { awk '/^Peak demand/ { print $3 }' out; }
-
-# The search mends a staggered timetable that lets food get warm, and cuts its peak by over 5%.
-expect_exit 1 "$PROGRAM" "$market" --rounds 0
-staggered_kw=$(peak_kw)
-expect_exit 0 "$PROGRAM" "$market" --rounds 40
-awk -v before="$staggered_kw" -v after="$(peak_kw)" 'BEGIN { exit !(after < 0.95 * before) }'
-
-# The sample's best timetables fail after their first week, so these have to go on looking.
-for seed in 1 2 3 4 5 6 7 8 9 10; do
-  expect_exit 0 "$PROGRAM" "$market" --seed $seed
-  awk -v kw="$(peak_kw)" 'BEGIN { exit !(kw < 24) }'
-done
-
-# One core gives the same answer as all of them.
-if command -v taskset > /dev/null; then
-  expect_exit 0 "$PROGRAM" "$market" --rounds 40
-  mv out expected
-  first_core=$(taskset -cp $$ | sed 's/.*: //; s/[-,].*//')
-  expect_exit 0 taskset -c "$first_core" "$PROGRAM" "$market" --rounds 40
-  diff expected out
-fi
-
-# With too little cooling, nothing is recommended.
-sed 's/"compressor_kw": 30/"compressor_kw": 12/' "$market" > weak.json
-expect_exit 1 "$PROGRAM" weak.json --rounds 10
-grep -q '^NOT RECOMMENDED' out
-
-# An answer that couldn't be written isn't passed off as one.
-if [ -w /dev/full ]; then
-  expect_exit 3 sh -c '"$0" "$1" --rounds 40 > /dev/full' "$PROGRAM" "$market"
-  expect_exit 3 sh -c '"$0" --help > /dev/full' "$PROGRAM"
-fi
-
-# Nor is one whose reader has gone. Descriptor 4 is a pipe that nobody has open for reading.
-mkfifo pipe
-exec 3<> pipe 4> pipe 3<&-
-expect_exit 3 sh -c '"$0" "$1" --rounds 40 >&4' "$PROGRAM" "$market"
-grep -q '^defrost: the output is incomplete' err
-expect_exit 3 sh -c '"$0" "$1" --rounds 0 >&4' "$PROGRAM" "$market"
-expect_exit 3 sh -c '"$0" --help >&4' "$PROGRAM"
-exec 4>&-
-
-# A hypermarket of 200 cases: 25 of each of the sample's, with half a degree to spare.
-awk '
-  /"cases"/ { print; in_cases = 1; next }
-  !in_cases { sub(/"compressor_kw": 30/, "\"compressor_kw\": 750"); print; next }
-  /^    / { if (/food_limit_c/) sub(/, "cooling_kw"/, ".5&"); cases = cases $0 "\n" }
-  END {
-    for (n = 1; n <= 25; n++) {
-      copy = cases
-      gsub(/"name": "/, "&" n " ", copy)
-      printf "%s%s\n", copy, n < 25 ? "," : "]}"
-    }
-  }' "$market" > large.json
-expect_exit 0 "$PROGRAM" large.json --rounds 3
-[ "$(grep -c ' 0  [0-9][0-9]:' out)" = 200 ]
-
-# A timetable that lasts as it is, is kept.
-awk '$3 == "\"food_limit_c\":" { $4 = $4 + 1 "," } { print }' "$market" > roomy.json
-expect_exit 0 "$PROGRAM" roomy.json
-diff - out << 'END'
-Recommended timetable: all food stays within its limit for 12 weeks.
-
-Case        Limit °C  Warmest °C  When               Minutes over  Defrosts start at
-Milk            6.00        5.17  week 2 Sun 12:47              0  06:00 12:05 18:00 23:27
-Yogurt          6.00        4.94  week 10 Sun 13:09             0  00:45 06:29 12:27 18:45
-Cheese          9.00        6.77  week 4 Sat 09:44              0  01:01 05:00 09:00 13:00 17:00 21:00
-Fresh meat      5.00        4.09  week 10 Sun 12:31             0  05:54 11:54 17:48 23:37
-Poultry         5.00        4.09  week 4 Sat 09:36              0  02:45 08:59 14:59 19:52
-Fish            4.00        2.98  week 2 Sat 10:16              0  03:45 09:45 15:45 21:55
-Sandwiches      9.00        7.53  week 11 Thu 07:31             0  03:00 07:00 11:00 15:00 19:05 23:36
-Salads          9.00        8.18  week 9 Mon 07:53              0  03:10 07:10 11:10 15:10 19:10 23:10
-
-Peak demand: 25.0 kW, over the quarter hour from week 7 Sun 10:15
-Compressors: 30 kW, short of demand for 1,463 minutes of the 12 weeks
-END
-
-# So is one that fails in its first week.
-sed '/"setpoint_c": 3, "food_limit_c": 8, "cooling_kw": 4,/s/: 8,/: 4.5,/' "$market" > cheese.json
-expect_exit 1 "$PROGRAM" cheese.json --rounds 50
-diff - out << 'END'
-NOT RECOMMENDED: no timetable was found that keeps all food within its limit for 12 weeks. This came closest.
-
-Case        Limit °C  Warmest °C  When               Minutes over  Defrosts start at
-Milk            5.00        5.15  week 11 Sun 12:36           158  05:50 11:54 17:54 23:54
-Yogurt          5.00        4.84  week 9 Sun 13:27              0  00:45 06:45 12:45 18:45
-Cheese          4.50        6.74  week 4 Sat 09:40          59627  00:57 04:56 08:56 12:52 16:56 22:11
-Fresh meat      4.00        4.11  week 3 Sun 11:56             19  05:19 11:19 17:19 23:19
-Poultry         4.00        4.14  week 1 Sat 10:03             81  03:26 09:26 15:35 21:26
-Fish            3.00        2.96  week 2 Thu 08:39              0  02:23 08:08 14:26 20:11
-Sandwiches      8.00        7.43  week 1 Sat 09:32              0  01:01 05:01 09:01 13:01 17:01 21:49
-Salads          8.00        8.16  week 6 Fri 08:04             40  03:20 07:21 11:20 15:16 19:20 23:20
-
-Peak demand: 24.8 kW, over the quarter hour from week 10 Fri 13:30
-Compressors: 30 kW, short of demand for 1,411 minutes of the 12 weeks
-END
-
-# Tuning must change no answer. These sums are for the timetables that are found by running every
-# case of every timetable in full.
-expect_answer() {
-  expected_sum=$1
-  shift
-  expect_exit "$@"
-  if [ "$(cksum < out)" != "$expected_sum" ]; then
-    echo "$*: the answer has changed"
-    exit 1
-  fi
-}
-
-supermarket() { awk -v seed=1 -v drawn="$1" -f "$(dirname "$0")/supermarket.awk" "$market"; }
-supermarket 0 > safe.json
-supermarket 1 > warm.json
-expect_answer "77667550 1049" 0 "$PROGRAM" "$market"
-expect_answer "1118736983 12119" 0 "$PROGRAM" safe.json
-expect_answer "2597690785 12382" 1 "$PROGRAM" warm.json --rounds 40
-
-# With less to spare, the supermarket's best timetable fails after its first week. One that lasts is
-# found all the same.
-awk '$3 == "\"food_limit_c\":" { $4 = $4 - 0.35 "," } { print }' safe.json > tight.json
-expect_exit 0 "$PROGRAM" tight.json
-[ "$(grep -c ' 0  [0-9][0-9]:' out)" = 120 ]
-
-# The sample with conditions is recommended below its staggered peak, on any number of cores.
-# slow/seeds.sh tries other seeds.
-seasons=$(dirname "$0")/../examples/seasons.json
-expect_exit 0 "$PROGRAM" "$seasons"
-awk -v kw="$(peak_kw)" 'BEGIN { exit !(kw < 29.7) }'
-if command -v taskset > /dev/null; then
-  expect_exit 0 "$PROGRAM" "$seasons" --rounds 40
-  mv out expected
-  expect_exit 0 taskset -c "$first_core" "$PROGRAM" "$seasons" --rounds 40
-  diff expected out
-fi
-
-with_conditions() { sed "s/\"cases\":/\"conditions\": [$1], &/" "$2"; }
-
-# An empty list of conditions changes nothing.
-with_conditions "" safe.json > empty.json
-expect_answer "1118736983 12119" 0 "$PROGRAM" empty.json
-
-# A supermarket that's easily kept cold in four conditions takes a minute at most.
-awk '$3 == "\"food_limit_c\":" { $4 = $4 + 3 "," } { print }' safe.json > easy.json
-with_conditions '{ "name": "Summer", "temperature_c": 23, "humidity_percent": 60 }, \
-  { "name": "Dry spell", "humidity_percent": 35 }, \
-  { "name": "Winter", "temperature_c": 19, "humidity_percent": 40 }' easy.json > four.json
-began=$(date +%s)
-expect_exit 0 "$PROGRAM" four.json
-[ $(($(date +%s) - began)) -le 60 ]
-[ "$(grep -c ' 0  [0-9][0-9]:' out)" = 120 ]
-
-# The same in as many conditions as it may have.
-twelve=$(seq 12 23 | sed 's/.*/{ "name": "At &", "temperature_c": & }/' | paste -s -d , -)
-with_conditions "$twelve" easy.json > thirteen.json
-expect_exit 0 "$PROGRAM" thirteen.json --rounds 10
-grep -q 'in each of 13 conditions' out
