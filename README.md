@@ -1,13 +1,24 @@
 # defrost
 
-Simulates a supermarket's chilled cases under many defrost timetables, and recommends the one with
-the lowest peak demand among those that it finds to keep all food within its limit for twelve weeks,
-in every [condition](#conditions) that you name.
+This command helps a refrigeration engineer choose when a supermarket's chilled display cases should
+defrost.
+
+Moisture from the store's air freezes on each case's cooling coil, and the frost slowly chokes it. So
+a few times a day the case has to stop cooling and melt the frost. Its food warms up meanwhile, and
+afterward it draws heavily on the compressors that all the cases share. Badly timed defrosts can let
+food get too warm, and pile that demand into a peak.
+
+You describe the store and its cases in a file, and the program simulates them under many timetables.
+It looks for one with a low peak, and only recommends one that keeps all food within its temperature
+limit for twelve weeks.
+
+## Running it
+From the top of the project, build the program and run it on the sample store.
 
     stet build -o tmp/defrost
     tmp/defrost examples/market.json
 
-prints
+After a second or two, it prints this report.
 
     Recommended timetable: all food stays within its limit for 12 weeks.
 
@@ -24,32 +35,36 @@ prints
     Peak demand: 23.1 kW, over the quarter hour from week 1 Sun 14:30
     Compressors: 30 kW, short of demand for 1,174 minutes of the 12 weeks
 
-The times repeat every day. The search starts with evenly staggered defrosts, which in this store
-peak at 25.6 kW and let some food get too warm. Each round varies the best timetables into 64 more,
-and runs the first week of each in SIMD lanes. `--rounds N` sets how many rounds (500), `--seed N`
-takes another path, and `-` reads the store from standard input. `--rounds 0` shows the staggered
-timetable. `--step N` gives [start times that a controller can be set to](#steps).
+For your own store, copy the sample and [fill in its values](#the-store-file). To read the store from
+standard input, give `-` in place of the file.
 
-The best timetable is then run for twelve weeks, and every printed figure covers all twelve. If it's
-safe in its first week but fails later, the search goes on from it, and now runs each variation for
-twelve weeks. **That goes on for up to as many rounds again,** but stops 50 rounds after one is found
-that lasts. Those 50 bring its peak down. The staggered timetable is always run for twelve weeks too,
-and of all these the one that's shown has the fewest minutes over, and then the lowest peak. So the
-answer is never worse than that of `--rounds 0` on the same step.
+| Option | Default | What it does |
+|-|-|-|
+| `--rounds N` | 500 | It sets how many times [the search](#the-search) varies its best timetables. |
+| `--seed N` | 1 | Another seed makes the search try other variations. |
+| `--step N` | 1 | It keeps start times on [steps that a controller can be set to](#steps). |
 
-The exit code is 0 for a recommendation, 2 for bad input and 3 if output was lost. It's 1 if no safe
-timetable was found, though another seed may find one. One minute over is enough for that. The
-closest is then printed under NOT RECOMMENDED. It has the fewest minutes over in all cases together,
-so it may also let a case go over that another timetable would keep cold. Mend the worst case, and
-run it again. If no timetable got through its first week, the closest is the best in that week, or
-the staggered one if that's better over twelve.
+`--rounds 0` shows the *staggered* timetable that the search starts from, in which defrosts are evenly
+spaced and the cases take turns. In the sample, that peaks at 25.6 kW and lets some food get too warm.
 
-**Set each food limit with a margin.** The search uses all the room that it's given, and the model
-hasn't been calibrated against real cases. In a store that's only 0.3 °C warmer, its timetables can
-cross a limit, and peak several percent higher.
+## Reading the report
+The first line is the verdict. Below it, each case has a row.
+- **Limit °C** is the warmest that you allow its food to be.
+- **Warmest °C** is the warmest that its food gets in the twelve weeks, and **When** gives that moment.
+- **Minutes over** counts the minutes that its food spends above the limit in all twelve weeks.
+- **Defrosts start at** gives the times to set on its controller. They repeat every day.
 
-**Only twelve weeks are judged.** No two weeks are quite alike, even in the model, and a thirteenth
-may go over. Later weeks can be far warmer if a case gets one of these warnings:
+**Peak demand** is the cooling that all the cases ask for in their busiest quarter hour. The
+**Compressors** line counts the minutes in which the cases ask for more than there is, so that each
+gets less. Such minutes don't stop a recommendation, so long as the food stays cold.
+
+If no safe timetable was found, the closest is printed under NOT RECOMMENDED. One minute over is
+enough for that. The closest has the fewest minutes over in all cases together, so it may also let a
+case go over that another timetable would keep cold. **Another seed, or even fewer rounds, can find a
+safe timetable where the default doesn't.** Try those first. If they fail too, mend the worst case and
+run it again.
+
+A report may end with warnings, which mean that a case can be far warmer after the twelve weeks.
 
     Warning: Freezer is never clear of frost on the last Sunday, so later weeks may be warmer.
     Warning: Cold room never gets down to its setpoint in the last week, so later weeks may be warmer.
@@ -58,69 +73,30 @@ The second means that its air stays above its setpoint throughout week 12. A cas
 gets only that one. Neither changes the verdict or the exit code, and **having no warning promises
 nothing about later weeks.**
 
-## Steps
-Many controllers only take start times in steps of 5, 10 or 15 minutes. **Don't round a timetable by
-hand,** since that can take food over its limit. Ask for one that's on the steps:
+The exit code is 0 for a recommendation, 1 if no safe timetable was found, 2 for bad input and 3 if
+output was lost.
 
-    tmp/defrost examples/market.json --step 15
+## Before you rely on a timetable
+**Set each food limit with a margin.** The search uses all the room that it's given, and the model
+hasn't been calibrated against real cases. In a store that's only 0.3 °C warmer, its timetables can
+cross a limit, and peak several percent higher.
 
-Every defrost in the store then starts a whole number of steps after midnight. It keeps its length,
-so it may end between steps. The step is 1 (the default), 2, 3, 4, 5, 6, 10, 12, 15, 20, 30 or 60
-minutes. The search starts from the staggered timetable, with each start moved back to the step at
-or before it, and only makes moves of whole steps. So the verdict and the figures are those of the
-times that are printed.
+**Only twelve weeks are judged.** No two weeks are quite alike, even in the model, and a thirteenth
+may go over.
 
-No gap is shortened to reach a step. Five defrosts of 35 minutes with gaps of 250 fit in a day, but
-on steps of 30 they'd have to start 300 minutes apart, and don't. Such a store is refused with exit
-code 2, even with `--rounds 0`, and the error names the case.
+**The controller's clock has to be right.** The sample's timetable is 34 minutes over if every defrost
+is a minute late, and 1,711 minutes over if they're an hour late.
 
-## Conditions
-A store isn't the same all year, and a timetable that suits one season may fail in another. Name
-the conditions that it has to hold in, as [examples/seasons.json](examples/seasons.json) does.
+**The search may run heaters together,** since the peak leaves them out. In the sample, their busiest
+quarter hour rises from the staggered timetable's 2.3 kW to 4.4 kW.
 
-    "conditions": [
-      { "name": "Summer", "temperature_c": 23, "humidity_percent": 60, "compressor_kw": 28 },
-      { "name": "Dry spell", "humidity_percent": 35 },
-      { "name": "Winter", "temperature_c": 19, "humidity_percent": 40 }
-    ]
-
-For that store it prints
-
-    Recommended timetable: all food stays within its limit for 12 weeks in each of 4 conditions.
-
-    Case        Limit °C  Warmest °C  Condition  When               Minutes over  Defrosts start at
-    Milk            5.50        5.43  Summer     week 11 Thu 12:58             0  00:05 05:11 12:14 17:28
-    Yogurt          5.50        5.50  Summer     week 2 Thu 11:59              0  05:49 11:16 16:06 23:17
-    Cheese          8.50        7.16  Dry spell  week 1 Thu 16:12              0  02:28 07:29 11:29 15:29 19:29 23:15
-    Fresh meat      4.50        4.34  Dry spell  week 2 Mon 09:55              0  03:21 09:19 15:33 21:20
-    Poultry         4.50        4.34  Dry spell  week 2 Mon 09:26              0  03:00 08:50 15:00 19:37
-    Fish            3.50        3.36  Dry spell  week 1 Thu 15:10              0  01:57 09:42 14:39 20:26
-    Sandwiches      8.50        8.00  Dry spell  week 1 Mon 21:52              0  03:03 07:06 11:06 15:06 18:56 21:22
-    Salads          8.50        8.38  Summer     week 11 Sun 10:51             0  02:58 06:06 10:06 14:06 18:06 22:06
-
-    Condition  Store °C  Humidity %  Compressors kW  Minutes short  Minutes over  Peak kW  From
-    Usual            21          55              30           1205             0     23.8  week 6 Sat 16:45
-    Summer           23          60              28           7969             0     27.5  week 1 Sun 13:00
-    Dry spell        21          35              30           1008             0     22.1  week 1 Mon 16:45
-    Winter           19          40              30           1252             0     21.2  week 2 Thu 21:45
-
-    Peak demand: 27.5 kW in Summer, over the quarter hour from week 1 Sun 13:00
-
-The store's own values are always judged too, first, as `Usual`. Each condition is its own twelve
-weeks, with the same cases and times. A timetable's minutes over are added up over all cases and
-conditions, and its peak is the highest in any. The search runs its variations in all of them, and
-goes on looking if its best is safe in every first week but fails later in any.
-
-A case's row has its warmest moment in any condition, and its minutes over in all of them. After the
-peak comes a line for each case and condition with minutes over, as in `Too warm: Yogurt in Summer,
-for 3,819 minutes.`, and then any warnings, by case and then by condition. Each condition is judged
-for them separately, and is named, as in `in the last week in Summer, so`.
-
-**Weather between the named conditions isn't judged,** and nor is the change from one to another.
-Milder isn't always safer: above, most cases are at their warmest in the dry spell.
+The sections on [the store file](#the-store-file), [steps](#steps), [conditions](#conditions) and
+[the model](#the-model) each give the limits of their own subject.
 
 ## The store file
-It's JSON, as in [examples/market.json](examples/market.json). Unknown fields are refused.
+The store file is JSON, as in [examples/market.json](examples/market.json). These tables give the
+fields of the store, of each of its [conditions](#conditions), and of each of its cases. A field with
+a default in brackets may be left out. Unknown fields are refused.
 
 | Store | Meaning |
 |-|-|
@@ -160,6 +136,67 @@ isn't, so names that differ by one are accepted, and can print alike.
 gain is less than a third of its air exchange is refused with exit code 2, and exactly a third is
 allowed. That can't catch every gain that's too low: walls of 60 would pass without the air's 50.
 
+## Steps
+Many controllers only take start times in steps of 5, 10 or 15 minutes. **Don't round a timetable by
+hand,** since that can take food over its limit. Ask for one that's on the steps:
+
+    tmp/defrost examples/market.json --step 15
+
+Every defrost in the store then starts a whole number of steps after midnight. It keeps its length,
+so it may end between steps. The step is 1 (the default), 2, 3, 4, 5, 6, 10, 12, 15, 20, 30 or 60
+minutes. The search starts from the staggered timetable, with each start moved back to the step at
+or before it, and only makes moves of whole steps. So the verdict and the figures are those of the
+times that are printed.
+
+No gap is shortened to reach a step. Five defrosts of 35 minutes with gaps of 250 fit in a day, but
+on steps of 30 they'd have to start 300 minutes apart, and don't. Such a store is refused with exit
+code 2, even with `--rounds 0`, and the error names the case.
+
+## Conditions
+A store isn't the same all year, and a timetable that suits one season may fail in another. Name
+the conditions that it has to hold in, as [examples/seasons.json](examples/seasons.json) does.
+
+    "conditions": [
+      { "name": "Summer", "temperature_c": 23, "humidity_percent": 60, "compressor_kw": 28 },
+      { "name": "Dry spell", "humidity_percent": 35 },
+      { "name": "Winter", "temperature_c": 19, "humidity_percent": 40 }
+    ]
+
+`tmp/defrost examples/seasons.json` prints this report.
+
+    Recommended timetable: all food stays within its limit for 12 weeks in each of 4 conditions.
+
+    Case        Limit °C  Warmest °C  Condition  When               Minutes over  Defrosts start at
+    Milk            5.50        5.43  Summer     week 11 Thu 12:58             0  00:05 05:11 12:14 17:28
+    Yogurt          5.50        5.50  Summer     week 2 Thu 11:59              0  05:49 11:16 16:06 23:17
+    Cheese          8.50        7.16  Dry spell  week 1 Thu 16:12              0  02:28 07:29 11:29 15:29 19:29 23:15
+    Fresh meat      4.50        4.34  Dry spell  week 2 Mon 09:55              0  03:21 09:19 15:33 21:20
+    Poultry         4.50        4.34  Dry spell  week 2 Mon 09:26              0  03:00 08:50 15:00 19:37
+    Fish            3.50        3.36  Dry spell  week 1 Thu 15:10              0  01:57 09:42 14:39 20:26
+    Sandwiches      8.50        8.00  Dry spell  week 1 Mon 21:52              0  03:03 07:06 11:06 15:06 18:56 21:22
+    Salads          8.50        8.38  Summer     week 11 Sun 10:51             0  02:58 06:06 10:06 14:06 18:06 22:06
+
+    Condition  Store °C  Humidity %  Compressors kW  Minutes short  Minutes over  Peak kW  From
+    Usual            21          55              30           1205             0     23.8  week 6 Sat 16:45
+    Summer           23          60              28           7969             0     27.5  week 1 Sun 13:00
+    Dry spell        21          35              30           1008             0     22.1  week 1 Mon 16:45
+    Winter           19          40              30           1252             0     21.2  week 2 Thu 21:45
+
+    Peak demand: 27.5 kW in Summer, over the quarter hour from week 1 Sun 13:00
+
+The store's own values are always judged too, first, as `Usual`. Each condition is its own twelve
+weeks, with the same cases and times. A timetable's minutes over are added up over all cases and
+conditions, and its peak is the highest in any. The search runs its variations in all of them, and
+goes on looking if its best is safe in every first week but fails later in any.
+
+A case's row has its warmest moment in any condition, and its minutes over in all of them. After the
+peak comes a line for each case and condition with minutes over, as in `Too warm: Yogurt in Summer,
+for 3,819 minutes.`, and then any warnings, by case and then by condition. Each condition is judged
+for them separately, and is named, as in `in the last week in Summer, so`.
+
+**Weather between the named conditions isn't judged,** and nor is the change from one to another.
+Milder isn't always safer: above, most cases are at their warmest in the dry spell.
+
 ## The model
 [src/plain.stet](src/plain.stet) steps through twelve weeks of Monday to Sunday a minute at a time,
 after an uncounted Sunday to settle in. Each week carries on from the one before, with its air, food,
@@ -177,6 +214,21 @@ hour by the clock, as a demand meter counts it, and 15 minutes that straddle two
 
 **A very light case can be warmer than it's shown.** Steps of a minute are coarse near the least
 `case_kj_per_c`. With 70, the sample's Milk alone is understated by 0.25 °C.
+
+## The search
+The search starts from the staggered timetable. Each round varies the best timetables into 64 more,
+and runs the first week of each in the processor's SIMD lanes. It needn't find the best timetable
+there is.
+
+The best one that it finds is then run for twelve weeks, and every printed figure covers all twelve.
+If it's safe in its first week but fails later, the search goes on from it, and now runs each
+variation for twelve weeks. **That goes on for up to as many rounds again,** but stops 50 rounds after
+one is found that lasts. Those 50 bring its peak down.
+
+The staggered timetable is always run for twelve weeks too. Of all that were run for that long, the
+one that's shown has the fewest minutes over, and then the lowest peak. So the answer is never worse
+than that of `--rounds 0` on the same step. If no timetable got through its first week, the closest
+is the best in that week, or the staggered one if that's better over twelve.
 
 ## Speed
 The search skips only work that can't change its answer. In each round that compares first weeks,
@@ -215,7 +267,7 @@ and say nothing of how long a run takes, or of any week after the twelfth. The *
 [the model above](#the-model), with no shortcuts. It and each fast method are proved to follow one
 description of the weeks, [src/model.stet](src/model.stet), rounding included.
 
-Proved of the answer:
+These things are proved of the answer:
 - Every case has exactly its required defrosts each day, and keeps its minimum gap between any two
   of them, even across midnight.
 - Every start is on a step of the size that was asked for, whether or not it's recommended.
@@ -231,8 +283,8 @@ Proved of the answer:
   is 0 if the timetable is recommended, and otherwise with "NOT RECOMMENDED" and 1. If it couldn't
   be written, the code is 3. That the rest of it shows the answer's times and figures is only tested.
 
-Proved of which timetable is chosen. One is *better* than another if it has fewer minutes over in
-all conditions together, or as few and a lower peak, taking the highest in any condition.
+These are proved of which timetable is chosen. One is *better* than another if it has fewer minutes
+over in all conditions together, or as few and a lower peak, taking the highest in any condition.
 - With no rounds the answer is the staggered timetable. With any number, the staggered one is never
   better than the answer over twelve weeks.
 - The search finds a timetable, and none that it tried is better **in the first week.**
@@ -242,7 +294,7 @@ all conditions together, or as few and a lower peak, taking the highest in any c
   than the answer. Those include the first search's best and the staggered one. If any of them
   lasts, the answer is recommended, and the search only gives up after all its rounds.
 
-Proved of the store, once it's read:
+These are proved of the store, once it's read:
 - It's simulated with its own values, and then in each of its conditions. Every simulation has all
   the cases, in their order, each with its own limit, thermostat, cooling and heater.
 - No case's heat gain is less than a third of its air exchange, to twelve digits.
@@ -250,7 +302,7 @@ Proved of the store, once it's read:
   gaps. The step changes nothing else in the store.
 - A store that fits the step, and passes the checks on its values, is never refused.
 
-Proved of the search, for every round that compares first weeks, and by all three methods:
+These are proved of the search, for every round that compares first weeks, and by all three methods:
 - A timetable that's ranked has the plain simulation's minutes over in each case, and its exact peak,
   in every condition.
 - A variation is dropped early only if four others are better in the plain simulation. Up to four
@@ -263,19 +315,21 @@ Proved of the search, for every round that compares first weeks, and by all thre
   that's outside those bounds, with a coil that frost blocks within minutes or over 100,000 cases,
   is run in batches.
 
-Checked on every run, in every condition. If either fails, there's no answer.
+Two things are checked on every run, in every condition. If either fails, there's no answer.
 - With the timetable that's printed, no food's temperature is NaN, which would be above no limit.
 - If there are any rounds, the lanes' minutes over and peak equal the plain simulation's, for the best
   first week, and for the best twelve weeks if the search went on. That's also proved, but this
   checks the machine code.
 
-Only tested:
-- The physics, against figures worked out by hand, and that its numbers stay finite.
-- Reading the store file, and that its checks pass a good store and refuse a bad one.
-- Putting a condition's values in place of the store's, turning opening hours into minutes, and
-  working out a case's heat gains, heat capacities and frost, which is where humidity comes in.
-- That `--rounds` and `--seed` reach the search as they were given.
-- The time of the peak, which of two tied moments or conditions is given, and the warnings.
+The rest is only tested:
+- The physics matches figures that were worked out by hand, and its numbers stay finite.
+- The store file is read correctly, and its checks pass a good store and refuse a bad one.
+- A condition's values take the place of the store's, and opening hours become the right minutes.
+- A case's heat gains, heat capacities and frost are worked out correctly. That's where humidity
+  comes in.
+- `--rounds` and `--seed` reach the search as they were given.
+- The report gives the right time for the peak, the first of two tied moments or conditions, and the
+  right warnings.
 - The search gives the same answer on one core as on several.
 - It finds good timetables for the samples. It needn't find the best there is, or one that lasts,
   or lower the peak. For the sample, each of seeds 1 to 10 finds one that lasts, at under 24 kW. For
